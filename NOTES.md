@@ -1,0 +1,19 @@
+# Notes
+
+## Open questions about the spec
+- **Is the call budget for one run or for the integral's whole life?** It's taken to be for one
+  run, so that "continuing later" is a matter of granting more calls.
+- **What does a range with `low > high` mean?** It's refused, and not read as a negative area,
+  since in a statistics program it's nearly always a slip.
+
+## Rules that must always hold
+1. The pieces cover my range, with no gap and no overlap.
+2. My function is never called at a point that I declared singular, or outside my range.
+3. My function is never called more often than my budget allows.
+4. I'm told "converged" only if the estimated error meets my tolerance. If the budget ran out
+   first, I'm told that.
+5. The estimated error doesn't flatter the answer, and an integral that diverges isn't passed off
+   as a number.
+6. Stopping and continuing later costs me nothing: I get the same answer for the same calls.
+
+## Other rules
