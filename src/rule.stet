@@ -1,0 +1,86 @@
+// Estimates the area under a function from 0 to 1, from its values at 21 fixed nodes. The fine
+// estimate is Kronrod's, which uses them all, and the coarse one is Gauss's, which uses 10.
+
+pub const node_count = 21
+
+// The function's value at each node.
+pub type Values = [F64; node_count]
+
+// How well the coarse and the fine estimates agree. A `settled` estimate has nothing left in its
+// error but rounding, so a narrower piece wouldn't improve it.
+pub type Fit = settled | smooth | rough
+
+pub data Estimate { area: F64, error: F64, fit: Fit }
+
+data Node { at: F64, fine: F64, coarse: F64 }
+
+// The nodes up to the middle one, with their weights. The rest mirror these.
+const lower_nodes: [Node; 11] = [
+  Node { at: 0.0021714184870959595, fine: 0.005847319433685937, coarse: 0.0 },
+  Node { at: 0.01304673574141414, fine: 0.016279081153982362, coarse: 0.03333567215434407 },
+  Node { at: 0.034921254322145885, fine: 0.027377948287175997, coarse: 0.0 },
+  Node { at: 0.06746831665550775, fine: 0.03751983740545998, coarse: 0.0747256745752903 },
+  Node { at: 0.10959113670679155, fine: 0.0465627272918488, coarse: 0.0 },
+  Node { at: 0.1602952158504878, fine: 0.05469357940114882, coarse: 0.10954318125799102 },
+  Node { at: 0.21862143266569767, fine: 0.06174598813103292, coarse: 0.0 },
+  Node { at: 0.2833023029353764, fine: 0.06735460865573667, coarse: 0.13463335965499817 },
+  Node { at: 0.3528035686492699, fine: 0.07138796928853004, coarse: 0.0 },
+  Node { at: 0.4255628305091844, fine: 0.07386955245066924, coarse: 0.14776211235737644 },
+  Node { at: 0.5, fine: 0.07472277700145845, coarse: 0.0 },
+]
+
+const nodes: [Node; node_count] = all_nodes()
+
+fn all_nodes() -> [Node; node_count] {
+  var all = [lower_nodes[10]; node_count]
+  for index in 0..10 {
+    node = lower_nodes[index]
+    all[index] = node
+    all[node_count - 1 - index] = Node { ..node, at: 1.0 - node.at }
+  }
+
+  all
+}
+
+// Returns where a node is, between 0 and 1. They're in ascending order.
+pub fn position(index: Int) -> F64 {
+  require 0 <= index < node_count
+
+  nodes[index].at
+}
+
+// At a corner or a jump, the fine estimate can be further from the truth than from the coarse one.
+const safety_factor = 30.0
+
+// The rounding that's allowed for in the function's values and in the sums of them.
+const value_rounding = 20.0 * F64.epsilon()
+
+// A disagreement above this share of the function's spread means that the nodes don't resolve it.
+const rough_share = 1e-6
+
+// `jitter` is how far rounding may have moved each node from its place.
+pub fn estimate(values: Values, jitter: F64) -> Estimate {
+  var area = 0.0, magnitude = 0.0, area_gap = 0.0, moment_gap = 0.0
+  for index, node in nodes {
+    value = values[index]
+    area += node.fine * value
+    magnitude += node.fine * value.abs()
+    area_gap += (node.fine - node.coarse) * value
+    moment_gap += (node.fine - node.coarse) * (2.0 * node.at - 1.0) * value
+  }
+
+  var spread = 0.0, variation = 0.0
+  for index, node in nodes { spread += node.fine * (values[index] - area).abs() }
+  for index in 1..node_count { variation += (values[index] - values[index - 1]).abs() }
+
+  // The two areas can agree by luck, so the two first moments have to agree as well.
+  disagreement = area_gap.abs() + moment_gap.abs()
+  rounding = value_rounding * magnitude + jitter * variation
+  if disagreement <= rounding { return Estimate { area, error: rounding, fit: :settled } }
+
+  Estimate {
+    area,
+    error: safety_factor * disagreement + rounding,
+    fit: if disagreement > rough_share * spread { :rough } else { :smooth },
+  }
+}

@@ -1,0 +1,39 @@
+fn estimate_of(f: fn(F64) -> F64) -> Estimate {
+  var values: Values = [0.0; node_count]
+  for index in 0..node_count { values[index] = f(position(index)) }
+  estimate(values, 0.0)
+}
+
+test "the fine estimate is exact for polynomials up to degree 31" {
+  degree = each(0..32)
+  expect estimate_of(x => x.powi(degree)).area.is_near(1.0 / F64(degree + 1), 1e-15)
+}
+
+test "the two estimates agree for polynomials up to degree 18" {
+  degree = each(0..19)
+  found = estimate_of(x => x.powi(degree))
+  expect found.fit == :settled and 0.0 < found.error < 1e-14
+}
+
+test "a wave is smooth until the nodes can't follow it" {
+  expect estimate_of(x => (12.0 * x).cos()).fit == :smooth
+  expect estimate_of(x => (50.0 * x).cos()).fit == :rough
+}
+
+test "the error covers a jump or a corner, wherever it falls among the nodes" {
+  for step in 5..996 {
+    at = F64(step) / 1000.0
+    jump = estimate_of(x => if x < at { 1.0 } else { 0.0 })
+    expect jump.fit == :rough and jump.area.is_near(at, jump.error)
+
+    corner = estimate_of(x => max(at - x, 0.0))
+    expect corner.fit == :rough and corner.area.is_near(at * at / 2.0, corner.error)
+  }
+}
+
+test "the error allows for nodes that rounding has moved" {
+  var values: Values = [0.0; node_count]
+  for index in 0..node_count { values[index] = position(index) + 0.9e-9 }
+  found = estimate(values, 1e-9)
+  expect found.area.is_near(0.5, found.error) and found.error < 2e-9
+}
