@@ -1,3 +1,181 @@
 // Finds the area under a function, to a tolerance and within a budget of calls.
 
 pub module
+
+import ./src/cover { Cover }
+import ./src/measure { Measurement }
+import ./src/span { Span }
+import ./src/tally { Sums, Tally }
+
+// The most calls that one step takes. A run stops when its next step wouldn't fit in its budget.
+export const calls_per_step = 2 * measure.calls_per_piece
+
+// An answer is good enough if its estimated error is at most `absolute`, or at most `relative`
+// times the size of its area.
+pub data Tolerance { absolute: F64, relative: F64 }
+
+pub type Outcome =
+  // The estimated error meets the tolerance.
+  | converged
+  // The budget ran out before the estimated error met the tolerance. Refine again to go on.
+  | out_of_calls
+  // The estimated error doesn't meet the tolerance, and more calls wouldn't make it.
+  | stuck
+
+pub data Answer {
+  outcome: Outcome,
+  area: F64,
+  // An estimate of how far `area` is from the truth. It's infinite if any part of the range hasn't
+  // been measured, or can't be.
+  error: F64,
+  // How often this run called the function.
+  calls: Int,
+}
+
+pub type Problem =
+  // An end of the range is NaN, or `low` is above `high`.
+  | bad_range
+  // A corner or a singular point is NaN.
+  | bad_point
+  // A tolerance is negative or NaN.
+  | bad_tolerance
+  // The budget is negative.
+  | bad_budget
+
+// An integral, and all that's been learned about it so far.
+pub type Integral {
+  cover: Cover,
+  singular: List<F64>,
+  // By the piece's index. The pieces beyond its end haven't been measured yet.
+  measurements: List<Measurement> = [],
+  tally: Tally = Tally.new(),
+}
+  // The function is only called strictly inside a piece, so this keeps it from singular points.
+  claim every point in @singular { @cover.avoids(point) }
+  claim @measurements.size <= @cover.pieces.size
+  claim every method {
+    identical(@singular, old @singular) and identical(@cover.range, old @cover.range)
+  }
+
+// Begins an integral from `low` to `high`. `corners` are where the function bends or jumps, and
+// `singular` are where it must never be called. They may be in any order, and those outside the
+// range are ignored.
+export fn Integral.new(low: F64, high: F64, corners: [F64], singular: [F64]) -> Integral
+    fails Problem {
+  claim succeeds
+    == (low <= high and not corners.any(x => x.is_nan()) and not singular.any(x => x.is_nan()))
+  claim if succeeds {
+    identical(result.cover.range, Span { low, high }) and identical(result.singular, singular)
+  }
+
+  if not low <= high { fail :bad_range }
+  if corners.any(x => x.is_nan()) or singular.any(x => x.is_nan()) { fail :bad_point }
+
+  Integral { cover: Cover.new(Span { low, high }, singular + corners), singular }
+}
+
+// Calls `f` up to `budget` more times, until the estimated error meets the tolerance. Call it
+// again, with the same function, to go on from where it stopped.
+export fn Integral.refine(edit self, tolerance: Tolerance, budget: Int, f: fn(F64) -> F64) -> Answer
+    fails Problem {
+  claim succeeds == (tolerance.absolute >= 0.0 and tolerance.relative >= 0.0 and budget >= 0)
+  claim if fails { identical(self, old self) and measure.call never called }
+
+  // **Singular points.**
+  claim before measure.call(x, _) {
+    old @cover.range.low < x < old @cover.range.high and not (old @singular).has(x)
+  }
+
+  // **Budget.**
+  claim if succeeds {
+    result.calls == measure.call.calls.size and result.calls <= budget
+  }
+
+  claim if succeeds and result.outcome == :out_of_calls { budget - result.calls < calls_per_step }
+
+  // **Outcome.**
+  claim if succeeds {
+    (result.outcome == :converged)
+      == (result.area.is_finite()
+        and result.error.is_finite()
+        and (result.error <= tolerance.absolute
+          or result.error <= tolerance.relative * result.area.abs()))
+  }
+
+  if not (tolerance.absolute >= 0.0 and tolerance.relative >= 0.0) { fail :bad_tolerance }
+  if budget < 0 { fail :bad_budget }
+
+  var calls = 0
+  loop {
+    invariant calls == measure.call.calls.size and calls <= budget
+
+    (area, error) = @estimate()
+    if tolerance.accepts(area, error) { return Answer { outcome: :converged, area, error, calls } }
+
+    step = @next_step(tolerance) else return Answer { outcome: :stuck, area, error, calls }
+    if step.cost() > budget - calls { return Answer { outcome: :out_of_calls, area, error, calls } }
+
+    match step {
+      :measure_next => @measure_piece(@measurements.size, edit calls, f)
+      :split(index) => @split(index, edit calls, f)
+    }
+  }
+}
+
+fn Tolerance.accepts(self, area: F64, error: F64) -> Bool {
+  area.is_finite() and error.is_finite() and (error <= @absolute or error <= @relative * area.abs())
+}
+
+// Returns the area and its error.
+fn Integral.estimate(self) -> (F64, F64) {
+  total = @tally.total()
+  is_known = @measurements.size == @cover.pieces.size and total.area.is_finite()
+  (total.area, if is_known { total.open_error + total.closed_error } else { F64.infinity() })
+}
+
+type Step = measure_next | split(Size)
+
+fn Step.cost(self) -> Int {
+  match self {
+    :measure_next => measure.calls_per_piece
+    :split(_) => calls_per_step
+  }
+}
+
+// Returns none if no step would help. The budget has no say in this, so an integral takes the same
+// steps however they're shared among runs.
+fn Integral.next_step(self, tolerance: Tolerance) -> Step? {
+  if @measurements.size < @cover.pieces.size { return :measure_next }
+
+  total = @tally.total()
+  worst = try total.worst
+  if is_hopeless(total, tolerance) { none } else { :split(worst.index) }
+}
+
+// Once the closed pieces alone break the tolerance, the open ones are still refined until they're
+// the smaller part of the error. Beside an infinite error, they're refined to the tolerance.
+fn is_hopeless(total: Sums, tolerance: Tolerance) -> Bool {
+  if not total.closed_error.is_finite() { return tolerance.accepts(total.area, total.open_error) }
+
+  total.open_error <= total.closed_error and not tolerance.accepts(total.area, total.closed_error)
+}
+
+fn Integral.split(edit self, index: Size, edit calls: Int, f: fn(F64) -> F64) {
+  require index < @measurements.size == @cover.pieces.size
+
+  middle = @cover.pieces[index].span.middle() else panic("an open piece can be split")
+  @cover.split(index, middle)
+  @measure_piece(index, edit calls, f)
+  @measure_piece(@measurements.size, edit calls, f)
+}
+
+fn Integral.measure_piece(edit self, index: Size, edit calls: Int, f: fn(F64) -> F64) {
+  require index <= @measurements.size and index < @cover.pieces.size
+
+  span = @cover.pieces[index].span
+  found = measure.measure(span, edit calls, f)
+  if index < @measurements.size { @measurements[index] = found } else { @measurements.push(found) }
+
+  is_open = found.finding is :smooth | :rough | :partly_undefined and span.middle() is not none
+  @tally.put(index, found.area, found.error, is_open)
+}

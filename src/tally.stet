@@ -16,7 +16,9 @@ pub data Sums {
 pub data Candidate { index: Size, error: F64 }
 
 // The root is at 1, node n's children are at 2n and 2n + 1, and the second half is the leaves.
-pub type Tally { nodes: List<Sums> = [Sums {}, Sums {}] } where nodes.size >= 2
+pub type Tally { nodes: List<Sums> } where nodes.size >= 2
+
+pub fn Tally.new() -> Tally { Tally { nodes: [Sums {}, Sums {}] } }
 
 pub fn Tally.total(self) -> Sums { @nodes[1] }
 

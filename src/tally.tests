@@ -2,7 +2,7 @@ type Index = Int where 0 <= it < 20
 data Entry { area: i8 = 0, error: u8 = 0, is_open: Bool = false }
 
 test "the tally agrees with a plain list" (steps: List<(Index, Entry)>) {
-  var tally = Tally {}, model = List.filled(20, Entry {})
+  var tally = Tally.new(), model = List.filled(20, Entry {})
   for (index, entry) in steps {
     tally.put(index, F64(entry.area), F64(entry.error), entry.is_open)
     model[index] = entry
@@ -19,7 +19,7 @@ test "the tally agrees with a plain list" (steps: List<(Index, Entry)>) {
 }
 
 test "an estimate that's replaced leaves no trace" {
-  var tally = Tally {}
+  var tally = Tally.new()
   tally.put(0, 0.1, 1e-20, true)
   tally.put(1, 1e30, F64.infinity(), true)
   tally.put(1, 0.0, 0.0, false)

@@ -1,0 +1,107 @@
+import math { pi }
+
+const infinity = F64.infinity()
+const tight = Tolerance { absolute: 0.0, relative: 1e-10 }
+const plenty = 100_000
+
+fn integrate(low: F64, high: F64, f: fn(F64) -> F64) -> Answer {
+  var integral = Integral.new(low, high, [], [])
+  integral.refine(tight, plenty, f)
+}
+
+// It converged, and the truth is within the error that it gave.
+fn Answer.finds(self, truth: F64) -> Bool {
+  @outcome == :converged and @area.is_near(truth, @error)
+}
+
+fn normal(x: F64) -> F64 { (-x * x / 2.0).exp() / (2.0 * pi).sqrt() }
+
+test "smooth functions" {
+  expect integrate(0.0, pi, x => x.sin()).finds(2.0)
+  expect integrate(-1.0, 1.0, normal).finds(0.6826894921370859)
+  expect integrate(0.0, 1.0, x => (200.0 * x).cos()).finds((200.0).sin() / 200.0)
+}
+
+test "an empty range has no area, and costs nothing" {
+  x = each(1.0, infinity, -infinity)
+  expect integrate(x, x, normal) == Answer { outcome: :converged, area: 0.0, error: 0.0, calls: 0 }
+}
+
+test "calls go where the estimates disagree" {
+  var integral = Integral.new(0.0, 1.0, [], []), far = 0
+  answer = integral.refine(tight, plenty, x => {
+    if x > 0.5 { far += 1 }
+    (x - 0.1).abs()
+  })
+
+  expect answer.finds(0.41) and answer.calls > 500 and far < calls_per_step
+}
+
+test "a corner that's named needs no splitting" {
+  var integral = Integral.new(0.0, 1.0, [0.1], [])
+  answer = integral.refine(tight, plenty, x => (x - 0.1).abs())
+  expect answer.finds(0.41) and answer.calls == calls_per_step
+}
+
+test "a singular point is never called, even where a node would fall" {
+  var integral = Integral.new(0.0, 2.0, [], [1.0])
+  answer = integral.refine(tight, plenty, x => {
+    expect x != 1.0
+    (x - 1.0).abs().ln()
+  })
+
+  expect answer.finds(-2.0)
+}
+
+test "a budget that runs out is reported, and never exceeded" {
+  budget = each(0..200)
+  var integral = Integral.new(0.0, 1.0, [0.5], []), calls = 0
+  answer = integral.refine(tight, budget, x => {
+    calls += 1
+    (x - 0.1).abs()
+  })
+
+  expect answer.outcome == :out_of_calls and answer.calls == calls and calls <= budget
+  expect answer.area.is_near(0.41, answer.error)
+  expect answer.error.is_finite() == (budget >= calls_per_step)
+}
+
+test "stopping and continuing gives the same answer for the same calls" (budgets: List<u8>) {
+  var integral = Integral.new(0.0, 1.0, [], []), calls = 0
+  for budget in budgets {
+    loose = Tolerance { absolute: 0.9.powi(budget) / 10.0 + 1e-9, relative: 0.0 }
+    calls += integral.refine(loose, budget, x => (x - 0.1).abs().sqrt()).calls
+  }
+
+  last = integral.refine(tight, plenty, x => (x - 0.1).abs().sqrt())
+  expect Answer { ..last, calls: calls + last.calls }
+    == integrate(0.0, 1.0, x => (x - 0.1).abs().sqrt())
+}
+
+test "a tolerance finer than rounding is given up early, with the best answer there is" {
+  var integral = Integral.new(0.0, 1.0, [], [])
+  answer = integral.refine(Tolerance { absolute: 0.0, relative: 0.0 }, plenty, x => x.sqrt())
+  expect answer.outcome == :stuck and answer.calls < 3000
+  expect answer.area.is_near(2.0 / 3.0, answer.error) and answer.error < 1e-13
+}
+
+test "a stray NaN is stepped around, but a stretch of them leaves the error infinite" {
+  expect integrate(0.0, 2.0, x => (x - 1.0).sin() / (x - 1.0)).finds(1.892166140734366)
+
+  answer = integrate(0.0, 2.0, x => (x - 0.7).sqrt())
+  expect answer.outcome == :stuck and answer.error == infinity
+  expect answer.area.is_near(1.3.pow(1.5) / 1.5, 1e-9)
+}
+
+test "bad arguments are refused" {
+  nan = F64.nan()
+  expect Integral.new(1.0, 0.0, [], []) fails :bad_range
+  expect Integral.new(nan, 0.0, [], []) fails :bad_range
+  expect Integral.new(0.0, 1.0, [nan], []) fails :bad_point
+  expect Integral.new(0.0, 1.0, [], [nan]) fails :bad_point
+
+  var integral = Integral.new(0.0, 1.0, [], [])
+  expect integral.refine(Tolerance { ..tight, absolute: -1.0 }, 9, normal) fails :bad_tolerance
+  expect integral.refine(Tolerance { ..tight, relative: nan }, 9, normal) fails :bad_tolerance
+  expect integral.refine(tight, -1, normal) fails :bad_budget
+}
