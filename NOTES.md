@@ -17,3 +17,7 @@
 6. Stopping and continuing later costs me nothing: I get the same answer for the same calls.
 
 ## Other rules
+- A range that has zero inside it is always cut there, as if zero were a corner.
+- An infinite tail is split at most 200 times, which takes it about 1e60 times as far out as its
+  last named point (or as 1). Further out, ordinary formulas overflow to 0 and would hide a
+  divergence. Naming a corner further out moves this horizon.

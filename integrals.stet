@@ -47,19 +47,22 @@ pub type Integral {
   cover: Cover,
   singular: List<F64>,
   // By the piece's index. The pieces beyond its end haven't been measured yet.
-  measurements: List<Measurement> = [],
+  records: List<Record> = [],
   tally: Tally = Tally.new(),
 }
   // The function is only called strictly inside a piece, so this keeps it from singular points.
   claim every point in @singular { @cover.avoids(point) }
-  claim @measurements.size <= @cover.pieces.size
+  claim @records.size <= @cover.pieces.size
   claim every method {
     identical(@singular, old @singular) and identical(@cover.range, old @cover.range)
   }
 
-// Begins an integral from `low` to `high`. `corners` are where the function bends or jumps, and
-// `singular` are where it must never be called. They may be in any order, and those outside the
-// range are ignored.
+// `depth` is how many splits led to the piece.
+data Record { found: Measurement, depth: Int }
+
+// Begins an integral from `low` to `high`, which may be infinite. `corners` are where the function
+// bends or jumps, and `singular` are where it must never be called. They may be in any order, and
+// those outside the range are ignored.
 export fn Integral.new(low: F64, high: F64, corners: [F64], singular: [F64]) -> Integral
     fails Problem {
   claim succeeds
@@ -71,7 +74,7 @@ export fn Integral.new(low: F64, high: F64, corners: [F64], singular: [F64]) -> 
   if not low <= high { fail :bad_range }
   if corners.any(x => x.is_nan()) or singular.any(x => x.is_nan()) { fail :bad_point }
 
-  Integral { cover: Cover.new(Span { low, high }, singular + corners), singular }
+  Integral { cover: Cover.new(Span { low, high }, singular + corners + [0.0]), singular }
 }
 
 // Calls `f` up to `budget` more times, until the estimated error meets the tolerance. Call it
@@ -116,7 +119,7 @@ export fn Integral.refine(edit self, tolerance: Tolerance, budget: Int, f: fn(F6
     if step.cost() > budget - calls { return Answer { outcome: :out_of_calls, area, error, calls } }
 
     match step {
-      :measure_next => @measure_piece(@measurements.size, edit calls, f)
+      :measure_next => @measure_piece(@records.size, 0, edit calls, f)
       :split(index) => @split(index, edit calls, f)
     }
   }
@@ -129,7 +132,7 @@ fn Tolerance.accepts(self, area: F64, error: F64) -> Bool {
 // Returns the area and its error.
 fn Integral.estimate(self) -> (F64, F64) {
   total = @tally.total()
-  is_known = @measurements.size == @cover.pieces.size and total.area.is_finite()
+  is_known = @records.size == @cover.pieces.size and total.area.is_finite()
   (total.area, if is_known { total.open_error + total.closed_error } else { F64.infinity() })
 }
 
@@ -145,7 +148,7 @@ fn Step.cost(self) -> Int {
 // Returns none if no step would help. The budget has no say in this, so an integral takes the same
 // steps however they're shared among runs.
 fn Integral.next_step(self, tolerance: Tolerance) -> Step? {
-  if @measurements.size < @cover.pieces.size { return :measure_next }
+  if @records.size < @cover.pieces.size { return :measure_next }
 
   total = @tally.total()
   worst = try total.worst
@@ -161,21 +164,30 @@ fn is_hopeless(total: Sums, tolerance: Tolerance) -> Bool {
 }
 
 fn Integral.split(edit self, index: Size, edit calls: Int, f: fn(F64) -> F64) {
-  require index < @measurements.size == @cover.pieces.size
+  require index < @records.size == @cover.pieces.size
 
   middle = @cover.pieces[index].span.middle() else panic("an open piece can be split")
+  depth = @records[index].depth + 1
   @cover.split(index, middle)
-  @measure_piece(index, edit calls, f)
-  @measure_piece(@measurements.size, edit calls, f)
+  @measure_piece(index, depth, edit calls, f)
+  @measure_piece(@records.size, depth, edit calls, f)
 }
 
-fn Integral.measure_piece(edit self, index: Size, edit calls: Int, f: fn(F64) -> F64) {
-  require index <= @measurements.size and index < @cover.pieces.size
+fn Integral.measure_piece(edit self, index: Size, depth: Int, edit calls: Int, f: fn(F64) -> F64) {
+  require index <= @records.size and index < @cover.pieces.size
 
   span = @cover.pieces[index].span
-  found = measure.measure(span, edit calls, f)
-  if index < @measurements.size { @measurements[index] = found } else { @measurements.push(found) }
+  record = Record { found: measure.measure(span, edit calls, f), depth }
+  if index < @records.size { @records[index] = record } else { @records.push(record) }
 
-  is_open = found.finding is :smooth | :rough | :partly_undefined and span.middle() is not none
-  @tally.put(index, found.area, found.error, is_open)
+  is_open = record.found.finding is :smooth | :rough | :partly_undefined and can_split(span, depth)
+  @tally.put(index, record.found.area, record.found.error, is_open)
+}
+
+// A tail is followed for 60 orders of magnitude. Much further out, a formula such as
+// x / (1 + x * x) overflows and gives 0, and its divergent integral would seem to converge.
+const deepest_tail = 200
+
+fn can_split(span: Span, depth: Int) -> Bool {
+  span.middle() is not none and not (span.is_tail() and depth >= deepest_tail)
 }

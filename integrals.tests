@@ -105,3 +105,26 @@ test "bad arguments are refused" {
   expect integral.refine(Tolerance { ..tight, relative: nan }, 9, normal) fails :bad_tolerance
   expect integral.refine(tight, -1, normal) fails :bad_budget
 }
+
+test "infinite ranges" {
+  expect integrate(-infinity, infinity, normal).finds(1.0)
+  expect integrate(-infinity, -1.96, normal).finds(0.024997895148220435)
+  expect integrate(-3.0, infinity, x => (-x).exp()).finds(3.0.exp())
+  expect integrate(10.0, infinity, normal).finds(7.619853024160526e-24)
+  expect integrate(0.0, infinity, x => x.powi(20) * (-x).exp()).finds(2432902008176640000.0)
+}
+
+test "heavy tails" {
+  expect integrate(-infinity, infinity, x => 1.0 / (1.0 + x * x)).finds(pi)
+  expect integrate(1e100, infinity, x => 1e100 / (x * x)).finds(1.0)
+  expect integrate(1.0, infinity, x => x.pow(-1.25)).finds(4.0)
+}
+
+test "a Cauchy distribution has no mean, though its formula gives 0 when it overflows" {
+  low = each(0.0, -infinity)
+  expect integrate(low, infinity, x => x / (1.0 + x * x)).outcome == :stuck
+}
+
+test "a finite range may be wider than the largest double" {
+  expect integrate(-F64.max_value(), F64.max_value(), _ => 0.25).finds(F64.max_value() / 2.0)
+}

@@ -1,7 +1,7 @@
 // Measures one piece. This is the only module that calls the caller's function.
 
 import ./rule
-import ./span { Span }
+import ./span { Point, Span }
 
 // What measuring a piece costs.
 pub const calls_per_piece = rule.node_count
@@ -36,11 +36,18 @@ pub fn measure(span: Span, edit calls: Int, f: fn(F64) -> F64) -> Measurement {
   for index in 0..rule.node_count {
     invariant call.calls.size == index
 
-    values[index] = call(keep_between(span.point_at(rule.position(index)), first, last), f)
+    point = node_point(span, index)
+    values[index] = call(keep_between(point.x, first, last), f) * point.stretch
   }
 
   calls += calls_per_piece
   assess(span, values)
+}
+
+// Each node is placed from its nearer end, which keeps its distance from that end accurate.
+fn node_point(span: Span, index: Int) -> Point {
+  mirror = rule.node_count - 1 - index
+  span.point(if index <= mirror { :low } else { :high }, rule.position(min(index, mirror)))
 }
 
 // In a very narrow span, rounding can put a node on an end, which may be a singular point.
@@ -52,7 +59,7 @@ fn assess(span: Span, values: rule.Values) -> Measurement {
   if not values.any(value => value.is_finite()) { return unknown(:undefined) }
 
   estimate = rule.estimate(values, span.grain() / 2.0)
-  (area, error) = (estimate.area * span.width(), estimate.error * span.width())
+  (area, error) = (estimate.area * span.scale(), estimate.error * span.scale())
   if not area.is_finite() or not error.is_finite() { return unknown(:partly_undefined) }
 
   Measurement {

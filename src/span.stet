@@ -16,26 +16,55 @@ pub fn Span.interior(self) -> (F64, F64)? {
   if @low < first <= last < @high { (first, last) } else { none }
 }
 
-pub fn Span.width(self) -> F64 { @high - @low }
+// A tail is a span with one infinite end. An integral is always cut at zero, so no span has two,
+// and no finite one is too wide for a double.
+pub fn Span.is_tail(self) -> Bool { not (@low.is_finite() and @high.is_finite()) }
 
-// Returns the point that a position between 0 and 1 stands for. It's measured from the nearer end,
-// which keeps its distance from that end accurate.
-pub fn Span.point_at(self, position: F64) -> F64 {
-  if position <= 0.5 { @low + position * @width() } else { @high - (1.0 - position) * @width() }
+// Returns what an area over the rule's interval is multiplied by. A tail's scale grows with its
+// distance from zero, so each split moves it twice as far out.
+pub fn Span.scale(self) -> F64 {
+  if not @is_tail() { return @high - @low }
+
+  max(min(@low.abs(), @high.abs()), 1.0)
 }
 
-// Returns the largest step between neighboring doubles in the span, as a share of its width.
+pub type End = low | high
+
+// `stretch` is how much the map spreads the axis at x, so the function's value is multiplied by it.
+pub data Point { x: F64, stretch: F64 }
+
+// Returns the point that's at some distance, up to a half, from one end of the rule's interval.
+// A tail is mapped by x = start + scale * t / (1 - t).
+pub fn Span.point(self, end: End, distance: F64) -> Point {
+  (near, far, inward) = match end {
+    :low => (@low, @high, @scale())
+    :high => (@high, @low, -@scale())
+  }
+
+  rest = 1.0 - distance
+  if not near.is_finite() {
+    Point { x: far - inward * (rest / distance), stretch: 1.0 / (distance * distance) }
+  } else if not far.is_finite() {
+    Point { x: near + inward * (distance / rest), stretch: 1.0 / (rest * rest) }
+  } else {
+    Point { x: near + inward * distance, stretch: 1.0 }
+  }
+}
+
+// Returns the largest step between neighboring doubles, as a share of the rule's interval.
 pub fn Span.grain(self) -> F64 {
-  max(max(@low.abs(), @high.abs()), F64.smallest_normal()) * F64.epsilon() / @width()
+  if @is_tail() { return F64.epsilon() }
+
+  max(max(@low.abs(), @high.abs()), F64.smallest_normal()) * F64.epsilon() / @scale()
 }
 
 // In the halves of a span with a coarser grain, the outer nodes would all but touch the ends.
 const coarsest_grain = 1.0 / 4096.0
 
-// Returns where to split the span, or none if it's too narrow.
+// Returns where to split the span, or none if it's too narrow or too far out.
 pub fn Span.middle(self) -> F64? {
   claim if result is some(x) { @surrounds(x) }
 
-  x = @point_at(0.5)
+  x = @point(:low, 0.5).x
   if @grain() <= coarsest_grain and @surrounds(x) { x } else { none }
 }
