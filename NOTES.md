@@ -18,6 +18,9 @@
 
 ## Other rules
 - A range that has zero inside it is always cut there, as if zero were a corner.
+- Besides its nodes, each piece is probed just inside each end, which can be the very next double
+  to a named point, or about 1e16 times as far out as a tail's start. A probe that gives NaN or
+  infinity is ignored.
 - An infinite tail is split at most 200 times, which takes it about 1e60 times as far out as its
   last named point (or as 1). Further out, ordinary formulas overflow to 0 and would hide a
   divergence. Naming a corner further out moves this horizon.

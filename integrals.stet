@@ -180,7 +180,8 @@ fn Integral.measure_piece(edit self, index: Size, depth: Int, edit calls: Int, f
   record = Record { found: measure.measure(span, edit calls, f), depth }
   if index < @records.size { @records[index] = record } else { @records.push(record) }
 
-  is_open = record.found.finding is :smooth | :rough | :partly_undefined and can_split(span, depth)
+  is_open = record.found.finding is :smooth | :rough | :divergent | :partly_undefined
+    and can_split(span, depth)
   @tally.put(index, record.found.area, record.found.error, is_open)
 }
 

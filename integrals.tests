@@ -128,3 +128,49 @@ test "a Cauchy distribution has no mean, though its formula gives 0 when it over
 test "a finite range may be wider than the largest double" {
   expect integrate(-F64.max_value(), F64.max_value(), _ => 0.25).finds(F64.max_value() / 2.0)
 }
+
+test "a jump that's just beside a split isn't lost" {
+  at = each(0.5001, 0.4999, 0.250000001, 1e-7, 0.9999)
+  expect integrate(0.0, 1.0, x => if x < at { 1.0 } else { 0.0 }).finds(at)
+}
+
+test "a narrow peak at an end, a corner or a split isn't lost" {
+  expect integrate(0.0, 1e30, x => (-x).exp()).finds(1.0)
+  expect integrate(-1e9, 3e9, normal).finds(1.0)
+  expect integrate(-infinity, infinity, x => normal(x * 1e9)).finds(1e-9)
+  expect integrate(0.0, 2e4, x => normal(x - 1e4)).finds(1.0)
+
+  var integral = Integral.new(-infinity, infinity, [1e5], [])
+  expect integral.refine(tight, plenty, x => normal(x - 1e5)).finds(1.0)
+}
+
+test "a tail that's far wider than its first piece isn't lost" {
+  expect integrate(0.0, infinity, x => (-x).exp() + 1e-18 * (-x / 1e18).exp()).finds(2.0)
+}
+
+test "a power at either end, even one whose area is mostly closer than any double" {
+  power = each(-0.999, -0.9, -0.5, 0.3)
+  expect integrate(0.0, 1.0, x => x.pow(power)).finds(1.0 / (1.0 + power))
+  expect integrate(0.0, 1.0, x => (1.0 - x).pow(power)).finds(1.0 / (1.0 + power))
+  expect integrate(1.0, infinity, x => x.pow(-2.0 - power)).finds(1.0 / (1.0 + power))
+}
+
+test "densities with awkward endpoints" {
+  expect integrate(-1.0, 1.0, x => 1.0 / (1.0 - x * x).sqrt()).finds(pi)
+  expect integrate(0.0, infinity, x => x.pow(-0.99) * (-x).exp()).finds(0.01.gamma())
+  expect integrate(0.0, 1.0, x => x.ln() / x.sqrt()).finds(-4.0)
+}
+
+test "a function that only resembles a power isn't taken for one" {
+  expect integrate(0.0, 1.0, x => 1.0 / (x + 1e-12).sqrt()).finds(2.0 * (1.0 + 1e-12).sqrt() - 2e-6)
+  expect integrate(0.0, 1.0, x => 1.0 / (x + 1e-20)).finds(1e20.ln())
+  expect integrate(1.0, infinity, x => if x < 1e8 { x.pow(-1.5) } else { 0.0 }).finds(2.0 - 2e-4)
+}
+
+test "an integral that diverges has an infinite error, however loose the tolerance" {
+  (low, high, pole) = each((0.0, 1.0, 0.0), (0.0, 1.0, 1.0), (-1.0, 1.0, 0.0), (2.0, infinity, 1.0))
+  var integral = Integral.new(low, high, [], [pole])
+  answer =
+    integral.refine(Tolerance { absolute: 10.0, relative: 0.5 }, plenty, x => 1.0 / (x - pole))
+  expect answer.outcome == :stuck and answer.error == infinity
+}

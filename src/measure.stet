@@ -1,19 +1,22 @@
 // Measures one piece. This is the only module that calls the caller's function.
 
-import ./rule
-import ./span { Point, Span }
+import ./power_law
+import ./rule { Values }
+import ./span { End, Point, Span }
 
 // What measuring a piece costs.
-pub const calls_per_piece = rule.node_count
+pub const calls_per_piece = rule.sample_count
 
 // What was learned about a piece, besides its area and error.
 pub type Finding =
   | settled  // Only rounding is left in its error.
   | smooth
   | rough             // The nodes don't resolve the function.
-  | partly_undefined  // Some values weren't finite, or their sum wasn't.
-  | undefined         // No value was finite.
-  | no_room           // There's no double inside it.
+  | partly_undefined  // It grows like 1 / x, or faster, toward one end.
+  | divergent
+  // Some values weren't finite, or their sum wasn't.
+  | undefined  // No value was finite.
+  | no_room    // There's no double inside it.
 
 pub data Measurement { area: F64, error: F64, finding: Finding }
 
@@ -32,34 +35,51 @@ pub fn measure(span: Span, edit calls: Int, f: fn(F64) -> F64) -> Measurement {
 
   (first, last) = span.interior() else return unknown(:no_room)
 
-  var values: rule.Values = [0.0; rule.node_count]
-  for index in 0..rule.node_count {
+  var xs: Values = [0.0; rule.sample_count], values = copy xs
+  for index in 0..rule.sample_count {
     invariant call.calls.size == index
 
-    point = node_point(span, index)
-    values[index] = call(keep_between(point.x, first, last), f) * point.stretch
+    point = sample_point(span, index)
+    x = keep_between(point.x, first, last)
+    (xs[index], values[index]) = (x, call(x, f) * point.stretch)
   }
 
   calls += calls_per_piece
-  assess(span, values)
+  assess(span, xs, values)
 }
 
-// Each node is placed from its nearer end, which keeps its distance from that end accurate.
-fn node_point(span: Span, index: Int) -> Point {
-  mirror = rule.node_count - 1 - index
-  span.point(if index <= mirror { :low } else { :high }, rule.position(min(index, mirror)))
+// Each sample is placed from its nearer end, which keeps its distance from that end accurate.
+fn sample_point(span: Span, index: Int) -> Point {
+  mirror = rule.sample_count - 1 - index
+  end: End = if index <= mirror { :low } else { :high }
+  rank = min(index, mirror)
+  if rank == 0 { span.probe(end) } else { span.point(end, rule.position(rank - 1)) }
 }
 
-// In a very narrow span, rounding can put a node on an end, which may be a singular point.
+// Rounding can put a sample on an end, which may be a singular point.
 fn keep_between(x: F64, first: F64, last: F64) -> F64 {
   if x >= last { last } else if x >= first { x } else { first }
 }
 
-fn assess(span: Span, values: rule.Values) -> Measurement {
+fn assess(span: Span, xs: Values, take values: Values) -> Measurement {
   if not values.any(value => value.is_finite()) { return unknown(:undefined) }
 
-  estimate = rule.estimate(values, span.grain() / 2.0)
-  (area, error) = (estimate.area * span.scale(), estimate.error * span.scale())
+  // Sums of values near the largest double would overflow, however narrow the piece became.
+  unit = if values.any(value => value.abs() > 1e300) { 65536.0 } else { 1.0 }
+  for edit value in values { value /= unit }
+
+  var estimate = rule.estimate(values, span.grain() / 2.0)
+  if estimate.fit != :settled {
+    for end in End.all {
+      match judge_end(span, end, xs, values) {
+        :no_law => {}
+        :diverges => return unknown(:divergent)
+        :follows(better) => if better.error < estimate.error { estimate = better }
+      }
+    }
+  }
+
+  (area, error) = (estimate.area * span.scale() * unit, estimate.error * span.scale() * unit)
   if not area.is_finite() or not error.is_finite() { return unknown(:partly_undefined) }
 
   Measurement {
@@ -71,4 +91,15 @@ fn assess(span: Span, values: rule.Values) -> Measurement {
       :rough => :rough
     },
   }
+}
+
+fn judge_end(span: Span, end: End, xs: Values, values: Values) -> power_law.Verdict {
+  var distances = xs, ordered = values
+  for edit each in distances { each = span.distance(end, each) }
+  if end == :high {
+    distances.reverse()
+    ordered.reverse()
+  }
+
+  power_law.judge(distances, ordered, span.grain() / 2.0)
 }

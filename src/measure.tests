@@ -26,3 +26,8 @@ test "values that aren't finite leave the area unknown" {
   expect measured(0.0, 2.0, x => (x - 1.0).sqrt()) == unknown(:partly_undefined)
   expect measured(0.0, 1e300, _ => 1e300) == unknown(:partly_undefined)
 }
+
+test "values may be as large as a double can be" {
+  found = measured(0.0, 1.0, x => F64.max_value() * (1.0 - x / 2.0))
+  expect found.finding == :settled and found.area.is_near(0.75 * F64.max_value(), found.error)
+}

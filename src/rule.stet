@@ -1,10 +1,16 @@
 // Estimates the area under a function from 0 to 1, from its values at 21 fixed nodes. The fine
 // estimate is Kronrod's, which uses them all, and the coarse one is Gauss's, which uses 10.
+//
+// Both are blind between the outer nodes and the ends, where a jump or a narrow peak can hide. So
+// there's also a probe just inside each end, which adds to the error but not to the area.
 
 pub const node_count = 21
 
-// The function's value at each node.
-pub type Values = [F64; node_count]
+// The two probes are the first and the last sample, and the nodes are between them.
+pub const sample_count = node_count + 2
+
+// The function's value at each sample.
+pub type Values = [F64; sample_count]
 
 // How well the coarse and the fine estimates agree. A `settled` estimate has nothing left in its
 // error but rounding, so a narrower piece wouldn't improve it.
@@ -49,17 +55,33 @@ pub fn position(index: Int) -> F64 {
   nodes[index].at
 }
 
+// The weights that extend the polynomial through the nodes to 0. Reversed, they extend it to 1.
+const edge_weights: [F64; node_count] = lagrange_weights_at_zero()
+
+fn lagrange_weights_at_zero() -> [F64; node_count] {
+  var weights = [1.0; node_count]
+  for index, node in nodes {
+    for other in nodes {
+      if other.at != node.at { weights[index] *= other.at / (other.at - node.at) }
+    }
+  }
+
+  weights
+}
+
 // At a corner or a jump, the fine estimate can be further from the truth than from the coarse one.
 const safety_factor = 30.0
 
 // The rounding that's allowed for in the function's values and in the sums of them.
-const value_rounding = 20.0 * F64.epsilon()
+pub const value_rounding = 20.0 * F64.epsilon()
 
 // A disagreement above this share of the function's spread means that the nodes don't resolve it.
 const rough_share = 1e-6
 
-// `jitter` is how far rounding may have moved each node from its place.
-pub fn estimate(values: Values, jitter: F64) -> Estimate {
+// `jitter` is how far rounding may have moved each node from its place, and `noise` is any rounding
+// that the samples carry from larger numbers.
+pub fn estimate(samples: Values, jitter: F64, noise: F64 = 0.0) -> Estimate {
+  values = samples[1..sample_count - 1]
   var area = 0.0, magnitude = 0.0, area_gap = 0.0, moment_gap = 0.0
   for index, node in nodes {
     value = values[index]
@@ -74,13 +96,31 @@ pub fn estimate(values: Values, jitter: F64) -> Estimate {
   for index in 1..node_count { variation += (values[index] - values[index - 1]).abs() }
 
   // The two areas can agree by luck, so the two first moments have to agree as well.
-  disagreement = area_gap.abs() + moment_gap.abs()
-  rounding = value_rounding * magnitude + jitter * variation
+  node_gap = area_gap.abs() + moment_gap.abs()
+  unseen = unseen_area(samples)
+  disagreement = node_gap + unseen
+  rounding = value_rounding * magnitude + jitter * variation + noise
   if disagreement <= rounding { return Estimate { area, error: rounding, fit: :settled } }
 
   Estimate {
     area,
-    error: safety_factor * disagreement + rounding,
+    error: safety_factor * node_gap + unseen + rounding,
     fit: if disagreement > rough_share * spread { :rough } else { :smooth },
   }
+}
+
+// Returns how much area could lie beyond the outer nodes, going by how far each probe is from what
+// the nodes predict. A probe that isn't finite is ignored, since a sound formula often gives 0 / 0
+// or overflows that close to an end.
+fn unseen_area(samples: Values) -> F64 {
+  var low_surprise = samples[0], high_surprise = samples[sample_count - 1]
+  for index, weight in edge_weights {
+    low_surprise -= weight * samples[1 + index]
+    high_surprise -= weight * samples[node_count - index]
+  }
+
+  var unseen = 0.0
+  if samples[0].is_finite() { unseen += low_surprise.abs() * nodes[0].at }
+  if samples[sample_count - 1].is_finite() { unseen += high_surprise.abs() * nodes[0].at }
+  unseen
 }

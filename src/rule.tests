@@ -1,8 +1,11 @@
-fn estimate_of(f: fn(F64) -> F64) -> Estimate {
-  var values: Values = [0.0; node_count]
-  for index in 0..node_count { values[index] = f(position(index)) }
-  estimate(values, 0.0)
+fn sample(f: fn(F64) -> F64) -> Values {
+  var values: Values = [0.0; sample_count]
+  for index in 0..node_count { values[1 + index] = f(position(index)) }
+  (values[0], values[sample_count - 1]) = (f(0.0), f(1.0))
+  values
 }
+
+fn estimate_of(f: fn(F64) -> F64) -> Estimate { estimate(sample(f), 0.0) }
 
 test "the fine estimate is exact for polynomials up to degree 31" {
   degree = each(0..32)
@@ -20,8 +23,8 @@ test "a wave is smooth until the nodes can't follow it" {
   expect estimate_of(x => (50.0 * x).cos()).fit == :rough
 }
 
-test "the error covers a jump or a corner, wherever it falls among the nodes" {
-  for step in 5..996 {
+test "the error covers a jump or a corner, wherever it falls" {
+  for step in 1..1000 {
     at = F64(step) / 1000.0
     jump = estimate_of(x => if x < at { 1.0 } else { 0.0 })
     expect jump.fit == :rough and jump.area.is_near(at, jump.error)
@@ -32,8 +35,11 @@ test "the error covers a jump or a corner, wherever it falls among the nodes" {
 }
 
 test "the error allows for nodes that rounding has moved" {
-  var values: Values = [0.0; node_count]
-  for index in 0..node_count { values[index] = position(index) + 0.9e-9 }
-  found = estimate(values, 1e-9)
+  found = estimate(sample(x => x + 0.9e-9), 1e-9)
   expect found.area.is_near(0.5, found.error) and found.error < 2e-9
+}
+
+test "a probe that isn't finite is ignored" {
+  expect estimate_of(x => x.sin() / x).fit == :settled
+  expect estimate_of(x => if x == 1.0 { F64.infinity() } else { x }).fit == :settled
 }

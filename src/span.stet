@@ -30,6 +30,13 @@ pub fn Span.scale(self) -> F64 {
 
 pub type End = low | high
 
+fn Span.at(self, end: End) -> F64 {
+  match end {
+    :low => @low
+    :high => @high
+  }
+}
+
 // `stretch` is how much the map spreads the axis at x, so the function's value is multiplied by it.
 pub data Point { x: F64, stretch: F64 }
 
@@ -51,6 +58,23 @@ pub fn Span.point(self, end: End, distance: F64) -> Point {
   }
 }
 
+// Returns the point at which to probe an end. It's close enough to see a peak of ordinary width at
+// the end of a vast span, and no closer, since a singular function's value there adds to the error.
+pub fn Span.probe(self, end: End) -> Point {
+  reach = if @at(end).is_finite() { max(@scale(), 1.0) } else { 1.0 }
+  @point(end, F64.epsilon() / reach)
+}
+
+// Returns how far x is from one end, on the rule's interval. It undoes `point`, so it says where a
+// sample really is once its x has been rounded.
+pub fn Span.distance(self, end: End, x: F64) -> F64 {
+  if not @is_tail() { return (x - @at(end)).abs() / @scale() }
+
+  start = if @low.is_finite() { @low } else { @high }
+  out = (x - start).abs() / @scale()
+  if @at(end).is_finite() { out / (1.0 + out) } else { 1.0 / (1.0 + out) }
+}
+
 // Returns the largest step between neighboring doubles, as a share of the rule's interval.
 pub fn Span.grain(self) -> F64 {
   if @is_tail() { return F64.epsilon() }
@@ -58,7 +82,7 @@ pub fn Span.grain(self) -> F64 {
   max(max(@low.abs(), @high.abs()), F64.smallest_normal()) * F64.epsilon() / @scale()
 }
 
-// In the halves of a span with a coarser grain, the outer nodes would all but touch the ends.
+// In the halves of a span with a coarser grain, the outer nodes would all but touch the probes.
 const coarsest_grain = 1.0 / 4096.0
 
 // Returns where to split the span, or none if it's too narrow or too far out.

@@ -1,0 +1,74 @@
+// Estimates the area under a function that behaves like c * d^p at a distance d from one end, as
+// most awkward endpoints and heavy tails do. The power law's area is known exactly, so only what's
+// left over goes through the rule.
+//
+// Splitting alone can't do this. Under (1 - x)^-0.9, a fortieth of the area is between 1 and the
+// double before it.
+
+import ./rule { Estimate, Values }
+
+// A power that's closer to 0 than this isn't awkward.
+const least_power = 0.001
+
+// A power at or below this is taken for -1, whose area is infinite.
+const divergent_power = -1.0 + 1e-9
+
+// How far rounding alone can move a power that's worked out from two samples.
+const power_rounding = 16.0 * F64.epsilon()
+
+pub type Verdict = no_law | diverges | follows(Estimate)
+
+// The samples are in order of their distance from the end.
+pub fn judge(distances: Values, values: Values, jitter: F64) -> Verdict {
+  // The two outermost samples set the law, and the third checks it.
+  outer = if values[0].is_finite() { 0 } else { 1 }
+  power = power_after(outer, distances, values) else return :no_law
+  if power.abs() < least_power { return :no_law }
+  inner_power = power_after(outer + 1, distances, values) else return :no_law
+
+  // A steep rise between just two samples is a jump or a peak.
+  if power <= divergent_power {
+    return if inner_power < -0.5 { :diverges } else { :no_law }
+  }
+
+  (anchor, height) = (distances[outer + 1], values[outer + 1])
+  var rest = values
+  for index, distance in distances { rest[index] -= height * (distance / anchor).pow(power) }
+  if outer == 0 { rest[0] = 0.0 }  // It's on the law, and would only show magnified rounding.
+
+  tip_area = height * anchor / (1.0 + power)
+  law_area = tip_area / anchor.pow(1.0 + power)
+  rounding = law_area.abs() * (rule.value_rounding + power_rounding / (1.0 + power))
+  doubt = tip_area.abs() * tip_doubt(power, inner_power, (anchor / distances[outer]).ln())
+
+  leftover = rule.estimate(rest, jitter, rounding)
+  (area, error) = (law_area + leftover.area, leftover.error + doubt)
+  if not area.is_finite() or not error.is_finite() { return :no_law }
+
+  is_doubtful = leftover.fit == :settled and doubt > leftover.error
+  :follows(Estimate { area, error, fit: if is_doubtful { :rough } else { leftover.fit } })
+}
+
+// Returns the power of the law through a sample and the next, if there is one.
+fn power_after(index: Int, distances: Values, values: Values) -> F64? {
+  require 0 <= index < rule.sample_count - 1
+
+  (rise, run) = (values[index + 1] / values[index], distances[index + 1] / distances[index])
+  if 0.0 < rise < F64.infinity() and 1.0 < run < F64.infinity() {
+    rise.ln() / run.ln()
+  } else {
+    none
+  }
+}
+
+// Returns the share by which the law's area at the very tip may be wrong, given that the power
+// isn't constant. `reach` is the logarithm of the ratio of distances that set the law.
+fn tip_doubt(power: F64, inner_power: F64, reach: F64) -> F64 {
+  drift = max((power - inner_power).abs() - power_rounding, 0.0)
+
+  // The area lies about `depth` factors of e closer to the end. The three terms allow for a jump
+  // between the two outer samples, for a power that's off by `drift`, and for one that goes on
+  // drifting, as it does in 1 / (x * ln(x)^2).
+  depth = 1.0 / (1.0 + power)
+  (drift * (reach + 2.0 * depth + 4.0 * depth * depth / reach)).expm1()
+}
