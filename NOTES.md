@@ -18,6 +18,8 @@
 
 ## Other rules
 - A range that has zero inside it is always cut there, as if zero were a corner.
+- A corner that's the very next double to another named point or to an end is dropped. Two
+  singular points or ends that close leave a piece that can't be sampled, so the error is infinite.
 - Besides its nodes, each piece is probed just inside each end, which can be the very next double
   to a named point, or about 1e16 times as far out as a tail's start. A probe that gives NaN or
   infinity is ignored.

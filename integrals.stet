@@ -74,7 +74,22 @@ export fn Integral.new(low: F64, high: F64, corners: [F64], singular: [F64]) -> 
   if not low <= high { fail :bad_range }
   if corners.any(x => x.is_nan()) or singular.any(x => x.is_nan()) { fail :bad_point }
 
-  Integral { cover: Cover.new(Span { low, high }, singular + corners + [0.0]), singular }
+  hints = roomy_corners(corners + [0.0], singular + [low, high])
+  Integral { cover: Cover.new(Span { low, high }, singular + hints), singular }
+}
+
+// Drops each corner that would leave a piece with no double inside, whose area couldn't be known.
+// That's easily done, as by naming both 0.3 and 0.1 + 0.2.
+fn roomy_corners(corners: [F64], fixed: [F64]) -> List<F64> {
+  (all_cuts, fixed_cuts) = ((corners + fixed).sorted(), fixed.sorted())
+  corners.filter(
+    x => not has_sorted(all_cuts, x.nextafter(F64.infinity()))
+      and not has_sorted(fixed_cuts, x.nextafter(-F64.infinity()))
+  )
+}
+
+fn has_sorted(sorted: [F64], x: F64) -> Bool {
+  sorted.get(sorted.partition_point(each => each < x)) == x
 }
 
 // Calls `f` up to `budget` more times, until the estimated error meets the tolerance. Call it

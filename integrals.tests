@@ -174,3 +174,15 @@ test "an integral that diverges has an infinite error, however loose the toleran
     integral.refine(Tolerance { absolute: 10.0, relative: 0.5 }, plenty, x => 1.0 / (x - pole))
   expect answer.outcome == :stuck and answer.error == infinity
 }
+
+test "a corner may be the very next double to another named point" {
+  (low, corners, singular) = each(
+    (0.0, [0.3, 0.1 + 0.2], 9.0),
+    (0.0, [0.3, 0.3], 0.1 + 0.2),
+    (0.0, [0.1 + 0.2, 1.0.nextafter(0.0)], 0.3),
+    (-5e-324, [5e-324, 0.3], 9.0),
+  )
+
+  var integral = Integral.new(low, 1.0, corners, [singular])
+  expect integral.refine(tight, plenty, x => (x - 0.3).abs()).finds(0.29)
+}
