@@ -4,6 +4,7 @@ pub module
 
 import ./src/cover { Cover }
 import ./src/measure { Measurement }
+import ./src/running_sum { RunningSum }
 import ./src/span { Span }
 import ./src/tally { Sums, Tally }
 
@@ -138,6 +139,60 @@ export fn Integral.refine(edit self, tolerance: Tolerance, budget: Int, f: fn(F6
       :split(index) => @split(index, edit calls, f)
     }
   }
+}
+
+// One piece, in the table of running totals.
+pub data Row {
+  low: F64,
+  high: F64,
+  area: F64,
+  error: F64,
+  // The area from the start of the range to this piece's `high`, and its error.
+  running_area: F64,
+  running_error: F64,
+}
+
+// Returns a row for each piece, from left to right. The last row's running totals are the answer's
+// area and error, to within rounding.
+export fn Integral.running_totals(self) -> List<Row> {
+  // **No gap and no overlap.**
+  claim (result.size == 0) == (@cover.range.low == @cover.range.high)
+  claim if result.size > 0 {
+    result[0].low == @cover.range.low and result[result.size - 1].high == @cover.range.high
+  }
+
+  claim every row in result { row.low < row.high }
+  claim every i in 1..result.size { result[i - 1].high == result[i].low }
+
+  order = @cover.in_order()
+  var rows = List<Row>(), area = RunningSum {}, running_error = 0.0
+  for done, index in order {
+    invariant rows.size == done
+    invariant every i in 0..done {
+      identical(Span { low: rows[i].low, high: rows[i].high }, @cover.pieces[order[i]].span)
+    }
+
+    span = @cover.pieces[index].span
+    found = @records.get(index)?.found else measure.unknown(:not_measured)
+    area.add(found.area)
+    running_area = area.value()
+    running_error = if running_area.is_finite() {
+      running_error + found.error
+    } else {
+      F64.infinity()
+    }
+
+    rows.push(Row {
+      low: span.low,
+      high: span.high,
+      area: found.area,
+      error: found.error,
+      running_area,
+      running_error,
+    })
+  }
+
+  rows
 }
 
 fn Tolerance.accepts(self, area: F64, error: F64) -> Bool {

@@ -186,3 +186,27 @@ test "a corner may be the very next double to another named point" {
   var integral = Integral.new(low, 1.0, corners, [singular])
   expect integral.refine(tight, plenty, x => (x - 0.3).abs()).finds(0.29)
 }
+
+test "the running totals of a density are its distribution function" {
+  var integral = Integral.new(-infinity, infinity, [1.96, -1.96], [])
+  answer = integral.refine(tight, plenty, normal)
+  rows = integral.running_totals()
+  expect rows.any(row => row.high == 1.96) and rows.any(row => row.high == -1.96)
+
+  for row in rows {
+    expect row.running_area.is_near((-row.high / 2.0.sqrt()).erfc() / 2.0, row.running_error)
+  }
+
+  last = rows[rows.size - 1]
+  expect last.running_area.is_near(answer.area, 1e-15)
+  expect last.running_error.is_near(answer.error, 1e-15 * answer.error)
+  expect rows.sum(row => row.area).is_near(1.0, 1e-14)
+}
+
+test "a piece that the budget didn't reach is in the table, with an infinite error" {
+  var integral = Integral.new(0.0, 2.0, [1.0], [])
+  _ = integral.refine(tight, calls_per_step - 1, _ => 3.0)
+  [first, second] = integral.running_totals() else panic("there are two pieces")
+  expect first.running_area.is_near(3.0, first.running_error) and first.running_error < 1e-13
+  expect second.area == 0.0 and second.error == infinity and second.running_error == infinity
+}

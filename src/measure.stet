@@ -16,7 +16,8 @@ pub type Finding =
   | divergent
   // Some values weren't finite, or their sum wasn't.
   | undefined  // No value was finite.
-  | no_room    // There's no double inside it.
+  | not_measured
+  | no_room  // There's no double inside it.
 
 pub data Measurement { area: F64, error: F64, finding: Finding }
 
