@@ -26,3 +26,7 @@
 - An infinite tail is split at most 200 times, which takes it about 1e60 times as far out as its
   last named point (or as 1). Further out, ordinary formulas overflow to 0 and would hide a
   divergence. Naming a corner further out moves this horizon.
+- A place has resisted if its area is unknown, or if its error is more than 100 roundings of the
+  whole area and it either can't be improved or is still rough after 8 splits.
+- Once the tolerance is out of reach, the other pieces are still refined until they're the smaller
+  part of the error, and only then is the answer "stuck".

@@ -3,7 +3,8 @@
 pub module
 
 import ./src/cover { Cover }
-import ./src/measure { Measurement }
+import ./src/measure
+import ./src/record { Record }
 import ./src/running_sum { RunningSum }
 import ./src/span { Span }
 import ./src/tally { Sums, Tally }
@@ -57,9 +58,6 @@ pub type Integral {
   claim every method {
     identical(@singular, old @singular) and identical(@cover.range, old @cover.range)
   }
-
-// `depth` is how many splits led to the piece.
-data Record { found: Measurement, depth: Int }
 
 // Begins an integral from `low` to `high`, which may be infinite. `corners` are where the function
 // bends or jumps, and `singular` are where it must never be called. They may be in any order, and
@@ -195,6 +193,37 @@ export fn Integral.running_totals(self) -> List<Row> {
   rows
 }
 
+pub type Reason = record.Reason
+
+// A stretch that resisted refinement, and the error that's left in it.
+pub data Place { low: F64, high: F64, error: F64, reason: Reason }
+
+// A piece whose error is less than this share of the pieces' areas, taken without their signs, has
+// about as little as rounding allows.
+const negligible_share = 100.0 * F64.epsilon()
+
+// Returns the places that have resisted refinement so far, from left to right. Neighboring pieces
+// that resist for the same reason are one place. There can be some even if the answer converged.
+export fn Integral.resistant_places(self) -> List<Place> {
+  negligible = @records.sum(each => negligible_share * each.found.area.abs())
+
+  var places = List<Place>()
+  for index in @cover.in_order() {
+    known = @records.get(index) else continue
+    span = @cover.pieces[index].span
+    reason = known.resistance(span, negligible) else continue
+
+    if edit places.last() is some(last) and last.high == span.low and last.reason == reason {
+      last.high = span.high
+      last.error += known.found.error
+    } else {
+      places.push(Place { low: span.low, high: span.high, error: known.found.error, reason })
+    }
+  }
+
+  places
+}
+
 fn Tolerance.accepts(self, area: F64, error: F64) -> Bool {
   area.is_finite() and error.is_finite() and (error <= @absolute or error <= @relative * area.abs())
 }
@@ -247,18 +276,7 @@ fn Integral.measure_piece(edit self, index: Size, depth: Int, edit calls: Int, f
   require index <= @records.size and index < @cover.pieces.size
 
   span = @cover.pieces[index].span
-  record = Record { found: measure.measure(span, edit calls, f), depth }
-  if index < @records.size { @records[index] = record } else { @records.push(record) }
-
-  is_open = record.found.finding is :smooth | :rough | :divergent | :partly_undefined
-    and can_split(span, depth)
-  @tally.put(index, record.found.area, record.found.error, is_open)
-}
-
-// A tail is followed for 60 orders of magnitude. Much further out, a formula such as
-// x / (1 + x * x) overflows and gives 0, and its divergent integral would seem to converge.
-const deepest_tail = 200
-
-fn can_split(span: Span, depth: Int) -> Bool {
-  span.middle() is not none and not (span.is_tail() and depth >= deepest_tail)
+  latest = Record { found: measure.measure(span, edit calls, f), depth }
+  if index < @records.size { @records[index] = latest } else { @records.push(latest) }
+  @tally.put(index, latest.found.area, latest.found.error, latest.is_open(span))
 }

@@ -210,3 +210,50 @@ test "a piece that the budget didn't reach is in the table, with an infinite err
   expect first.running_area.is_near(3.0, first.running_error) and first.running_error < 1e-13
   expect second.area == 0.0 and second.error == infinity and second.running_error == infinity
 }
+
+fn places_of(low: F64, high: F64, f: fn(F64) -> F64) -> List<Place> {
+  var integral = Integral.new(low, high, [], [])
+  _ = integral.refine(tight, plenty, f)
+  integral.resistant_places()
+}
+
+test "nothing resists in a smooth function" {
+  expect places_of(-infinity, infinity, normal).is_empty()
+  expect places_of(0.0, 1.0, x => (200.0 * x).cos()).is_empty()
+}
+
+test "jumps that weren't named are found" {
+  [first, second] =
+    places_of(0.0, 1.0, x => if 0.3 < x < 0.7 { 1.0 } else { 0.0 }) else panic("two")
+  expect first.reason == :rough and 0.3 - 1e-9 < first.low < 0.3 < first.high < 0.3 + 1e-9
+  expect second.reason == :rough and 0.7 - 1e-9 < second.low < 0.7 < second.high < 0.7 + 1e-9
+}
+
+test "a singular point that wasn't named is pinned down as far as doubles allow" {
+  places = places_of(0.0, 1.0, x => 1.0 / (x * x - 0.5).abs().sqrt())
+  worst = places.max_by(place => place.error) else panic("there's a place")
+  expect worst.reason == :resolution and worst.low < 0.5.sqrt() < worst.high
+  expect places.all(place => place.low > 0.7 and place.high < 0.71)
+}
+
+test "a divergence is reported at its end" {
+  [pole] = places_of(0.0, 1.0, x => 1.0 / (1.0 - x)).filter(place => place.error == infinity)
+    else panic("one")
+  expect pole.reason == :divergent and pole.low > 1.0 - 1e-11 and pole.high == 1.0
+
+  [tail] = places_of(1.0, infinity, x => 1.0 / x) else panic("one")
+  expect tail.reason == :divergent and tail.high == infinity
+}
+
+test "a stretch of NaNs is one place" {
+  [place] = places_of(0.0, 2.0, x => (x - 0.7).sqrt()).filter(each => each.error == infinity)
+    else panic("one")
+  expect place.reason == :not_finite and place.low == 0.0 and place.high.is_near(0.7, 1e-11)
+}
+
+test "the gap between two singular points that are neighboring doubles is reported" {
+  var integral = Integral.new(0.0, 1.0, [], [0.3, 0.1 + 0.2])
+  expect integral.refine(tight, plenty, x => x).outcome == :stuck
+  expect integral.resistant_places()
+    == [Place { low: 0.3, high: 0.1 + 0.2, error: infinity, reason: :resolution }]
+}

@@ -1,0 +1,49 @@
+// What's known about a piece that's been measured: whether to split it, and whether it resists.
+
+import ./measure { Measurement }
+import ./span { Span }
+
+// `depth` is how many splits led to the piece.
+pub data Record { found: Measurement, depth: Int }
+
+// A tail is followed for 60 orders of magnitude. Much further out, a formula such as
+// x / (1 + x * x) overflows and gives 0, and its divergent integral would seem to converge.
+const deepest_tail = 200
+
+// Returns whether the piece can be split, and that may help.
+pub fn Record.is_open(self, span: Span) -> Bool {
+  @found.finding is :smooth | :rough | :divergent | :partly_undefined
+    and span.middle() is not none
+    and not (span.is_tail() and @depth >= deepest_tail)
+}
+
+// Why a place resisted refinement.
+pub type Reason =
+  // It's still rough after many splits. Look there for a corner or a singular point to name, or for
+  // noise or fast waves.
+  | rough
+  // Doubles are too coarse there, or a tail is too long, for more splitting to help.
+  | resolution
+  // The function grows like 1 / x, or a tail shrinks no faster than that, so the area seems
+  // infinite.
+  | divergent
+  // The function gave NaN or infinity, or its area overflowed.
+  | not_finite
+
+// A piece that's rough after this many splits has resisted them.
+const patience = 8
+
+// Returns why the piece resists refinement, if it does. An error up to `negligible` doesn't count.
+pub fn Record.resistance(self, span: Span, negligible: F64) -> Reason? {
+  match @found.finding {
+    :not_measured => none
+    :divergent => :divergent
+    :partly_undefined | :undefined => :not_finite
+    :no_room => :resolution
+    :settled | :smooth | :rough => {
+      if @found.error <= negligible { return none }
+      if not @is_open(span) { return :resolution }
+      if @found.finding == :rough and @depth >= patience { :rough } else { none }
+    }
+  }
+}
