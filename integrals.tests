@@ -257,3 +257,10 @@ test "the gap between two singular points that are neighboring doubles is report
   expect integral.resistant_places()
     == [Place { low: 0.3, high: 0.1 + 0.2, error: infinity, reason: :resolution }]
 }
+
+test "a steep power that only holds at the very tip doesn't end the refinement" {
+  freedom = 18.011128522893319
+  truth = (freedom * pi).sqrt() * (freedom / 2.0).gamma() / ((freedom + 1.0) / 2.0).gamma()
+  student = integrate(-infinity, infinity, x => (1.0 + x * x / freedom).pow(-(freedom + 1.0) / 2.0))
+  expect student.finds(truth)
+}

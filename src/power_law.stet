@@ -45,6 +45,9 @@ pub fn judge(distances: Values, values: Values, jitter: F64) -> Verdict {
   (area, error) = (law_area + leftover.area, leftover.error + doubt)
   if not area.is_finite() or not error.is_finite() { return :no_law }
 
+  // If the law and the leftover mostly cancel, their rounding is no measure of what can be had.
+  if law_area.abs() > 4.0 * area.abs() { return :no_law }
+
   is_doubtful = leftover.fit == :settled and doubt > leftover.error
   :follows(Estimate { area, error, fit: if is_doubtful { :rough } else { leftover.fit } })
 }
