@@ -264,3 +264,10 @@ test "a steep power that only holds at the very tip doesn't end the refinement" 
   student = integrate(-infinity, infinity, x => (1.0 + x * x / freedom).pow(-(freedom + 1.0) / 2.0))
   expect student.finds(truth)
 }
+
+test "a peak beyond the outer nodes is sought, though the samples are far below the tolerance" {
+  loose = Tolerance { absolute: 1e-6, relative: 0.0 }
+  var near = Integral.new(0.0, infinity, [], []), far = Integral.new(0.0, infinity, [], [])
+  expect near.refine(loose, plenty, x => 1e5 * (x * 1e5).powi(3) * (-x * 1e5).exp()).finds(6.0)
+  expect far.refine(loose, plenty, x => (-x / 1e13).exp() / 1e13).finds(1.0)
+}

@@ -11,8 +11,11 @@ pub const calls_per_piece = rule.sample_count
 pub type Finding =
   | settled  // Only rounding is left in its error.
   | smooth
-  | rough             // The nodes don't resolve the function.
-  | partly_undefined  // It grows like 1 / x, or faster, toward one end.
+  | rough  // The nodes don't resolve the function.
+  // There may be a peak beyond the outer nodes.
+  | partly_undefined
+  | hidden_peak
+  // It grows like 1 / x, or faster, toward one end.
   | divergent
   // Some values weren't finite, or their sum wasn't.
   | undefined  // No value was finite.
@@ -74,6 +77,7 @@ fn assess(span: Span, xs: Values, take values: Values) -> Measurement {
     for end in End.all {
       match judge_end(span, end, xs, values) {
         :no_law => {}
+        :hides_peak => return unknown(:hidden_peak)
         :diverges => return unknown(:divergent)
         :follows(better) => if better.error < estimate.error { estimate = better }
       }

@@ -16,10 +16,21 @@ const divergent_power = -1.0 + 1e-9
 // How far rounding alone can move a power that's worked out from two samples.
 const power_rounding = 16.0 * F64.epsilon()
 
-pub type Verdict = no_law | diverges | follows(Estimate)
+pub type Verdict = no_law | hides_peak | diverges | follows(Estimate)
 
 // The samples are in order of their distance from the end.
 pub fn judge(distances: Values, values: Values, jitter: F64) -> Verdict {
+  verdict = fit_law(distances, values, jitter)
+  if verdict is not :diverges and climbs_steeply(distances, values) { :hides_peak } else { verdict }
+}
+
+// Returns whether the outer nodes climb toward the end faster than 1 / d. There may be a peak
+// between them and the probe then, and nothing bounds its area, however small the samples are.
+fn climbs_steeply(distances: Values, values: Values) -> Bool {
+  values[1].abs() * distances[1] > values[2].abs() * distances[2] >= values[3].abs() * distances[3]
+}
+
+fn fit_law(distances: Values, values: Values, jitter: F64) -> Verdict {
   // The two outermost samples set the law, and the third checks it.
   outer = if values[0].is_finite() { 0 } else { 1 }
   power = power_after(outer, distances, values) else return :no_law

@@ -12,7 +12,7 @@ const deepest_tail = 200
 
 // Returns whether the piece can be split, and that may help.
 pub fn Record.is_open(self, span: Span) -> Bool {
-  @found.finding is :smooth | :rough | :divergent | :partly_undefined
+  @found.finding is :smooth | :rough | :hidden_peak | :divergent | :partly_undefined
     and span.middle() is not none
     and not (span.is_tail() and @depth >= deepest_tail)
 }
@@ -40,10 +40,10 @@ pub fn Record.resistance(self, span: Span, negligible: F64) -> Reason? {
     :divergent => :divergent
     :partly_undefined | :undefined => :not_finite
     :no_room => :resolution
-    :settled | :smooth | :rough => {
+    :settled | :smooth | :rough | :hidden_peak => {
       if @found.error <= negligible { return none }
       if not @is_open(span) { return :resolution }
-      if @found.finding == :rough and @depth >= patience { :rough } else { none }
+      if @found.finding != :smooth and @depth >= patience { :rough } else { none }
     }
   }
 }
