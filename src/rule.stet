@@ -70,7 +70,7 @@ fn lagrange_weights_at_zero() -> [F64; node_count] {
 }
 
 // At a corner or a jump, the fine estimate can be further from the truth than from the coarse one.
-const safety_factor = 30.0
+const safety_factor = 100.0
 
 // The rounding that's allowed for in the function's values and in the sums of them.
 pub const value_rounding = 20.0 * F64.epsilon()

@@ -12,3 +12,9 @@ compile() {
 compile demo
 dist/demo > dist/demo.txt
 diff hosts/c/demo.expected dist/demo.txt
+
+compile accuracy
+dist/accuracy
+
+compile tests
+dist/tests

@@ -1,0 +1,150 @@
+// Tests what only a C caller shows: nested and concurrent use, refusals, hostile functions and size.
+// An argument sets the budget of the largest run.
+#include <float.h>
+#include <math.h>
+#include <pthread.h>
+#include <stdio.h>
+#include <stdlib.h>
+#include "integrals.h"
+
+#define EXPECT(condition) \
+  ((condition) ? (void)0 : (printf("FAILED at line %d: %s\n", __LINE__, #condition), exit(1)))
+
+static const integrals_F64Slice no_points = {NULL, 0};
+static const integrals_Tolerance tight = {.absolute = 0, .relative = 1e-10};
+
+static integrals_Answer integrate(double low, double high, integrals_Integral_refine_f f, void *context) {
+  integrals_Integral integral = integrals_Integral_new(low, high, no_points, no_points).ok;
+  integrals_Answer answer = integrals_Integral_refine(&integral, &tight, 100000, f, context).ok;
+  integrals_drop_Integral(&integral);
+  EXPECT(answer.outcome == integrals_Outcome_converged);
+  return answer;
+}
+
+// Checks that the table runs from end to end, and adds up to the answer.
+static void check_table(const integrals_Integral *integral, double low, double high, integrals_Answer answer) {
+  integrals_RowList rows = integrals_Integral_running_totals(integral);
+  double reached = low, total = 0, size = 0;
+  for (size_t i = 0; i < rows.size; i++) {
+    EXPECT(rows.data[i].low == reached && rows.data[i].high > reached && rows.data[i].error >= 0);
+    reached = rows.data[i].high, total = rows.data[i].running_area, size += fabs(rows.data[i].area);
+  }
+  EXPECT(reached == high);
+
+  // The two are added in different orders, so within rounding of DBL_MAX either may overflow.
+  double rounding = 20 * DBL_EPSILON * size;
+  EXPECT(isinf(size + rounding) || fabs(total - answer.area) <= rounding);
+  integrals_drop_RowList(&rows);
+}
+
+static double bell(void *x, double y) { return exp(-*(double *)x * *(double *)x - y * y); }
+
+static double slice_of_bell(void *context, double x) {
+  (void)context;
+  return integrate(0, INFINITY, bell, &x).area;
+}
+
+static void *integrate_bell_twice(void *area) {
+  *(double *)area = integrate(0, 5, slice_of_bell, NULL).area;
+  return NULL;
+}
+
+static void test_nested_integrals_on_several_threads(void) {
+  pthread_t threads[4];
+  double areas[4];
+  for (int i = 0; i < 4; i++) EXPECT(pthread_create(&threads[i], NULL, integrate_bell_twice, &areas[i]) == 0);
+  for (int i = 0; i < 4; i++) pthread_join(threads[i], NULL);
+  for (int i = 0; i < 4; i++) EXPECT(areas[i] == areas[0] && fabs(areas[i] - M_PI / 4 * erf(5)) < 1e-10);
+}
+
+static void test_refusals(void) {
+  integrals_IntegralOrProblem made = integrals_Integral_new(1, 0, no_points, no_points);
+  EXPECT(made.kind == integrals_IntegralOrProblem_failed && made.failed == integrals_Problem_bad_range);
+
+  made = integrals_Integral_new(0, 1, no_points, no_points);
+  integrals_AnswerOrProblem run = integrals_Integral_refine(&made.ok, &tight, -1, slice_of_bell, NULL);
+  EXPECT(run.kind == integrals_AnswerOrProblem_failed && run.failed == integrals_Problem_bad_budget);
+  integrals_drop_Integral(&made.ok);
+}
+
+// Returns a number at an extreme of what doubles hold, or a few doubles away from one.
+static double odd_number(void) {
+  static const double seeds[] = {0, DBL_MIN, 1e-160, 0.3, 1, 1e16, 1e160, 1e305, DBL_MAX, INFINITY};
+  double x = seeds[lrand48() % 10];
+  for (int steps = lrand48() % 3; steps > 0; steps--) x = nextafter(x, lrand48() % 2 ? INFINITY : 0);
+  return lrand48() % 2 ? x : -x;
+}
+
+typedef struct { double low, high, singular[3], level; int kind; int64_t calls; } Watch;
+
+static double hostile(void *context, double x) {
+  Watch *watch = context;
+  watch->calls++;
+  EXPECT(watch->low < x && x < watch->high);
+  for (int i = 0; i < 3; i++) EXPECT(x != watch->singular[i]);
+
+  switch (watch->kind) {
+    case 0: return watch->level;
+    case 1: return watch->level / (x - watch->singular[0]);
+    case 2: return watch->level * exp(-fabs(x));
+    case 3: return lrand48() % 50 ? drand48() : NAN;
+    default: return odd_number();
+  }
+}
+
+static void test_hostile_functions_on_odd_ranges(void) {
+  for (int i = 0; i < 5000; i++) {
+    double a = odd_number(), b = odd_number(), corners[] = {odd_number(), odd_number()};
+    Watch watch = {.low = fmin(a, b), .high = fmax(a, b), .level = odd_number(), .kind = i % 5};
+    for (int j = 0; j < 3; j++) watch.singular[j] = odd_number();
+    integrals_Integral integral = integrals_Integral_new(watch.low, watch.high,
+        (integrals_F64Slice){corners, 2}, (integrals_F64Slice){watch.singular, 3}).ok;
+
+    int64_t budget = lrand48() % 5000;
+    integrals_Answer answer = integrals_Integral_refine(&integral, &tight, budget, hostile, &watch).ok;
+    EXPECT(answer.calls == watch.calls && watch.calls <= budget && answer.error >= 0);
+    check_table(&integral, watch.low, watch.high, answer);
+
+    // Whatever leaves the area unknown is named.
+    integrals_PlaceList places = integrals_Integral_resistant_places(&integral);
+    bool is_unknown = answer.outcome == integrals_Outcome_stuck && isinf(answer.error);
+    EXPECT(!is_unknown || !isfinite(answer.area) || places.size > 0);
+    integrals_drop_PlaceList(&places);
+    integrals_drop_Integral(&integral);
+  }
+}
+
+static double stairs(void *context, double x) { return (void)context, floor(x); }
+static double fast_wave(void *context, double x) { return (void)context, 2 + sin(1e12 * x); }
+
+static void test_many_corners(void) {
+  enum { count = 200000 };
+  static double corners[count];
+  for (int i = 0; i < count; i++) corners[i] = i * 7919L % count;
+
+  integrals_Integral integral = integrals_Integral_new(0, count, (integrals_F64Slice){corners, count}, no_points).ok;
+  integrals_Answer answer = integrals_Integral_refine(&integral, &tight, INT64_MAX, stairs, NULL).ok;
+  EXPECT(answer.outcome == integrals_Outcome_converged && answer.calls == count * integrals_calls_per_step / 2);
+  EXPECT(fabs(answer.area - (count - 1.0) * count / 2) <= answer.error);
+  check_table(&integral, 0, count, answer);
+  integrals_drop_Integral(&integral);
+}
+
+static void test_a_large_budget(int64_t budget) {
+  integrals_Integral integral = integrals_Integral_new(0, 1, no_points, no_points).ok;
+  integrals_Answer answer = integrals_Integral_refine(&integral, &tight, budget, fast_wave, NULL).ok;
+  EXPECT(answer.outcome == integrals_Outcome_out_of_calls && budget - answer.calls < integrals_calls_per_step);
+  EXPECT(fabs(answer.area - 2) <= answer.error);
+  check_table(&integral, 0, 1, answer);
+  integrals_drop_Integral(&integral);
+}
+
+int main(int argc, char **argv) {
+  srand48(1);
+  test_nested_integrals_on_several_threads();
+  test_refusals();
+  test_hostile_functions_on_odd_ranges();
+  test_many_corners();
+  test_a_large_budget(argc > 1 ? atoll(argv[1]) : 10000000);
+  puts("The C tests passed.");
+}
