@@ -114,6 +114,10 @@ test "infinite ranges" {
   expect integrate(0.0, infinity, x => x.powi(20) * (-x).exp()).finds(2432902008176640000.0)
 }
 
+test "a tail that's negligible isn't chased" {
+  expect integrate(-infinity, infinity, normal).calls < 600
+}
+
 test "heavy tails" {
   expect integrate(-infinity, infinity, x => 1.0 / (1.0 + x * x)).finds(pi)
   expect integrate(1e100, infinity, x => 1e100 / (x * x)).finds(1.0)
@@ -270,4 +274,12 @@ test "a peak beyond the outer nodes is sought, though the samples are far below 
   var near = Integral.new(0.0, infinity, [], []), far = Integral.new(0.0, infinity, [], [])
   expect near.refine(loose, plenty, x => 1e5 * (x * 1e5).powi(3) * (-x * 1e5).exp()).finds(6.0)
   expect far.refine(loose, plenty, x => (-x / 1e13).exp() / 1e13).finds(1.0)
+}
+
+test "a pole that wasn't named doesn't pass for an area, however loose the tolerance" {
+  pole = F64(each(1..100)).sqrt() / 10.0
+  var integral = Integral.new(0.0, 1.0, [], [])
+  loose = Tolerance { absolute: 10.0, relative: 0.5 }
+  answer = integral.refine(loose, plenty, x => 1.0 / (x - pole).abs())
+  expect answer.outcome == :stuck and answer.error == infinity
 }

@@ -1,5 +1,6 @@
 // Measures one piece. This is the only module that calls the caller's function.
 
+import arrays
 import ./power_law
 import ./rule { Values }
 import ./span { End, Point, Span }
@@ -12,7 +13,7 @@ pub type Finding =
   | settled  // Only rounding is left in its error.
   | smooth
   | rough  // The nodes don't resolve the function.
-  // There may be a peak beyond the outer nodes.
+  // There may be a peak or a pole between two samples.
   | partly_undefined
   | hidden_peak
   // It grows like 1 / x, or faster, toward one end.
@@ -84,6 +85,10 @@ fn assess(span: Span, xs: Values, take values: Values) -> Measurement {
     }
   }
 
+  if estimate.fit == :rough and power_law.has_inner_pole(distances_from(span, :low, xs), values) {
+    return unknown(:hidden_peak)
+  }
+
   (area, error) = (estimate.area * span.scale() * unit, estimate.error * span.scale() * unit)
   if not area.is_finite() or not error.is_finite() { return unknown(:partly_undefined) }
 
@@ -99,12 +104,15 @@ fn assess(span: Span, xs: Values, take values: Values) -> Measurement {
 }
 
 fn judge_end(span: Span, end: End, xs: Values, values: Values) -> power_law.Verdict {
-  var distances = xs, ordered = values
-  for edit each in distances { each = span.distance(end, each) }
+  var distances = distances_from(span, end, xs), ordered = values
   if end == :high {
     distances.reverse()
     ordered.reverse()
   }
 
   power_law.judge(distances, ordered, span.grain() / 2.0)
+}
+
+fn distances_from(span: Span, end: End, xs: Values) -> Values {
+  arrays.map(xs, x => span.distance(end, x))
 }

@@ -30,6 +30,27 @@ fn climbs_steeply(distances: Values, values: Values) -> Bool {
   values[1].abs() * distances[1] > values[2].abs() * distances[2] >= values[3].abs() * distances[3]
 }
 
+// Returns whether the nodes climb toward their highest one as they would toward a pole beside it.
+// The distances may be from either end.
+pub fn has_inner_pole(distances: Values, values: Values) -> Bool {
+  var top = 1
+  for index in 2..=rule.node_count {
+    if values[index].abs() > values[top].abs() { top = index }
+  }
+
+  away = if 2 * top < rule.sample_count { 1 } else { -1 }
+  if values[top - away].abs() > values[top].abs() { return false }  // It's a slope up to a probe.
+
+  // Going away from a pole, 1 / |f| rises from zero in a straight line, or faster.
+  (a, b, c) = (top + away, top + 2 * away, top + 3 * away)
+  (near, middle, far) = (1.0 / values[a].abs(), 1.0 / values[b].abs(), 1.0 / values[c].abs())
+  near_slope = (middle - near) / (distances[b] - distances[a]).abs()
+  far_slope = (far - middle) / (distances[c] - distances[b]).abs()
+  room = (distances[a] - distances[top - away]).abs()
+
+  far.is_finite() and far_slope >= 0.99 * near_slope and near <= near_slope * room
+}
+
 fn fit_law(distances: Values, values: Values, jitter: F64) -> Verdict {
   // The two outermost samples set the law, and the third checks it.
   outer = if values[0].is_finite() { 0 } else { 1 }

@@ -133,13 +133,8 @@ static int check(const char *name, integrals_Integral_refine_f f, void (*draw)(C
       int64_t budget = run == 0 ? (int64_t)uniform(500, 2000) : 100000;
       integrals_Answer answer = integrals_Integral_refine(&integral, &tolerance, budget, f, &k).ok;
       double miss = fabsl(answer.area - k.truth);
-
-      // If the budget ends before a node has landed on a spike, nothing can tell its height. The
-      // error then only has to show that no digit is known.
-      bool is_early = f == spike && run == 0 && answer.outcome == integrals_Outcome_out_of_calls;
-      bool is_honest = miss <= answer.error || (is_early && answer.error > answer.area);
       bool is_due = run == 1 && tolerance.relative >= reach;
-      if (!is_honest || (is_due && answer.outcome != integrals_Outcome_converged)) {
+      if (!(miss <= answer.error) || (is_due && answer.outcome != integrals_Outcome_converged)) {
         if (failures++ < 3) {
           printf("FAILED %s(%.17g, %.17g, %.17g) to %g: outcome %d, error %g, true error %g\n", name,
                  k.a, k.b, k.c, tolerance.relative, answer.outcome, answer.error, miss);
