@@ -110,7 +110,8 @@ export fn Integral.refine(edit self, tolerance: Tolerance, budget: Int, f: fn(F6
 
   claim if succeeds and result.outcome == :out_of_calls { budget - result.calls < calls_per_step }
 
-  // **Outcome.**
+  // **Outcome.** Running out of calls is never reported as being stuck.
+  claim if succeeds and result.outcome == :stuck { @next_step(tolerance) is none }
   claim if succeeds {
     (result.outcome == :converged)
       == (result.area.is_finite()
