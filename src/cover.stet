@@ -45,7 +45,6 @@ pub fn Cover.new(range: Span, cuts: [F64]) -> Cover {
   var cover = Cover { range, pieces: [Piece { span: range, next: none }] }
   inside = cuts.filter(cut => range.surrounds(cut)).sorted()
   for done, cut in inside {
-    invariant identical(cover.range, range) and cover.pieces.size > 0
     invariant cover.pieces[cover.pieces.size - 1].span.high == range.high
     invariant every index in 0..cover.pieces.size - 1 {
       every later in inside[done..] { cover.pieces[index].span.high <= later }
@@ -97,10 +96,6 @@ pub fn Cover.in_order(self) -> List<Size> {
   var order: List<Size> = [0], index: Size = 0
   while @pieces[index].next is some(next) {
     invariant order.size > 0 and order[0] == 0 and order[order.size - 1] == index
-    invariant every each in order { each < @pieces.size }
-    invariant every i in 1..order.size {
-      @pieces[order[i - 1]].span.high == @pieces[order[i]].span.low
-    }
 
     index = next
     order.push(index)

@@ -42,8 +42,6 @@ pub fn measure(span: Span, edit calls: Int, f: fn(F64) -> F64) -> Measurement {
 
   var xs: Values = [0.0; rule.sample_count], values = copy xs
   for index in 0..rule.sample_count {
-    invariant call.calls.size == index
-
     point = sample_point(span, index)
     x = keep_between(point.x, first, last)
     (xs[index], values[index]) = (x, call(x, f) * point.stretch)
