@@ -13,7 +13,7 @@
 4. I'm told "converged" only if the estimated error meets my tolerance. If the budget ran out
    first, I'm told that.
 5. The estimated error doesn't flatter the answer, and an integral that diverges isn't passed off
-   as a number.
+   as a number, as far as sampling can tell.
 6. Stopping and continuing later costs me nothing: I get the same answer for the same calls.
 
 ## Other rules
