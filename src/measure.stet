@@ -1,6 +1,5 @@
 // Measures one piece. This is the only module that calls the caller's function.
 
-import arrays
 import ./power_law
 import ./rule { Values }
 import ./span { End, Point, Span }
@@ -112,5 +111,7 @@ fn judge_end(span: Span, end: End, xs: Values, values: Values) -> power_law.Verd
 }
 
 fn distances_from(span: Span, end: End, xs: Values) -> Values {
-  arrays.map(xs, x => span.distance(end, x))
+  var distances = xs
+  for edit each in distances { each = span.distance(end, each) }
+  distances
 }
