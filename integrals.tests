@@ -283,3 +283,37 @@ test "a pole that wasn't named doesn't pass for an area, however loose the toler
   answer = integral.refine(loose, plenty, x => 1.0 / (x - pole).abs())
   expect answer.outcome == :stuck and answer.error == infinity
 }
+
+const relative_only = Tolerance { absolute: 0.0, relative: 1e-8 }
+const with_absolute = Tolerance { absolute: 1e-8, relative: 1e-8 }
+
+fn integrate_to(tolerance: Tolerance, low: F64, high: F64, f: fn(F64) -> F64) -> Answer {
+  var integral = Integral.new(low, high, [], [])
+  integral.refine(tolerance, plenty, f)
+}
+
+// It converged, to seven digits of the truth.
+fn Answer.is_about(self, truth: F64) -> Bool {
+  @outcome == :converged and @area.is_near(truth, 1e-7 * truth.abs())
+}
+
+fn bell(mean: F64, deviation: F64, x: F64) -> F64 { normal((x - mean) / deviation) / deviation }
+
+test "a peak that one call hit isn't lost when its piece is split" {
+  expect integrate_to(relative_only, -infinity, infinity, x => bell(75.4, 0.4, x)).is_about(1.0)
+
+  mixture =
+    integrate_to(with_absolute, -infinity, infinity, x => (normal(x) + bell(75.4, 0.4, x)) / 2.0)
+  expect mixture.is_about(1.0)
+}
+
+test "a box that one call hit isn't lost, with or without a background" {
+  level = each(0.0, 1.0)
+  answer =
+    integrate_to(relative_only, 0.0, 100.0, x => if 96.0 < x < 97.0 { level + 1.0 } else { level })
+  expect answer.is_about(100.0 * level + 1.0)
+}
+
+test "a function that's odd where a piece is split converges" {
+  expect integrate_to(relative_only, 0.0, 1.0, x => if x == 0.5 { 5.0 } else { x }).is_about(0.5)
+}
