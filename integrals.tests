@@ -317,3 +317,86 @@ test "a box that one call hit isn't lost, with or without a background" {
 test "a function that's odd where a piece is split converges" {
   expect integrate_to(relative_only, 0.0, 1.0, x => if x == 0.5 { 5.0 } else { x }).is_about(0.5)
 }
+
+// Ordinary functions, which between them take each way of measuring a piece.
+table Background | low: F64  | high: F64 | area: F64 {
+  nothing        | 0.0       | 100.0     | 0.0
+  level          | 0.0       | 100.0     | 100.0
+  wave           | 0.0       | 1.0       | 2.0 + (60.0).sin() / 60.0
+  kink           | 0.0       | 1.0       | 0.29
+  jump           | 0.0       | 1.0       | 0.3
+  power          | 0.0       | 1.0       | 2.0
+  density        | -infinity | infinity  | 1.0
+}
+
+fn Background.at(self, x: F64) -> F64 {
+  match self {
+    :nothing => 0.0
+    :level => 1.0
+    :wave => 2.0 + (60.0 * x).cos()
+    :kink => (x - 0.3).abs()
+    :jump => if x < 0.3 { 1.0 } else { 0.0 }
+    :power => 1.0 / (1.0 - x).sqrt()
+    :density => normal(x)
+  }
+}
+
+const six_digits = Tolerance { absolute: 0.0, relative: 1e-6 }
+
+fn Background.integrate(self, f: fn(F64) -> F64) -> Answer {
+  integrate_to(six_digits, @low, @high, f)
+}
+
+// Returns some 100 of the points at which the background is called, from the first to the last. A
+// function that differs from it only near one of them is sure to be called there too.
+fn Background.called_points(self) -> List<F64> {
+  var points = List<F64>()
+  _ = @integrate(x => {
+    points.push(x)
+    @at(x)
+  })
+
+  points.chunks(points.size.ceil_div(100)).map(chunk => chunk[0])
+}
+
+test "whichever call hits a box, the box is in the area" {
+  (background, height, share) = (each(Background.all), each(30.0, -0.1), each(1e-3, 1e-5))
+  for point in background.called_points() {
+    // The power is 7e7 at its probe, where the box can't be told from a slight change in the power.
+    if background.at(point) > 1e6 { continue }
+
+    reach = share * max(point.abs(), 1.0)
+    (low, high) = (max(point - reach, background.low), min(point + reach, background.high))
+    answer = background.integrate(x => background.at(x) + if low < x < high { height } else { 0.0 })
+    expect answer.finds(background.area + height * (high - low))
+  }
+}
+
+test "whichever node hits a stretch that isn't finite, the error is infinite" {
+  (background, value) = (each(Background.all), each(F64.nan(), infinity))
+  var integral = Integral.new(background.low, background.high, [], [])
+  _ = integral.refine(six_digits, plenty, x => background.at(x))
+
+  // Where a piece ends or would be split, it's left to the probes, which are ignored if they aren't
+  // finite.
+  var ends = List<F64>()
+  for row in integral.running_totals() {
+    ends.extend([row.low, row.high, Span { low: row.low, high: row.high }.middle() else row.low])
+  }
+
+  for point in background.called_points() {
+    if point.abs() > 1e15 or ends.any(end => end.is_near(point, 1e-6)) { continue }
+
+    answer =
+      background.integrate(x => if x.is_near(point, 1e-6) { value } else { background.at(x) })
+    expect answer.outcome == :stuck and answer.error == infinity
+  }
+}
+
+test "whichever call hits a single odd point, the run converges without it" {
+  (background, value) = (each(Background.all), each(5.0, -1e9, 1e300, F64.nan(), infinity))
+  for point in background.called_points() {
+    answer = background.integrate(x => if x == point { value } else { background.at(x) })
+    expect answer.finds(background.area)
+  }
+}
