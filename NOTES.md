@@ -15,6 +15,8 @@
 5. The estimated error doesn't flatter the answer, and an integral that diverges isn't passed off
    as a number, as far as sampling can tell.
 6. Stopping and continuing later costs me nothing: I get the same answer for the same calls.
+7. I'm never told "converged" with an area and error that a value my function returned shows to be
+   wrong.
 
 ## Other rules
 - A range that has zero inside it is always cut there, as if zero were a corner.
@@ -23,6 +25,11 @@
 - Besides its nodes, each piece is probed just inside each end, which can be the very next double
   to a named point, or about 1e16 times as far out as a tail's start. A probe that gives NaN or
   infinity is ignored.
+- A value that's off a piece's curve counts as if the function were that far off from one node to
+  the next. If that's more than the piece's error, the error becomes 100 times that. A node's NaN or
+  infinity makes it infinite, even once the piece has been split.
+- Where one value is behind most of a piece's error, the doubles on either side of it are called. If
+  both are 100 times as close to the curve, it's a single odd point, and is ignored.
 - An infinite tail is split at most 200 times, which takes it about 1e60 times as far out as its
   last named point (or as 1). Further out, ordinary formulas overflow to 0 and would hide a
   divergence. Naming a corner further out moves this horizon.

@@ -3,6 +3,7 @@
 pub module
 
 import ./src/cover { Cover }
+import ./src/evidence { Evidence, Sample }
 import ./src/measure
 import ./src/record { Record }
 import ./src/running_sum { RunningSum }
@@ -134,7 +135,8 @@ export fn Integral.refine(edit self, tolerance: Tolerance, budget: Int, f: fn(F6
     if step.cost() > budget - calls { return Answer { outcome: :out_of_calls, area, error, calls } }
 
     match step {
-      :measure_next => @measure_piece(@records.size, 0, edit calls, f)
+      :measure_next => @measure_piece(@records.size, 0, Evidence.new(), edit calls, f)
+      :check(index, suspect) => @check(index, suspect, edit calls, f)
       :split(index) => @split(index, edit calls, f)
     }
   }
@@ -236,11 +238,12 @@ fn Integral.estimate(self) -> (F64, F64) {
   (total.area, if is_known { total.open_error + total.closed_error } else { F64.infinity() })
 }
 
-type Step = measure_next | split(Size)
+type Step = measure_next | check(Size, Sample) | split(Size)
 
 fn Step.cost(self) -> Int {
   match self {
     :measure_next => measure.calls_per_piece
+    :check(_, _) => measure.calls_per_check
     :split(_) => calls_per_step
   }
 }
@@ -252,7 +255,10 @@ fn Integral.next_step(self, tolerance: Tolerance) -> Step? {
 
   total = @tally.total()
   worst = try total.worst
-  if is_hopeless(total, tolerance) { none } else { :split(worst.index) }
+  if is_hopeless(total, tolerance) { return none }
+  if @records[worst.index].found.suspect is some(suspect) { return :check(worst.index, suspect) }
+
+  :split(worst.index)
 }
 
 // Once the closed pieces alone break the tolerance, the open ones are still refined until they're
@@ -268,16 +274,46 @@ fn Integral.split(edit self, index: Size, edit calls: Int, f: fn(F64) -> F64) {
 
   middle = @cover.pieces[index].span.middle() else panic("an open piece can be split")
   depth = @records[index].depth + 1
+  evidence = replace(edit @records[index].evidence, Evidence.new())
   @cover.split(index, middle)
-  @measure_piece(index, depth, edit calls, f)
-  @measure_piece(@records.size, depth, edit calls, f)
+  @measure_piece(index, depth, evidence, edit calls, f)
+  @measure_piece(@records.size, depth, evidence, edit calls, f)
 }
 
-fn Integral.measure_piece(edit self, index: Size, depth: Int, edit calls: Int, f: fn(F64) -> F64) {
+// `earlier` is the evidence of the piece that this one was split from.
+fn Integral.measure_piece(
+  edit self,
+  index: Size,
+  depth: Int,
+  earlier: Evidence,
+  edit calls: Int,
+  f: fn(F64) -> F64,
+) {
   require index <= @records.size and index < @cover.pieces.size
 
   span = @cover.pieces[index].span
-  latest = Record { found: measure.measure(span, edit calls, f), depth }
+  var evidence = earlier.within(span)
+  found = measure.measure(span, edit evidence, edit calls, f)
+  latest = Record { found, depth, evidence }
   if index < @records.size { @records[index] = latest } else { @records.push(latest) }
-  @tally.put(index, latest.found.area, latest.found.error, latest.is_open(span))
+  @post(index)
+}
+
+fn Integral.check(edit self, index: Size, suspect: Sample, edit calls: Int, f: fn(F64) -> F64) {
+  require index < @records.size
+
+  edit known = @records[index]
+  known.found =
+    measure.check(@cover.pieces[index].span, suspect, edit known.evidence, edit calls, f)
+  @post(index)
+}
+
+// Enters a piece's latest measurement in the tally. One that's closed has no more use for evidence.
+fn Integral.post(edit self, index: Size) {
+  require index < @records.size
+
+  edit known = @records[index]
+  is_open = known.is_open(@cover.pieces[index].span)
+  if not is_open { known.evidence = Evidence.new() }
+  @tally.put(index, known.found.area, known.found.error, is_open)
 }

@@ -1,11 +1,16 @@
 // Measures one piece. This is the only module that calls the caller's function.
 
+import ./curve { Curve }
+import ./evidence { Evidence, Sample }
 import ./power_law
-import ./rule { Values }
+import ./rule { Estimate, Values }
 import ./span { End, Point, Span }
 
 // What measuring a piece costs.
 pub const calls_per_piece = rule.sample_count
+
+// What checking a suspect costs.
+pub const calls_per_check = 2
 
 // What was learned about a piece, besides its area and error.
 pub type Finding =
@@ -22,7 +27,13 @@ pub type Finding =
   | not_measured
   | no_room  // There's no double inside it.
 
-pub data Measurement { area: F64, error: F64, finding: Finding }
+pub data Measurement {
+  area: F64,
+  error: F64,
+  finding: Finding,
+  // A sample that most of the error is due to. It may only be a single odd point.
+  suspect: Sample? = none,
+}
 
 // A piece that couldn't be measured adds nothing to the area, and makes the error infinite.
 pub fn unknown(finding: Finding) -> Measurement {
@@ -32,22 +43,94 @@ pub fn unknown(finding: Finding) -> Measurement {
 // Every call of the caller's function goes through here, so that claims can speak of it.
 pub fn call(x: F64, f: fn(F64) -> F64) -> F64 { f(x) }
 
-// Measures a piece, and adds the calls that it makes to `calls`.
-pub fn measure(span: Span, edit calls: Int, f: fn(F64) -> F64) -> Measurement {
+// Measures a piece, given the evidence from the pieces that it was split from. It adds the values
+// that it finds to `evidence`, and the calls that it makes to `calls`.
+pub fn measure(
+  span: Span,
+  edit evidence: Evidence,
+  edit calls: Int,
+  f: fn(F64) -> F64,
+) -> Measurement {
   claim before call(x, _) { span.surrounds(x) }
   claim call.calls.size <= calls_per_piece and calls == old calls + call.calls.size
 
   (first, last) = span.interior() else return unknown(:no_room)
 
   var xs: Values = [0.0; rule.sample_count], values = copy xs
+  var latest = [Sample { x: 0.0, value: 0.0 }; rule.sample_count]
   for index in 0..rule.sample_count {
     point = sample_point(span, index)
     x = keep_between(point.x, first, last)
-    (xs[index], values[index]) = (x, call(x, f) * point.stretch)
+    latest[index] = Sample { x, value: call(x, f) }
+    (xs[index], values[index]) = (x, latest[index].value * point.stretch)
   }
 
   calls += calls_per_piece
-  assess(span, xs, values)
+
+  // A probe that isn't finite is no evidence, as the rule explains.
+  from = if values[0].is_finite() { 0 } else { 1 }
+  to = rule.sample_count - if values[rule.sample_count - 1].is_finite() { 0 } else { 1 }
+  evidence.add(latest[from..to])
+  assess(span, xs, values, evidence)
+}
+
+// Calls the function at the doubles on either side of a suspect, and forgets the suspect if neither
+// bears it out. A single point has no area, and no amount of splitting would show that.
+pub fn check(
+  span: Span,
+  suspect: Sample,
+  edit evidence: Evidence,
+  edit calls: Int,
+  f: fn(F64) -> F64,
+) -> Measurement {
+  claim before call(x, _) { span.surrounds(x) }
+  claim call.calls.size <= calls_per_check and calls == old calls + call.calls.size
+
+  var neighbors = List<Sample>()
+  for toward in [span.low, span.high] {
+    x = suspect.x.nextafter(toward)
+    if span.surrounds(x) {
+      neighbors.push(Sample { x, value: call(x, f) })
+      calls += 1
+    }
+  }
+
+  is_odd = stands_alone(span, suspect, neighbors, evidence)
+  evidence.add(neighbors)
+  if is_odd { evidence.forget(suspect.x) }
+
+  found = reassess(span, evidence)
+  if is_odd { found } else { Measurement { ..found, suspect: none } }
+}
+
+// Returns whether the neighbors are at least 100 times as close to the curve as the suspect.
+fn stands_alone(span: Span, suspect: Sample, neighbors: [Sample], evidence: Evidence) -> Bool {
+  (xs, values) = recall(span, evidence)
+  curve = fit_curve(span, xs, values) catch _ { return false }
+  stake = curve.stakes(span, [suspect])[0]
+  curve.stakes(span, neighbors).all(each => each < stake / 100.0)
+}
+
+// Assesses a piece that's been measured, now that its evidence has changed.
+fn reassess(span: Span, evidence: Evidence) -> Measurement {
+  (xs, values) = recall(span, evidence)
+  assess(span, xs, values, evidence)
+}
+
+// Returns the points and the values of a piece's own samples, once it's been measured.
+fn recall(span: Span, evidence: Evidence) -> (Values, Values) {
+  (first, last) = span.interior() else panic("a piece with evidence has room for it")
+
+  var xs: Values = [0.0; rule.sample_count], values = copy xs
+  for index in 0..rule.sample_count {
+    point = sample_point(span, index)
+    x = keep_between(point.x, first, last)
+
+    // A probe that's missing was odd or wasn't finite, and NaN has it ignored.
+    (xs[index], values[index]) = (x, (evidence.value_at(x) else F64.nan()) * point.stretch)
+  }
+
+  (xs, values)
 }
 
 // Each sample is placed from its nearer end, which keeps its distance from that end accurate.
@@ -63,31 +146,29 @@ fn keep_between(x: F64, first: F64, last: F64) -> F64 {
   if x >= last { last } else if x >= first { x } else { first }
 }
 
-fn assess(span: Span, xs: Values, take values: Values) -> Measurement {
-  if not values.any(value => value.is_finite()) { return unknown(:undefined) }
+fn assess(span: Span, xs: Values, values: Values, evidence: Evidence) -> Measurement {
+  curve = fit_curve(span, xs, values) catch finding { return unknown(finding) }
+  var estimate = curve.estimate, suspect: Sample? = none
 
-  // Sums of values near the largest double would overflow, however narrow the piece became.
-  unit = if values.any(value => value.abs() > 1e300) { 65536.0 } else { 1.0 }
-  for edit value in values { value /= unit }
+  // The error has to cover every value that's known, and not only the nodes'. A probe's stake is
+  // in the error already, but may be most of it.
+  others = evidence.without(xs[1..rule.sample_count - 1])
+  stakes = curve.stakes(span, others)
+  if stakes.find_max_by(stake => stake) is some(worst) {
+    if stakes[worst] > estimate.error {
+      estimate = Estimate { ..estimate, error: rule.safety_factor * stakes[worst], fit: :rough }
+    }
 
-  var estimate = rule.estimate(values, span.grain() / 2.0)
-  if estimate.fit != :settled {
-    for end in End.all {
-      match judge_end(span, end, xs, values) {
-        :no_law => {}
-        :hides_peak => return unknown(:hidden_peak)
-        :diverges => return unknown(:divergent)
-        :follows(better) => if better.error < estimate.error { estimate = better }
-      }
+    if estimate.fit != :settled and stakes[worst] > curve.estimate.error / 2.0 {
+      suspect = others[worst]
     }
   }
 
-  if estimate.fit == :rough and power_law.has_inner_pole(distances_from(span, :low, xs), values) {
-    return unknown(:hidden_peak)
+  (area, error) =
+    (estimate.area * span.scale() * curve.unit, estimate.error * span.scale() * curve.unit)
+  if not area.is_finite() or not error.is_finite() {
+    return Measurement { ..unknown(:partly_undefined), suspect }
   }
-
-  (area, error) = (estimate.area * span.scale() * unit, estimate.error * span.scale() * unit)
-  if not area.is_finite() or not error.is_finite() { return unknown(:partly_undefined) }
 
   Measurement {
     area,
@@ -97,7 +178,39 @@ fn assess(span: Span, xs: Values, take values: Values) -> Measurement {
       :smooth => :smooth
       :rough => :rough
     },
+    suspect,
   }
+}
+
+// Returns the curve that fits a piece's own samples best, or fails if they leave its area unknown.
+fn fit_curve(span: Span, xs: Values, take values: Values) -> Curve fails Finding {
+  if not values.any(value => value.is_finite()) { fail :undefined }
+
+  // Sums of values near the largest double would overflow, however narrow the piece became.
+  unit = if values.any(value => value.abs() > 1e300) { 65536.0 } else { 1.0 }
+  for edit value in values { value /= unit }
+
+  estimate = rule.estimate(values, span.grain() / 2.0)
+  var best = Curve { end: :low, law: none, rest: values, estimate, unit }
+  if estimate.fit != :settled {
+    for end in End.all {
+      match judge_end(span, end, xs, values) {
+        :no_law => {}
+        :hides_peak => fail :hidden_peak
+        :diverges => fail :divergent
+        :follows(law, rest, better) => if better.error < best.estimate.error {
+          best = Curve { end, law, rest, estimate: better, unit }
+        }
+      }
+    }
+  }
+
+  if best.estimate.fit == :rough
+      and power_law.has_inner_pole(distances_from(span, :low, xs), values) {
+    fail :hidden_peak
+  }
+
+  best
 }
 
 fn judge_end(span: Span, end: End, xs: Values, values: Values) -> power_law.Verdict {

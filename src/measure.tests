@@ -1,6 +1,6 @@
 fn measured(low: F64, high: F64, f: fn(F64) -> F64) -> Measurement {
-  var calls = 0
-  measure(Span { low, high }, edit calls, f)
+  var calls = 0, evidence = Evidence.new()
+  measure(Span { low, high }, edit evidence, edit calls, f)
 }
 
 test "the area is scaled to the piece" {
@@ -16,8 +16,9 @@ test "a piece with one double inside is only asked about that one" {
 }
 
 test "a piece with no double inside costs nothing, and its area is unknown" {
-  var calls = 0
-  expect measure(Span { low: 0.3, high: 0.1 + 0.2 }, edit calls, x => x) == unknown(:no_room)
+  var calls = 0, evidence = Evidence.new()
+  expect measure(Span { low: 0.3, high: 0.1 + 0.2 }, edit evidence, edit calls, x => x)
+    == unknown(:no_room)
   expect calls == 0
 }
 

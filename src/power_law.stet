@@ -16,7 +16,17 @@ const divergent_power = -1.0 + 1e-9
 // How far rounding alone can move a power that's worked out from two samples.
 const power_rounding = 16.0 * F64.epsilon()
 
-pub type Verdict = no_law | hides_peak | diverges | follows(Estimate)
+// The law whose value is `height` at the distance `anchor`.
+pub data Law { power: F64, anchor: F64, height: F64 }
+
+pub fn Law.at(self, distance: F64) -> F64 { @height * (distance / @anchor).pow(@power) }
+
+pub type Verdict =
+  | no_law
+  | hides_peak
+  | diverges
+  // The law, what's left of the samples without it, and the area of the two together.
+  | follows(Law, Values, Estimate)
 
 // The samples are in order of their distance from the end.
 pub fn judge(distances: Values, values: Values, jitter: F64) -> Verdict {
@@ -64,8 +74,9 @@ fn fit_law(distances: Values, values: Values, jitter: F64) -> Verdict {
   }
 
   (anchor, height) = (distances[outer + 1], values[outer + 1])
+  law = Law { power, anchor, height }
   var rest = values
-  for index, distance in distances { rest[index] -= height * (distance / anchor).pow(power) }
+  for index, distance in distances { rest[index] -= law.at(distance) }
   if outer == 0 { rest[0] = 0.0 }  // It's on the law, and would only show magnified rounding.
 
   tip_area = height * anchor / (1.0 + power)
@@ -81,7 +92,11 @@ fn fit_law(distances: Values, values: Values, jitter: F64) -> Verdict {
   if law_area.abs() > 4.0 * area.abs() { return :no_law }
 
   is_doubtful = leftover.fit == :settled and doubt > leftover.error
-  :follows(Estimate { area, error, fit: if is_doubtful { :rough } else { leftover.fit } })
+  :follows(law, rest, Estimate {
+    area,
+    error,
+    fit: if is_doubtful { :rough } else { leftover.fit },
+  })
 }
 
 // Returns the power of the law through a sample and the next, if there is one.

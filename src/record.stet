@@ -1,17 +1,22 @@
 // What's known about a piece that's been measured: whether to split it, and whether it resists.
 
+import ./evidence { Evidence }
 import ./measure { Measurement }
 import ./span { Span }
 
 // `depth` is how many splits led to the piece.
-pub data Record { found: Measurement, depth: Int }
+pub data Record { found: Measurement, depth: Int, evidence: Evidence }
 
 // A tail is followed for 60 orders of magnitude. Much further out, a formula such as
 // x / (1 + x * x) overflows and gives 0, and its divergent integral would seem to converge.
 const deepest_tail = 200
 
-// Returns whether the piece can be split, and that may help.
+// Returns whether more calls may help.
 pub fn Record.is_open(self, span: Span) -> Bool {
+  @found.suspect is not none or @is_worth_splitting(span)
+}
+
+fn Record.is_worth_splitting(self, span: Span) -> Bool {
   @found.finding is :smooth | :rough | :hidden_peak | :divergent | :partly_undefined
     and span.middle() is not none
     and not (span.is_tail() and @depth >= deepest_tail)

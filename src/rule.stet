@@ -69,8 +69,48 @@ fn lagrange_weights_at_zero() -> [F64; node_count] {
   weights
 }
 
+// A node's Lagrange polynomial is its weight here times the distances from all the other nodes.
+const lagrange_weights: [F64; node_count] = all_lagrange_weights()
+
+fn all_lagrange_weights() -> [F64; node_count] {
+  var weights = [1.0; node_count]
+  for index, node in nodes {
+    for other in nodes {
+      if other.at != node.at { weights[index] /= node.at - other.at }
+    }
+  }
+
+  weights
+}
+
+// Returns the value at each point of the polynomial through the nodes, whose area is the fine
+// estimate. The points are in the inner loop so that it can be vectorized.
+pub fn interpolate(samples: Values, points: [F64]) -> List<F64> {
+  // The weights are vast and the products tiny, so the values are brought near to 1.
+  var size = F64.smallest_normal()
+  for value in samples[1..sample_count - 1] { size = max(size, value.abs()) }
+
+  var sums = List.filled(points.size, 0.0), products = List.filled(points.size, 1.0)
+  for rank, node in nodes {
+    term = samples[1 + rank] / size * lagrange_weights[rank]
+    for index, point in points {
+      sums[index] = sums[index] * (point - node.at) + term * products[index]
+      products[index] *= point - node.at
+    }
+  }
+
+  for edit sum in sums { sum *= size }
+  sums
+}
+
+// Returns the distance between the nodes, or the node and the end, on either side of a point.
+pub fn gap_around(at: F64) -> F64 {
+  next = nodes.count(node => node.at < at)
+  if 0 < next < node_count { nodes[next].at - nodes[next - 1].at } else { nodes[0].at }
+}
+
 // At a corner or a jump, the fine estimate can be further from the truth than from the coarse one.
-const safety_factor = 100.0
+pub const safety_factor = 100.0
 
 // The rounding that's allowed for in the function's values and in the sums of them.
 pub const value_rounding = 20.0 * F64.epsilon()

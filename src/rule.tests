@@ -43,3 +43,11 @@ test "a probe that isn't finite is ignored" {
   expect estimate_of(x => x.sin() / x).fit == :settled
   expect estimate_of(x => if x == 1.0 { F64.infinity() } else { x }).fit == :settled
 }
+
+test "the polynomial through the nodes is exact up to degree 20, at any size" {
+  (degree, size) = (each(0..21), each(1e-305, 1.0, 1e303))
+  points = [0.0, position(3), 0.3, 0.77, 1.0]
+  for index, found in interpolate(sample(x => size * x.powi(degree)), points) {
+    expect found.is_near(size * points[index].powi(degree), size * 1e-14)
+  }
+}

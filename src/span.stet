@@ -70,9 +70,19 @@ pub fn Span.probe(self, end: End) -> Point {
 pub fn Span.distance(self, end: End, x: F64) -> F64 {
   if not @is_tail() { return (x - @at(end)).abs() / @scale() }
 
-  start = if @low.is_finite() { @low } else { @high }
-  out = (x - start).abs() / @scale()
+  out = @scales_out(x)
   if @at(end).is_finite() { out / (1.0 + out) } else { 1.0 / (1.0 + out) }
+}
+
+// Returns how much the map spreads the axis at x.
+pub fn Span.stretch(self, x: F64) -> F64 {
+  if @is_tail() { (1.0 + @scales_out(x)).powi(2) } else { 1.0 }
+}
+
+// Returns how far x is from a tail's start, as a multiple of its scale.
+fn Span.scales_out(self, x: F64) -> F64 {
+  start = if @low.is_finite() { @low } else { @high }
+  (x - start).abs() / @scale()
 }
 
 // Returns the largest step between neighboring doubles, as a share of the rule's interval.

@@ -4,7 +4,7 @@
 // total would have to subtract a piece that's replaced, which leaves the rounding of a huge early
 // estimate behind, and can't take back an infinite one at all.
 
-// The sums over some pieces. A piece is open if splitting it may help, and otherwise closed.
+// The sums over some pieces. A piece is open if more calls may help, and otherwise closed.
 pub data Sums {
   area: F64 = 0.0,
   open_error: F64 = 0.0,

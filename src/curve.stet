@@ -1,0 +1,33 @@
+// What an estimate takes the function to be across a piece, and how much a sample says against it.
+
+import ./evidence { Sample }
+import ./power_law { Law }
+import ./rule { Estimate, Values }
+import ./span { End, Span }
+
+// The polynomial through `rest`, on top of any law. Both run from `end`. They and the estimate of
+// their area are in multiples of `unit`.
+pub data Curve { end: End, law: Law?, rest: Values, estimate: Estimate, unit: F64 }
+
+// Returns each sample's stake, which is the area that the curve would leave out if it were as far
+// off as it is there, all the way from one node to the next. It's infinite if the value isn't
+// finite.
+pub fn Curve.stakes(self, span: Span, samples: [Sample]) -> List<F64> {
+  distances = samples.map(sample => span.distance(@end, sample.x))
+  var stakes = rule.interpolate(@rest, distances)
+  for index, sample in samples {
+    distance = distances[index]
+    var height = stakes[index], width = rule.gap_around(distance)
+    if @law is some(law) {
+      height += law.at(distance)
+
+      // A law may be vast near its end, but only over a stretch as short as the distance to there.
+      if distance < rule.position(0) { width = distance }
+    }
+
+    stake = (sample.value * span.stretch(sample.x) / @unit - height).abs() * width
+    stakes[index] = if stake.is_nan() { F64.infinity() } else { stake }
+  }
+
+  stakes
+}

@@ -1,0 +1,56 @@
+// The values that the function has returned inside one piece. They're handed down when the piece is
+// split, since its halves' own samples may miss what an earlier call found.
+
+import ./span { Span }
+
+pub data Sample { x: F64, value: F64 }
+
+// The samples are in ascending order of x, and no two have the same x.
+pub type Evidence { pub readonly samples: List<Sample> }
+
+pub fn Evidence.new() -> Evidence { Evidence { samples: [] } }
+
+// Returns the part that's strictly inside the span.
+pub fn Evidence.within(self, span: Span) -> Evidence {
+  first = @samples.partition_point(each => each.x <= span.low)
+  Evidence { samples: copy @samples[first..@position(span.high)] }
+}
+
+// Adds samples, which are in ascending order. Each takes the place of any other at its x.
+pub fn Evidence.add(edit self, latest: [Sample]) {
+  var merged = List<Sample>(), done = 0
+  merged.reserve_exact(@samples.size + latest.size)
+  for sample in latest {
+    while done < @samples.size and @samples[done].x <= sample.x {
+      merged.push(@samples[done])
+      done += 1
+    }
+
+    if merged.last()?.x == sample.x { merged.pop() }
+    merged.push(sample)
+  }
+
+  merged.extend(@samples[done..])
+  @samples = merged
+}
+
+// Returns the samples that aren't at any of the points, which are in ascending order.
+pub fn Evidence.without(self, points: [F64]) -> List<Sample> {
+  var others = List<Sample>(), next = 0
+  others.reserve_exact(@samples.size)
+  for sample in @samples {
+    while next < points.size and points[next] < sample.x { next += 1 }
+    if points.get(next) != sample.x { others.push(sample) }
+  }
+
+  others
+}
+
+pub fn Evidence.forget(edit self, x: F64) { @samples.retain(each => each.x != x) }
+
+pub fn Evidence.value_at(self, x: F64) -> F64? {
+  sample = try @samples.get(@position(x))
+  if sample.x == x { sample.value } else { none }
+}
+
+fn Evidence.position(self, x: F64) -> Size { @samples.partition_point(each => each.x < x) }
