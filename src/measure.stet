@@ -14,18 +14,22 @@ pub const calls_per_check = 2
 
 // What was learned about a piece, besides its area and error.
 pub type Finding =
-  | settled  // Only rounding is left in its error.
+  // Only rounding is left in its error.
+  | settled
   | smooth
-  | rough  // The nodes don't resolve the function.
+  // The nodes don't resolve the function.
+  | rough
   // There may be a peak or a pole between two samples.
-  | partly_undefined
   | hidden_peak
   // It grows like 1 / x, or faster, toward one end.
   | divergent
   // Some values weren't finite, or their sum wasn't.
-  | undefined  // No value was finite.
+  | partly_undefined
+  // No value was finite.
+  | undefined
   | not_measured
-  | no_room  // There's no double inside it.
+  // There's no double inside it.
+  | no_room
 
 pub data Measurement {
   area: F64,
