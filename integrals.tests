@@ -400,3 +400,24 @@ test "whichever call hits a single odd point, the run converges without it" {
     expect answer.finds(background.area)
   }
 }
+
+fn chi_squared(freedom: F64, x: F64) -> F64 {
+  half = freedom / 2.0
+  ((half - 1.0) * (x / 2.0).ln() - x / 2.0 - half.ln_gamma()).exp() / 2.0
+}
+
+test "an absolute tolerance doesn't give up on a peak whose slope was seen" {
+  expect integrate_to(with_absolute, -infinity, infinity, x => bell(37.0, 0.4, x)).is_about(1.0)
+  expect integrate_to(with_absolute, -infinity, infinity, x => bell(120.0, 2.0, x)).is_about(1.0)
+  expect integrate_to(with_absolute, 0.0, infinity, x => chi_squared(1000.0, x)).is_about(1.0)
+}
+
+fn trig_noise(x: F64) -> F64 { x.sin().powi(2) + x.cos().powi(2) - 1.0 }
+
+test "an absolute tolerance still ends rounding noise and an ordinary tail" {
+  noise = integrate_to(with_absolute, 0.0, 10.0, trig_noise)
+  expect noise.outcome == :converged and noise.area.abs() <= 1e-8
+
+  density = integrate_to(with_absolute, -infinity, infinity, normal)
+  expect density.is_about(1.0) and density.calls < 600
+}
