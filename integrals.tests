@@ -1,4 +1,5 @@
 import math { pi }
+import random
 
 const infinity = F64.infinity()
 const tight = Tolerance { absolute: 0.0, relative: 1e-10 }
@@ -420,4 +421,119 @@ test "an absolute tolerance still ends rounding noise and an ordinary tail" {
 
   density = integrate_to(with_absolute, -infinity, infinity, normal)
   expect density.is_about(1.0) and density.calls < 600
+}
+
+// Densities with their peak near 0 and a width near 1.
+type Shape = normal | laplace | gumbel | student
+
+fn Shape.at(self, x: F64) -> F64 {
+  match self {
+    :normal => normal(x)
+    :laplace => (-x.abs()).exp() / 2.0
+    :gumbel => (-x - (-x).exp()).exp()
+    :student => 0.375 * (1.0 + x * x / 4.0).pow(-2.5)
+  }
+}
+
+test "a density is found if any call returned more than 0, whatever the tolerance" {
+  (shape, tolerance) = (each(Shape.all), each(relative_only, with_absolute))
+  (low, high) = each((-infinity, infinity), (-1e5, 1e5))
+  var rng = random.new(1), seen_count = 0
+  for _ in 0..250 {
+    mean = (10.0).pow(1.0 + 2.0 * rng.float()) * if rng.chance(0.5) { 1.0 } else { -1.0 }
+    width = mean.abs() * (10.0).pow(-1.0 - 2.0 * rng.float())
+    var is_seen = false
+    answer = integrate_to(tolerance, low, high, x => {
+      value = shape.at((x - mean) / width) / width
+      if value > 0.0 { is_seen = true }
+      value
+    })
+
+    if is_seen { seen_count += 1 }
+    expect not is_seen or answer.is_about(1.0)
+  }
+
+  expect seen_count > 40
+}
+
+test "whichever call lands on a peak's side, however far down, the peak is found" {
+  // At 38.5 deviations, `normal` is only a few doubles above 0.
+  (background, deviations) = (each(Background.nothing, Background.jump), each(-38.5, -9.0, 20.0))
+  share = each(1e-4, 1e-7)
+  for point in background.called_points() {
+    (width, height) = (share * background.high, 1.0 / share)
+    mean = point + deviations * width
+    if not 0.31 + 40.0 * width < mean < background.high - 40.0 * width { continue }
+
+    answer = integrate_to(
+      Tolerance { ..six_digits, absolute: 1e-8 },
+      background.low,
+      background.high,
+      x => background.at(x) + height * normal((x - mean) / width),
+    )
+    expect answer.finds(background.area + background.high)
+  }
+}
+
+test "a second peak is never missed while a call stands out from the calls on either side" {
+  var rng = random.new(2)
+  for _ in 0..1000 {
+    (first, second) = (20.0 * rng.float(), (10.0).pow(1.0 + 2.0 * rng.float()))
+    width = second * (10.0).pow(-1.0 - 2.0 * rng.float())
+    var values = List<(F64, F64)>()
+    answer = integrate_to(with_absolute, -infinity, infinity, x => {
+      value = normal(x - first) + bell(second, width, x)
+      values.push((x, value))
+      value
+    })
+
+    if answer.is_about(2.0) { continue }
+
+    values.sort_by(each => each.0)
+    for index in 1..values.size - 1 {
+      expect values[index].1 <= 10.0 * max(values[index - 1].1, values[index + 1].1)
+    }
+  }
+}
+
+test "a peak that's closer to an end, or further out, than any probe is found by its side" {
+  scale = (10.0).pow(F64(each(0..8)) / 4.0)
+  near = integrate_to(with_absolute, 0.0, 1.0, x => 1e16 * scale * (-x * 1e16 * scale).exp())
+  far = integrate_to(
+    with_absolute,
+    0.0,
+    infinity,
+    x => bell(45.0 + scale.ln() * 4.0, 1.0, x.ln()) / x,
+  )
+  expect near.is_about(1.0) and far.is_about(1.0)
+}
+
+test "rounding noise of any kind converges under an absolute tolerance" {
+  (kind, high) = (each(0..6), each(0.01, 1.0, 10.0, 37.0, 1000.0))
+  answer = integrate_to(with_absolute, 0.0, high, x => match kind {
+    0 => trig_noise(x)
+    1 => trig_noise(x) * (-x * x).exp()
+    2 => x + 1.0 - x - 1.0
+    3 => x.sqrt().powi(2) - x
+    4 => x / 49.0 * 49.0 - x
+    else => normal(x) - (-x * x / 2.0 - (2.0 * pi).ln() / 2.0).exp()
+  })
+
+  expect answer.outcome == :converged and answer.area.abs() <= 1e-8 and answer.calls < 5000
+}
+
+test "stopping and continuing gives the same answer while a peak is followed" {
+  (mean, tolerance) = each((37.0, with_absolute), (75.4, relative_only))
+  budget = each(calls_per_step, 47, 100)
+  var integral = Integral.new(-infinity, infinity, [], []), calls = 0
+  loop {
+    answer = integral.refine(tolerance, budget, x => bell(mean, 0.4, x))
+    calls += answer.calls
+    if answer.outcome == :out_of_calls { continue }
+
+    expect Answer { ..answer, calls }
+      == integrate_to(tolerance, -infinity, infinity, x => bell(mean, 0.4, x))
+    expect answer.is_about(1.0)
+    break
+  }
 }
