@@ -5,6 +5,6 @@ Chi-squared with one degree of freedom, on a small budget and then on a larger o
   P(X <= 3.841) = 0.949986316
   P(X <= 6.635) = 0.990000580
 The mean of a Cauchy distribution:
-  stuck after 18538 calls: -0.000000000000 +/- inf
+  stuck after 18542 calls: -0.000000000000 +/- inf
   from -inf to -8.03469e+59: divergent
   from 8.03469e+59 to inf: divergent
