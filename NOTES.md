@@ -17,6 +17,8 @@
 6. Stopping and continuing later costs me nothing: I get the same answer for the same calls.
 7. I'm never told "converged" with an area and error that a value my function returned shows to be
    wrong.
+8. Where the calls show the slope of a peak, it's followed up, however small the values are. A
+   single odd point still converges, and so does rounding noise under an absolute tolerance.
 
 ## Other rules
 - A range that has zero inside it is always cut there, as if zero were a corner.
@@ -30,6 +32,12 @@
   infinity makes it infinite, even once the piece has been split.
 - Where one value is behind most of a piece's error, the doubles on either side of it are called. If
   both are 100 times as close to the curve, it's a single odd point, and is ignored.
+- The calls show a slope where the function's size falls to under a tenth of some value on both
+  sides of it, with at most two of the piece's own samples before it does. A piece's end counts as a
+  fall, unless a power law fits there. The top is then sought a call at a time, which may go closer
+  to an end than a probe does, and the error is infinite meanwhile.
+- A slope isn't followed up if it's within a factor of ten of a top that was already found in that
+  piece, or in one that it was split from. That's what lets noise converge.
 - An infinite tail is split at most 200 times, which takes it about 1e60 times as far out as its
   last named point (or as 1). Further out, ordinary formulas overflow to 0 and would hide a
   divergence. Naming a corner further out moves this horizon.

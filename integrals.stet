@@ -3,8 +3,8 @@
 pub module
 
 import ./src/cover { Cover }
-import ./src/evidence { Evidence, Sample }
-import ./src/measure
+import ./src/evidence { Evidence }
+import ./src/measure { Doubt }
 import ./src/record { Record }
 import ./src/running_sum { RunningSum }
 import ./src/span { Span }
@@ -136,7 +136,7 @@ export fn Integral.refine(edit self, tolerance: Tolerance, budget: Int, f: fn(F6
 
     match step {
       :measure_next => @measure_piece(@records.size, 0, Evidence.new(), edit calls, f)
-      :check(index, suspect) => @check(index, suspect, edit calls, f)
+      :look_into(index, doubt) => @look_into(index, doubt, edit calls, f)
       :split(index) => @split(index, edit calls, f)
     }
   }
@@ -238,12 +238,12 @@ fn Integral.estimate(self) -> (F64, F64) {
   (total.area, if is_known { total.open_error + total.closed_error } else { F64.infinity() })
 }
 
-type Step = measure_next | check(Size, Sample) | split(Size)
+type Step = measure_next | look_into(Size, Doubt) | split(Size)
 
 fn Step.cost(self) -> Int {
   match self {
     :measure_next => measure.calls_per_piece
-    :check(_, _) => measure.calls_per_check
+    :look_into(_, doubt) => doubt.cost()
     :split(_) => calls_per_step
   }
 }
@@ -256,7 +256,7 @@ fn Integral.next_step(self, tolerance: Tolerance) -> Step? {
   total = @tally.total()
   worst = try total.worst
   if is_hopeless(total, tolerance) { return none }
-  if @records[worst.index].found.suspect is some(suspect) { return :check(worst.index, suspect) }
+  if @records[worst.index].found.doubt is some(doubt) { return :look_into(worst.index, doubt) }
 
   :split(worst.index)
 }
@@ -299,12 +299,12 @@ fn Integral.measure_piece(
   @post(index)
 }
 
-fn Integral.check(edit self, index: Size, suspect: Sample, edit calls: Int, f: fn(F64) -> F64) {
+fn Integral.look_into(edit self, index: Size, doubt: Doubt, edit calls: Int, f: fn(F64) -> F64) {
   require index < @records.size
 
   edit known = @records[index]
   known.found =
-    measure.check(@cover.pieces[index].span, suspect, edit known.evidence, edit calls, f)
+    measure.look_into(@cover.pieces[index].span, doubt, edit known.evidence, edit calls, f)
   @post(index)
 }
 

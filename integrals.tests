@@ -537,3 +537,12 @@ test "stopping and continuing gives the same answer while a peak is followed" {
     break
   }
 }
+
+test "a faint peak is told from its background once a call is ten times as high" {
+  (ratio, area) = each((12.0, 1.0), (8.0, 0.0))
+
+  // The middle node is at 50, which is 12 deviations from the peak.
+  level = bell(50.12, 0.01, 50.0) / (ratio - 1.0)
+  answer = integrate_to(with_absolute, 0.0, 100.0, x => level + bell(50.12, 0.01, x))
+  expect answer.outcome == :converged and answer.area.is_near(area, 1e-7)
+}

@@ -5,15 +5,19 @@ import ./span { Span }
 
 pub data Sample { x: F64, value: F64 }
 
-// The samples are in ascending order of x, and no two have the same x.
-pub type Evidence { pub readonly samples: List<Sample> }
+pub type Evidence {
+  // In ascending order of x, and no two have the same x.
+  pub readonly samples: List<Sample>,
+  // The height at which each climb ended, in this piece or in one that it was split from.
+  pub summits: List<F64>,
+}
 
-pub fn Evidence.new() -> Evidence { Evidence { samples: [] } }
+pub fn Evidence.new() -> Evidence { Evidence { samples: [], summits: [] } }
 
-// Returns the part that's strictly inside the span.
+// Returns the evidence for a part of the piece.
 pub fn Evidence.within(self, span: Span) -> Evidence {
   first = @samples.partition_point(each => each.x <= span.low)
-  Evidence { samples: copy @samples[first..@position(span.high)] }
+  Evidence { samples: copy @samples[first..@position(span.high)], summits: @summits }
 }
 
 // Adds samples, which are in ascending order. Each takes the place of any other at its x.

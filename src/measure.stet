@@ -2,15 +2,13 @@
 
 import ./curve { Curve }
 import ./evidence { Evidence, Sample }
+import ./peak { Climb }
 import ./power_law
 import ./rule { Estimate, Values }
 import ./span { End, Point, Span }
 
 // What measuring a piece costs.
 pub const calls_per_piece = rule.sample_count
-
-// What checking a suspect costs.
-pub const calls_per_check = 2
 
 // What was learned about a piece, besides its area and error.
 pub type Finding =
@@ -31,13 +29,22 @@ pub type Finding =
   // There's no double inside it.
   | no_room
 
-pub data Measurement {
-  area: F64,
-  error: F64,
-  finding: Finding,
-  // A sample that most of the error is due to. It may only be a single odd point.
-  suspect: Sample? = none,
+// What has to be found out about a piece before it's split.
+pub type Doubt =
+  // Most of the error is due to this sample, which may only be a single odd point.
+  | suspect(Sample)
+  // A value stands out, and the top of its peak is being sought.
+  | slope(Climb)
+
+// Returns the most calls that looking into it takes at a time.
+pub fn Doubt.cost(self) -> Int {
+  match self {
+    :suspect(_) => 2
+    :slope(_) => 1
+  }
 }
+
+pub data Measurement { area: F64, error: F64, finding: Finding, doubt: Doubt? = none }
 
 // A piece that couldn't be measured adds nothing to the area, and makes the error infinite.
 pub fn unknown(finding: Finding) -> Measurement {
@@ -78,18 +85,64 @@ pub fn measure(
   assess(span, xs, values, evidence)
 }
 
+// Takes one step toward settling a doubt, and returns the piece's measurement after it.
+pub fn look_into(
+  span: Span,
+  doubt: Doubt,
+  edit evidence: Evidence,
+  edit calls: Int,
+  f: fn(F64) -> F64,
+) -> Measurement {
+  claim before call(x, _) { span.surrounds(x) }
+  claim call.calls.size <= doubt.cost() and calls == old calls + call.calls.size
+
+  match doubt {
+    :suspect(sample) => check(span, sample, edit evidence, edit calls, f)
+    :slope(climb) => ascend(span, climb, edit evidence, edit calls, f)
+  }
+}
+
+fn ascend(
+  span: Span,
+  so_far: Climb,
+  edit evidence: Evidence,
+  edit calls: Int,
+  f: fn(F64) -> F64,
+) -> Measurement {
+  var climb = so_far
+  if climb.next_point() is some(x) and span.surrounds(x) {
+    latest = Sample { x, value: call(x, f) }
+    calls += 1
+    climb.advance(latest)
+
+    // Beyond the outer nodes, a value that isn't finite is ignored as a probe's is.
+    is_outer = End.all.any(end => span.distance(end, x) < rule.position(0))
+    if latest.value.is_finite() or not is_outer { evidence.add([latest]) }
+    if climb.next_point() is not none { return climbing(climb) }
+  }
+
+  evidence.summits.push(climb.summit())
+  reassess(span, evidence)
+}
+
+// Until the top of a peak is found, nothing bounds the piece's area. There's no searching out to
+// infinity, so then the tail is split, which takes its samples further.
+fn climbing(climb: Climb) -> Measurement {
+  Measurement {
+    ..unknown(:hidden_peak),
+    doubt: if climb.is_bounded() { :slope(climb) } else { none },
+  }
+}
+
 // Calls the function at the doubles on either side of a suspect, and forgets the suspect if neither
 // bears it out. A single point has no area, and no amount of splitting would show that.
-pub fn check(
+fn check(
   span: Span,
   suspect: Sample,
   edit evidence: Evidence,
   edit calls: Int,
   f: fn(F64) -> F64,
 ) -> Measurement {
-  claim before call(x, _) { span.surrounds(x) }
-  claim call.calls.size <= calls_per_check and calls == old calls + call.calls.size
-
   var neighbors = List<Sample>()
   for toward in [span.low, span.high] {
     x = suspect.x.nextafter(toward)
@@ -104,7 +157,11 @@ pub fn check(
   if is_odd { evidence.forget(suspect.x) }
 
   found = reassess(span, evidence)
-  if is_odd { found } else { Measurement { ..found, suspect: none } }
+  if not is_odd and found.doubt is some(:suspect(_)) {
+    Measurement { ..found, doubt: none }
+  } else {
+    found
+  }
 }
 
 // Returns whether the neighbors are at least 100 times as close to the curve as the suspect.
@@ -152,7 +209,7 @@ fn keep_between(x: F64, first: F64, last: F64) -> F64 {
 
 fn assess(span: Span, xs: Values, values: Values, evidence: Evidence) -> Measurement {
   curve = fit_curve(span, xs, values) catch finding { return unknown(finding) }
-  var estimate = curve.estimate, suspect: Sample? = none
+  var estimate = curve.estimate, doubt: Doubt? = none
 
   // The error has to cover every value that's known, and not only the nodes'. A probe's stake is
   // in the error already, but may be most of it.
@@ -164,15 +221,18 @@ fn assess(span: Span, xs: Values, values: Values, evidence: Evidence) -> Measure
     }
 
     if estimate.fit != :settled and stakes[worst] > curve.estimate.error / 2.0 {
-      suspect = others[worst]
+      doubt = :suspect(others[worst])
     }
   }
 
   (area, error) =
     (estimate.area * span.scale() * curve.unit, estimate.error * span.scale() * curve.unit)
   if not area.is_finite() or not error.is_finite() {
-    return Measurement { ..unknown(:partly_undefined), suspect }
+    return Measurement { ..unknown(:partly_undefined), doubt }
   }
+
+  law_end = if curve.law is none { none } else { curve.end }
+  if peak.find(span, xs, evidence, law_end) is some(climb) { return climbing(climb) }
 
   Measurement {
     area,
@@ -182,7 +242,7 @@ fn assess(span: Span, xs: Values, values: Values, evidence: Evidence) -> Measure
       :smooth => :smooth
       :rough => :rough
     },
-    suspect,
+    doubt,
   }
 }
 

@@ -35,9 +35,13 @@ pub fn judge(distances: Values, values: Values, jitter: F64) -> Verdict {
 }
 
 // Returns whether the outer nodes climb toward the end faster than 1 / d. There may be a peak
-// between them and the probe then, and nothing bounds its area, however small the samples are.
+// between them and the probe then, and nothing bounds its area, however small the samples are. A
+// lone value beside a zero is left to peak.stet, as rounding noise can have one in every piece.
 fn climbs_steeply(distances: Values, values: Values) -> Bool {
-  values[1].abs() * distances[1] > values[2].abs() * distances[2] >= values[3].abs() * distances[3]
+  values[2] != 0.0
+    and values[1].abs() * distances[1]
+      > values[2].abs() * distances[2]
+      >= values[3].abs() * distances[3]
 }
 
 // Returns whether the nodes climb toward their highest one as they would toward a pole beside it.
