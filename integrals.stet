@@ -24,6 +24,9 @@ pub type Outcome =
   | out_of_calls
   // The estimated error doesn't meet the tolerance, and more calls wouldn't make it.
   | stuck
+  // It would have converged, but the function has returned nothing but 0, so any peak was missed.
+  // Name a point near the peak as a corner, or accept the 0.
+  | only_zeros
 
 pub data Answer {
   outcome: Outcome,

@@ -546,3 +546,39 @@ test "a faint peak is told from its background once a call is ten times as high"
   answer = integrate_to(with_absolute, 0.0, 100.0, x => level + bell(50.12, 0.01, x))
   expect answer.outcome == :converged and answer.area.is_near(area, 1e-7)
 }
+
+test "a peak that no call came near gives only_zeros, in every run, until it's named" {
+  tolerance = each(relative_only, with_absolute)
+  var blind = Integral.new(-infinity, infinity, [], [])
+  for calls in [calls_per_step, 0] {
+    expect blind.refine(tolerance, plenty, x => bell(50000.0, 1000.0, x))
+      == Answer { outcome: :only_zeros, area: 0.0, error: 0.0, calls }
+  }
+
+  var named = Integral.new(-infinity, infinity, [50000.0], [])
+  expect named.refine(tolerance, plenty, x => bell(50000.0, 1000.0, x)).is_about(1.0)
+}
+
+test "the function 0 gives only_zeros, unless it isn't called or the calls run out" {
+  zero = each(0.0, -0.0)
+  expect integrate_to(relative_only, 0.0, 1.0, _ => zero)
+    == Answer { outcome: :only_zeros, area: 0.0, error: 0.0, calls: 23 }
+  expect integrate_to(relative_only, 1.0, 1.0, _ => zero)
+    == Answer { outcome: :converged, area: 0.0, error: 0.0, calls: 0 }
+
+  var integral = Integral.new(-1.0, 1.0, [], [])
+  expect integral.refine(relative_only, 23, _ => zero).outcome == :out_of_calls
+  expect integral.refine(relative_only, 23, _ => zero).outcome == :only_zeros
+}
+
+test "one value that isn't 0 rules out only_zeros, though it's ignored and was in an earlier run" {
+  (value, place) = (each(5e-324, 1.0, F64.nan()), each(0, 11))
+  var integral = Integral.new(-1.0, 1.0, [], []), calls = 0
+  _ = integral.refine(relative_only, 23, _ => {
+    calls += 1
+    if calls == place + 1 { value } else { 0.0 }
+  })
+
+  answer = integral.refine(relative_only, plenty, _ => 0.0)
+  expect answer.outcome == :converged and answer.area == 0.0
+}

@@ -35,6 +35,7 @@ static void refine(integrals_Integral *integral, double relative, int64_t budget
     [integrals_Outcome_converged] = "converged",
     [integrals_Outcome_out_of_calls] = "out of calls",
     [integrals_Outcome_stuck] = "stuck",
+    [integrals_Outcome_only_zeros] = "only zeros",
   };
 
   integrals_Tolerance tolerance = {.absolute = 0, .relative = relative};
