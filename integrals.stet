@@ -124,6 +124,11 @@ export fn Integral.refine(edit self, tolerance: Tolerance, budget: Int, f: fn(F6
           or result.error <= tolerance.relative * result.area.abs()))
   }
 
+  // **Seeing nothing.** A first run never converges on zeros alone.
+  claim if succeeds and result.outcome == :converged and old @records.size == 0 {
+    result.calls == 0 or any measure.call(_, _) returned value { value != 0.0 }
+  }
+
   if not (tolerance.absolute >= 0.0 and tolerance.relative >= 0.0) { fail :bad_tolerance }
   if budget < 0 { fail :bad_budget }
 
