@@ -19,6 +19,8 @@
    wrong.
 8. Where the calls show the slope of a peak, it's followed up, however small the values are. A
    single odd point still converges, and so does rounding noise under an absolute tolerance.
+9. I'm told `only_zeros` exactly when the run would have converged, my function has been called, and
+   it has returned nothing but 0 in the integral's life.
 
 ## Other rules
 - A range that has zero inside it is always cut there, as if zero were a corner.
@@ -38,6 +40,7 @@
   to an end than a probe does, and the error is infinite meanwhile.
 - A slope isn't followed up if it's within a factor of ten of a top that was already found in that
   piece, or in one that it was split from. That's what lets noise converge.
+- For `only_zeros`, -0 is 0. NaN isn't, and nor is a value that was ignored as a single odd point.
 - An infinite tail is split at most 200 times, which takes it about 1e60 times as far out as its
   last named point (or as 1). Further out, ordinary formulas overflow to 0 and would hide a
   divergence. Naming a corner further out moves this horizon.

@@ -4,7 +4,7 @@ pub module
 
 import ./src/cover { Cover }
 import ./src/evidence { Evidence }
-import ./src/measure { Doubt }
+import ./src/measure { Calls, Doubt, Seen }
 import ./src/record { Record }
 import ./src/running_sum { RunningSum }
 import ./src/span { Span }
@@ -55,10 +55,12 @@ pub type Integral {
   // By the piece's index. The pieces beyond its end haven't been measured yet.
   records: List<Record> = [],
   tally: Tally = Tally.new(),
+  seen: Seen = :nothing,
 }
   // The function is only called strictly inside a piece, so this keeps it from singular points.
   claim every point in @singular { @cover.avoids(point) }
   claim @records.size <= @cover.pieces.size
+  claim @records.size > 0 or @seen == :nothing
   claim every method {
     identical(@singular, old @singular) and identical(@cover.range, old @cover.range)
   }
@@ -71,7 +73,9 @@ export fn Integral.new(low: F64, high: F64, corners: [F64], singular: [F64]) -> 
   claim succeeds
     == (low <= high and not corners.any(x => x.is_nan()) and not singular.any(x => x.is_nan()))
   claim if succeeds {
-    identical(result.cover.range, Span { low, high }) and identical(result.singular, singular)
+    identical(result.cover.range, Span { low, high })
+      and identical(result.singular, singular)
+      and result.seen == :nothing
   }
 
   if not low <= high { fail :bad_range }
@@ -117,14 +121,20 @@ export fn Integral.refine(edit self, tolerance: Tolerance, budget: Int, f: fn(F6
   // **Outcome.** Running out of calls is never reported as being stuck.
   claim if succeeds and result.outcome == :stuck { @next_step(tolerance) is none }
   claim if succeeds {
-    (result.outcome == :converged)
+    (result.outcome is :converged | :only_zeros)
       == (result.area.is_finite()
         and result.error.is_finite()
         and (result.error <= tolerance.absolute
           or result.error <= tolerance.relative * result.area.abs()))
   }
 
-  // **Seeing nothing.** A first run never converges on zeros alone.
+  // **Seeing nothing.** The outcome tells zeros alone from an answer, over all of the runs.
+  claim @seen.follows(old @seen)
+  claim if succeeds and result.outcome is :converged | :only_zeros {
+    (result.outcome == :only_zeros) == (@seen == :only_zeros)
+  }
+
+  // A first run never converges on zeros alone.
   claim if succeeds and result.outcome == :converged and old @records.size == 0 {
     result.calls == 0 or any measure.call(_, _) returned value { value != 0.0 }
   }
@@ -132,21 +142,30 @@ export fn Integral.refine(edit self, tolerance: Tolerance, budget: Int, f: fn(F6
   if not (tolerance.absolute >= 0.0 and tolerance.relative >= 0.0) { fail :bad_tolerance }
   if budget < 0 { fail :bad_budget }
 
-  var calls = 0
+  var calls = Calls { seen: @seen }
   loop {
-    invariant calls == measure.call.calls.size and calls <= budget
+    invariant calls.count == measure.call.calls.size and calls.count <= budget
+    invariant calls.seen == @seen and @seen.follows(old @seen)
 
     (area, error) = @estimate()
-    if tolerance.accepts(area, error) { return Answer { outcome: :converged, area, error, calls } }
+    if tolerance.accepts(area, error) {
+      outcome: Outcome = if @seen == :only_zeros { :only_zeros } else { :converged }
+      return Answer { outcome, area, error, calls: calls.count }
+    }
 
-    step = @next_step(tolerance) else return Answer { outcome: :stuck, area, error, calls }
-    if step.cost() > budget - calls { return Answer { outcome: :out_of_calls, area, error, calls } }
+    step = @next_step(tolerance)
+      else return Answer { outcome: :stuck, area, error, calls: calls.count }
+    if step.cost() > budget - calls.count {
+      return Answer { outcome: :out_of_calls, area, error, calls: calls.count }
+    }
 
     match step {
       :measure_next => @measure_piece(@records.size, 0, Evidence.new(), edit calls, f)
       :look_into(index, doubt) => @look_into(index, doubt, edit calls, f)
       :split(index) => @split(index, edit calls, f)
     }
+
+    @seen = calls.seen
   }
 }
 
@@ -277,7 +296,7 @@ fn is_hopeless(total: Sums, tolerance: Tolerance) -> Bool {
   total.open_error <= total.closed_error and not tolerance.accepts(total.area, total.closed_error)
 }
 
-fn Integral.split(edit self, index: Size, edit calls: Int, f: fn(F64) -> F64) {
+fn Integral.split(edit self, index: Size, edit calls: Calls, f: fn(F64) -> F64) {
   require index < @records.size == @cover.pieces.size
 
   middle = @cover.pieces[index].span.middle() else panic("an open piece can be split")
@@ -294,7 +313,7 @@ fn Integral.measure_piece(
   index: Size,
   depth: Int,
   earlier: Evidence,
-  edit calls: Int,
+  edit calls: Calls,
   f: fn(F64) -> F64,
 ) {
   require index <= @records.size and index < @cover.pieces.size
@@ -307,7 +326,7 @@ fn Integral.measure_piece(
   @post(index)
 }
 
-fn Integral.look_into(edit self, index: Size, doubt: Doubt, edit calls: Int, f: fn(F64) -> F64) {
+fn Integral.look_into(edit self, index: Size, doubt: Doubt, edit calls: Calls, f: fn(F64) -> F64) {
   require index < @records.size
 
   edit known = @records[index]

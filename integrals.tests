@@ -510,16 +510,22 @@ test "a peak that's closer to an end, or further out, than any probe is found by
 
 test "rounding noise of any kind converges under an absolute tolerance" {
   (kind, high) = (each(0..6), each(0.01, 1.0, 10.0, 37.0, 1000.0))
-  answer = integrate_to(with_absolute, 0.0, high, x => match kind {
-    0 => trig_noise(x)
-    1 => trig_noise(x) * (-x * x).exp()
-    2 => x + 1.0 - x - 1.0
-    3 => x.sqrt().powi(2) - x
-    4 => x / 49.0 * 49.0 - x
-    else => normal(x) - (-x * x / 2.0 - (2.0 * pi).ln() / 2.0).exp()
+  var expected = Outcome.only_zeros
+  answer = integrate_to(with_absolute, 0.0, high, x => {
+    value = match kind {
+      0 => trig_noise(x)
+      1 => trig_noise(x) * (-x * x).exp()
+      2 => x + 1.0 - x - 1.0
+      3 => x.sqrt().powi(2) - x
+      4 => x / 49.0 * 49.0 - x
+      else => normal(x) - (-x * x / 2.0 - (2.0 * pi).ln() / 2.0).exp()
+    }
+
+    if value != 0.0 { expected = :converged }
+    value
   })
 
-  expect answer.outcome == :converged and answer.area.abs() <= 1e-8 and answer.calls < 5000
+  expect answer.outcome == expected and answer.area.abs() <= 1e-8 and answer.calls < 5000
 }
 
 test "stopping and continuing gives the same answer while a peak is followed" {

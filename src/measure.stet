@@ -54,16 +54,40 @@ pub fn unknown(finding: Finding) -> Measurement {
 // Every call of the caller's function goes through here, so that claims can speak of it.
 pub fn call(x: F64, f: fn(F64) -> F64) -> F64 { f(x) }
 
+// What the function has returned in an integral's life. NaN isn't 0, and -0 is.
+pub type Seen = nothing | only_zeros | nonzero
+
+// How many calls a run has made, and what they and any earlier runs have seen.
+pub data Calls { count: Int = 0, seen: Seen }
+
+// What's been seen, given what had been before the calls so far.
+pub spec fn Seen.follows(self, earlier: Seen) -> Bool {
+  (self == :nothing) == (earlier == :nothing and call.calls.size == 0)
+    and (self == :nonzero)
+      == (earlier == :nonzero or any call(_, _) returned value { value != 0.0 })
+}
+
+pub spec fn Calls.follows(self, earlier: Calls) -> Bool {
+  @count == earlier.count + call.calls.size and @seen.follows(earlier.seen)
+}
+
+fn Calls.sample(edit self, x: F64, f: fn(F64) -> F64) -> Sample {
+  value = call(x, f)
+  @count += 1
+  @seen = if value != 0.0 or @seen == :nonzero { :nonzero } else { :only_zeros }
+  Sample { x, value }
+}
+
 // Measures a piece, given the evidence from the pieces that it was split from. It adds the values
 // that it finds to `evidence`, and the calls that it makes to `calls`.
 pub fn measure(
   span: Span,
   edit evidence: Evidence,
-  edit calls: Int,
+  edit calls: Calls,
   f: fn(F64) -> F64,
 ) -> Measurement {
   claim before call(x, _) { span.surrounds(x) }
-  claim call.calls.size <= calls_per_piece and calls == old calls + call.calls.size
+  claim call.calls.size <= calls_per_piece and calls.follows(old calls)
 
   (first, last) = span.interior() else return unknown(:no_room)
 
@@ -72,11 +96,9 @@ pub fn measure(
   for index in 0..rule.sample_count {
     point = sample_point(span, index)
     x = keep_between(point.x, first, last)
-    latest[index] = Sample { x, value: call(x, f) }
+    latest[index] = calls.sample(x, f)
     (xs[index], values[index]) = (x, latest[index].value * point.stretch)
   }
-
-  calls += calls_per_piece
 
   // A probe that isn't finite is no evidence, as the rule explains.
   from = if values[0].is_finite() { 0 } else { 1 }
@@ -90,11 +112,11 @@ pub fn look_into(
   span: Span,
   doubt: Doubt,
   edit evidence: Evidence,
-  edit calls: Int,
+  edit calls: Calls,
   f: fn(F64) -> F64,
 ) -> Measurement {
   claim before call(x, _) { span.surrounds(x) }
-  claim call.calls.size <= doubt.cost() and calls == old calls + call.calls.size
+  claim call.calls.size <= doubt.cost() and calls.follows(old calls)
 
   match doubt {
     :suspect(sample) => check(span, sample, edit evidence, edit calls, f)
@@ -106,13 +128,12 @@ fn ascend(
   span: Span,
   so_far: Climb,
   edit evidence: Evidence,
-  edit calls: Int,
+  edit calls: Calls,
   f: fn(F64) -> F64,
 ) -> Measurement {
   var climb = so_far
   if climb.next_point() is some(x) and span.surrounds(x) {
-    latest = Sample { x, value: call(x, f) }
-    calls += 1
+    latest = calls.sample(x, f)
     climb.advance(latest)
 
     // Beyond the outer nodes, a value that isn't finite is ignored as a probe's is.
@@ -140,16 +161,13 @@ fn check(
   span: Span,
   suspect: Sample,
   edit evidence: Evidence,
-  edit calls: Int,
+  edit calls: Calls,
   f: fn(F64) -> F64,
 ) -> Measurement {
   var neighbors = List<Sample>()
   for toward in [span.low, span.high] {
     x = suspect.x.nextafter(toward)
-    if span.surrounds(x) {
-      neighbors.push(Sample { x, value: call(x, f) })
-      calls += 1
-    }
+    if span.surrounds(x) { neighbors.push(calls.sample(x, f)) }
   }
 
   is_odd = stands_alone(span, suspect, neighbors, evidence)

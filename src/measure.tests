@@ -1,5 +1,5 @@
 fn measured(low: F64, high: F64, f: fn(F64) -> F64) -> Measurement {
-  var calls = 0, evidence = Evidence.new()
+  var calls = Calls { seen: :nothing }, evidence = Evidence.new()
   measure(Span { low, high }, edit evidence, edit calls, f)
 }
 
@@ -16,10 +16,10 @@ test "a piece with one double inside is only asked about that one" {
 }
 
 test "a piece with no double inside costs nothing, and its area is unknown" {
-  var calls = 0, evidence = Evidence.new()
+  var calls = Calls { seen: :nothing }, evidence = Evidence.new()
   expect measure(Span { low: 0.3, high: 0.1 + 0.2 }, edit evidence, edit calls, x => x)
     == unknown(:no_room)
-  expect calls == 0
+  expect calls.count == 0
 }
 
 test "values that aren't finite leave the area unknown" {

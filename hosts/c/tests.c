@@ -67,6 +67,18 @@ static void test_refusals(void) {
   integrals_drop_Integral(&made.ok);
 }
 
+static double zero(void *context, double x) { return (void)context, (void)x, 0; }
+
+// A caller may have stored the outcomes' numbers.
+static void test_outcomes(void) {
+  EXPECT(integrals_Outcome_converged == 0 && integrals_Outcome_out_of_calls == 1 && integrals_Outcome_stuck == 2);
+
+  integrals_Integral integral = integrals_Integral_new(0, 1, no_points, no_points).ok;
+  integrals_Answer answer = integrals_Integral_refine(&integral, &tight, 100, zero, NULL).ok;
+  EXPECT(answer.outcome == integrals_Outcome_only_zeros && answer.area == 0 && answer.calls == 23);
+  integrals_drop_Integral(&integral);
+}
+
 // Returns a number at an extreme of what doubles hold, or a few doubles away from one.
 static double odd_number(void) {
   static const double seeds[] = {0, DBL_MIN, 1e-160, 0.3, 1, 1e16, 1e160, 1e305, DBL_MAX, INFINITY};
@@ -143,6 +155,7 @@ int main(int argc, char **argv) {
   srand48(1);
   test_nested_integrals_on_several_threads();
   test_refusals();
+  test_outcomes();
   test_hostile_functions_on_odd_ranges();
   test_many_corners();
   test_a_large_budget(argc > 1 ? atoll(argv[1]) : 10000000);
