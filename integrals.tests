@@ -544,6 +544,15 @@ test "stopping and continuing gives the same answer while a peak is followed" {
   }
 }
 
+test "the climbs among a great many peaks don't pile up in one piece" {
+  var integral = Integral.new(0.0, 10.0, [], [])
+  answer = integral.refine(with_absolute, 20_000, x => (1e5 * x).sin().powi(200))
+  expect answer.outcome == :out_of_calls and integral.running_totals().size > 3
+
+  expect integrate(0.0, pi, x => (50.0 * x).sin().powi(200))
+    .finds(pi.sqrt() * (100.5).gamma() / (101.0).gamma())
+}
+
 test "a faint peak is told from its background once a call is ten times as high" {
   (ratio, area) = each((12.0, 1.0), (8.0, 0.0))
 

@@ -146,13 +146,9 @@ fn ascend(
   reassess(span, evidence)
 }
 
-// Until the top of a peak is found, nothing bounds the piece's area. There's no searching out to
-// infinity, so then the tail is split, which takes its samples further.
+// Until the top of a peak is found, nothing bounds the piece's area.
 fn climbing(climb: Climb) -> Measurement {
-  Measurement {
-    ..unknown(:hidden_peak),
-    doubt: if climb.is_bounded() { :slope(climb) } else { none },
-  }
+  Measurement { ..unknown(:hidden_peak), doubt: :slope(climb) }
 }
 
 // Calls the function at the doubles on either side of a suspect, and forgets the suspect if neither
@@ -225,6 +221,11 @@ fn keep_between(x: F64, first: F64, last: F64) -> F64 {
   if x >= last { last } else if x >= first { x } else { first }
 }
 
+// A piece with more samples than this is split before another climb. Among many peaks, each climb
+// finds the sides of others, and they'd pile up in one piece at a cost of the square of the calls.
+// It's high since noise is best climbed in one piece, whose halves wouldn't share their summits.
+const crowd = 4000
+
 fn assess(span: Span, xs: Values, values: Values, evidence: Evidence) -> Measurement {
   curve = fit_curve(span, xs, values) catch finding { return unknown(finding) }
   var estimate = curve.estimate, doubt: Doubt? = none
@@ -250,7 +251,15 @@ fn assess(span: Span, xs: Values, values: Values, evidence: Evidence) -> Measure
   }
 
   law_end = if curve.law is none { none } else { curve.end }
-  if peak.find(span, xs, evidence, law_end) is some(climb) { return climbing(climb) }
+  if peak.find(span, xs, evidence, law_end) is some(climb) {
+    // There's no searching out to infinity, but splitting a tail takes its samples further.
+    is_crowded = evidence.samples.size > crowd and span.middle() is not none
+    return if climb.is_bounded() and not is_crowded {
+      climbing(climb)
+    } else {
+      unknown(:hidden_peak)
+    }
+  }
 
   Measurement {
     area,
