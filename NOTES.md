@@ -5,6 +5,9 @@
   run, so that "continuing later" is a matter of granting more calls.
 - **What does a range with `low > high` mean?** It's refused, and not read as a negative area,
   since in a statistics program it's nearly always a slip.
+- **Should a probe's NaN or infinity count as a value that shows the answer wrong?** It's ignored,
+  since sound formulas give those very close to an end. So a short stretch of them that lies across a
+  split, or at an end, goes unreported.
 
 ## Rules that must always hold
 1. The pieces cover my range, with no gap and no overlap.

@@ -6,6 +6,10 @@ and keeps splitting the least certain piece until the estimated error meets your
 budget of calls runs out. You can then go on from there. Ranges may be infinite, and the function
 may be infinite at an end or at a point that you name.
 
+The error has to cover every value that your function has returned, unless it's a single odd point.
+A value that stands out from those around it is followed up to the top of its peak, however small
+it is.
+
 ## Using it
 Save this as example.c. It finds the area under e^-x / sqrt(x) from 0 to infinity.
 
@@ -53,16 +57,28 @@ generated out/integrals.h describes every field.
   calls, so a smaller budget may do nothing.
 - `stuck`: more calls won't help. If no place resisted, the tolerance is finer than rounding allows.
   An area that may be zero needs an `absolute` tolerance.
+- `only_zeros`: it would have converged, but every call in the integral's life returned exactly 0, so
+  the area is 0 and any peak was missed. Begin a new integral with a point near the peak named as a
+  corner, or accept the 0 if the function really is 0 there.
 
 If the error is infinite, the area leaves out the parts that couldn't be measured.
 
 Your function may use other integrals, but not the one that's calling it, and each thread needs its
-own. The library takes about 70 ns and 5 bytes for each call, and aborts if memory runs out.
+own. The library takes up to about 200 ns and 25 bytes for each call, or a few microseconds among
+thousands of narrow peaks, and aborts if memory runs out.
 
 ## What sampling can't do
-- **Name a narrow peak as a corner.** One that no sample comes near is missed without warning. A
-  normal density with mean 1000 and deviation 1, over the whole line, "converges" to 0 unless 1000
-  is named. Nor can a faint pole be told from a smooth function, so name those as singular.
+- **Name a narrow peak as a corner.** One that no sample comes near is missed. On its own, a normal
+  density with mean 1000 and deviation 1, over the whole line, gives `only_zeros` unless 1000 is
+  named. Beside another peak or on a background, it's missed without warning. Nor can a faint pole be
+  told from a smooth function, so name those as singular.
+- **A faint peak is told from its background by a factor of ten.** A value is followed up if it's
+  more than ten times the size of the calls on both sides of it, alone or with one neighbor. A
+  smaller rise only adds to the error, so the peak is missed if your tolerance allows that much. The
+  same goes for a value within a factor of ten of a top that was already found nearby, which is how
+  rounding noise converges under an `absolute` tolerance.
+- The outer 0.2% of each piece is only probed. NaN or infinity there is ignored, and so is a bump
+  that's small beside the function's value at a singular end.
 - It integrates what your function returns, even very close to an end or far out in a tail. So write
   `2 * pow(sin(x / 2) / x, 2)` and not `(1 - cos(x)) / (x * x)`, which is noise near 0.
 - A tail that only converges by cancellation, such as sin(x) / x, never meets a tolerance.
@@ -72,9 +88,11 @@ own. The library takes about 70 ns and 5 bytes for each call, and aborts if memo
   range to the other with no gap or overlap.
 - Your function is only called strictly inside the range, and never at a point declared singular.
 - A run makes no more calls than its budget, and reports the number that it made.
-- A run says `converged` exactly when its area and error are finite and meet the tolerance. It says
-  `out_of_calls` only if fewer than 46 calls were left, and `stuck` only by a rule that doesn't see
-  the budget.
+- A run says `converged` or `only_zeros` exactly when its area and error are finite and meet the
+  tolerance. It says `out_of_calls` only if fewer than 46 calls were left, and `stuck` only by a rule
+  that doesn't see the budget.
+- Of those first two, it says `only_zeros` exactly when your function has been called, in this run
+  or an earlier one, and has returned nothing but 0.
 - Arguments are refused exactly when they're NaN, a range is backwards, or a tolerance or a budget is
   negative. A refused run changes nothing.
 
@@ -83,6 +101,8 @@ The proofs about calls cover `measure.call`, which is the one line that calls yo
 ## What's only tested
 The areas and the estimated errors themselves are only tested: the error is an estimate and not a
 bound. hosts/c/accuracy.c checks that it covers the truth on 34,000 random integrals with known areas.
+That the error covers every value returned, that a peak's slope is followed up, and that a single odd
+point and rounding noise converge are tested by drawing peaks, and by planting them where calls fall.
 Also only tested are the running totals' values, the places that resisted, the rule for `stuck`, the
 detection of divergence, that a run ends, and that continuing later gives the same answer for the
 same calls. A few indexes are checked at run time. test/hosts.sh runs the C tests.
