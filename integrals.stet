@@ -159,12 +159,7 @@ export fn Integral.refine(edit self, tolerance: Tolerance, budget: Int, f: fn(F6
       return Answer { outcome: :out_of_calls, area, error, calls: calls.count }
     }
 
-    match step {
-      :measure_next => @measure_piece(@records.size, 0, Evidence.new(), edit calls, f)
-      :look_into(index, doubt) => @look_into(index, doubt, edit calls, f)
-      :split(index) => @split(index, edit calls, f)
-    }
-
+    @take_step(step, edit calls, f)
     @seen = calls.seen
   }
 }
@@ -294,6 +289,14 @@ fn is_hopeless(total: Sums, tolerance: Tolerance) -> Bool {
   if not total.closed_error.is_finite() { return tolerance.accepts(total.area, total.open_error) }
 
   total.open_error <= total.closed_error and not tolerance.accepts(total.area, total.closed_error)
+}
+
+fn Integral.take_step(edit self, step: Step, edit calls: Calls, f: fn(F64) -> F64) {
+  match step {
+    :measure_next => @measure_piece(@records.size, 0, Evidence.new(), edit calls, f)
+    :look_into(index, doubt) => @look_into(index, doubt, edit calls, f)
+    :split(index) => @split(index, edit calls, f)
+  }
 }
 
 fn Integral.split(edit self, index: Size, edit calls: Calls, f: fn(F64) -> F64) {

@@ -1,5 +1,6 @@
 import math { pi }
 import random
+import ./tests/subjects { Flaw, Kind, Subject }
 
 const infinity = F64.infinity()
 const tight = Tolerance { absolute: 0.0, relative: 1e-10 }
@@ -596,4 +597,57 @@ test "one value that isn't 0 rules out only_zeros, though it's ignored and was i
 
   answer = integral.refine(relative_only, plenty, _ => 0.0)
   expect answer.outcome == :converged and answer.area == 0.0
+}
+
+test "a tolerance that's just above rounding is met, and one just below it is stuck" {
+  (relative, outcome) = each((7e-15, Outcome.converged), (4e-15, Outcome.stuck))
+  answer = integrate_to(Tolerance { absolute: 0.0, relative }, 0.0, 1.0, x => x.ln())
+  expect answer.outcome == outcome and answer.area.is_near(-1.0, answer.error)
+}
+
+fn begin(subject: Subject) -> Integral {
+  Integral.new(subject.low, subject.high, [], subject.singular())
+}
+
+// Refines with no tolerance, and so with no rule for giving up, while any piece is open. Returns
+// the area and the error after each step.
+fn estimates_without_giving_up(subject: Subject, budget: Int) -> List<(F64, F64)> {
+  var integral = begin(subject), calls = Calls { seen: :nothing }, estimates = List<(F64, F64)>()
+  while calls.count < budget {
+    var step = Step.measure_next
+    if integral.records.size == integral.cover.pieces.size {
+      index = integral.tally.total().worst?.index else break
+      step = if integral.records[index].found.doubt is some(doubt) {
+        :look_into(index, doubt)
+      } else {
+        :split(index)
+      }
+    }
+
+    integral.take_step(step, edit calls, x => subject.at(x))
+    estimates.push(integral.estimate())
+  }
+
+  estimates
+}
+
+test "a run is never stuck at a tolerance that more calls would have met" (
+  kind: Kind,
+  flaw: Flaw,
+  seed: u64,
+) {
+  var rng = random.new(seed)
+  subject = Subject.draw(kind, flaw, edit rng)
+  estimates = estimates_without_giving_up(subject, 6000)
+  (area, error) = estimates.min_by(each => each.1) else panic("there was a step")
+  if error == infinity or area == 0.0 { return }
+
+  just_met = [
+    Tolerance { absolute: error, relative: 0.0 },
+    Tolerance { absolute: 0.0, relative: (error / area.abs()).nextafter(infinity) },
+  ]
+  for tolerance in just_met {
+    var integral = begin(subject)
+    expect integral.refine(tolerance, plenty, x => subject.at(x)).outcome == :converged
+  }
 }
