@@ -120,6 +120,10 @@ export fn Integral.refine(edit self, tolerance: Tolerance, budget: Int, f: fn(F6
 
   // **Outcome.** Running out of calls is never reported as being stuck.
   claim if succeeds and result.outcome == :stuck { @next_step(tolerance) is none }
+  claim if succeeds and result.outcome is :stuck | :out_of_calls {
+    (result.outcome == :stuck) == @is_beyond_help(tolerance)
+  }
+
   claim if succeeds {
     (result.outcome is :converged | :only_zeros)
       == (result.area.is_finite()
@@ -162,6 +166,26 @@ export fn Integral.refine(edit self, tolerance: Tolerance, budget: Int, f: fn(F6
     @take_step(step, edit calls, f)
     @seen = calls.seen
   }
+}
+
+// Every piece is measured, and either none can be improved, or those that can't are most of the
+// error and break the tolerance by themselves, even if the others add all of theirs to the area.
+spec fn Integral.is_beyond_help(self, tolerance: Tolerance) -> Bool {
+  total = @tally.total()
+  is_out_of_reach = if total.closed_error.is_finite() {
+    total.open_error <= total.closed_error
+      and not meets(tolerance, total.area.abs() + total.open_error, total.closed_error)
+  } else {
+    meets(tolerance, total.area, total.open_error)
+  }
+
+  @records.size == @cover.pieces.size and (total.worst is none or is_out_of_reach)
+}
+
+spec fn meets(tolerance: Tolerance, area: F64, error: F64) -> Bool {
+  area.is_finite()
+    and error.is_finite()
+    and (error <= tolerance.absolute or error <= tolerance.relative * area.abs())
 }
 
 // One piece, in the table of running totals.
@@ -288,7 +312,9 @@ fn Integral.next_step(self, tolerance: Tolerance) -> Step? {
 fn is_hopeless(total: Sums, tolerance: Tolerance) -> Bool {
   if not total.closed_error.is_finite() { return tolerance.accepts(total.area, total.open_error) }
 
-  total.open_error <= total.closed_error and not tolerance.accepts(total.area, total.closed_error)
+  // The open pieces may yet add to the area, and a relative tolerance would grow with it.
+  largest_area = total.area.abs() + total.open_error
+  total.open_error <= total.closed_error and not tolerance.accepts(largest_area, total.closed_error)
 }
 
 fn Integral.take_step(edit self, step: Step, edit calls: Calls, f: fn(F64) -> F64) {

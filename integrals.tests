@@ -651,3 +651,10 @@ test "a run is never stuck at a tolerance that more calls would have met" (
     expect integral.refine(tolerance, plenty, x => subject.at(x)).outcome == :converged
   }
 }
+
+test "a run isn't stuck while the area may still grow enough to meet a relative tolerance" {
+  tolerance = Tolerance { absolute: 0.0, relative: 0.06238953 }
+  answer =
+    integrate_to(tolerance, 0.0, 1.0, x => (x - 0.3964180611217694).abs().pow(-0.7801983885185988))
+  expect answer.outcome == :converged
+}

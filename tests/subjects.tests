@@ -61,7 +61,11 @@ pub fn Subject.draw(kind: Kind, flaw: Flaw, edit rng: Rng) -> Subject {
     height: magnitude(-3.0, 3.0, edit rng) * if rng.chance(0.5) { 1.0 } else { -1.0 },
     flaw,
     flaw_at: 0.05 + 0.9 * rng.float(),
-    flaw_size: if flaw == :noise { magnitude(-15.0, -3.0, edit rng) } else { magnitude(-3.0, -1.5, edit rng) },
+    flaw_size: if flaw == :noise {
+      magnitude(-15.0, -3.0, edit rng)
+    } else {
+      magnitude(-3.0, -1.5, edit rng)
+    },
   }
 }
 
@@ -70,7 +74,9 @@ pub fn magnitude(low: F64, high: F64, edit rng: Rng) -> F64 {
   (10.0).pow(low + (high - low) * rng.float())
 }
 
-pub fn Subject.singular(self) -> List<F64> { if @kind == :named_cusp { [@center] } else { [] } }
+pub fn Subject.singular(self) -> List<F64> {
+  if @kind == :named_cusp { [@center] } else { [] }
+}
 
 fn Subject.width(self) -> F64 { (10.0).pow(-2.5 * @shape) }
 
