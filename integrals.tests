@@ -653,8 +653,9 @@ test "a run is never stuck at a tolerance that more calls would have met" (
 }
 
 test "a run isn't stuck while the area may still grow enough to meet a relative tolerance" {
-  tolerance = Tolerance { absolute: 0.0, relative: 0.06238953 }
-  answer =
-    integrate_to(tolerance, 0.0, 1.0, x => (x - 0.3964180611217694).abs().pow(-0.7801983885185988))
+  tolerance = Tolerance { absolute: 0.0, relative: 0.062389521819913404 }
+  (height, center, power) =
+    (278.6837286206486, 0.3964180611217694, 1.5 * 0.013201074320934182 - 0.8)
+  answer = integrate_to(tolerance, 0.0, 1.0, x => height * (x - center).abs().pow(power))
   expect answer.outcome == :converged
 }
