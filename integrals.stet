@@ -61,9 +61,6 @@ pub type Integral {
   claim every point in @singular { @cover.avoids(point) }
   claim @records.size <= @cover.pieces.size
   claim @records.size > 0 or @seen == :nothing
-  claim every method {
-    identical(@singular, old @singular) and identical(@cover.range, old @cover.range)
-  }
 
 // Begins an integral from `low` to `high`, which may be infinite. `corners` are where the function
 // bends or jumps, and `singular` are where it must never be called. They may be in any order, and
@@ -105,6 +102,10 @@ export fn Integral.refine(edit self, tolerance: Tolerance, budget: Int, f: fn(F6
     fails Problem {
   claim succeeds == (tolerance.absolute >= 0.0 and tolerance.relative >= 0.0 and budget >= 0)
   claim if fails { identical(self, old self) and measure.call never called }
+
+  // **Later runs.** This is the only export that changes an integral, so in every run the range and
+  // the singular points are the ones that it began with.
+  claim identical(@singular, old @singular) and identical(@cover.range, old @cover.range)
 
   // **Singular points.**
   claim before measure.call(x, _) {
