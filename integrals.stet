@@ -169,6 +169,10 @@ export fn Integral.refine(edit self, tolerance: Tolerance, budget: Int, f: fn(F6
   }
 }
 
+pub spec fn Integral.may_call(self, x: F64) -> Bool {
+  @cover.range.low < x < @cover.range.high and not @singular.has(x)
+}
+
 // Every piece is measured, and either none can be improved, or those that can't are most of the
 // error and break the tolerance by themselves, even if the others add all of theirs to the area.
 spec fn Integral.is_beyond_help(self, tolerance: Tolerance) -> Bool {
