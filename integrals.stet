@@ -333,12 +333,22 @@ fn Integral.take_step(edit self, step: Step, edit calls: Calls, f: fn(F64) -> F6
 fn Integral.split(edit self, index: Size, edit calls: Calls, f: fn(F64) -> F64) {
   require index < @records.size == @cover.pieces.size
 
+  // **No sample is dropped.** Each half has all of those that are inside it, unless it's closed.
+  claim @inherits(index, old @records[index].evidence)
+  claim @inherits(old @records.size, old @records[index].evidence)
+
   middle = @cover.pieces[index].span.middle() else panic("an open piece can be split")
   depth = @records[index].depth + 1
   evidence = replace(edit @records[index].evidence, Evidence.new())
   @cover.split(index, middle)
   @measure_piece(index, depth, evidence, edit calls, f)
   @measure_piece(@records.size, depth, evidence, edit calls, f)
+}
+
+spec fn Integral.inherits(self, index: Int, earlier: Evidence) -> Bool {
+  @records.get(index) is some(known)
+    and @cover.pieces.get(index) is some(piece)
+    and (known.evidence.keeps(earlier, piece.span) or not known.is_open(piece.span))
 }
 
 // `earlier` is the evidence of the piece that this one was split from.
@@ -351,6 +361,11 @@ fn Integral.measure_piece(
   f: fn(F64) -> F64,
 ) {
   require index <= @records.size and index < @cover.pieces.size
+
+  claim @inherits(index, earlier)
+
+  // Even a piece that's then closed is measured against all of its samples.
+  claim before measure.measure(span, evidence, _, _) { evidence.keeps(earlier, span) }
 
   span = @cover.pieces[index].span
   var evidence = earlier.within(span)

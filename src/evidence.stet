@@ -6,26 +6,100 @@ import ./span { Span }
 pub data Sample { x: F64, value: F64 }
 
 pub type Evidence {
-  // In ascending order of x, and no two have the same x.
   pub readonly samples: List<Sample>,
   // The height at which each climb ended, in this piece or in one that it was split from.
   pub summits: List<F64>,
+}
+  // The samples are in ascending order of x, and no two have the same x.
+  claim every sample in @samples { not sample.x.is_nan() }
+  claim is_strictly_ascending(@samples)
+
+spec fn is_strictly_ascending(samples: [Sample]) -> Bool {
+  every j in 0..samples.size {
+    every i in 0..j { samples[i].x < samples[j].x }
+  }
+}
+
+pub spec fn is_ascending(samples: [Sample]) -> Bool {
+  every j in 0..samples.size {
+    every i in 0..=j { samples[i].x <= samples[j].x }
+  }
+}
+
+// Unlike `has`, this finds a sample whose value is NaN.
+pub spec fn holds(samples: [Sample], sample: Sample) -> Bool {
+  any each in samples { identical(each, sample) }
+}
+
+pub spec fn has_one_at(samples: [Sample], x: F64) -> Bool {
+  any each in samples { each.x == x }
+}
+
+// It has a sample at each point inside the span where `earlier` has one.
+pub spec fn Evidence.keeps(self, earlier: Evidence, span: Span) -> Bool {
+  every sample in earlier.samples {
+    if span.low < sample.x < span.high { has_one_at(@samples, sample.x) }
+  }
 }
 
 pub fn Evidence.new() -> Evidence { Evidence { samples: [], summits: [] } }
 
 // Returns the evidence for a part of the piece.
 pub fn Evidence.within(self, span: Span) -> Evidence {
+  proved require span.low < span.high
+
+  // It has the samples that are inside the part, and no others.
+  claim every sample in @samples {
+    if span.low < sample.x < span.high { holds(result.samples, sample) }
+  }
+
+  claim every sample in result.samples {
+    span.low < sample.x < span.high and holds(@samples, sample)
+  }
+
   first = @samples.partition_point(each => each.x <= span.low)
   Evidence { samples: copy @samples[first..@position(span.high)], summits: @summits }
 }
 
 // Adds samples, which are in ascending order. Each takes the place of any other at its x.
 pub fn Evidence.add(edit self, latest: [Sample]) {
+  proved require is_ascending(latest)
+
+  // Nothing is lost, and nothing is made up.
+  claim every sample in latest { has_one_at(@samples, sample.x) }
+  claim every sample in old @samples { has_one_at(@samples, sample.x) }
+  claim every sample in @samples { holds(latest, sample) or holds(old @samples, sample) }
+
   var merged = List<Sample>(), done = 0
   merged.reserve_exact(@samples.size + latest.size)
-  for sample in latest {
+  for added, sample in latest {
+    invariant 0 <= done <= @samples.size and is_strictly_ascending(merged)
+    invariant every each in merged { holds(latest, each) or holds(@samples, each) }
+    invariant every each in merged {
+      every i in done..@samples.size { each.x < @samples[i].x }
+    }
+
+    invariant every each in merged {
+      every i in added..latest.size { each.x <= latest[i].x }
+    }
+
+    invariant every i in 0..done { has_one_at(merged, @samples[i].x) }
+    invariant every i in 0..added { has_one_at(merged, latest[i].x) }
+
     while done < @samples.size and @samples[done].x <= sample.x {
+      invariant 0 <= done <= @samples.size and is_strictly_ascending(merged)
+      invariant every each in merged { holds(latest, each) or holds(@samples, each) }
+      invariant every each in merged {
+        every i in done..@samples.size { each.x < @samples[i].x }
+      }
+
+      invariant every each in merged {
+        every i in added..latest.size { each.x <= latest[i].x }
+      }
+
+      invariant every i in 0..done { has_one_at(merged, @samples[i].x) }
+      invariant every i in 0..added { has_one_at(merged, latest[i].x) }
+
       merged.push(@samples[done])
       done += 1
     }
@@ -40,6 +114,8 @@ pub fn Evidence.add(edit self, latest: [Sample]) {
 
 // Returns the samples that aren't at any of the points, which are in ascending order.
 pub fn Evidence.without(self, points: [F64]) -> List<Sample> {
+  claim every sample in @samples { points.has(sample.x) or holds(result, sample) }
+
   var others = List<Sample>(), next = 0
   others.reserve_exact(@samples.size)
   for sample in @samples {
@@ -50,9 +126,18 @@ pub fn Evidence.without(self, points: [F64]) -> List<Sample> {
   others
 }
 
-pub fn Evidence.forget(edit self, x: F64) { @samples.retain(each => each.x != x) }
+pub fn Evidence.forget(edit self, x: F64) {
+  claim identical(@samples, (old @samples).filter(each => each.x != x))
+
+  @samples.retain(each => each.x != x)
+}
 
 pub fn Evidence.value_at(self, x: F64) -> F64? {
+  claim (result is not none) == has_one_at(@samples, x)
+  claim every each in @samples {
+    if each.x == x { identical(result, some(each.value)) }
+  }
+
   sample = try @samples.get(@position(x))
   if sample.x == x { sample.value } else { none }
 }

@@ -1,7 +1,7 @@
 // Measures one piece. This is the only module that calls the caller's function.
 
 import ./curve { Curve }
-import ./evidence { Evidence, Sample }
+import ./evidence { Evidence, Sample, has_one_at }
 import ./peak { Climb }
 import ./power_law
 import ./rule { Estimate, Values }
@@ -88,16 +88,18 @@ pub fn measure(
 ) -> Measurement {
   claim before call(x, _) { span.surrounds(x) }
   claim call.calls.size <= calls_per_piece and calls.follows(old calls)
+  claim every sample in old evidence.samples { has_one_at(evidence.samples, sample.x) }
 
-  (first, last) = span.interior() else return unknown(:no_room)
+  points = sample_points(span) else return unknown(:no_room)
 
   var xs: Values = [0.0; rule.sample_count], values = copy xs
   var latest = [Sample { x: 0.0, value: 0.0 }; rule.sample_count]
-  for index in 0..rule.sample_count {
-    point = sample_point(span, index)
-    x = keep_between(point.x, first, last)
-    latest[index] = calls.sample(x, f)
-    (xs[index], values[index]) = (x, latest[index].value * point.stretch)
+  for index, point in points {
+    invariant call.calls.size == index and calls.follows(old calls)
+    invariant every i in 0..index { identical(latest[i].x, points[i].x) }
+
+    latest[index] = calls.sample(point.x, f)
+    (xs[index], values[index]) = (point.x, latest[index].value * point.stretch)
   }
 
   // A probe that isn't finite is no evidence, as the rule explains.
@@ -117,6 +119,11 @@ pub fn look_into(
 ) -> Measurement {
   claim before call(x, _) { span.surrounds(x) }
   claim call.calls.size <= doubt.cost() and calls.follows(old calls)
+
+  // Only a suspect is ever dropped.
+  claim every sample in old evidence.samples {
+    has_one_at(evidence.samples, sample.x) or (doubt is :suspect(odd) and odd.x == sample.x)
+  }
 
   match doubt {
     :suspect(sample) => check(span, sample, edit evidence, edit calls, f)
@@ -167,7 +174,7 @@ fn check(
   }
 
   is_odd = stands_alone(span, suspect, neighbors, evidence)
-  evidence.add(neighbors)
+  for neighbor in neighbors { evidence.add([neighbor]) }
   if is_odd { evidence.forget(suspect.x) }
 
   found = reassess(span, evidence)
@@ -194,18 +201,42 @@ fn reassess(span: Span, evidence: Evidence) -> Measurement {
 
 // Returns the points and the values of a piece's own samples, once it's been measured.
 fn recall(span: Span, evidence: Evidence) -> (Values, Values) {
-  (first, last) = span.interior() else panic("a piece with evidence has room for it")
+  points = sample_points(span) else panic("a piece with evidence has room for it")
 
   var xs: Values = [0.0; rule.sample_count], values = copy xs
-  for index in 0..rule.sample_count {
-    point = sample_point(span, index)
-    x = keep_between(point.x, first, last)
-
+  for index, point in points {
     // A probe that's missing was odd or wasn't finite, and NaN has it ignored.
-    (xs[index], values[index]) = (x, (evidence.value_at(x) else F64.nan()) * point.stretch)
+    (xs[index], values[index]) =
+      (point.x, (evidence.value_at(point.x) else F64.nan()) * point.stretch)
   }
 
   (xs, values)
+}
+
+// Returns where a piece's own samples are, or none if there's no double inside it.
+fn sample_points(span: Span) -> [Point; rule.sample_count]? {
+  claim (result is none) == (span.interior() is none)
+  claim if result is some(points) {
+    every j in 0..rule.sample_count {
+      span.surrounds(points[j].x) and every i in 0..j { points[i].x <= points[j].x }
+    }
+  }
+
+  (first, last) = try span.interior()
+
+  var points = [Point { x: first, stretch: 1.0 }; rule.sample_count], x = first
+  for index in 0..rule.sample_count {
+    invariant first <= x <= last
+    invariant every j in 0..index {
+      first <= points[j].x <= x and every i in 0..j { points[i].x <= points[j].x }
+    }
+
+    point = sample_point(span, index)
+    x = keep_between(point.x, x, last)
+    points[index] = Point { ..point, x }
+  }
+
+  points
 }
 
 // Each sample is placed from its nearer end, which keeps its distance from that end accurate.
