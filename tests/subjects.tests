@@ -1,5 +1,6 @@
 // Draws integrals for the tests: a function of a known kind, which may be spoiled by a flaw.
 
+import math { pi }
 import random { Rng }
 
 const infinity = F64.infinity()
@@ -119,4 +120,37 @@ fn Subject.sound_value(self, x: F64) -> F64 {
 fn scramble(x: F64) -> Int {
   mixed = (x.bits() ^ (x.bits() >> 31)) *% 0x9e37_79b9_7f4a_7c15
   Int(mixed >> 56)
+}
+
+// Returns the area between two points, for a subject with no flaw.
+pub fn Subject.area(self, low: F64, high: F64) -> F64 {
+  @height * (@antiderivative(high) - @antiderivative(low))
+}
+
+// Returns how far rounding may put `area` from the truth.
+pub fn Subject.rounding(self, low: F64, high: F64) -> F64 {
+  4.0 * F64.epsilon() * @height.abs() * (@sensitivity(low) + @sensitivity(high))
+}
+
+// The antiderivative's result is rounded, and so is a wave's phase, which may be many turns.
+fn Subject.sensitivity(self, x: F64) -> F64 {
+  @antiderivative(x).abs() + if @kind == :wave { (x - @center).abs() } else { 0.0 }
+}
+
+fn Subject.antiderivative(self, x: F64) -> F64 {
+  (offset, rise) = (x - @center, @power() + 1.0)
+  side = if offset < 0.0 { -1.0 } else { 1.0 }
+  match @kind {
+    :wave => @width() * (offset / @width()).sin()
+    :kink => offset * offset.abs() / 2.0
+    :jump => max(offset, 0.0)
+    :bell => @width() * pi.sqrt() / 2.0 * (offset / @width()).erf()
+    :power_at_low => x.pow(rise) / rise + x * x / 2.0
+    :power_at_high => x * x / 2.0 - 1.0 - (1.0 - x).pow(rise) / rise
+    :named_cusp | :unnamed_cusp => side * offset.abs().pow(rise) / rise
+    :logarithm => if x == 0.0 { 0.0 } else { x * x.ln() - x }
+    :cauchy => @width() * (offset / @width()).atan()
+    :weibull => -(-x.pow(@shape + 0.3)).exp() / (@shape + 0.3)
+    :heavy_tail => -(1.0 + x).pow(-rise) / rise
+  }
 }

@@ -1,0 +1,116 @@
+// Checks the running totals and the places that resisted against what's known of drawn functions.
+
+import random { Rng }
+import /integrals { Answer, Integral, Tolerance }
+import ./subjects { Flaw, Kind, Subject, magnitude }
+
+const infinity = F64.infinity()
+
+fn run(subject: Subject, budget: Int, edit rng: Rng) -> (Integral, Answer) {
+  var integral = Integral.new(subject.low, subject.high, [rng.float()], subject.singular())
+  tolerance = Tolerance { absolute: 0.0, relative: magnitude(-13.0, -7.0, edit rng) }
+  answer = integral.refine(tolerance, budget, x => subject.at(x))
+  (integral, answer)
+}
+
+test "each row's area and running area are within their errors of the truth" (seed: u64) {
+  var rng = random.new(seed)
+  for kind in Kind.all {
+    subject = Subject.draw(kind, :flawless, edit rng)
+    (integral, answer) = run(subject, rng.between(500, 3000), edit rng)
+
+    var area = 0.0, error = 0.0, size = 0.0
+    for row in integral.running_totals() {
+      expect is_area(subject, row.low, row.high, row.area, row.error)
+      expect is_area(subject, subject.low, row.high, row.running_area, row.running_error)
+
+      // An error that was too large would pass those.
+      (area, error, size) = (area + row.area, error + row.error, size + row.area.abs())
+      expect row.running_area.is_near(area, 1e-14 * size) and row.running_error == error
+    }
+
+    expect answer.area.is_near(area, 1e-14 * size)
+    expect answer.error == error or answer.error.is_near(error, 1e-14 * min(error, answer.error))
+  }
+}
+
+fn is_area(subject: Subject, low: F64, high: F64, area: F64, error: F64) -> Bool {
+  area.is_near(subject.area(low, high), error + subject.rounding(low, high))
+}
+
+test "places are whole rows, in order, with those rows' error" (kind: Kind, flaw: Flaw, seed: u64) {
+  var rng = random.new(seed)
+  subject = Subject.draw(kind, flaw, edit rng)
+  (integral, answer) = run(subject, rng.below(10_000), edit rng)
+  (rows, places) = (integral.running_totals(), integral.resistant_places())
+
+  for index, place in places {
+    inside = rows.filter(row => place.low <= row.low and row.high <= place.high)
+    expect inside.first()?.low == place.low and inside.last()?.high == place.high
+    expect place.error == inside.sum(row => row.error) and place.error > 0.0
+    if places.get(index + 1) is some(next) {
+      expect place.high < next.low or (place.high == next.low and place.reason != next.reason)
+    }
+  }
+
+  // Whatever leaves the area unknown for good is named.
+  for row in rows {
+    if answer.outcome == :stuck and row.error == infinity {
+      expect places.any(place => place.low <= row.low and row.high <= place.high)
+    }
+  }
+}
+
+test "nothing but rounding resists in a drawn function that's smooth" (seed: u64) {
+  var rng = random.new(seed)
+  for kind in [Kind.wave, :bell, :cauchy] {
+    subject = Subject.draw(kind, :flawless, edit rng)
+    (integral, _) = run(subject, 100_000, edit rng)
+    for place in integral.resistant_places() {
+      expect place.reason == :resolution
+        and place.error < 100.0 * F64.epsilon() * subject.height.abs()
+    }
+  }
+}
+
+test "a jump or a pole that wasn't named is in a place, and no place is far from it" (seed: u64) {
+  var rng = random.new(seed)
+  for (kind, flaw) in [(Kind.jump, Flaw.flawless), (:wave, :pole), (:bell, :pole)] {
+    subject = Subject.draw(kind, flaw, edit rng)
+    at = if flaw == :pole { subject.flaw_at } else { subject.center }
+    (integral, answer) = run(subject, 100_000, edit rng)
+    places = integral.resistant_places()
+
+    // Now and then a jump is pinned down until its error is negligible.
+    row = integral.running_totals().first_where(each => at <= each.high) else panic("it's in range")
+    is_negligible = row.error <= 100.0 * F64.epsilon() * answer.area.abs()
+    expect places.any(place => place.low <= at <= place.high) == not is_negligible
+    expect places.all(place => at - 1e-2 < place.low and place.high < at + 1e-2)
+    expect (answer.error == infinity) == (flaw == :pole)
+  }
+}
+
+test "a stretch that isn't finite is one place, with the stretch's own ends" (
+  is_nan: Bool,
+  seed: u64,
+) {
+  var rng = random.new(seed)
+  for kind in [Kind.wave, :kink, :logarithm] {
+    flaw: Flaw = if is_nan { :nan_stretch } else { :infinite_stretch }
+
+    // It's wider than the gap between any two nodes.
+    subject = Subject { ..Subject.draw(kind, flaw, edit rng), flaw_size: 0.04 }
+    (integral, answer) = run(subject, 100_000, edit rng)
+    [place] = integral.resistant_places().filter(each => each.error == infinity) else panic("one")
+
+    expect answer.outcome == :stuck and place.reason == :not_finite
+
+    // The outer 0.22% of the piece on either side is only probed, and ignores such values.
+    rows = integral.running_totals()
+    (low, high) = (subject.flaw_at - subject.flaw_size, subject.flaw_at + subject.flaw_size)
+    left = rows.first_where(row => row.high == place.low) else panic("a row is on its left")
+    right = rows.first_where(row => row.low == place.high) else panic("a row is on its right")
+    expect low - 1e-11 <= place.low <= low + 0.0022 * (left.high - left.low)
+    expect high - 0.0022 * (right.high - right.low) <= place.high <= high + 1e-11
+  }
+}
