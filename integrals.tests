@@ -609,6 +609,16 @@ fn begin(subject: Subject) -> Integral {
   Integral.new(subject.low, subject.high, [], subject.singular())
 }
 
+// Returns the open piece with the largest error, without asking the tally.
+fn Integral.least_certain(self) -> Size? {
+  var open = List<Size>()
+  for index, known in @records {
+    if known.is_open(@cover.pieces[index].span) { open.push(index) }
+  }
+
+  open.max_by(index => @records[index].found.error)
+}
+
 // Refines with no tolerance, and so with no rule for giving up, while any piece is open. Returns
 // the area and the error after each step.
 fn estimates_without_giving_up(subject: Subject, budget: Int) -> List<(F64, F64)> {
@@ -616,7 +626,7 @@ fn estimates_without_giving_up(subject: Subject, budget: Int) -> List<(F64, F64)
   while calls.count < budget {
     var step = Step.measure_next
     if integral.records.size == integral.cover.pieces.size {
-      index = integral.tally.total().worst?.index else break
+      index = integral.least_certain() else break
       step = if integral.records[index].found.doubt is some(doubt) {
         :look_into(index, doubt)
       } else {
@@ -658,4 +668,37 @@ test "a run isn't stuck while the area may still grow enough to meet a relative 
     (278.6837286206486, 0.3964180611217694, 1.5 * 0.013201074320934182 - 0.8)
   answer = integrate_to(tolerance, 0.0, 1.0, x => height * (x - center).abs().pow(power))
   expect answer.outcome == :converged
+}
+
+test "an open piece has each finite value that was returned inside it, in order" (
+  kind: Kind,
+  flaw: Flaw,
+  seed: u64,
+) {
+  var rng = random.new(seed)
+  subject = Subject.draw(kind, flaw, edit rng)
+  var integral = begin(subject), calls = Calls { seen: :nothing }
+  var points = List<F64>(), suspects = List<F64>()
+  for _ in 0..rng.below(100) {
+    step = integral.next_step(tight) else break
+    if step is :look_into(_, :suspect(sample)) { suspects.push(sample.x) }
+    integral.take_step(step, edit calls, x => {
+      points.push(x)
+      subject.at(x)
+    })
+  }
+
+  // A suspect may have been dropped as a single odd point.
+  points.retain(x => subject.at(x).is_finite() and not suspects.has(x))
+  points.sort()
+  points.dedup()
+  for index, known in integral.records {
+    span = integral.cover.pieces[index].span
+    if not known.is_open(span) { continue }
+
+    kept =
+      known.evidence.samples.filter(each => each.value.is_finite() and not suspects.has(each.x))
+    expect kept.map(each => (each.x, each.value))
+      == points.filter(x => span.low < x < span.high).map(x => (x, subject.at(x)))
+  }
 }
