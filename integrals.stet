@@ -151,6 +151,7 @@ export fn Integral.refine(edit self, tolerance: Tolerance, budget: Int, f: fn(F6
   loop {
     invariant calls.count == measure.call.calls.size and calls.count <= budget
     invariant calls.seen == @seen and @seen.follows(old @seen)
+    decreases (budget - calls.count, @cover.pieces.size - @records.size, idle_steps(@records))
 
     (area, error) = @estimate()
     if tolerance.accepts(area, error) {
@@ -169,8 +170,11 @@ export fn Integral.refine(edit self, tolerance: Tolerance, budget: Int, f: fn(F6
   }
 }
 
-pub spec fn Integral.may_call(self, x: F64) -> Bool {
-  @cover.range.low < x < @cover.range.high and not @singular.has(x)
+// A limit on how many doubts can be looked into before the next call.
+spec fn idle_steps(records: [Record]) -> Int {
+  claim result >= 0
+
+  records.sum(known => measure.idle_steps(known.found.doubt, known.evidence))
 }
 
 // Every piece is measured, and either none can be improved, or those that can't are most of the
@@ -207,6 +211,8 @@ pub data Row {
 // Returns a row for each piece, from left to right. The last row's running totals are the answer's
 // area and error, to within rounding.
 export fn Integral.running_totals(self) -> List<Row> {
+  claim terminates
+
   // **No gap and no overlap.**
   claim (result.size == 0) == (@cover.range.low == @cover.range.high)
   claim if result.size > 0 {
@@ -259,6 +265,8 @@ const negligible_share = 100.0 * F64.epsilon()
 // Returns the places that have resisted refinement so far, from left to right. Neighboring pieces
 // that resist for the same reason are one place. There can be some even if the answer converged.
 export fn Integral.resistant_places(self) -> List<Place> {
+  claim terminates
+
   negligible = @records.sum(each => negligible_share * each.found.area.abs())
 
   var places = List<Place>()
@@ -299,9 +307,19 @@ fn Step.cost(self) -> Int {
   }
 }
 
+spec fn Step.is_due(self, records: [Record]) -> Bool {
+  if self is :look_into(index, doubt) {
+    index < records.size and identical(records[index].found.doubt, some(doubt))
+  } else {
+    true
+  }
+}
+
 // Returns none if no step would help. The budget has no say in this, so an integral takes the same
 // steps however they're shared among runs.
 fn Integral.next_step(self, tolerance: Tolerance) -> Step? {
+  claim if result is some(step) { step.is_due(@records) }
+
   if @records.size < @cover.pieces.size { return :measure_next }
 
   total = @tally.total()
@@ -323,6 +341,14 @@ fn is_hopeless(total: Sums, tolerance: Tolerance) -> Bool {
 }
 
 fn Integral.take_step(edit self, step: Step, edit calls: Calls, f: fn(F64) -> F64) {
+  // A step makes a call, measures one more piece, or leaves less to look into.
+  claim calls.count >= old calls.count
+  claim if calls.count == old calls.count and step.is_due(old @records) {
+    @cover.pieces.size == old @cover.pieces.size
+      and @records.size >= old @records.size
+      and (@records.size > old @records.size or idle_steps(@records) < idle_steps(old @records))
+  }
+
   match step {
     :measure_next => @measure_piece(@records.size, 0, Evidence.new(), edit calls, f)
     :look_into(index, doubt) => @look_into(index, doubt, edit calls, f)
@@ -332,6 +358,8 @@ fn Integral.take_step(edit self, step: Step, edit calls: Calls, f: fn(F64) -> F6
 
 fn Integral.split(edit self, index: Size, edit calls: Calls, f: fn(F64) -> F64) {
   require index < @records.size == @cover.pieces.size
+
+  claim calls.count > old calls.count
 
   // **No sample is dropped.** Each half has all of those that are inside it, unless it's closed.
   claim @inherits(index, old @records[index].evidence)
@@ -362,6 +390,7 @@ fn Integral.measure_piece(
 ) {
   require index <= @records.size and index < @cover.pieces.size
 
+  claim calls.count >= old calls.count
   claim @inherits(index, earlier)
 
   // Even a piece that's then closed is measured against all of its samples.
@@ -377,6 +406,11 @@ fn Integral.measure_piece(
 
 fn Integral.look_into(edit self, index: Size, doubt: Doubt, edit calls: Calls, f: fn(F64) -> F64) {
   require index < @records.size
+
+  claim calls.count >= old calls.count
+  claim if identical(old @records[index].found.doubt, some(doubt)) {
+    calls.count > old calls.count or idle_steps(@records) < idle_steps(old @records)
+  }
 
   edit known = @records[index]
   known.found =

@@ -115,6 +115,7 @@ pub fn Evidence.add(edit self, latest: [Sample]) {
 // Returns the samples that aren't at any of the points, which are in ascending order.
 pub fn Evidence.without(self, points: [F64]) -> List<Sample> {
   claim every sample in @samples { points.has(sample.x) or holds(result, sample) }
+  claim every sample in result { has_one_at(@samples, sample.x) }
 
   var others = List<Sample>(), next = 0
   others.reserve_exact(@samples.size)

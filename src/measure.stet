@@ -46,6 +46,40 @@ pub fn Doubt.cost(self) -> Int {
 
 pub data Measurement { area: F64, error: F64, finding: Finding, doubt: Doubt? = none }
 
+// Looking into it makes a call, drops a sample, or settles one for good.
+spec fn Doubt.is_new(self, evidence: Evidence) -> Bool {
+  match self {
+    :suspect(sample) => has_one_at(evidence.samples, sample.x)
+    :slope(climb) => climb.is_new(evidence)
+  }
+}
+
+// A limit on how often a piece's doubts can be looked into without a call.
+pub spec fn idle_steps(doubt: Doubt?, evidence: Evidence) -> Int {
+  claim result >= 0
+
+  rank = match doubt {
+    none => 0
+    some(open) if not open.is_new(evidence) => 3
+    some(:suspect(_)) => 2
+    some(:slope(_)) => 1
+  }
+
+  4 * loose_ends(evidence.samples, evidence.summits) + rank
+}
+
+// Each sample can be climbed once, and dropped once.
+spec fn loose_ends(samples: [Sample], summits: [F64]) -> Int {
+  samples.sum(sample => if peak.is_climbed(sample, summits) { 1 } else { 2 })
+}
+
+proof fn dropping_helps(samples: [Sample], summits: [F64], x: F64) {
+  spec left = loose_ends(samples.filter(each => each.x != x), summits)
+
+  claim left <= loose_ends(samples, summits)
+  claim if has_one_at(samples, x) { left < loose_ends(samples, summits) }
+}
+
 // A piece that couldn't be measured adds nothing to the area, and makes the error infinite.
 pub fn unknown(finding: Finding) -> Measurement {
   Measurement { area: 0.0, error: F64.infinity(), finding }
@@ -88,6 +122,8 @@ pub fn measure(
 ) -> Measurement {
   claim before call(x, _) { span.surrounds(x) }
   claim call.calls.size <= calls_per_piece and calls.follows(old calls)
+  claim calls.count >= old calls.count
+  claim span.interior() is none or calls.count > old calls.count
   claim every sample in old evidence.samples { has_one_at(evidence.samples, sample.x) }
 
   points = sample_points(span) else return unknown(:no_room)
@@ -95,6 +131,7 @@ pub fn measure(
   var xs: Values = [0.0; rule.sample_count], values = copy xs
   var latest = [Sample { x: 0.0, value: 0.0 }; rule.sample_count]
   for index, point in points {
+    invariant calls.count == old calls.count + index
     invariant call.calls.size == index and calls.follows(old calls)
     invariant every i in 0..index { identical(latest[i].x, points[i].x) }
 
@@ -119,6 +156,9 @@ pub fn look_into(
 ) -> Measurement {
   claim before call(x, _) { span.surrounds(x) }
   claim call.calls.size <= doubt.cost() and calls.follows(old calls)
+  claim calls.count >= old calls.count
+  claim calls.count > old calls.count
+    or idle_steps(result.doubt, evidence) < idle_steps(doubt, old evidence)
 
   // Only a suspect is ever dropped.
   claim every sample in old evidence.samples {
@@ -138,6 +178,9 @@ fn ascend(
   edit calls: Calls,
   f: fn(F64) -> F64,
 ) -> Measurement {
+  claim calls.count > old calls.count
+    or idle_steps(result.doubt, evidence) < idle_steps(Doubt.slope(so_far), old evidence)
+
   var climb = so_far
   if climb.next_point() is some(x) and span.surrounds(x) {
     latest = calls.sample(x, f)
@@ -167,6 +210,9 @@ fn check(
   edit calls: Calls,
   f: fn(F64) -> F64,
 ) -> Measurement {
+  claim calls.count > old calls.count
+    or idle_steps(result.doubt, evidence) < idle_steps(Doubt.suspect(suspect), old evidence)
+
   var neighbors = List<Sample>()
   for toward in [span.low, span.high] {
     x = suspect.x.nextafter(toward)
@@ -174,7 +220,14 @@ fn check(
   }
 
   is_odd = stands_alone(span, suspect, neighbors, evidence)
-  for neighbor in neighbors { evidence.add([neighbor]) }
+  prove neighbors.size == calls.count - old calls.count
+  for done, neighbor in neighbors {
+    invariant done > 0 or identical(evidence, old evidence)
+
+    evidence.add([neighbor])
+  }
+
+  proof dropping_helps(evidence.samples, evidence.summits, suspect.x)
   if is_odd { evidence.forget(suspect.x) }
 
   found = reassess(span, evidence)
@@ -195,6 +248,8 @@ fn stands_alone(span: Span, suspect: Sample, neighbors: [Sample], evidence: Evid
 
 // Assesses a piece that's been measured, now that its evidence has changed.
 fn reassess(span: Span, evidence: Evidence) -> Measurement {
+  claim if result.doubt is some(doubt) { doubt.is_new(evidence) }
+
   (xs, values) = recall(span, evidence)
   assess(span, xs, values, evidence)
 }
@@ -258,6 +313,8 @@ fn keep_between(x: F64, first: F64, last: F64) -> F64 {
 const crowd = 4000
 
 fn assess(span: Span, xs: Values, values: Values, evidence: Evidence) -> Measurement {
+  claim if result.doubt is some(doubt) { doubt.is_new(evidence) }
+
   curve = fit_curve(span, xs, values) catch finding { return unknown(finding) }
   var estimate = curve.estimate, doubt: Doubt? = none
 

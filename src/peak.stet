@@ -21,6 +21,8 @@ pub type Climb { low: Sample, top: Sample, high: Sample, flat_steps: Int = 0 }
 // Returns the climb from a value that stands out, if there's one that hasn't been climbed. `xs` are
 // the piece's own samples. A rise toward `explained` is already accounted for.
 pub fn find(span: Span, xs: Values, evidence: Evidence, explained: End?) -> Climb? {
+  claim if result is some(climb) { climb.is_new(evidence) }
+
   samples = evidence.samples
   for index, top in samples {
     (first, last) = spike_around(samples, index) else continue
@@ -42,8 +44,10 @@ pub fn find(span: Span, xs: Values, evidence: Evidence, explained: End?) -> Clim
 // Returns the first and the last of the samples around one that are at least a tenth as high, or
 // none if they lead up to a higher one. A tie goes to the left.
 fn spike_around(samples: [Sample], index: Int) -> (Int, Int)? {
+  claim if result is not none { height(samples[index]) > 0.0 }
+
   top = height(samples[index])
-  if top == 0.0 or (index > 0 and height(samples[index - 1]) >= top) { return none }
+  if not top > 0.0 or (index > 0 and height(samples[index - 1]) >= top) { return none }
 
   var first = index, last = index
   while samples.get(last + 1) is some(next) and prominence * height(next) >= top {
@@ -62,6 +66,8 @@ fn spike_around(samples: [Sample], index: Int) -> (Int, Int)? {
 // Noise leads to summits of its own height, so one climb answers for all the values like it. A
 // climb that ended much higher says nothing of them, since it may have found another peak.
 fn is_as_high(start: F64, summit: F64) -> Bool {
+  claim if start > 0.0 and start == summit { result }
+
   start <= prominence * summit and summit <= prominence * start
 }
 
@@ -98,3 +104,14 @@ pub fn Climb.advance(edit self, latest: Sample) {
 pub fn Climb.is_bounded(self) -> Bool { @low.x.is_finite() and @high.x.is_finite() }
 
 pub fn Climb.summit(self) -> F64 { height(@top) }
+
+pub spec fn is_climbed(sample: Sample, summits: [F64]) -> Bool {
+  any summit in summits { is_as_high(height(sample), summit) }
+}
+
+// If it ended now, its summit would answer for a sample that no other does.
+pub spec fn Climb.is_new(self, evidence: Evidence) -> Bool {
+  any sample in evidence.samples {
+    not is_climbed(sample, evidence.summits) and is_as_high(height(sample), @summit())
+  }
+}

@@ -97,8 +97,11 @@ const coarsest_grain = 1.0 / 4096.0
 
 // Returns where to split the span, or none if it's too narrow or too far out.
 pub fn Span.middle(self) -> F64? {
-  claim if result is some(x) { @surrounds(x) }
+  claim if result is some(x) {
+    @surrounds(x) and Span { ..self, high: x }.interior() is not none
+  }
 
   x = @point(:low, 0.5).x
-  if @grain() <= coarsest_grain and @surrounds(x) { x } else { none }
+  has_room = Span { ..self, high: x }.interior() is not none  // So a split always makes calls.
+  if @grain() <= coarsest_grain and @surrounds(x) and has_room { x } else { none }
 }
