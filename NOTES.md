@@ -24,6 +24,8 @@
    single odd point still converges, and so does rounding noise under an absolute tolerance.
 9. I'm told `only_zeros` exactly when the run would have converged, my function has been called, and
    it has returned nothing but 0 in the integral's life.
+10. I'm not told "stuck" when more steps would have met my tolerance.
+11. A run ends, if each call of my function does.
 
 ## Other rules
 - A range that has zero inside it is always cut there, as if zero were a corner.
@@ -47,7 +49,10 @@
 - An infinite tail is split at most 200 times, which takes it about 1e60 times as far out as its
   last named point (or as 1). Further out, ordinary formulas overflow to 0 and would hide a
   divergence. Naming a corner further out moves this horizon.
-- A place has resisted if its area is unknown, or if its error is more than 100 roundings of the
-  whole area and it either can't be improved or is still rough after 8 splits.
-- Once the tolerance is out of reach, the other pieces are still refined until they're the smaller
-  part of the error, and only then is the answer "stuck".
+- A place has resisted if it diverges, isn't finite or has no double inside, or if its error is more
+  than 100 roundings of the whole area and it either can't be improved, or is still rough or may hide
+  a peak after 8 splits. So rounding alone can make a fast wave or a narrow peak resist.
+- The tolerance is out of reach when the pieces that can't be improved break it, even if the area
+  grew by all of the others' error. Those others are still refined until they're the smaller part of
+  the error, and only then is the answer "stuck".
+- The value at the very point of a split is in neither half. Their probes stand in for it.

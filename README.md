@@ -87,22 +87,42 @@ thousands of narrow peaks, and aborts if memory runs out.
 - The pieces cover the range exactly once, and the table's rows run from one end of the
   range to the other with no gap or overlap.
 - Your function is only called strictly inside the range, and never at a point declared singular.
+  No run changes the range or those points.
 - A run makes no more calls than its budget, and reports the number that it made.
+- A run ends if each call of your function does. So do `running_totals` and `resistant_places`.
 - A run says `converged` or `only_zeros` exactly when its area and error are finite and meet the
-  tolerance. It says `out_of_calls` only if fewer than 46 calls were left, and `stuck` only by a rule
-  that doesn't see the budget.
+  tolerance. It says `out_of_calls` only if fewer than 46 calls were left.
 - Of those first two, it says `only_zeros` exactly when your function has been called, in this run
   or an earlier one, and has returned nothing but 0.
+- Otherwise it says `stuck` exactly when every piece is measured and the totals show one of these:
+  - No piece can be improved.
+  - Those that can't hold at least half of the error, and break the tolerance by themselves, even if
+    the area grew by all of the others' error.
+  - Their error is infinite, and the others' meets the tolerance.
+- A piece's samples stay in order. When it's split, each half is measured with a sample at every
+  point inside it that had one, and keeps those unless it can't be improved. The one at the split
+  itself is in neither half. Checking a value or climbing a peak drops none but the value checked.
 - Arguments are refused exactly when they're NaN, a range is backwards, or a tolerance or a budget is
   negative. A refused run changes nothing.
 
-The proofs about calls cover `measure.call`, which is the one line that calls your function.
+The claims on calls are about `measure.call`. proved.stet shows that those are exactly the calls of
+your function, in any run that returns. They assume that it doesn't use the integral that's calling
+it. A few indexes and assumptions are checked at run time, and it isn't proved that those checks
+pass, so a run could end by aborting.
 
 ## What's only tested
 The areas and the estimated errors themselves are only tested: the error is an estimate and not a
 bound. hosts/c/accuracy.c checks that it covers the truth on 34,000 random integrals with known areas.
 That the error covers every value returned, that a peak's slope is followed up, and that a single odd
 point and rounding noise converge are tested by drawing peaks, and by planting them where calls fall.
-Also only tested are the running totals' values, the places that resisted, the rule for `stuck`, the
-detection of divergence, that a run ends, and that continuing later gives the same answer for the
-same calls. A few indexes are checked at run time. test/hosts.sh runs the C tests.
+
+These are tested on functions that tests/subjects.tests draws. They have corners, singular ends or
+tails, and may be spoiled by noise, odd points, poles, or stretches that aren't finite.
+- A run isn't `stuck` at a tolerance that more steps would have met. The proof above takes the totals
+  as given, and which pieces can be improved.
+- Continuing later makes the same calls in the same order, and gives the same answer, table and places.
+- Each row's area and running area are within their errors of the truth, for functions with no flaw.
+- The places that resisted are where the jumps, poles and stretches are, and a pole's error is infinite.
+- Each finite value returned becomes a sample of its piece.
+
+test/hosts.sh runs the C tests, and checks that only `refine` can change an integral.
