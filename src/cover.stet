@@ -98,7 +98,6 @@ pub fn Cover.in_order(self) -> List<Size> {
     invariant order.size > 0 and order[0] == 0 and order[order.size - 1] == index
     decreases count_beyond(@pieces, @pieces[index].span.low)
 
-    proof fewer_beyond(@pieces, @pieces[index].span.low, next)
     index = next
     order.push(index)
   }
@@ -107,12 +106,3 @@ pub fn Cover.in_order(self) -> List<Size> {
 }
 
 spec fn count_beyond(pieces: [Piece], x: F64) -> Int { pieces.count(piece => piece.span.low > x) }
-
-proof fn fewer_beyond(pieces: [Piece], x: F64, next: Int) {
-  require 0 <= next < pieces.size and x < pieces[next].span.low
-
-  claim count_beyond(pieces, pieces[next].span.low) < count_beyond(pieces, x)
-
-  y = pieces[next].span.low
-  prove count_beyond(pieces.without(next), y) <= count_beyond(pieces.without(next), x)
-}

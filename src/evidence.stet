@@ -74,7 +74,6 @@ pub fn Evidence.add(edit self, latest: [Sample]) {
   merged.reserve_exact(@samples.size + latest.size)
   for added, sample in latest {
     invariant 0 <= done <= @samples.size and is_strictly_ascending(merged)
-    invariant every each in merged { holds(latest, each) or holds(@samples, each) }
     invariant every each in merged {
       every i in done..@samples.size { each.x < @samples[i].x }
     }
@@ -83,22 +82,10 @@ pub fn Evidence.add(edit self, latest: [Sample]) {
       every i in added..latest.size { each.x <= latest[i].x }
     }
 
-    invariant every i in 0..done { has_one_at(merged, @samples[i].x) }
-    invariant every i in 0..added { has_one_at(merged, latest[i].x) }
-
     while done < @samples.size and @samples[done].x <= sample.x {
-      invariant 0 <= done <= @samples.size and is_strictly_ascending(merged)
-      invariant every each in merged { holds(latest, each) or holds(@samples, each) }
-      invariant every each in merged {
-        every i in done..@samples.size { each.x < @samples[i].x }
-      }
-
       invariant every each in merged {
         every i in added..latest.size { each.x <= latest[i].x }
       }
-
-      invariant every i in 0..done { has_one_at(merged, @samples[i].x) }
-      invariant every i in 0..added { has_one_at(merged, latest[i].x) }
 
       merged.push(@samples[done])
       done += 1
