@@ -341,6 +341,13 @@ fn is_hopeless(total: Sums, tolerance: Tolerance) -> Bool {
 }
 
 fn Integral.take_step(edit self, step: Step, edit calls: Calls, f: fn(F64) -> F64) {
+  claim identical(@singular, old @singular) and identical(@cover.range, old @cover.range)
+  claim @seen == old @seen and @records.size > 0
+  claim measure.call.calls.size <= step.cost() and calls.follows(old calls)
+  claim before measure.call(x, _) {
+    old @cover.range.low < x < old @cover.range.high and not (old @singular).has(x)
+  }
+
   // A step makes a call, measures one more piece, or leaves less to look into.
   claim calls.count >= old calls.count
   claim if calls.count == old calls.count and step.is_due(old @records) {
