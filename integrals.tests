@@ -702,3 +702,7 @@ test "an open piece has each finite value that was returned inside it, in order"
       == points.filter(x => span.low < x < span.high).map(x => (x, subject.at(x)))
   }
 }
+
+test "a power's area isn't counted from zero when its piece begins just above it" {
+  expect integrate(1e-30, 1.0, x => x.pow(-0.9)).finds(9.99)
+}
