@@ -1,6 +1,6 @@
 import math { pi }
 import random
-import ./tests/subjects { Flaw, Kind, Subject }
+import ./tests/subjects { Flaw, Kind, Subject, magnitude }
 
 const infinity = F64.infinity()
 const tight = Tolerance { absolute: 0.0, relative: 1e-10 }
@@ -705,4 +705,25 @@ test "an open piece has each finite value that was returned inside it, in order"
 
 test "a power's area isn't counted from zero when its piece begins just above it" {
   expect integrate(1e-30, 1.0, x => x.pow(-0.9)).finds(9.99)
+}
+
+test "a power has its true area however near zero its range ends or a point is named" (seed: u64) {
+  var rng = random.new(seed)
+  (near, rise) = (magnitude(-60.0, -1.0, edit rng), magnitude(-2.0, 0.0, edit rng))
+  side = if rng.chance(0.5) { 1.0 } else { -1.0 }
+  (power, whole) = (rise - 1.0, 1.0 / rise)
+  beyond = -(rise * near.ln()).expm1() / rise
+
+  var cut_off = Integral.new(min(side * near, side), max(side * near, side), [], [])
+  expect cut_off.refine(relative_only, plenty, x => x.abs().pow(power)).finds(beyond)
+
+  var capped = Integral.new(-1.0, 1.0, [side * near], [])
+  expect capped
+    .refine(relative_only, plenty, x => max(x.abs(), near).pow(power))
+    .finds(2.0 * (beyond + near.pow(rise)))
+
+  var moved = Integral.new(side * near - 1.0, side * near + 1.0, [], [side * near])
+  expect moved
+    .refine(relative_only, plenty, x => (x - side * near).abs().pow(power))
+    .finds(2.0 * whole)
 }
