@@ -78,8 +78,19 @@ export fn Integral.new(low: F64, high: F64, corners: [F64], singular: [F64]) -> 
   if not low <= high { fail :bad_range }
   if corners.any(x => x.is_nan()) or singular.any(x => x.is_nan()) { fail :bad_point }
 
-  hints = roomy_corners(corners + [0.0], singular + [low, high])
+  named = (corners + singular + [low, high]).filter(x => low <= x <= high)
+  hints = roomy_corners(corners + cuts_at_zero(named), singular + [low, high])
   Integral { cover: Cover.new(Span { low, high }, singular + hints), singular }
+}
+
+// A probe beside zero is too far out to show what happens at a point that's much closer than this.
+const near_zero = 1e-12
+
+// Returns zero, and the mirror image of the closest named point if that's near it. Whatever happens
+// at that point may reach across zero.
+fn cuts_at_zero(named: [F64]) -> List<F64> {
+  near = named.filter(x => 0.0 < x.abs() < near_zero)
+  if near.min_by(x => x.abs()) is some(closest) { [0.0, -closest] } else { [0.0] }
 }
 
 // Drops each corner that would leave a piece with no double inside, whose area couldn't be known.

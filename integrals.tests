@@ -727,3 +727,8 @@ test "a power has its true area however near zero its range ends or a point is n
     .refine(relative_only, plenty, x => (x - side * near).abs().pow(power))
     .finds(2.0 * whole)
 }
+
+test "a range that begins just above zero needs no splitting if the area below it is negligible" {
+  answer = integrate(F64.smallest_normal(), 1.0, x => 1.0 / x.sqrt())
+  expect answer.finds(2.0) and answer.calls < calls_per_step
+}

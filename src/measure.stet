@@ -399,7 +399,7 @@ fn judge_end(span: Span, end: End, xs: Values, values: Values) -> power_law.Verd
     ordered.reverse()
   }
 
-  power_law.judge(distances, ordered, span.grain() / 2.0)
+  power_law.judge(distances, ordered, span.grain() / 2.0, span.hidden_offset(end))
 }
 
 fn distances_from(span: Span, end: End, xs: Values) -> Values {

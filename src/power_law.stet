@@ -28,9 +28,10 @@ pub type Verdict =
   // The law, what's left of the samples without it, and the area of the two together.
   | follows(Law, Values, Estimate)
 
-// The samples are in order of their distance from the end.
-pub fn judge(distances: Values, values: Values, jitter: F64) -> Verdict {
-  verdict = fit_law(distances, values, jitter)
+// The samples are in order of their distance from the end. They'd look the same if the law began
+// `offset` beyond it.
+pub fn judge(distances: Values, values: Values, jitter: F64, offset: F64?) -> Verdict {
+  verdict = fit_law(distances, values, jitter, offset)
   if verdict is not :diverges and climbs_steeply(distances, values) { :hides_peak } else { verdict }
 }
 
@@ -65,7 +66,7 @@ pub fn has_inner_pole(distances: Values, values: Values) -> Bool {
   far.is_finite() and far_slope >= 0.99 * near_slope and near <= near_slope * room
 }
 
-fn fit_law(distances: Values, values: Values, jitter: F64) -> Verdict {
+fn fit_law(distances: Values, values: Values, jitter: F64, offset: F64?) -> Verdict {
   // The two outermost samples set the law, and the third checks it.
   outer = if values[0].is_finite() { 0 } else { 1 }
   power = power_after(outer, distances, values) else return :no_law
@@ -86,7 +87,12 @@ fn fit_law(distances: Values, values: Values, jitter: F64) -> Verdict {
   tip_area = height * anchor / (1.0 + power)
   law_area = tip_area / anchor.pow(1.0 + power)
   rounding = law_area.abs() * (rule.value_rounding + power_rounding / (1.0 + power))
-  doubt = tip_area.abs() * tip_doubt(power, inner_power, (anchor / distances[outer]).ln())
+  var doubt = tip_area.abs() * tip_doubt(power, inner_power, (anchor / distances[outer]).ln())
+
+  // From 1e-30 up, x^-0.99 has only half of the area that it has from 0.
+  if offset is some(width) {
+    doubt += rule.safety_factor * tip_area.abs() * (width / anchor).pow(1.0 + power)
+  }
 
   leftover = rule.estimate(rest, jitter, rounding)
   (area, error) = (law_area + leftover.area, leftover.error + doubt)

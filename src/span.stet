@@ -65,6 +65,17 @@ pub fn Span.probe(self, end: End) -> Point {
   @point(end, F64.epsilon() / reach)
 }
 
+// Returns how far an end is from zero, on the rule's interval, if its probe is too far away to tell
+// the two apart.
+pub fn Span.hidden_offset(self, end: End) -> F64? {
+  offset = @at(end).abs()
+  if 0.0 < offset < (@probe(end).x - @at(end)).abs() {
+    (offset / @scale()).nextafter(infinity)  // It's rounded up, since it may underflow.
+  } else {
+    none
+  }
+}
+
 // Returns how far x is from one end, on the rule's interval. It undoes `point`, so it says where a
 // sample really is once its x has been rounded.
 pub fn Span.distance(self, end: End, x: F64) -> F64 {
