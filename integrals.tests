@@ -732,3 +732,8 @@ test "a range that begins just above zero needs no splitting if the area below i
   answer = integrate(F64.smallest_normal(), 1.0, x => 1.0 / x.sqrt())
   expect answer.finds(2.0) and answer.calls < calls_per_step
 }
+
+test "both halves of a named peak are found, though its units are tiny" {
+  var integral = Integral.new(-infinity, infinity, [1.6e-19], [])
+  expect integral.refine(relative_only, plenty, x => bell(1.6e-19, 1e-21, x)).finds(1.0)
+}
