@@ -737,3 +737,18 @@ test "both halves of a named peak are found, though its units are tiny" {
   var integral = Integral.new(-infinity, infinity, [1.6e-19], [])
   expect integral.refine(relative_only, plenty, x => bell(1.6e-19, 1e-21, x)).finds(1.0)
 }
+
+test "a named peak is found in any units, alone or on a background" (shape: Shape, seed: u64) {
+  var rng = random.new(seed)
+  mean = magnitude(-40.0, -7.0, edit rng) * if rng.chance(0.5) { 1.0 } else { -1.0 }
+  width = mean.abs() * magnitude(-7.0, 3.0, edit rng)
+  for (level, slope) in [(0.0, 0.0), (1.0, 0.0), (0.0, 1.5)] {
+    var integral = Integral.new(-1.0, 1.0, [mean], [])
+    answer = integral.refine(
+      with_absolute,
+      plenty,
+      x => level + slope * x.abs().sqrt() + shape.at((x - mean) / width) / width,
+    )
+    expect answer.is_about(1.0 + 2.0 * (level + slope / 1.5))
+  }
+}
