@@ -172,7 +172,7 @@ export fn Integral.refine(edit self, tolerance: Tolerance, budget: Int, f: fn(F6
 
     step = @next_step(tolerance)
       else return Answer { outcome: :stuck, area, error, calls: calls.count }
-    if step.cost() > budget - calls.count {
+    if @cost(step) > budget - calls.count {
       return Answer { outcome: :out_of_calls, area, error, calls: calls.count }
     }
 
@@ -310,9 +310,12 @@ fn Integral.estimate(self) -> (F64, F64) {
 
 type Step = measure_next | look_into(Size, Doubt) | split(Size)
 
-fn Step.cost(self) -> Int {
-  match self {
-    :measure_next => measure.calls_per_piece
+fn Integral.cost(self, step: Step) -> Int {
+  claim result <= calls_per_step
+
+  match step {
+    :measure_next =>
+      measure.first_evidence_cost(@cover.pieces[@records.size].span) + measure.calls_per_piece
     :look_into(_, doubt) => doubt.cost()
     :split(_) => calls_per_step
   }
@@ -354,7 +357,7 @@ fn is_hopeless(total: Sums, tolerance: Tolerance) -> Bool {
 fn Integral.take_step(edit self, step: Step, edit calls: Calls, f: fn(F64) -> F64) {
   claim identical(@singular, old @singular) and identical(@cover.range, old @cover.range)
   claim @seen == old @seen and @records.size > 0
-  claim measure.call.calls.size <= step.cost() and calls.follows(old calls)
+  claim measure.call.calls.size <= (old self).cost(step) and calls.follows(old calls)
   claim before measure.call(x, _) {
     old @cover.range.low < x < old @cover.range.high and not (old @singular).has(x)
   }
@@ -368,7 +371,10 @@ fn Integral.take_step(edit self, step: Step, edit calls: Calls, f: fn(F64) -> F6
   }
 
   match step {
-    :measure_next => @measure_piece(@records.size, 0, Evidence.new(), edit calls, f)
+    :measure_next => {
+      evidence = measure.first_evidence(@cover.pieces[@records.size].span, edit calls, f)
+      @measure_piece(@records.size, 0, evidence, edit calls, f)
+    }
     :look_into(index, doubt) => @look_into(index, doubt, edit calls, f)
     :split(index) => @split(index, edit calls, f)
   }
@@ -397,7 +403,8 @@ spec fn Integral.inherits(self, index: Int, earlier: Evidence) -> Bool {
     and (known.evidence.keeps(earlier, piece.span) or not known.is_open(piece.span))
 }
 
-// `earlier` is the evidence of the piece that this one was split from.
+// `earlier` is what's known already, such as the evidence of the piece that this one was split
+// from.
 fn Integral.measure_piece(
   edit self,
   index: Size,

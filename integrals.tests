@@ -752,3 +752,11 @@ test "a named peak is found in any units, alone or on a background" (shape: Shap
     expect answer.is_about(1.0 + 2.0 * (level + slope / 1.5))
   }
 }
+
+test "the extra call beside an end that's near zero comes out of the budget" {
+  var integral = Integral.new(1e-9, 1.0, [], [])
+  expect integral.refine(tight, 23, x => x).calls == 0
+
+  answer = integral.refine(tight, 24, x => x)
+  expect answer.finds(0.5) and answer.calls == 24
+}

@@ -16,16 +16,17 @@ pub fn Curve.stakes(self, span: Span, samples: [Sample]) -> List<F64> {
   distances = samples.map(sample => span.distance(@end, sample.x))
   var stakes = rule.interpolate(@rest, distances)
   for index, sample in samples {
-    distance = distances[index]
+    (distance, value) = (distances[index], sample.value * span.stretch(sample.x) / @unit)
     var height = stakes[index], width = rule.gap_around(distance)
     if @law is some(law) {
       height += law.at(distance)
 
       // A law may be vast near its end, but only over a stretch as short as the distance to there.
-      if distance < rule.position(0) { width = distance }
+      // A value that's far above it is something else, which may be wider.
+      if distance < rule.position(0) and value.abs() <= 2.0 * height.abs() { width = distance }
     }
 
-    stake = (sample.value * span.stretch(sample.x) / @unit - height).abs() * width
+    stake = (value - height).abs() * width
     stakes[index] = if stake.is_nan() { F64.infinity() } else { stake }
   }
 

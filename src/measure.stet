@@ -112,6 +112,25 @@ fn Calls.sample(edit self, x: F64, f: fn(F64) -> F64) -> Sample {
   Sample { x, value }
 }
 
+// Returns the evidence that one of an integral's first pieces begins with. Its close probe is
+// handed down like any other sample, so later pieces need none of their own.
+pub fn first_evidence(span: Span, edit calls: Calls, f: fn(F64) -> F64) -> Evidence {
+  claim before call(x, _) { span.surrounds(x) }
+  claim call.calls.size == first_evidence_cost(span) and calls.follows(old calls)
+
+  var evidence = Evidence.new()
+  if span.close_probe() is some(x) {
+    sample = calls.sample(x, f)
+    if sample.value.is_finite() { evidence.add([sample]) }
+  }
+
+  evidence
+}
+
+pub fn first_evidence_cost(span: Span) -> Int {
+  if span.close_probe() is none { 0 } else { 1 }
+}
+
 // Measures a piece, given the evidence from the pieces that it was split from. It adds the values
 // that it finds to `evidence`, and the calls that it makes to `calls`.
 pub fn measure(

@@ -65,6 +65,19 @@ pub fn Span.probe(self, end: End) -> Point {
   @point(end, F64.epsilon() / reach)
 }
 
+// Returns the double just inside an end that's so near zero that a thousand more lie between it and
+// the probe, which is room for a whole peak.
+pub fn Span.close_probe(self) -> F64? {
+  claim if result is some(x) { @surrounds(x) }
+
+  (first, last) = try @interior()
+  near = min(@scale(), 1.0) / 1000.0
+  if 0.0 < @low.abs() < near { return first }
+  if 0.0 < @high.abs() < near { return last }
+
+  none
+}
+
 // Returns how far an end is from zero, on the rule's interval, if its probe is too far away to tell
 // the two apart.
 pub fn Span.hidden_offset(self, end: End) -> F64? {
