@@ -760,3 +760,8 @@ test "the extra call beside an end that's near zero comes out of the budget" {
   answer = integral.refine(tight, 24, x => x)
   expect answer.finds(0.5) and answer.calls == 24
 }
+
+test "a lognormal distribution has no moment generating function, however small its argument" {
+  answer = integrate_to(six_digits, 0.0, infinity, x => (0.001 * x).exp() * normal(x.ln()) / x)
+  expect answer.outcome == :stuck and answer.error == infinity
+}
