@@ -765,3 +765,12 @@ test "a lognormal distribution has no moment generating function, however small 
   answer = integrate_to(six_digits, 0.0, infinity, x => (0.001 * x).exp() * normal(x.ln()) / x)
   expect answer.outcome == :stuck and answer.error == infinity
 }
+
+test "a tail that a call shows to be growing has an infinite error, however vast the value" {
+  (size, sign) = (each(1.0, 1e270, 1e280, F64.max_value(), infinity), each(1.0, -1.0))
+  start = each(1e4, -1e4, 1e15, -1e15)
+  var integral = Integral.new(-infinity, infinity, [], [])
+  answer =
+    integral.refine(with_absolute, 5000, x => if x / start > 1.0 { sign * size } else { normal(x) })
+  expect answer.error == infinity
+}
