@@ -774,3 +774,9 @@ test "a tail that a call shows to be growing has an infinite error, however vast
     integral.refine(with_absolute, 5000, x => if x / start > 1.0 { sign * size } else { normal(x) })
   expect answer.error == infinity
 }
+
+test "a sound formula that overflows far out in a tail still converges" {
+  power = F64(each(150..250)) / 10.0
+  expect integrate_to(six_digits, 0.0, infinity, x => x.pow(power) * (1.0 + x).pow(-power - 2.0))
+    .is_about(1.0 / (power + 1.0))
+}

@@ -158,11 +158,17 @@ pub fn measure(
     (xs[index], values[index]) = (point.x, latest[index].value * point.stretch)
   }
 
-  // A probe that isn't finite is no evidence, as the rule explains.
-  from = if values[0].is_finite() { 0 } else { 1 }
-  to = rule.sample_count - if values[rule.sample_count - 1].is_finite() { 0 } else { 1 }
+  from = if is_evidence(latest[0], span.low) { 0 } else { 1 }
+  to = rule.sample_count - if is_evidence(latest[rule.sample_count - 1], span.high) { 0 } else { 1 }
   evidence.add(latest[from..to])
   assess(span, xs, values, evidence)
+}
+
+// Returns whether a sample between the outer node and an end counts. A sound formula often divides
+// by 0 very near a finite end. Far out in a tail it may overflow, but what should bring it back
+// down is then 0 or infinite too, which gives NaN. So infinity there means that the function grows.
+fn is_evidence(outer: Sample, end: F64) -> Bool {
+  if end.is_finite() { outer.value.is_finite() } else { not outer.value.is_nan() }
 }
 
 // Takes one step toward settling a doubt, and returns the piece's measurement after it.
@@ -205,9 +211,10 @@ fn ascend(
     latest = calls.sample(x, f)
     climb.advance(latest)
 
-    // Beyond the outer nodes, a value that isn't finite is ignored as a probe's is.
-    is_outer = End.all.any(end => span.distance(end, x) < rule.position(0))
-    if latest.value.is_finite() or not is_outer { evidence.add([latest]) }
+    is_ignored = End.all.any(
+      end => span.distance(end, x) < rule.position(0) and not is_evidence(latest, span.at(end))
+    )
+    if not is_ignored { evidence.add([latest]) }
     if climb.next_point() is not none { return climbing(climb) }
   }
 

@@ -150,8 +150,7 @@ pub fn estimate(samples: Values, jitter: F64, noise: F64 = 0.0) -> Estimate {
 }
 
 // Returns how much area could lie beyond the outer nodes, going by how far each probe is from what
-// the nodes predict. A probe that isn't finite is ignored, since a sound formula often gives 0 / 0
-// or overflows that close to an end.
+// the nodes predict. A probe that isn't finite is left for measure.stet to judge.
 fn unseen_area(samples: Values) -> F64 {
   var low_surprise = samples[0], high_surprise = samples[sample_count - 1]
   for index, weight in edge_weights {

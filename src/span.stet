@@ -30,7 +30,7 @@ pub fn Span.scale(self) -> F64 {
 
 pub type End = low | high
 
-fn Span.at(self, end: End) -> F64 {
+pub fn Span.at(self, end: End) -> F64 {
   match end {
     :low => @low
     :high => @high
