@@ -780,3 +780,15 @@ test "a sound formula that overflows far out in a tail still converges" {
   expect integrate_to(six_digits, 0.0, infinity, x => x.pow(power) * (1.0 + x).pow(-power - 2.0))
     .is_about(1.0 / (power + 1.0))
 }
+
+// A Pareto density, which is 0 below 0.
+fn lomax(shape: F64, x: F64) -> F64 {
+  if x > 0.0 { shape * (1.0 + x).pow(-1.0 - shape) } else { 0.0 }
+}
+
+const two_places = Tolerance { absolute: 1e-2, relative: 0.0 }
+
+test "a narrow peak with only one side is followed up" {
+  answer = integrate_to(two_places, 0.0, 1.0, x => lomax(1.0, (x - 0.5758) * 1e8) * 1e8)
+  expect answer.finds(1.0 - 1.0 / (1.0 + 0.4242e8))
+}
