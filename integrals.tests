@@ -792,3 +792,19 @@ test "a narrow peak with only one side is followed up" {
   answer = integrate_to(two_places, 0.0, 1.0, x => lomax(1.0, (x - 0.5758) * 1e8) * 1e8)
   expect answer.finds(1.0 - 1.0 / (1.0 + 0.4242e8))
 }
+
+test "a narrow peak with heavy sides is found, whichever way it faces and wherever it is" {
+  (high, furthest) = each((10.0, 0.99), (infinity, 6.0))
+  share_above = each(0.0, 0.5, 1.0)
+  var rng = random.new(3)
+  for _ in 0..300 {
+    (top, shape) = (magnitude(0.0, furthest, edit rng), 0.8 + 0.4 * rng.float())
+    width = 1e-8 * top
+    answer = integrate_to(two_places, 0.0, high, x => {
+      offset = (x - top) / width
+      (share_above * lomax(shape, offset) + (1.0 - share_above) * lomax(shape, -offset)) / width
+    })
+
+    expect answer.outcome == :converged and answer.area.is_near(1.0, 1e-2)
+  }
+}
