@@ -410,12 +410,17 @@ fn fit_curve(span: Span, xs: Values, take values: Values) -> Curve fails Finding
     }
   }
 
-  if best.estimate.fit == :rough
-      and power_law.has_inner_pole(distances_from(span, :low, xs), values) {
+  if best.estimate.fit == :rough and power_law.has_inner_pole(xs, heights(span, xs, values)) {
     fail :hidden_peak
   }
 
   best
+}
+
+// Returns the values' sizes without a tail's stretch, which can lift its far nodes above a peak.
+fn heights(span: Span, xs: Values, take values: Values) -> Values {
+  for index, x in xs { values[index] = values[index].abs() / span.stretch(x) }
+  values
 }
 
 fn judge_end(span: Span, end: End, xs: Values, values: Values) -> power_law.Verdict {

@@ -45,25 +45,34 @@ fn climbs_steeply(distances: Values, values: Values) -> Bool {
       >= values[3].abs() * distances[3]
 }
 
-// Returns whether the nodes climb toward their highest one as they would toward a pole beside it.
-// The distances may be from either end.
-pub fn has_inner_pole(distances: Values, values: Values) -> Bool {
+// Returns whether the nodes on either side of their highest one climb as they would toward a pole
+// beside it. `heights` are the sizes of the function's own values at `xs`.
+pub fn has_inner_pole(xs: Values, heights: Values) -> Bool {
   var top = 1
   for index in 2..=rule.node_count {
-    if values[index].abs() > values[top].abs() { top = index }
+    if heights[index] > heights[top] { top = index }
   }
 
-  away = if 2 * top < rule.sample_count { 1 } else { -1 }
-  if values[top - away].abs() > values[top].abs() { return false }  // It's a slope up to a probe.
+  // It's a slope up to a probe.
+  if heights[top - 1] > heights[top] or heights[top + 1] > heights[top] { return false }
 
-  // Going away from a pole, 1 / |f| rises from zero in a straight line, or faster.
-  (a, b, c) = (top + away, top + 2 * away, top + 3 * away)
-  (near, middle, far) = (1.0 / values[a].abs(), 1.0 / values[b].abs(), 1.0 / values[c].abs())
-  near_slope = (middle - near) / (distances[b] - distances[a]).abs()
-  far_slope = (far - middle) / (distances[c] - distances[b]).abs()
-  room = (distances[a] - distances[top - away]).abs()
+  falls_from_pole(xs, heights, top, -1) or falls_from_pole(xs, heights, top, 1)
+}
 
-  far.is_finite() and far_slope >= 0.99 * near_slope and near <= near_slope * room
+// Going away from a pole, 1 / |f| rises from zero in a straight line, or faster.
+fn falls_from_pole(xs: Values, heights: Values, top: Int, away: Int) -> Bool {
+  // The top may be on the pole's other side, so it's only used if there aren't three beyond it.
+  c = (top + 3 * away).clamp(0, rule.sample_count - 1)
+  (a, b) = (c - 2 * away, c - away)
+  if a == top - away { return false }  // A side as short as this is a spike, for peak.stet.
+
+  // These are in units of 1 / |f| at a, and of the room that there is for a pole before it.
+  (middle, far) = (heights[a] / heights[b], heights[a] / heights[c])
+  room = xs[a] - xs[top - away]
+  near_slope = (middle - 1.0) * (room / (xs[b] - xs[a]))
+  far_slope = (far - middle) * (room / (xs[c] - xs[b]))
+
+  far.is_finite() and far_slope >= 0.99 * near_slope and near_slope >= 1.0
 }
 
 fn fit_law(distances: Values, values: Values, jitter: F64, offset: F64?) -> Verdict {
