@@ -808,3 +808,8 @@ test "a narrow peak with heavy sides is found, whichever way it faces and wherev
     expect answer.outcome == :converged and answer.area.is_near(1.0, 1e-2)
   }
 }
+
+test "a tail probability that has lost digits to underflow doesn't have an error of 0" {
+  answer = integrate_to(relative_only, 730.0, infinity, x => (-x).exp())
+  expect answer.outcome == :stuck and answer.area.is_near((-730.0).exp(), answer.error)
+}
