@@ -813,3 +813,16 @@ test "a tail probability that has lost digits to underflow doesn't have an error
   answer = integrate_to(relative_only, 730.0, infinity, x => (-x).exp())
   expect answer.outcome == :stuck and answer.area.is_near((-730.0).exp(), answer.error)
 }
+
+test "the error covers the truth however small the values or the area are" (kind: Kind, seed: u64) {
+  var rng = random.new(seed)
+  subject = Subject { ..Subject.draw(kind, :flawless, edit rng), height: 1.0 }
+  tiny = magnitude(-320.0, -305.0, edit rng)
+
+  // Only 0 to 1 is taken, since a tail that underflows to 0 really has less area.
+  for (height, width) in [(tiny, 1.0), (tiny * 1e100, 1e-100)] {
+    var integral = Integral.new(0.0, width, [], subject.singular().map(x => x * width))
+    answer = integral.refine(tight, 5000, x => height * subject.at(x / width))
+    expect answer.area.is_near(tiny * subject.area(0.0, 1.0), answer.error)
+  }
+}
