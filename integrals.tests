@@ -820,9 +820,9 @@ test "the error covers the truth however small the values or the area are" (kind
   tiny = magnitude(-320.0, -305.0, edit rng)
 
   // Only 0 to 1 is taken, since a tail that underflows to 0 really has less area.
-  for (height, width) in [(tiny, 1.0), (tiny * 1e100, 1e-100)] {
+  for width in [1.0, (2.0).powi(-300)] {
     var integral = Integral.new(0.0, width, [], subject.singular().map(x => x * width))
-    answer = integral.refine(tight, 5000, x => height * subject.at(x / width))
+    answer = integral.refine(tight, 5000, x => tiny / width * subject.at(x / width))
     expect answer.area.is_near(tiny * subject.area(0.0, 1.0), answer.error)
   }
 }

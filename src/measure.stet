@@ -358,8 +358,9 @@ fn assess(span: Span, xs: Values, values: Values, evidence: Evidence) -> Measure
     }
   }
 
-  (area, error) =
-    (estimate.area * span.scale() * curve.unit, estimate.error * span.scale() * curve.unit)
+  area = estimate.area * span.scale() * curve.unit
+  var error = estimate.error * span.scale() * curve.unit
+  if estimate.error > 0.0 { error += rule.least_step }  // Those products may underflow.
   if not area.is_finite() or not error.is_finite() {
     return Measurement { ..unknown(:partly_undefined), doubt }
   }

@@ -94,7 +94,7 @@ fn fit_law(distances: Values, values: Values, jitter: F64, offset: F64?) -> Verd
   if outer == 0 { rest[0] = 0.0 }  // It's on the law, and would only show magnified rounding.
 
   tip_area = height * anchor / (1.0 + power)
-  law_area = tip_area / anchor.pow(1.0 + power)
+  law_area = height * (anchor.pow(-power) / (1.0 + power))  // The tip's area may have underflowed.
   rounding = law_area.abs() * (rule.value_rounding + power_rounding / (1.0 + power))
   var doubt = tip_area.abs() * tip_doubt(power, inner_power, (anchor / distances[outer]).ln())
 
@@ -104,7 +104,8 @@ fn fit_law(distances: Values, values: Values, jitter: F64, offset: F64?) -> Verd
   }
 
   leftover = rule.estimate(rest, jitter, rounding)
-  (area, error) = (law_area + leftover.area, leftover.error + doubt)
+  underflow = ((law_area / height).abs() / (1.0 + power) + 1.0) * rule.least_step
+  (area, error) = (law_area + leftover.area, leftover.error + doubt + underflow)
   if not area.is_finite() or not error.is_finite() { return :no_law }
 
   // If the law and the leftover mostly cancel, their rounding is no measure of what can be had.

@@ -115,6 +115,9 @@ pub const safety_factor = 100.0
 // The rounding that's allowed for in the function's values and in the sums of them.
 pub const value_rounding = 20.0 * F64.epsilon()
 
+// The smallest double above 0. Below about 1e-308, it's the step from each one to the next.
+pub const least_step = 5e-324
+
 // A disagreement above this share of the function's spread means that the nodes don't resolve it.
 const rough_share = 1e-6
 
@@ -139,12 +142,17 @@ pub fn estimate(samples: Values, jitter: F64, noise: F64 = 0.0) -> Estimate {
   node_gap = area_gap.abs() + moment_gap.abs()
   unseen = unseen_area(samples)
   disagreement = node_gap + unseen
+
+  // However small a term of a sum is, it may be off by half a step, which can hide a disagreement.
+  underflow = F64(values.count(value => value != 0.0)) / 2.0 * least_step
   rounding = value_rounding * magnitude + jitter * variation + noise
-  if disagreement <= rounding { return Estimate { area, error: rounding, fit: :settled } }
+  if disagreement <= rounding + underflow {
+    return Estimate { area, error: safety_factor * underflow + rounding, fit: :settled }
+  }
 
   Estimate {
     area,
-    error: safety_factor * node_gap + unseen + rounding,
+    error: safety_factor * (node_gap + underflow) + unseen + rounding,
     fit: if disagreement > rough_share * spread { :rough } else { :smooth },
   }
 }
