@@ -826,3 +826,8 @@ test "the error covers the truth however small the values or the area are" (kind
     expect answer.area.is_near(tiny * subject.area(0.0, 1.0), answer.error)
   }
 }
+
+test "a slow divergence doesn't converge once its probe overflows" {
+  loose = Tolerance { absolute: 0.0, relative: 0.1 }
+  expect integrate_to(loose, 0.0, 0.5, x => -1.0 / (x * x.ln())).outcome == :stuck
+}
