@@ -831,3 +831,17 @@ test "a slow divergence doesn't converge once its probe overflows" {
   loose = Tolerance { absolute: 0.0, relative: 0.1 }
   expect integrate_to(loose, 0.0, 0.5, x => -1.0 / (x * x.ln())).outcome == :stuck
 }
+
+test "the error covers a steep power at an end where the probe gives nothing" (seed: u64) {
+  var rng = random.new(seed)
+  (rise, slope) = (magnitude(-5.0, -1.0, edit rng), magnitude(-2.0, 1.0, edit rng))
+  (low, high) = if rng.chance(0.5) { (0.0, 1.0) } else { (-1.0, 0.0) }
+  var integral = Integral.new(low, high, [], [])
+  for _ in 0..10 {
+    answer = integral.refine(tight, calls_per_step, x => {
+      if x.abs() < 1e-14 { F64.nan() } else { x.abs().pow(rise - 1.0) * (1.0 + slope * x.abs()) }
+    })
+
+    expect answer.area.is_near(1.0 / rise + slope / (1.0 + rise), answer.error)
+  }
+}
