@@ -406,6 +406,8 @@ fn fit_curve(span: Span, xs: Values, take values: Values) -> Curve fails Finding
         :diverges => fail :divergent
         :follows(law, rest, better) => if better.error < best.estimate.error {
           best = Curve { end, law, rest, estimate: better, unit }
+        } else if law.is_steep() and not has_probe(values, end) {
+          fail :hidden_peak  // Without the probe, nothing in the smaller error covers the tip.
         }
       }
     }
@@ -422,6 +424,10 @@ fn fit_curve(span: Span, xs: Values, take values: Values) -> Curve fails Finding
 fn heights(span: Span, xs: Values, take values: Values) -> Values {
   for index, x in xs { values[index] = values[index].abs() / span.stretch(x) }
   values
+}
+
+fn has_probe(values: Values, end: End) -> Bool {
+  values[if end == :low { 0 } else { rule.sample_count - 1 }].is_finite()
 }
 
 fn judge_end(span: Span, end: End, xs: Values, values: Values) -> power_law.Verdict {

@@ -21,6 +21,9 @@ pub data Law { power: F64, anchor: F64, height: F64 }
 
 pub fn Law.at(self, distance: F64) -> F64 { @height * (distance / @anchor).pow(@power) }
 
+// Returns whether most of its area is between the end and the outer node.
+pub fn Law.is_steep(self) -> Bool { @power < -0.9 }
+
 pub type Verdict =
   | no_law
   | hides_peak
@@ -106,7 +109,7 @@ fn fit_law(distances: Values, values: Values, jitter: F64, offset: F64?) -> Verd
   leftover = rule.estimate(rest, jitter, rounding)
   underflow = ((law_area / height).abs() / (1.0 + power) + 1.0) * rule.least_step
   (area, error) = (law_area + leftover.area, leftover.error + doubt + underflow)
-  if not area.is_finite() or not error.is_finite() { return :no_law }
+  if not area.is_finite() { return :no_law }
 
   // If the law and the leftover mostly cancel, their rounding is no measure of what can be had.
   if law_area.abs() > 4.0 * area.abs() { return :no_law }
