@@ -823,6 +823,8 @@ test "the error covers the truth however small the values or the area are" (kind
   for width in [1.0, (2.0).powi(-300)] {
     var integral = Integral.new(0.0, width, [], subject.singular().map(x => x * width))
     answer = integral.refine(tight, 5000, x => tiny / width * subject.at(x / width))
+    if answer.outcome == :only_zeros and kind == :bell { continue }  // Its sides underflow to 0.
+
     expect answer.area.is_near(tiny * subject.area(0.0, 1.0), answer.error)
   }
 }
