@@ -646,6 +646,14 @@ test "a run is never stuck at a tolerance that more calls would have met" (
   flaw: Flaw,
   seed: u64,
 ) {
+  expect_best_estimate_is_reached(kind, flaw, seed)
+}
+
+test "a run isn't stuck while the rounding of the area's sum may still meet the tolerance" {
+  expect_best_estimate_is_reached(:power_at_low, :odd_points, 99999)
+}
+
+fn expect_best_estimate_is_reached(kind: Kind, flaw: Flaw, seed: u64) {
   var rng = random.new(seed)
   subject = Subject.draw(kind, flaw, edit rng)
   estimates = estimates_without_giving_up(subject, 6000)
