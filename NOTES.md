@@ -53,6 +53,6 @@
   than 100 roundings of the whole area and it either can't be improved, or is still rough or may hide
   a peak after 8 splits. So rounding alone can make a fast wave or a narrow peak resist.
 - The tolerance is out of reach when the pieces that can't be improved break it, even if the area
-  grew by all of the others' error. Those others are still refined until they're the smaller part of
-  the error, and only then is the answer "stuck".
+  grew by all of the others' error and by 100 roundings. Those others are still refined until they're
+  the smaller part of the error, and only then is the answer "stuck".
 - The value at the very point of a split is in neither half. Their probes stand in for it.

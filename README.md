@@ -97,7 +97,7 @@ thousands of narrow peaks, and aborts if memory runs out.
 - Otherwise it says `stuck` exactly when every piece is measured and the totals show one of these:
   - No piece can be improved.
   - Those that can't hold at least half of the error, and break the tolerance by themselves, even if
-    the area grew by all of the others' error.
+    the area grew by all of the others' error and by 100 roundings.
   - Their error is infinite, and the others' meets the tolerance.
 - A piece's samples stay in order. When it's split, each half is measured with a sample at every
   point inside it that had one, and keeps those unless it can't be improved. The one at the split

@@ -192,9 +192,9 @@ spec fn idle_steps(records: [Record]) -> Int {
 // error and break the tolerance by themselves, even if the others add all of theirs to the area.
 spec fn Integral.is_beyond_help(self, tolerance: Tolerance) -> Bool {
   total = @tally.total()
+  grown_area = (total.area.abs() + total.open_error) * (1.0 + negligible_share)
   is_out_of_reach = if total.closed_error.is_finite() {
-    total.open_error <= total.closed_error
-      and not meets(tolerance, total.area.abs() + total.open_error, total.closed_error)
+    total.open_error <= total.closed_error and not meets(tolerance, grown_area, total.closed_error)
   } else {
     meets(tolerance, total.area, total.open_error)
   }
@@ -349,8 +349,9 @@ fn Integral.next_step(self, tolerance: Tolerance) -> Step? {
 fn is_hopeless(total: Sums, tolerance: Tolerance) -> Bool {
   if not total.closed_error.is_finite() { return tolerance.accepts(total.area, total.open_error) }
 
-  // The open pieces may yet add to the area, and a relative tolerance would grow with it.
-  largest_area = total.area.abs() + total.open_error
+  // The open pieces, or the rounding of the sum, may yet add to the area, and a relative tolerance
+  // would grow with it.
+  largest_area = (total.area.abs() + total.open_error) * (1.0 + negligible_share)
   total.open_error <= total.closed_error and not tolerance.accepts(largest_area, total.closed_error)
 }
 
