@@ -5,9 +5,16 @@
   run, so that "continuing later" is a matter of granting more calls.
 - **What does a range with `low > high` mean?** It's refused, and not read as a negative area,
   since in a statistics program it's nearly always a slip.
-- **Should a probe's NaN or infinity count as a value that shows the answer wrong?** It's ignored,
-  since sound formulas give those very close to an end. So a short stretch of them that lies across a
-  split, or at an end, goes unreported.
+- **Should a probe's NaN, or its infinity at a finite end, show the answer wrong?** It's ignored,
+  since sound formulas such as `x / (exp(x) - 1)` give those. So a function that's 1 from 0 to 1, but
+  NaN or infinite from 0.499 to 0.501, converges to 1, though the middle node hit that stretch. A jump
+  in the outer 0.2% beside such a probe is missed too. Counting them would make those formulas `stuck`.
+- **Should a power law be checked beyond its probe?** It's trusted, so `pow(x + 1e-40, -0.9)` from 0
+  to 1 converges to 10, and not 9.999, unless 1e-40 is named. Checking would take up to 46,000 calls
+  and not 23, and would call the function where ordinary formulas overflow.
+- **Should rounding alone make a place resist?** It can: `pow(x, -0.9)` from 0 to 1 converges at once,
+  yet its whole range is listed as `resolution`. Leaving such places out would take a tolerance, which
+  `resistant_places` isn't given.
 
 ## Rules that must always hold
 1. The pieces cover my range, with no gap and no overlap.
@@ -28,15 +35,18 @@
 11. A run ends, if each call of my function does.
 
 ## Other rules
-- A range that has zero inside it is always cut there, as if zero were a corner.
+- A range that has zero inside it is always cut there, as if zero were a corner. If any other
+  named point or end is within 1e-12 of zero, the range is also cut at minus the closest one.
 - A corner that's the very next double to another named point or to an end is dropped. Two
   singular points or ends that close leave a piece that can't be sampled, so the error is infinite.
 - Besides its nodes, each piece is probed just inside each end, which can be the very next double
-  to a named point, or about 1e16 times as far out as a tail's start. A probe that gives NaN or
-  infinity is ignored.
+  to a named point, or about 1e16 times as far out as a tail's start. A probe that gives NaN is
+  ignored, and so is one that gives infinity, unless it's far out in a tail.
+- An end or a named point that isn't zero, but is within a thousandth of it (or of its piece's width,
+  if that's less than 1), is probed once more, at the very next double.
 - A value that's off a piece's curve counts as if the function were that far off from one node to
   the next. If that's more than the piece's error, the error becomes 100 times that. A node's NaN or
-  infinity makes it infinite, even once the piece has been split.
+  infinity makes it infinite, even once the piece has been split, unless it's at the split itself.
 - Where one value is behind most of a piece's error, the doubles on either side of it are called. If
   both are 100 times as close to the curve, it's a single odd point, and is ignored.
 - The calls show a slope where the function's size falls to under a tenth of some value on both
@@ -51,7 +61,9 @@
   divergence. Naming a corner further out moves this horizon.
 - A place has resisted if it diverges, isn't finite or has no double inside, or if its error is more
   than 100 roundings of the whole area and it either can't be improved, or is still rough or may hide
-  a peak after 8 splits. So rounding alone can make a fast wave or a narrow peak resist.
+  a peak after 8 splits.
+- A divergence at zero is followed until the function overflows, which takes 47,000 calls for 1 / x.
+  Its place is `divergent` until then, and `not_finite` afterward.
 - The tolerance is out of reach when the pieces that can't be improved break it, even if the area
   grew by all of the others' error and by 100 roundings. Those others are still refined until they're
   the smaller part of the error, and only then is the answer "stuck".

@@ -55,8 +55,9 @@ generated out/integrals.h describes every field.
 - `converged`: the estimated error is at most `absolute`, or at most `relative` times the area's size.
 - `out_of_calls`: it isn't yet. Call `refine` again with the same function. A step takes up to 46
   calls, so a smaller budget may do nothing.
-- `stuck`: more calls won't help. If no place resisted, the tolerance is finer than rounding allows.
-  An area that may be zero needs an `absolute` tolerance.
+- `stuck`: more calls won't help. If no place resisted, the tolerance is finer than rounding allows,
+  or the pieces' areas add up to more than a double holds. An area that may be zero needs an `absolute`
+  tolerance. Values below 1e-308 have lost digits, so scale a likelihood before you integrate it.
 - `only_zeros`: it would have converged, but every call in the integral's life returned exactly 0, so
   the area is 0 and any peak was missed. Begin a new integral with a point near the peak named as a
   corner, or accept the 0 if the function really is 0 there.
@@ -64,21 +65,27 @@ generated out/integrals.h describes every field.
 If the error is infinite, the area leaves out the parts that couldn't be measured.
 
 Your function may use other integrals, but not the one that's calling it, and each thread needs its
-own. The library takes up to about 200 ns and 25 bytes for each call, or a few microseconds among
+own. The library takes a few hundred ns and about 25 bytes for each call, or some 20 microseconds among
 thousands of narrow peaks, and aborts if memory runs out.
 
 ## What sampling can't do
 - **Name a narrow peak as a corner.** One that no sample comes near is missed. On its own, a normal
   density with mean 1000 and deviation 1, over the whole line, gives `only_zeros` unless 1000 is
   named. Beside another peak or on a background, it's missed without warning. Nor can a faint pole be
-  told from a smooth function, so name those as singular.
+  told from its background, even at a named point: 1e12 + 1 / (1 - x) up to 1 gets a finite error.
+- **A power law is trusted beyond its probe,** which is at most 2e-16 from an end, or the next double,
+  or about 1e16 times as far out as a tail's start. If the function is capped or cut off beyond that,
+  name the point as a corner, or the error won't cover it.
+- **A pole needs room.** In a piece that's less than about 1,000 doubles wide, the error may not cover
+  a steep power, and a pole's may be finite. So may that of an unnamed pole with only one side, or of
+  a divergence as slow as 1 / (x ln x).
 - **A faint peak is told from its background by a factor of ten.** A value is followed up if it's
   more than ten times the size of the calls on both sides of it, alone or with one neighbor. A
   smaller rise only adds to the error, so the peak is missed if your tolerance allows that much. The
   same goes for a value within a factor of ten of a top that was already found nearby, which is how
   rounding noise converges under an `absolute` tolerance.
-- The outer 0.2% of each piece is only probed. NaN or infinity there is ignored, and so is a bump
-  that's small beside the function's value at a singular end.
+- The outer 0.2% of each piece is only probed. NaN there is ignored, as is infinity at a finite end,
+  and a bump that's small beside the function's value at a singular end.
 - It integrates what your function returns, even very close to an end or far out in a tail. So write
   `2 * pow(sin(x / 2) / x, 2)` and not `(1 - cos(x)) / (x * x)`, which is noise near 0.
 - A tail that only converges by cancellation, such as sin(x) / x, never meets a tolerance.
@@ -115,6 +122,8 @@ The areas and the estimated errors themselves are only tested: the error is an e
 bound. hosts/c/accuracy.c checks that it covers the truth on 34,000 random integrals with known areas.
 That the error covers every value returned, that a peak's slope is followed up, and that a single odd
 point and rounding noise converge are tested by drawing peaks, and by planting them where calls fall.
+Other tests cover powers and named peaks very near zero, peaks with one heavy side, tails that
+grow until they overflow, and areas that underflow.
 
 These are tested on functions that tests/subjects.tests draws. They have corners, singular ends or
 tails, and may be spoiled by noise, odd points, poles, or stretches that aren't finite.
