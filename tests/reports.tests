@@ -94,6 +94,14 @@ test "a stretch that isn't finite is one place, with the stretch's own ends" (
   is_nan: Bool,
   seed: u64,
 ) {
+  expect_stretch_is_one_place(is_nan, seed)
+}
+
+test "so it is when a fast wave's noise uses up the budget" {
+  expect_stretch_is_one_place(false, 13822153582992365537)
+}
+
+fn expect_stretch_is_one_place(is_nan: Bool, seed: u64) {
   var rng = random.new(seed)
   for kind in [Kind.wave, :kink, :logarithm] {
     flaw: Flaw = if is_nan { :nan_stretch } else { :infinite_stretch }
