@@ -160,6 +160,7 @@ export fn Integral.refine(edit self, tolerance: Tolerance, budget: Int, f: fn(F6
 
   var calls = Calls { seen: @seen }
   loop {
+    // Every call is counted, and a step is only taken if all of its calls fit.
     invariant calls.count == measure.call.calls.size and calls.count <= budget
     invariant calls.seen == @seen and @seen.follows(old @seen)
     decreases (budget - calls.count, @cover.pieces.size - @records.size, idle_steps(@records))

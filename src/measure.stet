@@ -150,8 +150,8 @@ pub fn measure(
   var xs: Values = [0.0; rule.sample_count], values = copy xs
   var latest = [Sample { x: 0.0, value: 0.0 }; rule.sample_count]
   for index, point in points {
-    invariant calls.count == old calls.count + index
-    invariant call.calls.size == index and calls.follows(old calls)
+    invariant calls.count == old calls.count + index                 // Each point is counted once,
+    invariant call.calls.size == index and calls.follows(old calls)  // and called once.
     invariant every i in 0..index { identical(latest[i].x, points[i].x) }
 
     latest[index] = calls.sample(point.x, f)
