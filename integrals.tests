@@ -855,3 +855,29 @@ test "the error covers a steep power at an end where the probe gives nothing" (s
     expect answer.area.is_near(1.0 / rise + slope / (1.0 + rise), answer.error)
   }
 }
+
+test "rounding is only listed as a place while the latest run hasn't converged" {
+  var integral = Integral.new(0.0, 1.0, [], [])
+  answer = integral.refine(relative_only, plenty, x => x.pow(-0.9))
+  expect answer.finds(10.0) and answer.calls == 23 and integral.resistant_places().is_empty()
+
+  stuck = integral.refine(Tolerance { ..tight, relative: 1e-16 }, plenty, x => x.pow(-0.9))
+  expect stuck.outcome == :stuck
+  expect integral.resistant_places()
+    == [Place { low: 0.0, high: 1.0, error: stuck.error, reason: :resolution }]
+
+  expect integral.refine(relative_only, plenty, x => x.pow(-0.9)).finds(10.0)
+  expect integral.resistant_places().is_empty()
+}
+
+// Returns the answer and the places after one run.
+fn report(low: F64, high: F64, corners: [F64], f: fn(F64) -> F64) -> (Answer, List<Place>) {
+  var integral = Integral.new(low, high, corners, [])
+  answer = integral.refine(relative_only, plenty, f)
+  (answer, integral.resistant_places())
+}
+
+test "a heavy tail that converges isn't listed for its rounding" {
+  (answer, places) = report(1.0, infinity, [], x => 0.1 * x.pow(-1.1))
+  expect answer.is_about(1.0) and places.is_empty()
+}
