@@ -881,3 +881,53 @@ test "a heavy tail that converges isn't listed for its rounding" {
   (answer, places) = report(1.0, infinity, [], x => 0.1 * x.pow(-1.1))
   expect answer.is_about(1.0) and places.is_empty()
 }
+
+test "rounding of any kind is listed after a run that falls short, and only then" (seed: u64) {
+  var rng = random.new(seed)
+  (rise, far) = (magnitude(-4.0, -1.5, edit rng), magnitude(4.0, 6.0, edit rng))
+  expect_only_rounding(0.0, 1.0, x => x.pow(rise - 1.0))
+  expect_only_rounding(-1.0, 0.0, x => (1.0 + x).pow(rise - 1.0))
+  expect_only_rounding(1.0, infinity, x => x.pow(-1.0 - rise))
+  expect_only_rounding(far, far + 1.0, x => x - far)
+  expect_only_rounding(0.0, 1.0, x => 1e-311 * (rise + x))
+}
+
+fn expect_only_rounding(low: F64, high: F64, f: fn(F64) -> F64) {
+  exact = Tolerance { absolute: 0.0, relative: 0.0 }
+  var integral = Integral.new(low, high, [], [])
+  for _ in 0..2 {
+    expect integral.refine(six_digits, plenty, f).outcome == :converged
+    expect integral.resistant_places().is_empty()
+
+    expect integral.refine(exact, plenty, f).outcome == :stuck
+    expect integral.resistant_places().any(place => place.reason == :resolution)
+  }
+}
+
+test "rounding is listed when the calls run out, and a refused run leaves the places alone" {
+  var integral = Integral.new(0.0, 2.0, [1.0], [])
+  _ = integral.refine(relative_only, 23, x => x.pow(-0.9))
+  [place] = integral.resistant_places() else panic("one")
+  expect place.reason == :resolution and place.low == 0.0 and place.high == 1.0
+
+  expect integral.refine(relative_only, plenty, x => x.pow(-0.9)).outcome == :converged
+  expect integral.refine(relative_only, -1, x => x.pow(-0.9)) fails :bad_budget
+  expect integral.resistant_places().is_empty()
+}
+
+test "a formula's own rounding lists no place near the top of a density that converged" {
+  for freedom in 100..=1000 by 5 {
+    mean = F64(freedom)
+    (answer, places) = report(0.0, infinity, [], x => chi_squared(mean, x))
+    expect answer.is_about(1.0) and not places.any(place => place.low <= mean <= place.high)
+  }
+}
+
+test "a flaw that's pinned down as far as doubles allow is listed, though the run converged" {
+  var integral = Integral.new(1e4, 1e4 + 1.0, [], [])
+  _ = integral.refine(tight, plenty, x => if x < 1e4 + 0.3 { 1.0 } else { 0.0 })
+  expect integral.refine(two_places, 0, _ => 0.0).outcome == :converged
+
+  [place] = integral.resistant_places() else panic("one")
+  expect place.reason == :resolution and place.low < 1e4 + 0.3 < place.high
+}
