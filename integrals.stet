@@ -56,6 +56,8 @@ pub type Integral {
   records: List<Record> = [],
   tally: Tally = Tally.new(),
   seen: Seen = :nothing,
+  // How the latest run ended.
+  outcome: Outcome = :out_of_calls,
 }
   // The function is only called strictly inside a piece, so this keeps it from singular points.
   claim every point in @singular { @cover.avoids(point) }
@@ -132,6 +134,7 @@ export fn Integral.refine(edit self, tolerance: Tolerance, budget: Int, f: fn(F6
 
   // **Outcome.** Running out of calls is never reported as being stuck.
   claim if succeeds and result.outcome == :stuck { @next_step(tolerance) is none }
+  claim if succeeds { @outcome == result.outcome }
   claim if succeeds and result.outcome is :stuck | :out_of_calls {
     (result.outcome == :stuck) == @is_beyond_help(tolerance)
   }
@@ -168,18 +171,20 @@ export fn Integral.refine(edit self, tolerance: Tolerance, budget: Int, f: fn(F6
     (area, error) = @estimate()
     if tolerance.accepts(area, error) {
       outcome: Outcome = if @seen == :only_zeros { :only_zeros } else { :converged }
-      return Answer { outcome, area, error, calls: calls.count }
+      return @end_run(outcome, area, error, calls)
     }
 
-    step = @next_step(tolerance)
-      else return Answer { outcome: :stuck, area, error, calls: calls.count }
-    if @cost(step) > budget - calls.count {
-      return Answer { outcome: :out_of_calls, area, error, calls: calls.count }
-    }
+    step = @next_step(tolerance) else return @end_run(:stuck, area, error, calls)
+    if @cost(step) > budget - calls.count { return @end_run(:out_of_calls, area, error, calls) }
 
     @take_step(step, edit calls, f)
     @seen = calls.seen
   }
+}
+
+fn Integral.end_run(edit self, outcome: Outcome, area: F64, error: F64, calls: Calls) -> Answer {
+  @outcome = outcome
+  Answer { outcome, area, error, calls: calls.count }
 }
 
 // A limit on how many doubts can be looked into before the next call.
@@ -275,7 +280,8 @@ pub data Place { low: F64, high: F64, error: F64, reason: Reason }
 const negligible_share = 100.0 * F64.epsilon()
 
 // Returns the places that have resisted refinement so far, from left to right. Neighboring pieces
-// that resist for the same reason are one place. There can be some even if the answer converged.
+// that resist for the same reason are one place. There can be some even if the latest run
+// converged, but then none is listed for rounding alone.
 export fn Integral.resistant_places(self) -> List<Place> {
   claim terminates
 
@@ -286,6 +292,7 @@ export fn Integral.resistant_places(self) -> List<Place> {
     known = @records.get(index) else continue
     span = @cover.pieces[index].span
     reason = known.resistance(span, negligible) else continue
+    if is_false_alarm(known, span, @outcome) { continue }
 
     if edit places.last() is some(last) and last.high == span.low and last.reason == reason {
       last.high = span.high
@@ -296,6 +303,18 @@ export fn Integral.resistant_places(self) -> List<Place> {
   }
 
   places
+}
+
+// Returns whether a piece's error says nothing against the function, after a run that ended so.
+fn is_false_alarm(known: Record, span: Span, outcome: Outcome) -> Bool {
+  claim if not known.found.error.is_finite() { not result }
+  claim if outcome == :converged and known.found.error.is_finite() {
+    known.found.finding != :settled or result
+  }
+
+  known.found.error.is_finite()
+    and outcome is :converged | :only_zeros
+    and known.has_only_rounding(span)
 }
 
 fn Tolerance.accepts(self, area: F64, error: F64) -> Bool {

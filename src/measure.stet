@@ -281,7 +281,7 @@ fn reassess(span: Span, evidence: Evidence) -> Measurement {
 }
 
 // Returns the points and the values of a piece's own samples, once it's been measured.
-fn recall(span: Span, evidence: Evidence) -> (Values, Values) {
+pub fn recall(span: Span, evidence: Evidence) -> (Values, Values) {
   points = sample_points(span) else panic("a piece with evidence has room for it")
 
   var xs: Values = [0.0; rule.sample_count], values = copy xs

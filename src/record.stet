@@ -2,6 +2,7 @@
 
 import ./evidence { Evidence }
 import ./measure { Measurement }
+import ./rule
 import ./span { Span }
 
 // `depth` is how many splits led to the piece.
@@ -52,3 +53,13 @@ pub fn Record.resistance(self, span: Span, negligible: F64) -> Reason? {
     }
   }
 }
+
+// Returns whether its error is only rounding. A function's own can be well above what the rule
+// allows for, and then a value that's off the curve by that much makes the piece rough.
+pub fn Record.has_only_rounding(self, span: Span) -> Bool {
+  @found.finding == :settled
+    or (@is_open(span) and not rule.is_rough(@values(span), @found.error / span.scale()))
+}
+
+// Only an open piece still has them.
+fn Record.values(self, span: Span) -> rule.Values { measure.recall(span, @evidence).1 }

@@ -134,8 +134,7 @@ pub fn estimate(samples: Values, jitter: F64, noise: F64 = 0.0) -> Estimate {
     moment_gap += (node.fine - node.coarse) * (2.0 * node.at - 1.0) * value
   }
 
-  var spread = 0.0, variation = 0.0
-  for index, node in nodes { spread += node.fine * (values[index] - area).abs() }
+  var variation = 0.0
   for index in 1..node_count { variation += (values[index] - values[index - 1]).abs() }
 
   // The two areas can agree by luck, so the two first moments have to agree as well.
@@ -153,8 +152,16 @@ pub fn estimate(samples: Values, jitter: F64, noise: F64 = 0.0) -> Estimate {
   Estimate {
     area,
     error: safety_factor * (node_gap + underflow) + unseen + rounding,
-    fit: if disagreement > rough_share * spread { :rough } else { :smooth },
+    fit: if is_rough(samples, disagreement) { :rough } else { :smooth },
   }
+}
+
+// Returns whether a disagreement is too large for the nodes to have resolved the function.
+pub fn is_rough(samples: Values, disagreement: F64) -> Bool {
+  var area = 0.0, spread = 0.0
+  for index, node in nodes { area += node.fine * samples[1 + index] }
+  for index, node in nodes { spread += node.fine * (samples[1 + index] - area).abs() }
+  disagreement > rough_share * spread
 }
 
 // Returns how much area could lie beyond the outer nodes, going by how far each probe is from what

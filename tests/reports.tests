@@ -65,11 +65,13 @@ test "nothing but rounding resists in a drawn function that's smooth" (seed: u64
   var rng = random.new(seed)
   for kind in [Kind.wave, :bell, :cauchy] {
     subject = Subject.draw(kind, :flawless, edit rng)
-    (integral, _) = run(subject, 100_000, edit rng)
-    for place in integral.resistant_places() {
-      expect place.reason == :resolution
+    (integral, answer) = run(subject, 100_000, edit rng)
+    places = integral.resistant_places()
+    expect answer.outcome != :converged or places.is_empty()
+    expect places.all(
+      place => place.reason == :resolution
         and place.error < 100.0 * F64.epsilon() * subject.height.abs()
-    }
+    )
   }
 }
 
