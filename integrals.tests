@@ -931,3 +931,24 @@ test "a flaw that's pinned down as far as doubles allow is listed, though the ru
   [place] = integral.resistant_places() else panic("one")
   expect place.reason == :resolution and place.low < 1e4 + 0.3 < place.high
 }
+
+test "a density's steep side isn't listed as a place" {
+  (mean, deviation, corners) =
+    each((170.0, 7.0, []), (37.0, 0.4, []), (500.0, 10.0, []), (1000.0, 1.0, [1000.0]))
+  (answer, places) = report(-infinity, infinity, corners, x => bell(mean, deviation, x))
+  expect answer.is_about(1.0) and places.is_empty()
+}
+
+test "nor are the sides of a chi-squared density" {
+  (answer, places) = report(0.0, infinity, [], x => chi_squared(1000.0, x))
+  expect answer.is_about(1.0) and places.is_empty()
+}
+
+test "a density that's cut off lists the cut, and not its other side" {
+  (answer, places) =
+    report(-infinity, infinity, [], x => if x < 180.3 { bell(170.0, 7.0, x) } else { 0.0 })
+  expect answer.outcome == :converged and answer.area.is_near(0.92941237, 2e-8)
+
+  [cut] = places else panic("one")
+  expect cut.reason == :rough and cut.low < 180.3 < cut.high and cut.high - cut.low < 0.01
+}
