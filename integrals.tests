@@ -952,3 +952,95 @@ test "a density that's cut off lists the cut, and not its other side" {
   [cut] = places else panic("one")
   expect cut.reason == :rough and cut.low < 180.3 < cut.high and cut.high - cut.low < 0.01
 }
+
+// Returns a mean from 10 to 1,000, and a deviation from 0.5% to 10% of it.
+fn draw_bell(edit rng: random.Rng) -> (F64, F64) {
+  mean = magnitude(1.0, 3.0, edit rng)
+  (mean, mean * magnitude((0.005).log10(), -1.0, edit rng))
+}
+
+test "fewer than 1 in 20 drawn densities that converge list a place, named or not" {
+  (shape, is_named) = (each(Shape.normal, Shape.gumbel, Shape.student), each(false, true))
+  var rng = random.new(4), converged = 0, listed = 0
+  for _ in 0..1000 {
+    (mean, deviation) = draw_bell(edit rng)
+    corners: List<F64> = if is_named { [mean] } else { [] }
+    (answer, places) = report(-infinity, infinity, corners, x => shape.at((x - mean) / deviation))
+    if answer.outcome != :converged { continue }
+
+    converged += 1
+    if not places.is_empty() { listed += 1 }
+  }
+
+  expect converged > 800 and 20 * listed < converged
+}
+
+test "nor do as many heavy tails or fading waves" {
+  is_wave = each(false, true)
+  var rng = random.new(5), listed = 0
+  for _ in 0..200 {
+    (scale, shape) = (magnitude(0.0, 2.0, edit rng), magnitude(-1.0, 0.7, edit rng))
+    (answer, places) = report(0.0, infinity, [], x => {
+      if is_wave { (-x / scale).exp() * x.sin() } else { lomax(shape, x / scale) }
+    })
+
+    expect answer.outcome == :converged
+    if not places.is_empty() { listed += 1 }
+  }
+
+  expect listed < 10
+}
+
+test "a steep side isn't listed when a flaw elsewhere stops the run" {
+  outcome = each(Outcome.stuck, Outcome.out_of_calls)
+  (answer, places) = report(-1.0, infinity, [], x => {
+    if x > 0.0 { return bell(170.0, 7.0, x) }
+    if outcome == :stuck { F64.nan() } else { 1e-3 * (1e12 * x).sin() }
+  })
+
+  expect answer.outcome == outcome and not places.is_empty()
+  expect places.all(place => place.high <= 0.0)
+}
+
+test "a jump, a corner or a pole on a density's side is listed, and nothing far from it" {
+  flaw = each(0..5)
+  var rng = random.new(6)
+  for _ in 0..100 {
+    (mean, deviation) = draw_bell(edit rng)
+    at = mean + deviation * (6.0 * rng.float() - 3.0)
+    (_, places) = report(-infinity, infinity, [mean], x => {
+      offset = (x - at) / deviation
+      factor = match flaw {
+        0 => if offset < 0.0 { 1.0 } else { 0.0 }
+        1 => if offset < 0.0 { 1.0 } else { 1.1 }
+        2 => max(offset, 0.0)
+        3 => 1.0 / offset.abs().sqrt()
+        else => 1.0 / offset.abs()
+      }
+
+      factor * bell(mean, deviation, x)
+    })
+
+    expect places.any(place => place.low <= at <= place.high)
+    expect places.all(place => at - deviation < place.low and place.high < at + deviation)
+  }
+}
+
+test "a corner, a divergence and a wave that uses up the budget are listed" {
+  (laplace, corners) = report(-infinity, infinity, [], x => Shape.laplace.at(x - 0.3))
+  [corner] = corners else panic("one")
+  expect laplace.is_about(1.0) and corner.reason == :rough and corner.low < 0.3 < corner.high
+
+  (harmonic, tails) = report(1.0, infinity, [], x => 1.0 / x)
+  expect harmonic.outcome == :stuck
+  expect tails.any(place => place.reason == :divergent and place.high == infinity)
+
+  (sinc, waves) = report(0.0, infinity, [], x => x.sin() / x)
+  expect sinc.outcome == :out_of_calls and waves.any(place => place.reason == :rough)
+}
+
+test "noise or fast waves that use up the budget hold most of the error in their places" {
+  (level, speed) = (each(0.0, 1.0, 1000.0), each(1e6, 1e9, 1e17))
+  (answer, places) = report(0.0, 1.0, [], x => level + (speed * x).sin())
+  expect answer.outcome == :out_of_calls and places.sum(place => place.error) >= answer.error / 2.0
+}
