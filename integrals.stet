@@ -312,9 +312,14 @@ fn is_false_alarm(known: Record, span: Span, outcome: Outcome) -> Bool {
     known.found.finding != :settled or result
   }
 
-  known.found.error.is_finite()
-    and outcome is :converged | :only_zeros
-    and known.has_only_rounding(span)
+  if not known.found.error.is_finite() { return false }
+
+  match outcome {
+    :converged | :only_zeros => known.has_only_rounding(span) or known.is_coarse(span)
+    :stuck => known.is_coarse(span)
+    // Waves, noise or a slow tail may be what used up the budget.
+    :out_of_calls => known.is_steep_side(span)
+  }
 }
 
 fn Tolerance.accepts(self, area: F64, error: F64) -> Bool {

@@ -3,6 +3,7 @@
 import ./evidence { Evidence }
 import ./measure { Measurement }
 import ./rule
+import ./shape
 import ./span { Span }
 
 // `depth` is how many splits led to the piece.
@@ -59,6 +60,20 @@ pub fn Record.resistance(self, span: Span, negligible: F64) -> Reason? {
 pub fn Record.has_only_rounding(self, span: Span) -> Bool {
   @found.finding == :settled
     or (@is_open(span) and not rule.is_rough(@values(span), @found.error / span.scale()))
+}
+
+// Returns whether it seems to be smooth, but too wide for its nodes. A tail always does, since its
+// splits only moved it further out.
+pub fn Record.is_coarse(self, span: Span) -> Bool {
+  @is_open(span) and (span.is_tail() or shape.is_steep(@values(span)))
+}
+
+// Returns whether it's the steep side of a peak, and not a wave or noise.
+pub fn Record.is_steep_side(self, span: Span) -> Bool {
+  if not @is_open(span) { return false }
+
+  values = @values(span)
+  shape.is_steep(values) and shape.is_one_way(values)
 }
 
 // Only an open piece still has them.
