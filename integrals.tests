@@ -1044,3 +1044,30 @@ test "noise or fast waves that use up the budget hold most of the error in their
   (answer, places) = report(0.0, 1.0, [], x => level + (speed * x).sin())
   expect answer.outcome == :out_of_calls and places.sum(place => place.error) >= answer.error / 2.0
 }
+
+// Its area from 0 to infinity is a chi-squared tail probability, less a half.
+fn inverted_chi_squared(at: F64, t: F64) -> F64 {
+  (2.0 * (2.0 * t).atan() - at * t).sin() / (pi * t * (1.0 + 4.0 * t * t))
+}
+
+// Makes runs of 1,000 calls on one integral from 0, whose error has to cover the truth after each.
+// Returns how often that error was infinite.
+fn count_infinite_errors(runs: Int, high: F64, truth: F64, f: fn(F64) -> F64) -> Int {
+  var integral = Integral.new(0.0, high, [], []), count = 0
+  for _ in 0..runs {
+    answer = integral.refine(relative_only, 1000, f)
+    expect answer.area.is_near(truth, answer.error)
+    if answer.error == infinity { count += 1 }
+  }
+
+  count
+}
+
+test "a characteristic function's wavy tail seldom has an infinite error" {
+  expect count_infinite_errors(100, infinity, -0.212702504816354, t => inverted_chi_squared(5.0, t))
+    <= 10
+}
+
+test "nor does a cosine over a square" {
+  expect count_infinite_errors(100, infinity, 0.577863674895461, x => x.cos() / (1.0 + x * x)) <= 5
+}
