@@ -1071,3 +1071,42 @@ test "a characteristic function's wavy tail seldom has an infinite error" {
 test "nor does a cosine over a square" {
   expect count_infinite_errors(100, infinity, 0.577863674895461, x => x.cos() / (1.0 + x * x)) <= 5
 }
+
+test "waves of any speed seldom have an infinite error, in a tail or not, and of one sign or both" {
+  kind = each(0..5)
+  var rng = random.new(7), count = 0
+  for _ in 0..20 {
+    speed = magnitude(-0.5, 1.0, edit rng)
+    (high, truth) = match kind {
+      0 => (infinity, (1.0 + speed / 2.0) * (-speed / 2.0).exp() - 0.5)
+      1 => (infinity, pi / 2.0 * (-speed).exp())
+      2 => (infinity, pi / 2.0 * speed)
+      3 => (infinity, pi + pi / 2.0 * (-speed).exp())
+      else => (1e6, 1e6 + (1e6 * speed).sin() / speed)
+    }
+
+    count += count_infinite_errors(20, high, truth, x => match kind {
+      0 => inverted_chi_squared(speed, x)
+      1 => (speed * x).cos() / (1.0 + x * x)
+      2 => ((speed * x).sin() / x).powi(2)
+      3 => (2.0 + (speed * x).cos()) / (1.0 + x * x)
+      else => 1.0 + (speed * x).cos()
+    })
+  }
+
+  expect count <= 40
+}
+
+test "a narrow peak with one heavy side isn't taken for a wave when noise or a ripple is under it" {
+  (side, has_noise) = (each(1.0, -1.0), each(true, false))
+  var rng = random.new(8)
+  for _ in 0..200 {
+    (top, speed) = (magnitude(0.0, 0.99, edit rng), magnitude(0.0, 3.0, edit rng))
+    answer = integrate_to(two_places, 0.0, 10.0, x => {
+      ripple = if has_noise { trig_noise(x) } else { 1e-13 * (speed * x).sin() }
+      ripple + lomax(1.0, side * (x - top) * 1e8) * 1e8
+    })
+
+    expect answer.outcome == :converged and answer.area.is_near(1.0, 1e-2)
+  }
+}
