@@ -5,6 +5,7 @@ import ./evidence { Evidence, Sample, has_one_at }
 import ./peak { Climb }
 import ./power_law
 import ./rule { Estimate, Values }
+import ./shape
 import ./span { End, Point, Span }
 
 // What measuring a piece costs.
@@ -413,7 +414,10 @@ fn fit_curve(span: Span, xs: Values, take values: Values) -> Curve fails Finding
     }
   }
 
-  if best.estimate.fit == :rough and power_law.has_inner_pole(xs, heights(span, xs, values)) {
+  // The nodes beside a wave's highest one often fall as a pole's would, by chance.
+  if best.estimate.fit == :rough
+      and power_law.has_inner_pole(xs, heights(span, xs, values))
+      and not shape.is_wave(values) {
     fail :hidden_peak
   }
 

@@ -26,3 +26,26 @@ pub fn is_one_way(values: Values) -> Bool {
 
   not (rises and falls)
 }
+
+// Up to three peaks in a piece aren't taken for a wave.
+const wave_turns = 4
+
+// A turn that's less than this share of the nodes' range may be a ripple on a peak's side.
+const ripple = 0.05
+
+// Returns whether the nodes go up and down again and again. A turn is a node that's well above both
+// of its neighbors, or well below them.
+pub fn is_wave(values: Values) -> Bool {
+  var lowest = values[1], highest = values[1], turns = 0
+  for value in values[1..=rule.node_count] {
+    (lowest, highest) = (min(lowest, value), max(highest, value))
+  }
+
+  least = ripple * (highest - lowest)
+  for index in 2..rule.node_count {
+    (before, after) = (values[index] - values[index - 1], values[index] - values[index + 1])
+    if min(before, after) > least or max(before, after) < -least { turns += 1 }
+  }
+
+  turns >= wave_turns
+}
