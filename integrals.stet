@@ -314,10 +314,11 @@ fn is_false_alarm(known: Record, span: Span, outcome: Outcome) -> Bool {
 
   if not known.found.error.is_finite() { return false }
 
+  // Waves or noise may be why a run fell short, and a slow tail may have used up its budget.
   match outcome {
-    :converged | :only_zeros => known.has_only_rounding(span) or known.is_coarse(span)
-    :stuck => known.is_coarse(span)
-    // Waves, noise or a slow tail may be what used up the budget.
+    :converged | :only_zeros =>
+      known.has_only_rounding(span) or known.is_open_tail(span) or known.is_steep(span)
+    :stuck => known.is_open_tail(span) or known.is_steep_side(span)
     :out_of_calls => known.is_steep_side(span)
   }
 }

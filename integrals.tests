@@ -1045,6 +1045,17 @@ test "noise or fast waves that use up the budget hold most of the error in their
   expect answer.outcome == :out_of_calls and places.sum(place => place.error) >= answer.error / 2.0
 }
 
+test "rounding noise is still listed when a run is stuck" {
+  var integral = Integral.new(0.0, 2.0, [1.0], [])
+  noise_only = Tolerance { absolute: 1e-12, relative: 0.0 }
+  _ = integral.refine(tight, 30_000, x => if x < 1.0 { trig_noise(x * 1e3) } else { F64.nan() })
+  answer = integral.refine(noise_only, 0, _ => 0.0)
+  places = integral.resistant_places().filter(place => place.high <= 1.0)
+  rows = integral.running_totals().filter(row => row.high <= 1.0)
+  expect answer.outcome == :stuck
+  expect places.sum(place => place.error) > 0.9 * rows.sum(row => row.error)
+}
+
 // Its area from 0 to infinity is a chi-squared tail probability, less a half.
 fn inverted_chi_squared(at: F64, t: F64) -> F64 {
   (2.0 * (2.0 * t).atan() - at * t).sin() / (pi * t * (1.0 + 4.0 * t * t))

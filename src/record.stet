@@ -62,18 +62,17 @@ pub fn Record.has_only_rounding(self, span: Span) -> Bool {
     or (@is_open(span) and not rule.is_rough(@values(span), @found.error / span.scale()))
 }
 
-// Returns whether it seems to be smooth, but too wide for its nodes. A tail always does, since its
-// splits only moved it further out.
-pub fn Record.is_coarse(self, span: Span) -> Bool {
-  @is_open(span) and (span.is_tail() or shape.is_steep(@values(span)))
+// Returns whether it's a tail that was left alone. Its splits only moved it further out, so they
+// don't show that it resists them.
+pub fn Record.is_open_tail(self, span: Span) -> Bool { span.is_tail() and @is_open(span) }
+
+// Returns whether it's a steep side, a wave or noise, which its nodes are too far apart to follow.
+pub fn Record.is_steep(self, span: Span) -> Bool {
+  @is_open(span) and shape.is_steep(@values(span))
 }
 
-// Returns whether it's the steep side of a peak, and not a wave or noise.
 pub fn Record.is_steep_side(self, span: Span) -> Bool {
-  if not @is_open(span) { return false }
-
-  values = @values(span)
-  shape.is_steep(values) and shape.is_one_way(values)
+  @is_steep(span) and shape.is_one_way(@values(span))
 }
 
 // Only an open piece still has them.

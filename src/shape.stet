@@ -2,7 +2,7 @@
 
 import ./rule { Values }
 
-// A jump, a corner or a pole doubles the function across fewer gaps between nodes than this.
+// One jump, corner or cusp seldom doubles the function across this many gaps between nodes.
 const steep_gaps = 6
 
 // Returns whether the function keeps on doubling, halving or changing sign from node to node.
@@ -27,7 +27,7 @@ pub fn is_one_way(values: Values) -> Bool {
   not (rises and falls)
 }
 
-// Up to three peaks in a piece aren't taken for a wave.
+// Two peaks and the valley between them are three turns.
 const wave_turns = 4
 
 // A turn that's less than this share of the nodes' range may be a ripple on a peak's side.
