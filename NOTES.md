@@ -1,47 +1,42 @@
 # Notes
 
 ## Open questions about the spec
-- **Is the call budget for one run or for the integral's whole life?** It's taken to be for one
-  run, so that "continuing later" is a matter of granting more calls.
-- **What does a range with `low > high` mean?** It's refused, and not read as a negative area,
-  since in a statistics program it's nearly always a slip.
-- **Should a probe's NaN, or its infinity at a finite end, show the answer wrong?** It's ignored,
-  since sound formulas such as `x / (exp(x) - 1)` give those. So a function that's 1 from 0 to 1, but
-  NaN or infinite from 0.499 to 0.501, converges to 1, though the middle node hit that stretch. A jump
-  in the outer 0.2% beside such a probe is missed too. Counting them would make those formulas `stuck`.
-- **Should a power law be checked beyond its probe?** It's trusted, so `pow(x + 1e-40, -0.9)` from 0
-  to 1 converges to 10, and not 9.999, unless 1e-40 is named. Checking would take up to 46,000 calls
-  and not 23, and would call the function where ordinary formulas overflow.
-- **Should rounding alone make a place resist?** It can: `pow(x, -0.9)` from 0 to 1 converges at once,
-  yet its whole range is listed as `resolution`. Leaving such places out would take a tolerance, which
-  `resistant_places` isn't given.
+None.
 
 ## Rules that must always hold
 1. The pieces cover my range, with no gap and no overlap.
 2. My function is never called at a point that I declared singular, or outside my range.
-3. My function is never called more often than my budget allows.
+3. A run never calls my function more often than its budget allows. The budget is for that one run.
 4. I'm told "converged" only if the estimated error meets my tolerance. If the budget ran out
    first, I'm told that.
 5. The estimated error doesn't flatter the answer, and an integral that diverges isn't passed off
    as a number, as far as sampling can tell.
-6. Stopping and continuing later costs me nothing: I get the same answer for the same calls.
+6. Stopping and continuing later costs me nothing: I get the same answer, table and places for the
+   same calls.
 7. I'm never told "converged" with an area and error that a value my function returned shows to be
-   wrong.
+   wrong. The exception is a probe's NaN, or its infinity at a finite end or beside a split, which is
+   ignored even if a node at the split gave the same.
 8. Where the calls show the slope of a peak, it's followed up, however small the values are. A
    single odd point still converges, and so does rounding noise under an absolute tolerance.
 9. I'm told `only_zeros` exactly when the run would have converged, my function has been called, and
    it has returned nothing but 0 in the integral's life.
 10. I'm not told "stuck" when more steps would have met my tolerance.
 11. A run ends, if each call of my function does.
+12. After a run that converged, no place is listed for rounding alone.
+13. If a run is "stuck" and some piece's error is infinite, that piece is in a listed place.
 
 ## Other rules
+- A range with `low > high` is refused, and not read as a negative area.
 - A range that has zero inside it is always cut there, as if zero were a corner. If any other
   named point or end is within 1e-12 of zero, the range is also cut at minus the closest one.
 - A corner that's the very next double to another named point or to an end is dropped. Two
   singular points or ends that close leave a piece that can't be sampled, so the error is infinite.
 - Besides its nodes, each piece is probed just inside each end, which can be the very next double
   to a named point, or about 1e16 times as far out as a tail's start. A probe that gives NaN is
-  ignored, and so is one that gives infinity, unless it's far out in a tail.
+  ignored, and so is one that gives infinity, unless it's far out in a tail. So a function that's 1
+  from 0 to 1, but NaN or infinite from 0.499 to 0.501, converges to 1.
+- A power law is trusted beyond its probe, so `pow(x + 1e-40, -0.9)` from 0 to 1 converges to 10, and
+  not 9.999, unless 1e-40 is named.
 - An end or a named point that isn't zero, but is within a thousandth of it (or of its piece's width,
   if that's less than 1), is probed once more, at the very next double.
 - A value that's off a piece's curve counts as if the function were that far off from one node to
@@ -61,7 +56,12 @@
   divergence. Naming a corner further out moves this horizon.
 - A place has resisted if it diverges, isn't finite or has no double inside, or if its error is more
   than 100 roundings of the whole area and it either can't be improved, or is still rough or may hide
-  a peak after 8 splits.
+  a peak after 8 splits. But a piece with a finite error is left out if it's:
+  - only rounding, when the latest run converged. That includes an error of at most a millionth of the
+    function's spread over a piece that can still be split, which a formula's own rounding can cause.
+  - a smooth stretch that was left coarse, by the rule in README.md. Waves and noise are only left out
+    when the latest run converged, and a tail that isn't steep only when it didn't run out of calls.
+- For the places, `only_zeros` counts as converged, and a refused run doesn't count as a run.
 - A divergence at zero is followed until the function overflows, which takes 47,000 calls for 1 / x.
   Its place is `divergent` until then, and `not_finite` afterward.
 - The tolerance is out of reach when the pieces that can't be improved break it, even if the area

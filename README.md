@@ -7,6 +7,8 @@ budget of calls runs out. You can then go on from there. Ranges may be infinite,
 may be infinite at an end or at a point that you name.
 
 The error has to cover every value that your function has returned, unless it's a single odd point.
+The other exception is at the probes, which are the calls just inside each piece's ends. A probe's NaN,
+or its infinity at a finite end or beside a split, is ignored, even if a node at the split gave the same.
 A value that stands out from those around it is followed up to the top of its peak, however small
 it is.
 
@@ -64,6 +66,12 @@ generated out/integrals.h describes every field.
 
 If the error is infinite, the area leaves out the parts that couldn't be measured.
 
+**The places depend on how the latest run ended.** Divergences, stretches that aren't finite, and
+unnamed jumps, corners and poles that took 8 splits or more are listed after any outcome. Rounding, noise
+and fast waves are listed after `stuck` or `out_of_calls`, where they show how accuracy is lost. After
+`converged`, rounding alone lists no place. A smooth stretch that was left coarse because its area
+didn't matter isn't listed, as far as the rule below can tell.
+
 Your function may use other integrals, but not the one that's calling it, and each thread needs its
 own. The library takes a few hundred ns and about 25 bytes for each call, or some 20 microseconds among
 thousands of narrow peaks, and aborts if memory runs out.
@@ -84,6 +92,18 @@ thousands of narrow peaks, and aborts if memory runs out.
   smaller rise only adds to the error, so the peak is missed if your tolerance allows that much. The
   same goes for a value within a factor of ten of a top that was already found nearby, which is how
   rounding noise converges under an `absolute` tolerance.
+- **A steep side is told from a jump by how often it doubles.** A piece is taken to be smooth if the
+  function doubles, halves or changes sign across at least 6 of the 20 gaps between its nodes, or if
+  it's an infinite tail that can still be split. So a flaw that's too faint to have been narrowed down,
+  in such a piece, isn't listed, and nor is a jump with noise around 0 on one side. A sound function can
+  still be listed as `rough` at a steep step on a level background, at an end where it's like a
+  fractional power, or at a narrow peak under a loose tolerance. Unless the run converged, a steep piece
+  is only left out if it rises or falls all the way, and after `out_of_calls` so is a tail.
+- **A wave is told from a pole by its turns.** A piece is a wave if at least 4 nodes are above both of
+  their neighbors, or below both, by a twentieth of the nodes' range. It isn't searched for a pole. So
+  a narrow peak with heavy sides can be missed under a loose tolerance, if it's among waves that are
+  about as high as its side is at the nodes, or among two or more other such peaks. Now and then a wave
+  still passes for a peak, and the error is infinite until a later run has looked into it.
 - The outer 0.2% of each piece is only probed. NaN there is ignored, as is infinity at a finite end,
   and a bump that's small beside the function's value at a singular end.
 - It integrates what your function returns, even very close to an end or far out in a tail. So write
@@ -123,7 +143,9 @@ bound. hosts/c/accuracy.c checks that it covers the truth on 34,000 random integ
 That the error covers every value returned, that a peak's slope is followed up, and that a single odd
 point and rounding noise converge are tested by drawing peaks, and by planting them where calls fall.
 Other tests cover powers and named peaks very near zero, peaks with one heavy side, tails that
-grow until they overflow, and areas that underflow.
+grow until they overflow, and areas that underflow. More drawn tests show that rounding lists no
+place after `converged`, that sound densities and fading waves seldom list one, and that waves seldom
+have an infinite error.
 
 These are tested on functions that tests/subjects.tests draws. They have corners, singular ends or
 tails, and may be spoiled by noise, odd points, poles, or stretches that aren't finite.
@@ -132,6 +154,7 @@ tails, and may be spoiled by noise, odd points, poles, or stretches that aren't 
 - Continuing later makes the same calls in the same order, and gives the same answer, table and places.
 - Each row's area and running area are within their errors of the truth, for functions with no flaw.
 - The places that resisted are where the jumps, poles and stretches are, and a pole's error is infinite.
+- After `stuck`, a piece with an infinite error is in a place.
 - Each finite value returned becomes a sample of its piece.
 
 test/hosts.sh runs the C tests, and checks that only `refine` can change an integral.
