@@ -1,9 +1,16 @@
 # Notes
 
 ## Open questions about the spec
-None.
+1. A part can find NaN or infinity that the whole had missed. Should the whole still converge? Rule 7
+   says no, and rule 16 says yes. Rule 7 wins, except where the call was closer to a piece's end than
+   that piece's probe, and so counts as a probe. So asking for the part from 0 to 1e-320, where a sound
+   formula overflows, does no harm.
+2. Should a quantile follow a tail past its horizon (see below)? It doesn't, so the upper share 1e-100
+   of a Cauchy density is `stuck`, with an infinite high bound, unless a corner is named out there.
 
 ## Rules that must always hold
+A run is for the whole, a part or a quantile.
+
 1. The pieces cover my range, with no gap and no overlap.
 2. My function is never called at a point that I declared singular, or outside my range.
 3. A run never calls my function more often than its budget allows. The budget is for that one run.
@@ -23,7 +30,15 @@ None.
 10. I'm not told "stuck" when more steps would have met my tolerance.
 11. A run ends, if each call of my function does.
 12. After a run that converged, no place is listed for rounding alone.
-13. If a run is "stuck" and some piece's error is infinite, that piece is in a listed place.
+13. If a run is "stuck" and some piece's error is infinite, that piece is in a listed place. After a
+    part, that's only so of the infinite errors inside it.
+14. A quantile's bounds hold the true point, whatever the outcome, as far as sampling can tell.
+    Always, low ≤ point ≤ high, all within my range or at its ends.
+15. A flaw outside a part doesn't stop it from converging, or use up its budget.
+16. Asking for a part or a quantile doesn't spoil an integral, however close a point is to an earlier
+    one, a named one or an end.
+17. Repeating a request straight after it converged makes no call and gives the same answer.
+18. Once my function has returned a value below 0, a quantile is `negative` and takes no further step.
 
 ## Other rules
 - A range with `low > high` is refused, and not read as a negative area.
@@ -53,7 +68,7 @@ None.
 - For `only_zeros`, -0 is 0. NaN isn't, and nor is a value that was ignored as a single odd point.
 - An infinite tail is split at most 200 times, which takes it about 1e60 times as far out as its
   last named point (or as 1). Further out, ordinary formulas overflow to 0 and would hide a
-  divergence. Naming a corner further out moves this horizon.
+  divergence. Naming a corner further out moves this horizon, and so does a part's end, for that part.
 - A place has resisted if it diverges, isn't finite or has no double inside, or if its error is more
   than 100 roundings of the whole area and it either can't be improved, or is still rough or may hide
   a peak after 8 splits. But a piece with a finite error is left out if it's:
@@ -61,10 +76,18 @@ None.
     function's spread over a piece that can still be split, which a formula's own rounding can cause.
   - a smooth stretch that was left coarse, by the rule in README.md. Waves and noise are only left out
     when the latest run converged, and a tail that isn't steep only when it didn't run out of calls.
-- For the places, `only_zeros` counts as converged, and a refused run doesn't count as a run.
+- For the places, `only_zeros` counts as converged and `negative` as out of calls, and a refused run
+  doesn't count as a run.
 - A divergence at zero is followed until the function overflows, which takes 47,000 calls for 1 / x.
   Its place is `divergent` until then, and `not_finite` afterward.
 - The tolerance is out of reach when the pieces that can't be improved break it, even if the area
   grew by all of the others' error and by 100 roundings. Those others are still refined until they're
   the smaller part of the error, and only then is the answer "stuck".
 - The value at the very point of a split is in neither half. Their probes stand in for it.
+- A part's ends and a quantile's point don't become borders in the table. It only gains rows by halving.
+- A part may call my function outside the part, in a piece that holds one of its ends.
+- Rule 9 holds for a part too. So one where my function is 0, or an empty one, is `only_zeros` if no
+  call in the integral's life has returned anything else, and otherwise `converged`.
+- A quantile never converges while the whole's error is infinite, however loose its tolerance.
+- When a quantile's bounds are my range's ends for want of a whole, its point is the one nearest 0.
+- If several arguments are wrong, a part's points or a quantile's share are refused first.
