@@ -1,5 +1,6 @@
 import math { pi }
 import random
+import ./src/mesh { Step }
 import ./tests/subjects { Flaw, Kind, Subject, magnitude }
 
 const infinity = F64.infinity()
@@ -612,11 +613,11 @@ fn begin(subject: Subject) -> Integral {
 // Returns the open piece with the largest error, without asking the tally.
 fn Integral.least_certain(self) -> Size? {
   var open = List<Size>()
-  for index, known in @records {
-    if known.is_open(@cover.pieces[index].span) { open.push(index) }
+  for index, known in @mesh.records {
+    if known.is_open(@mesh.cover.pieces[index].span) { open.push(index) }
   }
 
-  open.max_by(index => @records[index].found.error)
+  open.max_by(index => @mesh.records[index].found.error)
 }
 
 // Refines with no tolerance, and so with no rule for giving up, while any piece is open. Returns
@@ -625,17 +626,17 @@ fn estimates_without_giving_up(subject: Subject, budget: Int) -> List<(F64, F64)
   var integral = begin(subject), calls = Calls { seen: :nothing }, estimates = List<(F64, F64)>()
   while calls.count < budget {
     var step = Step.measure_next
-    if integral.records.size == integral.cover.pieces.size {
+    if integral.mesh.records.size == integral.mesh.cover.pieces.size {
       index = integral.least_certain() else break
-      step = if integral.records[index].found.doubt is some(doubt) {
+      step = if integral.mesh.records[index].found.doubt is some(doubt) {
         :look_into(index, doubt)
       } else {
         :split(index)
       }
     }
 
-    integral.take_step(step, edit calls, x => subject.at(x))
-    estimates.push(integral.estimate())
+    integral.mesh.take_step(step, edit calls, x => subject.at(x))
+    estimates.push(integral.mesh.estimate())
   }
 
   estimates
@@ -688,9 +689,9 @@ test "an open piece has each finite value that was returned inside it, in order"
   var integral = begin(subject), calls = Calls { seen: :nothing }
   var points = List<F64>(), suspects = List<F64>()
   for _ in 0..rng.below(100) {
-    step = integral.next_step(tight) else break
+    step = integral.mesh.next_step(tight) else break
     if step is :look_into(_, :suspect(sample)) { suspects.push(sample.x) }
-    integral.take_step(step, edit calls, x => {
+    integral.mesh.take_step(step, edit calls, x => {
       points.push(x)
       subject.at(x)
     })
@@ -700,8 +701,8 @@ test "an open piece has each finite value that was returned inside it, in order"
   points.retain(x => subject.at(x).is_finite() and not suspects.has(x))
   points.sort()
   points.dedup()
-  for index, known in integral.records {
-    span = integral.cover.pieces[index].span
+  for index, known in integral.mesh.records {
+    span = integral.mesh.cover.pieces[index].span
     if not known.is_open(span) { continue }
 
     kept =

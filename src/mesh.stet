@@ -1,0 +1,180 @@
+// The pieces of a range and what's known of each, and the steps that refine them.
+
+import ./cover { Cover }
+import ./evidence { Evidence }
+import ./measure { Calls, Doubt }
+import ./record { Record }
+import ./span { Span }
+import ./tally { Tally }
+import ./tolerance { Tolerance, is_hopeless }
+
+// A split measures two pieces.
+pub const calls_per_step = 2 * measure.calls_per_piece
+
+pub type Mesh {
+  pub readonly cover: Cover,
+  pub readonly singular: List<F64>,
+  // By the piece's index. The pieces beyond its end haven't been measured yet.
+  pub readonly records: List<Record> = [],
+  pub readonly tally: Tally = Tally.new(),
+}
+  // The function is only called strictly inside a piece, so this keeps it from singular points.
+  claim every point in @singular { @cover.avoids(point) }
+  claim @records.size <= @cover.pieces.size
+
+pub fn Mesh.new(range: Span, singular: [F64], corners: [F64]) -> Mesh {
+  require range.low <= range.high
+
+  claim identical(result.cover.range, range) and identical(result.singular, singular)
+
+  Mesh { cover: Cover.new(range, singular + corners), singular }
+}
+
+// A limit on how many doubts can be looked into before the next call.
+pub spec fn idle_steps(records: [Record]) -> Int {
+  claim result >= 0
+
+  records.sum(known => measure.idle_steps(known.found.doubt, known.evidence))
+}
+
+// Returns the area and its error.
+pub fn Mesh.estimate(self) -> (F64, F64) {
+  total = @tally.total()
+  is_known = @records.size == @cover.pieces.size and total.area.is_finite()
+  (total.area, if is_known { total.open_error + total.closed_error } else { F64.infinity() })
+}
+
+pub type Step = measure_next | look_into(Size, Doubt) | split(Size)
+
+pub fn Mesh.cost(self, step: Step) -> Int {
+  claim result <= calls_per_step
+
+  match step {
+    :measure_next =>
+      measure.first_evidence_cost(@cover.pieces[@records.size].span) + measure.calls_per_piece
+    :look_into(_, doubt) => doubt.cost()
+    :split(_) => calls_per_step
+  }
+}
+
+pub spec fn Step.is_due(self, records: [Record]) -> Bool {
+  if self is :look_into(index, doubt) {
+    index < records.size and identical(records[index].found.doubt, some(doubt))
+  } else {
+    true
+  }
+}
+
+// Returns none if no step would help. The budget has no say in this, so an integral takes the same
+// steps however they're shared among runs.
+pub fn Mesh.next_step(self, tolerance: Tolerance) -> Step? {
+  claim if result is some(step) { step.is_due(@records) }
+
+  if @records.size < @cover.pieces.size { return :measure_next }
+
+  total = @tally.total()
+  worst = try total.worst
+  if is_hopeless(total, tolerance) { return none }
+  if @records[worst.index].found.doubt is some(doubt) { return :look_into(worst.index, doubt) }
+
+  :split(worst.index)
+}
+
+pub fn Mesh.take_step(edit self, step: Step, edit calls: Calls, f: fn(F64) -> F64) {
+  claim identical(@singular, old @singular) and identical(@cover.range, old @cover.range)
+  claim @records.size > 0
+  claim measure.call.calls.size <= (old self).cost(step) and calls.follows(old calls)
+  claim before measure.call(x, _) {
+    old @cover.range.low < x < old @cover.range.high and not (old @singular).has(x)
+  }
+
+  // A step makes a call, measures one more piece, or leaves less to look into.
+  claim calls.count >= old calls.count
+  claim if calls.count == old calls.count and step.is_due(old @records) {
+    @cover.pieces.size == old @cover.pieces.size
+      and @records.size >= old @records.size
+      and (@records.size > old @records.size or idle_steps(@records) < idle_steps(old @records))
+  }
+
+  match step {
+    :measure_next => {
+      evidence = measure.first_evidence(@cover.pieces[@records.size].span, edit calls, f)
+      @measure_piece(@records.size, 0, evidence, edit calls, f)
+    }
+    :look_into(index, doubt) => @look_into(index, doubt, edit calls, f)
+    :split(index) => @split(index, edit calls, f)
+  }
+}
+
+fn Mesh.split(edit self, index: Size, edit calls: Calls, f: fn(F64) -> F64) {
+  require index < @records.size == @cover.pieces.size
+
+  claim calls.count > old calls.count
+
+  // **No sample is dropped.** Each half has all of those that are inside it, unless it's closed.
+  claim @inherits(index, old @records[index].evidence)
+  claim @inherits(old @records.size, old @records[index].evidence)
+
+  middle = @cover.pieces[index].span.middle() else panic("an open piece can be split")
+  depth = @records[index].depth + 1
+  evidence = replace(edit @records[index].evidence, Evidence.new())
+  @cover.split(index, middle)
+  @measure_piece(index, depth, evidence, edit calls, f)
+  @measure_piece(@records.size, depth, evidence, edit calls, f)
+}
+
+spec fn Mesh.inherits(self, index: Int, earlier: Evidence) -> Bool {
+  @records.get(index) is some(known)
+    and @cover.pieces.get(index) is some(piece)
+    and (known.evidence.keeps(earlier, piece.span) or not known.is_open(piece.span))
+}
+
+// `earlier` is what's known already, such as the evidence of the piece that this one was split
+// from.
+fn Mesh.measure_piece(
+  edit self,
+  index: Size,
+  depth: Int,
+  earlier: Evidence,
+  edit calls: Calls,
+  f: fn(F64) -> F64,
+) {
+  require index <= @records.size and index < @cover.pieces.size
+
+  claim calls.count >= old calls.count
+  claim @inherits(index, earlier)
+
+  // Even a piece that's then closed is measured against all of its samples.
+  claim before measure.measure(span, evidence, _, _) { evidence.keeps(earlier, span) }
+
+  span = @cover.pieces[index].span
+  var evidence = earlier.within(span)
+  found = measure.measure(span, edit evidence, edit calls, f)
+  latest = Record { found, depth, evidence }
+  if index < @records.size { @records[index] = latest } else { @records.push(latest) }
+  @post(index)
+}
+
+fn Mesh.look_into(edit self, index: Size, doubt: Doubt, edit calls: Calls, f: fn(F64) -> F64) {
+  require index < @records.size
+
+  claim calls.count >= old calls.count
+  claim if identical(old @records[index].found.doubt, some(doubt)) {
+    calls.count > old calls.count or idle_steps(@records) < idle_steps(old @records)
+  }
+
+  edit known = @records[index]
+  known.found =
+    measure.look_into(@cover.pieces[index].span, doubt, edit known.evidence, edit calls, f)
+  @post(index)
+}
+
+// Enters a piece's latest measurement in the tally. One that's closed has no more use for evidence.
+fn Mesh.post(edit self, index: Size) {
+  require index < @records.size
+
+  edit known = @records[index]
+  is_open = known.is_open(@cover.pieces[index].span)
+  if not is_open { known.evidence = Evidence.new() }
+  @tally.put(index, known.found.area, known.found.error, is_open)
+}
