@@ -52,7 +52,6 @@ pub type Integral {
   // How the latest run ended.
   outcome: Outcome = :out_of_calls,
 }
-  claim @mesh.records.size > 0 or @seen == :nothing
 
 // Begins an integral from `low` to `high`, which may be infinite. `corners` are where the function
 // bends or jumps, and `singular` are where it must never be called. They may be in any order, and
@@ -145,7 +144,7 @@ export fn Integral.refine(edit self, tolerance: Tolerance, budget: Int, f: fn(F6
   }
 
   // A first run never converges on zeros alone.
-  claim if succeeds and result.outcome == :converged and old @mesh.records.size == 0 {
+  claim if succeeds and result.outcome == :converged and old @seen == :nothing {
     result.calls == 0 or any measure.call(_, _) returned value { value != 0.0 }
   }
 
@@ -157,11 +156,7 @@ export fn Integral.refine(edit self, tolerance: Tolerance, budget: Int, f: fn(F6
     // Every call is counted, and a step is only taken if all of its calls fit.
     invariant calls.count == measure.call.calls.size and calls.count <= budget
     invariant calls.seen == @seen and @seen.follows(old @seen)
-    decreases (
-      budget - calls.count,
-      @mesh.cover.pieces.size - @mesh.records.size,
-      idle_steps(@mesh.records),
-    )
+    decreases (budget - calls.count, idle_steps(@mesh.records))
 
     (area, error) = @mesh.estimate()
     if tolerance.accepts(area, error) {
@@ -195,7 +190,7 @@ spec fn Integral.is_beyond_help(self, tolerance: Tolerance) -> Bool {
     meets(tolerance, total.area, total.open_error)
   }
 
-  @mesh.records.size == @mesh.cover.pieces.size and (total.worst is none or is_out_of_reach)
+  @mesh.records.all(known => known.is_measured()) and (total.worst is none or is_out_of_reach)
 }
 
 spec fn meets(tolerance: Tolerance, area: F64, error: F64) -> Bool {
@@ -239,7 +234,7 @@ export fn Integral.running_totals(self) -> List<Row> {
     }
 
     span = @mesh.cover.pieces[index].span
-    found = @mesh.records.get(index)?.found else measure.unknown(:not_measured)
+    found = @mesh.records[index].found
     area.add(found.area)
     running_area = area.value()
     running_error = if running_area.is_finite() {
@@ -276,7 +271,7 @@ export fn Integral.resistant_places(self) -> List<Place> {
 
   var places = List<Place>()
   for index in @mesh.cover.in_order() {
-    known = @mesh.records.get(index) else continue
+    known = @mesh.records[index]
     span = @mesh.cover.pieces[index].span
     reason = known.resistance(span, negligible) else continue
     if is_false_alarm(known, span, @outcome) { continue }

@@ -625,8 +625,8 @@ fn Integral.least_certain(self) -> Size? {
 fn estimates_without_giving_up(subject: Subject, budget: Int) -> List<(F64, F64)> {
   var integral = begin(subject), calls = Calls { seen: :nothing }, estimates = List<(F64, F64)>()
   while calls.count < budget {
-    var step = Step.measure_next
-    if integral.mesh.records.size == integral.mesh.cover.pieces.size {
+    var step = Step.measure(integral.mesh.waiting)
+    if integral.mesh.waiting == integral.mesh.records.size {
       index = integral.least_certain() else break
       step = if integral.mesh.records[index].found.doubt is some(doubt) {
         :look_into(index, doubt)
@@ -679,7 +679,7 @@ test "a run isn't stuck while the area may still grow enough to meet a relative 
   expect answer.outcome == :converged
 }
 
-test "an open piece has each finite value that was returned inside it, in order" (
+test "a piece has each finite value that was returned inside it, in order" (
   kind: Kind,
   flaw: Flaw,
   seed: u64,
@@ -703,8 +703,6 @@ test "an open piece has each finite value that was returned inside it, in order"
   points.dedup()
   for index, known in integral.mesh.records {
     span = integral.mesh.cover.pieces[index].span
-    if not known.is_open(span) { continue }
-
     kept =
       known.evidence.samples.filter(each => each.value.is_finite() and not suspects.has(each.x))
     expect kept.map(each => (each.x, each.value))

@@ -113,19 +113,16 @@ fn Calls.sample(edit self, x: F64, f: fn(F64) -> F64) -> Sample {
   Sample { x, value }
 }
 
-// Returns the evidence that one of an integral's first pieces begins with. Its close probe is
-// handed down like any other sample, so later pieces need none of their own.
-pub fn first_evidence(span: Span, edit calls: Calls, f: fn(F64) -> F64) -> Evidence {
+// Adds the evidence that one of a mesh's first pieces begins with. Its close probe is handed down
+// like any other sample, so later pieces need none of their own.
+pub fn first_evidence(span: Span, edit evidence: Evidence, edit calls: Calls, f: fn(F64) -> F64) {
   claim before call(x, _) { span.surrounds(x) }
   claim call.calls.size == first_evidence_cost(span) and calls.follows(old calls)
 
-  var evidence = Evidence.new()
   if span.close_probe() is some(x) {
     sample = calls.sample(x, f)
     if sample.value.is_finite() { evidence.add([sample]) }
   }
-
-  evidence
 }
 
 pub fn first_evidence_cost(span: Span) -> Int {

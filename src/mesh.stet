@@ -14,54 +14,68 @@ pub const calls_per_step = 2 * measure.calls_per_piece
 pub type Mesh {
   pub readonly cover: Cover,
   pub readonly singular: List<F64>,
-  // By the piece's index. The pieces beyond its end haven't been measured yet.
-  pub readonly records: List<Record> = [],
+  // By the piece's index.
+  pub readonly records: List<Record>,
+  // The first piece that hasn't been measured, or the number of pieces. Later ones may have been.
+  pub readonly waiting: Size = 0,
+  // The pieces that have been measured.
   pub readonly tally: Tally = Tally.new(),
 }
   // The function is only called strictly inside a piece, so this keeps it from singular points.
   claim every point in @singular { @cover.avoids(point) }
-  claim @records.size <= @cover.pieces.size
+  claim @waiting <= @records.size == @cover.pieces.size
+  claim every index in 0..@waiting { @records[index].is_measured() }
+  claim @waiting == @records.size or not @records[@waiting].is_measured()
 
 pub fn Mesh.new(range: Span, singular: [F64], corners: [F64]) -> Mesh {
   require range.low <= range.high
 
   claim identical(result.cover.range, range) and identical(result.singular, singular)
 
-  Mesh { cover: Cover.new(range, singular + corners), singular }
+  cover = Cover.new(range, singular + corners)
+  Mesh {
+    records: List.filled(cover.pieces.size, Record.unmeasured(Evidence.new())),
+    cover,
+    singular,
+  }
 }
 
-// A limit on how many doubts can be looked into before the next call.
+// A limit on how many steps can be taken before the next call.
 pub spec fn idle_steps(records: [Record]) -> Int {
   claim result >= 0
 
-  records.sum(known => measure.idle_steps(known.found.doubt, known.evidence))
+  records.sum(
+    known => measure.idle_steps(known.found.doubt, known.evidence)
+      + if known.is_measured() { 0 } else { 1 }
+  )
 }
 
 // Returns the area and its error.
 pub fn Mesh.estimate(self) -> (F64, F64) {
   total = @tally.total()
-  is_known = @records.size == @cover.pieces.size and total.area.is_finite()
+  is_known = @waiting == @records.size and total.area.is_finite()
   (total.area, if is_known { total.open_error + total.closed_error } else { F64.infinity() })
 }
 
-pub type Step = measure_next | look_into(Size, Doubt) | split(Size)
+pub type Step = measure(Size) | look_into(Size, Doubt) | split(Size)
 
 pub fn Mesh.cost(self, step: Step) -> Int {
   claim result <= calls_per_step
 
   match step {
-    :measure_next =>
-      measure.first_evidence_cost(@cover.pieces[@records.size].span) + measure.calls_per_piece
+    :measure(index) =>
+      measure.first_evidence_cost(@cover.pieces[index].span) + measure.calls_per_piece
     :look_into(_, doubt) => doubt.cost()
     :split(_) => calls_per_step
   }
 }
 
 pub spec fn Step.is_due(self, records: [Record]) -> Bool {
-  if self is :look_into(index, doubt) {
-    index < records.size and identical(records[index].found.doubt, some(doubt))
-  } else {
-    true
+  match self {
+    :measure(index) => index < records.size and not records[index].is_measured()
+    :look_into(index, doubt) =>
+      index < records.size and identical(records[index].found.doubt, some(doubt))
+    :split(_) => true
   }
 }
 
@@ -70,19 +84,25 @@ pub spec fn Step.is_due(self, records: [Record]) -> Bool {
 pub fn Mesh.next_step(self, tolerance: Tolerance) -> Step? {
   claim if result is some(step) { step.is_due(@records) }
 
-  if @records.size < @cover.pieces.size { return :measure_next }
+  if @waiting < @records.size { return :measure(@waiting) }
 
   total = @tally.total()
   worst = try total.worst
   if is_hopeless(total, tolerance) { return none }
-  if @records[worst.index].found.doubt is some(doubt) { return :look_into(worst.index, doubt) }
 
-  :split(worst.index)
+  @step_for(worst.index)
+}
+
+// Returns the step that would improve a piece, given that one would.
+pub fn Mesh.step_for(self, index: Size) -> Step {
+  claim result.is_due(@records)
+
+  if not @records[index].is_measured() { return :measure(index) }
+  if @records[index].found.doubt is some(doubt) { :look_into(index, doubt) } else { :split(index) }
 }
 
 pub fn Mesh.take_step(edit self, step: Step, edit calls: Calls, f: fn(F64) -> F64) {
   claim identical(@singular, old @singular) and identical(@cover.range, old @cover.range)
-  claim @records.size > 0
   claim measure.call.calls.size <= (old self).cost(step) and calls.follows(old calls)
   claim before measure.call(x, _) {
     old @cover.range.low < x < old @cover.range.high and not (old @singular).has(x)
@@ -91,15 +111,14 @@ pub fn Mesh.take_step(edit self, step: Step, edit calls: Calls, f: fn(F64) -> F6
   // A step makes a call, measures one more piece, or leaves less to look into.
   claim calls.count >= old calls.count
   claim if calls.count == old calls.count and step.is_due(old @records) {
-    @cover.pieces.size == old @cover.pieces.size
-      and @records.size >= old @records.size
-      and (@records.size > old @records.size or idle_steps(@records) < idle_steps(old @records))
+    idle_steps(@records) < idle_steps(old @records)
   }
 
   match step {
-    :measure_next => {
-      evidence = measure.first_evidence(@cover.pieces[@records.size].span, edit calls, f)
-      @measure_piece(@records.size, 0, evidence, edit calls, f)
+    :measure(index) => {
+      var evidence = copy @records[index].evidence
+      measure.first_evidence(@cover.pieces[index].span, edit evidence, edit calls, f)
+      @measure_piece(index, 0, evidence, edit calls, f)
     }
     :look_into(index, doubt) => @look_into(index, doubt, edit calls, f)
     :split(index) => @split(index, edit calls, f)
@@ -107,11 +126,11 @@ pub fn Mesh.take_step(edit self, step: Step, edit calls: Calls, f: fn(F64) -> F6
 }
 
 fn Mesh.split(edit self, index: Size, edit calls: Calls, f: fn(F64) -> F64) {
-  require index < @records.size == @cover.pieces.size
+  require index < @records.size
 
   claim calls.count > old calls.count
 
-  // **No sample is dropped.** Each half has all of those that are inside it, unless it's closed.
+  // **No sample is dropped.** Each half has all of those that are inside it.
   claim @inherits(index, old @records[index].evidence)
   claim @inherits(old @records.size, old @records[index].evidence)
 
@@ -119,14 +138,15 @@ fn Mesh.split(edit self, index: Size, edit calls: Calls, f: fn(F64) -> F64) {
   depth = @records[index].depth + 1
   evidence = replace(edit @records[index].evidence, Evidence.new())
   @cover.split(index, middle)
+  @records.push(Record.unmeasured(Evidence.new()))
   @measure_piece(index, depth, evidence, edit calls, f)
-  @measure_piece(@records.size, depth, evidence, edit calls, f)
+  @measure_piece(@records.size - 1, depth, evidence, edit calls, f)
 }
 
 spec fn Mesh.inherits(self, index: Int, earlier: Evidence) -> Bool {
   @records.get(index) is some(known)
     and @cover.pieces.get(index) is some(piece)
-    and (known.evidence.keeps(earlier, piece.span) or not known.is_open(piece.span))
+    and known.evidence.keeps(earlier, piece.span)
 }
 
 // `earlier` is what's known already, such as the evidence of the piece that this one was split
@@ -139,19 +159,19 @@ fn Mesh.measure_piece(
   edit calls: Calls,
   f: fn(F64) -> F64,
 ) {
-  require index <= @records.size and index < @cover.pieces.size
+  require index < @records.size
 
   claim calls.count >= old calls.count
   claim @inherits(index, earlier)
 
-  // Even a piece that's then closed is measured against all of its samples.
+  // It's measured against all of its samples.
   claim before measure.measure(span, evidence, _, _) { evidence.keeps(earlier, span) }
 
   span = @cover.pieces[index].span
   var evidence = earlier.within(span)
   found = measure.measure(span, edit evidence, edit calls, f)
-  latest = Record { found, depth, evidence }
-  if index < @records.size { @records[index] = latest } else { @records.push(latest) }
+  @records[index] = Record { found, depth, evidence }
+  while @records.get(@waiting) is some(next) and next.is_measured() { @waiting += 1 }
   @post(index)
 }
 
@@ -169,12 +189,11 @@ fn Mesh.look_into(edit self, index: Size, doubt: Doubt, edit calls: Calls, f: fn
   @post(index)
 }
 
-// Enters a piece's latest measurement in the tally. One that's closed has no more use for evidence.
+// Enters a piece's latest measurement in the tally.
 fn Mesh.post(edit self, index: Size) {
   require index < @records.size
 
-  edit known = @records[index]
+  known = @records[index]
   is_open = known.is_open(@cover.pieces[index].span)
-  if not is_open { known.evidence = Evidence.new() }
   @tally.put(index, known.found.area, known.found.error, is_open)
 }

@@ -1,4 +1,4 @@
-// What's known about a piece that's been measured: whether to split it, and whether it resists.
+// What's known about a piece: whether to split it, and whether it resists.
 
 import ./evidence { Evidence }
 import ./measure { Measurement }
@@ -8,6 +8,12 @@ import ./span { Span }
 
 // `depth` is how many splits led to the piece.
 pub data Record { found: Measurement, depth: Int, evidence: Evidence }
+
+pub fn Record.unmeasured(take evidence: Evidence) -> Record {
+  Record { found: measure.unknown(:not_measured), depth: 0, evidence }
+}
+
+pub fn Record.is_measured(self) -> Bool { @found.finding != :not_measured }
 
 // A tail is followed for 60 orders of magnitude. Much further out, a formula such as
 // x / (1 + x * x) overflows and gives 0, and its divergent integral would seem to converge.
@@ -75,5 +81,4 @@ pub fn Record.is_steep_side(self, span: Span) -> Bool {
   @is_steep(span) and shape.is_one_way(@values(span))
 }
 
-// Only an open piece still has them.
 fn Record.values(self, span: Span) -> rule.Values { measure.recall(span, @evidence).1 }
