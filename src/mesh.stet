@@ -2,10 +2,11 @@
 
 import ./cover { Cover }
 import ./evidence { Evidence }
+import ./ledger { Ledger }
 import ./measure { Calls, Doubt }
 import ./record { Record }
 import ./span { Span }
-import ./tally { Tally }
+import ./tally { Sums, Tally }
 import ./tolerance { Tolerance, is_hopeless }
 
 // A split measures two pieces.
@@ -20,6 +21,8 @@ pub type Mesh {
   pub readonly waiting: Size = 0,
   // The pieces that have been measured.
   pub readonly tally: Tally = Tally.new(),
+  // All of the pieces, by position. It's empty until it's needed, which the whole's runs never do.
+  pub readonly ledger: Ledger = Ledger.new(),
 }
   // The function is only called strictly inside a piece, so this keeps it from singular points.
   claim every point in @singular { @cover.avoids(point) }
@@ -189,11 +192,24 @@ fn Mesh.look_into(edit self, index: Size, doubt: Doubt, edit calls: Calls, f: fn
   @post(index)
 }
 
-// Enters a piece's latest measurement in the tally.
+// Enters a piece's latest measurement in the tally, and in the ledger if that's in use.
 fn Mesh.post(edit self, index: Size) {
   require index < @records.size
 
   known = @records[index]
   is_open = known.is_open(@cover.pieces[index].span)
   @tally.put(index, known.found.area, known.found.error, is_open)
+  if not @ledger.is_empty() { @enter(index) }
+}
+
+// Fills the ledger, which is kept up from then on.
+pub fn Mesh.open_ledger(edit self) {
+  if not @ledger.is_empty() { return }
+
+  for index in 0..@records.size { @enter(index) }
+}
+
+fn Mesh.enter(edit self, index: Size) {
+  (known, span) = (@records[index], @cover.pieces[index].span)
+  @ledger.put(index, span, Sums.of(index, known.found.area, known.found.error, known.is_open(span)))
 }

@@ -14,3 +14,17 @@ test "pieces may be measured and split in any order, and the rest are then measu
   (area, error) = mesh.estimate()
   expect steps == [Step.measure(0), :measure(3)] and area.is_near(12.0, error) and error < 1e-12
 }
+
+test "the ledger keeps up with the tally, whenever it's opened" {
+  var mesh = Mesh.new(Span { low: -1.0, high: 2.0 }, [], [0.0, 1.0])
+  var calls = Calls { seen: :nothing }
+  opening = each(0..10)
+  for done in 0..10 {
+    if done == opening { mesh.open_ledger() }
+    step = mesh.next_step(loose) else panic("a cusp takes many steps")
+    mesh.take_step(step, edit calls, x => (x - 0.3).abs().sqrt())
+  }
+
+  (found, total) = (mesh.ledger.within(mesh.cover.range), mesh.tally.total())
+  expect found.worst == total.worst and found.area.is_near(total.area, 1e-15)
+}

@@ -21,7 +21,7 @@ const deepest_tail = 200
 
 // Returns whether more calls may help.
 pub fn Record.is_open(self, span: Span) -> Bool {
-  @found.doubt is not none or @is_worth_splitting(span)
+  not @is_measured() or @found.doubt is not none or @is_worth_splitting(span)
 }
 
 fn Record.is_worth_splitting(self, span: Span) -> Bool {

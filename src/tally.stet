@@ -12,6 +12,15 @@ pub data Sums {
   worst: Candidate? = none,
 }
 
+// Returns the sums over one piece.
+pub fn Sums.of(index: Size, area: F64, error: F64, is_open: Bool) -> Sums {
+  if is_open {
+    Sums { area, open_error: error, worst: Candidate { index, error } }
+  } else {
+    Sums { area, closed_error: error }
+  }
+}
+
 // An open piece.
 pub data Candidate { index: Size, error: F64 }
 
@@ -27,12 +36,7 @@ pub fn Tally.put(edit self, index: Size, area: F64, error: F64, is_open: Bool) {
   while index >= @nodes.size / 2 { @grow() }
 
   var node = @nodes.size / 2 + index
-  @nodes[node] = if is_open {
-    Sums { area, open_error: error, worst: Candidate { index, error } }
-  } else {
-    Sums { area, closed_error: error }
-  }
-
+  @nodes[node] = Sums.of(index, area, error, is_open)
   while node > 1 {
     node /= 2
     @nodes[node] = combine(@nodes[2 * node], @nodes[2 * node + 1])
@@ -48,7 +52,7 @@ fn Tally.grow(edit self) {
   @nodes = nodes
 }
 
-fn combine(left: Sums, right: Sums) -> Sums {
+pub fn combine(left: Sums, right: Sums) -> Sums {
   Sums {
     area: left.area + right.area,
     open_error: left.open_error + right.open_error,
