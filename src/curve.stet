@@ -32,3 +32,21 @@ pub fn Curve.stakes(self, span: Span, samples: [Sample]) -> List<F64> {
 
   stakes
 }
+
+// Returns the area under the curve over a stretch of its piece.
+pub fn Curve.area_over(self, span: Span, stretch: Span) -> F64 {
+  (to_low, to_high) = (@area_to(span, stretch.low), @area_to(span, stretch.high))
+  (if @end == :low { to_high - to_low } else { to_low - to_high }) * span.scale() * @unit
+}
+
+// Returns the area between `end` and x, on the rule's interval.
+fn Curve.area_to(self, span: Span, x: F64) -> F64 {
+  if x == span.at(@end) { return 0.0 }
+
+  var area = rule.area_to(@rest, span.distance(@end, x))
+  if @law is some(law) {
+    area += law.area() * span.distance_to_the(1.0 + law.power, @end, x)
+  }
+
+  area
+}

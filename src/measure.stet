@@ -264,8 +264,7 @@ fn check(
 
 // Returns whether the neighbors are at least 100 times as close to the curve as the suspect.
 fn stands_alone(span: Span, suspect: Sample, neighbors: [Sample], evidence: Evidence) -> Bool {
-  (xs, values) = recall(span, evidence)
-  curve = fit_curve(span, xs, values) catch _ { return false }
+  curve = recall_curve(span, evidence) else return false
   stake = curve.stakes(span, [suspect])[0]
   curve.stakes(span, neighbors).all(each => each < stake / 100.0)
 }
@@ -276,6 +275,12 @@ fn reassess(span: Span, evidence: Evidence) -> Measurement {
 
   (xs, values) = recall(span, evidence)
   assess(span, xs, values, evidence)
+}
+
+// Returns the curve that a piece's measurement was made from, if it has one.
+pub fn recall_curve(span: Span, evidence: Evidence) -> Curve? {
+  (xs, values) = recall(span, evidence)
+  fit_curve(span, xs, values) catch _ { none }
 }
 
 // Returns the points and the values of a piece's own samples, once it's been measured.

@@ -21,6 +21,9 @@ pub data Law { power: F64, anchor: F64, height: F64 }
 
 pub fn Law.at(self, distance: F64) -> F64 { @height * (distance / @anchor).pow(@power) }
 
+// Returns its area from the end to a distance of 1.
+pub fn Law.area(self) -> F64 { @height * (@anchor.pow(-@power) / (1.0 + @power)) }
+
 // Returns whether most of its area is between the end and the outer node.
 pub fn Law.is_steep(self) -> Bool { @power < -0.9 }
 
@@ -97,7 +100,7 @@ fn fit_law(distances: Values, values: Values, jitter: F64, offset: F64?) -> Verd
   if outer == 0 { rest[0] = 0.0 }  // It's on the law, and would only show magnified rounding.
 
   tip_area = height * anchor / (1.0 + power)
-  law_area = height * (anchor.pow(-power) / (1.0 + power))  // The tip's area may have underflowed.
+  law_area = law.area()  // The tip's area may have underflowed.
   rounding = law_area.abs() * (rule.value_rounding + power_rounding / (1.0 + power))
   var doubt = tip_area.abs() * tip_doubt(power, inner_power, (anchor / distances[outer]).ln())
 

@@ -1,5 +1,6 @@
 // What's known about a piece: whether to split it, and whether it resists.
 
+import ./curve { Curve }
 import ./evidence { Evidence }
 import ./measure { Measurement }
 import ./rule
@@ -29,6 +30,15 @@ fn Record.is_worth_splitting(self, span: Span) -> Bool {
     and span.middle() is not none
     and not (span.is_tail() and @depth >= deepest_tail)
 }
+
+// Returns the curve that the piece's area is under, unless its error is infinite.
+pub fn Record.curve(self, span: Span) -> Curve? {
+  if @found.error.is_finite() { measure.recall_curve(span, @evidence) } else { none }
+}
+
+// Returns the error of the curve's area over any stretch of the piece. The coarse estimate is about
+// as good as the curve is, so the piece's own error covers each of the stretch's two ends.
+pub fn Record.stretch_error(self) -> F64 { 2.0 * @found.error }
 
 // Why a place resisted refinement.
 pub type Reason =

@@ -4,6 +4,8 @@
 // Both are blind between the outer nodes and the ends, where a jump or a narrow peak can hide. So
 // there's also a probe just inside each end, which adds to the error but not to the area.
 
+import arrays
+
 pub const node_count = 21
 
 // The two probes are the first and the last sample, and the nodes are between them.
@@ -101,6 +103,16 @@ pub fn interpolate(samples: Values, points: [F64]) -> List<F64> {
 
   for edit sum in sums { sum *= size }
   sums
+}
+
+// Returns the area under that polynomial from 0 to a point. The fine estimate is exact for it.
+pub fn area_to(samples: Values, point: F64) -> F64 {
+  var area = 0.0
+  for index, height in interpolate(samples, arrays.map(nodes, node => node.at * point)) {
+    area += nodes[index].fine * height
+  }
+
+  area * point
 }
 
 // Returns the distance between the nodes, or the node and the end, on either side of a point.

@@ -94,8 +94,20 @@ pub fn Span.hidden_offset(self, end: End) -> F64? {
 pub fn Span.distance(self, end: End, x: F64) -> F64 {
   if not @is_tail() { return (x - @at(end)).abs() / @scale() }
 
+  if not x.is_finite() {
+    return if @at(end).is_finite() { 1.0 } else { 0.0 }
+  }
+
   out = @scales_out(x)
   if @at(end).is_finite() { out / (1.0 + out) } else { 1.0 / (1.0 + out) }
+}
+
+// Returns a power of that distance, which may be far from 0 though the distance underflows.
+pub fn Span.distance_to_the(self, power: F64, end: End, x: F64) -> F64 {
+  distance = @distance(end, x)
+  if distance >= F64.smallest_normal() or @is_tail() { return distance.pow(power) }
+
+  (power * ((x - @at(end)).abs().ln() - @scale().ln())).exp()
 }
 
 // Returns how much the map spreads the axis at x.
