@@ -3,7 +3,8 @@
 pub module
 
 import ./src/measure { Calls, Seen }
-import ./src/mesh { Mesh, idle_steps }
+import ./src/mesh { Mesh, Step, idle_steps }
+import ./src/quantile { Bracket, Weights }
 import ./src/record { Record }
 import ./src/running_sum { RunningSum }
 import ./src/span { Span }
@@ -24,6 +25,8 @@ pub type Outcome =
   // It would have converged, but the function has returned nothing but 0, so any peak was missed.
   // Name a point near the peak as a corner, or accept the 0.
   | only_zeros
+  // The function has returned a value below 0, so it has no quantiles. Only a quantile ends so.
+  | negative
 
 pub data Answer {
   outcome: Outcome,
@@ -31,6 +34,19 @@ pub data Answer {
   // An estimate of how far `area` is from the truth. It's infinite if any part of the range hasn't
   // been measured, or can't be.
   error: F64,
+  // How often this run called the function.
+  calls: Int,
+}
+
+// Which side of a quantile has the given share of the area.
+pub type Side = below | above
+
+pub data Quantile {
+  outcome: Outcome,
+  point: F64,
+  // Bounds on the true point, which allow for the estimated errors whatever the outcome.
+  low: F64,
+  high: F64,
   // How often this run called the function.
   calls: Int,
 }
@@ -44,11 +60,15 @@ pub type Problem =
   | bad_tolerance
   // The budget is negative.
   | bad_budget
+  // A quantile's share isn't strictly between 0 and 1.
+  | bad_share
 
 // An integral, and all that's been learned about it so far.
 pub type Integral {
   mesh: Mesh,
   seen: Seen = :nothing,
+  // Whether the function has returned a value below 0.
+  has_negative: Bool = false,
   // How the latest run ended.
   outcome: Outcome = :out_of_calls,
 }
@@ -64,6 +84,7 @@ export fn Integral.new(low: F64, high: F64, corners: [F64], singular: [F64]) -> 
     identical(result.mesh.cover.range, Span { low, high })
       and identical(result.mesh.singular, singular)
       and result.seen == :nothing
+      and not result.has_negative
   }
 
   if not low <= high { fail :bad_range }
@@ -105,8 +126,8 @@ export fn Integral.refine(edit self, tolerance: Tolerance, budget: Int, f: fn(F6
   claim succeeds == (tolerance.absolute >= 0.0 and tolerance.relative >= 0.0 and budget >= 0)
   claim if fails { identical(self, old self) and measure.call never called }
 
-  // **Later runs.** This is the only export that changes an integral, so in every run the range and
-  // the singular points are the ones that it began with.
+  // **Later runs.** Only the runs change an integral, and each claims this. So in every run the
+  // range and the singular points are the ones that it began with.
   claim identical(@mesh.singular, old @mesh.singular)
     and identical(@mesh.cover.range, old @mesh.cover.range)
 
@@ -138,7 +159,7 @@ export fn Integral.refine(edit self, tolerance: Tolerance, budget: Int, f: fn(F6
   }
 
   // **Seeing nothing.** The outcome tells zeros alone from an answer, over all of the runs.
-  claim @seen.follows(old @seen)
+  claim @remembers(old self)
   claim if succeeds and result.outcome is :converged | :only_zeros {
     (result.outcome == :only_zeros) == (@seen == :only_zeros)
   }
@@ -148,21 +169,15 @@ export fn Integral.refine(edit self, tolerance: Tolerance, budget: Int, f: fn(F6
     result.calls == 0 or any measure.call(_, _) returned value { value != 0.0 }
   }
 
-  if not (tolerance.absolute >= 0.0 and tolerance.relative >= 0.0) { fail :bad_tolerance }
-  if budget < 0 { fail :bad_budget }
-
-  var calls = Calls { seen: @seen }
+  var calls = @begin_run(tolerance, budget)
   loop {
     // Every call is counted, and a step is only taken if all of its calls fit.
     invariant calls.count == measure.call.calls.size and calls.count <= budget
-    invariant calls.seen == @seen and @seen.follows(old @seen)
+    invariant calls.follows((old self).no_calls())
     decreases (budget - calls.count, idle_steps(@mesh.records))
 
     (area, error) = @mesh.estimate()
-    if tolerance.accepts(area, error) {
-      outcome: Outcome = if @seen == :only_zeros { :only_zeros } else { :converged }
-      return @end_run(outcome, area, error, calls)
-    }
+    if tolerance.accepts(area, error) { return @end_run(success(calls), area, error, calls) }
 
     step = @mesh.next_step(tolerance) else return @end_run(:stuck, area, error, calls)
     if @mesh.cost(step) > budget - calls.count {
@@ -170,13 +185,36 @@ export fn Integral.refine(edit self, tolerance: Tolerance, budget: Int, f: fn(F6
     }
 
     @mesh.take_step(step, edit calls, f)
-    @seen = calls.seen
   }
 }
 
+fn Integral.begin_run(self, tolerance: Tolerance, budget: Int) -> Calls fails Problem {
+  if not (tolerance.absolute >= 0.0 and tolerance.relative >= 0.0) { fail :bad_tolerance }
+  if budget < 0 { fail :bad_budget }
+
+  @no_calls()
+}
+
+fn Integral.no_calls(self) -> Calls { Calls { seen: @seen, has_negative: @has_negative } }
+
+// It knows what this run's calls have returned, and what earlier ones had.
+spec fn Integral.remembers(self, earlier: Integral) -> Bool {
+  @seen.follows(earlier.seen)
+    and @has_negative == (earlier.has_negative or measure.has_returned_negative())
+}
+
+// Returns the outcome of a run whose area meets its tolerance.
+fn success(calls: Calls) -> Outcome {
+  if calls.seen == :only_zeros { :only_zeros } else { :converged }
+}
+
 fn Integral.end_run(edit self, outcome: Outcome, area: F64, error: F64, calls: Calls) -> Answer {
-  @outcome = outcome
+  @remember(outcome, calls)
   Answer { outcome, area, error, calls: calls.count }
+}
+
+fn Integral.remember(edit self, outcome: Outcome, calls: Calls) {
+  (@outcome, @seen, @has_negative) = (outcome, calls.seen, calls.has_negative)
 }
 
 // Every piece is measured, and either none can be improved, or those that can't are most of the
@@ -197,6 +235,83 @@ spec fn meets(tolerance: Tolerance, area: F64, error: F64) -> Bool {
   area.is_finite()
     and error.is_finite()
     and (error <= tolerance.absolute or error <= tolerance.relative * area.abs())
+}
+
+// Finds the point that has `share` of the whole area on one side of it. It calls `f` up to `budget`
+// more times, until each bound is within the tolerance of the point. Ask again to go on.
+export fn Integral.quantile(
+  edit self,
+  share: F64,
+  side: Side,
+  tolerance: Tolerance,
+  budget: Int,
+  f: fn(F64) -> F64,
+) -> Quantile fails Problem {
+  if not 0.0 < share < 1.0 { fail :bad_share }
+  var calls = @begin_run(tolerance, budget)
+
+  weights = match side {
+    :below => Weights { below: 1.0 - share, above: share }
+    :above => Weights { below: share, above: 1.0 - share }
+  }
+
+  @mesh.open_ledger()
+  loop {
+    (bracket, next) = plan_quantile(@mesh, weights, tolerance, calls)
+    step = match next {
+      :stop(outcome) => return @end_quantile(outcome, bracket, calls)
+      :go_on(step) => step
+    }
+
+    if @mesh.cost(step) > budget - calls.count {
+      return @end_quantile(:out_of_calls, bracket, calls)
+    }
+
+    @mesh.take_step(step, edit calls, f)
+  }
+}
+
+type Next = stop(Outcome) | go_on(Step)
+
+const any_finite_error = Tolerance { absolute: F64.infinity(), relative: 0.0 }
+
+// Returns what's known of a quantile, and what to do next. The budget has no say in this.
+fn plan_quantile(
+  mesh: Mesh,
+  weights: Weights,
+  tolerance: Tolerance,
+  calls: Calls,
+) -> (Bracket, Next) {
+  ends = Bracket.across(mesh.cover.range)
+  if calls.has_negative { return (ends, :stop(:negative)) }
+  if not mesh.estimate().1.is_finite() {
+    step = mesh.next_step(any_finite_error) else return (ends, :stop(:stuck))
+    return (ends, :go_on(step))
+  }
+
+  if calls.seen == :only_zeros { return (ends, :stop(:only_zeros)) }
+
+  (bracket, worst) = if mesh.records.is_empty() {
+    (ends, none)
+  } else {
+    quantile.survey(mesh, weights, tolerance)
+  }
+
+  if bracket.meets(tolerance) { return (bracket, :stop(:converged)) }
+
+  index = worst else return (bracket, :stop(:stuck))
+  (bracket, :go_on(mesh.step_for(index)))
+}
+
+fn Integral.end_quantile(edit self, outcome: Outcome, bracket: Bracket, calls: Calls) -> Quantile {
+  @remember(outcome, calls)
+  Quantile {
+    outcome,
+    point: bracket.point,
+    low: bracket.low,
+    high: bracket.high,
+    calls: calls.count,
+  }
 }
 
 // One piece, in the table of running totals.
@@ -301,6 +416,6 @@ fn is_false_alarm(known: Record, span: Span, outcome: Outcome) -> Bool {
     :converged | :only_zeros =>
       known.has_only_rounding(span) or known.is_open_tail(span) or known.is_steep(span)
     :stuck => known.is_open_tail(span) or known.is_steep_side(span)
-    :out_of_calls => known.is_steep_side(span)
+    :out_of_calls | :negative => known.is_steep_side(span)
   }
 }

@@ -9,6 +9,8 @@ import ./span { End, Span }
 // their area are in multiples of `unit`.
 pub data Curve { end: End, law: Law?, rest: Values, estimate: Estimate, unit: F64 }
 
+pub fn Curve.has_pole(self) -> Bool { @law is some(law) and law.power < 0.0 }
+
 // Returns each sample's stake, which is the area that the curve would leave out if it were as far
 // off as it is there, all the way from one node to the next. It's infinite if the value isn't
 // finite.

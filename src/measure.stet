@@ -93,7 +93,7 @@ pub fn call(x: F64, f: fn(F64) -> F64) -> F64 { f(x) }
 pub type Seen = nothing | only_zeros | nonzero
 
 // How many calls a run has made, and what they and any earlier runs have seen.
-pub data Calls { count: Int = 0, seen: Seen }
+pub data Calls { count: Int = 0, seen: Seen, has_negative: Bool = false }
 
 // What's been seen, given what had been before the calls so far.
 pub spec fn Seen.follows(self, earlier: Seen) -> Bool {
@@ -103,13 +103,20 @@ pub spec fn Seen.follows(self, earlier: Seen) -> Bool {
 }
 
 pub spec fn Calls.follows(self, earlier: Calls) -> Bool {
-  @count == earlier.count + call.calls.size and @seen.follows(earlier.seen)
+  @count == earlier.count + call.calls.size
+    and @seen.follows(earlier.seen)
+    and @has_negative == (earlier.has_negative or has_returned_negative())
+}
+
+pub spec fn has_returned_negative() -> Bool {
+  any call(_, _) returned value { value < 0.0 }
 }
 
 fn Calls.sample(edit self, x: F64, f: fn(F64) -> F64) -> Sample {
   value = call(x, f)
   @count += 1
   @seen = if value != 0.0 or @seen == :nonzero { :nonzero } else { :only_zeros }
+  if value < 0.0 { @has_negative = true }
   Sample { x, value }
 }
 

@@ -57,7 +57,7 @@ pub spec fn idle_steps(records: [Record]) -> Int {
 pub fn Mesh.estimate(self) -> (F64, F64) {
   total = @tally.total()
   is_known = @waiting == @records.size and total.area.is_finite()
-  (total.area, if is_known { total.open_error + total.closed_error } else { F64.infinity() })
+  (total.area, if is_known { total.error() } else { F64.infinity() })
 }
 
 pub type Step = measure(Size) | look_into(Size, Doubt) | split(Size)

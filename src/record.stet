@@ -27,8 +27,23 @@ pub fn Record.is_open(self, span: Span) -> Bool {
 
 fn Record.is_worth_splitting(self, span: Span) -> Bool {
   @found.finding is :smooth | :rough | :hidden_peak | :divergent | :partly_undefined
-    and span.middle() is not none
-    and not (span.is_tail() and @depth >= deepest_tail)
+    and @has_halves(span)
+}
+
+fn Record.has_halves(self, span: Span) -> Bool {
+  span.middle() is not none and not (span.is_tail() and @depth >= deepest_tail)
+}
+
+// Returns whether it may be split to get closer to a point inside it, which the whole has no need
+// of. Beside a pole that can spoil the whole for good: doubles are too coarse there for the half
+// that's left without the power law, or the function is about to overflow.
+pub fn Record.can_narrow(self, span: Span) -> Bool {
+  if @found.finding is :not_measured | :undefined or not @has_halves(span) { return false }
+  curve = @curve(span) else return true
+
+  not curve.has_pole()
+    or (@found.error > span.grain() * @found.area.abs()
+      and not (@found.finding == :settled and curve.unit > 1.0))
 }
 
 // Returns the curve that the piece's area is under, unless its error is infinite.

@@ -21,6 +21,8 @@ pub fn Sums.of(index: Size, area: F64, error: F64, is_open: Bool) -> Sums {
   }
 }
 
+pub fn Sums.error(self) -> F64 { @open_error + @closed_error }
+
 // An open piece.
 pub data Candidate { index: Size, error: F64 }
 

@@ -4,11 +4,11 @@ set -eu
 
 stet build --lib c integrals.stet -o dist/c
 
-# `refine` is proved to keep the range and the singular points. A new export that can change an
-# integral needs that claim too, and then its name here.
+# Each kind of run is proved to keep the range and the singular points. A new export that can change
+# an integral needs that claim too, and then its name here.
 editors=$(grep -o 'integrals_[A-Za-z_]*(.*integrals_Integral \*' dist/c/integrals.h \
   | grep -v 'const integrals_Integral \*$' | cut -d '(' -f 1 | LC_ALL=C sort -u | tr '\n' ' ')
-if [ "$editors" != 'integrals_Integral_refine integrals_drop_Integral ' ]; then
+if [ "$editors" != 'integrals_Integral_quantile integrals_Integral_refine integrals_drop_Integral ' ]; then
   echo "These exports can change an integral: $editors"
   exit 1
 fi

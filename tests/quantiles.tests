@@ -1,0 +1,176 @@
+import math { pi }
+import /integrals { Integral, Outcome, Quantile, Side, Tolerance }
+
+const infinity = F64.infinity()
+const usual = Tolerance { absolute: 0.0, relative: 1e-8 }
+const plenty = 100_000
+
+fn normal(x: F64) -> F64 { (-x * x / 2.0).exp() / (2.0 * pi).sqrt() }
+
+fn posterior(x: F64) -> F64 { x.powi(30) * (1.0 - x).powi(70) }
+
+fn whole_line() -> Integral { Integral.new(-infinity, infinity, [], []) }
+
+// The truth may be rounded in its 14th digit.
+fn Quantile.holds(self, truth: F64) -> Bool {
+  rounding = 1e-13 * truth.abs()
+  @low <= @point <= @high and @low - rounding <= truth <= @high + rounding
+}
+
+fn Quantile.finds(self, truth: F64) -> Bool {
+  @outcome == :converged
+    and @holds(truth)
+    and max(@point - @low, @high - @point) <= 1e-8 * @point.abs()
+}
+
+test "a normal density's critical values, on either side" {
+  var integral = whole_line()
+  expect integral.quantile(0.975, :below, usual, plenty, normal).finds(1.9599639845401)
+  expect integral.quantile(1e-20, :above, usual, plenty, normal).finds(9.2623400897984)
+  expect whole_line().quantile(1e-20, :above, usual, plenty, normal).finds(9.2623400897984)
+  expect whole_line().quantile(1e-20, :below, usual, plenty, normal).finds(-9.2623400897984)
+}
+
+test "a median of 0 needs an absolute tolerance" {
+  var integral = whole_line()
+  stuck = integral.quantile(0.5, :below, usual, plenty, normal)
+  expect stuck.outcome == :stuck and -1e-12 <= stuck.low <= 0.0 <= stuck.high <= 1e-12
+
+  found = integral.quantile(0.5, :below, Tolerance { ..usual, absolute: 1e-9 }, plenty, normal)
+  expect found.outcome == :converged and found.holds(0.0) and found.calls == 0
+}
+
+test "a credible interval takes fewer than 2,000 calls, and none to repeat" {
+  var integral = Integral.new(0.0, 1.0, [], [])
+  low = integral.quantile(0.025, :below, usual, plenty, posterior)
+  high = integral.quantile(0.025, :above, usual, plenty, posterior)
+  expect low.finds(0.21897872630403) and high.finds(0.39614712864769)
+  expect low.calls + high.calls < 2000
+  expect integral.quantile(0.025, :above, usual, 0, posterior) == Quantile { ..high, calls: 0 }
+}
+
+test "in runs of 50 calls, the bounds always hold the point, and it ends as one run does" {
+  var once = Integral.new(0.0, 1.0, [], []), often = copy once, calls = 0
+  expected = once.quantile(0.025, :below, usual, plenty, posterior)
+  loop {
+    found = often.quantile(0.025, :below, usual, 50, posterior)
+    calls += found.calls
+    expect found.holds(0.21897872630403) and 0 < found.calls <= 50
+    if found.outcome == :out_of_calls { continue }
+
+    expect Quantile { ..found, calls } == expected
+      and often.running_totals() == once.running_totals()
+    break
+  }
+}
+
+fn chi_squared(x: F64) -> F64 { (-x / 2.0).exp() / x.sqrt() }
+
+test "a point beside a singular end, or far out in a heavy tail" {
+  var integral = Integral.new(0.0, infinity, [], [0.0])
+  expect integral.quantile(0.05, :above, usual, plenty, chi_squared).finds(3.8414588206941)
+  expect integral.quantile(1e-6, :below, usual, plenty, chi_squared).finds(1.5707963267957e-12)
+  expect whole_line()
+    .quantile(1e-12, :above, usual, plenty, x => 1.0 / (1.0 + x * x))
+    .finds(318309886183.79)
+}
+
+test "a point beyond a tail's horizon is stuck, unless a corner is named out there" {
+  far = whole_line().quantile(1e-100, :above, usual, plenty, x => 1.0 / (1.0 + x * x))
+  expect far.outcome == :stuck and far.holds(1e100 / pi) and far.low > 1e60
+
+  var named = Integral.new(-infinity, infinity, [1e90], [])
+  expect named.quantile(1e-100, :above, usual, plenty, x => 1.0 / (1.0 + x * x)).finds(1e100 / pi)
+}
+
+test "while the whole's error is infinite, the bounds are the range's ends" {
+  tolerance = each(usual, Tolerance { absolute: 10.0, relative: 10.0 })
+  var integral = Integral.new(0.0, 1.0, [], [0.0])
+  early = integral.quantile(0.5, :below, tolerance, 1000, x => 1.0 / x)
+  expect early.outcome == :out_of_calls and early.low == 0.0 and early.high == 1.0
+
+  found = integral.quantile(0.5, :below, tolerance, plenty, x => 1.0 / x)
+  expect found.outcome == :stuck and found.low == 0.0 and found.high == 1.0
+  expect integral.resistant_places().any(place => place.low == 0.0 and place.error == infinity)
+}
+
+fn two_boxes(x: F64) -> F64 {
+  if 1.0 < x < 2.0 { 0.0 } else { 1.0 }
+}
+
+test "the bounds hold the whole of a stretch where the function is 0, named or not" {
+  corners: List<F64> = each([1.0, 2.0], [])
+  var integral = Integral.new(0.0, 3.0, corners, [])
+  expect integral.quantile(0.25, :below, usual, plenty, two_boxes).finds(0.5)
+
+  gap = integral.quantile(0.5, each(Side.all), usual, plenty, two_boxes)
+  expect gap.outcome == :stuck and 0.999999 <= gap.low <= 1.0 and 2.0 <= gap.high <= 2.000001
+
+  wide = integral.quantile(0.5, :below, Tolerance { ..usual, absolute: 0.6 }, plenty, two_boxes)
+  expect wide.outcome == :converged and wide.holds(1.0) and wide.holds(2.0)
+}
+
+test "a value below 0 ends every quantile, whichever run it came in" {
+  var integral = Integral.new(0.0, 5.0, [], [])
+  is_first = each(true, false)
+  if not is_first { _ = integral.refine(usual, plenty, x => x.sin()) }
+
+  for calls in [if is_first { 23 } else { 0 }, 0] {
+    expect integral.quantile(0.5, :below, usual, plenty, x => x.sin())
+      == Quantile { outcome: :negative, point: 0.0, low: 0.0, high: 5.0, calls }
+  }
+}
+
+test "-0 isn't below 0, and a single odd point can be" {
+  (value, outcome) = each((-0.0, Outcome.converged), (-5e-324, Outcome.negative))
+  var integral = Integral.new(0.0, 1.0, [], [])
+  expect integral.quantile(0.3, :below, usual, plenty, x => if x == 0.5 {
+    value
+  } else {
+    1.0
+  }).outcome == outcome
+}
+
+test "a peak that no call came near gives only_zeros" {
+  expect whole_line().quantile(0.5, :below, usual, plenty, x => normal(x - 1000.0))
+    == Quantile { outcome: :only_zeros, point: 0.0, low: -infinity, high: infinity, calls: 46 }
+}
+
+test "an empty range's quantile is its one point" {
+  (x, outcome) = each((2.0, Outcome.converged), (infinity, Outcome.stuck))
+  var integral = Integral.new(x, x, [], [])
+  expect integral.quantile(0.5, :below, usual, plenty, normal)
+    == Quantile { outcome, point: x, low: x, high: x, calls: 0 }
+}
+
+test "a refused quantile makes no call, and changes nothing" {
+  var integral = whole_line()
+  _ = integral.refine(usual, 100, normal)
+  (rows, places) = (integral.running_totals(), integral.resistant_places())
+
+  for share in [0.0, 1.0, F64.nan(), -0.5, 2.0] {
+    expect integral.quantile(share, :below, usual, plenty, _ => panic("called")) fails :bad_share
+  }
+
+  expect integral.quantile(0.5, :below, usual, -1, _ => panic("called")) fails :bad_budget
+  expect integral.quantile(
+    0.5,
+    :above,
+    Tolerance { ..usual, relative: -1.0 },
+    99,
+    _ => panic("called"),
+  ) fails :bad_tolerance
+  expect integral.running_totals() == rows and integral.resistant_places() == places
+}
+
+test "a point that's closer to a pole than doubles can tell doesn't spoil the whole" {
+  (pole, side) = each((0.0, Side.below), (1.0, Side.above))
+  (rise, share) = (each(0.001, 0.01, 0.1), each(0.5, 0.48, 1e-3, 7e-4, 1e-30))
+  var integral = Integral.new(0.0, 1.0, [], [])
+  exact = Tolerance { absolute: 0.0, relative: 0.0 }
+  found = integral.quantile(share, side, exact, plenty, x => (x - pole).abs().pow(rise - 1.0))
+  expect found.outcome == :stuck and found.holds((pole - share.pow(1.0 / rise)).abs())
+
+  whole = integral.refine(Tolerance { ..usual, relative: 1e-11 }, 0, _ => panic("called"))
+  expect whole.outcome == :converged and whole.area.is_near(1.0 / rise, whole.error)
+}
