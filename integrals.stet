@@ -4,6 +4,7 @@ pub module
 
 import ./src/measure { Calls, Seen }
 import ./src/mesh { Mesh, Step, idle_steps }
+import ./src/portion { Portion }
 import ./src/quantile { Bracket, Weights }
 import ./src/record { Record }
 import ./src/running_sum { RunningSum }
@@ -52,9 +53,9 @@ pub data Quantile {
 }
 
 pub type Problem =
-  // An end of the range is NaN, or `low` is above `high`.
+  // An end of the range is NaN, or a range's or a part's `low` is above its `high`.
   | bad_range
-  // A corner or a singular point is NaN.
+  // A corner, a singular point or an end of a part is NaN.
   | bad_point
   // A tolerance is negative or NaN.
   | bad_tolerance
@@ -66,6 +67,8 @@ pub type Problem =
 // An integral, and all that's been learned about it so far.
 pub type Integral {
   mesh: Mesh,
+  // The latest run's part, if it was for one.
+  portion: Portion = Portion.empty(),
   seen: Seen = :nothing,
   // Whether the function has returned a value below 0.
   has_negative: Bool = false,
@@ -170,6 +173,7 @@ export fn Integral.refine(edit self, tolerance: Tolerance, budget: Int, f: fn(F6
   }
 
   var calls = @begin_run(tolerance, budget)
+  @portion = Portion.empty()
   loop {
     // Every call is counted, and a step is only taken if all of its calls fit.
     invariant calls.count == measure.call.calls.size and calls.count <= budget
@@ -237,6 +241,37 @@ spec fn meets(tolerance: Tolerance, area: F64, error: F64) -> Bool {
     and (error <= tolerance.absolute or error <= tolerance.relative * area.abs())
 }
 
+// Finds the area from `low` to `high`, which may be infinite or outside the range. It calls `f` up
+// to `budget` more times, until that area's own error meets the tolerance. Ask again to go on.
+export fn Integral.part(
+  edit self,
+  low: F64,
+  high: F64,
+  tolerance: Tolerance,
+  budget: Int,
+  f: fn(F64) -> F64,
+) -> Answer fails Problem {
+  if low.is_nan() or high.is_nan() { fail :bad_point }
+  if low > high { fail :bad_range }
+  var calls = @begin_run(tolerance, budget)
+
+  @mesh.open_ledger()
+  @portion.turn_to(Span { low, high }, @mesh)
+  loop {
+    (total, next) = @portion.plan(@mesh, tolerance)
+    (area, error) =
+      (total.area, if total.area.is_finite() { total.error() } else { F64.infinity() })
+    if tolerance.accepts(area, error) { return @end_run(success(calls), area, error, calls) }
+
+    move = next else return @end_run(:stuck, area, error, calls)
+    if @portion.cost(move, @mesh) > budget - calls.count {
+      return @end_run(:out_of_calls, area, error, calls)
+    }
+
+    @portion.make(move, edit @mesh, edit calls, f)
+  }
+}
+
 // Finds the point that has `share` of the whole area on one side of it. It calls `f` up to `budget`
 // more times, until each bound is within the tolerance of the point. Ask again to go on.
 export fn Integral.quantile(
@@ -255,6 +290,7 @@ export fn Integral.quantile(
     :above => Weights { below: share, above: 1.0 - share }
   }
 
+  @portion = Portion.empty()
   @mesh.open_ledger()
   loop {
     (bracket, next) = plan_quantile(@mesh, weights, tolerance, calls)

@@ -18,7 +18,7 @@ pub fn Curve.stakes(self, span: Span, samples: [Sample]) -> List<F64> {
   distances = samples.map(sample => span.distance(@end, sample.x))
   var stakes = rule.interpolate(@rest, distances)
   for index, sample in samples {
-    (distance, value) = (distances[index], sample.value * span.stretch(sample.x) / @unit)
+    (distance, value) = (distances[index], span.stretched(sample.x, sample.value) / @unit)
     var height = stakes[index], width = rule.gap_around(distance)
     if @law is some(law) {
       height += law.at(distance)

@@ -176,6 +176,20 @@ fn is_evidence(outer: Sample, end: F64) -> Bool {
   if end.is_finite() { outer.value.is_finite() } else { not outer.value.is_nan() }
 }
 
+// Adds values that were found inside a piece for some other purpose, and returns its measurement
+// after that. One that's closer to an end than the piece's probe counts as a probe.
+pub fn absorb(span: Span, found: Evidence, edit evidence: Evidence) -> Measurement {
+  (first, last) = (span.probe(:low).x, span.probe(:high).x)
+  evidence.add(
+    found.samples.filter(
+      each => (each.x > first or is_evidence(each, span.low))
+        and (each.x < last or is_evidence(each, span.high))
+    )
+  )
+
+  reassess(span, evidence)
+}
+
 // Takes one step toward settling a doubt, and returns the piece's measurement after it.
 pub fn look_into(
   span: Span,

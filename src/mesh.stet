@@ -43,6 +43,17 @@ pub fn Mesh.new(range: Span, singular: [F64], corners: [F64]) -> Mesh {
   }
 }
 
+// Begins a mesh of one piece, with the samples that are known to be inside it.
+pub fn Mesh.inside(range: Span, known: Evidence) -> Mesh {
+  require range.low < range.high
+
+  Mesh {
+    cover: Cover.new(range, []),
+    singular: [],
+    records: [Record.unmeasured(known.within(range))],
+  }
+}
+
 // A limit on how many steps can be taken before the next call.
 pub spec fn idle_steps(records: [Record]) -> Int {
   claim result >= 0
@@ -61,6 +72,12 @@ pub fn Mesh.estimate(self) -> (F64, F64) {
 }
 
 pub type Step = measure(Size) | look_into(Size, Doubt) | split(Size)
+
+pub fn Step.index(self) -> Size {
+  match self {
+    :measure(index) | :look_into(index, _) | :split(index) => index
+  }
+}
 
 pub fn Mesh.cost(self, step: Step) -> Int {
   claim result <= calls_per_step
@@ -189,6 +206,15 @@ fn Mesh.look_into(edit self, index: Size, doubt: Doubt, edit calls: Calls, f: fn
   edit known = @records[index]
   known.found =
     measure.look_into(@cover.pieces[index].span, doubt, edit known.evidence, edit calls, f)
+  @post(index)
+}
+
+// Has a piece that's been measured answer for values that another mesh found inside it.
+pub fn Mesh.absorb(edit self, index: Size, found: Evidence) {
+  require index < @records.size
+
+  edit known = @records[index]
+  known.found = measure.absorb(@cover.pieces[index].span, found, edit known.evidence)
   @post(index)
 }
 

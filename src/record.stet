@@ -5,7 +5,7 @@ import ./evidence { Evidence }
 import ./measure { Measurement }
 import ./rule
 import ./shape
-import ./span { Span }
+import ./span { End, Span }
 
 // `depth` is how many splits led to the piece.
 pub data Record { found: Measurement, depth: Int, evidence: Evidence }
@@ -44,6 +44,13 @@ pub fn Record.can_narrow(self, span: Span) -> Bool {
   not curve.has_pole()
     or (@found.error > span.grain() * @found.area.abs()
       and not (@found.finding == :settled and curve.unit > 1.0))
+}
+
+// Returns whether the function grows without limit toward an end, or splitting may yet show that.
+pub fn Record.may_have_pole(self, span: Span, end: End) -> Bool {
+  @found.finding == :divergent
+    or (@found.finding is not :settled | :smooth and @is_worth_splitting(span))
+    or (@curve(span) is some(curve) and curve.has_pole() and curve.end == end)
 }
 
 // Returns the curve that the piece's area is under, unless its error is infinite.

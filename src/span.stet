@@ -115,6 +115,21 @@ pub fn Span.stretch(self, x: F64) -> F64 {
   if @is_tail() { (1.0 + @scales_out(x)).powi(2) } else { 1.0 }
 }
 
+// Returns a value at x times that. Far beyond a tail's probe the stretch overflows, though the
+// product may not.
+pub fn Span.stretched(self, x: F64, value: F64) -> F64 {
+  stretch = @stretch(x)
+  if stretch.is_finite() { value * stretch } else { value * @scales_out(x) * @scales_out(x) }
+}
+
+// Returns how much of the rule's interval a stretch of the span takes up.
+pub fn Span.share(self, stretch: Span) -> F64 {
+  if not @is_tail() { return stretch.scale() / @scale() }
+
+  far: End = if @low.is_finite() { :high } else { :low }
+  (@distance(far, stretch.low) - @distance(far, stretch.high)).abs()
+}
+
 // Returns how far x is from a tail's start, as a multiple of its scale.
 fn Span.scales_out(self, x: F64) -> F64 {
   start = if @low.is_finite() { @low } else { @high }

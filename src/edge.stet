@@ -1,0 +1,167 @@
+// What a part has of a piece that holds one of its ends.
+//
+// The whole's mesh is never cut at such an end. That could leave a sliver that can't be measured,
+// or take a pole away from the end where its power law is found, and the whole would be lost for
+// good. So the stretch has two estimates, and the better one counts:
+// - The piece's curve gives one for no call. It's good beside a pole, or at an end that's far out.
+// - A mesh of its own gives the other. It's good for a tiny area, or beside a flaw. Each value that
+//   it finds is handed to the piece, which has to answer for it.
+
+import ./measure { Calls }
+import ./mesh { Mesh, Step, calls_per_step }
+import ./record { Record }
+import ./span { End, Span }
+import ./tally { Sums, combine }
+
+// `index` is the piece's, in the whole's mesh.
+pub type Edge { pub readonly index: Size, pub readonly stretch: Span, pub readonly own: Mesh }
+
+pub fn Edge.new(whole: Mesh, index: Size, stretch: Span) -> Edge {
+  span = with_room(stretch, whole.cover.pieces[index].span)
+  Edge { index, stretch, own: Mesh.inside(span, whole.records[index].evidence) }
+}
+
+// Returns the stretch, with two more doubles on each side if it has too few to show a slope.
+fn with_room(stretch: Span, piece: Span) -> Span {
+  if stretch.grain() <= 0.25 { return stretch }
+
+  Span {
+    low: stretch.low.nextafter(piece.low).nextafter(piece.low),
+    high: stretch.high.nextafter(piece.high).nextafter(piece.high),
+  }
+}
+
+// A step in the whole's mesh, or in that of the edge which is in some piece.
+pub type Move = in_whole(Step) | in_edge(Size, Step)
+
+// An edge's estimate, whether that's from its own mesh, and what would improve it.
+pub data Reading { sums: Sums, is_own: Bool, move: Move? }
+
+pub fn Edge.reading(self, whole: Mesh) -> Reading {
+  (known, span) = (whole.records[@index], whole.cover.pieces[@index].span)
+  curve = known.curve(span)
+  area = curve.map(each => each.area_over(span, @stretch)) else 0.0
+  error = known.stretch_error()
+
+  can_improve = known.found.doubt is not none or (known.is_open(span) and known.can_narrow(span))
+  on_piece: Move? = if can_improve or not known.is_measured() {
+    Move.in_whole(whole.step_for(@index))
+  } else {
+    none
+  }
+
+  if not known.is_measured() or @is_in_pole(known, span) {
+    return @read(area, error, false, on_piece)
+  }
+
+  if @own.waiting == 0 {
+    is_crowded = @has_paid(known, span, crowd)
+    move: Move = if is_crowded { :in_whole(:split(@index)) } else { :in_edge(@index, :measure(0)) }
+    return @read(area, if @is_probed(known, span) { error } else { F64.infinity() }, false, move)
+  }
+
+  // A curve whose error is more than its area doesn't overrule a divergence.
+  own = @own_sums()
+  is_own = not (error < own.error() and known.found.error <= known.found.area.abs())
+  (best_area, best_error) = if is_own { (own.area, own.error()) } else { (area, error) }
+
+  // Its own mesh can't do any better than the curve.
+  if own.closed_error >= error and (can_improve or not is_own) {
+    return @read(best_area, best_error, is_own, on_piece)
+  }
+
+  worst = own.worst else return @read(best_area, best_error, is_own, none)
+  step = @own.step_for(worst.index)
+  move: Move = if (step is :split(_) or not is_own) and @has_paid(known, span, head_start) {
+    :in_whole(:split(@index))
+  } else {
+    :in_edge(@index, step)
+  }
+
+  var reading = @read(best_area, best_error, is_own, move)
+  if is_own {
+    reading.sums = combine(Sums.of(@index, own.area, own.open_error, true), Sums {
+      closed_error: own.closed_error,
+    })
+  }
+
+  reading
+}
+
+fn Edge.read(self, area: F64, error: F64, is_own: Bool, move: Move?) -> Reading {
+  Reading { sums: Sums.of(@index, area, error, move is not none), is_own, move }
+}
+
+// A mesh that was given room has more area than the stretch, and is off center by a double or so.
+fn Edge.own_sums(self) -> Sums {
+  (total, span) = (@own.tally.total(), @own.cover.range)
+  if span == @stretch { return total }
+
+  Sums {
+    ..total,
+    area: total.area * (@stretch.scale() / span.scale()),
+    open_error: 4.0 * total.open_error,
+    closed_error: 4.0 * total.closed_error,
+  }
+}
+
+// A pole needs about a thousand doubles to show its power.
+const pole_grain = 1e-3
+
+// Returns whether the stretch is so close to what may be a pole that its own samples would mislead.
+fn Edge.is_in_pole(self, known: Record, span: Span) -> Bool {
+  End.all.any(end => {
+    reach = if end == :low {
+      Span { ..span, high: @stretch.high }
+    } else {
+      Span { ..span, low: @stretch.low }
+    }
+
+    reach.grain() > pole_grain and known.may_have_pole(span, end)
+  })
+}
+
+// Returns whether the piece has a sample just inside each end that the caller chose. A peak there
+// is found, as it is at a corner, so the curve isn't believed until then.
+fn Edge.is_probed(self, known: Record, span: Span) -> Bool {
+  inside = known.evidence.within(@stretch).samples
+  (first, last) = (inside.first() else return false, inside.last() else return false)
+  (@stretch.low == span.low or first.x.is_near(@stretch.low, 1e-12 * first.x.abs()))
+    and (@stretch.high == span.high or last.x.is_near(@stretch.high, 1e-12 * last.x.abs()))
+}
+
+// Splitting the piece serves later runs too, but it may take many halvings to get down to the
+// stretch, and those calls go outside the part. So it waits until the piece has two steps' worth of
+// samples for each of those halvings, and `extra` more.
+fn Edge.has_paid(self, known: Record, span: Span, extra: Int) -> Bool {
+  halvings = -span.share(@stretch).log2()
+  F64(known.evidence.samples.size - extra) >= F64(2 * calls_per_step) * halvings
+    and known.can_narrow(span)
+}
+
+// A stretch that needs splitting gets the first two halvings for nothing.
+const head_start = -4 * calls_per_step
+
+// Each step of an edge goes through all of its piece's samples, so many parts in one piece would
+// cost the square of their number.
+const crowd = 1000
+
+// Takes a step in the edge's own mesh, and hands what it finds to the whole.
+pub fn Edge.take_step(
+  edit self,
+  step: Step,
+  edit whole: Mesh,
+  edit calls: Calls,
+  f: fn(F64) -> F64,
+) {
+  earlier = calls.count
+  @own.take_step(step, edit calls, f)
+  if calls.count == earlier { return }
+
+  var found = copy @own.records[step.index()].evidence
+  if step is :split(_) {
+    found.add(@own.records[@own.records.size - 1].evidence.samples)
+  }
+
+  whole.absorb(@index, found)
+}

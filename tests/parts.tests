@@ -1,0 +1,110 @@
+import math { pi }
+import /integrals { Answer, Integral, Tolerance }
+
+const infinity = F64.infinity()
+const usual = Tolerance { absolute: 0.0, relative: 1e-8 }
+const plenty = 100_000
+
+fn normal(x: F64) -> F64 { (-x * x / 2.0).exp() / (2.0 * pi).sqrt() }
+
+fn whole_line() -> Integral { Integral.new(-infinity, infinity, [], []) }
+
+// The truth may be rounded in its 14th digit.
+fn Answer.finds(self, truth: F64) -> Bool {
+  @outcome == :converged and @area.is_near(truth, @error + 1e-13 * truth.abs())
+}
+
+const normal_parts: [(F64, F64, F64); 4] = [
+  (-infinity, 1.96, 0.97500210485178),
+  (-1.0, 1.0, 0.68268949213709),
+  (10.0, infinity, 7.6198530241605e-24),
+  (30.0, infinity, 4.9067139271482e-198),
+]
+
+test "a normal density's parts take fewer than 1,500 calls after the whole, and none to repeat" {
+  var integral = whole_line()
+  _ = integral.refine(usual, plenty, normal)
+  is_in_turn = each(true, false)
+  for (low, high, truth) in normal_parts {
+    var asked = copy integral
+    answer = asked.part(low, high, usual, plenty, normal)
+    expect answer.finds(truth) and answer.calls < 1500
+    expect asked.part(low, high, usual, plenty, normal) == Answer { ..answer, calls: 0 }
+    if is_in_turn { integral = asked }
+  }
+}
+
+test "each of them converges as the first run" {
+  (low, high, truth) = each(normal_parts)
+  expect whole_line().part(low, high, usual, plenty, normal).finds(truth)
+}
+
+const nothing = Answer { outcome: :converged, area: 0.0, error: 0.0, calls: 0 }
+
+test "whatever is outside the range counts as 0, and an empty part takes no call" {
+  var integral = Integral.new(0.0, infinity, [], [0.0])
+  for _ in 0..2 {
+    for (low, high) in [(-5.0, -1.0), (-5.0, 0.0), (0.3, 0.3), (infinity, infinity)] {
+      expect integral.part(low, high, usual, plenty, _ => panic("called")) == nothing
+    }
+
+    expect integral
+      .part(-5.0, 1.0, usual, plenty, x => (-x / 2.0).exp() / x.sqrt())
+      .finds(1.7112487837843)
+  }
+}
+
+test "a divergence only stops a part that has it" {
+  var integral = Integral.new(0.0, 1.0, [], [0.0])
+  if each(false, true) {
+    expect integral.refine(usual, plenty, x => 1.0 / x).outcome == :stuck
+  }
+
+  sound = integral.part(0.5, 1.0, usual, plenty, x => 1.0 / x)
+  expect sound.finds(0.69314718055995) and sound.calls < 500
+
+  divergent = integral.part(0.0, 0.5, usual, plenty, x => 1.0 / x)
+  expect divergent.outcome == :stuck and divergent.error == infinity
+  expect integral.resistant_places().any(place => place.low == 0.0 and place.error == infinity)
+}
+
+test "a part accepts negative values, which a quantile remembers" {
+  var integral = Integral.new(0.0, 5.0, [], [])
+  if each(true, false) {
+    expect integral.quantile(0.5, :below, usual, plenty, x => x.sin()).outcome == :negative
+  }
+
+  expect integral.part(4.0, 5.0, usual, plenty, x => x.sin()).finds(-0.93730580632684)
+
+  again = integral.quantile(0.5, :below, usual, plenty, x => x.sin())
+  expect again.outcome == :negative and again.low == 0.0 and again.high == 5.0 and again.calls == 0
+}
+
+test "points that are neighboring doubles don't spoil the whole" {
+  var integral = whole_line()
+  next = 0.3.nextafter(1.0)
+  expect integral.part(-infinity, 0.3, usual, plenty, normal).finds(0.61791142218895)
+  expect integral.part(-infinity, next, usual, plenty, normal).finds(0.61791142218895)
+  expect integral.part(-infinity, 5e-324, usual, plenty, normal).finds(0.5)
+  expect integral.part(0.3, next, usual, plenty, normal).finds(normal(0.3) * (next - 0.3))
+  expect integral.refine(Tolerance { ..usual, relative: 1e-12 }, plenty, normal).finds(1.0)
+}
+
+test "a refused part makes no call, and changes nothing" {
+  var integral = whole_line()
+  _ = integral.part(0.3, 4.0, usual, 100, normal)
+  (rows, places) = (integral.running_totals(), integral.resistant_places())
+
+  expect integral.part(2.0, 1.0, usual, plenty, _ => panic("called")) fails :bad_range
+  expect integral.part(F64.nan(), 1.0, usual, plenty, _ => panic("called")) fails :bad_point
+  expect integral.part(1.0, F64.nan(), usual, plenty, _ => panic("called")) fails :bad_point
+  expect integral.part(0.0, 1.0, usual, -1, _ => panic("called")) fails :bad_budget
+  expect integral.part(
+    0.0,
+    1.0,
+    Tolerance { ..usual, absolute: -1.0 },
+    99,
+    _ => panic("called"),
+  ) fails :bad_tolerance
+  expect integral.running_totals() == rows and integral.resistant_places() == places
+}
