@@ -28,6 +28,13 @@ pub fn Curve.stakes(self, span: Span, samples: [Sample]) -> List<F64> {
       if distance < rule.position(0) and value.abs() <= 2.0 * height.abs() { width = distance }
     }
 
+    // Only a part calls so far out in a tail, where no split may ever reach. Were the value to keep
+    // that much area in each factor of e, there'd still be fewer than 1,000 of those in all.
+    if span.is_tail() {
+      from_infinity = span.distance(span.far_end(), sample.x)
+      if from_infinity < F64.epsilon() / 4.0 { width = min(width, 1000.0 * from_infinity) }
+    }
+
     stake = (value - height).abs() * width
     stakes[index] = if stake.is_nan() { F64.infinity() } else { stake }
   }

@@ -11,7 +11,7 @@ import ./measure { Calls }
 import ./mesh { Mesh, Step, calls_per_step }
 import ./record { Record }
 import ./span { End, Span }
-import ./tally { Sums, combine }
+import ./tally { Candidate, Sums }
 
 // `index` is the piece's, in the whole's mesh.
 pub type Edge { pub readonly index: Size, pub readonly stretch: Span, pub readonly own: Mesh }
@@ -39,24 +39,20 @@ pub data Reading { sums: Sums, is_own: Bool, move: Move? }
 
 pub fn Edge.reading(self, whole: Mesh) -> Reading {
   (known, span) = (whole.records[@index], whole.cover.pieces[@index].span)
-  curve = known.curve(span)
-  area = curve.map(each => each.area_over(span, @stretch)) else 0.0
+  area = known.curve(span).map(curve => curve.area_over(span, @stretch)) else 0.0
   error = known.stretch_error()
-
-  can_improve = known.found.doubt is not none or (known.is_open(span) and known.can_narrow(span))
-  on_piece: Move? = if can_improve or not known.is_measured() {
-    Move.in_whole(whole.step_for(@index))
-  } else {
-    none
+  if not known.is_measured() {
+    return @read(area, error, false, Move.in_whole(:measure(@index)))
   }
 
-  if not known.is_measured() or @is_in_pole(known, span) {
-    return @read(area, error, false, on_piece)
-  }
+  // The piece's doubts are never looked into. They may be outside the part, and the edge's next
+  // values would only raise them again.
+  halve = Move.in_whole(:split(@index))
+  for_curve = if known.is_open(span) and known.can_narrow(span) { some(halve) } else { none }
+  if @is_in_pole(known, span) { return @read(area, error, false, for_curve) }
 
   if @own.waiting == 0 {
-    is_crowded = @has_paid(known, span, crowd)
-    move: Move = if is_crowded { :in_whole(:split(@index)) } else { :in_edge(@index, :measure(0)) }
+    move = if is_crowded(known, span) { halve } else { Move.in_edge(@index, :measure(0)) }
     return @read(area, if @is_probed(known, span) { error } else { F64.infinity() }, false, move)
   }
 
@@ -65,27 +61,18 @@ pub fn Edge.reading(self, whole: Mesh) -> Reading {
   is_own = not (error < own.error() and known.found.error <= known.found.area.abs())
   (best_area, best_error) = if is_own { (own.area, own.error()) } else { (area, error) }
 
-  // Its own mesh can't do any better than the curve.
-  if own.closed_error >= error and (can_improve or not is_own) {
-    return @read(best_area, best_error, is_own, on_piece)
+  // Its own mesh can never do better than the curve.
+  if own.closed_error >= error and (for_curve is not none or not is_own) {
+    return @read(best_area, best_error, is_own, for_curve)
   }
 
   worst = own.worst else return @read(best_area, best_error, is_own, none)
   step = @own.step_for(worst.index)
-  move: Move = if (step is :split(_) or not is_own) and @has_paid(known, span, head_start) {
-    :in_whole(:split(@index))
-  } else {
-    :in_edge(@index, step)
-  }
+  is_halving = (step is :split(_) or not is_own) and has_paid(known, span, @stretch, head_start)
+  move = if is_halving { halve } else { Move.in_edge(@index, step) }
+  if not is_own { return @read(area, error, false, move) }
 
-  var reading = @read(best_area, best_error, is_own, move)
-  if is_own {
-    reading.sums = combine(Sums.of(@index, own.area, own.open_error, true), Sums {
-      closed_error: own.closed_error,
-    })
-  }
-
-  reading
+  Reading { sums: Sums { ..own, worst: Candidate { ..worst, index: @index } }, is_own, move }
 }
 
 fn Edge.read(self, area: F64, error: F64, is_own: Bool, move: Move?) -> Reading {
@@ -130,11 +117,11 @@ fn Edge.is_probed(self, known: Record, span: Span) -> Bool {
     and (@stretch.high == span.high or last.x.is_near(@stretch.high, 1e-12 * last.x.abs()))
 }
 
-// Splitting the piece serves later runs too, but it may take many halvings to get down to the
+// Splitting the piece serves later runs too, but it may take many halvings to get down to a
 // stretch, and those calls go outside the part. So it waits until the piece has two steps' worth of
 // samples for each of those halvings, and `extra` more.
-fn Edge.has_paid(self, known: Record, span: Span, extra: Int) -> Bool {
-  halvings = -span.share(@stretch).log2()
+fn has_paid(known: Record, span: Span, stretch: Span, extra: Int) -> Bool {
+  halvings = -span.share(stretch).log2()
   F64(known.evidence.samples.size - extra) >= F64(2 * calls_per_step) * halvings
     and known.can_narrow(span)
 }
@@ -142,9 +129,17 @@ fn Edge.has_paid(self, known: Record, span: Span, extra: Int) -> Bool {
 // A stretch that needs splitting gets the first two halvings for nothing.
 const head_start = -4 * calls_per_step
 
-// Each step of an edge goes through all of its piece's samples, so many parts in one piece would
-// cost the square of their number.
 const crowd = 1000
+
+// Returns whether it's worth splitting the piece just to spread its samples. Each step of an edge
+// goes through them all, so many parts in one piece would cost the square of their number.
+fn is_crowded(known: Record, span: Span) -> Bool {
+  samples = known.evidence.samples
+  if samples.size < crowd { return false }
+
+  quarter = samples.size / 4
+  has_paid(known, span, Span { low: samples[quarter].x, high: samples[3 * quarter].x }, crowd)
+}
 
 // Takes a step in the edge's own mesh, and hands what it finds to the whole.
 pub fn Edge.take_step(

@@ -126,8 +126,12 @@ pub fn Span.stretched(self, x: F64, value: F64) -> F64 {
 pub fn Span.share(self, stretch: Span) -> F64 {
   if not @is_tail() { return stretch.scale() / @scale() }
 
-  far: End = if @low.is_finite() { :high } else { :low }
-  (@distance(far, stretch.low) - @distance(far, stretch.high)).abs()
+  (@distance(@far_end(), stretch.low) - @distance(@far_end(), stretch.high)).abs()
+}
+
+// Returns a tail's infinite end.
+pub fn Span.far_end(self) -> End {
+  if @low.is_finite() { :high } else { :low }
 }
 
 // Returns how far x is from a tail's start, as a multiple of its scale.

@@ -108,3 +108,37 @@ test "a refused part makes no call, and changes nothing" {
   ) fails :bad_tolerance
   expect integral.running_totals() == rows and integral.resistant_places() == places
 }
+
+test "a part where a sound formula overflows doesn't go round in circles, or spoil the whole" {
+  var integral = Integral.new(0.0, infinity, [], [0.0])
+  _ = integral.refine(Tolerance { ..usual, relative: 1e-3 }, plenty, weibull)
+  for low in [1e200, 4e263, 1e300] {
+    answer = integral.part(low, infinity, usual, plenty, weibull)
+    expect answer.finds(0.0) and answer.calls < 1500
+  }
+
+  expect integral.refine(usual, plenty, weibull).finds(1.0)
+}
+
+fn weibull(x: F64) -> F64 { 2.375 * x.pow(1.375) * (-x.pow(2.375)).exp() }
+
+test "a value that's far beyond a tail's probe only counts for as much area as it could mean" {
+  far = each(1e100, 1e160, 1e200, 1e215, 1e300)
+  var integral = Integral.new(2.0, infinity, [], []), untouched = copy integral
+  _ = integral.part(far, infinity, usual, plenty, x => x.pow(-1.5) / x.ln().powi(2))
+
+  expected = untouched.refine(usual, plenty, x => x.pow(-1.5) / x.ln().powi(2))
+  whole = integral.refine(usual, plenty, x => x.pow(-1.5) / x.ln().powi(2))
+  expect whole.outcome == :converged
+    and whole.area.is_near(expected.area, whole.error + expected.error)
+}
+
+test "samples that crowd beside zero don't cost a later part a thousand halvings" {
+  var integral = Integral.new(0.0, 1.0, [], [])
+  for times in 1..100 {
+    _ = integral.part(0.0, F64(times) * 1e-200, usual, plenty, x => 1.0 + x)
+  }
+
+  answer = integral.part(1e-250, 0.2, usual, plenty, x => 1.0 + x)
+  expect answer.finds(0.22) and answer.calls < 100
+}
