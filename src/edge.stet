@@ -21,6 +21,19 @@ pub fn Edge.new(whole: Mesh, index: Size, stretch: Span) -> Edge {
   Edge { index, stretch, own: Mesh.inside(span, whole.records[index].evidence) }
 }
 
+// Follows the stretch into a piece that's just been measured, and takes in that piece's samples.
+pub fn Edge.follow(edit self, whole: Mesh, index: Size) {
+  if @own.cover.range != with_room(@stretch, whole.cover.pieces[index].span) {
+    self = Edge.new(whole, index, @stretch)
+    return
+  }
+
+  @index = index
+  for piece in 0..@own.records.size {
+    @own.absorb(piece, whole.records[index].evidence.within(@own.cover.pieces[piece].span))
+  }
+}
+
 // Returns the stretch, with two more doubles on each side if it has too few to show a slope.
 fn with_room(stretch: Span, piece: Span) -> Span {
   if stretch.grain() <= 0.25 { return stretch }
@@ -61,8 +74,11 @@ pub fn Edge.reading(self, whole: Mesh) -> Reading {
   is_own = not (error < own.error() and known.found.error <= known.found.area.abs())
   (best_area, best_error) = if is_own { (own.area, own.error()) } else { (area, error) }
 
-  // Its own mesh can never do better than the curve.
-  if own.closed_error >= error and (for_curve is not none or not is_own) {
+  // Its own mesh can never do better than the curve. If that mesh couldn't even be split, it may
+  // only have lacked room, or been where the formula overflows, so the piece gets a chance too.
+  has_chance = for_curve is not none
+    and (@own.records.size == 1 or has_paid(known, span, @stretch, head_start))
+  if own.closed_error >= error and (has_chance or not is_own) {
     return @read(best_area, best_error, is_own, for_curve)
   }
 
@@ -153,10 +169,8 @@ pub fn Edge.take_step(
   @own.take_step(step, edit calls, f)
   if calls.count == earlier { return }
 
-  var found = copy @own.records[step.index()].evidence
+  whole.absorb(@index, @own.records[step.index()].evidence)
   if step is :split(_) {
-    found.add(@own.records[@own.records.size - 1].evidence.samples)
+    whole.absorb(@index, @own.records[@own.records.size - 1].evidence)
   }
-
-  whole.absorb(@index, found)
 }

@@ -176,18 +176,17 @@ fn is_evidence(outer: Sample, end: F64) -> Bool {
   if end.is_finite() { outer.value.is_finite() } else { not outer.value.is_nan() }
 }
 
-// Adds values that were found inside a piece for some other purpose, and returns its measurement
-// after that. One that's closer to an end than the piece's probe counts as a probe.
-pub fn absorb(span: Span, found: Evidence, edit evidence: Evidence) -> Measurement {
-  (first, last) = (span.probe(:low).x, span.probe(:high).x)
+// Adds values that were found inside a piece for some other purpose. One that's no further from an
+// end than the piece's probe counts as a probe.
+pub fn absorb(span: Span, found: Evidence, edit evidence: Evidence) {
+  points = sample_points(span) else return
+  (first, last) = (points[0].x, points[rule.sample_count - 1].x)
   evidence.add(
     found.samples.filter(
       each => (each.x > first or is_evidence(each, span.low))
         and (each.x < last or is_evidence(each, span.high))
     )
   )
-
-  reassess(span, evidence)
 }
 
 // Takes one step toward settling a doubt, and returns the piece's measurement after it.
@@ -291,7 +290,7 @@ fn stands_alone(span: Span, suspect: Sample, neighbors: [Sample], evidence: Evid
 }
 
 // Assesses a piece that's been measured, now that its evidence has changed.
-fn reassess(span: Span, evidence: Evidence) -> Measurement {
+pub fn reassess(span: Span, evidence: Evidence) -> Measurement {
   claim if result.doubt is some(doubt) { doubt.is_new(evidence) }
 
   (xs, values) = recall(span, evidence)

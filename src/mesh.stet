@@ -209,12 +209,16 @@ fn Mesh.look_into(edit self, index: Size, doubt: Doubt, edit calls: Calls, f: fn
   @post(index)
 }
 
-// Has a piece that's been measured answer for values that another mesh found inside it.
+// Has a piece answer for values that another mesh found inside it.
 pub fn Mesh.absorb(edit self, index: Size, found: Evidence) {
   require index < @records.size
 
   edit known = @records[index]
-  known.found = measure.absorb(@cover.pieces[index].span, found, edit known.evidence)
+  (span, earlier) = (@cover.pieces[index].span, known.evidence.samples.size)
+  measure.absorb(span, found, edit known.evidence)
+  if not known.is_measured() or known.evidence.samples.size == earlier { return }
+
+  known.found = measure.reassess(span, known.evidence)
   @post(index)
 }
 

@@ -13,7 +13,10 @@ pub fn Portion.empty() -> Portion { Portion { span: Span { low: 0.0, high: 0.0 }
 
 // Turns to the part between two points. An edge that it shares with the last one is kept, which is
 // how a part goes on from where it stopped. The whole's ledger has to be open.
-pub fn Portion.turn_to(edit self, span: Span, whole: Mesh) {
+pub fn Portion.turn_to(edit self, span: Span, whole: Mesh) { @find_edges(span, whole, none) }
+
+// `stale` is a piece that's been measured or split since its edge last saw it.
+fn Portion.find_edges(edit self, span: Span, whole: Mesh, stale: Size?) {
   var edges = List<Edge>()
   for point in [span.low, span.high] {
     if span.low == span.high or not whole.cover.range.surrounds(point) { continue }
@@ -23,10 +26,13 @@ pub fn Portion.turn_to(edit self, span: Span, whole: Mesh) {
     if not piece.surrounds(point) or edges.any(each => each.index == index) { continue }
 
     stretch = Span { low: max(span.low, piece.low), high: min(span.high, piece.high) }
-    edges.push(match @edges.find_where(each => each.stretch == stretch) {
+    var edge = match @edges.find_where(each => each.stretch == stretch) {
       some(at) => @edges.remove(at)
       none => Edge.new(whole, index, stretch)
-    })
+    }
+
+    if edge.index == stale { edge.follow(whole, index) }
+    edges.push(edge)
   }
 
   (@span, @edges) = (span, edges)
@@ -61,11 +67,9 @@ pub fn Portion.make(edit self, move: Move, edit whole: Mesh, edit calls: Calls, 
   match move {
     :in_edge(index, step) => @edges[@position(index)].take_step(step, edit whole, edit calls, f)
     :in_whole(step) => {
+      earlier = calls.count
       whole.take_step(step, edit calls, f)
-
-      // An edge in that piece hasn't seen its new samples, and may now be in one of its halves.
-      @edges.retain(each => each.index != step.index())
-      @turn_to(@span, whole)
+      if calls.count > earlier { @find_edges(@span, whole, step.index()) }
     }
   }
 }

@@ -142,3 +142,12 @@ test "samples that crowd beside zero don't cost a later part a thousand halvings
   answer = integral.part(1e-250, 0.2, usual, plenty, x => 1.0 + x)
   expect answer.finds(0.22) and answer.calls < 100
 }
+
+test "a pole in a narrow part takes few more calls than it does on its own" {
+  at = each(3.1e-100, 3.1e-7, 0.31)
+  (low, high) = (at * 0.99999, at * 1.00002)
+  var integral = Integral.new(0.0, 1.0, [], []), alone = Integral.new(low, high, [], [])
+  expected = alone.refine(usual, plenty, x => 1.0 + at / (x - at).abs())
+  answer = integral.part(low, high, usual, plenty, x => 1.0 + at / (x - at).abs())
+  expect answer.outcome == :stuck and answer.error == infinity and answer.calls < 4 * expected.calls
+}
