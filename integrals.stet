@@ -422,20 +422,42 @@ export fn Integral.resistant_places(self) -> List<Place> {
 
   var places = List<Place>()
   for index in @mesh.cover.in_order() {
-    known = @mesh.records[index]
-    span = @mesh.cover.pieces[index].span
-    reason = known.resistance(span, negligible) else continue
-    if is_false_alarm(known, span, @outcome) { continue }
+    // The latest part may have looked more closely inside the piece.
+    edge = @portion.edges.first_where(each => each.index == index and each.reading(@mesh).is_own)
+    if place_of(@mesh, index, negligible, @outcome) is some(place) {
+      error = if edge is some(inner) {
+        max(place.error, inner.own.estimate().1)
+      } else {
+        place.error
+      }
 
-    if edit places.last() is some(last) and last.high == span.low and last.reason == reason {
-      last.high = span.high
-      last.error += known.found.error
-    } else {
-      places.push(Place { low: span.low, high: span.high, error: known.found.error, reason })
+      add_place(edit places, Place { ..place, error })
+    } else if edge is some(inner) {
+      for piece in inner.own.cover.in_order() {
+        found = place_of(inner.own, piece, negligible, @outcome) else continue
+        add_place(edit places, found)
+      }
     }
   }
 
   places
+}
+
+fn place_of(mesh: Mesh, index: Size, negligible: F64, outcome: Outcome) -> Place? {
+  (known, span) = (mesh.records[index], mesh.cover.pieces[index].span)
+  reason = try known.resistance(span, negligible)
+  if is_false_alarm(known, span, outcome) { return none }
+
+  Place { low: span.low, high: span.high, error: known.found.error, reason }
+}
+
+fn add_place(edit places: List<Place>, place: Place) {
+  if edit places.last() is some(last) and last.high == place.low and last.reason == place.reason {
+    last.high = place.high
+    last.error += place.error
+  } else {
+    places.push(place)
+  }
 }
 
 // Returns whether a piece's error says nothing against the function, after a run that ended so.
