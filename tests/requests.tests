@@ -1,0 +1,286 @@
+// Parts and quantiles of drawn functions, among other runs on the same integral.
+
+import random { Rng }
+import /integrals { Integral, Outcome, Side, Tolerance }
+import ./subjects { Flaw, Kind, Subject, magnitude }
+
+const infinity = F64.infinity()
+const usual = Tolerance { absolute: 0.0, relative: 1e-8 }
+const plenty = 100_000
+
+type Request = whole | between(F64, F64) | share(F64, Side)
+
+// A part's area and error, or a quantile's point and bounds.
+data Reply { outcome: Outcome, numbers: List<F64>, calls: Int }
+
+fn ask(
+  edit integral: Integral,
+  request: Request,
+  tolerance: Tolerance,
+  budget: Int,
+  f: fn(F64) -> F64,
+) -> Reply {
+  answer = match request {
+    :whole => integral.refine(tolerance, budget, f)
+    :between(low, high) => integral.part(low, high, tolerance, budget, f)
+    :share(share, side) => {
+      found = integral.quantile(share, side, tolerance, budget, f)
+      numbers: List<F64> = [found.low, found.point, found.high]
+      return Reply { outcome: found.outcome, numbers, calls: found.calls }
+    }
+  }
+
+  Reply { outcome: answer.outcome, numbers: [answer.area, answer.error], calls: answer.calls }
+}
+
+// Returns a point that may be very near to an end or a feature.
+fn draw_point(subject: Subject, edit rng: Rng) -> F64 {
+  mark = [subject.low, subject.high, subject.center, subject.flaw_at, rng.float()][rng.below(5)]
+  offset = magnitude(if rng.chance(0.5) { -2.0 } else { -17.0 }, 0.0, edit rng)
+  if not mark.is_finite() { return mark.sign() / offset }
+
+  if rng.chance(0.5) { mark + offset } else { mark - offset }
+}
+
+fn draw_request(subject: Subject, edit rng: Rng) -> Request {
+  (a, b) = (draw_point(subject, edit rng), draw_point(subject, edit rng))
+  match rng.below(5) {
+    0 => :whole
+    1 => :share(0.999 * magnitude(-12.0, 0.0, edit rng), Side.all[rng.below(2)])
+    2 => :share(0.001 + 0.998 * rng.float(), Side.all[rng.below(2)])
+    else => :between(min(a, b), max(a, b))
+  }
+}
+
+// Returns a function whose height is positive, and an integral of it that's had a few runs.
+fn draw_history(kind: Kind, flaw: Flaw, edit rng: Rng) -> (Subject, Integral) {
+  drawn = Subject.draw(kind, flaw, edit rng)
+  subject = Subject { ..drawn, height: drawn.height.abs() }
+  var integral = Integral.new(subject.low, subject.high, [], subject.singular())
+  for _ in 0..rng.below(4) {
+    request = draw_request(subject, edit rng)
+    _ = ask(edit integral, request, usual, rng.below(1000), x => subject.at(x))
+  }
+
+  (subject, integral)
+}
+
+test "runs that share a budget make the calls of one run, and end as it does" (
+  kind: Kind,
+  flaw: Flaw,
+  seed: u64,
+) {
+  expect_same_as_one_run(kind, flaw, seed)
+}
+
+test "so do those of every kind of function, with every flaw" {
+  expect_same_as_one_run(each(Kind.all), each(Flaw.all), each(1, 2))
+}
+
+fn expect_same_as_one_run(kind: Kind, flaw: Flaw, seed: u64) {
+  var rng = random.new(seed)
+  (subject, earlier) = draw_history(kind, flaw, edit rng)
+  (request, budget) = (draw_request(subject, edit rng), rng.between(100, 3000))
+  tolerance = Tolerance { absolute: 0.0, relative: magnitude(-16.0, -4.0, edit rng) }
+
+  var once = copy earlier, often = copy earlier, points = List<F64>()
+  expected = ask(edit once, request, tolerance, budget, x => {
+    expect subject.low < x < subject.high and not subject.singular().has(x)
+    points.push(x)
+    subject.at(x)
+  })
+
+  expect expected.calls == points.size <= budget
+
+  var calls = 0
+  for left in reverse 0..100 {
+    most = if left == 0 {
+      budget
+    } else {
+      rng.below(if rng.chance(0.5) { 3 } else { 100 })
+    }
+
+    reply = ask(edit often, request, tolerance, min(most, budget - calls), x => {
+      expect points.get(calls) == x
+      calls += 1
+      subject.at(x)
+    })
+
+    if left == 0 { expect Reply { ..reply, calls } == expected }
+  }
+
+  expect often.running_totals() == once.running_totals()
+  expect often.resistant_places() == once.resistant_places()
+  if expected.outcome != :out_of_calls {
+    expect ask(edit once, request, tolerance, plenty, _ => panic("called"))
+      == Reply { ..expected, calls: 0 }
+  }
+}
+
+test "after stuck, the infinite errors that a run was about are listed" (
+  kind: Kind,
+  flaw: Flaw,
+  seed: u64,
+) {
+  var rng = random.new(seed)
+  (subject, earlier) = draw_history(kind, flaw, edit rng)
+  request = draw_request(subject, edit rng)
+  var integral = earlier
+  reply = ask(edit integral, request, usual, 10_000, x => subject.at(x))
+  if reply.outcome != :stuck { return }
+
+  places = integral.resistant_places()
+  for index in 1..places.size { expect places[index - 1].high <= places[index].low }
+
+  (low, high) = if request is :between(from, to) { (from, to) } else { (-infinity, infinity) }
+  for row in integral.running_totals() {
+    if row.error == infinity and low <= row.low and row.high <= high {
+      expect places.any(place => place.low <= row.low and row.high <= place.high)
+    }
+  }
+
+  if request is :between(_, _) and reply.numbers[1] == infinity {
+    expect places.any(place => place.low < high and low < place.high and place.error == infinity)
+  }
+}
+
+// What's wrong with the function up to the very end of a part, on its outside.
+type Trouble = not_a_number | vast | pole | noise | fast_wave | narrow_peaks
+
+fn Trouble.at(self, x: F64, distance: F64) -> F64 {
+  match self {
+    :not_a_number => F64.nan()
+    :vast => 1e200
+    :pole => 1.0 / distance
+    :noise => (1e17 * x).sin()
+    :fast_wave => (1e6 * x).sin()
+    :narrow_peaks => (1e4 * x).sin().powi(200)
+  }
+}
+
+test "a flaw that's just outside a part neither stops it nor uses up its budget" (
+  trouble: Trouble,
+  seed: u64,
+) {
+  var rng = random.new(seed)
+  (end, speed) = (0.05 + 0.9 * rng.float(), magnitude(0.0, 2.0, edit rng))
+  (low, high) = if rng.chance(0.5) { (0.0, end) } else { (end, 1.0) }
+  truth = 2.0 * (high - low) + ((speed * high).sin() - (speed * low).sin()) / speed
+
+  var integral = Integral.new(0.0, 1.0, [], [])
+  for request in [Request.whole, :between(low, high)] {
+    budget = if request != :whole { plenty } else if rng.chance(0.5) { 0 } else { rng.below(5000) }
+    reply = ask(edit integral, request, usual, budget, x => {
+      if low <= x <= high { 2.0 + (speed * x).cos() } else { trouble.at(x, (x - end).abs()) }
+    })
+
+    if request == :whole { continue }
+
+    expect reply.outcome == :converged and reply.calls < 1000
+    expect reply.numbers[0].is_near(truth, reply.numbers[1] + 1e-15)
+  }
+}
+
+// It's 1, but for a box that the whole's first calls miss.
+fn boxed(height: F64, x: F64) -> F64 {
+  if 0.31 < x < 0.3101 { height } else { 1.0 }
+}
+
+test "what a part finds, the whole, a wider part and a quantile all have to answer for" {
+  height = each(10_001.0, 1.5, F64.nan(), infinity)
+  var integral = Integral.new(0.0, 1.0, [], [])
+  if each(true, false) {
+    expect integral.refine(usual, plenty, x => boxed(height, x)).calls == 23
+  }
+
+  _ = integral.part(0.3099, 0.3102, usual, each(46, plenty), x => boxed(height, x))
+
+  extra = (height - 1.0) * (0.3101 - 0.31)
+  last = integral.running_totals().last() else panic("there's a row")
+  expect last.running_error == infinity
+    or last.running_area.is_near(1.0 + extra, last.running_error)
+
+  (request, truth) = each(
+    (Request.whole, 1.0 + extra),
+    (Request.between(0.1, 0.6), 0.5 + extra),
+    (Request.share(0.1, :above), 1.0 - 0.1 * (1.0 + extra)),
+  )
+  reply = ask(
+    edit integral,
+    request,
+    Tolerance { ..usual, relative: 1e-6 },
+    plenty,
+    x => boxed(height, x),
+  )
+  expect reply.outcome == if height.is_finite() { :converged } else { :stuck }
+  if height.is_finite() { expect reply.numbers[0].is_near(truth, 2e-6 * truth) }
+}
+
+test "a part has to answer for what the whole found, though its own calls miss it" {
+  // The whole's middle node is at 0.5, and a piece that's settled had this bump in its rounding.
+  height = each(1e-30, 1.0)
+  var integral = Integral.new(0.0, 1.0, [0.9], [])
+  for request in [Request.whole, :between(0.1, 0.85)] {
+    reply = ask(edit integral, request, Tolerance { ..usual, relative: 1e-4 }, plenty, x => {
+      if x > 0.9 { 1.0 } else if x.is_near(0.45, 1e-5) { 2.0 * height } else { height }
+    })
+
+    if request != :whole {
+      expect reply.numbers[0].is_near(0.75002 * height, reply.numbers[1])
+    }
+  }
+}
+
+test "a peak at a part's end is found, as it is at a corner" {
+  var integral = Integral.new(-infinity, infinity, [], [])
+  expect integral.refine(usual, plenty, x => (-(x - 1000.0).powi(2)).exp()).outcome == :only_zeros
+
+  half = integral.part(-infinity, 1000.0, usual, plenty, x => (-(x - 1000.0).powi(2)).exp())
+  whole = integral.refine(usual, plenty, x => (-(x - 1000.0).powi(2)).exp())
+  expect half.outcome == :converged and half.area.is_near(0.886226925452758, half.error + 1e-15)
+  expect whole.outcome == :converged and whole.area.is_near(1.772453850905516, whole.error + 1e-15)
+}
+
+test "a part only measures the pieces that it touches" {
+  var integral = Integral.new(0.0, 10_000.0, List.filled_by(10_000, index => F64(index)), [])
+  answer = integral.part(5000.5, 5003.0, usual, plenty, x => x.floor())
+  expect answer.outcome == :converged and answer.calls == 4 * 23
+  expect answer.area.is_near(2500.0 + 5001.0 + 5002.0, answer.error)
+}
+
+test "each run builds on the ones before it" {
+  var integral = Integral.new(0.0, 1.0, [], []), untouched = copy integral
+  alone = untouched.refine(usual, plenty, x => 2.0 + (1000.0 * x).cos()).calls
+  requests = [
+    Request.between(0.01, 0.4),
+    :between(0.4, 0.99),
+    :whole,
+    :between(0.01, 0.4),
+    :share(0.3, :below),
+  ]
+  for index, request in requests {
+    reply = ask(edit integral, request, usual, plenty, x => 2.0 + (1000.0 * x).cos())
+    expect reply.outcome == :converged and reply.calls < if index < 2 { alone } else { alone / 10 }
+  }
+}
+
+test "a quantile isn't stuck at a tolerance that it goes on to meet" (kind: Kind, seed: u64) {
+  var rng = random.new(seed)
+  (subject, earlier) = draw_history(kind, :flawless, edit rng)
+  (share, side) = (0.999 * magnitude(-8.0, 0.0, edit rng), Side.all[rng.below(2)])
+  var integral = earlier, exact = copy integral
+  best =
+    exact.quantile(share, side, Tolerance { ..usual, relative: 0.0 }, 20_000, x => subject.at(x))
+  if best.outcome != :stuck or best.high - best.low == subject.high - subject.low { return }
+
+  // As its bounds were about as close as the errors allow, a tenth of that is out of reach.
+  reach = max(best.point - best.low, best.high - best.point)
+  for (absolute, outcome) in [(reach, Outcome.converged), (reach / 10.0, Outcome.stuck)] {
+    // Splitting around a cusp can raise its error tenfold, so an earlier stage may have done
+    // better.
+    if outcome == :stuck and kind == :unnamed_cusp { continue }
+
+    tolerance = Tolerance { absolute, relative: 0.0 }
+    expect integral.quantile(share, side, tolerance, plenty, x => subject.at(x)).outcome == outcome
+  }
+}
