@@ -34,14 +34,17 @@ pub fn Edge.follow(edit self, whole: Mesh, index: Size) {
   }
 }
 
-// Returns the stretch, with two more doubles on each side if it has too few to show a slope.
+// Returns the stretch, widened if need be to have two doubles inside, which it takes to show a
+// slope.
 fn with_room(stretch: Span, piece: Span) -> Span {
-  if stretch.grain() <= 0.25 { return stretch }
+  var span = stretch
+  for _ in 0..2 {
+    if span.interior() is some((first, last)) and first < last { break }
 
-  Span {
-    low: stretch.low.nextafter(piece.low).nextafter(piece.low),
-    high: stretch.high.nextafter(piece.high).nextafter(piece.high),
+    span = Span { low: span.low.nextafter(piece.low), high: span.high.nextafter(piece.high) }
   }
+
+  span
 }
 
 // A step in the whole's mesh, or in that of the edge which is in some piece.

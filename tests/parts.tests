@@ -192,3 +192,10 @@ test "a part and a quantile each count as the latest run for the places" {
     expect integral.resistant_places().is_empty() == (tolerance == usual)
   }
 }
+
+test "a flaw doesn't stop a part that only has a few doubles of the piece that it's in" {
+  start = 0.5 - F64(each(2..12)) * F64.epsilon() / 4.0
+  var integral = Integral.new(0.0, 1.0, [], [])
+  _ = integral.refine(usual, plenty, x => (x - start).sqrt())
+  expect integral.part(start, 1.0, usual, plenty, x => (x - start).sqrt()).finds(0.5.pow(1.5) / 1.5)
+}
