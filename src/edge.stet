@@ -18,7 +18,9 @@ pub type Edge { pub readonly index: Size, pub readonly stretch: Span, pub readon
 
 pub fn Edge.new(whole: Mesh, index: Size, stretch: Span) -> Edge {
   span = with_room(stretch, whole.cover.pieces[index].span)
-  Edge { index, stretch, own: Mesh.inside(span, whole.records[index].evidence) }
+  var own = Mesh.inside(span, whole.records[index].evidence)
+  own.open_ledger()
+  Edge { index, stretch, own }
 }
 
 // Follows the stretch into a piece that's just been measured, and takes in that piece's samples.
@@ -77,10 +79,11 @@ pub fn Edge.reading(self, whole: Mesh) -> Reading {
   is_own = not (error < own.error() and known.found.error <= known.found.area.abs())
   (best_area, best_error) = if is_own { (own.area, own.error()) } else { (area, error) }
 
-  // Its own mesh can never do better than the curve. If that mesh couldn't even be split, it may
-  // only have lacked room, or been where the formula overflows, so the piece gets a chance too.
-  has_chance = for_curve is not none
-    and (@own.records.size == 1 or has_paid(known, span, @stretch, head_start))
+  // If its own mesh can never do better than the curve, the piece gets a chance, since that mesh
+  // may only have been where a formula overflows. But a flaw that it's pinned down isn't sought
+  // again.
+  is_pinned = not error.is_finite() and @own.records.size > 1
+  has_chance = for_curve is not none and not is_pinned
   if own.closed_error >= error and (has_chance or not is_own) {
     return @read(best_area, best_error, is_own, for_curve)
   }
@@ -100,7 +103,8 @@ fn Edge.read(self, area: F64, error: F64, is_own: Bool, move: Move?) -> Reading 
 
 // A mesh that was given room has more area than the stretch, and is off center by a double or so.
 fn Edge.own_sums(self) -> Sums {
-  (total, span) = (@own.tally.total(), @own.cover.range)
+  span = @own.cover.range
+  total = @own.ledger.within(span)
   if span == @stretch { return total }
 
   Sums {

@@ -176,18 +176,26 @@ fn is_evidence(outer: Sample, end: F64) -> Bool {
   if end.is_finite() { outer.value.is_finite() } else { not outer.value.is_nan() }
 }
 
-// Adds values that were found inside a piece for some other purpose. One that's no further from an
-// end than the piece's probe counts as a probe.
+// Adds values that were found inside a piece for some other purpose.
 pub fn absorb(span: Span, found: Evidence, edit evidence: Evidence) {
   points = sample_points(span) else return
   (first, last) = (points[0].x, points[rule.sample_count - 1].x)
   evidence.add(
     found.samples.filter(
-      each => (each.x > first or is_evidence(each, span.low))
-        and (each.x < last or is_evidence(each, span.high))
+      each => (each.x > first or counts_beyond_probe(each, span.low))
+        and (each.x < last or counts_beyond_probe(each, span.high))
     )
   )
 }
+
+// Such a value is treated as a probe's is. One that has all but overflowed at a finite end is
+// ignored too, since the power law that accounts for it may overflow there.
+fn counts_beyond_probe(outer: Sample, end: F64) -> Bool {
+  is_evidence(outer, end) and not (end.is_finite() and outer.value.abs() > vast)
+}
+
+// A few more splits, or a sum, may take a value as large as this past the largest double.
+const vast = 1e300
 
 // Takes one step toward settling a doubt, and returns the piece's measurement after it.
 pub fn look_into(
@@ -416,7 +424,7 @@ fn fit_curve(span: Span, xs: Values, take values: Values) -> Curve fails Finding
   if not values.any(value => value.is_finite()) { fail :undefined }
 
   // Sums of values near the largest double would overflow, however narrow the piece became.
-  unit = if values.any(value => value.abs() > 1e300) { 65536.0 } else { 1.0 }
+  unit = if values.any(value => value.abs() > vast) { 65536.0 } else { 1.0 }
   for edit value in values { value /= unit }
 
   estimate = rule.estimate(values, span.grain() / 2.0)

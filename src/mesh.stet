@@ -241,5 +241,8 @@ pub fn Mesh.open_ledger(edit self) {
 
 fn Mesh.enter(edit self, index: Size) {
   (known, span) = (@records[index], @cover.pieces[index].span)
-  @ledger.put(index, span, Sums.of(index, known.found.area, known.found.error, known.is_open(span)))
+
+  // A part or a quantile may ask far more of a piece than the whole does, and mustn't spoil it.
+  is_open = known.is_open(span) and not known.may_overflow(span)
+  @ledger.put(index, span, Sums.of(index, known.found.area, known.found.error, is_open))
 }

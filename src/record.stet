@@ -39,11 +39,20 @@ fn Record.has_halves(self, span: Span) -> Bool {
 // that's left without the power law, or the function is about to overflow.
 pub fn Record.can_narrow(self, span: Span) -> Bool {
   if @found.finding is :not_measured | :undefined or not @has_halves(span) { return false }
-  curve = @curve(span) else return true
+  if @may_overflow(span) { return false }
 
-  not curve.has_pole()
-    or (@found.error > span.grain() * @found.area.abs()
-      and not (@found.finding == :settled and curve.unit > 1.0))
+  law = @curve(span)?.law else return true
+  law.power >= 0.0 or @found.error > span.grain() / 2.0 * (1.0 + law.power) * @found.area.abs()
+}
+
+// Returns whether a few more splits toward a pole may make the function overflow, and a finite
+// error infinite. In a wider piece that isn't settled, vast values may only be the function's
+// scale.
+pub fn Record.may_overflow(self, span: Span) -> Bool {
+  (span.scale() < 1e-60 or @found.finding == :settled)
+    and @curve(span) is some(curve)
+    and curve.has_pole()
+    and curve.unit > 1.0
 }
 
 // Returns whether the function grows without limit toward an end, or splitting may yet show that.
