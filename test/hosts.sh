@@ -25,5 +25,8 @@ diff hosts/c/demo.expected dist/demo.txt
 compile accuracy
 dist/accuracy
 
+compile requests
+dist/requests
+
 compile tests
 dist/tests
