@@ -72,6 +72,7 @@ static double zero(void *context, double x) { return (void)context, (void)x, 0; 
 // A caller may have stored the outcomes' numbers.
 static void test_outcomes(void) {
   EXPECT(integrals_Outcome_converged == 0 && integrals_Outcome_out_of_calls == 1 && integrals_Outcome_stuck == 2);
+  EXPECT(integrals_Outcome_only_zeros == 3 && integrals_Problem_bad_budget == 3);
 
   integrals_Integral integral = integrals_Integral_new(0, 1, no_points, no_points).ok;
   integrals_Answer answer = integrals_Integral_refine(&integral, &tight, 100, zero, NULL).ok;
@@ -126,6 +127,42 @@ static void test_hostile_functions_on_odd_ranges(void) {
   }
 }
 
+static void test_parts_and_quantiles_of_hostile_functions(int count) {
+  for (int i = 0; i < count; i++) {
+    double a = odd_number(), b = odd_number(), corners[] = {odd_number(), odd_number()};
+    Watch watch = {.low = fmin(a, b), .high = fmax(a, b), .level = fabs(odd_number()), .kind = i % 5};
+    for (int j = 0; j < 3; j++) watch.singular[j] = odd_number();
+    integrals_Integral integral = integrals_Integral_new(watch.low, watch.high,
+        (integrals_F64Slice){corners, 2}, (integrals_F64Slice){watch.singular, 3}).ok;
+
+    for (int run = 0; run < 4; run++) {
+      int64_t budget = lrand48() % 2000;
+      watch.calls = 0;
+      if (lrand48() % 2) {
+        a = odd_number(), b = odd_number();
+        integrals_Answer part =
+            integrals_Integral_part(&integral, fmin(a, b), fmax(a, b), &tight, budget, hostile, &watch).ok;
+        EXPECT(part.calls == watch.calls && watch.calls <= budget && part.error >= 0);
+
+        integrals_PlaceList places = integrals_Integral_resistant_places(&integral);
+        bool is_unknown = part.outcome == integrals_Outcome_stuck && isinf(part.error);
+        EXPECT(!is_unknown || !isfinite(part.area) || places.size > 0);
+        integrals_drop_PlaceList(&places);
+      } else {
+        double shares[] = {DBL_TRUE_MIN, 1e-160, 0.3, 0.5, nextafter(1, 0)};
+        integrals_Quantile found = integrals_Integral_quantile(&integral, shares[lrand48() % 5], lrand48() % 2,
+                                                               &tight, budget, hostile, &watch).ok;
+        EXPECT(found.calls == watch.calls && watch.calls <= budget);
+        EXPECT(watch.low <= found.low && found.low <= found.point);
+        EXPECT(found.point <= found.high && found.high <= watch.high);
+      }
+    }
+
+    check_table(&integral, watch.low, watch.high, integrals_Integral_refine(&integral, &tight, 0, hostile, &watch).ok);
+    integrals_drop_Integral(&integral);
+  }
+}
+
 static double stairs(void *context, double x) { return (void)context, floor(x); }
 static double fast_wave(void *context, double x) { return (void)context, 2 + sin(1e12 * x); }
 
@@ -139,6 +176,18 @@ static void test_many_corners(void) {
   EXPECT(answer.outcome == integrals_Outcome_converged && answer.calls == count * integrals_calls_per_step / 2);
   EXPECT(fabs(answer.area - (count - 1.0) * count / 2) <= answer.error);
   check_table(&integral, 0, count, answer);
+
+  // Neither of these may visit every piece.
+  for (int i = 1; i < 10000; i++) {
+    answer = integrals_Integral_part(&integral, i - 0.5, count, &tight, 100, stairs, NULL).ok;
+    double area = (count - 1.0) * count / 2 - (i - 1.0) * (i - 1.0) / 2;
+    EXPECT(answer.outcome == integrals_Outcome_converged && fabs(answer.area - area) <= answer.error);
+
+    double share = (i - 1.0) * i / 2 / ((count - 1.0) * count / 2);
+    if (i == 1) continue;
+    integrals_Quantile found = integrals_Integral_quantile(&integral, share, integrals_Side_below, &tight, 100, stairs, NULL).ok;
+    EXPECT(found.outcome == integrals_Outcome_converged && found.low <= i && i <= found.high);
+  }
   integrals_drop_Integral(&integral);
 }
 
@@ -151,13 +200,42 @@ static void test_a_large_budget(int64_t budget) {
   integrals_drop_Integral(&integral);
 }
 
+static void test_a_part_and_a_quantile_on_a_large_budget(int64_t budget) {
+  integrals_Integral integral = integrals_Integral_new(0, 1, no_points, no_points).ok;
+  integrals_Answer part = integrals_Integral_part(&integral, 0.3, 0.7, &tight, budget, fast_wave, NULL).ok;
+  EXPECT(part.outcome == integrals_Outcome_out_of_calls && fabs(part.area - 0.8) <= part.error);
+
+  integrals_Quantile found = integrals_Integral_quantile(&integral, 0.3, integrals_Side_below, &tight, budget, fast_wave, NULL).ok;
+  EXPECT(found.outcome == integrals_Outcome_out_of_calls && found.low <= 0.3 && 0.3 <= found.high);
+  integrals_drop_Integral(&integral);
+}
+
+// Were they all to stay in one piece, this would take minutes.
+static void test_many_parts(void) {
+  enum { count = 30000 };
+  double zero = 0, total = 0;
+  integrals_Integral integral = integrals_Integral_new(0, 1, no_points, no_points).ok;
+  for (int i = 0; i < count; i++) {
+    integrals_Answer bin = integrals_Integral_part(&integral, (double)i / count, (i + 1.0) / count, &tight, 1000, bell, &zero).ok;
+    EXPECT(bin.outcome == integrals_Outcome_converged);
+    total += bin.area;
+  }
+  EXPECT(fabs(total - sqrt(M_PI) / 2 * erf(1)) < 1e-10);
+  integrals_drop_Integral(&integral);
+}
+
 int main(int argc, char **argv) {
   srand48(1);
   test_nested_integrals_on_several_threads();
   test_refusals();
   test_outcomes();
   test_hostile_functions_on_odd_ranges();
+  test_parts_and_quantiles_of_hostile_functions(5000);
   test_many_corners();
-  test_a_large_budget(argc > 1 ? atoll(argv[1]) : 10000000);
+  test_many_parts();
+
+  int64_t budget = argc > 1 ? atoll(argv[1]) : 10000000;
+  test_a_large_budget(budget);
+  test_a_part_and_a_quantile_on_a_large_budget(budget / 10);
   puts("The C tests passed.");
 }
