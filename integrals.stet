@@ -2,6 +2,7 @@
 
 pub module
 
+import ./src/caller { Caller }
 import ./src/measure { Calls, Seen }
 import ./src/mesh { Mesh, Step, idle_steps }
 import ./src/portion { Portion }
@@ -148,7 +149,7 @@ export fn Integral.refine(edit self, tolerance: Tolerance, budget: Int, f: fn(F6
 
   // **Outcome.** Running out of calls is never reported as being stuck.
   claim if succeeds and result.outcome == :stuck { @mesh.next_step(tolerance) is none }
-  claim if succeeds { @outcome == result.outcome }
+  claim if succeeds { @outcome == result.outcome and result.outcome != :negative }
   claim if succeeds and result.outcome is :stuck | :out_of_calls {
     (result.outcome == :stuck) == @is_beyond_help(tolerance)
   }
@@ -178,6 +179,7 @@ export fn Integral.refine(edit self, tolerance: Tolerance, budget: Int, f: fn(F6
     // Every call is counted, and a step is only taken if all of its calls fit.
     invariant calls.count == measure.call.calls.size and calls.count <= budget
     invariant calls.follows((old self).no_calls())
+    invariant Caller.function.calls.size <= measure.call.calls.size  // For proved.stet.
     decreases (budget - calls.count, idle_steps(@mesh.records))
 
     (area, error) = @mesh.estimate()
@@ -251,6 +253,36 @@ export fn Integral.part(
   budget: Int,
   f: fn(F64) -> F64,
 ) -> Answer fails Problem {
+  claim succeeds
+    == (low <= high and tolerance.absolute >= 0.0 and tolerance.relative >= 0.0 and budget >= 0)
+  claim if fails { identical(self, old self) and measure.call never called }
+  claim identical(@mesh.singular, old @mesh.singular)
+    and identical(@mesh.cover.range, old @mesh.cover.range)
+  claim @remembers(old self)
+
+  // **Singular points.**
+  claim before measure.call(x, _) {
+    old @mesh.cover.range.low < x < old @mesh.cover.range.high and not (old @mesh.singular).has(x)
+  }
+
+  // **Budget.**
+  claim if succeeds {
+    result.calls == measure.call.calls.size and result.calls <= budget
+  }
+
+  claim if succeeds and result.outcome == :out_of_calls { budget - result.calls < calls_per_step }
+
+  // **Outcome.**
+  claim if succeeds { @outcome == result.outcome }
+  claim if succeeds { result.outcome != :negative }
+  claim if succeeds {
+    (result.outcome is :converged | :only_zeros) == meets(tolerance, result.area, result.error)
+  }
+
+  claim if succeeds and result.outcome is :converged | :only_zeros {
+    (result.outcome == :only_zeros) == (@seen == :only_zeros)
+  }
+
   if low.is_nan() or high.is_nan() { fail :bad_point }
   if low > high { fail :bad_range }
   var calls = @begin_run(tolerance, budget)
@@ -258,17 +290,23 @@ export fn Integral.part(
   @mesh.open_ledger()
   @portion.turn_to(Span { low, high }, @mesh)
   loop {
+    invariant calls.count == measure.call.calls.size and calls.count <= budget
+    invariant calls.follows((old self).no_calls())
+
     (total, next) = @portion.plan(@mesh, tolerance)
     (area, error) =
       (total.area, if total.area.is_finite() { total.error() } else { F64.infinity() })
     if tolerance.accepts(area, error) { return @end_run(success(calls), area, error, calls) }
 
-    move = next else return @end_run(:stuck, area, error, calls)
-    if @portion.cost(move, @mesh) > budget - calls.count {
+    action = next else return @end_run(:stuck, area, error, calls)
+    if @portion.cost(action, @mesh) > budget - calls.count {
       return @end_run(:out_of_calls, area, error, calls)
     }
 
-    @portion.make(move, edit @mesh, edit calls, f)
+    // So by the claim on `act`, each step makes a call or leaves fewer that can be taken without
+    // one.
+    prove @portion.is_due(action, @mesh)
+    @portion.act(action, edit @mesh, edit calls, f)
   }
 }
 
@@ -282,6 +320,51 @@ export fn Integral.quantile(
   budget: Int,
   f: fn(F64) -> F64,
 ) -> Quantile fails Problem {
+  claim succeeds
+    == (0.0 < share < 1.0
+      and tolerance.absolute >= 0.0
+      and tolerance.relative >= 0.0
+      and budget >= 0)
+  claim if fails { identical(self, old self) and measure.call never called }
+  claim identical(@mesh.singular, old @mesh.singular)
+    and identical(@mesh.cover.range, old @mesh.cover.range)
+  claim @remembers(old self)
+
+  // **Singular points.**
+  claim before measure.call(x, _) {
+    old @mesh.cover.range.low < x < old @mesh.cover.range.high and not (old @mesh.singular).has(x)
+  }
+
+  // **Budget.**
+  claim if succeeds {
+    result.calls == measure.call.calls.size and result.calls <= budget
+  }
+
+  claim if succeeds and result.outcome == :out_of_calls { budget - result.calls < calls_per_step }
+
+  // **Outcome.**
+  claim if succeeds { @outcome == result.outcome }
+  claim if succeeds and result.outcome == :converged {
+    meets(tolerance, result.point, result.point - result.low)
+      and meets(tolerance, result.point, result.high - result.point)
+  }
+
+  claim if succeeds { (result.outcome == :negative) == @has_negative }
+  claim if old @has_negative { measure.call never called }
+  claim if succeeds and result.outcome is :converged | :only_zeros {
+    (result.outcome == :only_zeros) == (@seen == :only_zeros) and @mesh.estimate().1.is_finite()
+  }
+
+  // **Bounds.**
+  claim if succeeds {
+    @mesh.cover.range.low <= result.low <= result.point <= result.high <= @mesh.cover.range.high
+  }
+
+  claim if succeeds
+      and (result.outcome is :negative | :only_zeros or not @mesh.estimate().1.is_finite()) {
+    result.low == @mesh.cover.range.low and result.high == @mesh.cover.range.high
+  }
+
   if not 0.0 < share < 1.0 { fail :bad_share }
   var calls = @begin_run(tolerance, budget)
 
@@ -293,6 +376,12 @@ export fn Integral.quantile(
   @portion = Portion.empty()
   @mesh.open_ledger()
   loop {
+    invariant calls.count == measure.call.calls.size and calls.count <= budget
+    invariant calls.follows((old self).no_calls())
+    invariant Caller.function.calls.size <= measure.call.calls.size  // For proved.stet.
+    invariant not old @has_negative or calls.count == 0
+    decreases (budget - calls.count, idle_steps(@mesh.records))
+
     (bracket, next) = plan_quantile(@mesh, weights, tolerance, calls)
     step = match next {
       :stop(outcome) => return @end_quantile(outcome, bracket, calls)
@@ -318,6 +407,9 @@ fn plan_quantile(
   tolerance: Tolerance,
   calls: Calls,
 ) -> (Bracket, Next) {
+  claim result.0.is_within(mesh.cover.range)
+  claim if result.1 is :go_on(step) { step.is_due(mesh.records) }
+
   ends = Bracket.across(mesh.cover.range)
   if calls.has_negative { return (ends, :stop(:negative)) }
   if not mesh.estimate().1.is_finite() {

@@ -8,17 +8,19 @@
 //   it finds is handed to the piece, which has to answer for it.
 
 import ./measure { Calls }
-import ./mesh { Mesh, Step, calls_per_step }
+import ./mesh { Mesh, Step, calls_per_step, idle_steps }
 import ./record { Record }
 import ./span { End, Span }
 import ./tally { Candidate, Sums }
 
 // `index` is the piece's, in the whole's mesh.
 pub type Edge { pub readonly index: Size, pub readonly stretch: Span, pub readonly own: Mesh }
+  where stretch.low < stretch.high
 
 pub fn Edge.new(whole: Mesh, index: Size, stretch: Span) -> Edge {
   span = with_room(stretch, whole.cover.pieces[index].span)
-  var own = Mesh.inside(span, whole.records[index].evidence)
+  var own = Mesh.new(span, [], [])
+  own.absorb(0, whole.records[index].evidence)
   own.open_ledger()
   Edge { index, stretch, own }
 }
@@ -31,9 +33,7 @@ pub fn Edge.follow(edit self, whole: Mesh, index: Size) {
   }
 
   @index = index
-  for piece in 0..@own.records.size {
-    @own.absorb(piece, whole.records[index].evidence.within(@own.cover.pieces[piece].span))
-  }
+  for piece in 0..@own.records.size { @own.absorb(piece, whole.records[index].evidence) }
 }
 
 // Returns the stretch, widened if need be to have two doubles inside, which it takes to show a
@@ -49,13 +49,16 @@ fn with_room(stretch: Span, piece: Span) -> Span {
   span
 }
 
-// A step in the whole's mesh, or in that of the edge which is in some piece.
-pub type Move = in_whole(Step) | in_edge(Size, Step)
+// A step in the whole's mesh, or in the edge's own.
+pub type Move = in_whole(Step) | in_own(Step)
 
 // An edge's estimate, whether that's from its own mesh, and what would improve it.
 pub data Reading { sums: Sums, is_own: Bool, move: Move? }
 
 pub fn Edge.reading(self, whole: Mesh) -> Reading {
+  claim if result.move is some(:in_whole(step)) { step.is_due(whole.records) }
+  claim if result.move is some(:in_own(step)) { step.is_due(@own.records) }
+
   (known, span) = (whole.records[@index], whole.cover.pieces[@index].span)
   area = known.curve(span).map(curve => curve.area_over(span, @stretch)) else 0.0
   error = known.stretch_error()
@@ -70,7 +73,7 @@ pub fn Edge.reading(self, whole: Mesh) -> Reading {
   if @is_in_pole(known, span) { return @read(area, error, false, for_curve) }
 
   if @own.waiting == 0 {
-    move = if is_crowded(known, span) { halve } else { Move.in_edge(@index, :measure(0)) }
+    move = if is_crowded(known, span) { halve } else { Move.in_own(@own.step_for(0)) }
     return @read(area, if @is_probed(known, span) { error } else { F64.infinity() }, false, move)
   }
 
@@ -91,7 +94,7 @@ pub fn Edge.reading(self, whole: Mesh) -> Reading {
   worst = own.worst else return @read(best_area, best_error, is_own, none)
   step = @own.step_for(worst.index)
   is_halving = (step is :split(_) or not is_own) and has_paid(known, span, @stretch, head_start)
-  move = if is_halving { halve } else { Move.in_edge(@index, step) }
+  move = if is_halving { halve } else { Move.in_own(step) }
   if not is_own { return @read(area, error, false, move) }
 
   Reading { sums: Sums { ..own, worst: Candidate { ..worst, index: @index } }, is_own, move }
@@ -172,9 +175,26 @@ pub fn Edge.take_step(
   edit calls: Calls,
   f: fn(F64) -> F64,
 ) {
+  // This is what keeps it from the singular points, which its own mesh isn't told of.
+  require @index < whole.cover.pieces.size
+  require whole.cover.pieces[@index].span.low <= @own.cover.range.low
+  require @own.cover.range.high <= whole.cover.pieces[@index].span.high
+
+  claim identical(whole.singular, old whole.singular) and identical(whole.cover, old whole.cover)
+  claim before measure.call(x, _) { (old whole).allows(x) }
+  claim measure.call.calls.size <= (old @own).cost(step) and calls.follows(old calls)
+  claim calls.count >= old calls.count
+  claim if calls.count == old calls.count and step.is_due(old @own.records) {
+    identical(whole, old whole) and idle_steps(@own.records) < idle_steps(old @own.records)
+  }
+
   earlier = calls.count
   @own.take_step(step, edit calls, f)
-  if calls.count == earlier { return }
+  if calls.count > earlier { @hand_over(step, edit whole) }
+}
+
+fn Edge.hand_over(self, step: Step, edit whole: Mesh) {
+  claim identical(whole.singular, old whole.singular) and identical(whole.cover, old whole.cover)
 
   whole.absorb(@index, @own.records[step.index()].evidence)
   if step is :split(_) {

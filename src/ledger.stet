@@ -9,6 +9,9 @@ import ./tally { Sums, combine }
 
 const key_bits = 64
 
+// How many forks there can still be below a node.
+type Levels = Int where 0 <= it <= key_bits
+
 type Content = piece(Size) | fork(Size, Size)
 
 // The keys of the pieces under a node only differ from its own in their last `free_bits` bits.
@@ -27,7 +30,7 @@ pub fn Ledger.put(edit self, index: Size, span: Span, sums: Sums) {
   if @is_empty() { @nodes.push(leaf) } else { @put_under(0, leaf, key_bits) }
 }
 
-fn Ledger.put_under(edit self, at: Size, leaf: Node, levels: Size) {
+fn Ledger.put_under(edit self, at: Size, leaf: Node, levels: Levels) {
   decreases levels
 
   node = @nodes[at]
@@ -60,7 +63,7 @@ pub fn Ledger.within(self, span: Span) -> Sums {
   if @is_empty() { Sums {} } else { @within_under(0, span, key_bits) }
 }
 
-fn Ledger.within_under(self, at: Size, span: Span, levels: Size) -> Sums {
+fn Ledger.within_under(self, at: Size, span: Span, levels: Levels) -> Sums {
   decreases levels
 
   node = @nodes[at]

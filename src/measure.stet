@@ -125,6 +125,7 @@ fn Calls.sample(edit self, x: F64, f: fn(F64) -> F64) -> Sample {
 pub fn first_evidence(span: Span, edit evidence: Evidence, edit calls: Calls, f: fn(F64) -> F64) {
   claim before call(x, _) { span.surrounds(x) }
   claim call.calls.size == first_evidence_cost(span) and calls.follows(old calls)
+  claim calls.count > old calls.count or identical(evidence, old evidence)
 
   if span.close_probe() is some(x) {
     sample = calls.sample(x, f)
@@ -148,6 +149,9 @@ pub fn measure(
   claim call.calls.size <= calls_per_piece and calls.follows(old calls)
   claim calls.count >= old calls.count
   claim span.interior() is none or calls.count > old calls.count
+  claim calls.count > old calls.count
+    or (identical(evidence, old evidence) and result.doubt is none)
+  claim result.finding != :not_measured
   claim every sample in old evidence.samples { has_one_at(evidence.samples, sample.x) }
 
   points = sample_points(span) else return unknown(:no_room)
@@ -211,6 +215,8 @@ pub fn look_into(
   claim calls.count > old calls.count
     or idle_steps(result.doubt, evidence) < idle_steps(doubt, old evidence)
 
+  claim result.finding != :not_measured
+
   // Only a suspect is ever dropped.
   claim every sample in old evidence.samples {
     has_one_at(evidence.samples, sample.x) or (doubt is :suspect(odd) and odd.x == sample.x)
@@ -231,6 +237,7 @@ fn ascend(
 ) -> Measurement {
   claim calls.count > old calls.count
     or idle_steps(result.doubt, evidence) < idle_steps(Doubt.slope(so_far), old evidence)
+  claim result.finding != :not_measured
 
   var climb = so_far
   if climb.next_point() is some(x) and span.surrounds(x) {
@@ -264,6 +271,7 @@ fn check(
 ) -> Measurement {
   claim calls.count > old calls.count
     or idle_steps(result.doubt, evidence) < idle_steps(Doubt.suspect(suspect), old evidence)
+  claim result.finding != :not_measured
 
   var neighbors = List<Sample>()
   for toward in [span.low, span.high] {
@@ -300,6 +308,7 @@ fn stands_alone(span: Span, suspect: Sample, neighbors: [Sample], evidence: Evid
 // Assesses a piece that's been measured, now that its evidence has changed.
 pub fn reassess(span: Span, evidence: Evidence) -> Measurement {
   claim if result.doubt is some(doubt) { doubt.is_new(evidence) }
+  claim result.finding != :not_measured
 
   (xs, values) = recall(span, evidence)
   assess(span, xs, values, evidence)
@@ -371,6 +380,7 @@ const crowd = 4000
 
 fn assess(span: Span, xs: Values, values: Values, evidence: Evidence) -> Measurement {
   claim if result.doubt is some(doubt) { doubt.is_new(evidence) }
+  claim result.finding != :not_measured
 
   curve = fit_curve(span, xs, values) catch finding { return unknown(finding) }
   var estimate = curve.estimate, doubt: Doubt? = none

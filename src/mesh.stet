@@ -1,9 +1,9 @@
 // The pieces of a range and what's known of each, and the steps that refine them.
 
 import ./cover { Cover }
-import ./evidence { Evidence }
+import ./evidence { Evidence, has_one_at }
 import ./ledger { Ledger }
-import ./measure { Calls, Doubt }
+import ./measure { Calls, Doubt, Measurement }
 import ./record { Record }
 import ./span { Span }
 import ./tally { Sums, Tally }
@@ -43,25 +43,16 @@ pub fn Mesh.new(range: Span, singular: [F64], corners: [F64]) -> Mesh {
   }
 }
 
-// Begins a mesh of one piece, with the samples that are known to be inside it.
-pub fn Mesh.inside(range: Span, known: Evidence) -> Mesh {
-  require range.low < range.high
-
-  Mesh {
-    cover: Cover.new(range, []),
-    singular: [],
-    records: [Record.unmeasured(known.within(range))],
-  }
+// The function may be called at x.
+pub spec fn Mesh.allows(self, x: F64) -> Bool {
+  @cover.range.low < x < @cover.range.high and not @singular.has(x)
 }
 
 // A limit on how many steps can be taken before the next call.
 pub spec fn idle_steps(records: [Record]) -> Int {
   claim result >= 0
 
-  records.sum(
-    known => measure.idle_steps(known.found.doubt, known.evidence)
-      + if known.is_measured() { 0 } else { 1 }
-  )
+  records.sum(known => known.idle_steps())
 }
 
 // Returns the area and its error.
@@ -124,9 +115,7 @@ pub fn Mesh.step_for(self, index: Size) -> Step {
 pub fn Mesh.take_step(edit self, step: Step, edit calls: Calls, f: fn(F64) -> F64) {
   claim identical(@singular, old @singular) and identical(@cover.range, old @cover.range)
   claim measure.call.calls.size <= (old self).cost(step) and calls.follows(old calls)
-  claim before measure.call(x, _) {
-    old @cover.range.low < x < old @cover.range.high and not (old @singular).has(x)
-  }
+  claim before measure.call(x, _) { (old self).allows(x) }
 
   // A step makes a call, measures one more piece, or leaves less to look into.
   claim calls.count >= old calls.count
@@ -135,32 +124,76 @@ pub fn Mesh.take_step(edit self, step: Step, edit calls: Calls, f: fn(F64) -> F6
   }
 
   match step {
-    :measure(index) => {
-      var evidence = copy @records[index].evidence
-      measure.first_evidence(@cover.pieces[index].span, edit evidence, edit calls, f)
-      @measure_piece(index, 0, evidence, edit calls, f)
-    }
+    :measure(index) => @measure_first(index, edit calls, f)
     :look_into(index, doubt) => @look_into(index, doubt, edit calls, f)
     :split(index) => @split(index, edit calls, f)
   }
 }
 
+fn Mesh.measure_first(edit self, index: Size, edit calls: Calls, f: fn(F64) -> F64) {
+  require index < @records.size
+
+  claim identical(@singular, old @singular) and identical(@cover, old @cover)
+  claim measure.call.calls.size <= (old self).cost(:measure(index)) and calls.follows(old calls)
+  claim before measure.call(x, _) { old @cover.pieces[index].span.surrounds(x) }
+  claim calls.count >= old calls.count
+  claim if calls.count == old calls.count and not old @records[index].is_measured() {
+    idle_steps(@records) < idle_steps(old @records)
+  }
+
+  var evidence = @take_evidence(index)
+  measure.first_evidence(@cover.pieces[index].span, edit evidence, edit calls, f)
+  @put_evidence(index, evidence)
+  @measure_piece(index, edit calls, f)
+}
+
 fn Mesh.split(edit self, index: Size, edit calls: Calls, f: fn(F64) -> F64) {
   require index < @records.size
 
+  claim identical(@singular, old @singular) and identical(@cover.range, old @cover.range)
+  claim measure.call.calls.size <= calls_per_step and calls.follows(old calls)
+  claim before measure.call(x, _) { old @cover.pieces[index].span.surrounds(x) }
   claim calls.count > old calls.count
 
-  // **No sample is dropped.** Each half has all of those that are inside it.
+  // **No sample is dropped.** Each half is measured against all of those inside it, and keeps them.
+  claim before measure.measure(span, evidence, _, _) {
+    evidence.keeps(old @records[index].evidence, span)
+  }
+
   claim @inherits(index, old @records[index].evidence)
   claim @inherits(old @records.size, old @records[index].evidence)
 
-  middle = @cover.pieces[index].span.middle() else panic("an open piece can be split")
-  depth = @records[index].depth + 1
-  evidence = replace(edit @records[index].evidence, Evidence.new())
+  @halve(index)
+  @measure_piece(index, edit calls, f)
+  @measure_piece(@records.size - 1, edit calls, f)
+}
+
+// Cuts a piece in two, and shares out its samples. The halves have yet to be measured.
+fn Mesh.halve(edit self, index: Size) {
+  require index < @records.size
+
+  spec whole = old @cover.pieces[index].span
+
+  claim identical(@singular, old @singular) and identical(@cover.range, old @cover.range)
+  claim @records.size == old @records.size + 1
+  claim @cover.pieces[index].span.interior() is not none
+  claim whole.low == @cover.pieces[index].span.low and @cover.pieces[index].span.high < whole.high
+  claim whole.low < @cover.pieces[old @records.size].span.low
+    and @cover.pieces[old @records.size].span.high == whole.high
+  claim @inherits(index, old @records[index].evidence)
+  claim @inherits(old @records.size, old @records[index].evidence)
+
+  span = @cover.pieces[index].span
+  middle = span.middle() else panic("an open piece can be split")
   @cover.split(index, middle)
-  @records.push(Record.unmeasured(Evidence.new()))
-  @measure_piece(index, depth, evidence, edit calls, f)
-  @measure_piece(@records.size - 1, depth, evidence, edit calls, f)
+
+  edit known = @records[index]
+  evidence = replace(edit known.evidence, Evidence.new())
+  known.evidence = evidence.within(Span { ..span, high: middle })
+  known.depth += 1
+
+  right = Record.unmeasured(evidence.within(Span { ..span, low: middle }))
+  @records.push(Record { ..right, depth: known.depth })
 }
 
 spec fn Mesh.inherits(self, index: Int, earlier: Evidence) -> Bool {
@@ -169,53 +202,117 @@ spec fn Mesh.inherits(self, index: Int, earlier: Evidence) -> Bool {
     and known.evidence.keeps(earlier, piece.span)
 }
 
-// `earlier` is what's known already, such as the evidence of the piece that this one was split
-// from.
-fn Mesh.measure_piece(
-  edit self,
-  index: Size,
-  depth: Int,
-  earlier: Evidence,
-  edit calls: Calls,
-  f: fn(F64) -> F64,
-) {
+fn Mesh.measure_piece(edit self, index: Size, edit calls: Calls, f: fn(F64) -> F64) {
   require index < @records.size
 
+  claim identical(@singular, old @singular) and identical(@cover, old @cover)
+  claim measure.call.calls.size <= measure.calls_per_piece and calls.follows(old calls)
+  claim before measure.call(x, _) { old @cover.pieces[index].span.surrounds(x) }
   claim calls.count >= old calls.count
-  claim @inherits(index, earlier)
+  claim @cover.pieces[index].span.interior() is none or calls.count > old calls.count
+  claim if calls.count == old calls.count and not old @records[index].is_measured() {
+    idle_steps(@records) < idle_steps(old @records)
+  }
 
-  // It's measured against all of its samples.
-  claim before measure.measure(span, evidence, _, _) { evidence.keeps(earlier, span) }
+  claim every other in 0..@records.size {
+    other == index or identical(@records[other], old @records[other])
+  }
 
-  span = @cover.pieces[index].span
-  var evidence = earlier.within(span)
-  found = measure.measure(span, edit evidence, edit calls, f)
-  @records[index] = Record { found, depth, evidence }
-  while @records.get(@waiting) is some(next) and next.is_measured() { @waiting += 1 }
+  claim every sample in old @records[index].evidence.samples {
+    has_one_at(@records[index].evidence.samples, sample.x)
+  }
+
+  var evidence = @take_evidence(index)
+  found = measure.measure(@cover.pieces[index].span, edit evidence, edit calls, f)
+  @settle(index, found, evidence)
+}
+
+// A piece's evidence is taken out while the function is called, so the mesh's claims are never in
+// doubt there. That keeps the proofs in proved.stet, which follow every call, within reach.
+fn Mesh.take_evidence(edit self, index: Size) -> Evidence {
+  require index < @records.size
+
+  claim identical(result, old @records[index].evidence)
+  claim @only_changes(index, old self)
+    and identical(@records[index].found, old @records[index].found)
+
+  replace(edit @records[index].evidence, Evidence.new())
+}
+
+fn Mesh.put_evidence(edit self, index: Size, take evidence: Evidence) {
+  require index < @records.size
+
+  claim identical(@records[index].evidence, evidence)
+  claim @only_changes(index, old self)
+    and identical(@records[index].found, old @records[index].found)
+
+  @records[index].evidence = evidence
+}
+
+fn Mesh.settle(edit self, index: Size, found: Measurement, take evidence: Evidence) {
+  require index < @records.size and found.finding != :not_measured
+
+  claim identical(@records[index].evidence, evidence) and identical(@records[index].found, found)
+  claim @only_changes(index, old self)
+
+  @records[index] = Record { found, depth: @records[index].depth, evidence }
+  @waiting = first_unmeasured(@records, @waiting)
   @post(index)
+}
+
+spec fn Mesh.only_changes(self, index: Int, earlier: Mesh) -> Bool {
+  identical(@singular, earlier.singular)
+    and identical(@cover, earlier.cover)
+    and @records.size == earlier.records.size
+    and every other in 0..@records.size {
+      other == index or identical(@records[other], earlier.records[other])
+    }
+}
+
+// Returns the first piece from `start` on that hasn't been measured, or the number of pieces.
+fn first_unmeasured(records: [Record], start: Size) -> Size {
+  require start <= records.size
+
+  claim start <= result <= records.size
+  claim every index in start..result { records[index].is_measured() }
+  claim result == records.size or not records[result].is_measured()
+
+  var index = start
+  while index < records.size and records[index].is_measured() {
+    invariant start <= index <= records.size
+    invariant every earlier in start..index { records[earlier].is_measured() }
+
+    index += 1
+  }
+
+  index
 }
 
 fn Mesh.look_into(edit self, index: Size, doubt: Doubt, edit calls: Calls, f: fn(F64) -> F64) {
   require index < @records.size
 
+  claim identical(@singular, old @singular) and identical(@cover, old @cover)
+  claim measure.call.calls.size <= doubt.cost() and calls.follows(old calls)
+  claim before measure.call(x, _) { old @cover.pieces[index].span.surrounds(x) }
   claim calls.count >= old calls.count
   claim if identical(old @records[index].found.doubt, some(doubt)) {
     calls.count > old calls.count or idle_steps(@records) < idle_steps(old @records)
   }
 
-  edit known = @records[index]
-  known.found =
-    measure.look_into(@cover.pieces[index].span, doubt, edit known.evidence, edit calls, f)
-  @post(index)
+  var evidence = @take_evidence(index)
+  found = measure.look_into(@cover.pieces[index].span, doubt, edit evidence, edit calls, f)
+  @settle(index, found, evidence)
 }
 
-// Has a piece answer for values that another mesh found inside it.
+// Has a piece answer for those of another mesh's samples that are inside it.
 pub fn Mesh.absorb(edit self, index: Size, found: Evidence) {
   require index < @records.size
 
+  claim identical(@singular, old @singular) and identical(@cover, old @cover)
+
   edit known = @records[index]
   (span, earlier) = (@cover.pieces[index].span, known.evidence.samples.size)
-  measure.absorb(span, found, edit known.evidence)
+  measure.absorb(span, found.within(span), edit known.evidence)
   if not known.is_measured() or known.evidence.samples.size == earlier { return }
 
   known.found = measure.reassess(span, known.evidence)
@@ -226,6 +323,8 @@ pub fn Mesh.absorb(edit self, index: Size, found: Evidence) {
 fn Mesh.post(edit self, index: Size) {
   require index < @records.size
 
+  claim identical(self, Mesh { ..old self, tally: @tally, ledger: @ledger })
+
   known = @records[index]
   is_open = known.is_open(@cover.pieces[index].span)
   @tally.put(index, known.found.area, known.found.error, is_open)
@@ -234,6 +333,8 @@ fn Mesh.post(edit self, index: Size) {
 
 // Fills the ledger, which is kept up from then on.
 pub fn Mesh.open_ledger(edit self) {
+  claim identical(@singular, old @singular) and identical(@cover, old @cover)
+
   if not @ledger.is_empty() { return }
 
   for index in 0..@records.size { @enter(index) }

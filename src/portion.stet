@@ -1,8 +1,8 @@
 // A part of the range, which is some whole pieces and an edge at either end.
 
-import ./edge { Edge, Move }
+import ./edge { Edge }
 import ./measure { Calls }
-import ./mesh { Mesh }
+import ./mesh { Mesh, Step, calls_per_step, idle_steps }
 import ./span { Span }
 import ./tally { Sums, combine }
 import ./tolerance { Tolerance, is_hopeless }
@@ -13,10 +13,16 @@ pub fn Portion.empty() -> Portion { Portion { span: Span { low: 0.0, high: 0.0 }
 
 // Turns to the part between two points. An edge that it shares with the last one is kept, which is
 // how a part goes on from where it stopped. The whole's ledger has to be open.
-pub fn Portion.turn_to(edit self, span: Span, whole: Mesh) { @find_edges(span, whole, none) }
+pub fn Portion.turn_to(edit self, span: Span, whole: Mesh) {
+  claim identical(@span, span)
+
+  @find_edges(span, whole, none)
+}
 
 // `stale` is a piece that's been measured or split since its edge last saw it.
 fn Portion.find_edges(edit self, span: Span, whole: Mesh, stale: Size?) {
+  claim identical(@span, span)
+
   var edges = List<Edge>()
   for point in [span.low, span.high] {
     if span.low == span.high or not whole.cover.range.surrounds(point) { continue }
@@ -38,34 +44,74 @@ fn Portion.find_edges(edit self, span: Span, whole: Mesh, stale: Size?) {
   (@span, @edges) = (span, edges)
 }
 
+// A step in the whole's mesh, or in that of the edge at some position.
+pub type Action = in_whole(Step) | in_edge(Size, Step)
+
+pub spec fn Portion.is_due(self, action: Action, whole: Mesh) -> Bool {
+  match action {
+    :in_whole(step) => step.is_due(whole.records)
+    :in_edge(at, step) => at < @edges.size and step.is_due(@edges[at].own.records)
+  }
+}
+
 // Returns the part's sums, and what to do next unless nothing would help. The budget has no say in
 // this.
-pub fn Portion.plan(self, whole: Mesh, tolerance: Tolerance) -> (Sums, Move?) {
-  var total = whole.ledger.within(@span)
-  var move = total.worst.map(worst => Move.in_whole(whole.step_for(worst.index)))
-  for edge in @edges {
+pub fn Portion.plan(self, whole: Mesh, tolerance: Tolerance) -> (Sums, Action?) {
+  claim if result.1 is some(action) { @is_due(action, whole) }
+
+  var total = whole.ledger.within(@span), next: Action? = none
+  if total.worst is some(worst) { next = Action.in_whole(whole.step_for(worst.index)) }
+  for at, edge in @edges {
+    invariant if next is some(action) { @is_due(action, whole) }
+
     reading = edge.reading(whole)
     total = combine(total, reading.sums)
-    if total.worst?.index == edge.index { move = reading.move }
+    if total.worst?.index == edge.index and reading.move is some(move) {
+      next = match move {
+        :in_whole(step) => Action.in_whole(step)
+        :in_own(step) => Action.in_edge(at, step)
+      }
+    }
   }
 
-  (total, if is_hopeless(total, tolerance) { none } else { move })
+  (total, if is_hopeless(total, tolerance) { none } else { next })
 }
 
-pub fn Portion.cost(self, move: Move, whole: Mesh) -> Int {
-  match move {
+pub fn Portion.cost(self, action: Action, whole: Mesh) -> Int {
+  claim result <= calls_per_step
+
+  match action {
     :in_whole(step) => whole.cost(step)
-    :in_edge(index, step) => @edges[@position(index)].own.cost(step)
+    :in_edge(at, step) => @edges[at].own.cost(step)
   }
 }
 
-fn Portion.position(self, index: Size) -> Size {
-  @edges.find_where(each => each.index == index) else panic("the move came from an edge")
+// A limit on how many steps its edges can take before the next call.
+pub spec fn Portion.idle_steps(self) -> Int {
+  claim result >= 0
+
+  @edges.sum(edge => idle_steps(edge.own.records))
 }
 
-pub fn Portion.make(edit self, move: Move, edit whole: Mesh, edit calls: Calls, f: fn(F64) -> F64) {
-  match move {
-    :in_edge(index, step) => @edges[@position(index)].take_step(step, edit whole, edit calls, f)
+pub fn Portion.act(
+  edit self,
+  action: Action,
+  edit whole: Mesh,
+  edit calls: Calls,
+  f: fn(F64) -> F64,
+) {
+  claim identical(whole.singular, old whole.singular)
+    and identical(whole.cover.range, old whole.cover.range)
+  claim before measure.call(x, _) { (old whole).allows(x) }
+  claim measure.call.calls.size <= (old self).cost(action, old whole) and calls.follows(old calls)
+  claim calls.count >= old calls.count
+  claim if calls.count == old calls.count and (old self).is_due(action, old whole) {
+    idle_steps(whole.records) + @idle_steps()
+      < idle_steps(old whole.records) + (old self).idle_steps()
+  }
+
+  match action {
+    :in_edge(at, step) => @edges[at].take_step(step, edit whole, edit calls, f)
     :in_whole(step) => {
       earlier = calls.count
       whole.take_step(step, edit calls, f)

@@ -16,6 +16,10 @@ pub data Weights { below: F64, above: F64 }
 // A point, and the bounds that hold the true one.
 pub data Bracket { low: F64, point: F64, high: F64 }
 
+pub spec fn Bracket.is_within(self, range: Span) -> Bool {
+  range.low <= @low <= @point <= @high <= range.high
+}
+
 // Returns the bracket that says nothing.
 pub fn Bracket.across(range: Span) -> Bracket {
   Bracket { low: range.low, point: nearest_in(range, 0.0), high: range.high }
@@ -36,6 +40,8 @@ fn Bracket.centered(low: F64, high: F64) -> Bracket {
 // Returns what the pieces say of the point, and the piece to improve next if that may help to meet
 // the tolerance. The mesh's ledger has to be open, and its error finite.
 pub fn survey(mesh: Mesh, weights: Weights, tolerance: Tolerance) -> (Bracket, Size?) {
+  claim result.0.is_within(mesh.cover.range)
+
   (lowest, highest) = (cross(mesh, weights, 1.0, 0.0), cross(mesh, weights, -1.0, 0.0))
 
   // The two only pass each other if an error has flattered its piece.
@@ -88,6 +94,8 @@ data Crossing { spot: Spot, step: Span }
 // Finds where the weighted area below a point stops being less than that above it, once `lean`
 // times their error and then `shift` have been added to the one below.
 fn cross(mesh: Mesh, weights: Weights, lean: F64, shift: F64) -> Crossing {
+  claim mesh.cover.range.low <= result.step.low < result.step.high <= mesh.cover.range.high
+
   spot = mesh.ledger.find((before, _, after) => weights.excess(before, after, lean) + shift < 0.0)
   (known, span) = (mesh.records[spot.index], mesh.cover.pieces[spot.index].span)
   curve = known.curve(span) else panic("every piece's error is finite")
@@ -109,8 +117,14 @@ fn Weights.excess(self, before: Sums, after: Sums, lean: F64) -> F64 {
 
 // Narrows a span to two neighboring doubles, by halving the number of doubles in it.
 fn bisect(span: Span, is_short: fn(F64) -> Bool) -> Span {
+  require span.low < span.high
+
+  claim span.low <= result.low < result.high <= span.high
+
   var left = span
   for _ in 0..64 {
+    invariant span.low <= left.low < left.high <= span.high
+
     (low, high) = (left.low.ordered_bits(), left.high.ordered_bits())
     x = F64.from_ordered_bits(low + (high - low) / 2)
     if not left.surrounds(x) { break }

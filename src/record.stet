@@ -16,6 +16,13 @@ pub fn Record.unmeasured(take evidence: Evidence) -> Record {
 
 pub fn Record.is_measured(self) -> Bool { @found.finding != :not_measured }
 
+// A limit on how many steps can be taken in the piece before the next call.
+pub spec fn Record.idle_steps(self) -> Int {
+  claim result >= 0
+
+  measure.idle_steps(@found.doubt, @evidence) + if @is_measured() { 0 } else { 1 }
+}
+
 // A tail is followed for 60 orders of magnitude. Much further out, a formula such as
 // x / (1 + x * x) overflows and gives 0, and its divergent integral would seem to converge.
 const deepest_tail = 200
