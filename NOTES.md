@@ -4,7 +4,7 @@
 1. A part can find NaN or infinity that the whole had missed. Should the whole still converge? Rule 7
    says no, and rule 16 says yes. Rule 7 wins, except where the call was closer to a piece's end than
    that piece's probe, and so counts as a probe. So asking for the part from 0 to 1e-320, where a sound
-   formula overflows, does no harm.
+   formula overflows, does no harm. A value above 1e300 there is ignored too, at a finite end.
 2. Should a quantile follow a tail past its horizon (see below)? It doesn't, so the upper share 1e-100
    of a Cauchy density is `stuck`, with an infinite high bound, unless a corner is named out there.
 
@@ -55,7 +55,8 @@ A run is for the whole, a part or a quantile.
 - An end or a named point that isn't zero, but is within a thousandth of it (or of its piece's width,
   if that's less than 1), is probed once more, at the very next double.
 - A value that's off a piece's curve counts as if the function were that far off from one node to
-  the next. If that's more than the piece's error, the error becomes 100 times that. A node's NaN or
+  the next, or over 1,000 factors of e if a part found it far beyond a tail's probe.
+  If that's more than the piece's error, the error becomes 100 times that. A node's NaN or
   infinity makes it infinite, even once the piece has been split, unless it's at the split itself.
 - Where one value is behind most of a piece's error, the doubles on either side of it are called. If
   both are 100 times as close to the curve, it's a single odd point, and is ignored.
@@ -86,6 +87,8 @@ A run is for the whole, a part or a quantile.
 - The value at the very point of a split is in neither half. Their probes stand in for it.
 - A part's ends and a quantile's point don't become borders in the table. It only gains rows by halving.
 - A part may call my function outside the part, in a piece that holds one of its ends.
+- A part or a quantile doesn't split toward a pole once the function is about to overflow there. Nor does
+  it narrow the piece that holds its point, once doubles are too coarse for that to help. It's `stuck`.
 - Rule 9 holds for a part too. So one where my function is 0, or an empty one, is `only_zeros` if no
   call in the integral's life has returned anything else, and otherwise `converged`.
 - A quantile never converges while the whole's error is infinite, however loose its tolerance.

@@ -4,7 +4,8 @@ A library for C programs that finds the area under a function which can only be 
 point. It compares a coarse and a fine estimate (Gauss 10, Kronrod 21) on each piece of the range,
 and keeps splitting the least certain piece until the estimated error meets your tolerance or your
 budget of calls runs out. You can then go on from there. Ranges may be infinite, and the function
-may be infinite at an end or at a point that you name.
+may be infinite at an end or at a point that you name. The same integral also gives the area of any
+part of its range, and its quantiles.
 
 The error has to cover every value that your function has returned, unless it's a single odd point.
 The other exception is at the probes, which are the calls just inside each piece's ends. A probe's NaN,
@@ -50,6 +51,8 @@ generated out/integrals.h describes every field.
 |-|-|-|
 | `new(low, high, corners, singular)` | Begins an integral. It doesn't keep your arrays or your function. | `integrals_drop_Integral` |
 | `refine(&integral, &tolerance, budget, f, context)` | Makes up to `budget` more calls. Returns the area, its estimated error, the calls made and the outcome. | |
+| `part(&integral, low, high, &tolerance, budget, f, context)` | The same, for the area between two points. | |
+| `quantile(&integral, share, side, &tolerance, budget, f, context)` | Returns the point that has that share of the area `below` or `above` it, two bounds on it, the calls made and the outcome. | |
 | `running_totals(&integral)` | Returns each piece's area and error, and the totals up to it. Name a point as a corner to get a total there. | `integrals_drop_RowList` |
 | `resistant_places(&integral)` | Returns the stretches that resisted refinement, and why. | `integrals_drop_PlaceList` |
 
@@ -63,18 +66,83 @@ generated out/integrals.h describes every field.
 - `only_zeros`: it would have converged, but every call in the integral's life returned exactly 0, so
   the area is 0 and any peak was missed. Begin a new integral with a point near the peak named as a
   corner, or accept the 0 if the function really is 0 there.
+- `negative`: only a quantile ends so. See below.
 
-If the error is infinite, the area leaves out the parts that couldn't be measured.
+If the error is infinite, the area leaves out the stretches that couldn't be measured.
 
 **The places depend on how the latest run ended.** Divergences, stretches that aren't finite, and
 unnamed jumps, corners and poles that took 8 splits or more are listed after any outcome. Rounding, noise
 and fast waves are listed after `stuck` or `out_of_calls`, where they show how accuracy is lost. After
 `converged`, rounding alone lists no place. A smooth stretch that was left coarse because its area
-didn't matter isn't listed, as far as the rule below can tell.
+didn't matter isn't listed, as far as the rule below can tell. A part or a quantile counts as a run. After
+a part, stretches outside it may not have been looked at.
 
 Your function may use other integrals, but not the one that's calling it, and each thread needs its
 own. The library takes a few hundred ns and about 25 bytes for each call, or some 20 microseconds among
-thousands of narrow peaks, and aborts if memory runs out.
+thousands of narrow peaks, and aborts if memory runs out. A quantile takes up to 4 microseconds for each
+call. A part or a quantile that needs only a step or none takes under 100 microseconds in all.
+
+## Tail areas and quantiles
+Runs of the three kinds may come in any order, and each builds on the earlier ones. Save this as
+interval.c, and build it in the same way. It finds a 95% credible interval for a rate, after 30 successes
+in 100 trials, and the chance that the rate is above a half. The function needn't have area 1.
+
+```c
+#include <math.h>
+#include <stdio.h>
+#include <stdlib.h>
+#include "integrals.h"
+
+static double posterior(void *context, double x) { return pow(x, 30) * pow(1 - x, 70); }
+
+static const integrals_Tolerance tolerance = {.absolute = 0, .relative = 1e-8};
+
+static double point(integrals_Integral *integral, double share, integrals_Side side) {
+  integrals_QuantileOrProblem run =
+      integrals_Integral_quantile(integral, share, side, &tolerance, 10000, posterior, NULL);
+  if (run.kind != integrals_QuantileOrProblem_ok || run.ok.outcome != integrals_Outcome_converged) exit(1);
+  return run.ok.point;
+}
+
+static double area(integrals_Integral *integral, double low, double high) {
+  integrals_AnswerOrProblem run =
+      integrals_Integral_part(integral, low, high, &tolerance, 10000, posterior, NULL);
+  if (run.kind != integrals_AnswerOrProblem_ok || run.ok.outcome != integrals_Outcome_converged) exit(1);
+  return run.ok.area;
+}
+
+int main(void) {
+  integrals_F64Slice none = {NULL, 0};
+  integrals_IntegralOrProblem made = integrals_Integral_new(0, 1, none, none);
+  if (made.kind != integrals_IntegralOrProblem_ok) return 1;
+
+  double low = point(&made.ok, 0.025, integrals_Side_below);
+  double high = point(&made.ok, 0.025, integrals_Side_above);
+  printf("%.6f to %.6f\n", low, high);  // 0.218979 to 0.396147
+
+  printf("%.5e\n", area(&made.ok, 0.5, 1) / area(&made.ok, 0, 1));  // 2.76654e-05
+  integrals_drop_Integral(&made.ok);
+}
+```
+
+**A part's** error and tolerance concern that part alone, so a tail of 1e-200 gets its full relative
+accuracy, and a flaw outside it doesn't stop it. Its ends may be infinite, and whatever is outside the
+range counts as 0. A NaN end is refused as `bad_point`, and ends in the wrong order as `bad_range`. Your
+function may be called outside the part, in a piece that holds one of its ends. The range is never cut at
+those ends, so they don't become borders in the table, and may be as close to anything as you like.
+
+**A quantile's** tolerance is on the point. Its bounds allow for the estimated errors on both sides,
+whatever the outcome. Ask for a small upper tail by `above`, and not as 1 minus its share. A share that
+isn't strictly between 0 and 1 is refused as `bad_share`.
+- `converged`: the point is finite, and each bound is within `absolute` of it, or within `relative` times
+  its size. A point that may be zero needs an `absolute` tolerance.
+- `out_of_calls`: ask again to go on.
+- `stuck`: the bounds are about as close as the errors allow. If the share falls on a stretch where the
+  function is 0, they hold all of it.
+- `negative`: the function has returned a value below 0, in any run on this integral, so no further step
+  is taken. Parts and the whole still accept such values.
+- After `negative` or `only_zeros`, and while the whole's error is infinite, the bounds are the range's
+  ends, and the point means nothing.
 
 ## What sampling can't do
 - **Name a narrow peak as a corner.** One that no sample comes near is missed. On its own, a normal
@@ -108,34 +176,51 @@ thousands of narrow peaks, and aborts if memory runs out.
   and a bump that's small beside the function's value at a singular end.
 - It integrates what your function returns, even very close to an end or far out in a tail. So write
   `2 * pow(sin(x / 2) / x, 2)` and not `(1 - cos(x)) / (x * x)`, which is noise near 0.
+- **A part needs room beside a pole too.** Whatever it has within 1,000 doubles of one is read from the
+  power law of the piece that it's in, and has that whole piece's error. So a part that's little more than
+  that is often `stuck`. A part that has only one or two doubles of a piece is called just beyond them.
+- **A quantile is reached by halving.** A point that's 1e-100 from zero, or 1e60 out in a heavy tail, takes
+  some 10,000 to 15,000 calls. A tail isn't followed further than that, so name a corner out there.
+- **What one run finds, the others have to answer for.** If a part comes upon a stretch of NaN that the
+  whole had missed, the whole's error is infinite from then on, unless that stretch is beyond a probe.
 - A tail that only converges by cancellation, such as sin(x) / x, never meets a tolerance.
 
 ## What's proved
+A run is `refine`, `part` or `quantile`.
 - The pieces cover the range exactly once, and the table's rows run from one end of the
   range to the other with no gap or overlap.
 - Your function is only called strictly inside the range, and never at a point declared singular.
   No run changes the range or those points.
 - A run makes no more calls than its budget, and reports the number that it made.
-- A run ends if each call of your function does. So do `running_totals` and `resistant_places`.
-- A run says `converged` or `only_zeros` exactly when its area and error are finite and meet the
-  tolerance. It says `out_of_calls` only if fewer than 46 calls were left.
-- Of those first two, it says `only_zeros` exactly when your function has been called, in this run
+- A run for the whole or a quantile ends if each call of your function does. So do `running_totals` and
+  `resistant_places`. Of a part, it's only proved that each step makes a call or leaves less to look into.
+- The whole or a part says `converged` or `only_zeros` exactly when its area and error are finite and
+  meet the tolerance. A quantile says `converged` only if its point and bounds are finite and meet the
+  tolerance, and the whole's error is finite.
+- Of those first two, a run says `only_zeros` exactly when your function has been called, in this run
   or an earlier one, and has returned nothing but 0.
-- Otherwise it says `stuck` exactly when every piece is measured and the totals show one of these:
+- A run says `out_of_calls` only if fewer than 46 calls were left.
+- A quantile says `negative` exactly when your function has returned a value below 0, in this run or an
+  earlier one, and makes no call if it was an earlier one. No other run says it.
+- A quantile's point is between its bounds, and those are within the range or at its ends. They're the
+  range's ends after `negative` or `only_zeros`, and if the whole's error is infinite.
+- When the whole doesn't meet its tolerance, it says `stuck` exactly when every piece is measured and the totals show one of these:
   - No piece can be improved.
   - Those that can't hold at least half of the error, and break the tolerance by themselves, even if
     the area grew by all of the others' error and by 100 roundings.
   - Their error is infinite, and the others' meets the tolerance.
 - A piece's samples stay in order. When it's split, each half is measured with a sample at every
-  point inside it that had one, and keeps those unless it can't be improved. The one at the split
-  itself is in neither half. Checking a value or climbing a peak drops none but the value checked.
-- Arguments are refused exactly when they're NaN, a range is backwards, or a tolerance or a budget is
-  negative. A refused run changes nothing.
+  point inside it that had one, and keeps those. The one at the split itself is in neither half.
+  Checking a value or climbing a peak drops none but the value checked.
+- Arguments are refused exactly when they're NaN, a range or a part is backwards, a tolerance or a budget
+  is negative, or a share isn't strictly between 0 and 1. A refused run changes nothing.
 
-The claims on calls are about `measure.call`. proved.stet shows that those are exactly the calls of
-your function, in any run that returns. They assume that it doesn't use the integral that's calling
-it. A few indexes and assumptions are checked at run time, and it isn't proved that those checks
-pass, so a run could end by aborting.
+The claims on calls are about `measure.call`. proved.stet shows that each of those calls your function
+once, and that a run for the whole or a quantile has made no more calls of it than that when it returns.
+That a part makes no other call is only tested. The claims assume that your function doesn't use
+the integral that's calling it. A few indexes and assumptions are checked at run time, and it isn't proved
+that those checks pass, so a run could end by aborting. One is that the stretch at a part's end lies
+within one piece, which is checked before each step there, and is what keeps it from singular points.
 
 ## What's only tested
 The areas and the estimated errors themselves are only tested: the error is an estimate and not a
@@ -157,4 +242,15 @@ tails, and may be spoiled by noise, odd points, poles, or stretches that aren't 
 - After `stuck`, a piece with an infinite error is in a place.
 - Each finite value returned becomes a sample of its piece.
 
-test/hosts.sh runs the C tests, and checks that only `refine` can change an integral.
+A part's area and error, and that a quantile's bounds hold the true point, are only tested too.
+hosts/c/requests.c checks both on 13,000 random requests, with points as close as can be to ends, named
+points and each other, and then checks that the whole can still be had. tests/requests.tests and
+tests/parts.tests cover the rest:
+- A part or a quantile that's continued makes the same calls and ends the same, and one that's repeated
+  makes none. Nor does an empty part.
+- A flaw outside a part doesn't stop it, and takes few calls.
+- Each kind of run answers for the values that the others found, and builds on their calls.
+- When a part or a quantile says `stuck`, which infinite errors are then listed, and which problem a
+  refusal names.
+
+test/hosts.sh runs the C tests, and checks that only the three kinds of run can change an integral.
