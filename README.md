@@ -253,4 +253,4 @@ tests/parts.tests cover the rest:
 - When a part or a quantile says `stuck`, which infinite errors are then listed, and which problem a
   refusal names.
 
-test/hosts.sh runs the C tests, and checks that only the three kinds of run can change an integral.
+test/hosts.sh and test/requests.sh run the C tests. The first also checks that only the three kinds of run can change an integral.

@@ -4,8 +4,6 @@
 // Both are blind between the outer nodes and the ends, where a jump or a narrow peak can hide. So
 // there's also a probe just inside each end, which adds to the error but not to the area.
 
-import arrays
-
 pub const node_count = 21
 
 // The two probes are the first and the last sample, and the nodes are between them.
@@ -108,7 +106,7 @@ pub fn interpolate(samples: Values, points: [F64]) -> List<F64> {
 // Returns the area under that polynomial from 0 to a point. The fine estimate is exact for it.
 pub fn area_to(samples: Values, point: F64) -> F64 {
   var area = 0.0
-  for index, height in interpolate(samples, arrays.map(nodes, node => node.at * point)) {
+  for index, height in interpolate(samples, nodes.map(node => node.at * point)) {
     area += nodes[index].fine * height
   }
 

@@ -25,8 +25,5 @@ diff hosts/c/demo.expected dist/demo.txt
 compile accuracy
 dist/accuracy
 
-compile requests
-dist/requests
-
 compile tests
 dist/tests
