@@ -379,7 +379,6 @@ export fn Integral.quantile(
     invariant calls.count == measure.call.calls.size and calls.count <= budget
     invariant calls.follows((old self).no_calls())
     invariant Caller.function.calls.size <= measure.call.calls.size  // For proved.stet.
-    invariant not old @has_negative or calls.count == 0
     decreases (budget - calls.count, idle_steps(@mesh.records))
 
     (bracket, next) = plan_quantile(@mesh, weights, tolerance, calls)

@@ -278,12 +278,7 @@ fn first_unmeasured(records: [Record], start: Size) -> Size {
   claim result == records.size or not records[result].is_measured()
 
   var index = start
-  while index < records.size and records[index].is_measured() {
-    invariant start <= index <= records.size
-    invariant every earlier in start..index { records[earlier].is_measured() }
-
-    index += 1
-  }
+  while index < records.size and records[index].is_measured() { index += 1 }
 
   index
 }

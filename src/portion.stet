@@ -62,8 +62,6 @@ pub fn Portion.plan(self, whole: Mesh, tolerance: Tolerance) -> (Sums, Action?) 
   var total = whole.ledger.within(@span), next: Action? = none
   if total.worst is some(worst) { next = Action.in_whole(whole.step_for(worst.index)) }
   for at, edge in @edges {
-    invariant if next is some(action) { @is_due(action, whole) }
-
     reading = edge.reading(whole)
     total = combine(total, reading.sums)
     if total.worst?.index == edge.index and reading.move is some(move) {

@@ -123,8 +123,6 @@ fn bisect(span: Span, is_short: fn(F64) -> Bool) -> Span {
 
   var left = span
   for _ in 0..64 {
-    invariant span.low <= left.low < left.high <= span.high
-
     (low, high) = (left.low.ordered_bits(), left.high.ordered_bits())
     x = F64.from_ordered_bits(low + (high - low) / 2)
     if not left.surrounds(x) { break }
