@@ -1,15 +1,12 @@
 # Notes
 
 ## Open questions about the spec
-1. A part can find NaN or infinity that the whole had missed. Should the whole still converge? Rule 7
-   says no, and rule 16 says yes. Rule 7 wins, except where the call was closer to a piece's end than
-   that piece's probe, and so counts as a probe. So asking for the part from 0 to 1e-320, where a sound
-   formula overflows, does no harm. A value above 1e300 there is ignored too, at a finite end.
-2. Should a quantile follow a tail past its horizon (see below)? It doesn't, so the upper share 1e-100
-   of a Cauchy density is `stuck`, with an infinite high bound, unless a corner is named out there.
+1. What if the budget is enough for a quantile, but not for its height? The run is `out_of_calls`, with
+   the point and bounds that it found, so that `converged` and `stuck` never lack a height for want of
+   a call. Asking again takes that one call.
 
 ## Rules that must always hold
-A run is for the whole, a part or a quantile.
+A run is for the whole, a part or a quantile. What's said of a quantile holds for one with its height.
 
 1. The pieces cover my range, with no gap and no overlap.
 2. My function is never called at a point that I declared singular, or outside my range.
@@ -36,9 +33,11 @@ A run is for the whole, a part or a quantile.
     Always, low ≤ point ≤ high, all within my range or at its ends.
 15. A flaw outside a part doesn't stop it from converging, or use up its budget.
 16. Asking for a part or a quantile doesn't spoil an integral, however close a point is to an earlier
-    one, a named one or an end.
+    one, a named one or an end. But rule 7 comes first: see what a part finds, below.
 17. Repeating a request straight after it converged makes no call and gives the same answer.
 18. Once my function has returned a value below 0, a quantile is `negative` and takes no further step.
+19. A height that isn't NaN is exactly what my function returns at the point given.
+20. A program that never asks for a height makes no call for one, and its answers owe nothing to one.
 
 ## Other rules
 - A range with `low > high` is refused, and not read as a negative area.
@@ -86,6 +85,12 @@ A run is for the whole, a part or a quantile.
   the smaller part of the error, and only then is the answer "stuck".
 - The value at the very point of a split is in neither half. Their probes stand in for it.
 - A part's ends and a quantile's point don't become borders in the table. It only gains rows by halving.
+- A NaN or an infinity that a part finds counts against the whole, unless it's beyond a probe. There it's
+  treated as the probe's would be, so only an infinity far out in a tail counts. A value above 1e300 is
+  ignored there too, at a finite end. So the part from 0 to 1e-320, where a sound formula overflows, does
+  no harm.
+- A quantile doesn't follow a tail past its horizon. So the upper share 1e-100 of a Cauchy density is
+  `stuck`, with an infinite high bound, unless a corner is named out there.
 - A part may call my function outside the part, in a piece that holds one of its ends.
 - A part or a quantile doesn't split toward a pole once the function is about to overflow there. Nor does
   it narrow the piece that holds its point, once doubles are too coarse for that to help. It's `stuck`.
@@ -93,4 +98,12 @@ A run is for the whole, a part or a quantile.
   call in the integral's life has returned anything else, and otherwise `converged`.
 - A quantile never converges while the whole's error is infinite, however loose its tolerance.
 - When a quantile's bounds are my range's ends for want of a whole, its point is the one nearest 0.
+- A quantile with its height gives the height and the density after `converged` and `stuck`. Both are NaN
+  after any other outcome, while the whole's error is infinite, and if the point is singular or an end of
+  my range (rule 2). The density is the height over the whole's area when the run ends.
+- A height takes one call, unless the point is the one where the latest height was taken.
+- A height counts like a value that a part found. If it's below 0 the run is `negative`. If it's off the
+  curve the run goes on, and may end at another point or with another outcome than the plain quantile.
+  A single odd point is still given as the height, and one at a corner or a split is in neither piece.
+- A `stuck` quantile's point may be beyond a tail's horizon, and its height is taken there.
 - If several arguments are wrong, a part's points or a quantile's share are refused first.
