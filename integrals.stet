@@ -3,6 +3,7 @@
 pub module
 
 import ./src/caller { Caller }
+import ./src/evidence { Sample }
 import ./src/measure { Calls, Seen }
 import ./src/mesh { Mesh, Step, idle_steps }
 import ./src/portion { Portion }
@@ -53,6 +54,16 @@ pub data Quantile {
   calls: Int,
 }
 
+pub data QuantileWithHeight {
+  // Its `calls` include any for the height.
+  quantile: Quantile,
+  // The function's own value at the point. It's NaN unless the outcome is `converged` or `stuck`,
+  // and also if the whole's error is infinite, or the point is singular or an end of the range.
+  height: F64,
+  // The height divided by the whole area, as that's estimated when the run ends.
+  density: F64,
+}
+
 pub type Problem =
   // An end of the range is NaN, or a range's or a part's `low` is above its `high`.
   | bad_range
@@ -75,6 +86,8 @@ pub type Integral {
   has_negative: Bool = false,
   // How the latest run ended.
   outcome: Outcome = :out_of_calls,
+  // The latest call for a height. No piece keeps it if it's on a border, or a single odd point.
+  latest_height: Sample? = none,
 }
 
 // Begins an integral from `low` to `high`, which may be infinite. `corners` are where the function
@@ -439,6 +452,60 @@ fn Integral.end_quantile(edit self, outcome: Outcome, bracket: Bracket, calls: C
     high: bracket.high,
     calls: calls.count,
   }
+}
+
+// Finds a quantile as `quantile` does, and gives the function's value at its point. That ordinarily
+// takes one more call, which has to fit in the budget. Ask again to go on.
+export fn Integral.quantile_with_height(
+  edit self,
+  share: F64,
+  side: Side,
+  tolerance: Tolerance,
+  budget: Int,
+  f: fn(F64) -> F64,
+) -> QuantileWithHeight fails Problem {
+  var spent = 0
+  loop {
+    latest = @quantile(share, side, tolerance, budget - spent, f)
+    spent += latest.calls
+    found = Quantile { ..latest, calls: spent }
+    if not @has_height(found) { return without_height(found) }
+
+    // The bits tell 0 from -0, as a function may.
+    if @latest_height is some(known) and known.x.bits() == found.point.bits() {
+      density = known.value / @mesh.estimate().0
+      return QuantileWithHeight { quantile: found, height: known.value, density }
+    }
+
+    if spent == budget {
+      @outcome = :out_of_calls
+      return without_height(Quantile { ..found, outcome: :out_of_calls })
+    }
+
+    // The value may show that the quantile is wrong, so that's asked for again. It seldom does, and
+    // then the same point is found with no call.
+    @take_height(found.point, f)
+    spent += 1
+  }
+}
+
+fn Integral.has_height(self, found: Quantile) -> Bool {
+  found.outcome is :converged | :stuck
+    and @mesh.estimate().1.is_finite()
+    and @mesh.cover.range.surrounds(found.point)
+    and not @mesh.singular.has(found.point)
+}
+
+fn without_height(found: Quantile) -> QuantileWithHeight {
+  QuantileWithHeight { quantile: found, height: F64.nan(), density: F64.nan() }
+}
+
+fn Integral.take_height(edit self, x: F64, f: fn(F64) -> F64) {
+  var calls = @no_calls()
+  sample = calls.sample(x, f)
+  @remember(@outcome, calls)
+  @mesh.answer_for(sample)
+  @latest_height = sample
 }
 
 // One piece, in the table of running totals.

@@ -112,7 +112,7 @@ pub spec fn has_returned_negative() -> Bool {
   any call(_, _) returned value { value < 0.0 }
 }
 
-fn Calls.sample(edit self, x: F64, f: fn(F64) -> F64) -> Sample {
+pub fn Calls.sample(edit self, x: F64, f: fn(F64) -> F64) -> Sample {
   value = call(x, f)
   @count += 1
   @seen = if value != 0.0 or @seen == :nonzero { :nonzero } else { :only_zeros }

@@ -1,7 +1,7 @@
 // The pieces of a range and what's known of each, and the steps that refine them.
 
 import ./cover { Cover }
-import ./evidence { Evidence, has_one_at }
+import ./evidence { Evidence, Sample, has_one_at }
 import ./ledger { Ledger }
 import ./measure { Calls, Doubt, Measurement }
 import ./record { Record }
@@ -312,6 +312,20 @@ pub fn Mesh.absorb(edit self, index: Size, found: Evidence) {
 
   known.found = measure.reassess(span, known.evidence)
   @post(index)
+}
+
+// Has the piece that a sample is inside answer for it, unless it has one there already. A sample on
+// a border is inside none. The ledger has to be open.
+pub fn Mesh.answer_for(edit self, sample: Sample) {
+  claim identical(@singular, old @singular) and identical(@cover, old @cover)
+
+  index = @ledger.find((_, border, _) => border < sample.x).index
+  if not @cover.pieces[index].span.surrounds(sample.x) { return }
+  if @records[index].evidence.value_at(sample.x) is not none { return }
+
+  var found = Evidence.new()
+  found.add([sample])
+  @absorb(index, found)
 }
 
 // Enters a piece's latest measurement in the tally, and in the ledger if that's in use.

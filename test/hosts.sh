@@ -8,7 +8,7 @@ stet build --lib c integrals.stet -o dist/c
 # an integral needs that claim too, and then its name here.
 editors=$(grep -o 'integrals_[A-Za-z_]*(.*integrals_Integral \*' dist/c/integrals.h \
   | grep -v 'const integrals_Integral \*$' | cut -d '(' -f 1 | LC_ALL=C sort -u | tr '\n' ' ')
-if [ "$editors" != 'integrals_Integral_part integrals_Integral_quantile integrals_Integral_refine integrals_drop_Integral ' ]; then
+if [ "$editors" != 'integrals_Integral_part integrals_Integral_quantile integrals_Integral_quantile_with_height integrals_Integral_refine integrals_drop_Integral ' ]; then
   echo "These exports can change an integral: $editors"
   exit 1
 fi

@@ -1,0 +1,137 @@
+import math { pi }
+import /integrals { Integral, Outcome, Problem, Quantile, QuantileWithHeight, Side, Tolerance }
+
+const infinity = F64.infinity()
+const usual = Tolerance { absolute: 0.0, relative: 1e-8 }
+const plenty = 100_000
+
+fn normal(x: F64) -> F64 { (-x * x / 2.0).exp() / (2.0 * pi).sqrt() }
+
+fn posterior(x: F64) -> F64 { x.powi(30) * (1.0 - x).powi(70) }
+
+fn whole_line() -> Integral { Integral.new(-infinity, infinity, [], []) }
+
+fn zero_to(high: F64) -> Integral { Integral.new(0.0, high, [], []) }
+
+fn is_close(x: F64, truth: F64) -> Bool { x.is_near(truth, 1e-6 * truth.abs()) }
+
+fn QuantileWithHeight.gives(self, outcome: Outcome, height: F64, density: F64) -> Bool {
+  @quantile.outcome == outcome and is_close(@height, height) and is_close(@density, density)
+}
+
+fn QuantileWithHeight.has_none(self, outcome: Outcome) -> Bool {
+  @quantile.outcome == outcome and @height.is_nan() and @density.is_nan()
+}
+
+// Asks for a height that's as the curve says. That takes one call more than the plain quantile and
+// changes nothing else, and repeating it takes none.
+fn ordinary(start: Integral, share: F64, side: Side, f: fn(F64) -> F64) -> QuantileWithHeight {
+  var plain = copy start, integral = copy start
+  expected = plain.quantile(share, side, usual, plenty, f)
+  found = integral.quantile_with_height(share, side, usual, plenty, f)
+  expect found.quantile == Quantile { ..expected, calls: expected.calls + 1 }
+  expect integral.running_totals() == plain.running_totals()
+  expect found.height == f(expected.point)
+  expect found.density == found.height / integral.refine(usual, 0, f).area
+  expect integral.quantile_with_height(share, side, usual, 0, f)
+    == QuantileWithHeight { ..found, quantile: Quantile { ..expected, calls: 0 } }
+  found
+}
+
+test "a normal density's height is its density, far out in a tail too" {
+  found = ordinary(whole_line(), 0.975, :below, normal)
+  expect is_close(found.quantile.point, 1.9599640)
+  expect found.gives(:converged, 0.058445070, 0.058445070)
+  expect ordinary(whole_line(), 1e-20, :above, normal)
+    .gives(:converged, 9.3679225e-20, 9.3679225e-20)
+}
+
+test "a posterior's density is its height over its area" {
+  found = ordinary(zero_to(1.0), 0.025, :below, posterior)
+  expect found.gives(:converged, 4.9941112e-28, 1.4815562) and found.quantile.calls <= 254
+}
+
+test "a height with a singular end, with heavy tails, and at a corner" {
+  expect ordinary(
+    Integral.new(0.0, infinity, [], [0.0]),
+    0.05,
+    :above,
+    x => (-x / 2.0).exp() / x.sqrt(),
+  ).gives(:converged, 0.074746304, 0.029819461)
+
+  cauchy = ordinary(whole_line(), 0.25, :above, x => 1.0 / (1.0 + x * x))
+  expect is_close(cauchy.quantile.point, 1.0) and cauchy.gives(:converged, 0.5, 0.15915494)
+
+  laplace = ordinary(
+    Integral.new(-infinity, infinity, [1.0], []),
+    0.5,
+    :below,
+    x => (-(x - 1.0).abs()).exp(),
+  )
+  expect is_close(laplace.quantile.point, 1.0) and laplace.gives(:converged, 1.0, 0.5)
+}
+
+test "a stuck quantile has a height, even beyond a tail's horizon" {
+  expect ordinary(whole_line(), 0.5, :below, normal).gives(:stuck, 0.39894228, 0.39894228)
+
+  far = ordinary(whole_line(), 1e-100, :above, x => 1.0 / (1.0 + x * x))
+  expect far.quantile.outcome == :stuck and far.quantile.high == infinity
+}
+
+// Expects no height, and just what the plain quantile gives.
+fn expect_none(start: Integral, share: F64, budget: Int, outcome: Outcome, f: fn(F64) -> F64) {
+  var plain = copy start, integral = copy start
+  found = integral.quantile_with_height(share, :below, usual, budget, f)
+  expect found.has_none(outcome)
+    and found.quantile == plain.quantile(share, :below, usual, budget, f)
+}
+
+test "there's no height without a point and a whole" {
+  expect_none(zero_to(1.0), 0.025, 50, :out_of_calls, posterior)
+  expect_none(zero_to(5.0), 0.5, plenty, :negative, x => x.sin())
+  expect_none(whole_line(), 0.5, plenty, :only_zeros, x => normal(x - 1000.0))
+  expect_none(whole_line(), 0.5, plenty, :stuck, x => 1.0 / (1.0 + x.abs()))
+  expect_none(zero_to(0.0), 0.5, plenty, :converged, normal)
+}
+
+test "there's no height at a singular point or at an end, where the function can't be called" {
+  expect_none(
+    Integral.new(0.0, 2.0, [], [1.0]),
+    0.5,
+    plenty,
+    :converged,
+    x => (x - 1.0).abs().pow(-0.5),
+  )
+  expect_none(zero_to(1.0), 0.5, plenty, :converged, x => (1.0 - x).pow(-0.99))
+}
+
+test "a budget with no room for the height runs out, and one more call ends the run" {
+  share = each(0.975, 0.5)
+  expected = ordinary(whole_line(), share, :below, normal)
+  budget = expected.quantile.calls - 1
+
+  var integral = whole_line()
+  short = integral.quantile_with_height(share, :below, usual, budget, normal)
+  expect short.has_none(:out_of_calls)
+  expect short.quantile == Quantile { ..expected.quantile, outcome: :out_of_calls, calls: budget }
+  expect integral.quantile_with_height(share, :below, usual, 1, normal)
+    == QuantileWithHeight { ..expected, quantile: Quantile { ..expected.quantile, calls: 1 } }
+}
+
+test "it's refused as a plain quantile is, with no call" {
+  (share, relative, budget, problem) = each(
+    (0.0, 1e-8, plenty, Problem.bad_share),
+    (1.0, 1e-8, plenty, Problem.bad_share),
+    (F64.nan(), -1.0, -1, Problem.bad_share),
+    (0.5, -1.0, plenty, Problem.bad_tolerance),
+    (0.5, 1e-8, -1, Problem.bad_budget),
+  )
+  tolerance = Tolerance { ..usual, relative }
+  _ = whole_line()
+      .quantile_with_height(share, :below, tolerance, budget, _ => panic("called")) catch refusal {
+    expect refusal == problem
+    return
+  }
+
+  panic("it wasn't refused")
+}
