@@ -135,3 +135,68 @@ test "it's refused as a plain quantile is, with no call" {
 
   panic("it wasn't refused")
 }
+
+// It's 1, but for a box around its lower share 0.31, which a plain quantile's calls miss.
+fn boxed(height: F64, x: F64) -> F64 {
+  if 0.30995 < x < 0.31005 { height } else { 1.0 }
+}
+
+test "a height that's off the curve is followed up, and the point moves" {
+  height = each(10_001.0, 1.5, 0.5)
+  expect zero_to(1.0).quantile(0.31, :below, usual, plenty, x => boxed(height, x)).calls == 23
+
+  var integral = zero_to(1.0)
+  found = integral.quantile_with_height(0.31, :below, usual, plenty, x => boxed(height, x))
+  area = 1.0 + (height - 1.0) * 1e-4
+  expect found.gives(:converged, height, height / area)
+  expect found.quantile.low <= 0.30995 + (0.31 * area - 0.30995) / height <= found.quantile.high
+}
+
+test "a height that's below 0, or in a stretch that isn't finite, counts against the integral" {
+  (height, outcome) =
+    each((-1.0, Outcome.negative), (F64.nan(), Outcome.stuck), (infinity, Outcome.stuck))
+  var integral = zero_to(1.0)
+  found = integral.quantile_with_height(0.31, :below, usual, plenty, x => boxed(height, x))
+  expect found.has_none(outcome) and found.quantile.low == 0.0 and found.quantile.high == 1.0
+  expect integral.quantile(0.7, :below, usual, plenty, _ => panic("called")).outcome == outcome
+  expect outcome == :negative or integral.refine(usual, 0, _ => panic("called")).error == infinity
+}
+
+test "an earlier height isn't given once the whole's error is infinite" {
+  var integral = zero_to(1.0)
+  expect integral.quantile_with_height(0.7, :below, usual, plenty, x => boxed(F64.nan(), x)).height
+    == 1.0
+  _ = integral.part(0.3099, 0.3101, usual, plenty, x => boxed(F64.nan(), x))
+  expect integral
+    .quantile_with_height(0.7, :below, usual, plenty, x => boxed(F64.nan(), x))
+    .has_none(:stuck)
+}
+
+test "a single odd point is the height, and doesn't move the quantile" {
+  odd = each(5.0, 0.0, infinity, F64.nan())
+  expected = zero_to(1.0).quantile(0.31, :below, usual, plenty, _ => 1.0)
+
+  // One call is for the height, and two are on either side of it.
+  var integral = zero_to(1.0)
+  for calls in [expected.calls + 3, 0] {
+    found = integral.quantile_with_height(0.31, :below, usual, plenty, x => if x == expected.point {
+      odd
+    } else {
+      1.0
+    })
+
+    expect found.quantile == Quantile { ..expected, calls }
+    expect found.height == odd or (odd.is_nan() and found.has_none(:converged))
+  }
+}
+
+test "a height right at a corner is in neither piece, and takes no call to repeat" {
+  odd = each(1.0, 5.0)
+  found = ordinary(Integral.new(0.0, 2.0, [1.0], []), 0.5, :below, x => if x == 1.0 {
+    odd
+  } else {
+    (x - 1.0).abs().pow(-0.5)
+  })
+
+  expect found.quantile.point == 1.0 and found.gives(:converged, odd, odd / 4.0)
+}

@@ -1,16 +1,16 @@
 // Parts and quantiles of drawn functions, among other runs on the same integral.
 
 import random { Rng }
-import /integrals { Integral, Outcome, Side, Tolerance }
+import /integrals { Integral, Outcome, QuantileWithHeight, Side, Tolerance }
 import ./subjects { Flaw, Kind, Subject, magnitude }
 
 const infinity = F64.infinity()
 const usual = Tolerance { absolute: 0.0, relative: 1e-8 }
 const plenty = 100_000
 
-type Request = whole | between(F64, F64) | share(F64, Side)
+type Request = whole | between(F64, F64) | share(F64, Side) | height(F64, Side)
 
-// A part's area and error, or a quantile's point and bounds.
+// A part's area and error, or a quantile's point and bounds, and any height and density.
 data Reply { outcome: Outcome, numbers: List<F64>, calls: Int }
 
 fn ask(
@@ -28,6 +28,13 @@ fn ask(
       numbers: List<F64> = [found.low, found.point, found.high]
       return Reply { outcome: found.outcome, numbers, calls: found.calls }
     }
+    :height(share, side) => {
+      QuantileWithHeight { quantile, height, density } =
+        integral.quantile_with_height(share, side, tolerance, budget, f)
+      numbers = [quantile.low, quantile.point, quantile.high]
+        + [height, density].filter(each => not each.is_nan())
+      return Reply { outcome: quantile.outcome, numbers, calls: quantile.calls }
+    }
   }
 
   Reply { outcome: answer.outcome, numbers: [answer.area, answer.error], calls: answer.calls }
@@ -44,10 +51,12 @@ fn draw_point(subject: Subject, edit rng: Rng) -> F64 {
 
 fn draw_request(subject: Subject, edit rng: Rng) -> Request {
   (a, b) = (draw_point(subject, edit rng), draw_point(subject, edit rng))
-  match rng.below(5) {
+  match rng.below(7) {
     0 => :whole
     1 => :share(0.999 * magnitude(-12.0, 0.0, edit rng), Side.all[rng.below(2)])
     2 => :share(0.001 + 0.998 * rng.float(), Side.all[rng.below(2)])
+    3 => :height(0.999 * magnitude(-12.0, 0.0, edit rng), Side.all[rng.below(2)])
+    4 => :height(0.001 + 0.998 * rng.float(), Side.all[rng.below(2)])
     else => :between(min(a, b), max(a, b))
   }
 }
@@ -116,6 +125,41 @@ fn expect_same_as_one_run(kind: Kind, flaw: Flaw, seed: u64) {
       == Reply { ..expected, calls: 0 }
   }
 }
+
+test "a height is the function's own value, after the calls of a plain quantile" (
+  kind: Kind,
+  flaw: Flaw,
+  seed: u64,
+) {
+  var rng = random.new(seed)
+  (subject, earlier) = draw_history(kind, flaw, edit rng)
+  (share, side) = (0.999 * magnitude(-4.0, 0.0, edit rng), Side.all[rng.below(2)])
+  tolerance = Tolerance { absolute: 0.0, relative: magnitude(-16.0, -2.0, edit rng) }
+
+  var plain = copy earlier, integral = copy earlier, points = List<F64>(), calls = 0
+  expected = plain.quantile(share, side, tolerance, 3000, x => {
+    points.push(x)
+    subject.at(x)
+  })
+
+  points.push(expected.point)
+  found = integral.quantile_with_height(share, side, tolerance, 3000, x => {
+    expect calls >= points.size or points[calls] == x
+    calls += 1
+    subject.at(x)
+  })
+
+  (point, whole) = (found.quantile.point, integral.refine(usual, 0, _ => panic("called")))
+  has_height = found.quantile.outcome is :converged | :stuck
+    and whole.error < infinity
+    and subject.low < point < subject.high
+    and not subject.singular().has(point)
+  height = if has_height { subject.at(point) } else { F64.nan() }
+  expect is_same(found.height, height) and is_same(found.density, height / whole.area)
+  expect found.quantile.calls == calls
+}
+
+fn is_same(a: F64, b: F64) -> Bool { a == b or (a.is_nan() and b.is_nan()) }
 
 test "after stuck, the infinite errors that a run was about are listed" (
   kind: Kind,

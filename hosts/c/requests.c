@@ -165,18 +165,38 @@ static void check_part(const Family *family, Case *k, integrals_Integral *integr
   }
 }
 
+static int heights, costly_heights;
+
+// Asks for a quantile that's just been found again, with its height. That seldom takes two calls.
+static integrals_Quantile check_height(const Family *family, Case *k, integrals_Integral *integral, double share,
+                                       integrals_Side side, integrals_Tolerance tolerance) {
+  integrals_QuantileWithHeight found =
+      integrals_Integral_quantile_with_height(integral, share, side, &tolerance, 100000, family->f, k).ok;
+  integrals_Answer whole = integrals_Integral_refine(integral, &tolerance, 0, family->f, k).ok;
+  double x = found.quantile.point;
+  bool is_due = k->low < x && x < k->high && x != k->singular && isfinite(whole.error);
+  if (is_due ? found.height != family->f(k, x) || found.density != found.height / whole.area
+             : !isnan(found.height) || !isnan(found.density)) {
+    FAIL("the height at %.17g is %.17g, and the density %.17g", x, found.height, found.density);
+  }
+
+  heights++, costly_heights += found.quantile.calls > 1;
+  return found.quantile;
+}
+
 // Its bounds have to hold the true point however the run ended. Returns the point.
 static double check_quantile(const Family *family, Case *k, integrals_Integral *integral,
-                             integrals_Tolerance tolerance) {
+                             integrals_Tolerance tolerance, bool has_heights) {
   double share = one_in(2) ? drand48() : magnitude(-30, 0);
   integrals_Side side = one_in(2) ? integrals_Side_below : integrals_Side_above;
   Exact (*area)(const Case *, Exact) = side == integrals_Side_below ? family->below : family->above;
   Exact goal = share * family->above(k, k->low), allowed = slack(family, k, goal, goal);
 
   integrals_Quantile found;
-  for (int run = 0; run < 2; run++) {
+  for (int run = 0; run < 2 + has_heights; run++) {
     int64_t budget = run == 0 ? lrand48() % 1000 : 100000;
-    found = integrals_Integral_quantile(integral, share, side, &tolerance, budget, family->f, k).ok;
+    found = run < 2 ? integrals_Integral_quantile(integral, share, side, &tolerance, budget, family->f, k).ok
+                    : check_height(family, k, integral, share, side, tolerance);
     Exact at_low = area(k, found.low), at_high = area(k, found.high);
     if (!(fminl(at_low, at_high) - allowed <= goal && goal <= fmaxl(at_low, at_high) + allowed)) {
       FAIL("share %.17g on side %d isn't from %.17g to %.17g", share, side, found.low, found.high);
@@ -191,7 +211,7 @@ static double check_quantile(const Family *family, Case *k, integrals_Integral *
   return found.point;
 }
 
-static void check(const Family *family, int count) {
+static void check(const Family *family, int count, bool has_heights) {
   for (int i = 0; i < count; i++) {
     Case drawn = {.low = 0, .high = 1, .corner = INFINITY, .singular = INFINITY}, *k = &drawn;
     family->draw(k);
@@ -201,7 +221,7 @@ static void check(const Family *family, int count) {
     for (int request = 0; request < 6; request++) {
       integrals_Tolerance tolerance = {.absolute = 0, .relative = magnitude(-16, -3)};
       if (one_in(3)) {
-        point = check_quantile(family, k, &integral, tolerance);
+        point = check_quantile(family, k, &integral, tolerance, has_heights);
       } else {
         double other = draw_point(k, point);
         point = draw_point(k, other);
@@ -224,7 +244,11 @@ int main(int argc, char **argv) {
   const Family *families[] = {&normal, &cauchy, &weibull, &lognormal, &pareto, &arcsine,
                               &two_ends, &named_cusp, &logarithm, &jump, &wave};
   srand48(argc > 2 ? atoi(argv[2]) : 1);
-  for (size_t i = 0; i < sizeof families / sizeof *families; i++) check(families[i], argc > 1 ? atoi(argv[1]) : 200);
-  printf("%d requests failed.\n", failures);
-  return failures != 0;
+  for (int has_heights = 0; has_heights < 2; has_heights++) {
+    for (size_t i = 0; i < sizeof families / sizeof *families; i++) {
+      check(families[i], argc > 1 ? atoi(argv[1]) : 200, has_heights);
+    }
+  }
+  printf("%d requests failed, and %d of %d heights took more than one call.\n", failures, costly_heights, heights);
+  return failures != 0 || costly_heights > heights / 100;
 }
