@@ -99,6 +99,19 @@ pub fn Evidence.add(edit self, latest: [Sample]) {
   @samples = merged
 }
 
+// Adds one sample, at a point that has none.
+pub fn Evidence.insert(edit self, sample: Sample) {
+  proved require not sample.x.is_nan() and not has_one_at(@samples, sample.x)
+
+  @samples.insert(@position(sample.x), sample)
+}
+
+// Returns the nearest samples on either side of a point that has none.
+pub fn Evidence.around(self, x: F64) -> (Sample, Sample)? {
+  next = @position(x)
+  (try @samples.get(next - 1), try @samples.get(next))
+}
+
 // Returns the samples that aren't at any of the points, which are in ascending order.
 pub fn Evidence.without(self, points: [F64]) -> List<Sample> {
   claim every sample in @samples { points.has(sample.x) or holds(result, sample) }

@@ -192,6 +192,19 @@ pub fn absorb(span: Span, found: Evidence, edit evidence: Evidence) {
   )
 }
 
+// Returns whether a new value would leave its piece's measurement as it is. It's too near the curve
+// to be a suspect, and no peak can begin or end at it, since it's between its neighbors in size.
+pub fn is_expected(span: Span, sample: Sample, evidence: Evidence) -> Bool {
+  (left, right) = evidence.around(sample.x) else return false
+  (low, size, high) = (left.value.abs(), sample.value.abs(), right.value.abs())
+  if not (low <= size <= high or high <= size <= low) { return false }
+
+  // A probe that was missing would change the curve itself.
+  (xs, values) = recall(span, evidence)
+  curve = fit_curve(span, xs, values) catch _ { return false }
+  not xs.has(sample.x) and curve.stakes(span, [sample])[0] <= curve.estimate.error / 2.0
+}
+
 // Such a value is treated as a probe's is. One that has all but overflowed at a finite end is
 // ignored too, since the power law that accounts for it may overflow there.
 fn counts_beyond_probe(outer: Sample, end: F64) -> Bool {

@@ -1,3 +1,6 @@
+import random
+import /tests/subjects { Flaw, Kind, Subject, magnitude }
+
 fn measured(low: F64, high: F64, f: fn(F64) -> F64) -> Measurement {
   var calls = Calls { seen: :nothing }, evidence = Evidence.new()
   measure(Span { low, high }, edit evidence, edit calls, f)
@@ -31,4 +34,31 @@ test "values that aren't finite leave the area unknown" {
 test "values may be as large as a double can be" {
   found = measured(0.0, 1.0, x => F64.max_value() * (1.0 - x / 2.0))
   expect found.finding == :settled and found.area.is_near(0.75 * F64.max_value(), found.error)
+}
+
+test "a value that's expected leaves its piece's measurement as it is" (
+  kind: Kind,
+  flaw: Flaw,
+  seed: u64,
+) {
+  var rng = random.new(seed), calls = Calls { seen: :nothing }, evidence = Evidence.new()
+  subject = Subject.draw(kind, flaw, edit rng)
+  span = Span {
+    low: 0.0,
+    high: if rng.chance(0.5) { subject.high } else { magnitude(-3.0, 0.0, edit rng) },
+  }
+
+  var found = measure(span, edit evidence, edit calls, x => subject.at(x))
+  for _ in 0..30 {
+    x = span.point(End.all[rng.below(2)], 0.5 * magnitude(-4.0, 0.0, edit rng)).x
+    if evidence.value_at(x) is not none { continue }
+
+    // Some values are a little off, and some stand out.
+    off = if rng.chance(0.8) { 0.0 } else { magnitude(-16.0, 2.0, edit rng) }
+    sample = Sample { x, value: subject.at(x) * (1.0 + off) }
+    is_quiet = found.error.is_finite() and is_expected(span, sample, evidence)
+    evidence.insert(sample)
+    earlier = replace(edit found, reassess(span, evidence))
+    if is_quiet { expect found == earlier }
+  }
 }

@@ -320,11 +320,18 @@ pub fn Mesh.answer_for(edit self, sample: Sample) {
   claim identical(@singular, old @singular) and identical(@cover, old @cover)
 
   index = @ledger.find((_, border, _) => border < sample.x).index
-  if not @cover.pieces[index].span.surrounds(sample.x) { return }
-  if @records[index].evidence.value_at(sample.x) is not none { return }
+  span = @cover.pieces[index].span
+  edit evidence = @records[index].evidence
+  if not span.surrounds(sample.x) or evidence.value_at(sample.x) is not none { return }
+
+  // Assessing a piece goes through all of its samples, so many heights would cost their square.
+  if measure.is_expected(span, sample, evidence) {
+    evidence.insert(sample)
+    return
+  }
 
   var found = Evidence.new()
-  found.add([sample])
+  found.insert(sample)
   @absorb(index, found)
 }
 

@@ -200,3 +200,18 @@ test "a height right at a corner is in neither piece, and takes no call to repea
 
   expect found.quantile.point == 1.0 and found.gives(:converged, odd, odd / 4.0)
 }
+
+test "a later run answers for a height that its own piece's error had covered" {
+  var integral = zero_to(1.0)
+  loose = Tolerance { ..usual, relative: 0.5 }
+  point = integral.quantile(0.7, :below, loose, plenty, x => 1.0 + (x - 0.8).abs()).point
+  found = integral.quantile_with_height(0.7, :below, loose, plenty, x => with_bump(point, x))
+  expect found.quantile.calls == 1 and found.quantile.point == point
+
+  whole = integral.refine(Tolerance { ..usual, relative: 1e-11 }, plenty, x => with_bump(point, x))
+  expect whole.outcome == :converged and whole.area.is_near(1.34 + 2e-9, whole.error)
+}
+
+fn with_bump(center: F64, x: F64) -> F64 {
+  1.0 + (x - 0.8).abs() + if x.is_near(center, 1e-5) { 1e-4 } else { 0.0 }
+}

@@ -127,7 +127,7 @@ static void test_hostile_functions_on_odd_ranges(void) {
   }
 }
 
-static void test_parts_and_quantiles_of_hostile_functions(int count) {
+static void test_parts_and_quantiles_of_hostile_functions(int count, bool has_heights) {
   for (int i = 0; i < count; i++) {
     double a = odd_number(), b = odd_number(), corners[] = {odd_number(), odd_number()};
     Watch watch = {.low = fmin(a, b), .high = fmax(a, b), .level = fabs(odd_number()), .kind = i % 5};
@@ -150,8 +150,11 @@ static void test_parts_and_quantiles_of_hostile_functions(int count) {
         integrals_drop_PlaceList(&places);
       } else {
         double shares[] = {DBL_TRUE_MIN, 1e-160, 0.3, 0.5, nextafter(1, 0)};
-        integrals_Quantile found = integrals_Integral_quantile(&integral, shares[lrand48() % 5], lrand48() % 2,
-                                                               &tight, budget, hostile, &watch).ok;
+        double share = shares[lrand48() % 5];
+        integrals_Side side = lrand48() % 2;
+        integrals_Quantile found = has_heights
+            ? integrals_Integral_quantile_with_height(&integral, share, side, &tight, budget, hostile, &watch).ok.quantile
+            : integrals_Integral_quantile(&integral, share, side, &tight, budget, hostile, &watch).ok;
         EXPECT(found.calls == watch.calls && watch.calls <= budget);
         EXPECT(watch.low <= found.low && found.low <= found.point);
         EXPECT(found.point <= found.high && found.high <= watch.high);
@@ -224,15 +227,32 @@ static void test_many_parts(void) {
   integrals_drop_Integral(&integral);
 }
 
+// They all stay in one piece. Were it assessed again for each, the time would grow as their square.
+static void test_many_heights(void) {
+  enum { count = 30000 };
+  double zero = 0;
+  integrals_Integral integral = integrals_Integral_new(0, 1, no_points, no_points).ok;
+  EXPECT(integrals_Integral_refine(&integral, &tight, 100, bell, &zero).ok.calls == 23);
+  for (int i = 0; i < count; i++) {
+    double share = 0.1 + 0.8 * (i * 7919L % count) / count;
+    integrals_QuantileWithHeight found =
+        integrals_Integral_quantile_with_height(&integral, share, integrals_Side_below, &tight, 1, bell, &zero).ok;
+    EXPECT(found.quantile.outcome == integrals_Outcome_converged && found.height == bell(&zero, found.quantile.point));
+  }
+  integrals_drop_Integral(&integral);
+}
+
 int main(int argc, char **argv) {
   srand48(1);
   test_nested_integrals_on_several_threads();
   test_refusals();
   test_outcomes();
   test_hostile_functions_on_odd_ranges();
-  test_parts_and_quantiles_of_hostile_functions(5000);
+  test_parts_and_quantiles_of_hostile_functions(5000, false);
+  test_parts_and_quantiles_of_hostile_functions(2000, true);
   test_many_corners();
   test_many_parts();
+  test_many_heights();
 
   int64_t budget = argc > 1 ? atoll(argv[1]) : 10000000;
   test_a_large_budget(budget);
