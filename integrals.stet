@@ -102,6 +102,7 @@ export fn Integral.new(low: F64, high: F64, corners: [F64], singular: [F64]) -> 
       and identical(result.mesh.singular, singular)
       and result.seen == :nothing
       and not result.has_negative
+      and result.latest_height is none
   }
 
   if not low <= high { fail :bad_range }
@@ -147,6 +148,7 @@ export fn Integral.refine(edit self, tolerance: Tolerance, budget: Int, f: fn(F6
   // range and the singular points are the ones that it began with.
   claim identical(@mesh.singular, old @mesh.singular)
     and identical(@mesh.cover.range, old @mesh.cover.range)
+  claim identical(@latest_height, old @latest_height)
 
   // **Singular points.**
   claim before measure.call(x, _) {
@@ -272,6 +274,7 @@ export fn Integral.part(
   claim identical(@mesh.singular, old @mesh.singular)
     and identical(@mesh.cover.range, old @mesh.cover.range)
   claim @remembers(old self)
+  claim identical(@latest_height, old @latest_height)
 
   // **Singular points.**
   claim before measure.call(x, _) {
@@ -342,6 +345,7 @@ export fn Integral.quantile(
   claim identical(@mesh.singular, old @mesh.singular)
     and identical(@mesh.cover.range, old @mesh.cover.range)
   claim @remembers(old self)
+  claim identical(@latest_height, old @latest_height)
 
   // **Singular points.**
   claim before measure.call(x, _) {
@@ -353,6 +357,7 @@ export fn Integral.quantile(
     result.calls == measure.call.calls.size and result.calls <= budget
   }
 
+  claim if succeeds { result.calls >= 0 }  // A proof that a run ends doesn't count calls.
   claim if succeeds and result.outcome == :out_of_calls { budget - result.calls < calls_per_step }
 
   // **Outcome.**
@@ -390,6 +395,7 @@ export fn Integral.quantile(
   @mesh.open_ledger()
   loop {
     invariant calls.count == measure.call.calls.size and calls.count <= budget
+    invariant calls.count >= 0
     invariant calls.follows((old self).no_calls())
     invariant Caller.function.calls.size <= measure.call.calls.size  // For proved.stet.
     decreases (budget - calls.count, idle_steps(@mesh.records))
@@ -464,8 +470,66 @@ export fn Integral.quantile_with_height(
   budget: Int,
   f: fn(F64) -> F64,
 ) -> QuantileWithHeight fails Problem {
+  claim succeeds
+    == (0.0 < share < 1.0
+      and tolerance.absolute >= 0.0
+      and tolerance.relative >= 0.0
+      and budget >= 0)
+  claim if fails { identical(self, old self) and measure.call never called }
+  claim identical(@mesh.singular, old @mesh.singular)
+    and identical(@mesh.cover.range, old @mesh.cover.range)
+  claim @remembers(old self)
+
+  // **Singular points.**
+  claim before measure.call(x, _) {
+    old @mesh.cover.range.low < x < old @mesh.cover.range.high and not (old @mesh.singular).has(x)
+  }
+
+  // **Budget.**
+  claim if succeeds {
+    result.quantile.calls == measure.call.calls.size and result.quantile.calls <= budget
+  }
+
+  claim if succeeds and result.quantile.outcome == :out_of_calls {
+    budget - result.quantile.calls < calls_per_step
+  }
+
+  // **Outcome and bounds,** as for the plain quantile.
+  claim if succeeds {
+    @outcome == result.quantile.outcome and @bears_out(result.quantile, tolerance)
+  }
+
+  claim if old @has_negative { measure.call never called }
+
+  // **The height is the function's own value.** Only this run keeps one for later.
+  claim @has_true_height(old self)
+  claim if succeeds {
+    if result.quantile.outcome is :converged | :stuck
+        and @mesh.estimate().1.is_finite()
+        and @mesh.allows(result.quantile.point) {
+      identical(@latest_height, some(Sample { x: result.quantile.point, value: result.height }))
+        and identical(result.density, result.height / @mesh.estimate().0)
+    } else {
+      result.height.is_nan() and result.density.is_nan()
+    }
+  }
+
   var spent = 0
   loop {
+    invariant spent == measure.call.calls.size
+    invariant 0 <= spent <= max(budget, 0)
+    invariant spent > 0 or identical(self, old self)
+    invariant identical(@mesh.singular, old @mesh.singular)
+      and identical(@mesh.cover.range, old @mesh.cover.range)
+    invariant spent == 0
+      or (0.0 < share < 1.0
+        and tolerance.absolute >= 0.0
+        and tolerance.relative >= 0.0
+        and not old @has_negative)
+    invariant @remembers(old self)
+    invariant @has_true_height(old self)
+    decreases max(budget - spent, 0)
+
     latest = @quantile(share, side, tolerance, budget - spent, f)
     spent += latest.calls
     found = Quantile { ..latest, calls: spent }
@@ -477,7 +541,7 @@ export fn Integral.quantile_with_height(
       return QuantileWithHeight { quantile: found, height: known.value, density }
     }
 
-    if spent == budget {
+    if spent >= budget {
       @outcome = :out_of_calls
       return without_height(Quantile { ..found, outcome: :out_of_calls })
     }
@@ -486,6 +550,30 @@ export fn Integral.quantile_with_height(
     // then the same point is found with no call.
     @take_height(found.point, f)
     spent += 1
+  }
+}
+
+// The quantile's outcome and bounds are what they should be, given what the integral knows.
+spec fn Integral.bears_out(self, found: Quantile, tolerance: Tolerance) -> Bool {
+  (range, has_whole) = (@mesh.cover.range, @mesh.estimate().1.is_finite())
+  range.low <= found.low <= found.point <= found.high <= range.high
+    and (found.outcome == :negative) == @has_negative
+    and (if found.outcome == :converged {
+      meets(tolerance, found.point, found.point - found.low)
+        and meets(tolerance, found.point, found.high - found.point)
+    })
+    and (if found.outcome is :converged | :only_zeros {
+      (found.outcome == :only_zeros) == (@seen == :only_zeros) and has_whole
+    })
+    and (if found.outcome is :negative | :only_zeros or not has_whole {
+      found.low == range.low and found.high == range.high
+    })
+}
+
+// The height that it keeps is the one that it had, or one that a call has since returned there.
+spec fn Integral.has_true_height(self, earlier: Integral) -> Bool {
+  identical(@latest_height, earlier.latest_height) or any measure.call(x, _) returned value {
+    identical(@latest_height, some(Sample { x, value }))
   }
 }
 
@@ -501,6 +589,13 @@ fn without_height(found: Quantile) -> QuantileWithHeight {
 }
 
 fn Integral.take_height(edit self, x: F64, f: fn(F64) -> F64) {
+  claim identical(@mesh.singular, old @mesh.singular) and identical(@mesh.cover, old @mesh.cover)
+  claim before measure.call(at, _) { identical(at, x) }
+  claim measure.call.calls.size == 1 and @remembers(old self)
+  claim any measure.call(at, _) returned value {
+    identical(@latest_height, some(Sample { x: at, value }))
+  }
+
   var calls = @no_calls()
   sample = calls.sample(x, f)
   @remember(@outcome, calls)

@@ -1,7 +1,7 @@
 // The claims on the runs are about `measure.call`, and wouldn't see a call that went around it.
 // Here the caller's function is a port, so every call of it is seen, wherever it's made.
 
-import ./integrals { Answer, Integral, Problem, Quantile, Side, Tolerance }
+import ./integrals { Answer, Integral, Problem, Quantile, QuantileWithHeight, Side, Tolerance }
 import ./src/caller { Caller }
 import ./src/measure
 
@@ -51,6 +51,21 @@ pub fn watched_quantile(
   integral.quantile(share, side, tolerance, budget, x => Caller.function(x))
 }
 
+// Nor does one with its height. The search for this proof is too long, since it has a loop around
+// the plain quantile's.
+pub fn watched_height(
+  edit integral: Integral,
+  share: F64,
+  side: Side,
+  tolerance: Tolerance,
+  budget: Int,
+) -> QuantileWithHeight fails Problem {
+  tested claim if succeeds { Caller.function.calls.size == measure.call.calls.size }
+  tested claim if fails { Caller.function.calls.size == measure.call.calls.size }
+
+  integral.quantile_with_height(share, side, tolerance, budget, x => Caller.function(x))
+}
+
 // A run for the whole or a quantile ends, if each call of the function does.
 pub fn ending_run(edit integral: Integral, tolerance: Tolerance, budget: Int) -> Answer
     fails Problem {
@@ -69,4 +84,16 @@ pub fn ending_quantile(
   claim terminates
 
   watched_quantile(edit integral, share, side, tolerance, budget)
+}
+
+pub fn ending_height(
+  edit integral: Integral,
+  share: F64,
+  side: Side,
+  tolerance: Tolerance,
+  budget: Int,
+) -> QuantileWithHeight fails Problem {
+  claim terminates
+
+  watched_height(edit integral, share, side, tolerance, budget)
 }
