@@ -5,7 +5,7 @@ point. It compares a coarse and a fine estimate (Gauss 10, Kronrod 21) on each p
 and keeps splitting the least certain piece until the estimated error meets your tolerance or your
 budget of calls runs out. You can then go on from there. Ranges may be infinite, and the function
 may be infinite at an end or at a point that you name. The same integral also gives the area of any
-part of its range, and its quantiles.
+part of its range, and its quantiles, with the height and the density there.
 
 The error has to cover every value that your function has returned, unless it's a single odd point.
 The other exception is at the probes, which are the calls just inside each piece's ends. A probe's NaN,
@@ -53,6 +53,7 @@ generated out/integrals.h describes every field.
 | `refine(&integral, &tolerance, budget, f, context)` | Makes up to `budget` more calls. Returns the area, its estimated error, the calls made and the outcome. | |
 | `part(&integral, low, high, &tolerance, budget, f, context)` | The same, for the area between two points. | |
 | `quantile(&integral, share, side, &tolerance, budget, f, context)` | Returns the point that has that share of the area `below` or `above` it, two bounds on it, the calls made and the outcome. | |
+| `quantile_with_height(&integral, share, side, &tolerance, budget, f, context)` | Returns that `quantile`, and the `height` and the `density` at its point. | |
 | `running_totals(&integral)` | Returns each piece's area and error, and the totals up to it. Name a point as a corner to get a total there. | `integrals_drop_RowList` |
 | `resistant_places(&integral)` | Returns the stretches that resisted refinement, and why. | `integrals_drop_PlaceList` |
 
@@ -83,7 +84,7 @@ thousands of narrow peaks, and aborts if memory runs out. A quantile takes up to
 call. A part or a quantile that needs only a step or none takes under 100 microseconds in all.
 
 ## Tail areas and quantiles
-Runs of the three kinds may come in any order, and each builds on the earlier ones. Save this as
+Runs of all kinds may come in any order, and each builds on the earlier ones. Save this as
 interval.c, and build it in the same way. It finds a 95% credible interval for a rate, after 30 successes
 in 100 trials, and the chance that the rate is above a half. The function needn't have area 1.
 
@@ -144,6 +145,47 @@ isn't strictly between 0 and 1 is refused as `bad_share`.
 - After `negative` or `only_zeros`, and while the whole's error is infinite, the bounds are the range's
   ends, and the point means nothing.
 
+## The height and the density at a quantile
+A sample quantile's standard error is √(p (1 − p) / n) divided by the density at the point. Save this as
+standard_error.c. It works that out for the 97.5% point of 1,000 normal values.
+
+```c
+#include <math.h>
+#include <stdio.h>
+#include "integrals.h"
+
+static double bell(void *context, double x) { return exp(-x * x / 2); }
+
+int main(void) {
+  integrals_F64Slice none = {NULL, 0};
+  integrals_IntegralOrProblem made = integrals_Integral_new(-INFINITY, INFINITY, none, none);
+  if (made.kind != integrals_IntegralOrProblem_ok) return 1;
+
+  double p = 0.975, n = 1000;
+  integrals_Tolerance tolerance = {.absolute = 0, .relative = 1e-8};
+  integrals_QuantileWithHeightOrProblem run =
+      integrals_Integral_quantile_with_height(&made.ok, p, integrals_Side_below, &tolerance, 10000, bell, NULL);
+  integrals_drop_Integral(&made.ok);
+  if (run.kind != integrals_QuantileWithHeightOrProblem_ok) return 1;
+  if (run.ok.quantile.outcome != integrals_Outcome_converged || isnan(run.ok.density)) return 2;
+
+  double standard_error = sqrt(p * (1 - p) / n) / run.ok.density;
+  printf("%.4f +/- %.4f\n", run.ok.quantile.point, standard_error);  // 1.9600 +/- 0.0845
+}
+```
+
+The `height` is your function's own value at the point. The `density` is that divided by the whole area, as
+it's estimated when the run ends. The whole isn't refined for it, so under a loose tolerance it may be
+rough. `refine` with a budget of 0 tells you its error.
+- Both are given after `converged` and `stuck`. They're NaN after any other outcome, while the whole's error
+  is infinite, and if the point is singular or an end of the range, where your function is never called.
+- The height ordinarily takes one call, which counts in `calls` and has to fit in the budget. If only that
+  call doesn't fit, the run is `out_of_calls`, so ask again. Repeating a request straight away takes none.
+- The height counts like any value that a part finds. If it shows something that the other calls missed, the
+  run goes on, and may end with another point or outcome than the plain quantile. Later runs answer for it too.
+- A request that needs no step takes about twice as long as the plain one. Each height is kept, so tens of
+  thousands in one piece slow it further, most of all where the function is level but for rounding noise.
+
 ## What sampling can't do
 - **Name a narrow peak as a corner.** One that no sample comes near is missed. On its own, a normal
   density with mean 1000 and deviation 1, over the whole line, gives `only_zeros` unless 1000 is
@@ -181,12 +223,12 @@ isn't strictly between 0 and 1 is refused as `bad_share`.
   that is often `stuck`. A part that has only one or two doubles of a piece is called just beyond them.
 - **A quantile is reached by halving.** A point that's 1e-100 from zero, or 1e60 out in a heavy tail, takes
   some 10,000 to 15,000 calls. A tail isn't followed further than that, so name a corner out there.
-- **What one run finds, the others have to answer for.** If a part comes upon a stretch of NaN that the
+- **What one run finds, the others have to answer for.** If a part or a height comes upon a stretch of NaN that the
   whole had missed, the whole's error is infinite from then on, unless that stretch is beyond a probe.
 - A tail that only converges by cancellation, such as sin(x) / x, never meets a tolerance.
 
 ## What's proved
-A run is `refine`, `part` or `quantile`.
+A run is `refine`, `part`, `quantile` or `quantile_with_height`, and "a quantile" is either of the last two.
 - The pieces cover the range exactly once, and the table's rows run from one end of the
   range to the other with no gap or overlap.
 - Your function is only called strictly inside the range, and never at a point declared singular.
@@ -204,6 +246,10 @@ A run is `refine`, `part` or `quantile`.
   earlier one, and makes no call if it was an earlier one. No other run says it.
 - A quantile's point is between its bounds, and those are within the range or at its ends. They're the
   range's ends after `negative` or `only_zeros`, and if the whole's error is infinite.
+- A height that isn't NaN is what a call of your function returned at that very point, in this run or an
+  earlier one. The density is that divided by the whole's estimated area.
+- They're given after `converged` or `stuck`, if the whole's error is finite and the point is inside the range
+  and isn't singular. Otherwise both are NaN.
 - When the whole doesn't meet its tolerance, it says `stuck` exactly when every piece is measured and the totals show one of these:
   - No piece can be improved.
   - Those that can't hold at least half of the error, and break the tolerance by themselves, even if
@@ -216,11 +262,12 @@ A run is `refine`, `part` or `quantile`.
   is negative, or a share isn't strictly between 0 and 1. A refused run changes nothing.
 
 The claims on calls are about `measure.call`. proved.stet shows that each of those calls your function
-once, and that a run for the whole or a quantile has made no more calls of it than that when it returns.
-That a part makes no other call is only tested. The claims assume that your function doesn't use
-the integral that's calling it. A few indexes and assumptions are checked at run time, and it isn't proved
-that those checks pass, so a run could end by aborting. One is that the stretch at a part's end lies
-within one piece, which is checked before each step there, and is what keeps it from singular points.
+once, and that a run for the whole or a plain quantile has made no more calls of it than that when it
+returns. That a part, or a quantile with its height, makes no other call is only tested. The claims
+assume that your function doesn't use the integral that's calling it. A few indexes and assumptions are
+checked at run time, and it isn't proved that those checks pass, so a run could end by aborting. One is
+that the stretch at a part's end lies within one piece, which is checked before each step there, and is
+what keeps it from singular points.
 
 ## What's only tested
 The areas and the estimated errors themselves are only tested: the error is an estimate and not a
@@ -243,7 +290,7 @@ tails, and may be spoiled by noise, odd points, poles, or stretches that aren't 
 - Each finite value returned becomes a sample of its piece.
 
 A part's area and error, and that a quantile's bounds hold the true point, are only tested too.
-hosts/c/requests.c checks both on 13,000 random requests, with points as close as can be to ends, named
+hosts/c/requests.c checks both on 26,000 random requests, with points as close as can be to ends, named
 points and each other, and then checks that the whole can still be had. tests/requests.tests and
 tests/parts.tests cover the rest:
 - A part or a quantile that's continued makes the same calls and ends the same, and one that's repeated
@@ -253,4 +300,10 @@ tests/parts.tests cover the rest:
 - When a part or a quantile says `stuck`, which infinite errors are then listed, and which problem a
   refusal names.
 
-test/hosts.sh and test/requests.sh run the C tests. The first also checks that only the three kinds of run can change an integral.
+So is the rest of what's said of heights, by those files and tests/heights.tests:
+- A quantile with its height makes the plain one's calls first, and ordinarily one more, with the same point
+  and bounds. Of 4,000 random heights in hosts/c/requests.c, at most 1% may take more than one call.
+- Continuing one makes the same calls and ends the same, and repeating it makes none.
+- A height that's off the curve is followed up, unless it's a single odd point, and later runs answer for it.
+
+test/hosts.sh and test/requests.sh run the C tests. The first also checks that only the four kinds of run can change an integral.
