@@ -395,7 +395,6 @@ export fn Integral.quantile(
   @mesh.open_ledger()
   loop {
     invariant calls.count == measure.call.calls.size and calls.count <= budget
-    invariant calls.count >= 0
     invariant calls.follows((old self).no_calls())
     invariant Caller.function.calls.size <= measure.call.calls.size  // For proved.stet.
     decreases (budget - calls.count, idle_steps(@mesh.records))
@@ -519,15 +518,12 @@ export fn Integral.quantile_with_height(
     invariant spent == measure.call.calls.size
     invariant 0 <= spent <= max(budget, 0)
     invariant spent > 0 or identical(self, old self)
-    invariant identical(@mesh.singular, old @mesh.singular)
-      and identical(@mesh.cover.range, old @mesh.cover.range)
     invariant spent == 0
       or (0.0 < share < 1.0
         and tolerance.absolute >= 0.0
         and tolerance.relative >= 0.0
         and not old @has_negative)
     invariant @remembers(old self)
-    invariant @has_true_height(old self)
     decreases max(budget - spent, 0)
 
     latest = @quantile(share, side, tolerance, budget - spent, f)
