@@ -229,45 +229,47 @@ rough. `refine` with a budget of 0 tells you its error.
 
 ## What's proved
 A run is `refine`, `part`, `quantile` or `quantile_with_height`, and "a quantile" is either of the last two.
+The proofs are about calls, budgets and outcomes. They don't show that an area, an error or a quantile is right.
 - The pieces cover the range exactly once, and the table's rows run from one end of the
   range to the other with no gap or overlap.
-- Your function is only called strictly inside the range, and never at a point declared singular.
-  No run changes the range or those points.
+- Your function is only called strictly inside the range, and never at a point declared singular. At a
+  part's ends, that rests on a check before each step. No run changes the range or those points.
 - A run makes no more calls than its budget, and reports the number that it made.
-- A run for the whole or a quantile ends if each call of your function does. So do `running_totals` and
-  `resistant_places`. Of a part, it's only proved that each step makes a call or leaves less to look into.
-- The whole or a part says `converged` or `only_zeros` exactly when its area and error are finite and
+- A run for the whole or a quantile ends if each call of your function does. `running_totals` and
+  `resistant_places` always end. Of a part, it's only proved that each step makes a call or leaves less to look into.
+- The whole or a part says `converged` or `only_zeros` exactly when its area and estimated error are finite and
   meet the tolerance. A quantile says `converged` only if its point and bounds are finite and meet the
   tolerance, and the whole's error is finite.
-- Of those first two, a run says `only_zeros` exactly when your function has been called, in this run
+- A run says `only_zeros` in place of `converged` exactly when your function has been called, in this run
   or an earlier one, and has returned nothing but 0.
 - A run says `out_of_calls` only if fewer than 46 calls were left.
 - A quantile says `negative` exactly when your function has returned a value below 0, in this run or an
   earlier one, and makes no call if it was an earlier one. No other run says it.
-- A quantile's point is between its bounds, and those are within the range or at its ends. They're the
-  range's ends after `negative` or `only_zeros`, and if the whole's error is infinite.
+- The point that a quantile returns is between its bounds, and those are within the range or at its ends. They're
+  the range's ends after `negative` or `only_zeros`, and if the whole's error is infinite.
 - A height that isn't NaN is what a call of your function returned at that very point, in this run or an
   earlier one. The density is that divided by the whole's estimated area.
-- They're given after `converged` or `stuck`, if the whole's error is finite and the point is inside the range
-  and isn't singular. Otherwise both are NaN.
-- When the whole doesn't meet its tolerance, it says `stuck` exactly when every piece is measured and the totals show one of these:
+- The height and the density are given after `converged` or `stuck`, if the whole's error is finite and the point
+  is inside the range and isn't singular. Otherwise both are NaN.
+- When `refine` doesn't meet its tolerance, it says `stuck` exactly when every piece is measured and the totals
+  show one of these:
   - No piece can be improved.
-  - Those that can't hold at least half of the error, and break the tolerance by themselves, even if
-    the area grew by all of the others' error and by 100 roundings.
-  - Their error is infinite, and the others' meets the tolerance.
-- A piece's samples stay in order. When it's split, each half is measured with a sample at every
-  point inside it that had one, and keeps those. The one at the split itself is in neither half.
-  Checking a value or climbing a peak drops none but the value checked.
+  - The pieces that can't be improved have at least half of the error. They'd break the tolerance by
+    themselves, even if the area grew by all of the others' error and by 100 roundings.
+  - The pieces that can't be improved have an infinite error, and the others' error meets the tolerance.
+- A piece keeps a list of the points where it was sampled, in order. A split hands each point to the half that
+  it's in, and loses only one at the split itself. Looking into an odd value or a peak drops no point but that
+  odd value's. That the values at those points count toward the error is only tested.
 - Arguments are refused exactly when they're NaN, a range or a part is backwards, a tolerance or a budget
   is negative, or a share isn't strictly between 0 and 1. A refused run changes nothing.
 
-The claims on calls are about `measure.call`. proved.stet shows that each of those calls your function
-once, and that a run for the whole or a plain quantile has made no more calls of it than that when it
-returns. That a part, or a quantile with its height, makes no other call is only tested. The claims
-assume that your function doesn't use the integral that's calling it. A few indexes and assumptions are
-checked at run time, and it isn't proved that those checks pass, so a run could end by aborting. One is
-that the stretch at a part's end lies within one piece, which is checked before each step there, and is
-what keeps it from singular points.
+These gaps apply to all of the rules above:
+- **A run may abort your program.** Many indexes and assumptions are checked at run time, and it isn't proved
+  that those checks pass. So "ends" includes aborting. REVIEWS.md has a quantile that does.
+- **The proofs watch one helper,** `measure.call`, which calls a function once at a given point. proved.stet
+  shows that `refine` and `quantile` make no calls besides that helper's. For `part` and `quantile_with_height`
+  that's only tested. So is, for every run, that the helper is handed your function unchanged.
+- Your function mustn't use the integral that's calling it.
 
 ## What's only tested
 The areas and the estimated errors themselves are only tested: the error is an estimate and not a
