@@ -67,3 +67,76 @@ The pages allow each of these but the last, and a user could be hurt by them.
 - hosts/c/requests.c at ten times the gate's size fails on two parts, and neither is a bug. In `requests 2000 4`, a
   lognormal part is six doubles wide and the test's reference cancels. Quadruple precision agrees with the library.
   In `requests 2000 3`, a part's whole area is in the ten doubles before a jump, so `stuck` is fair.
+
+## 2027-01-07, at 170d13a
+Three more bugs, numbered on from those above, which are still open. The same conventions hold.
+
+### Bug 3: a part that's continued after another run may never finish
+**Input:** N(0, 1) over the whole line. Ask by turns for the part from 10 to ∞ and the part from -∞ to -10, each
+to a relative 1e-8 with a budget of 100, until they converge.
+
+**Right answer:** 7.619853e-24 for each, after some 1,750 calls. That's what the same runs give if one part is
+finished before the other is begun. README.md says that runs "may come in any order, and each builds on the
+earlier ones", and rule 6 says that stopping and continuing costs nothing.
+
+**What it did:** after 1,000 rounds both were still `out_of_calls`, at -1.3e-6 ± 0.16. It had made 138,046 calls,
+at only 182 different points. A caller that asks again until the outcome changes would loop for ever.
+
+One part is enough, if `refine` with a budget of 0 comes between its runs. That's how README.md says to read the
+whole's error. Take e^(-x/2) / √x from 0 to ∞, with 0 singular, and the part from 0 to 0.001, to 1e-10. Alone it takes
+598 calls. With a budget of 500 and that `refine` between, it was `out_of_calls` after 1,000 runs and 482,977 calls.
+A narrow part around an unnamed jump did the same with a budget of 1,000.
+
+### Bug 4: a part that diverges is given a number, and says `converged`
+**Input:** `1 / fabs(x - 4.61)` from 0 to 20, with nothing named. The part from 4.61 to 5.61, to a relative 0.02.
+
+**Right answer:** `stuck` with an infinite error, by rule 5. That's what it says if 4.61 is declared singular, or if
+4.61 to 5.61 is the whole range. README.md warns of poles in narrow pieces, but says that what a part has within
+1,000 doubles of a pole "has that whole piece's error". Here the table gives that piece an infinite error.
+
+**What it did:** `converged`, with 35.44 ± 0.61, after 2,921 calls. It does so even straight after `refine` has
+found the pole and said `stuck` with an infinite error.
+
+For N(0, 1) / |x - c| and parts that begin at c, with c from 0.01 to 9.99, 156 of 3,996 converged at a tolerance
+of 0.05. None did at 0.01 or less, but the part above is then `stuck` with the same finite error.
+
+### Bug 5: a quantile or a part spoils the whole for good
+**Input:** `pow(1 - x / 0.93, -0.8)` from 0 to 0.93, with 0.93 singular. `refine` to a relative 1e-3, then
+`quantile` for the lower share 0.5 to 1e-6, and then the first `refine` again.
+
+**Right answer:** `converged` both times, by rule 16. The area is 4.65, which the first answer covered, and no
+call returned NaN or infinity.
+
+**What it did:** the first `refine` converged, with 4.6505 ± 0.0046. The second was `stuck`, with 4.647 ± 0.3, and so
+was one to 1e-2. The part from 0.5 to 0.93 does the same harm as the quantile, and so does a `refine` to 1e-6.
+
+I tried `pow(1 - x / w, p)` for 200 widths and powers from -0.9 to -0.5, each with one quantile or part. Of 6,124
+wholes that had converged, 898 no longer did. One is `pow(1 - x / 11, -0.5)` at 1e-6, after its median to 1e-8.
+
+### For the owner to decide
+The pages name or allow each of these, and a user could be hurt by them.
+- **A probe's infinity can hide a bump or a divergence.** `1 + z / (exp(z) - 1)`, where z is x / 2, from 0 to 20,000
+  converges to 20000.0000 ± 0.0002 at 1e-6. The area is 20003.29, which is found with `expm1`. And `exp(1e-7 / x)`
+  from 0 to 1 diverges, but converges to 1 at 1e-4, even with 0 singular.
+- **Naming a peak at 0 isn't enough if it's narrower than the probe's distance.** N(0, 1) + N(0, 1e-18), with 0
+  named, converges to 1 ± 5e-11. The area is 2.
+- **A tail that rounds to 0 passes for a light one.** `1 - exp(-pow(x, -1.1))` from 0 to ∞ is a Fréchet mean of
+  10.506, and converges to 10.18 ± 0.01 at 1e-3. `log(1 + 1 / x)` diverges, and converges to 38.0.
+- **A textbook density can have no quantiles.** The logistic `exp(x) / pow(1 + exp(x), 2)` is NaN beyond 709.8, so its
+  whole and its 97.5% point are `stuck`. So is the whole of the Gumbel `exp(-x) * exp(-exp(-x))`.
+- **A finite area can be called `divergent`.** `pow(1 - x / 3, -0.9)` from 0 to 3 has the area 30. It's `stuck` with an
+  infinite error even at 1e-2, while `pow(3 - x, -0.9)` converges to 1e-8 in 23 calls.
+
+### What else I tried
+- Tens of thousands of integrals from 14 families, with five mixed requests each, against closed forms in quadruple
+  precision. They included histograms, kernel estimates, shifted and lopsided poles, and signed functions. No area,
+  running total or bound missed the truth by more than rounding.
+- Those and eight more families, comparing each request with the same one on a new integral. Rules 10 and 13 held.
+  Rule 16 otherwise gave way where a formula overflows far out, or an area underflows. Two quantiles at a very
+  steep pole were `stuck` after earlier runs, though they converge on a new integral, much as in bug 5.
+- 220,000 parts beside NaN, infinity, a pole or noise. All converged to the truth in under 3,000 calls (rule 15).
+- 27,000 densities scaled by up to 2^±950, which changed no outcome and moved no answer beyond its error.
+- 86,000 parts of a named peak on a pole or a heavy tail. One lost half of the peak, which looks like bug 1.
+- 800,000 parts of formulas like bug 2's. None aborted, and only the bump above was missed.
+- A double integral on eight threads, an integral passed from thread to thread, 100,000 singular points, and
+  README.md's three examples, at -O2 and -Ofast. All were right.
