@@ -11,15 +11,15 @@ fn posterior(x: F64) -> F64 { x.powi(30) * (1.0 - x).powi(70) }
 
 fn whole_line() -> Integral { Integral.new(-infinity, infinity, [], []) }
 
-// The truth may be rounded in its 14th digit.
-fn Quantile.holds(self, truth: F64) -> Bool {
-  rounding = 1e-13 * truth.abs()
+// The truth may be off by a share of itself, which is usually in its 14th digit.
+fn Quantile.holds(self, truth: F64, share: F64 = 1e-13) -> Bool {
+  rounding = share * truth.abs()
   @low <= @point <= @high and @low - rounding <= truth <= @high + rounding
 }
 
-fn Quantile.finds(self, truth: F64) -> Bool {
+fn Quantile.finds(self, truth: F64, share: F64 = 1e-13) -> Bool {
   @outcome == :converged
-    and @holds(truth)
+    and @holds(truth, share)
     and max(@point - @low, @high - @point) <= 1e-8 * @point.abs()
 }
 
@@ -173,4 +173,22 @@ test "a point that's closer to a pole than doubles can tell doesn't spoil the wh
 
   whole = integral.refine(Tolerance { ..usual, relative: 1e-11 }, 0, _ => panic("called"))
   expect whole.outcome == :converged and whole.area.is_near(1.0 / rise, whole.error)
+}
+
+// Both of these are infinite just beside 0, where they divide by a difference that's rounded to 0.
+fn planck(x: F64) -> F64 { x / ((x / 5.0).exp() - 1.0) }
+
+fn over_log(z: F64) -> F64 { z / (1.0 + z).ln() * (-z).exp() }
+
+test "a formula that's infinite just beside an end has a median, as the first run" {
+  singular: List<F64> = each([], [0.0])
+  var first = Integral.new(0.0, 1000.0, [], singular), second = copy first, third = copy first
+  expect first.quantile(0.5, :below, usual, plenty, planck).finds(5.3952770297, 2e-11)
+  expect second
+    .quantile(0.5, :below, usual, plenty, x => over_log(x / 3.0))
+    .finds(2.7545390230, 2e-11)
+
+  found = third.quantile_with_height(0.5, :below, usual, plenty, planck)
+  expect found.quantile.finds(5.3952770297, 2e-11)
+  expect found.height.is_near(2.7783505, 2.7e-6) and found.density.is_near(0.067561383, 6.7e-8)
 }
