@@ -156,7 +156,6 @@ pub fn measure(
 
   points = sample_points(span) else return unknown(:no_room)
 
-  var xs: Values = [0.0; rule.sample_count], values = copy xs
   var latest = [Sample { x: 0.0, value: 0.0 }; rule.sample_count]
   for index, point in points {
     invariant calls.count == old calls.count + index                 // Each point is counted once,
@@ -164,13 +163,12 @@ pub fn measure(
     invariant every i in 0..index { identical(latest[i].x, points[i].x) }
 
     latest[index] = calls.sample(point.x, f)
-    (xs[index], values[index]) = (point.x, latest[index].value * point.stretch)
   }
 
   from = if is_evidence(latest[0], span.low) { 0 } else { 1 }
   to = rule.sample_count - if is_evidence(latest[rule.sample_count - 1], span.high) { 0 } else { 1 }
   evidence.add(latest[from..to])
-  assess(span, xs, values, evidence)
+  assess(span, evidence)
 }
 
 // Returns whether a sample between the outer node and an end counts. A sound formula often divides
@@ -180,16 +178,16 @@ fn is_evidence(outer: Sample, end: F64) -> Bool {
   if end.is_finite() { outer.value.is_finite() } else { not outer.value.is_nan() }
 }
 
-// Adds values that were found inside a piece for some other purpose.
+// Adds values that were found inside a piece for some other purpose, at points where it has none.
 pub fn absorb(span: Span, found: Evidence, edit evidence: Evidence) {
   points = sample_points(span) else return
   (first, last) = (points[0].x, points[rule.sample_count - 1].x)
-  evidence.add(
-    found.samples.filter(
-      each => (each.x > first or counts_beyond_probe(each, span.low))
-        and (each.x < last or counts_beyond_probe(each, span.high))
-    )
+  news = found.samples.filter(
+    each => evidence.value_at(each.x) is none
+      and (each.x > first or counts_beyond_probe(each, span.low))
+      and (each.x < last or counts_beyond_probe(each, span.high))
   )
+  evidence.add(news)
 }
 
 // Returns whether a new value would leave its piece's measurement as it is. It's too near the curve
@@ -265,7 +263,7 @@ fn ascend(
   }
 
   evidence.summits.push(climb.summit())
-  reassess(span, evidence)
+  assess(span, evidence)
 }
 
 // Until the top of a peak is found, nothing bounds the piece's area.
@@ -303,7 +301,7 @@ fn check(
   proof dropping_helps(evidence.samples, evidence.summits, suspect.x)
   if is_odd { evidence.forget(suspect.x) }
 
-  found = reassess(span, evidence)
+  found = assess(span, evidence)
   if not is_odd and found.doubt is some(:suspect(_)) {
     Measurement { ..found, doubt: none }
   } else {
@@ -316,15 +314,6 @@ fn stands_alone(span: Span, suspect: Sample, neighbors: [Sample], evidence: Evid
   curve = recall_curve(span, evidence) else return false
   stake = curve.stakes(span, [suspect])[0]
   curve.stakes(span, neighbors).all(each => each < stake / 100.0)
-}
-
-// Assesses a piece that's been measured, now that its evidence has changed.
-pub fn reassess(span: Span, evidence: Evidence) -> Measurement {
-  claim if result.doubt is some(doubt) { doubt.is_new(evidence) }
-  claim result.finding != :not_measured
-
-  (xs, values) = recall(span, evidence)
-  assess(span, xs, values, evidence)
 }
 
 // Returns the curve that a piece's measurement was made from, if it has one.
@@ -391,10 +380,13 @@ fn keep_between(x: F64, first: F64, last: F64) -> F64 {
 // It's high since noise is best climbed in one piece, whose halves wouldn't share their summits.
 const crowd = 4000
 
-fn assess(span: Span, xs: Values, values: Values, evidence: Evidence) -> Measurement {
+// Returns what the evidence says of a piece that's been sampled. It goes by nothing else, so the
+// same curve can be recalled later.
+pub fn assess(span: Span, evidence: Evidence) -> Measurement {
   claim if result.doubt is some(doubt) { doubt.is_new(evidence) }
   claim result.finding != :not_measured
 
+  (xs, values) = recall(span, evidence)
   curve = fit_curve(span, xs, values) catch finding { return unknown(finding) }
   var estimate = curve.estimate, doubt: Doubt? = none
 

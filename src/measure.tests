@@ -58,7 +58,7 @@ test "a value that's expected leaves its piece's measurement as it is" (
     sample = Sample { x, value: subject.at(x) * (1.0 + off) }
     is_quiet = found.error.is_finite() and is_expected(span, sample, evidence)
     evidence.insert(sample)
-    earlier = replace(edit found, reassess(span, evidence))
+    earlier = replace(edit found, assess(span, evidence))
     if is_quiet { expect found == earlier }
   }
 }

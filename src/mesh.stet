@@ -310,7 +310,7 @@ pub fn Mesh.absorb(edit self, index: Size, found: Evidence) {
   measure.absorb(span, found.within(span), edit known.evidence)
   if not known.is_measured() or known.evidence.samples.size == earlier { return }
 
-  known.found = measure.reassess(span, known.evidence)
+  known.found = measure.assess(span, known.evidence)
   @post(index)
 }
 

@@ -356,9 +356,11 @@ test "no value beside an end or a split aborts a run" (kind: Kind, seed: u64) {
     (high, rate) = (min(subject.high, 1.0), magnitude(0.0, 3.0, edit rng))
     var integral = Integral.new(0.0, high, [], subject.singular())
     for _ in 0..4 {
-      _ = ask(edit integral, draw_request(subject, edit rng), usual, rng.below(500), x => {
+      reply = ask(edit integral, draw_request(subject, edit rng), usual, rng.below(300), x => {
         if x.is_near(mark, reach) { wild } else { subject.at(x).abs() * (-rate * x).exp() }
       })
+
+      expect reply.outcome != :converged or reply.numbers[..2].all(number => number.is_finite())
     }
   }
 }
@@ -375,8 +377,10 @@ test "nor does a function that gives another value when a point is called again"
       :between(min(a, b), max(a, b))
     }
 
-    _ = ask(edit integral, request, usual, 100, _ => {
+    reply = ask(edit integral, request, usual, 100, _ => {
       if rng.chance(0.5) { 1.0 } else { magnitude(-3.0, 3.0, edit rng) }
     })
+
+    expect reply.calls <= 100 and not reply.numbers.any(number => number.is_nan())
   }
 }
