@@ -1,7 +1,9 @@
 // A narrow peak that's named, or that's at a part's end, is counted whatever it stands on.
 
 import math { pi }
+import random
 import /integrals { Answer, Integral, Tolerance }
+import ./subjects { magnitude }
 
 const infinity = F64.infinity()
 const plenty = 100_000
@@ -50,4 +52,51 @@ test "a quantile and a part count them too" {
     x => 0.5 * bell(0.0, 1.0, x) + 0.5 * bell(6.6, 0.002, x),
   )
   expect half.finds(0.74999999998972)
+}
+
+// Densities with their top at 0 and a width near 1.
+type Shape = normal | laplace | cauchy | box
+
+fn Shape.at(self, x: F64) -> F64 {
+  match self {
+    :normal => bell(0.0, 1.0, x)
+    :laplace => (-x.abs()).exp() / 2.0
+    :cauchy => 1.0 / (pi * (1.0 + x * x))
+    :box => if x.abs() < 1.0 { 0.5 } else { 0.0 }
+  }
+}
+
+// Returns the area above a point that's above 0.
+fn Shape.beyond(self, x: F64) -> F64 {
+  match self {
+    :normal => (x / 2.0.sqrt()).erfc() / 2.0
+    :laplace => (-x).exp() / 2.0
+    :cauchy => (1.0 / x).atan() / pi
+    :box => max(1.0 - x, 0.0) / 2.0
+  }
+}
+
+test "the error covers a peak of any width, on any side, at a corner or at a part's end" {
+  (background, peak) = (each(Shape.normal, Shape.laplace, Shape.cauchy), each(Shape.all))
+  var rng = random.new(1)
+  for _ in 0..150 {
+    mean = magnitude(0.3, if background == :normal { 1.0 } else { 1.5 }, edit rng)
+    width = mean * magnitude(if rng.chance(0.7) { -4.3 } else { -12.0 }, -3.0, edit rng)
+    (weight, tolerance) = (magnitude(-5.0, 0.0, edit rng), within(magnitude(-7.0, -2.0, edit rng)))
+    next = if rng.chance(0.5) { infinity } else { mean * magnitude(0.1, 1.0, edit rng) }
+    for is_part in [false, true] {
+      answer = if is_part {
+        line_with([]).part(mean, infinity, tolerance, plenty, x => {
+          background.at(x) + weight * peak.at((x - mean) / width) / width
+        })
+      } else {
+        line_with([mean, next]).refine(tolerance, plenty, x => {
+          background.at(x) + weight * peak.at((x - mean) / width) / width
+        })
+      }
+
+      truth = if is_part { background.beyond(mean) + weight / 2.0 } else { 1.0 + weight }
+      expect answer.error < infinity and answer.area.is_near(truth, answer.error)
+    }
+  }
 }
