@@ -51,6 +51,9 @@ A run is for the whole, a part or a quantile. What's said of a quantile holds fo
   from 0 to 1, but NaN or infinite from 0.499 to 0.501, converges to 1.
 - A power law is trusted beyond its probe, so `pow(x + 1e-40, -0.9)` from 0 to 1 converges to 10, and
   not 9.999, unless 1e-40 is named.
+- Before its probe, a pole's power law is checked by up to two more calls, unless the nodes follow it to
+  within rounding. The error is infinite meanwhile, and their NaN or infinity counts as a node's does. The law
+  is dropped if two values there are ten times off it, or ten times as near to the probe's value as to it.
 - An end or a named point that isn't zero, but is within a thousandth of it (or of its piece's width,
   if that's less than 1), is probed once more, at the very next double.
 - A value that's off a piece's curve counts as if the function were that far off from one node to
@@ -61,7 +64,7 @@ A run is for the whole, a part or a quantile. What's said of a quantile holds fo
   both are 100 times as close to the curve, it's a single odd point, and is ignored.
 - The calls show a slope where the function's size falls to under a tenth of some value on both
   sides of it, with at most two of the piece's own samples before it does. A piece's end counts as a
-  fall, unless a power law fits there. The top is then sought a call at a time, which may go closer
+  fall, unless a power law holds there. The top is then sought a call at a time, which may go closer
   to an end than a probe does, and the error is infinite meanwhile.
 - A slope isn't followed up if it's within a factor of ten of a top that was already found in that
   piece, or in one that it was split from. That's what lets noise converge.

@@ -276,8 +276,9 @@ The areas and the estimated errors themselves are only tested: the error is an e
 bound. hosts/c/accuracy.c checks that it covers the truth on 34,000 random integrals with known areas.
 That the error covers every value returned, that a peak's slope is followed up, and that a single odd
 point and rounding noise converge are tested by drawing peaks, and by planting them where calls fall.
-Other tests cover powers and named peaks very near zero, peaks with one heavy side, tails that
-grow until they overflow, and areas that underflow. More drawn tests show that rounding lists no
+Other tests cover named peaks on the sides of densities, powers and named peaks very near zero, peaks with one
+heavy side, tails that grow until they overflow, and areas that underflow.
+More drawn tests show that rounding lists no
 place after `converged`, that sound densities and fading waves seldom list one, and that waves seldom
 have an infinite error.
 

@@ -62,12 +62,12 @@ pub fn Edge.reading(self, whole: Mesh) -> Reading {
   (known, span) = (whole.records[@index], whole.cover.pieces[@index].span)
   area = known.curve(span).map(curve => curve.area_over(span, @stretch)) else 0.0
   error = known.stretch_error()
-  if not known.is_measured() {
-    return @read(area, error, false, Move.in_whole(:measure(@index)))
+  if not known.is_measured() or known.found.doubt is some(:witness(_)) {
+    return @read(area, error, false, Move.in_whole(whole.step_for(@index)))
   }
 
-  // The piece's doubts are never looked into. They may be outside the part, and the edge's next
-  // values would only raise them again.
+  // The piece's other doubts are never looked into. They may be outside the part, and the edge's
+  // next values would only raise them again.
   halve = Move.in_whole(:split(@index))
   for_curve = if known.is_open(span) and known.can_narrow(span) { some(halve) } else { none }
   if @is_in_pole(known, span) { return @read(area, error, false, for_curve) }

@@ -61,6 +61,12 @@ pub fn Evidence.within(self, span: Span) -> Evidence {
   Evidence { samples: copy @samples[first..@position(span.high)], summits: @summits }
 }
 
+// Returns the samples that are strictly inside a span.
+pub fn Evidence.between(self, span: Span) -> [Sample] {
+  rest = @samples[@samples.partition_point(each => each.x <= span.low)..]
+  rest[..rest.partition_point(each => each.x < span.high)]
+}
+
 // Adds samples, which are in ascending order. Each takes the place of any other at its x.
 pub fn Evidence.add(edit self, latest: [Sample]) {
   proved require is_ascending(latest)

@@ -7,6 +7,7 @@ import ./power_law
 import ./rule { Estimate, Values }
 import ./shape
 import ./span { End, Point, Span }
+import ./tip { Tip }
 
 // What measuring a piece costs.
 pub const calls_per_piece = rule.sample_count
@@ -36,12 +37,14 @@ pub type Doubt =
   | suspect(Sample)
   // A value stands out, and the top of its peak is being sought.
   | slope(Climb)
+  // A pole's power law has yet to be checked at this point.
+  | witness(F64)
 
 // Returns the most calls that looking into it takes at a time.
 pub fn Doubt.cost(self) -> Int {
   match self {
     :suspect(_) => 2
-    :slope(_) => 1
+    :slope(_) | :witness(_) => 1
   }
 }
 
@@ -52,6 +55,7 @@ spec fn Doubt.is_new(self, evidence: Evidence) -> Bool {
   match self {
     :suspect(sample) => has_one_at(evidence.samples, sample.x)
     :slope(climb) => climb.is_new(evidence)
+    :witness(_) => true
   }
 }
 
@@ -63,7 +67,7 @@ pub spec fn idle_steps(doubt: Doubt?, evidence: Evidence) -> Int {
     none => 0
     some(open) if not open.is_new(evidence) => 3
     some(:suspect(_)) => 2
-    some(:slope(_)) => 1
+    some(:slope(_) | :witness(_)) => 1
   }
 
   4 * loose_ends(evidence.samples, evidence.summits) + rank
@@ -199,7 +203,9 @@ pub fn is_expected(span: Span, sample: Sample, evidence: Evidence) -> Bool {
 
   // A probe that was missing would change the curve itself.
   (xs, values) = recall(span, evidence)
-  curve = fit_curve(span, xs, values) catch _ { return false }
+  curve = fit_curve(span, xs, values, evidence) catch _ { return false }
+  if Tip.of(span, xs, curve, evidence) is some(tip) and tip.is_against(sample) { return false }
+
   not xs.has(sample.x) and curve.stakes(span, [sample])[0] <= curve.estimate.error / 2.0
 }
 
@@ -236,7 +242,21 @@ pub fn look_into(
   match doubt {
     :suspect(sample) => check(span, sample, edit evidence, edit calls, f)
     :slope(climb) => ascend(span, climb, edit evidence, edit calls, f)
+    :witness(x) => call_witness(span, x, edit evidence, edit calls, f)
   }
+}
+
+fn call_witness(
+  span: Span,
+  x: F64,
+  edit evidence: Evidence,
+  edit calls: Calls,
+  f: fn(F64) -> F64,
+) -> Measurement {
+  require span.surrounds(x)
+
+  evidence.add([calls.sample(x, f)])
+  assess(span, evidence)
 }
 
 fn ascend(
@@ -319,7 +339,7 @@ fn stands_alone(span: Span, suspect: Sample, neighbors: [Sample], evidence: Evid
 // Returns the curve that a piece's measurement was made from, if it has one.
 pub fn recall_curve(span: Span, evidence: Evidence) -> Curve? {
   (xs, values) = recall(span, evidence)
-  fit_curve(span, xs, values) catch _ { none }
+  fit_curve(span, xs, values, evidence) catch _ { none }
 }
 
 // Returns the points and the values of a piece's own samples, once it's been measured.
@@ -387,7 +407,11 @@ pub fn assess(span: Span, evidence: Evidence) -> Measurement {
   claim result.finding != :not_measured
 
   (xs, values) = recall(span, evidence)
-  curve = fit_curve(span, xs, values) catch finding { return unknown(finding) }
+  curve = fit_curve(span, xs, values, evidence) catch finding { return unknown(finding) }
+  if Tip.of(span, xs, curve, evidence) is some(tip) and tip.witness() is some(x) {
+    return Measurement { ..unknown(:hidden_peak), doubt: :witness(x) }
+  }
+
   var estimate = curve.estimate, doubt: Doubt? = none
 
   // The error has to cover every value that's known, and not only the nodes'. A probe's stake is
@@ -435,7 +459,8 @@ pub fn assess(span: Span, evidence: Evidence) -> Measurement {
 }
 
 // Returns the curve that fits a piece's own samples best, or fails if they leave its area unknown.
-fn fit_curve(span: Span, xs: Values, take values: Values) -> Curve fails Finding {
+fn fit_curve(span: Span, xs: Values, take values: Values, evidence: Evidence) -> Curve
+    fails Finding {
   if not values.any(value => value.is_finite()) { fail :undefined }
 
   // Sums of values near the largest double would overflow, however narrow the piece became.
@@ -451,7 +476,8 @@ fn fit_curve(span: Span, xs: Values, take values: Values) -> Curve fails Finding
         :hides_peak => fail :hidden_peak
         :diverges => fail :divergent
         :follows(law, rest, better) => if better.error < best.estimate.error {
-          best = Curve { end, law, rest, estimate: better, unit }
+          curve = Curve { end, law, rest, estimate: better, unit }
+          if not (Tip.of(span, xs, curve, evidence) is some(tip) and tip.refutes()) { best = curve }
         } else if law.is_steep() and not has_probe(values, end) {
           fail :hidden_peak  // Without the probe, nothing in the smaller error covers the tip.
         }

@@ -100,3 +100,12 @@ test "the error covers a peak of any width, on any side, at a corner or at a par
     }
   }
 }
+
+test "so it does a low one, whose side at the outer node happens to suit a faint power" {
+  (mean, deviation, weight) = (0.57250516450352273, 0.00032518254875723093, 4.6276742108485403e-5)
+  rate = 30.0 * 0.43806751857944165.powi(2)
+  var integral = Integral.new(0.0, 1.0, [mean], [])
+  expect integral
+    .refine(within(1.5e-4), plenty, x => (-rate * x).exp() + weight * bell(mean, deviation, x))
+    .finds(weight - (-rate).expm1() / rate)
+}

@@ -1,5 +1,5 @@
 Chi-squared with one degree of freedom, on a small budget and then on a larger one:
-  out of calls after 184 calls: 0.999992923931 +/- 6e-03
+  out of calls after 186 calls: 0.999992923931 +/- 6e-03
   converged after 920 calls: 1.000000000000 +/- 5e-11
   P(X <= 2.706) = 0.900028622
   P(X <= 3.841) = 0.949986316
