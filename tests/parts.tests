@@ -199,3 +199,35 @@ test "a flaw doesn't stop a part that only has a few doubles of the piece that i
   _ = integral.refine(usual, plenty, x => (x - start).sqrt())
   expect integral.part(start, 1.0, usual, plenty, x => (x - start).sqrt()).finds(0.5.pow(1.5) / 1.5)
 }
+
+test "a part that begins at a pole which wasn't named has an infinite error" {
+  var integral = Integral.new(0.0, 20.0, [], [])
+  if each(false, true) {
+    _ = integral.refine(usual, plenty, x => 1.0 / (x - 4.61).abs())
+  }
+
+  (high, relative) = (each(5.61, 20.0), each(0.1, 0.02, 1e-8))
+  answer =
+    integral.part(4.61, high, Tolerance { ..usual, relative }, plenty, x => 1.0 / (x - 4.61).abs())
+  expect answer.outcome == :stuck and answer.error == infinity
+  expect integral
+    .part(4.62, 5.61, usual, plenty, x => 1.0 / (x - 4.61).abs())
+    .finds(4.6051701859881)
+}
+
+test "a mild pole there still has its area" {
+  var integral = Integral.new(0.0, 20.0, [], [])
+  if each(false, true) {
+    _ = integral.refine(usual, plenty, x => 1.0 / (x - 4.61).abs().sqrt())
+  }
+
+  expect integral
+    .part(
+      4.61,
+      5.61,
+      Tolerance { ..usual, relative: 1e-6 },
+      plenty,
+      x => 1.0 / (x - 4.61).abs().sqrt(),
+    )
+    .finds(2.0)
+}
