@@ -1,5 +1,7 @@
 import math { pi }
+import random
 import /integrals { Answer, Integral, Tolerance }
+import ./subjects { magnitude }
 
 const infinity = F64.infinity()
 const usual = Tolerance { absolute: 0.0, relative: 1e-8 }
@@ -230,4 +232,27 @@ test "a mild pole there still has its area" {
       x => 1.0 / (x - 4.61).abs().sqrt(),
     )
     .finds(2.0)
+}
+
+test "a part's error covers a pole at its end or just inside, however near a border that is" {
+  (power, side) = (each(-2.0, -1.0, -0.97, -0.9, -0.5), each(1.0, -1.0))
+  var rng = random.new(1)
+  for _ in 0..30 {
+    (pole, step) = (side * (4.0 + 3.0 * rng.float()), side * 4.0 * F64.epsilon())
+    border = pole + step * magnitude(0.0, 3.5, edit rng).round()
+    start = if rng.chance(0.6) { pole } else { pole - step * magnitude(0.0, 2.5, edit rng).round() }
+    at_pole = if rng.chance(0.5) { infinity } else { 0.0 }
+
+    var integral = Integral.new(-20.0, 20.0, [border], [])
+    for (from, to) in [(-20.0, 20.0), (start, pole + side)][rng.below(2)..] {
+      tolerance = Tolerance { ..usual, relative: 0.02 }
+      answer = integral.part(min(from, to), max(from, to), tolerance, plenty, x => {
+        if x == pole { at_pole } else { (x - pole).abs().pow(power) }
+      })
+
+      rise = 1.0 + power
+      truth = ((from - pole).abs().pow(rise) + (to - pole).abs().pow(rise)) / rise
+      expect answer.error == infinity or (rise > 0.0 and answer.area.is_near(truth, answer.error))
+    }
+  }
 }
