@@ -220,7 +220,8 @@ rough. `refine` with a budget of 0 tells you its error.
   `2 * pow(sin(x / 2) / x, 2)` and not `(1 - cos(x)) / (x * x)`, which is noise near 0.
 - **A part needs room beside a pole too.** Whatever it has within 1,000 doubles of one is read from the
   power law of the piece that it's in, and has that whole piece's error. So a part that's little more than
-  that is often `stuck`. A part that has only one or two doubles of a piece is called just beyond them.
+  that is often `stuck`. Beside a pole that wasn't named, that only holds for a power below -0.75, and
+  the error is infinite from -0.99 down. A part that has only one or two doubles of a piece is called just beyond them.
 - **A quantile is reached by halving.** A point that's 1e-100 from zero, or 1e60 out in a heavy tail, takes
   some 10,000 to 15,000 calls. A tail isn't followed further than that, so name a corner out there.
 - **What one run finds, the others have to answer for.** If a part or a height comes upon a stretch of NaN that the
@@ -298,7 +299,7 @@ points and each other, and then checks that the whole can still be had. tests/re
 tests/parts.tests cover the rest:
 - A part or a quantile that's continued makes the same calls and ends the same, and one that's repeated
   makes none. Nor does an empty part.
-- A flaw outside a part doesn't stop it, and takes few calls.
+- A flaw outside a part doesn't stop it, and takes few calls. A pole at its end or just inside is in its error.
 - Each kind of run answers for the values that the others found, and builds on their calls.
 - When a part or a quantile says `stuck`, which infinite errors are then listed, and which problem a
   refusal names.

@@ -672,6 +672,13 @@ export fn Integral.resistant_places(self) -> List<Place> {
   var places = List<Place>()
   for index in @mesh.cover.in_order() {
     // The latest part may have looked more closely inside the piece.
+    if @mesh.records[index].found.error.is_finite()
+        and @portion.edges.any(each => each.index == index and each.reading(@mesh).diverges) {
+      Span { low, high } = @mesh.cover.pieces[index].span
+      add_place(edit places, Place { low, high, error: F64.infinity(), reason: :divergent })
+      continue
+    }
+
     edge = @portion.edges.first_where(each => each.index == index and each.reading(@mesh).is_own)
     if place_of(@mesh, index, negligible, @outcome) is some(place) {
       error = if edge is some(inner) {

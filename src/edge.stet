@@ -9,6 +9,7 @@
 
 import ./measure { Calls }
 import ./mesh { Mesh, Step, calls_per_step, idle_steps }
+import ./power_law
 import ./record { Record }
 import ./span { End, Span }
 import ./tally { Candidate, Sums }
@@ -53,7 +54,13 @@ fn with_room(stretch: Span, piece: Span) -> Span {
 pub type Move = in_whole(Step) | in_own(Step)
 
 // An edge's estimate, whether that's from its own mesh, and what would improve it.
-pub data Reading { sums: Sums, is_own: Bool, move: Move? }
+pub data Reading {
+  sums: Sums,
+  is_own: Bool,
+  move: Move?,
+  // The stretch has a pole that neither mesh may have been able to measure.
+  diverges: Bool = false,
+}
 
 pub fn Edge.reading(self, whole: Mesh) -> Reading {
   claim if result.move is some(:in_whole(step)) { step.is_due(whole.records) }
@@ -77,8 +84,16 @@ pub fn Edge.reading(self, whole: Mesh) -> Reading {
     return @read(area, if @is_probed(known, span) { error } else { F64.infinity() }, false, move)
   }
 
-  // A curve whose error is more than its area doesn't overrule a divergence.
   own = @own_sums()
+  if own.error().is_finite() and @cramped_power(known, span) is some(power) {
+    if power < divergent_power {
+      return Reading { ..@read(area, F64.infinity(), false, for_curve), diverges: true }
+    }
+
+    if power < steep_power { return @read(area, error, false, for_curve) }
+  }
+
+  // A curve whose error is more than its area doesn't overrule a divergence.
   is_own = not (error < own.error() and known.found.error <= known.found.area.abs())
   (best_area, best_error) = if is_own { (own.area, own.error()) } else { (area, error) }
 
@@ -132,6 +147,32 @@ fn Edge.is_in_pole(self, known: Record, span: Span) -> Bool {
 
     reach.grain() > pole_grain and known.may_have_pole(span, end)
   })
+}
+
+// However narrow a mesh is, its error covers a pole that's milder than this.
+const steep_power = -0.75
+
+// A background can make a pole of -1 seem a little milder.
+const divergent_power = -0.99
+
+// Returns the power of any pole that the stretch has too little room to measure, inside it or at an
+// end that the caller chose. Only its own values count, since a pole outside mustn't stop the part.
+fn Edge.cramped_power(self, known: Record, span: Span) -> F64? {
+  if @stretch.grain() <= pole_grain or known.found.finding is :settled | :smooth { return none }
+
+  // A formula may be guarded to give 0 at the pole itself.
+  inside = known.evidence.between(@stretch).filter(each => 0.0 < each.value.abs() < F64.infinity())
+  has_pole = known.found.finding is :hidden_peak | :divergent
+  if inside.size < 2 and has_pole { return -1.0 }
+
+  // Unless the piece has a pole, a fall from its border is only the way down to a zero.
+  End.all
+    .filter_map(end => {
+      (start, samples) = (@stretch.at(end), if end == :low { inside } else { inside.reversed() })
+      (origin, power) = try power_law.pole_at_top(start, samples)
+      if has_pole or span.surrounds(origin) { some(power) } else { none }
+    })
+    .min()
 }
 
 // Returns whether the piece has a sample just inside each end that the caller chose. A peak there

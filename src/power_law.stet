@@ -5,6 +5,7 @@
 // Splitting alone can't do this. Under (1 - x)^-0.9, a fortieth of the area is between 1 and the
 // double before it.
 
+import ./evidence { Sample }
 import ./rule { Estimate, Values }
 
 // A power that's closer to 0 than this isn't awkward.
@@ -79,6 +80,21 @@ fn falls_from_pole(xs: Values, heights: Values, top: Int, away: Int) -> Bool {
   far_slope = (far - middle) * (room / (xs[c] - xs[b]))
 
   far.is_finite() and far_slope >= 0.99 * near_slope and near_slope >= 1.0
+}
+
+// Takes the samples to fall from a pole beside their highest, and returns the furthest back that it
+// could be, and its power from there. They're in order of their distance from `start`.
+pub fn pole_at_top(start: F64, samples: [Sample]) -> (F64, F64)? {
+  top = try samples.find_max_by(sample => sample.value.abs())
+  origin = samples.get(top - 1)?.x else start
+
+  // The top may be on the pole's other side, so it's only used if there aren't two beyond it.
+  side = samples[if top + 2 < samples.size { top + 1 } else { top }..]
+  [near, next, ..] = side else return none
+  powers = [next, side[side.size - 1]].map(
+    far => (far.value / near.value).abs().ln() / ((far.x - origin) / (near.x - origin)).ln()
+  )
+  (origin, max(powers[0], powers[1]))
 }
 
 fn fit_law(distances: Values, values: Values, jitter: F64, offset: F64?) -> Verdict {

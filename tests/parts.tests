@@ -256,3 +256,17 @@ test "a part's error covers a pole at its end or just inside, however near a bor
     }
   }
 }
+
+test "a pole with only one side stops a part that begins at it, and is listed" {
+  var rng = random.new(2)
+  for _ in 0..150 {
+    pole = 0.5 + 9.5 * rng.float()
+    var integral = Integral.new(0.0, 20.0, [], [])
+    _ = integral.refine(usual, plenty, x => if x > pole { 1.0 / (x - pole) } else { 1.0 })
+    answer =
+      integral.part(pole, 20.0, usual, plenty, x => if x > pole { 1.0 / (x - pole) } else { 1.0 })
+    expect answer.outcome == :stuck and answer.error == infinity
+    expect integral.resistant_places()
+      .any(place => place.low <= pole < place.high and place.error == infinity)
+  }
+}
