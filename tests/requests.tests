@@ -116,6 +116,11 @@ fn expect_same_as_one_run(kind: Kind, flaw: Flaw, seed: u64) {
     })
 
     if left == 0 { expect Reply { ..reply, calls } == expected }
+
+    // A run that makes no call may come between, whatever it's for.
+    if left > 0 and rng.chance(0.3) {
+      _ = ask(edit often, draw_request(subject, edit rng), usual, 0, _ => panic("called"))
+    }
   }
 
   expect often.running_totals() == once.running_totals()
@@ -123,6 +128,40 @@ fn expect_same_as_one_run(kind: Kind, flaw: Flaw, seed: u64) {
   if expected.outcome != :out_of_calls {
     expect ask(edit once, request, tolerance, plenty, _ => panic("called"))
       == Reply { ..expected, calls: 0 }
+  }
+}
+
+test "any number of requests by turns all end, for about the calls that they take one by one" (
+  kind: Kind,
+  seed: u64,
+) {
+  var rng = random.new(seed)
+  (subject, earlier) = draw_history(kind, :flawless, edit rng)
+  requests = List.filled_by(rng.between(2, 8), _ => {
+    // A narrow part around the function's feature takes many steps of its own.
+    (below, above) = (magnitude(-7.0, -2.0, edit rng), magnitude(-7.0, -2.0, edit rng))
+    narrow = Request.between(subject.center - below, subject.center + above)
+    if rng.chance(0.7) { narrow } else { draw_request(subject, edit rng) }
+  })
+
+  tolerance = Tolerance { absolute: 0.0, relative: magnitude(-8.0, -3.0, edit rng) }
+
+  var one_by_one = copy earlier, by_turns = copy earlier, enough = 1000, calls = 0
+  for request in requests {
+    enough += 2 * ask(edit one_by_one, request, tolerance, plenty, x => subject.at(x)).calls
+  }
+
+  // Those that have ended are asked for again too, until all of them end in one round.
+  var is_done = false
+  while not is_done {
+    is_done = true
+    for request in requests {
+      reply = ask(edit by_turns, request, tolerance, rng.between(46, 150), x => subject.at(x))
+      calls += reply.calls
+      if reply.outcome == :out_of_calls { is_done = false }
+    }
+
+    expect calls <= enough
   }
 }
 
