@@ -16,7 +16,8 @@ A run is for the whole, a part or a quantile. What's said of a quantile holds fo
 5. The estimated error doesn't flatter the answer, and an integral that diverges isn't passed off
    as a number, as far as sampling can tell.
 6. Stopping and continuing later costs me nothing: I get the same answer, table and places for the
-   same calls.
+   same calls. An unfinished request goes on from where it stopped, whatever runs came between and
+   however many others are unfinished. One that made no call changes nothing for it.
 7. I'm never told "converged" with an area and error that a value my function returned shows to be
    wrong. The exception is a probe's NaN, or its infinity at a finite end or beside a split, which is
    ignored even if a node at the split gave the same.
@@ -94,6 +95,8 @@ A run is for the whole, a part or a quantile. What's said of a quantile holds fo
   no harm.
 - A quantile doesn't follow a tail past its horizon. So the upper share 1e-100 of a Cauchy density is
   `stuck`, with an infinite high bound, unless a corner is named out there.
+- If another run splits the piece that holds a part's end, at a point inside the part, the part goes on from
+  the halves. They have all of its values, but it may take some calls to measure what's left at that end.
 - A part may call my function outside the part, in a piece that holds one of its ends.
 - Where a part has under 1,000 doubles of a piece, its own values there tell whether it has a pole. If they fall
   like a power of -0.99 or below, its error is infinite, and the piece is in a place. From there to -0.75 it has

@@ -130,7 +130,8 @@ int main(void) {
 accuracy, and a flaw outside it doesn't stop it. Its ends may be infinite, and whatever is outside the
 range counts as 0. A NaN end is refused as `bad_point`, and ends in the wrong order as `bad_range`. Your
 function may be called outside the part, in a piece that holds one of its ends. The range is never cut at
-those ends, so they don't become borders in the table, and may be as close to anything as you like.
+those ends, so they don't become borders in the table, and may be as close to anything as you like. Ask for
+the same part again to go on, whatever runs have come between. Any number of parts may be unfinished at once.
 
 **A quantile's** tolerance is on the point. Its bounds allow for the estimated errors on both sides,
 whatever the outcome. Ask for a small upper tail by `above`, and not as 1 minus its share. A share that
@@ -295,10 +296,10 @@ tails, and may be spoiled by noise, odd points, poles, or stretches that aren't 
 
 A part's area and error, and that a quantile's bounds hold the true point, are only tested too.
 hosts/c/requests.c checks both on 26,000 random requests, with points as close as can be to ends, named
-points and each other, and then checks that the whole can still be had. tests/requests.tests and
-tests/parts.tests cover the rest:
+points and each other, and then checks that the whole can still be had. tests/requests.tests,
+tests/parts.tests and tests/turns.tests cover the rest:
 - A part or a quantile that's continued makes the same calls and ends the same, and one that's repeated
-  makes none. Nor does an empty part.
+  makes none. Nor does an empty part. Requests that are made by turns all end, for about as many calls.
 - A flaw outside a part doesn't stop it, and takes few calls. A pole at its end or just inside is in its error.
 - Each kind of run answers for the values that the others found, and builds on their calls.
 - When a part or a quantile says `stuck`, which infinite errors are then listed, and which problem a

@@ -79,7 +79,7 @@ pub type Problem =
 // An integral, and all that's been learned about it so far.
 pub type Integral {
   mesh: Mesh,
-  // The latest run's part, if it was for one.
+  // The latest run's part, if it was for one, and what's kept of earlier parts.
   portion: Portion = Portion.empty(),
   seen: Seen = :nothing,
   // Whether the function has returned a value below 0.
@@ -189,7 +189,7 @@ export fn Integral.refine(edit self, tolerance: Tolerance, budget: Int, f: fn(F6
   }
 
   var calls = @begin_run(tolerance, budget)
-  @portion = Portion.empty()
+  @portion.set_aside(@mesh)
   loop {
     // Every call is counted, and a step is only taken if all of its calls fit.
     invariant calls.count == measure.call.calls.size and calls.count <= budget
@@ -391,7 +391,7 @@ export fn Integral.quantile(
     :above => Weights { below: share, above: 1.0 - share }
   }
 
-  @portion = Portion.empty()
+  @portion.set_aside(@mesh)
   @mesh.open_ledger()
   loop {
     invariant calls.count == measure.call.calls.size and calls.count <= budget

@@ -15,18 +15,33 @@ import ./span { End, Span }
 import ./tally { Candidate, Sums }
 
 // `index` is the piece's, in the whole's mesh.
-pub type Edge { pub readonly index: Size, pub readonly stretch: Span, pub readonly own: Mesh }
-  where stretch.low < stretch.high
+pub type Edge {
+  pub readonly index: Size,
+  pub readonly stretch: Span,
+  pub readonly own: Mesh,
+  // Whether its own mesh has gone beyond its first measurement.
+  has_refined: Bool = false,
+  // The single odd points that its own mesh has dropped, and that the piece may still have.
+  odd_points: List<F64> = [],
+} where stretch.low < stretch.high
 
 pub fn Edge.new(whole: Mesh, index: Size, stretch: Span) -> Edge {
   span = with_room(stretch, whole.cover.pieces[index].span)
   var own = Mesh.new(span, [], [])
   own.absorb(0, whole.records[index].evidence)
+  own.recall_first()
   own.open_ledger()
   Edge { index, stretch, own }
 }
 
-// Follows the stretch into a piece that's just been measured, and takes in that piece's samples.
+// Returns whether it knows anything that a new edge wouldn't find in its piece's samples.
+pub fn Edge.is_worth_keeping(self, whole: Mesh) -> Bool {
+  @has_refined
+    or (@own.waiting > 0
+      and not measure.is_sampled(@own.cover.range, whole.records[@index].evidence))
+}
+
+// Follows the stretch into the piece that it's in now, and takes in that piece's samples.
 pub fn Edge.follow(edit self, whole: Mesh, index: Size) {
   if @own.cover.range != with_room(@stretch, whole.cover.pieces[index].span) {
     self = Edge.new(whole, index, @stretch)
@@ -34,7 +49,9 @@ pub fn Edge.follow(edit self, whole: Mesh, index: Size) {
   }
 
   @index = index
-  for piece in 0..@own.records.size { @own.absorb(piece, whole.records[index].evidence) }
+  var found = whole.records[index].evidence.within(@own.cover.range)
+  for x in @odd_points { found.forget(x) }
+  for piece in 0..@own.records.size { @own.absorb(piece, found) }
 }
 
 // Returns the stretch, widened if need be to have two doubles inside, which it takes to show a
@@ -231,7 +248,18 @@ pub fn Edge.take_step(
 
   earlier = calls.count
   @own.take_step(step, edit calls, f)
+  @note(step)
   if calls.count > earlier { @hand_over(step, edit whole) }
+}
+
+fn Edge.note(edit self, step: Step) {
+  claim identical(self, Edge { ..old self, has_refined: @has_refined, odd_points: @odd_points })
+
+  if step is not :measure(_) { @has_refined = true }
+  if step is :look_into(piece, :suspect(sample))
+      and @own.records[piece].evidence.value_at(sample.x) is none {
+    @odd_points.push(sample.x)
+  }
 }
 
 fn Edge.hand_over(self, step: Step, edit whole: Mesh) {

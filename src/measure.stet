@@ -175,6 +175,14 @@ pub fn measure(
   assess(span, evidence)
 }
 
+// Returns whether the evidence has each value that measuring one of a mesh's first pieces calls
+// for.
+pub fn is_sampled(span: Span, evidence: Evidence) -> Bool {
+  points = sample_points(span) else return false
+  points.all(point => evidence.value_at(point.x) is not none)
+    and evidence.value_at(span.close_probe() else points[0].x) is not none
+}
+
 // Returns whether a sample between the outer node and an end counts. A sound formula often divides
 // by 0 very near a finite end. Far out in a tail it may overflow, but what should bring it back
 // down is then 0 or infinite too, which gives NaN. So infinity there means that the function grows.

@@ -147,6 +147,17 @@ fn Mesh.measure_first(edit self, index: Size, edit calls: Calls, f: fn(F64) -> F
   @measure_piece(index, edit calls, f)
 }
 
+// Measures the first piece with no call, if it's been handed all of the values that that takes.
+pub fn Mesh.recall_first(edit self) {
+  require @records.size > 0
+
+  span = @cover.pieces[0].span
+  if not measure.is_sampled(span, @records[0].evidence) { return }
+
+  evidence = @take_evidence(0)
+  @settle(0, measure.assess(span, evidence), evidence)
+}
+
 fn Mesh.split(edit self, index: Size, edit calls: Calls, f: fn(F64) -> F64) {
   require index < @records.size
 

@@ -7,16 +7,34 @@ import ./span { Span }
 import ./tally { Sums, combine }
 import ./tolerance { Tolerance, is_hopeless }
 
-pub type Portion { span: Span, pub readonly edges: List<Edge> }
+pub type Portion {
+  span: Span = nowhere,
+  pub readonly edges: List<Edge> = [],
+  // The edges of earlier parts, by their stretches, so that each goes on from where it stopped.
+  shelf: Map<(u64, u64), Edge> = Map(),
+}
 
-pub fn Portion.empty() -> Portion { Portion { span: Span { low: 0.0, high: 0.0 }, edges: [] } }
+const nowhere = Span { low: 0.0, high: 0.0 }
 
-// Turns to the part between two points. An edge that it shares with the last one is kept, which is
-// how a part goes on from where it stopped. The whole's ledger has to be open.
+fn key(stretch: Span) -> (u64, u64) { (stretch.low.bits(), stretch.high.bits()) }
+
+pub fn Portion.empty() -> Portion { Portion {} }
+
+// Turns to the part between two points. The whole's ledger has to be open.
 pub fn Portion.turn_to(edit self, span: Span, whole: Mesh) {
   claim identical(@span, span)
 
+  if span != @span { @set_aside(whole) }
   @find_edges(span, whole, none)
+}
+
+// Leaves the part. That has to be done before any other run changes the whole.
+pub fn Portion.set_aside(edit self, whole: Mesh) {
+  while @edges.pop() is some(edge) {
+    if edge.is_worth_keeping(whole) { @shelf.put(key(edge.stretch), edge) }
+  }
+
+  @span = nowhere
 }
 
 // `stale` is a piece that's been measured or split since its edge last saw it.
@@ -34,7 +52,7 @@ fn Portion.find_edges(edit self, span: Span, whole: Mesh, stale: Size?) {
     stretch = Span { low: max(span.low, piece.low), high: min(span.high, piece.high) }
     var edge = match @edges.find_where(each => each.stretch == stretch) {
       some(at) => @edges.remove(at)
-      none => Edge.new(whole, index, stretch)
+      none => @take_up(stretch, whole, index)
     }
 
     if edge.index == stale { edge.follow(whole, index) }
@@ -42,6 +60,12 @@ fn Portion.find_edges(edit self, span: Span, whole: Mesh, stale: Size?) {
   }
 
   (@span, @edges) = (span, edges)
+}
+
+fn Portion.take_up(edit self, stretch: Span, whole: Mesh, index: Size) -> Edge {
+  var edge = @shelf.swap_remove(key(stretch)) else return Edge.new(whole, index, stretch)
+  edge.follow(whole, index)
+  edge
 }
 
 // A step in the whole's mesh, or in that of the edge at some position.
