@@ -165,6 +165,50 @@ test "any number of requests by turns all end, for about the calls that they tak
   }
 }
 
+test "a whole that met a tolerance meets it again, whatever is asked in between" (
+  kind: Kind,
+  is_noisy: Bool,
+  seed: u64,
+) {
+  var rng = random.new(seed)
+  drawn = Subject.draw(kind, if is_noisy { :noise } else { :flawless }, edit rng)
+  subject = Subject { ..drawn, height: drawn.height.abs() }
+  var integral = Integral.new(subject.low, subject.high, [], subject.singular())
+
+  // Each is the tightest tolerance that its answer met.
+  var met = List<Tolerance>()
+  for _ in 0..3 {
+    reached =
+      integral.refine(Tolerance { ..usual, relative: 0.0 }, rng.below(2500), x => subject.at(x))
+    if reached.error < infinity {
+      tolerance = Tolerance { absolute: reached.error, relative: 0.0 }
+      expect integral.refine(tolerance, 0, _ => panic("called")).outcome is :converged | :only_zeros
+      met.push(tolerance)
+    }
+
+    exact = Tolerance { ..usual, relative: 1e-16 }
+    _ = ask(
+      edit integral,
+      draw_request(subject, edit rng),
+      exact,
+      rng.below(2000),
+      x => subject.at(x),
+    )
+  }
+
+  for tolerance in met {
+    answer = integral.refine(tolerance, 10_000, x => subject.at(x))
+    expect answer.outcome == :converged
+
+    last = integral.running_totals().last() else panic("there's a row")
+    expect last.running_area.is_near(
+      answer.area,
+      1e-13 * subject.height + 1e-13 * answer.area.abs(),
+    )
+    expect last.running_error.is_near(answer.error, 1e-13 * answer.error)
+  }
+}
+
 test "a height is the function's own value, after the calls of a plain quantile" (
   kind: Kind,
   flaw: Flaw,
