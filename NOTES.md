@@ -39,6 +39,8 @@ A run is for the whole, a part or a quantile. What's said of a quantile holds fo
 18. Once my function has returned a value below 0, a quantile is `negative` and takes no further step.
 19. A height that isn't NaN is exactly what my function returns at the point given.
 20. A program that never asks for a height makes no call for one, and its answers owe nothing to one.
+21. A whole that met a tolerance meets it again, whatever runs came between, unless a later value shows
+    that its answer was wrong.
 
 ## Other rules
 - A range with `low > high` is refused, and not read as a negative area.
@@ -87,8 +89,15 @@ A run is for the whole, a part or a quantile. What's said of a quantile holds fo
 - The tolerance is out of reach when the pieces that can't be improved break it, even if the area
   grew by all of the others' error and by 100 roundings. Those others are still refined until they're
   the smaller part of the error, and only then is the answer "stuck".
+- If later splits have left the whole's error above a tolerance that an earlier `converged` answer meets,
+  `refine` gives that answer again, with its table and places. The next run goes on from the newer pieces.
+  Parts, quantiles and densities only go by the newer ones.
+- That answer is shown wrong if the newer pieces' areas differ from its curves, beyond their own errors, by more than
+  its error. A newer piece with a value that's off the old curve is refined first. If it can't be, a hundredth of
+  its error counts too. So a stretch of NaN or a new pole does it, unless it's beyond an old probe.
 - The value at the very point of a split is in neither half. Their probes stand in for it.
-- A part's ends and a quantile's point don't become borders in the table. It only gains rows by halving.
+- A part's ends and a quantile's point don't become borders in the table. It only gains rows by halving,
+  and only loses them when an earlier answer is given again.
 - A NaN or an infinity that a part finds counts against the whole, unless it's beyond a probe. There it's
   treated as the probe's would be, so only an infinity far out in a tail counts. A value above 1e300 is
   ignored there too, at a finite end. So the part from 0 to 1e-320, where a sound formula overflows, does

@@ -71,6 +71,10 @@ generated out/integrals.h describes every field.
 
 If the error is infinite, the area leaves out the stretches that couldn't be measured.
 
+**A whole that met a tolerance meets it again,** unless a later value shows that its answer was wrong. Asking for
+more can raise the error, as where a formula is noise beside a pole. `refine` then gives the earlier answer again, and
+the table and the places are that answer's until the next run.
+
 **The places depend on how the latest run ended.** Divergences, stretches that aren't finite, and
 unnamed jumps, corners and poles that took 8 splits or more are listed after any outcome. Rounding, noise
 and fast waves are listed after `stuck` or `out_of_calls`, where they show how accuracy is lost. After
@@ -177,7 +181,7 @@ int main(void) {
 
 The `height` is your function's own value at the point. The `density` is that divided by the whole area, as
 it's estimated when the run ends. The whole isn't refined for it, so under a loose tolerance it may be
-rough. `refine` with a budget of 0 tells you its error.
+rough. `refine` with a budget and a tolerance of 0 tells you that area and its error.
 - Both are given after `converged` and `stuck`. They're NaN after any other outcome, while the whole's error
   is infinite, and if the point is singular or an end of the range, where your function is never called.
 - The height ordinarily takes one call, which counts in `calls` and has to fit in the budget. If only that
@@ -253,8 +257,8 @@ The proofs are about calls, budgets and outcomes. They don't show that an area, 
   earlier one. The density is that divided by the whole's estimated area.
 - The height and the density are given after `converged` or `stuck`, if the whole's error is finite and the point
   is inside the range and isn't singular. Otherwise both are NaN.
-- When `refine` doesn't meet its tolerance, it says `stuck` exactly when every piece is measured and the totals
-  show one of these:
+- `refine` says `stuck` only when every piece is measured and the totals show one of the following. If they do, it
+  never says `out_of_calls`, unless an earlier answer meets the tolerance and may still hold.
   - No piece can be improved.
   - The pieces that can't be improved have at least half of the error. They'd break the tolerance by
     themselves, even if the area grew by all of the others' error and by 100 roundings.
@@ -293,6 +297,8 @@ tails, and may be spoiled by noise, odd points, poles, or stretches that aren't 
 - The places that resisted are where the jumps, poles and stretches are, and a pole's error is infinite.
 - After `stuck`, a piece with an infinite error is in a place.
 - Each finite value returned becomes a sample of its piece.
+- A whole that met a tolerance meets it again after other requests, with or without noise. tests/promises.tests has
+  noisy poles, and later values that show an answer to be wrong.
 
 A part's area and error, and that a quantile's bounds hold the true point, are only tested too.
 hosts/c/requests.c checks both on 26,000 random requests, with points as close as can be to ends, named

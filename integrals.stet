@@ -3,6 +3,7 @@
 pub module
 
 import ./src/caller { Caller }
+import ./src/cover { Cover }
 import ./src/evidence { Sample }
 import ./src/measure { Calls, Seen }
 import ./src/mesh { Mesh, Step, idle_steps }
@@ -88,6 +89,8 @@ pub type Integral {
   outcome: Outcome = :out_of_calls,
   // The latest call for a height. No piece keeps it if it's on a border, or a single odd point.
   latest_height: Sample? = none,
+  // The promise whose answer the latest run gave again, if it did.
+  recalled: Size? = none,
 }
 
 // Begins an integral from `low` to `high`, which may be infinite. `corners` are where the function
@@ -138,7 +141,9 @@ fn has_sorted(sorted: [F64], x: F64) -> Bool {
 }
 
 // Calls `f` up to `budget` more times, until the estimated error meets the tolerance. Call it
-// again, with the same function, to go on from where it stopped.
+// again, with the same function, to go on from where it stopped. If later runs have raised the
+// error, it gives an earlier answer that meets the tolerance, unless they've shown that to be
+// wrong.
 export fn Integral.refine(edit self, tolerance: Tolerance, budget: Int, f: fn(F64) -> F64) -> Answer
     fails Problem {
   claim succeeds == (tolerance.absolute >= 0.0 and tolerance.relative >= 0.0 and budget >= 0)
@@ -165,8 +170,11 @@ export fn Integral.refine(edit self, tolerance: Tolerance, budget: Int, f: fn(F6
   // **Outcome.** Running out of calls is never reported as being stuck.
   claim if succeeds and result.outcome == :stuck { @mesh.next_step(tolerance) is none }
   claim if succeeds { @outcome == result.outcome and result.outcome != :negative }
-  claim if succeeds and result.outcome is :stuck | :out_of_calls {
-    (result.outcome == :stuck) == @is_beyond_help(tolerance)
+  claim if succeeds and result.outcome == :stuck { @is_beyond_help(tolerance) }
+
+  // Only an earlier answer that may yet hold is worth more calls than that.
+  claim if succeeds and result.outcome == :out_of_calls and @is_beyond_help(tolerance) {
+    @mesh.promises.any(earlier => meets(tolerance, earlier.area, earlier.error))
   }
 
   claim if succeeds {
@@ -198,9 +206,17 @@ export fn Integral.refine(edit self, tolerance: Tolerance, budget: Int, f: fn(F6
     decreases (budget - calls.count, idle_steps(@mesh.records))
 
     (area, error) = @mesh.estimate()
-    if tolerance.accepts(area, error) { return @end_run(success(calls), area, error, calls) }
+    if tolerance.accepts(area, error) {
+      @mesh.promise(tolerance)
+      return @end_run(success(calls), area, error, calls)
+    }
 
-    step = @mesh.next_step(tolerance) else return @end_run(:stuck, area, error, calls)
+    step = match @mesh.review_promises(tolerance) {
+      :holds(at) => return @recall(at, calls)
+      :waits_for(index) => @mesh.step_for(index)
+      :none_holds => @mesh.next_step(tolerance) else return @end_run(:stuck, area, error, calls)
+    }
+
     if @mesh.cost(step) > budget - calls.count {
       return @end_run(:out_of_calls, area, error, calls)
     }
@@ -234,8 +250,16 @@ fn Integral.end_run(edit self, outcome: Outcome, area: F64, error: F64, calls: C
   Answer { outcome, area, error, calls: calls.count }
 }
 
+// Ends a run with an answer that an earlier one gave.
+fn Integral.recall(edit self, at: Size, calls: Calls) -> Answer {
+  answer = @end_run(success(calls), @mesh.promises[at].area, @mesh.promises[at].error, calls)
+  @recalled = at
+  answer
+}
+
 fn Integral.remember(edit self, outcome: Outcome, calls: Calls) {
   (@outcome, @seen, @has_negative) = (outcome, calls.seen, calls.has_negative)
+  @recalled = none
 }
 
 // Every piece is measured, and either none can be improved, or those that can't are most of the
@@ -614,27 +638,36 @@ pub data Row {
 // area and error, to within rounding.
 export fn Integral.running_totals(self) -> List<Row> {
   claim terminates
+  claim tiles(result, @mesh.cover.range)
 
-  // **No gap and no overlap.**
-  claim (result.size == 0) == (@mesh.cover.range.low == @mesh.cover.range.high)
-  claim if result.size > 0 {
-    result[0].low == @mesh.cover.range.low
-      and result[result.size - 1].high == @mesh.cover.range.high
-  }
+  at = @recalled else return rows_of(@mesh.cover, @mesh.records)
+  (cover, records) = @mesh.promises[at].pieces(@mesh.cover, @mesh.records)
+  rows_of(cover, records)
+}
 
-  claim every row in result { row.low < row.high }
-  claim every i in 1..result.size { result[i - 1].high == result[i].low }
+// **No gap and no overlap.**
+spec fn tiles(rows: [Row], range: Span) -> Bool {
+  (rows.size == 0) == (range.low == range.high)
+    and (if rows.size > 0 {
+      rows[0].low == range.low and rows[rows.size - 1].high == range.high
+    })
+    and (every row in rows { row.low < row.high })
+    and every i in 1..rows.size { rows[i - 1].high == rows[i].low }
+}
 
-  order = @mesh.cover.in_order()
+fn rows_of(cover: Cover, records: [Record]) -> List<Row> {
+  claim tiles(result, cover.range)
+
+  order = cover.in_order()
   var rows = List<Row>(), area = RunningSum {}, running_error = 0.0
   for done, index in order {
     invariant rows.size == done
     invariant every i in 0..done {
-      identical(Span { low: rows[i].low, high: rows[i].high }, @mesh.cover.pieces[order[i]].span)
+      identical(Span { low: rows[i].low, high: rows[i].high }, cover.pieces[order[i]].span)
     }
 
-    span = @mesh.cover.pieces[index].span
-    found = @mesh.records[index].found
+    span = cover.pieces[index].span
+    found = records[index].found
     area.add(found.area)
     running_area = area.value()
     running_error = if running_area.is_finite() {
@@ -667,20 +700,26 @@ pub data Place { low: F64, high: F64, error: F64, reason: Reason }
 export fn Integral.resistant_places(self) -> List<Place> {
   claim terminates
 
-  negligible = @mesh.records.sum(each => negligible_share * each.found.area.abs())
+  at = @recalled else return @places_in(@mesh.cover, @mesh.records)
+  (cover, records) = @mesh.promises[at].pieces(@mesh.cover, @mesh.records)
+  @places_in(cover, records)
+}
+
+fn Integral.places_in(self, cover: Cover, records: [Record]) -> List<Place> {
+  negligible = records.sum(each => negligible_share * each.found.area.abs())
 
   var places = List<Place>()
-  for index in @mesh.cover.in_order() {
+  for index in cover.in_order() {
     // The latest part may have looked more closely inside the piece.
-    if @mesh.records[index].found.error.is_finite()
+    if records[index].found.error.is_finite()
         and @portion.edges.any(each => each.index == index and each.reading(@mesh).diverges) {
-      Span { low, high } = @mesh.cover.pieces[index].span
+      Span { low, high } = cover.pieces[index].span
       add_place(edit places, Place { low, high, error: F64.infinity(), reason: :divergent })
       continue
     }
 
     edge = @portion.edges.first_where(each => each.index == index and each.reading(@mesh).is_own)
-    if place_of(@mesh, index, negligible, @outcome) is some(place) {
+    if place_of(cover, records, index, negligible, @outcome) is some(place) {
       error = if edge is some(inner) {
         max(place.error, inner.own.estimate().1)
       } else {
@@ -690,7 +729,8 @@ export fn Integral.resistant_places(self) -> List<Place> {
       add_place(edit places, Place { ..place, error })
     } else if edge is some(inner) {
       for piece in inner.own.cover.in_order() {
-        found = place_of(inner.own, piece, negligible, @outcome) else continue
+        found =
+          place_of(inner.own.cover, inner.own.records, piece, negligible, @outcome) else continue
         add_place(edit places, found)
       }
     }
@@ -699,8 +739,14 @@ export fn Integral.resistant_places(self) -> List<Place> {
   places
 }
 
-fn place_of(mesh: Mesh, index: Size, negligible: F64, outcome: Outcome) -> Place? {
-  (known, span) = (mesh.records[index], mesh.cover.pieces[index].span)
+fn place_of(
+  cover: Cover,
+  records: [Record],
+  index: Size,
+  negligible: F64,
+  outcome: Outcome,
+) -> Place? {
+  (known, span) = (records[index], cover.pieces[index].span)
   reason = try known.resistance(span, negligible)
   if is_false_alarm(known, span, outcome) { return none }
 

@@ -133,6 +133,15 @@ pub fn Evidence.without(self, points: [F64]) -> List<Sample> {
   others
 }
 
+// Returns the other's samples, at the points where it has none of its own.
+pub fn Evidence.lacking(self, other: Evidence) -> List<Sample> {
+  var next = 0
+  other.samples.filter(sample => {
+    while next < @samples.size and @samples[next].x < sample.x { next += 1 }
+    @samples.get(next)?.x != sample.x
+  })
+}
+
 pub fn Evidence.forget(edit self, x: F64) {
   claim identical(@samples, (old @samples).filter(each => each.x != x))
 

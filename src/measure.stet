@@ -192,14 +192,17 @@ fn is_evidence(outer: Sample, end: F64) -> Bool {
 
 // Adds values that were found inside a piece for some other purpose, at points where it has none.
 pub fn absorb(span: Span, found: Evidence, edit evidence: Evidence) {
-  points = sample_points(span) else return
+  evidence.add(counted(span, evidence.lacking(found)))
+}
+
+// Returns those of some other piece's samples that count in this one.
+pub fn counted(span: Span, samples: [Sample]) -> List<Sample> {
+  points = sample_points(span) else return []
   (first, last) = (points[0].x, points[rule.sample_count - 1].x)
-  news = found.samples.filter(
-    each => evidence.value_at(each.x) is none
-      and (each.x > first or counts_beyond_probe(each, span.low))
+  samples.filter(
+    each => (each.x > first or counts_beyond_probe(each, span.low))
       and (each.x < last or counts_beyond_probe(each, span.high))
   )
-  evidence.add(news)
 }
 
 // Returns whether a new value would leave its piece's measurement as it is. It's too near the curve

@@ -4,6 +4,7 @@ import ./cover { Cover }
 import ./evidence { Evidence, Sample, has_one_at }
 import ./ledger { Ledger }
 import ./measure { Calls, Doubt, Measurement }
+import ./promise { Promise, Verdict }
 import ./record { Record }
 import ./span { Span }
 import ./tally { Sums, Tally }
@@ -23,6 +24,8 @@ pub type Mesh {
   pub readonly tally: Tally = Tally.new(),
   // All of the pieces, by position. It's empty until it's needed, which the whole's runs never do.
   pub readonly ledger: Ledger = Ledger.new(),
+  // The earlier answers for the whole that may have to be given again.
+  pub readonly promises: List<Promise> = [],
 }
   // The function is only called strictly inside a piece, so this keeps it from singular points.
   claim every point in @singular { @cover.avoids(point) }
@@ -60,6 +63,31 @@ pub fn Mesh.estimate(self) -> (F64, F64) {
   total = @tally.total()
   is_known = @waiting == @records.size and total.area.is_finite()
   (total.area, if is_known { total.error() } else { F64.infinity() })
+}
+
+// Keeps the estimate, which meets this tolerance, so that later steps can't take it away.
+pub fn Mesh.promise(edit self, met: Tolerance) {
+  claim identical(self, Mesh { ..old self, promises: @promises })
+
+  (area, error) = @estimate()
+  promise.make(edit @promises, area, error, @records.size, met)
+}
+
+pub fn Mesh.review_promises(edit self, tolerance: Tolerance) -> Verdict {
+  claim identical(self, Mesh { ..old self, promises: @promises })
+  claim if result is :holds(at) {
+    at < @promises.size and tolerance.accepts(@promises[at].area, @promises[at].error)
+  }
+
+  promise.review(edit @promises, tolerance, @cover, @records)
+}
+
+fn Mesh.warn_promises(edit self, index: Size, is_split: Bool) {
+  claim identical(self, Mesh { ..old self, promises: @promises })
+
+  for edit each in @promises {
+    each.note(index, @cover.pieces[index].span, @records[index], is_split)
+  }
 }
 
 pub type Step = measure(Size) | look_into(Size, Doubt) | split(Size)
@@ -123,6 +151,7 @@ pub fn Mesh.take_step(edit self, step: Step, edit calls: Calls, f: fn(F64) -> F6
     idle_steps(@records) < idle_steps(old @records)
   }
 
+  @warn_promises(step.index(), step is :split(_))
   match step {
     :measure(index) => @measure_first(index, edit calls, f)
     :look_into(index, doubt) => @look_into(index, doubt, edit calls, f)
@@ -316,6 +345,7 @@ pub fn Mesh.absorb(edit self, index: Size, found: Evidence) {
 
   claim identical(@singular, old @singular) and identical(@cover, old @cover)
 
+  @warn_promises(index, false)
   edit known = @records[index]
   (span, earlier) = (@cover.pieces[index].span, known.evidence.samples.size)
   measure.absorb(span, found.within(span), edit known.evidence)
@@ -332,6 +362,7 @@ pub fn Mesh.answer_for(edit self, sample: Sample) {
 
   index = @ledger.find((_, border, _) => border < sample.x).index
   span = @cover.pieces[index].span
+  @warn_promises(index, false)
   edit evidence = @records[index].evidence
   if not span.surrounds(sample.x) or evidence.value_at(sample.x) is not none { return }
 

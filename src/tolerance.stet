@@ -10,6 +10,10 @@ pub fn Tolerance.accepts(self, area: F64, error: F64) -> Bool {
   area.is_finite() and error.is_finite() and (error <= @absolute or error <= @relative * area.abs())
 }
 
+pub fn Tolerance.is_as_tight_as(self, other: Tolerance) -> Bool {
+  @absolute <= other.absolute and @relative <= other.relative
+}
+
 // A piece whose error is less than this share of the pieces' areas, taken without their signs, has
 // about as little as rounding allows.
 pub const negligible_share = 100.0 * F64.epsilon()

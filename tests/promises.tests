@@ -1,7 +1,7 @@
 // A whole that met a tolerance meets it again, unless a later value shows that its answer was
 // wrong.
 
-import /integrals { Answer, Integral, Tolerance }
+import /integrals { Answer, Integral, Outcome, Tolerance }
 
 const plenty = 100_000
 
@@ -41,4 +41,73 @@ test "nor does it beside a mild one" {
   median = integral.quantile(0.5, :below, within(1e-8), plenty, mild)
   expect median.outcome is :converged | :stuck and median.low <= 8.25 <= median.high
   expect integral.refine(within(1e-6), plenty, mild).finds(22.0)
+}
+
+// Returns an integral of `steep` that's met 1e-3, and whose pieces no longer can.
+fn spoiled() -> (Integral, Answer) {
+  var integral = Integral.new(0.0, 0.93, [], [0.93])
+  first = integral.refine(within(1e-3), plenty, steep)
+  expect integral.refine(within(1e-6), plenty, steep).error > 0.1
+  (integral, first)
+}
+
+test "the answer comes back for no call, with its table and places, and undoes no later work" {
+  var untouched = Integral.new(0.0, 0.93, [], [0.93])
+  _ = untouched.refine(within(1e-3), plenty, steep)
+
+  (earlier, first) = spoiled()
+  var integral = earlier
+  (rows, stuck) = (integral.running_totals(), integral.refine(within(1e-6), 0, steep))
+  for _ in 0..2 {
+    expect integral.refine(within(1e-3), 0, steep) == Answer { ..first, calls: 0 }
+    expect integral.running_totals() == untouched.running_totals()
+    expect integral.resistant_places() == untouched.resistant_places()
+
+    expect integral.refine(within(1e-6), plenty, steep) == stuck
+    expect integral.running_totals() == rows
+  }
+}
+
+test "a looser answer in between doesn't take the place of a tighter one" {
+  (earlier, first) = spoiled()
+  var integral = earlier
+  expect integral.refine(within(0.1), plenty, steep).error > 0.1
+  expect integral.refine(within(1e-3), plenty, steep) == Answer { ..first, calls: 0 }
+}
+
+fn boxed(height: F64, x: F64) -> F64 {
+  steep(x) + if 0.31 < x < 0.3101 { height } else { 0.0 }
+}
+
+test "the answer only comes back if its error covers what a part has found since" {
+  (height, budget) = (each(1e-6, 1.0, 30.0, 100.0, -100.0, 1e6, F64.nan()), each(23, plenty))
+  (earlier, _) = spoiled()
+  var integral = earlier
+  _ = integral.part(0.3099, 0.3102, within(1e-8), budget, x => boxed(height, x))
+
+  answer = integral.refine(within(1e-3), plenty, x => boxed(height, x))
+  if height.abs() <= 30.0 {
+    expect answer.finds(4.65 + height * 1e-4)
+  } else {
+    expect answer.outcome == :stuck
+  }
+}
+
+test "a single odd point that's found later doesn't take it away" {
+  odd = each(1e9, F64.nan())
+  (earlier, first) = spoiled()
+  var integral = earlier
+  _ = integral.part(0.25, 0.375, within(1e-8), 23, x => if x == 0.3125 { odd } else { steep(x) })
+
+  again = integral.refine(within(1e-3), plenty, x => if x == 0.3125 { odd } else { steep(x) })
+  expect again == Answer { ..first, calls: again.calls } and 2 <= again.calls < 100
+}
+
+test "a faint pole that's found later does" {
+  size = each(1e-6, 1e-9, 1e-11)
+  var integral = Integral.new(0.0, 1.0, [], [])
+  for (relative, outcome) in [(1e-2, Outcome.converged), (1e-13, :stuck), (1e-2, :stuck)] {
+    answer = integral.refine(within(relative), plenty, x => 1.0 + size / (x - 0.3).abs())
+    expect answer.outcome == outcome
+  }
 }

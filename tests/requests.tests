@@ -232,7 +232,8 @@ test "a height is the function's own value, after the calls of a plain quantile"
     subject.at(x)
   })
 
-  (point, whole) = (found.quantile.point, integral.refine(usual, 0, _ => panic("called")))
+  point = found.quantile.point
+  whole = integral.refine(Tolerance { absolute: 0.0, relative: 0.0 }, 0, _ => panic("called"))
   has_height = found.quantile.outcome is :converged | :stuck
     and whole.error < infinity
     and subject.low < point < subject.high

@@ -172,7 +172,7 @@ static integrals_Quantile check_height(const Family *family, Case *k, integrals_
                                        integrals_Side side, integrals_Tolerance tolerance) {
   integrals_QuantileWithHeight found =
       integrals_Integral_quantile_with_height(integral, share, side, &tolerance, 100000, family->f, k).ok;
-  integrals_Answer whole = integrals_Integral_refine(integral, &tolerance, 0, family->f, k).ok;
+  integrals_Answer whole = integrals_Integral_refine(integral, &(integrals_Tolerance){0, 0}, 0, family->f, k).ok;
   double x = found.quantile.point;
   bool is_due = k->low < x && x < k->high && x != k->singular && isfinite(whole.error);
   if (is_due ? found.height != family->f(k, x) || found.density != found.height / whole.area
