@@ -94,7 +94,8 @@ A run is for the whole, a part or a quantile. What's said of a quantile holds fo
   Parts, quantiles and densities only go by the newer ones.
 - That answer is shown wrong if the newer pieces' areas differ from its curves, beyond their own errors, by more than
   its error. A newer piece with a value that's off the old curve is refined first. If it can't be, a hundredth of
-  its error counts too. So a stretch of NaN or a new pole does it, unless it's beyond an old probe.
+  its error counts too. If that's infinite, the area around a single pole of -0.9 or milder counts instead.
+  So a stretch of NaN or a steeper new pole does it, unless it's beyond an old probe.
 - The value at the very point of a split is in neither half. Their probes stand in for it.
 - A part's ends and a quantile's point don't become borders in the table. It only gains rows by halving,
   and only loses them when an earlier answer is given again.

@@ -107,7 +107,7 @@ pub fn Edge.reading(self, whole: Mesh) -> Reading {
       return Reading { ..@read(area, F64.infinity(), false, for_curve), diverges: true }
     }
 
-    if power < steep_power { return @read(area, error, false, for_curve) }
+    if power < mild_power { return @read(area, error, false, for_curve) }
   }
 
   // A curve whose error is more than its area doesn't overrule a divergence.
@@ -166,8 +166,8 @@ fn Edge.is_in_pole(self, known: Record, span: Span) -> Bool {
   })
 }
 
-// However narrow a mesh is, its error covers a pole that's milder than this.
-const steep_power = -0.75
+// However narrow a mesh is, its error covers a pole that's as mild as this.
+const mild_power = -0.75
 
 // A background can make a pole of -1 seem a little milder.
 const divergent_power = -0.99
@@ -177,18 +177,14 @@ const divergent_power = -0.99
 fn Edge.cramped_power(self, known: Record, span: Span) -> F64? {
   if @stretch.grain() <= pole_grain or known.found.finding is :settled | :smooth { return none }
 
-  // A formula may be guarded to give 0 at the pole itself.
-  inside = known.evidence.between(@stretch).filter(each => 0.0 < each.value.abs() < F64.infinity())
+  inside = power_law.telling(known.evidence.between(@stretch))
   has_pole = known.found.finding is :hidden_peak | :divergent
   if inside.size < 2 and has_pole { return -1.0 }
 
   // Unless the piece has a pole, a fall from its border is only the way down to a zero.
-  End.all
-    .filter_map(end => {
-      (start, samples) = (@stretch.at(end), if end == :low { inside } else { inside.reversed() })
-      (origin, power) = try power_law.pole_at_top(start, samples)
-      if has_pole or span.surrounds(origin) { some(power) } else { none }
-    })
+  power_law.poles(@stretch, inside)
+    .filter(pole => has_pole or span.surrounds(pole.origin))
+    .map(pole => pole.power)
     .min()
 }
 

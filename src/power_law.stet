@@ -7,6 +7,7 @@
 
 import ./evidence { Sample }
 import ./rule { Estimate, Values }
+import ./span { Span }
 
 // A power that's closer to 0 than this isn't awkward.
 const least_power = 0.001
@@ -25,8 +26,10 @@ pub fn Law.at(self, distance: F64) -> F64 { @height * (distance / @anchor).pow(@
 // Returns its area from the end to a distance of 1.
 pub fn Law.area(self) -> F64 { @height * (@anchor.pow(-@power) / (1.0 + @power)) }
 
-// Returns whether most of its area is between the end and the outer node.
-pub fn Law.is_steep(self) -> Bool { @power < -0.9 }
+// Below this power, most of a law's area is between the end and the outer node.
+const steep_power = -0.9
+
+pub fn Law.is_steep(self) -> Bool { @power < steep_power }
 
 pub type Verdict =
   | no_law
@@ -82,19 +85,62 @@ fn falls_from_pole(xs: Values, heights: Values, top: Int, away: Int) -> Bool {
   far.is_finite() and far_slope >= 0.99 * near_slope and near_slope >= 1.0
 }
 
-// Takes the samples to fall from a pole beside their highest, and returns the furthest back that it
-// could be, and its power from there. They're in order of their distance from `start`.
-pub fn pole_at_top(start: F64, samples: [Sample]) -> (F64, F64)? {
+// Leaves out what a formula may give at a pole itself, which is 0 if it's guarded.
+pub fn telling(samples: [Sample]) -> List<Sample> {
+  samples.filter(each => 0.0 < each.value.abs() < F64.infinity())
+}
+
+// The furthest back that a pole could be, and the power by which the samples fall from there.
+pub data Pole { origin: F64, power: F64 }
+
+// Takes a span's samples to fall from a pole beside their highest, to either side that has enough.
+// That needs less room than `judge` does.
+pub fn poles(span: Span, samples: [Sample]) -> List<Pole> {
+  [pole_at_top(span.low, samples), pole_at_top(span.high, samples.reversed())].filter_map(
+    pole => pole
+  )
+}
+
+// The samples are in order of their distance from `start`.
+fn pole_at_top(start: F64, samples: [Sample]) -> Pole? {
   top = try samples.find_max_by(sample => sample.value.abs())
   origin = samples.get(top - 1)?.x else start
 
   // The top may be on the pole's other side, so it's only used if there aren't two beyond it.
   side = samples[if top + 2 < samples.size { top + 1 } else { top }..]
-  [near, next, ..] = side else return none
-  powers = [next, side[side.size - 1]].map(
-    far => (far.value / near.value).abs().ln() / ((far.x - origin) / (near.x - origin)).ln()
-  )
-  (origin, max(powers[0], powers[1]))
+  if side.size < 2 { return none }
+
+  // From there a pole can only seem steeper than it is, so the mildest power is the nearest to
+  // true.
+  last = side.size - 1
+  powers = [(0, 1), (0, last), (last / 2, last)].map(((near, far)) => {
+    rise = (side[far].value / side[near].value).abs()
+    rise.ln() / ((side[far].x - origin) / (side[near].x - origin)).ln()
+  })
+
+  Pole { origin, power: try powers.max() }
+}
+
+// Returns about the most area that a span could have, if its samples show one pole that isn't
+// steep.
+pub fn area_around_pole(span: Span, all_samples: [Sample]) -> F64? {
+  if span.is_tail() { return none }
+
+  // A value that isn't finite tells just where the pole is.
+  samples = telling(all_samples)
+  found = match all_samples.filter(each => not each.value.is_finite()) {
+    [] => poles(span, samples)
+    [hit] => poles(Span { ..span, high: hit.x }, samples.filter(each => each.x < hit.x))
+      + poles(Span { ..span, low: hit.x }, samples.filter(each => each.x > hit.x))
+    else => return none
+  }
+
+  power = try found.map(pole => pole.power).min()
+  if not power >= steep_power { return none }
+
+  top = try samples.max_by(each => each.value.abs())
+  sides = [samples[0], samples[samples.size - 1]].sum(each => (each.value * (each.x - top.x)).abs())
+  sides / (1.0 + min(power, 0.0)) + top.value.abs() * span.scale() * span.grain()
 }
 
 fn fit_law(distances: Values, values: Values, jitter: F64, offset: F64?) -> Verdict {

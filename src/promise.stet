@@ -6,6 +6,7 @@
 
 import ./cover { Cover }
 import ./measure
+import ./power_law
 import ./record { Record }
 import ./rule
 import ./span { Span }
@@ -134,7 +135,11 @@ fn Piece.objection(self, span: Span, known: Record) -> (F64, F64) {
 
   // Noise can pass for a divergence beside a pole, but anywhere else that's news.
   is_new_pole = found.finding is :divergent | :hidden_peak and not curve.has_pole()
-  (shift, if is_on_curve and not is_new_pole { 0.0 } else { found.error / rule.safety_factor })
+  if is_on_curve and not is_new_pole { return (shift, 0.0) }
+  if found.error.is_finite() { return (shift, found.error / rule.safety_factor) }
+
+  // A node may have hit a sound pole, or been near enough for it to seem steeper than it is.
+  (shift, power_law.area_around_pole(span, known.evidence.samples) else F64.infinity())
 }
 
 // Returns the pieces that its answer was made from.

@@ -1,6 +1,7 @@
 // A whole that met a tolerance meets it again, unless a later value shows that its answer was
 // wrong.
 
+import random
 import /integrals { Answer, Integral, Outcome, Tolerance }
 
 const plenty = 100_000
@@ -110,4 +111,28 @@ test "a faint pole that's found later does" {
     answer = integral.refine(within(relative), plenty, x => 1.0 + size / (x - 0.3).abs())
     expect answer.outcome == outcome
   }
+}
+
+test "a sound pole that wasn't named doesn't, though its last piece can't be measured" {
+  var rng = random.new(1), unmeasured = 0
+  for _ in 0..200 {
+    (pole, power) = (0.1 + 0.8 * rng.float(), -0.5 - 0.25 * rng.float())
+    var integral = Integral.new(0.0, 1.0, [], [])
+    if integral.refine(within(0.05), plenty, x => (x - pole).abs().pow(power)).outcome
+        != :converged {
+      continue
+    }
+
+    if not integral
+        .refine(within(0.0), plenty, x => (x - pole).abs().pow(power)).error
+        .is_finite() {
+      unmeasured += 1
+    }
+
+    expect integral
+      .refine(within(0.05), plenty, x => (x - pole).abs().pow(power))
+      .finds((pole.pow(1.0 + power) + (1.0 - pole).pow(1.0 + power)) / (1.0 + power))
+  }
+
+  expect unmeasured > 5
 }
