@@ -25,13 +25,16 @@ pub fn Tip.of(span: Span, xs: Values, curve: Curve, evidence: Evidence) -> Tip? 
 }
 
 // Returns where to call next, or none once the samples leave no gap that's half of the tip. Gaps
-// are measured by the logarithm of the distance from the end.
+// are measured by the logarithm of the distance from the end, and each call takes a third.
 pub fn Tip.witness(self) -> F64? {
-  third = (@depth(@stretch.high) - @depth(@stretch.low)) / 3.0
+  whole = @distance(@stretch.high) / @distance(@stretch.low)
+  widest = max(whole, 1.0 / whole).sqrt()
   var low = @stretch.low
-  for high in @inside.map(sample => sample.x) + [@stretch.high] {
-    if (@depth(high) - @depth(low)).abs() > 1.5 * third.abs() {
-      x = @span.point(@curve.end, (@depth(low) + third).exp()).x
+  for index in 0..=@inside.size {
+    high = @inside.get(index)?.x else @stretch.high
+    (from, to) = (@distance(low), @distance(high))
+    if max(from, to) > widest * min(from, to) {
+      x = @span.point(@curve.end, from * whole.cbrt()).x
       if low < x < high { return x }
     }
 
@@ -41,7 +44,7 @@ pub fn Tip.witness(self) -> F64? {
   none
 }
 
-fn Tip.depth(self, x: F64) -> F64 { @span.distance(@curve.end, x).ln() }
+fn Tip.distance(self, x: F64) -> F64 { @span.distance(@curve.end, x) }
 
 // Returns whether two samples are against the law. One may only be a single odd point.
 pub fn Tip.refutes(self) -> Bool { @inside.count(sample => @is_against(sample)) >= 2 }
@@ -55,7 +58,7 @@ pub fn Tip.is_against(self, sample: Sample) -> Bool {
   if not @stretch.surrounds(sample.x) { return false }
 
   value = @span.stretched(sample.x, sample.value)
-  expected = law.at(@span.distance(@curve.end, sample.x)) * @curve.unit
+  expected = law.at(@distance(sample.x)) * @curve.unit
   value / expected < 1.0 / leeway
     or value / expected > leeway
     or leeway * (value - @span.stretched(@probe.x, @probe.value)).abs() < (value - expected).abs()
