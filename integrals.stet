@@ -213,7 +213,7 @@ export fn Integral.refine(edit self, tolerance: Tolerance, budget: Int, f: fn(F6
 
     step = match @mesh.review_promises(tolerance) {
       :holds(at) => return @recall(at, calls)
-      :waits_for(index) => @mesh.step_for(index)
+      :waits(_, index) => @mesh.step_for(index)
       :none_holds => @mesh.next_step(tolerance) else return @end_run(:stuck, area, error, calls)
     }
 

@@ -75,9 +75,7 @@ pub fn Mesh.promise(edit self, met: Tolerance) {
 
 pub fn Mesh.review_promises(edit self, tolerance: Tolerance) -> Verdict {
   claim identical(self, Mesh { ..old self, promises: @promises })
-  claim if result is :holds(at) {
-    at < @promises.size and tolerance.accepts(@promises[at].area, @promises[at].error)
-  }
+  claim result.is_apt(@promises, tolerance)
 
   promise.review(edit @promises, tolerance, @cover, @records)
 }

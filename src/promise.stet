@@ -73,9 +73,18 @@ fn Promise.origin(self, index: Size) -> Size {
 pub type Verdict =
   // The promise at this position holds.
   | holds(Size)
-  // One may hold, once this piece has been improved.
-  | waits_for(Size)
+  // It may hold, once the piece at the second has been improved.
+  | waits(Size, Size)
   | none_holds
+
+// The promise that it names meets the tolerance.
+pub spec fn Verdict.is_apt(self, promises: [Promise], tolerance: Tolerance) -> Bool {
+  match self {
+    :holds(at) | :waits(at, _) =>
+      at < promises.size and tolerance.accepts(promises[at].area, promises[at].error)
+    :none_holds => true
+  }
+}
 
 // Finds whether an earlier answer that meets the tolerance still holds.
 pub fn review(
@@ -84,12 +93,9 @@ pub fn review(
   cover: Cover,
   records: [Record],
 ) -> Verdict {
-  claim if result is :holds(at) {
-    at < promises.size and tolerance.accepts(promises[at].area, promises[at].error)
-  }
+  claim result.is_apt(promises, tolerance)
 
-  var verdict = Verdict.none_holds
-  for at in 0..promises.size {
+  for at in reverse 0..promises.size {
     edit promise = promises[at]
     if not tolerance.accepts(promise.area, promise.error) { continue }
 
@@ -101,11 +107,11 @@ pub fn review(
     }
 
     if total.area.abs() + total.closed_error <= promise.error and total.worst is some(worst) {
-      verdict = :waits_for(worst.index)
+      return :waits(at, worst.index)
     }
   }
 
-  verdict
+  :none_holds
 }
 
 fn Promise.ask(edit self, cover: Cover, records: [Record]) {
