@@ -136,6 +136,12 @@ static void test_parts_and_quantiles_of_hostile_functions(int count, bool has_he
         (integrals_F64Slice){corners, 2}, (integrals_F64Slice){watch.singular, 3}).ok;
 
     for (int run = 0; run < 4; run++) {
+      // A loose answer for the whole may have to be given again, with its own table.
+      integrals_Tolerance loose = {.absolute = 0, .relative = 0.1};
+      if (i % 2) {
+        check_table(&integral, watch.low, watch.high, integrals_Integral_refine(&integral, &loose, 200, hostile, &watch).ok);
+      }
+
       int64_t budget = lrand48() % 2000;
       watch.calls = 0;
       if (lrand48() % 2) {
