@@ -1,9 +1,10 @@
 # Notes
 
 ## Open questions about the spec
-1. What if the budget is enough for a quantile, but not for its height? The run is `out_of_calls`, with
-   the point and bounds that it found, so that `converged` and `stuck` never lack a height for want of
-   a call. Asking again takes that one call.
+1. Should a part or a quantile that converged be sure to converge again? Only the whole is, by rule 21. So beside a
+   noisy pole, a tighter run can leave a part or a quantile `stuck` at a tolerance that it had met.
+2. Does a stretch of infinity just beside an end show that the whole's answer was wrong? `x / (exp(x / 5) - 1)` has
+   one, which the probe ignores. If a later run's nodes reach it, rule 7 comes first, and the error is infinite for good.
 
 ## Rules that must always hold
 A run is for the whole, a part or a quantile. What's said of a quantile holds for one with its height.
@@ -18,8 +19,8 @@ A run is for the whole, a part or a quantile. What's said of a quantile holds fo
 6. Stopping and continuing later costs me nothing: I get the same answer, table and places for the
    same calls. An unfinished request goes on from where it stopped, whatever runs came between and
    however many others are unfinished. One that made no call changes nothing for it.
-7. I'm never told "converged" with an area and error that a value my function returned shows to be
-   wrong. The exception is a probe's NaN, or its infinity at a finite end or beside a split, which is
+7. I'm never told "converged" with an area, an error or bounds that a value my function returned shows
+   to be wrong. The exception is a probe's NaN, or its infinity at a finite end or beside a split, which is
    ignored even if a node at the split gave the same.
 8. Where the calls show the slope of a peak, it's followed up, however small the values are. A
    single odd point still converges, and so does rounding noise under an absolute tolerance.
@@ -41,6 +42,7 @@ A run is for the whole, a part or a quantile. What's said of a quantile holds fo
 20. A program that never asks for a height makes no call for one, and its answers owe nothing to one.
 21. A whole that met a tolerance meets it again, whatever runs came between, unless a later value shows
     that its answer was wrong.
+22. Nothing that my function returns, and no order of requests, aborts my program.
 
 ## Other rules
 - A range with `low > high` is refused, and not read as a negative area.
@@ -59,6 +61,7 @@ A run is for the whole, a part or a quantile. What's said of a quantile holds fo
   is dropped if two values there are ten times off it, or ten times as near to the probe's value as to it.
 - An end or a named point that isn't zero, but is within a thousandth of it (or of its piece's width,
   if that's less than 1), is probed once more, at the very next double.
+- If my function gives two values at one point, a piece may keep either.
 - A value that's off a piece's curve counts as if the function were that far off from one node to
   the next, or over 1,000 factors of e if a part found it far beyond a tail's probe.
   If that's more than the piece's error, the error becomes 100 times that. A node's NaN or
@@ -120,7 +123,9 @@ A run is for the whole, a part or a quantile. What's said of a quantile holds fo
 - A quantile with its height gives the height and the density after `converged` and `stuck`. Both are NaN
   after any other outcome, while the whole's error is infinite, and if the point is singular or an end of
   my range (rule 2). The density is the height over the whole's area when the run ends.
-- A height takes one call, unless the point is the one where the latest height was taken.
+- A height takes one call, unless the point is the one where the latest height was taken. If only that call
+  doesn't fit in the budget, the run is `out_of_calls`, with its point and bounds.
+- A density has no tolerance of its own.
 - A height counts like a value that a part found. If it's below 0 the run is `negative`. If it's off the
   curve the run goes on, and may end at another point or with another outcome than the plain quantile.
   A single odd point is still given as the height, and one at a corner or a split is in neither piece.

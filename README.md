@@ -219,14 +219,14 @@ rough. `refine` with a budget and a tolerance of 0 tells you that area and its e
   a narrow peak with heavy sides can be missed under a loose tolerance, if it's among waves that are
   about as high as its side is at the nodes, or among two or more other such peaks. Now and then a wave
   still passes for a peak, and the error is infinite until a later run has looked into it.
-- The outer 0.2% of each piece is only probed. NaN there is ignored, as is infinity at a finite end,
-  and a bump that's small beside the function's value at a singular end.
+- The outer 0.2% of each piece is only probed, and called twice more where it looks like a pole. The probe's NaN
+  is ignored, as is its infinity at a finite end, and a bump that's small beside the function's value at a singular end.
 - It integrates what your function returns, even very close to an end or far out in a tail. So write
   `2 * pow(sin(x / 2) / x, 2)` and not `(1 - cos(x)) / (x * x)`, which is noise near 0.
 - **A part needs room beside a pole too.** Whatever it has within 1,000 doubles of one is read from the
   power law of the piece that it's in, and has that whole piece's error. So a part that's little more than
-  that is often `stuck`. Beside a pole that wasn't named, that only holds for a power below -0.75, and
-  the error is infinite from -0.99 down. A part that has only one or two doubles of a piece is called just beyond them.
+  that is often `stuck`. If the pole wasn't named, that's only done for a power below -0.75, and below -0.99
+  the error is infinite. A part that has only one or two doubles of a piece is called just beyond them.
 - **A quantile is reached by halving.** A point that's 1e-100 from zero, or 1e60 out in a heavy tail, takes
   some 10,000 to 15,000 calls. A tail isn't followed further than that, so name a corner out there.
 - **What one run finds, the others have to answer for.** If a part or a height comes upon a stretch of NaN that the
@@ -271,7 +271,7 @@ The proofs are about calls, budgets and outcomes. They don't show that an area, 
 
 These gaps apply to all of the rules above:
 - **A run may abort your program.** Many indexes and assumptions are checked at run time, and it isn't proved
-  that those checks pass. So "ends" includes aborting. REVIEWS.md has a quantile that does.
+  that those checks pass. So "ends" includes aborting. That no value or order of requests does it is only tested.
 - **The proofs watch one helper,** `measure.call`, which calls a function once at a given point. proved.stet
   shows that `refine` and `quantile` make no calls besides that helper's. For `part` and `quantile_with_height`
   that's only tested. So is, for every run, that the helper is handed your function unchanged.

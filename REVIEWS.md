@@ -1,4 +1,5 @@
 # Reviews
+Bugs 1 to 5 have since been fixed, and their inputs are in tests/.
 
 ## 2027-01-07, at 8f9ffc5
 Two bugs. Every result here is from a C caller, on a new integral, with an absolute tolerance of 0 and a
