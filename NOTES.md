@@ -111,9 +111,9 @@ A run is for the whole, a part or a quantile. What's said of a quantile holds fo
 - If another run splits the piece that holds a part's end, at a point inside the part, the part goes on from
   the halves. They have all of its values, but it may take some calls to measure what's left at that end.
 - A part may call my function outside the part, in a piece that holds one of its ends.
-- Where a part has under 1,000 doubles of a piece, its own values there tell whether it has a pole. If they fall
-  like a power of -0.99 or below, its error is infinite, and the piece is in a place. From there to -0.75 it has
-  the piece's error.
+- Where a part has under 1,000 doubles of a piece, or under 4,000 that follow no exact power, its own values there
+  tell whether it has a pole. If they fall like a power below -0.99, its error is infinite, and the piece is in a place.
+  From there to -0.75 it has the piece's error. A pole that's some dozens of doubles outside can count so too.
 - A part or a quantile doesn't split toward a pole once the function is about to overflow there. Nor does
   it narrow the piece that holds its point, once doubles are too coarse for that to help. It's `stuck`.
 - Rule 9 holds for a part too. So one where my function is 0, or an empty one, is `only_zeros` if no

@@ -258,7 +258,7 @@ The proofs are about calls, budgets and outcomes. They don't show that an area, 
 - The height and the density are given after `converged` or `stuck`, if the whole's error is finite and the point
   is inside the range and isn't singular. Otherwise both are NaN.
 - `refine` says `stuck` only when every piece is measured and the totals show one of the following. If they do, it
-  never says `out_of_calls`, unless an earlier answer meets the tolerance and may still hold.
+  never says `out_of_calls`, unless an earlier answer meets the tolerance.
   - No piece can be improved.
   - The pieces that can't be improved have at least half of the error. They'd break the tolerance by
     themselves, even if the area grew by all of the others' error and by 100 roundings.

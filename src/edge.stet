@@ -175,17 +175,17 @@ const divergent_power = -0.99
 // Returns the power of any pole that the stretch has too little room to measure, inside it or at an
 // end that the caller chose. Only its own values count, since a pole outside mustn't stop the part.
 fn Edge.cramped_power(self, known: Record, span: Span) -> F64? {
-  if @stretch.grain() <= pole_grain or known.found.finding is :settled | :smooth { return none }
+  // With a little more room it can measure an exact power, but not one that a formula has rounded.
+  is_cramped = @stretch.grain() > pole_grain
+    or (@stretch.middle() is none and @own.records[0].found.finding != :settled)
+  if not is_cramped or known.found.finding is :settled | :smooth { return none }
 
-  inside = power_law.telling(known.evidence.between(@stretch))
+  poles = power_law.poles(@stretch, power_law.telling(known.evidence.between(@stretch)))
   has_pole = known.found.finding is :hidden_peak | :divergent
-  if inside.size < 2 and has_pole { return -1.0 }
+  if poles.is_empty() and has_pole { return -1.0 }
 
   // Unless the piece has a pole, a fall from its border is only the way down to a zero.
-  power_law.poles(@stretch, inside)
-    .filter(pole => has_pole or span.surrounds(pole.origin))
-    .map(pole => pole.power)
-    .min()
+  poles.filter(pole => has_pole or span.surrounds(pole.origin)).map(pole => pole.power).min()
 }
 
 // Returns whether the piece has a sample just inside each end that the caller chose. A peak there

@@ -110,10 +110,11 @@ fn pole_at_top(start: F64, samples: [Sample]) -> Pole? {
   side = samples[if top + 2 < samples.size { top + 1 } else { top }..]
   if side.size < 2 { return none }
 
-  // From there a pole can only seem steeper than it is, so the mildest power is the nearest to
-  // true.
+  // From there a pole can only seem steeper than it is, and much steeper on a short side.
   last = side.size - 1
-  powers = [(0, 1), (0, last), (last / 2, last)].map(((near, far)) => {
+  if top > 0 and (side[last].x - origin) / (side[0].x - origin) < 4.0 { return none }
+
+  powers = [(0, last - last / 2), (last / 2, last)].map(((near, far)) => {
     rise = (side[far].value / side[near].value).abs()
     rise.ln() / ((side[far].x - origin) / (side[near].x - origin)).ln()
   })

@@ -270,3 +270,11 @@ test "a pole with only one side stops a part that begins at it, and is listed" {
       .any(place => place.low <= pole < place.high and place.error == infinity)
   }
 }
+
+test "so does one that its formula rounds, once the whole has found it" {
+  pole = F64(each(0..30)) * 0.33 + 0.11
+  var integral = Integral.new(0.0, 20.0, [], [])
+  whole = integral.refine(usual, plenty, x => 1.0 / (x * x - pole * pole).abs())
+  answer = integral.part(pole, pole + 1.0, usual, plenty, x => 1.0 / (x * x - pole * pole).abs())
+  expect whole.error == infinity and answer.outcome == :stuck and answer.error == infinity
+}
