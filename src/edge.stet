@@ -180,7 +180,11 @@ fn Edge.cramped_power(self, known: Record, span: Span) -> F64? {
     or (@stretch.middle() is none and @own.records[0].found.finding != :settled)
   if not is_cramped or known.found.finding is :settled | :smooth { return none }
 
-  poles = power_law.poles(@stretch, power_law.telling(known.evidence.between(@stretch)))
+  inside = known.evidence.between(@stretch)
+  if not inside.is_empty() and inside.all(sample => sample.value == 0.0) { return none }
+
+  // With too few values to tell, the piece's word is taken for it.
+  poles = power_law.poles(@stretch, power_law.telling(inside))
   has_pole = known.found.finding is :hidden_peak | :divergent
   if poles.is_empty() and has_pole { return -1.0 }
 

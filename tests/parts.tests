@@ -278,3 +278,12 @@ test "so does one that its formula rounds, once the whole has found it" {
   answer = integral.part(pole, pole + 1.0, usual, plenty, x => 1.0 / (x * x - pole * pole).abs())
   expect whole.error == infinity and answer.outcome == :stuck and answer.error == infinity
 }
+
+test "a pole just outside a part doesn't stop it where the function is 0" {
+  (pole, level) = (F64(each(0..30)) * 0.33 + 0.11, each(0.0, 1.0))
+  var integral = Integral.new(0.0, 20.0, [], [])
+  _ = integral.refine(usual, plenty, x => if x < pole { 1.0 / (pole - x) } else { level })
+  expect integral
+    .part(pole, 20.0, usual, plenty, x => if x < pole { 1.0 / (pole - x) } else { level })
+    .finds(level * (20.0 - pole))
+}
