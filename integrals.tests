@@ -1,28 +1,18 @@
 import math { pi }
 import random
 import ./src/mesh { Step }
+import ./tests/helpers {
+  finds, infinity, integrate, integrate_to, is_about, plenty, six_digits, tight, two_places, usual,
+  with_absolute,
+}
 import ./tests/subjects { Flaw, Kind, Subject, magnitude }
-
-const infinity = F64.infinity()
-const tight = Tolerance { absolute: 0.0, relative: 1e-10 }
-const plenty = 100_000
-
-fn integrate(low: F64, high: F64, f: fn(F64) -> F64) -> Answer {
-  var integral = Integral.new(low, high, [], [])
-  integral.refine(tight, plenty, f)
-}
-
-// It converged, and the truth is within the error that it gave.
-fn Answer.finds(self, truth: F64) -> Bool {
-  @outcome == :converged and @area.is_near(truth, @error)
-}
 
 fn normal(x: F64) -> F64 { (-x * x / 2.0).exp() / (2.0 * pi).sqrt() }
 
 test "smooth functions" {
-  expect integrate(0.0, pi, x => x.sin()).finds(2.0)
-  expect integrate(-1.0, 1.0, normal).finds(0.6826894921370859)
-  expect integrate(0.0, 1.0, x => (200.0 * x).cos()).finds((200.0).sin() / 200.0)
+  expect finds(integrate(0.0, pi, x => x.sin()), 2.0)
+  expect finds(integrate(-1.0, 1.0, normal), 0.6826894921370859)
+  expect finds(integrate(0.0, 1.0, x => (200.0 * x).cos()), (200.0).sin() / 200.0)
 }
 
 test "an empty range has no area, and costs nothing" {
@@ -37,13 +27,13 @@ test "calls go where the estimates disagree" {
     (x - 0.1).abs()
   })
 
-  expect answer.finds(0.41) and answer.calls > 500 and far < calls_per_step
+  expect finds(answer, 0.41) and answer.calls > 500 and far < calls_per_step
 }
 
 test "a corner that's named needs no splitting" {
   var integral = Integral.new(0.0, 1.0, [0.1], [])
   answer = integral.refine(tight, plenty, x => (x - 0.1).abs())
-  expect answer.finds(0.41) and answer.calls == calls_per_step
+  expect finds(answer, 0.41) and answer.calls == calls_per_step
 }
 
 test "a singular point is never called, even where a node would fall" {
@@ -53,7 +43,7 @@ test "a singular point is never called, even where a node would fall" {
     (x - 1.0).abs().ln()
   })
 
-  expect answer.finds(-2.0)
+  expect finds(answer, -2.0)
 }
 
 test "a budget that runs out is reported, and never exceeded" {
@@ -89,7 +79,7 @@ test "a tolerance finer than rounding is given up early, with the best answer th
 }
 
 test "a stray NaN is stepped around, but a stretch of them leaves the error infinite" {
-  expect integrate(0.0, 2.0, x => (x - 1.0).sin() / (x - 1.0)).finds(1.892166140734366)
+  expect finds(integrate(0.0, 2.0, x => (x - 1.0).sin() / (x - 1.0)), 1.892166140734366)
 
   answer = integrate(0.0, 2.0, x => (x - 0.7).sqrt())
   expect answer.outcome == :stuck and answer.error == infinity
@@ -110,11 +100,11 @@ test "bad arguments are refused" {
 }
 
 test "infinite ranges" {
-  expect integrate(-infinity, infinity, normal).finds(1.0)
-  expect integrate(-infinity, -1.96, normal).finds(0.024997895148220435)
-  expect integrate(-3.0, infinity, x => (-x).exp()).finds(3.0.exp())
-  expect integrate(10.0, infinity, normal).finds(7.619853024160526e-24)
-  expect integrate(0.0, infinity, x => x.powi(20) * (-x).exp()).finds(2432902008176640000.0)
+  expect finds(integrate(-infinity, infinity, normal), 1.0)
+  expect finds(integrate(-infinity, -1.96, normal), 0.024997895148220435)
+  expect finds(integrate(-3.0, infinity, x => (-x).exp()), 3.0.exp())
+  expect finds(integrate(10.0, infinity, normal), 7.619853024160526e-24)
+  expect finds(integrate(0.0, infinity, x => x.powi(20) * (-x).exp()), 2432902008176640000.0)
 }
 
 test "a tail that's negligible isn't chased" {
@@ -122,9 +112,9 @@ test "a tail that's negligible isn't chased" {
 }
 
 test "heavy tails" {
-  expect integrate(-infinity, infinity, x => 1.0 / (1.0 + x * x)).finds(pi)
-  expect integrate(1e100, infinity, x => 1e100 / (x * x)).finds(1.0)
-  expect integrate(1.0, infinity, x => x.pow(-1.25)).finds(4.0)
+  expect finds(integrate(-infinity, infinity, x => 1.0 / (1.0 + x * x)), pi)
+  expect finds(integrate(1e100, infinity, x => 1e100 / (x * x)), 1.0)
+  expect finds(integrate(1.0, infinity, x => x.pow(-1.25)), 4.0)
 }
 
 test "a Cauchy distribution has no mean, though its formula gives 0 when it overflows" {
@@ -133,45 +123,48 @@ test "a Cauchy distribution has no mean, though its formula gives 0 when it over
 }
 
 test "a finite range may be wider than the largest double" {
-  expect integrate(-F64.max_value(), F64.max_value(), _ => 0.25).finds(F64.max_value() / 2.0)
+  expect finds(integrate(-F64.max_value(), F64.max_value(), _ => 0.25), F64.max_value() / 2.0)
 }
 
 test "a jump that's just beside a split isn't lost" {
   at = each(0.5001, 0.4999, 0.250000001, 1e-7, 0.9999)
-  expect integrate(0.0, 1.0, x => if x < at { 1.0 } else { 0.0 }).finds(at)
+  expect finds(integrate(0.0, 1.0, x => if x < at { 1.0 } else { 0.0 }), at)
 }
 
 test "a narrow peak at an end, a corner or a split isn't lost" {
-  expect integrate(0.0, 1e30, x => (-x).exp()).finds(1.0)
-  expect integrate(-1e9, 3e9, normal).finds(1.0)
-  expect integrate(-infinity, infinity, x => normal(x * 1e9)).finds(1e-9)
-  expect integrate(0.0, 2e4, x => normal(x - 1e4)).finds(1.0)
+  expect finds(integrate(0.0, 1e30, x => (-x).exp()), 1.0)
+  expect finds(integrate(-1e9, 3e9, normal), 1.0)
+  expect finds(integrate(-infinity, infinity, x => normal(x * 1e9)), 1e-9)
+  expect finds(integrate(0.0, 2e4, x => normal(x - 1e4)), 1.0)
 
   var integral = Integral.new(-infinity, infinity, [1e5], [])
-  expect integral.refine(tight, plenty, x => normal(x - 1e5)).finds(1.0)
+  expect finds(integral.refine(tight, plenty, x => normal(x - 1e5)), 1.0)
 }
 
 test "a tail that's far wider than its first piece isn't lost" {
-  expect integrate(0.0, infinity, x => (-x).exp() + 1e-18 * (-x / 1e18).exp()).finds(2.0)
+  expect finds(integrate(0.0, infinity, x => (-x).exp() + 1e-18 * (-x / 1e18).exp()), 2.0)
 }
 
 test "a power at either end, even one whose area is mostly closer than any double" {
   power = each(-0.999, -0.9, -0.5, 0.3)
-  expect integrate(0.0, 1.0, x => x.pow(power)).finds(1.0 / (1.0 + power))
-  expect integrate(0.0, 1.0, x => (1.0 - x).pow(power)).finds(1.0 / (1.0 + power))
-  expect integrate(1.0, infinity, x => x.pow(-2.0 - power)).finds(1.0 / (1.0 + power))
+  expect finds(integrate(0.0, 1.0, x => x.pow(power)), 1.0 / (1.0 + power))
+  expect finds(integrate(0.0, 1.0, x => (1.0 - x).pow(power)), 1.0 / (1.0 + power))
+  expect finds(integrate(1.0, infinity, x => x.pow(-2.0 - power)), 1.0 / (1.0 + power))
 }
 
 test "densities with awkward endpoints" {
-  expect integrate(-1.0, 1.0, x => 1.0 / (1.0 - x * x).sqrt()).finds(pi)
-  expect integrate(0.0, infinity, x => x.pow(-0.99) * (-x).exp()).finds(0.01.gamma())
-  expect integrate(0.0, 1.0, x => x.ln() / x.sqrt()).finds(-4.0)
+  expect finds(integrate(-1.0, 1.0, x => 1.0 / (1.0 - x * x).sqrt()), pi)
+  expect finds(integrate(0.0, infinity, x => x.pow(-0.99) * (-x).exp()), 0.01.gamma())
+  expect finds(integrate(0.0, 1.0, x => x.ln() / x.sqrt()), -4.0)
 }
 
 test "a function that only resembles a power isn't taken for one" {
-  expect integrate(0.0, 1.0, x => 1.0 / (x + 1e-12).sqrt()).finds(2.0 * (1.0 + 1e-12).sqrt() - 2e-6)
-  expect integrate(0.0, 1.0, x => 1.0 / (x + 1e-20)).finds(1e20.ln())
-  expect integrate(1.0, infinity, x => if x < 1e8 { x.pow(-1.5) } else { 0.0 }).finds(2.0 - 2e-4)
+  expect finds(
+    integrate(0.0, 1.0, x => 1.0 / (x + 1e-12).sqrt()),
+    2.0 * (1.0 + 1e-12).sqrt() - 2e-6,
+  )
+  expect finds(integrate(0.0, 1.0, x => 1.0 / (x + 1e-20)), 1e20.ln())
+  expect finds(integrate(1.0, infinity, x => if x < 1e8 { x.pow(-1.5) } else { 0.0 }), 2.0 - 2e-4)
 }
 
 test "an integral that diverges has an infinite error, however loose the tolerance" {
@@ -191,7 +184,7 @@ test "a corner may be the very next double to another named point" {
   )
 
   var integral = Integral.new(low, 1.0, corners, [singular])
-  expect integral.refine(tight, plenty, x => (x - 0.3).abs()).finds(0.29)
+  expect finds(integral.refine(tight, plenty, x => (x - 0.3).abs()), 0.29)
 }
 
 test "the running totals of a density are its distribution function" {
@@ -269,14 +262,14 @@ test "a steep power that only holds at the very tip doesn't end the refinement" 
   freedom = 18.011128522893319
   truth = (freedom * pi).sqrt() * (freedom / 2.0).gamma() / ((freedom + 1.0) / 2.0).gamma()
   student = integrate(-infinity, infinity, x => (1.0 + x * x / freedom).pow(-(freedom + 1.0) / 2.0))
-  expect student.finds(truth)
+  expect finds(student, truth)
 }
 
 test "a peak beyond the outer nodes is sought, though the samples are far below the tolerance" {
   loose = Tolerance { absolute: 1e-6, relative: 0.0 }
   var near = Integral.new(0.0, infinity, [], []), far = Integral.new(0.0, infinity, [], [])
-  expect near.refine(loose, plenty, x => 1e5 * (x * 1e5).powi(3) * (-x * 1e5).exp()).finds(6.0)
-  expect far.refine(loose, plenty, x => (-x / 1e13).exp() / 1e13).finds(1.0)
+  expect finds(near.refine(loose, plenty, x => 1e5 * (x * 1e5).powi(3) * (-x * 1e5).exp()), 6.0)
+  expect finds(far.refine(loose, plenty, x => (-x / 1e13).exp() / 1e13), 1.0)
 }
 
 test "a pole that wasn't named doesn't pass for an area, however loose the tolerance" {
@@ -287,38 +280,24 @@ test "a pole that wasn't named doesn't pass for an area, however loose the toler
   expect answer.outcome == :stuck and answer.error == infinity
 }
 
-const relative_only = Tolerance { absolute: 0.0, relative: 1e-8 }
-const with_absolute = Tolerance { absolute: 1e-8, relative: 1e-8 }
-
-fn integrate_to(tolerance: Tolerance, low: F64, high: F64, f: fn(F64) -> F64) -> Answer {
-  var integral = Integral.new(low, high, [], [])
-  integral.refine(tolerance, plenty, f)
-}
-
-// It converged, to seven digits of the truth.
-fn Answer.is_about(self, truth: F64) -> Bool {
-  @outcome == :converged and @area.is_near(truth, 1e-7 * truth.abs())
-}
-
 fn bell(mean: F64, deviation: F64, x: F64) -> F64 { normal((x - mean) / deviation) / deviation }
 
 test "a peak that one call hit isn't lost when its piece is split" {
-  expect integrate_to(relative_only, -infinity, infinity, x => bell(75.4, 0.4, x)).is_about(1.0)
+  expect is_about(integrate_to(usual, -infinity, infinity, x => bell(75.4, 0.4, x)), 1.0)
 
   mixture =
     integrate_to(with_absolute, -infinity, infinity, x => (normal(x) + bell(75.4, 0.4, x)) / 2.0)
-  expect mixture.is_about(1.0)
+  expect is_about(mixture, 1.0)
 }
 
 test "a box that one call hit isn't lost, with or without a background" {
   level = each(0.0, 1.0)
-  answer =
-    integrate_to(relative_only, 0.0, 100.0, x => if 96.0 < x < 97.0 { level + 1.0 } else { level })
-  expect answer.is_about(100.0 * level + 1.0)
+  answer = integrate_to(usual, 0.0, 100.0, x => if 96.0 < x < 97.0 { level + 1.0 } else { level })
+  expect is_about(answer, 100.0 * level + 1.0)
 }
 
 test "a function that's odd where a piece is split converges" {
-  expect integrate_to(relative_only, 0.0, 1.0, x => if x == 0.5 { 5.0 } else { x }).is_about(0.5)
+  expect is_about(integrate_to(usual, 0.0, 1.0, x => if x == 0.5 { 5.0 } else { x }), 0.5)
 }
 
 // Ordinary functions, which between them take each way of measuring a piece.
@@ -343,8 +322,6 @@ fn Background.at(self, x: F64) -> F64 {
     :density => normal(x)
   }
 }
-
-const six_digits = Tolerance { absolute: 0.0, relative: 1e-6 }
 
 fn Background.integrate(self, f: fn(F64) -> F64) -> Answer {
   integrate_to(six_digits, @low, @high, f)
@@ -371,7 +348,7 @@ test "whichever call hits a box, the box is in the area" {
     reach = share * max(point.abs(), 1.0)
     (low, high) = (max(point - reach, background.low), min(point + reach, background.high))
     answer = background.integrate(x => background.at(x) + if low < x < high { height } else { 0.0 })
-    expect answer.finds(background.area + height * (high - low))
+    expect finds(answer, background.area + height * (high - low))
   }
 }
 
@@ -400,7 +377,7 @@ test "whichever call hits a single odd point, the run converges without it" {
   (background, value) = (each(Background.all), each(5.0, -1e9, 1e300, F64.nan(), infinity))
   for point in background.called_points() {
     answer = background.integrate(x => if x == point { value } else { background.at(x) })
-    expect answer.finds(background.area)
+    expect finds(answer, background.area)
   }
 }
 
@@ -410,9 +387,9 @@ fn chi_squared(freedom: F64, x: F64) -> F64 {
 }
 
 test "an absolute tolerance doesn't give up on a peak whose slope was seen" {
-  expect integrate_to(with_absolute, -infinity, infinity, x => bell(37.0, 0.4, x)).is_about(1.0)
-  expect integrate_to(with_absolute, -infinity, infinity, x => bell(120.0, 2.0, x)).is_about(1.0)
-  expect integrate_to(with_absolute, 0.0, infinity, x => chi_squared(1000.0, x)).is_about(1.0)
+  expect is_about(integrate_to(with_absolute, -infinity, infinity, x => bell(37.0, 0.4, x)), 1.0)
+  expect is_about(integrate_to(with_absolute, -infinity, infinity, x => bell(120.0, 2.0, x)), 1.0)
+  expect is_about(integrate_to(with_absolute, 0.0, infinity, x => chi_squared(1000.0, x)), 1.0)
 }
 
 fn trig_noise(x: F64) -> F64 { x.sin().powi(2) + x.cos().powi(2) - 1.0 }
@@ -422,7 +399,7 @@ test "an absolute tolerance still ends rounding noise and an ordinary tail" {
   expect noise.outcome == :converged and noise.area.abs() <= 1e-8
 
   density = integrate_to(with_absolute, -infinity, infinity, normal)
-  expect density.is_about(1.0) and density.calls < 600
+  expect is_about(density, 1.0) and density.calls < 600
 }
 
 // Densities with their peak near 0 and a width near 1.
@@ -438,7 +415,7 @@ fn Shape.at(self, x: F64) -> F64 {
 }
 
 test "a density is found if any call returned more than 0, whatever the tolerance" {
-  (shape, tolerance) = (each(Shape.all), each(relative_only, with_absolute))
+  (shape, tolerance) = (each(Shape.all), each(usual, with_absolute))
   (low, high) = each((-infinity, infinity), (-1e5, 1e5))
   var rng = random.new(1), seen_count = 0
   for _ in 0..250 {
@@ -452,7 +429,7 @@ test "a density is found if any call returned more than 0, whatever the toleranc
     })
 
     if is_seen { seen_count += 1 }
-    expect not is_seen or answer.is_about(1.0)
+    expect not is_seen or is_about(answer, 1.0)
   }
 
   expect seen_count > 40
@@ -473,7 +450,7 @@ test "whichever call lands on a peak's side, however far down, the peak is found
       background.high,
       x => background.at(x) + height * normal((x - mean) / width),
     )
-    expect answer.finds(background.area + background.high)
+    expect finds(answer, background.area + background.high)
   }
 }
 
@@ -489,7 +466,7 @@ test "a second peak is never missed while a call stands out from the calls on ei
       value
     })
 
-    if answer.is_about(2.0) { continue }
+    if is_about(answer, 2.0) { continue }
 
     values.sort_by(each => each.0)
     for index in 1..values.size - 1 {
@@ -507,7 +484,7 @@ test "a peak that's closer to an end, or further out, than any probe is found by
     infinity,
     x => bell(45.0 + scale.ln() * 4.0, 1.0, x.ln()) / x,
   )
-  expect near.is_about(1.0) and far.is_about(1.0)
+  expect is_about(near, 1.0) and is_about(far, 1.0)
 }
 
 test "rounding noise of any kind converges under an absolute tolerance" {
@@ -531,7 +508,7 @@ test "rounding noise of any kind converges under an absolute tolerance" {
 }
 
 test "stopping and continuing gives the same answer while a peak is followed" {
-  (mean, tolerance) = each((37.0, with_absolute), (75.4, relative_only))
+  (mean, tolerance) = each((37.0, with_absolute), (75.4, usual))
   budget = each(calls_per_step, 47, 100)
   var integral = Integral.new(-infinity, infinity, [], []), calls = 0
   loop {
@@ -541,7 +518,7 @@ test "stopping and continuing gives the same answer while a peak is followed" {
 
     expect Answer { ..answer, calls }
       == integrate_to(tolerance, -infinity, infinity, x => bell(mean, 0.4, x))
-    expect answer.is_about(1.0)
+    expect is_about(answer, 1.0)
     break
   }
 }
@@ -551,8 +528,10 @@ test "the climbs among a great many peaks don't pile up in one piece" {
   answer = integral.refine(with_absolute, 20_000, x => (1e5 * x).sin().powi(200))
   expect answer.outcome == :out_of_calls and integral.running_totals().size > 3
 
-  expect integrate(0.0, pi, x => (50.0 * x).sin().powi(200))
-    .finds(pi.sqrt() * (100.5).gamma() / (101.0).gamma())
+  expect finds(
+    integrate(0.0, pi, x => (50.0 * x).sin().powi(200)),
+    pi.sqrt() * (100.5).gamma() / (101.0).gamma(),
+  )
 }
 
 test "a faint peak is told from its background once a call is ten times as high" {
@@ -565,7 +544,7 @@ test "a faint peak is told from its background once a call is ten times as high"
 }
 
 test "a peak that no call came near gives only_zeros, in every run, until it's named" {
-  tolerance = each(relative_only, with_absolute)
+  tolerance = each(usual, with_absolute)
   var blind = Integral.new(-infinity, infinity, [], [])
   for calls in [calls_per_step, 0] {
     expect blind.refine(tolerance, plenty, x => bell(50000.0, 1000.0, x))
@@ -573,30 +552,30 @@ test "a peak that no call came near gives only_zeros, in every run, until it's n
   }
 
   var named = Integral.new(-infinity, infinity, [50000.0], [])
-  expect named.refine(tolerance, plenty, x => bell(50000.0, 1000.0, x)).is_about(1.0)
+  expect is_about(named.refine(tolerance, plenty, x => bell(50000.0, 1000.0, x)), 1.0)
 }
 
 test "the function 0 gives only_zeros, unless it isn't called or the calls run out" {
   zero = each(0.0, -0.0)
-  expect integrate_to(relative_only, 0.0, 1.0, _ => zero)
+  expect integrate_to(usual, 0.0, 1.0, _ => zero)
     == Answer { outcome: :only_zeros, area: 0.0, error: 0.0, calls: 23 }
-  expect integrate_to(relative_only, 1.0, 1.0, _ => zero)
+  expect integrate_to(usual, 1.0, 1.0, _ => zero)
     == Answer { outcome: :converged, area: 0.0, error: 0.0, calls: 0 }
 
   var integral = Integral.new(-1.0, 1.0, [], [])
-  expect integral.refine(relative_only, 23, _ => zero).outcome == :out_of_calls
-  expect integral.refine(relative_only, 23, _ => zero).outcome == :only_zeros
+  expect integral.refine(usual, 23, _ => zero).outcome == :out_of_calls
+  expect integral.refine(usual, 23, _ => zero).outcome == :only_zeros
 }
 
 test "one value that isn't 0 rules out only_zeros, though it's ignored and was in an earlier run" {
   (value, place) = (each(5e-324, 1.0, F64.nan()), each(0, 11))
   var integral = Integral.new(-1.0, 1.0, [], []), calls = 0
-  _ = integral.refine(relative_only, 23, _ => {
+  _ = integral.refine(usual, 23, _ => {
     calls += 1
     if calls == place + 1 { value } else { 0.0 }
   })
 
-  answer = integral.refine(relative_only, plenty, _ => 0.0)
+  answer = integral.refine(usual, plenty, _ => 0.0)
   expect answer.outcome == :converged and answer.area == 0.0
 }
 
@@ -711,7 +690,7 @@ test "a piece has each finite value that was returned inside it, in order" (
 }
 
 test "a power's area isn't counted from zero when its piece begins just above it" {
-  expect integrate(1e-30, 1.0, x => x.pow(-0.9)).finds(9.99)
+  expect finds(integrate(1e-30, 1.0, x => x.pow(-0.9)), 9.99)
 }
 
 test "a power has its true area however near zero its range ends or a point is named" (seed: u64) {
@@ -722,27 +701,26 @@ test "a power has its true area however near zero its range ends or a point is n
   beyond = -(rise * near.ln()).expm1() / rise
 
   var cut_off = Integral.new(min(side * near, side), max(side * near, side), [], [])
-  expect cut_off.refine(relative_only, plenty, x => x.abs().pow(power)).finds(beyond)
+  expect finds(cut_off.refine(usual, plenty, x => x.abs().pow(power)), beyond)
 
   var capped = Integral.new(-1.0, 1.0, [side * near], [])
-  expect capped
-    .refine(relative_only, plenty, x => max(x.abs(), near).pow(power))
-    .finds(2.0 * (beyond + near.pow(rise)))
+  expect finds(
+    capped.refine(usual, plenty, x => max(x.abs(), near).pow(power)),
+    2.0 * (beyond + near.pow(rise)),
+  )
 
   var moved = Integral.new(side * near - 1.0, side * near + 1.0, [], [side * near])
-  expect moved
-    .refine(relative_only, plenty, x => (x - side * near).abs().pow(power))
-    .finds(2.0 * whole)
+  expect finds(moved.refine(usual, plenty, x => (x - side * near).abs().pow(power)), 2.0 * whole)
 }
 
 test "a range that begins just above zero needs no splitting if the area below it is negligible" {
   answer = integrate(F64.smallest_normal(), 1.0, x => 1.0 / x.sqrt())
-  expect answer.finds(2.0) and answer.calls < calls_per_step
+  expect finds(answer, 2.0) and answer.calls < calls_per_step
 }
 
 test "both halves of a named peak are found, though its units are tiny" {
   var integral = Integral.new(-infinity, infinity, [1.6e-19], [])
-  expect integral.refine(relative_only, plenty, x => bell(1.6e-19, 1e-21, x)).finds(1.0)
+  expect finds(integral.refine(usual, plenty, x => bell(1.6e-19, 1e-21, x)), 1.0)
 }
 
 test "a named peak is found in any units, alone or on a background" (shape: Shape, seed: u64) {
@@ -756,7 +734,7 @@ test "a named peak is found in any units, alone or on a background" (shape: Shap
       plenty,
       x => level + slope * x.abs().sqrt() + shape.at((x - mean) / width) / width,
     )
-    expect answer.is_about(1.0 + 2.0 * (level + slope / 1.5))
+    expect is_about(answer, 1.0 + 2.0 * (level + slope / 1.5))
   }
 }
 
@@ -765,7 +743,7 @@ test "the extra call beside an end that's near zero comes out of the budget" {
   expect integral.refine(tight, 23, x => x).calls == 0
 
   answer = integral.refine(tight, 24, x => x)
-  expect answer.finds(0.5) and answer.calls == 24
+  expect finds(answer, 0.5) and answer.calls == 24
 }
 
 test "a lognormal distribution has no moment generating function, however small its argument" {
@@ -784,8 +762,10 @@ test "a tail that a call shows to be growing has an infinite error, however vast
 
 test "a sound formula that overflows far out in a tail still converges" {
   power = F64(each(150..250)) / 10.0
-  expect integrate_to(six_digits, 0.0, infinity, x => x.pow(power) * (1.0 + x).pow(-power - 2.0))
-    .is_about(1.0 / (power + 1.0))
+  expect is_about(
+    integrate_to(six_digits, 0.0, infinity, x => x.pow(power) * (1.0 + x).pow(-power - 2.0)),
+    1.0 / (power + 1.0),
+  )
 }
 
 // A Pareto density, which is 0 below 0.
@@ -793,11 +773,9 @@ fn lomax(shape: F64, x: F64) -> F64 {
   if x > 0.0 { shape * (1.0 + x).pow(-1.0 - shape) } else { 0.0 }
 }
 
-const two_places = Tolerance { absolute: 1e-2, relative: 0.0 }
-
 test "a narrow peak with only one side is followed up" {
   answer = integrate_to(two_places, 0.0, 1.0, x => lomax(1.0, (x - 0.5758) * 1e8) * 1e8)
-  expect answer.finds(1.0 - 1.0 / (1.0 + 0.4242e8))
+  expect finds(answer, 1.0 - 1.0 / (1.0 + 0.4242e8))
 }
 
 test "a narrow peak with heavy sides is found, whichever way it faces and wherever it is" {
@@ -817,7 +795,7 @@ test "a narrow peak with heavy sides is found, whichever way it faces and wherev
 }
 
 test "a tail probability that has lost digits to underflow doesn't have an error of 0" {
-  answer = integrate_to(relative_only, 730.0, infinity, x => (-x).exp())
+  answer = integrate_to(usual, 730.0, infinity, x => (-x).exp())
   expect answer.outcome == :stuck and answer.area.is_near((-730.0).exp(), answer.error)
 }
 
@@ -857,28 +835,28 @@ test "the error covers a steep power at an end where the probe gives nothing" (s
 
 test "rounding is only listed as a place while the latest run hasn't converged" {
   var integral = Integral.new(0.0, 1.0, [], [])
-  answer = integral.refine(relative_only, plenty, x => x.pow(-0.9))
-  expect answer.finds(10.0) and answer.calls == 23 and integral.resistant_places().is_empty()
+  answer = integral.refine(usual, plenty, x => x.pow(-0.9))
+  expect finds(answer, 10.0) and answer.calls == 23 and integral.resistant_places().is_empty()
 
   stuck = integral.refine(Tolerance { ..tight, relative: 1e-16 }, plenty, x => x.pow(-0.9))
   expect stuck.outcome == :stuck
   expect integral.resistant_places()
     == [Place { low: 0.0, high: 1.0, error: stuck.error, reason: :resolution }]
 
-  expect integral.refine(relative_only, plenty, x => x.pow(-0.9)).finds(10.0)
+  expect finds(integral.refine(usual, plenty, x => x.pow(-0.9)), 10.0)
   expect integral.resistant_places().is_empty()
 }
 
 // Returns the answer and the places after one run.
 fn report(low: F64, high: F64, corners: [F64], f: fn(F64) -> F64) -> (Answer, List<Place>) {
   var integral = Integral.new(low, high, corners, [])
-  answer = integral.refine(relative_only, plenty, f)
+  answer = integral.refine(usual, plenty, f)
   (answer, integral.resistant_places())
 }
 
 test "a heavy tail that converges isn't listed for its rounding" {
   (answer, places) = report(1.0, infinity, [], x => 0.1 * x.pow(-1.1))
-  expect answer.is_about(1.0) and places.is_empty()
+  expect is_about(answer, 1.0) and places.is_empty()
 }
 
 test "rounding of any kind is listed after a run that falls short, and only then" (seed: u64) {
@@ -905,12 +883,12 @@ fn expect_only_rounding(low: F64, high: F64, f: fn(F64) -> F64) {
 
 test "rounding is listed when the calls run out, and a refused run leaves the places alone" {
   var integral = Integral.new(0.0, 2.0, [1.0], [])
-  _ = integral.refine(relative_only, 23, x => x.pow(-0.9))
+  _ = integral.refine(usual, 23, x => x.pow(-0.9))
   [place] = integral.resistant_places() else panic("one")
   expect place.reason == :resolution and place.low == 0.0 and place.high == 1.0
 
-  expect integral.refine(relative_only, plenty, x => x.pow(-0.9)).outcome == :converged
-  expect integral.refine(relative_only, -1, x => x.pow(-0.9)) fails :bad_budget
+  expect integral.refine(usual, plenty, x => x.pow(-0.9)).outcome == :converged
+  expect integral.refine(usual, -1, x => x.pow(-0.9)) fails :bad_budget
   expect integral.resistant_places().is_empty()
 }
 
@@ -918,7 +896,7 @@ test "a formula's own rounding lists no place near the top of a density that con
   for freedom in 100..=1000 by 5 {
     mean = F64(freedom)
     (answer, places) = report(0.0, infinity, [], x => chi_squared(mean, x))
-    expect answer.is_about(1.0) and not places.any(place => place.low <= mean <= place.high)
+    expect is_about(answer, 1.0) and not places.any(place => place.low <= mean <= place.high)
   }
 }
 
@@ -935,12 +913,12 @@ test "a density's steep side isn't listed as a place" {
   (mean, deviation, corners) =
     each((170.0, 7.0, []), (37.0, 0.4, []), (500.0, 10.0, []), (1000.0, 1.0, [1000.0]))
   (answer, places) = report(-infinity, infinity, corners, x => bell(mean, deviation, x))
-  expect answer.is_about(1.0) and places.is_empty()
+  expect is_about(answer, 1.0) and places.is_empty()
 }
 
 test "nor are the sides of a chi-squared density" {
   (answer, places) = report(0.0, infinity, [], x => chi_squared(1000.0, x))
-  expect answer.is_about(1.0) and places.is_empty()
+  expect is_about(answer, 1.0) and places.is_empty()
 }
 
 test "a density that's cut off lists the cut, and not its other side" {
@@ -1028,7 +1006,7 @@ test "a jump, a corner or a pole on a density's side is listed, and nothing far 
 test "a corner, a divergence and a wave that uses up the budget are listed" {
   (laplace, corners) = report(-infinity, infinity, [], x => Shape.laplace.at(x - 0.3))
   [corner] = corners else panic("one")
-  expect laplace.is_about(1.0) and corner.reason == :rough and corner.low < 0.3 < corner.high
+  expect is_about(laplace, 1.0) and corner.reason == :rough and corner.low < 0.3 < corner.high
 
   (harmonic, tails) = report(1.0, infinity, [], x => 1.0 / x)
   expect harmonic.outcome == :stuck
@@ -1065,7 +1043,7 @@ fn inverted_chi_squared(at: F64, t: F64) -> F64 {
 fn count_infinite_errors(runs: Int, high: F64, truth: F64, f: fn(F64) -> F64) -> Int {
   var integral = Integral.new(0.0, high, [], []), count = 0
   for _ in 0..runs {
-    answer = integral.refine(relative_only, 1000, f)
+    answer = integral.refine(usual, 1000, f)
     expect answer.area.is_near(truth, answer.error)
     if answer.error == infinity { count += 1 }
   }

@@ -1,15 +1,10 @@
 import math { pi }
 import /integrals { Integral, Outcome, Problem, Quantile, QuantileWithHeight, Side, Tolerance }
-
-const infinity = F64.infinity()
-const usual = Tolerance { absolute: 0.0, relative: 1e-8 }
-const plenty = 100_000
+import ./helpers { infinity, plenty, usual, whole_line }
 
 fn normal(x: F64) -> F64 { (-x * x / 2.0).exp() / (2.0 * pi).sqrt() }
 
 fn posterior(x: F64) -> F64 { x.powi(30) * (1.0 - x).powi(70) }
-
-fn whole_line() -> Integral { Integral.new(-infinity, infinity, [], []) }
 
 fn zero_to(high: F64) -> Integral { Integral.new(0.0, high, [], []) }
 

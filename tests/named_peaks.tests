@@ -2,13 +2,9 @@
 
 import math { pi }
 import random
-import /integrals { Answer, Integral, Tolerance }
+import /integrals { Integral }
+import ./helpers { finds, infinity, plenty, within }
 import ./subjects { magnitude }
-
-const infinity = F64.infinity()
-const plenty = 100_000
-
-fn within(relative: F64) -> Tolerance { Tolerance { absolute: 0.0, relative } }
 
 fn line_with(corners: [F64]) -> Integral { Integral.new(-infinity, infinity, corners, []) }
 
@@ -16,27 +12,31 @@ fn bell(mean: F64, deviation: F64, x: F64) -> F64 {
   (-((x - mean) / deviation).powi(2) / 2.0).exp() / (deviation * (2.0 * pi).sqrt())
 }
 
-fn Answer.finds(self, truth: F64) -> Bool {
-  @outcome == :converged and @area.is_near(truth, @error)
-}
-
 test "both halves of a named peak on a density's side are counted" {
   (weight, mean, relative) = each((0.4, 7.0, 1e-8), (0.1, 6.0, 1e-3), (0.1, 6.0, 1e-6))
-  expect line_with([mean])
-    .refine(within(relative), plenty, x => bell(0.0, 1.0, x) + weight * bell(mean, 0.002, x))
-    .finds(1.0 + weight)
-  expect line_with([12.0])
-    .refine(within(1e-4), plenty, x => (-x.abs()).exp() / 2.0 + 0.01 * bell(12.0, 0.005, x))
-    .finds(1.01)
+  expect finds(
+    line_with([mean])
+      .refine(within(relative), plenty, x => bell(0.0, 1.0, x) + weight * bell(mean, 0.002, x)),
+    1.0 + weight,
+  )
+  expect finds(
+    line_with([12.0])
+      .refine(within(1e-4), plenty, x => (-x.abs()).exp() / 2.0 + 0.01 * bell(12.0, 0.005, x)),
+    1.01,
+  )
 }
 
 test "so they are among other corners" {
-  expect line_with([-10.0, 45.0])
-    .refine(within(1e-6), plenty, x => 0.5 * bell(-10.0, 10.0, x) + 0.5 * bell(45.0, 0.015, x))
-    .finds(1.0)
-  expect line_with([0.0, 12.0, 50.0])
-    .refine(within(1e-6), plenty, x => 0.5 * bell(0.0, 2.0, x) + 0.5 * bell(12.0, 0.01, x))
-    .finds(1.0)
+  expect finds(
+    line_with([-10.0, 45.0])
+      .refine(within(1e-6), plenty, x => 0.5 * bell(-10.0, 10.0, x) + 0.5 * bell(45.0, 0.015, x)),
+    1.0,
+  )
+  expect finds(
+    line_with([0.0, 12.0, 50.0])
+      .refine(within(1e-6), plenty, x => 0.5 * bell(0.0, 2.0, x) + 0.5 * bell(12.0, 0.01, x)),
+    1.0,
+  )
 }
 
 test "a quantile and a part count them too" {
@@ -51,7 +51,7 @@ test "a quantile and a part count them too" {
     plenty,
     x => 0.5 * bell(0.0, 1.0, x) + 0.5 * bell(6.6, 0.002, x),
   )
-  expect half.finds(0.74999999998972)
+  expect finds(half, 0.74999999998972)
 }
 
 // Densities with their top at 0 and a width near 1.
@@ -105,7 +105,12 @@ test "so it does a low one, whose side at the outer node happens to suit a faint
   (mean, deviation, weight) = (0.57250516450352273, 0.00032518254875723093, 4.6276742108485403e-5)
   rate = 30.0 * 0.43806751857944165.powi(2)
   var integral = Integral.new(0.0, 1.0, [mean], [])
-  expect integral
-    .refine(within(1.5e-4), plenty, x => (-rate * x).exp() + weight * bell(mean, deviation, x))
-    .finds(weight - (-rate).expm1() / rate)
+  expect finds(
+    integral.refine(
+      within(1.5e-4),
+      plenty,
+      x => (-rate * x).exp() + weight * bell(mean, deviation, x),
+    ),
+    weight - (-rate).expm1() / rate,
+  )
 }

@@ -1,20 +1,10 @@
 import math { pi }
 import random
 import /integrals { Answer, Integral, Tolerance }
+import ./helpers { finds_rounded, infinity, plenty, usual, whole_line }
 import ./subjects { magnitude }
 
-const infinity = F64.infinity()
-const usual = Tolerance { absolute: 0.0, relative: 1e-8 }
-const plenty = 100_000
-
 fn normal(x: F64) -> F64 { (-x * x / 2.0).exp() / (2.0 * pi).sqrt() }
-
-fn whole_line() -> Integral { Integral.new(-infinity, infinity, [], []) }
-
-// The truth may be rounded in its 14th digit.
-fn Answer.finds(self, truth: F64) -> Bool {
-  @outcome == :converged and @area.is_near(truth, @error + 1e-13 * truth.abs())
-}
 
 const normal_parts: [(F64, F64, F64); 4] = [
   (-infinity, 1.96, 0.97500210485178),
@@ -30,7 +20,7 @@ test "a normal density's parts take fewer than 1,500 calls after the whole, and 
   for (low, high, truth) in normal_parts {
     var asked = copy integral
     answer = asked.part(low, high, usual, plenty, normal)
-    expect answer.finds(truth) and answer.calls < 1500
+    expect finds_rounded(answer, truth) and answer.calls < 1500
     expect asked.part(low, high, usual, plenty, normal) == Answer { ..answer, calls: 0 }
     if is_in_turn { integral = asked }
   }
@@ -38,7 +28,7 @@ test "a normal density's parts take fewer than 1,500 calls after the whole, and 
 
 test "each of them converges as the first run" {
   (low, high, truth) = each(normal_parts)
-  expect whole_line().part(low, high, usual, plenty, normal).finds(truth)
+  expect finds_rounded(whole_line().part(low, high, usual, plenty, normal), truth)
 }
 
 const nothing = Answer { outcome: :converged, area: 0.0, error: 0.0, calls: 0 }
@@ -50,9 +40,10 @@ test "whatever is outside the range counts as 0, and an empty part takes no call
       expect integral.part(low, high, usual, plenty, _ => panic("called")) == nothing
     }
 
-    expect integral
-      .part(-5.0, 1.0, usual, plenty, x => (-x / 2.0).exp() / x.sqrt())
-      .finds(1.7112487837843)
+    expect finds_rounded(
+      integral.part(-5.0, 1.0, usual, plenty, x => (-x / 2.0).exp() / x.sqrt()),
+      1.7112487837843,
+    )
   }
 }
 
@@ -63,7 +54,7 @@ test "a divergence only stops a part that has it" {
   }
 
   sound = integral.part(0.5, 1.0, usual, plenty, x => 1.0 / x)
-  expect sound.finds(0.69314718055995) and sound.calls < 500
+  expect finds_rounded(sound, 0.69314718055995) and sound.calls < 500
 
   divergent = integral.part(0.0, 0.5, usual, plenty, x => 1.0 / x)
   expect divergent.outcome == :stuck and divergent.error == infinity
@@ -76,7 +67,7 @@ test "a part accepts negative values, which a quantile remembers" {
     expect integral.quantile(0.5, :below, usual, plenty, x => x.sin()).outcome == :negative
   }
 
-  expect integral.part(4.0, 5.0, usual, plenty, x => x.sin()).finds(-0.93730580632684)
+  expect finds_rounded(integral.part(4.0, 5.0, usual, plenty, x => x.sin()), -0.93730580632684)
 
   again = integral.quantile(0.5, :below, usual, plenty, x => x.sin())
   expect again.outcome == :negative and again.low == 0.0 and again.high == 5.0 and again.calls == 0
@@ -85,11 +76,11 @@ test "a part accepts negative values, which a quantile remembers" {
 test "points that are neighboring doubles don't spoil the whole" {
   var integral = whole_line()
   next = 0.3.nextafter(1.0)
-  expect integral.part(-infinity, 0.3, usual, plenty, normal).finds(0.61791142218895)
-  expect integral.part(-infinity, next, usual, plenty, normal).finds(0.61791142218895)
-  expect integral.part(-infinity, 5e-324, usual, plenty, normal).finds(0.5)
-  expect integral.part(0.3, next, usual, plenty, normal).finds(normal(0.3) * (next - 0.3))
-  expect integral.refine(Tolerance { ..usual, relative: 1e-12 }, plenty, normal).finds(1.0)
+  expect finds_rounded(integral.part(-infinity, 0.3, usual, plenty, normal), 0.61791142218895)
+  expect finds_rounded(integral.part(-infinity, next, usual, plenty, normal), 0.61791142218895)
+  expect finds_rounded(integral.part(-infinity, 5e-324, usual, plenty, normal), 0.5)
+  expect finds_rounded(integral.part(0.3, next, usual, plenty, normal), normal(0.3) * (next - 0.3))
+  expect finds_rounded(integral.refine(Tolerance { ..usual, relative: 1e-12 }, plenty, normal), 1.0)
 }
 
 test "a refused part makes no call, and changes nothing" {
@@ -116,10 +107,10 @@ test "a part where a sound formula overflows doesn't go round in circles, or spo
   _ = integral.refine(Tolerance { ..usual, relative: 1e-3 }, plenty, weibull)
   for low in [1e200, 4e263, 1e300] {
     answer = integral.part(low, infinity, usual, plenty, weibull)
-    expect answer.finds(0.0) and answer.calls < 1500
+    expect finds_rounded(answer, 0.0) and answer.calls < 1500
   }
 
-  expect integral.refine(usual, plenty, weibull).finds(1.0)
+  expect finds_rounded(integral.refine(usual, plenty, weibull), 1.0)
 }
 
 fn weibull(x: F64) -> F64 { 2.375 * x.pow(1.375) * (-x.pow(2.375)).exp() }
@@ -142,7 +133,7 @@ test "samples that crowd beside zero don't cost a later part a thousand halvings
   }
 
   answer = integral.part(1e-250, 0.2, usual, plenty, x => 1.0 + x)
-  expect answer.finds(0.22) and answer.calls < 100
+  expect finds_rounded(answer, 0.22) and answer.calls < 100
 }
 
 test "a pole in a narrow part takes few more calls than it does on its own" {
@@ -174,7 +165,7 @@ test "a jump is pinned down in the places after a part" {
     plenty,
     x => if x < 0.3 { 1.0 } else { 1.1 },
   )
-  expect answer.finds((0.3 - 0.299999) + 1.1 * (0.300002 - 0.3))
+  expect finds_rounded(answer, (0.3 - 0.299999) + 1.1 * (0.300002 - 0.3))
 
   [jump] = integral.resistant_places() else panic("one")
   expect 0.3 - 1e-10 < jump.low < 0.3 < jump.high < 0.3 + 1e-10
@@ -199,7 +190,10 @@ test "a flaw doesn't stop a part that only has a few doubles of the piece that i
   start = 0.5 - F64(each(2..12)) * F64.epsilon() / 4.0
   var integral = Integral.new(0.0, 1.0, [], [])
   _ = integral.refine(usual, plenty, x => (x - start).sqrt())
-  expect integral.part(start, 1.0, usual, plenty, x => (x - start).sqrt()).finds(0.5.pow(1.5) / 1.5)
+  expect finds_rounded(
+    integral.part(start, 1.0, usual, plenty, x => (x - start).sqrt()),
+    0.5.pow(1.5) / 1.5,
+  )
 }
 
 test "a part that begins at a pole which wasn't named has an infinite error" {
@@ -212,9 +206,10 @@ test "a part that begins at a pole which wasn't named has an infinite error" {
   answer =
     integral.part(4.61, high, Tolerance { ..usual, relative }, plenty, x => 1.0 / (x - 4.61).abs())
   expect answer.outcome == :stuck and answer.error == infinity
-  expect integral
-    .part(4.62, 5.61, usual, plenty, x => 1.0 / (x - 4.61).abs())
-    .finds(4.6051701859881)
+  expect finds_rounded(
+    integral.part(4.62, 5.61, usual, plenty, x => 1.0 / (x - 4.61).abs()),
+    4.6051701859881,
+  )
 }
 
 test "a mild pole there still has its area" {
@@ -223,15 +218,16 @@ test "a mild pole there still has its area" {
     _ = integral.refine(usual, plenty, x => 1.0 / (x - 4.61).abs().sqrt())
   }
 
-  expect integral
-    .part(
+  expect finds_rounded(
+    integral.part(
       4.61,
       5.61,
       Tolerance { ..usual, relative: 1e-6 },
       plenty,
       x => 1.0 / (x - 4.61).abs().sqrt(),
-    )
-    .finds(2.0)
+    ),
+    2.0,
+  )
 }
 
 test "a part's error covers a pole at its end or just inside, however near a border that is" {
@@ -283,7 +279,8 @@ test "a pole just outside a part doesn't stop it where the function is 0" {
   (pole, level) = (F64(each(0..30)) * 0.33 + 0.11, each(0.0, 1.0))
   var integral = Integral.new(0.0, 20.0, [], [])
   _ = integral.refine(usual, plenty, x => if x < pole { 1.0 / (pole - x) } else { level })
-  expect integral
-    .part(pole, 20.0, usual, plenty, x => if x < pole { 1.0 / (pole - x) } else { level })
-    .finds(level * (20.0 - pole))
+  expect finds_rounded(
+    integral.part(pole, 20.0, usual, plenty, x => if x < pole { 1.0 / (pole - x) } else { level }),
+    level * (20.0 - pole),
+  )
 }

@@ -2,22 +2,15 @@
 // wrong.
 
 import random
-import /integrals { Answer, Integral, Outcome, Tolerance }
-
-const plenty = 100_000
-
-fn within(relative: F64) -> Tolerance { Tolerance { absolute: 0.0, relative } }
-
-fn Answer.finds(self, truth: F64) -> Bool {
-  @outcome == :converged and @area.is_near(truth, @error)
-}
+import /integrals { Answer, Integral, Outcome }
+import ./helpers { finds, plenty, within }
 
 // Its quotient is rounded, so it's noise within some doubles of its pole.
 fn steep(x: F64) -> F64 { (1.0 - x / 0.93).pow(-0.8) }
 
 test "asking for more beside a noisy pole doesn't take the whole's answer away" {
   var integral = Integral.new(0.0, 0.93, [], [0.93])
-  expect integral.refine(within(1e-3), plenty, steep).finds(4.65)
+  expect finds(integral.refine(within(1e-3), plenty, steep), 4.65)
 
   outcome = match each(0..3) {
     0 => {
@@ -30,18 +23,18 @@ test "asking for more beside a noisy pole doesn't take the whole's answer away" 
   }
 
   expect outcome is :converged | :stuck
-  expect integral.refine(within(1e-3), plenty, steep).finds(4.65)
+  expect finds(integral.refine(within(1e-3), plenty, steep), 4.65)
 }
 
 fn mild(x: F64) -> F64 { (1.0 - x / 11.0).pow(-0.5) }
 
 test "nor does it beside a mild one" {
   var integral = Integral.new(0.0, 11.0, [], [11.0])
-  expect integral.refine(within(1e-6), plenty, mild).finds(22.0)
+  expect finds(integral.refine(within(1e-6), plenty, mild), 22.0)
 
   median = integral.quantile(0.5, :below, within(1e-8), plenty, mild)
   expect median.outcome is :converged | :stuck and median.low <= 8.25 <= median.high
-  expect integral.refine(within(1e-6), plenty, mild).finds(22.0)
+  expect finds(integral.refine(within(1e-6), plenty, mild), 22.0)
 }
 
 // Returns an integral of `steep` that's met 1e-3, and whose pieces no longer can.
@@ -88,7 +81,7 @@ test "the answer only comes back if its error covers what a part has found since
 
   answer = integral.refine(within(1e-3), plenty, x => boxed(height, x))
   if height.abs() <= 30.0 {
-    expect answer.finds(4.65 + height * 1e-4)
+    expect finds(answer, 4.65 + height * 1e-4)
   } else {
     expect answer.outcome == :stuck
   }
@@ -129,9 +122,10 @@ test "a sound pole that wasn't named doesn't, though its last piece can't be mea
       unmeasured += 1
     }
 
-    expect integral
-      .refine(within(0.05), plenty, x => (x - pole).abs().pow(power))
-      .finds((pole.pow(1.0 + power) + (1.0 - pole).pow(1.0 + power)) / (1.0 + power))
+    expect finds(
+      integral.refine(within(0.05), plenty, x => (x - pole).abs().pow(power)),
+      (pole.pow(1.0 + power) + (1.0 - pole).pow(1.0 + power)) / (1.0 + power),
+    )
   }
 
   expect unmeasured > 5

@@ -1,15 +1,10 @@
 import math { pi }
 import /integrals { Integral, Outcome, Quantile, Side, Tolerance }
-
-const infinity = F64.infinity()
-const usual = Tolerance { absolute: 0.0, relative: 1e-8 }
-const plenty = 100_000
+import ./helpers { infinity, plenty, usual, whole_line }
 
 fn normal(x: F64) -> F64 { (-x * x / 2.0).exp() / (2.0 * pi).sqrt() }
 
 fn posterior(x: F64) -> F64 { x.powi(30) * (1.0 - x).powi(70) }
-
-fn whole_line() -> Integral { Integral.new(-infinity, infinity, [], []) }
 
 // The truth may be off by a share of itself, which is usually in its 14th digit.
 fn Quantile.holds(self, truth: F64, share: F64 = 1e-13) -> Bool {
@@ -17,7 +12,7 @@ fn Quantile.holds(self, truth: F64, share: F64 = 1e-13) -> Bool {
   @low <= @point <= @high and @low - rounding <= truth <= @high + rounding
 }
 
-fn Quantile.finds(self, truth: F64, share: F64 = 1e-13) -> Bool {
+fn Quantile.finds_rounded(self, truth: F64, share: F64 = 1e-13) -> Bool {
   @outcome == :converged
     and @holds(truth, share)
     and max(@point - @low, @high - @point) <= 1e-8 * @point.abs()
@@ -25,10 +20,10 @@ fn Quantile.finds(self, truth: F64, share: F64 = 1e-13) -> Bool {
 
 test "a normal density's critical values, on either side" {
   var integral = whole_line()
-  expect integral.quantile(0.975, :below, usual, plenty, normal).finds(1.9599639845401)
-  expect integral.quantile(1e-20, :above, usual, plenty, normal).finds(9.2623400897984)
-  expect whole_line().quantile(1e-20, :above, usual, plenty, normal).finds(9.2623400897984)
-  expect whole_line().quantile(1e-20, :below, usual, plenty, normal).finds(-9.2623400897984)
+  expect integral.quantile(0.975, :below, usual, plenty, normal).finds_rounded(1.9599639845401)
+  expect integral.quantile(1e-20, :above, usual, plenty, normal).finds_rounded(9.2623400897984)
+  expect whole_line().quantile(1e-20, :above, usual, plenty, normal).finds_rounded(9.2623400897984)
+  expect whole_line().quantile(1e-20, :below, usual, plenty, normal).finds_rounded(-9.2623400897984)
 }
 
 test "a median of 0 needs an absolute tolerance" {
@@ -44,7 +39,7 @@ test "a credible interval takes fewer than 2,000 calls, and none to repeat" {
   var integral = Integral.new(0.0, 1.0, [], [])
   low = integral.quantile(0.025, :below, usual, plenty, posterior)
   high = integral.quantile(0.025, :above, usual, plenty, posterior)
-  expect low.finds(0.21897872630403) and high.finds(0.39614712864769)
+  expect low.finds_rounded(0.21897872630403) and high.finds_rounded(0.39614712864769)
   expect low.calls + high.calls < 2000
   expect integral.quantile(0.025, :above, usual, 0, posterior) == Quantile { ..high, calls: 0 }
 }
@@ -68,11 +63,12 @@ fn chi_squared(x: F64) -> F64 { (-x / 2.0).exp() / x.sqrt() }
 
 test "a point beside a singular end, or far out in a heavy tail" {
   var integral = Integral.new(0.0, infinity, [], [0.0])
-  expect integral.quantile(0.05, :above, usual, plenty, chi_squared).finds(3.8414588206941)
-  expect integral.quantile(1e-6, :below, usual, plenty, chi_squared).finds(1.5707963267957e-12)
+  expect integral.quantile(0.05, :above, usual, plenty, chi_squared).finds_rounded(3.8414588206941)
+  expect integral.quantile(1e-6, :below, usual, plenty, chi_squared)
+    .finds_rounded(1.5707963267957e-12)
   expect whole_line()
     .quantile(1e-12, :above, usual, plenty, x => 1.0 / (1.0 + x * x))
-    .finds(318309886183.79)
+    .finds_rounded(318309886183.79)
 }
 
 test "a point beyond a tail's horizon is stuck, unless a corner is named out there" {
@@ -80,7 +76,9 @@ test "a point beyond a tail's horizon is stuck, unless a corner is named out the
   expect far.outcome == :stuck and far.holds(1e100 / pi) and far.low > 1e60
 
   var named = Integral.new(-infinity, infinity, [1e90], [])
-  expect named.quantile(1e-100, :above, usual, plenty, x => 1.0 / (1.0 + x * x)).finds(1e100 / pi)
+  expect named
+    .quantile(1e-100, :above, usual, plenty, x => 1.0 / (1.0 + x * x))
+    .finds_rounded(1e100 / pi)
 }
 
 test "while the whole's error is infinite, the bounds are the range's ends" {
@@ -101,7 +99,7 @@ fn two_boxes(x: F64) -> F64 {
 test "the bounds hold the whole of a stretch where the function is 0, named or not" {
   corners: List<F64> = each([1.0, 2.0], [])
   var integral = Integral.new(0.0, 3.0, corners, [])
-  expect integral.quantile(0.25, :below, usual, plenty, two_boxes).finds(0.5)
+  expect integral.quantile(0.25, :below, usual, plenty, two_boxes).finds_rounded(0.5)
 
   gap = integral.quantile(0.5, each(Side.all), usual, plenty, two_boxes)
   expect gap.outcome == :stuck and 0.999999 <= gap.low <= 1.0 and 2.0 <= gap.high <= 2.000001
@@ -183,12 +181,12 @@ fn over_log(z: F64) -> F64 { z / (1.0 + z).ln() * (-z).exp() }
 test "a formula that's infinite just beside an end has a median, as the first run" {
   singular: List<F64> = each([], [0.0])
   var first = Integral.new(0.0, 1000.0, [], singular), second = copy first, third = copy first
-  expect first.quantile(0.5, :below, usual, plenty, planck).finds(5.3952770297, 2e-11)
+  expect first.quantile(0.5, :below, usual, plenty, planck).finds_rounded(5.3952770297, 2e-11)
   expect second
     .quantile(0.5, :below, usual, plenty, x => over_log(x / 3.0))
-    .finds(2.7545390230, 2e-11)
+    .finds_rounded(2.7545390230, 2e-11)
 
   found = third.quantile_with_height(0.5, :below, usual, plenty, planck)
-  expect found.quantile.finds(5.3952770297, 2e-11)
+  expect found.quantile.finds_rounded(5.3952770297, 2e-11)
   expect found.height.is_near(2.7783505, 2.7e-6) and found.density.is_near(0.067561383, 6.7e-8)
 }

@@ -2,9 +2,8 @@
 
 import random { Rng }
 import /integrals { Answer, Integral, Tolerance }
+import ./helpers { infinity }
 import ./subjects { Flaw, Kind, Subject, magnitude }
-
-const infinity = F64.infinity()
 
 fn run(subject: Subject, budget: Int, edit rng: Rng) -> (Integral, Answer) {
   var integral = Integral.new(subject.low, subject.high, [rng.float()], subject.singular())

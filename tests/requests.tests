@@ -2,11 +2,8 @@
 
 import random { Rng }
 import /integrals { Integral, Outcome, QuantileWithHeight, Side, Tolerance }
+import ./helpers { infinity, plenty, usual }
 import ./subjects { Flaw, Kind, Subject, magnitude }
-
-const infinity = F64.infinity()
-const usual = Tolerance { absolute: 0.0, relative: 1e-8 }
-const plenty = 100_000
 
 type Request = whole | between(F64, F64) | share(F64, Side) | height(F64, Side)
 

@@ -2,8 +2,7 @@
 
 import math { pi }
 import random { Rng }
-
-const infinity = F64.infinity()
+import ./helpers { infinity }
 
 pub type Kind =
   | wave
