@@ -1,13 +1,12 @@
 import math { pi }
 import random
 import ./src/mesh { Step }
+import ./tests/functions { Density, bell, chi_squared, lomax, normal, trig_noise }
 import ./tests/helpers {
   finds, infinity, integrate, integrate_to, is_about, plenty, six_digits, tight, two_places, usual,
   with_absolute,
 }
 import ./tests/subjects { Flaw, Kind, Subject, magnitude }
-
-fn normal(x: F64) -> F64 { (-x * x / 2.0).exp() / (2.0 * pi).sqrt() }
 
 test "smooth functions" {
   expect finds(integrate(0.0, pi, x => x.sin()), 2.0)
@@ -280,8 +279,6 @@ test "a pole that wasn't named doesn't pass for an area, however loose the toler
   expect answer.outcome == :stuck and answer.error == infinity
 }
 
-fn bell(mean: F64, deviation: F64, x: F64) -> F64 { normal((x - mean) / deviation) / deviation }
-
 test "a peak that one call hit isn't lost when its piece is split" {
   expect is_about(integrate_to(usual, -infinity, infinity, x => bell(75.4, 0.4, x)), 1.0)
 
@@ -381,18 +378,11 @@ test "whichever call hits a single odd point, the run converges without it" {
   }
 }
 
-fn chi_squared(freedom: F64, x: F64) -> F64 {
-  half = freedom / 2.0
-  ((half - 1.0) * (x / 2.0).ln() - x / 2.0 - half.ln_gamma()).exp() / 2.0
-}
-
 test "an absolute tolerance doesn't give up on a peak whose slope was seen" {
   expect is_about(integrate_to(with_absolute, -infinity, infinity, x => bell(37.0, 0.4, x)), 1.0)
   expect is_about(integrate_to(with_absolute, -infinity, infinity, x => bell(120.0, 2.0, x)), 1.0)
   expect is_about(integrate_to(with_absolute, 0.0, infinity, x => chi_squared(1000.0, x)), 1.0)
 }
-
-fn trig_noise(x: F64) -> F64 { x.sin().powi(2) + x.cos().powi(2) - 1.0 }
 
 test "an absolute tolerance still ends rounding noise and an ordinary tail" {
   noise = integrate_to(with_absolute, 0.0, 10.0, trig_noise)
@@ -402,20 +392,8 @@ test "an absolute tolerance still ends rounding noise and an ordinary tail" {
   expect is_about(density, 1.0) and density.calls < 600
 }
 
-// Densities with their peak near 0 and a width near 1.
-type Shape = normal | laplace | gumbel | student
-
-fn Shape.at(self, x: F64) -> F64 {
-  match self {
-    :normal => normal(x)
-    :laplace => (-x.abs()).exp() / 2.0
-    :gumbel => (-x - (-x).exp()).exp()
-    :student => 0.375 * (1.0 + x * x / 4.0).pow(-2.5)
-  }
-}
-
 test "a density is found if any call returned more than 0, whatever the tolerance" {
-  (shape, tolerance) = (each(Shape.all), each(usual, with_absolute))
+  (shape, tolerance) = (each(Density.all), each(usual, with_absolute))
   (low, high) = each((-infinity, infinity), (-1e5, 1e5))
   var rng = random.new(1), seen_count = 0
   for _ in 0..250 {
@@ -723,7 +701,7 @@ test "both halves of a named peak are found, though its units are tiny" {
   expect finds(integral.refine(usual, plenty, x => bell(1.6e-19, 1e-21, x)), 1.0)
 }
 
-test "a named peak is found in any units, alone or on a background" (shape: Shape, seed: u64) {
+test "a named peak is found in any units, alone or on a background" (shape: Density, seed: u64) {
   var rng = random.new(seed)
   mean = magnitude(-40.0, -7.0, edit rng) * if rng.chance(0.5) { 1.0 } else { -1.0 }
   width = mean.abs() * magnitude(-7.0, 3.0, edit rng)
@@ -766,11 +744,6 @@ test "a sound formula that overflows far out in a tail still converges" {
     integrate_to(six_digits, 0.0, infinity, x => x.pow(power) * (1.0 + x).pow(-power - 2.0)),
     1.0 / (power + 1.0),
   )
-}
-
-// A Pareto density, which is 0 below 0.
-fn lomax(shape: F64, x: F64) -> F64 {
-  if x > 0.0 { shape * (1.0 + x).pow(-1.0 - shape) } else { 0.0 }
 }
 
 test "a narrow peak with only one side is followed up" {
@@ -937,7 +910,7 @@ fn draw_bell(edit rng: random.Rng) -> (F64, F64) {
 }
 
 test "fewer than 1 in 20 drawn densities that converge list a place, named or not" {
-  (shape, is_named) = (each(Shape.normal, Shape.gumbel, Shape.student), each(false, true))
+  (shape, is_named) = (each(Density.normal, Density.gumbel, Density.student), each(false, true))
   var rng = random.new(4), converged = 0, listed = 0
   for _ in 0..1000 {
     (mean, deviation) = draw_bell(edit rng)
@@ -1004,7 +977,7 @@ test "a jump, a corner or a pole on a density's side is listed, and nothing far 
 }
 
 test "a corner, a divergence and a wave that uses up the budget are listed" {
-  (laplace, corners) = report(-infinity, infinity, [], x => Shape.laplace.at(x - 0.3))
+  (laplace, corners) = report(-infinity, infinity, [], x => Density.laplace.at(x - 0.3))
   [corner] = corners else panic("one")
   expect is_about(laplace, 1.0) and corner.reason == :rough and corner.low < 0.3 < corner.high
 

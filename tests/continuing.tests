@@ -9,14 +9,14 @@ test "runs that share a budget make the calls of one run, and end as it does" (
   flaw: Flaw,
   seed: u64,
 ) {
-  expect_same_as_one_run(kind, flaw, seed)
+  expect_whole_continues(kind, flaw, seed)
 }
 
 test "so do those of every kind of function, with every flaw" {
-  expect_same_as_one_run(each(Kind.all), each(Flaw.all), 1)
+  expect_whole_continues(each(Kind.all), each(Flaw.all), 1)
 }
 
-fn expect_same_as_one_run(kind: Kind, flaw: Flaw, seed: u64) {
+fn expect_whole_continues(kind: Kind, flaw: Flaw, seed: u64) {
   var rng = random.new(seed)
   subject = Subject.draw(kind, flaw, edit rng)
   absolute = if rng.chance(0.5) { 0.0 } else { magnitude(-14.0, -4.0, edit rng) }

@@ -1,10 +1,6 @@
-import math { pi }
 import /integrals { Integral, Outcome, Problem, Quantile, QuantileWithHeight, Side, Tolerance }
+import ./functions { normal, posterior }
 import ./helpers { infinity, plenty, usual, whole_line }
-
-fn normal(x: F64) -> F64 { (-x * x / 2.0).exp() / (2.0 * pi).sqrt() }
-
-fn posterior(x: F64) -> F64 { x.powi(30) * (1.0 - x).powi(70) }
 
 fn zero_to(high: F64) -> Integral { Integral.new(0.0, high, [], []) }
 
@@ -132,16 +128,17 @@ test "it's refused as a plain quantile is, with no call" {
 }
 
 // It's 1, but for a box around its lower share 0.31, which a plain quantile's calls miss.
-fn boxed(height: F64, x: F64) -> F64 {
+fn box_at_share(height: F64, x: F64) -> F64 {
   if 0.30995 < x < 0.31005 { height } else { 1.0 }
 }
 
 test "a height that's off the curve is followed up, and the point moves" {
   height = each(10_001.0, 1.5, 0.5)
-  expect zero_to(1.0).quantile(0.31, :below, usual, plenty, x => boxed(height, x)).calls == 23
+  expect zero_to(1.0).quantile(0.31, :below, usual, plenty, x => box_at_share(height, x)).calls
+    == 23
 
   var integral = zero_to(1.0)
-  found = integral.quantile_with_height(0.31, :below, usual, plenty, x => boxed(height, x))
+  found = integral.quantile_with_height(0.31, :below, usual, plenty, x => box_at_share(height, x))
   area = 1.0 + (height - 1.0) * 1e-4
   expect found.gives(:converged, height, height / area)
   expect found.quantile.low <= 0.30995 + (0.31 * area - 0.30995) / height <= found.quantile.high
@@ -151,7 +148,7 @@ test "a height that's below 0, or in a stretch that isn't finite, counts against
   (height, outcome) =
     each((-1.0, Outcome.negative), (F64.nan(), Outcome.stuck), (infinity, Outcome.stuck))
   var integral = zero_to(1.0)
-  found = integral.quantile_with_height(0.31, :below, usual, plenty, x => boxed(height, x))
+  found = integral.quantile_with_height(0.31, :below, usual, plenty, x => box_at_share(height, x))
   expect found.has_none(outcome) and found.quantile.low == 0.0 and found.quantile.high == 1.0
   expect integral.quantile(0.7, :below, usual, plenty, _ => panic("called")).outcome == outcome
   expect outcome == :negative or integral.refine(usual, 0, _ => panic("called")).error == infinity
@@ -159,11 +156,16 @@ test "a height that's below 0, or in a stretch that isn't finite, counts against
 
 test "an earlier height isn't given once the whole's error is infinite" {
   var integral = zero_to(1.0)
-  expect integral.quantile_with_height(0.7, :below, usual, plenty, x => boxed(F64.nan(), x)).height
-    == 1.0
-  _ = integral.part(0.3099, 0.3101, usual, plenty, x => boxed(F64.nan(), x))
+  expect integral.quantile_with_height(
+    0.7,
+    :below,
+    usual,
+    plenty,
+    x => box_at_share(F64.nan(), x),
+  ).height == 1.0
+  _ = integral.part(0.3099, 0.3101, usual, plenty, x => box_at_share(F64.nan(), x))
   expect integral
-    .quantile_with_height(0.7, :below, usual, plenty, x => boxed(F64.nan(), x))
+    .quantile_with_height(0.7, :below, usual, plenty, x => box_at_share(F64.nan(), x))
     .has_none(:stuck)
 }
 

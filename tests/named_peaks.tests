@@ -3,14 +3,11 @@
 import math { pi }
 import random
 import /integrals { Integral }
+import ./functions { bell }
 import ./helpers { finds, infinity, plenty, within }
 import ./subjects { magnitude }
 
 fn line_with(corners: [F64]) -> Integral { Integral.new(-infinity, infinity, corners, []) }
-
-fn bell(mean: F64, deviation: F64, x: F64) -> F64 {
-  (-((x - mean) / deviation).powi(2) / 2.0).exp() / (deviation * (2.0 * pi).sqrt())
-}
 
 test "both halves of a named peak on a density's side are counted" {
   (weight, mean, relative) = each((0.4, 7.0, 1e-8), (0.1, 6.0, 1e-3), (0.1, 6.0, 1e-6))
@@ -55,9 +52,9 @@ test "a quantile and a part count them too" {
 }
 
 // Densities with their top at 0 and a width near 1.
-type Shape = normal | laplace | cauchy | box
+type Profile = normal | laplace | cauchy | box
 
-fn Shape.at(self, x: F64) -> F64 {
+fn Profile.at(self, x: F64) -> F64 {
   match self {
     :normal => bell(0.0, 1.0, x)
     :laplace => (-x.abs()).exp() / 2.0
@@ -67,7 +64,7 @@ fn Shape.at(self, x: F64) -> F64 {
 }
 
 // Returns the area above a point that's above 0.
-fn Shape.beyond(self, x: F64) -> F64 {
+fn Profile.beyond(self, x: F64) -> F64 {
   match self {
     :normal => (x / 2.0.sqrt()).erfc() / 2.0
     :laplace => (-x).exp() / 2.0
@@ -77,7 +74,7 @@ fn Shape.beyond(self, x: F64) -> F64 {
 }
 
 test "the error covers a peak of any width, on any side, at a corner or at a part's end" {
-  (background, peak) = (each(Shape.normal, Shape.laplace, Shape.cauchy), each(Shape.all))
+  (background, peak) = (each(Profile.normal, Profile.laplace, Profile.cauchy), each(Profile.all))
   var rng = random.new(1)
   for _ in 0..150 {
     mean = magnitude(0.3, if background == :normal { 1.0 } else { 1.5 }, edit rng)

@@ -1,10 +1,8 @@
-import math { pi }
 import random
 import /integrals { Answer, Integral, Tolerance }
+import ./functions { normal }
 import ./helpers { finds_rounded, infinity, plenty, usual, whole_line }
 import ./subjects { magnitude }
-
-fn normal(x: F64) -> F64 { (-x * x / 2.0).exp() / (2.0 * pi).sqrt() }
 
 const normal_parts: [(F64, F64, F64); 4] = [
   (-infinity, 1.96, 0.97500210485178),

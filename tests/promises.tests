@@ -69,7 +69,7 @@ test "a looser answer in between doesn't take the place of a tighter one" {
   expect integral.refine(within(1e-3), plenty, steep) == Answer { ..first, calls: 0 }
 }
 
-fn boxed(height: F64, x: F64) -> F64 {
+fn steep_with_box(height: F64, x: F64) -> F64 {
   steep(x) + if 0.31 < x < 0.3101 { height } else { 0.0 }
 }
 
@@ -77,9 +77,9 @@ test "the answer only comes back if its error covers what a part has found since
   (height, budget) = (each(1e-6, 1.0, 30.0, 100.0, -100.0, 1e6, F64.nan()), each(23, plenty))
   (earlier, _) = spoiled()
   var integral = earlier
-  _ = integral.part(0.3099, 0.3102, within(1e-8), budget, x => boxed(height, x))
+  _ = integral.part(0.3099, 0.3102, within(1e-8), budget, x => steep_with_box(height, x))
 
-  answer = integral.refine(within(1e-3), plenty, x => boxed(height, x))
+  answer = integral.refine(within(1e-3), plenty, x => steep_with_box(height, x))
   if height.abs() <= 30.0 {
     expect finds(answer, 4.65 + height * 1e-4)
   } else {

@@ -1,10 +1,7 @@
 import math { pi }
 import /integrals { Integral, Outcome, Quantile, Side, Tolerance }
+import ./functions { normal, posterior, unscaled_chi_squared }
 import ./helpers { infinity, plenty, usual, whole_line }
-
-fn normal(x: F64) -> F64 { (-x * x / 2.0).exp() / (2.0 * pi).sqrt() }
-
-fn posterior(x: F64) -> F64 { x.powi(30) * (1.0 - x).powi(70) }
 
 // The truth may be off by a share of itself, which is usually in its 14th digit.
 fn Quantile.holds(self, truth: F64, share: F64 = 1e-13) -> Bool {
@@ -59,12 +56,11 @@ test "in runs of 50 calls, the bounds always hold the point, and it ends as one 
   }
 }
 
-fn chi_squared(x: F64) -> F64 { (-x / 2.0).exp() / x.sqrt() }
-
 test "a point beside a singular end, or far out in a heavy tail" {
   var integral = Integral.new(0.0, infinity, [], [0.0])
-  expect integral.quantile(0.05, :above, usual, plenty, chi_squared).finds_rounded(3.8414588206941)
-  expect integral.quantile(1e-6, :below, usual, plenty, chi_squared)
+  expect integral.quantile(0.05, :above, usual, plenty, unscaled_chi_squared)
+    .finds_rounded(3.8414588206941)
+  expect integral.quantile(1e-6, :below, usual, plenty, unscaled_chi_squared)
     .finds_rounded(1.5707963267957e-12)
   expect whole_line()
     .quantile(1e-12, :above, usual, plenty, x => 1.0 / (1.0 + x * x))

@@ -71,19 +71,19 @@ fn draw_history(kind: Kind, flaw: Flaw, edit rng: Rng) -> (Subject, Integral) {
   (subject, integral)
 }
 
-test "runs that share a budget make the calls of one run, and end as it does" (
+test "among other requests, runs that share a budget make the calls of one run, and end as it does" (
   kind: Kind,
   flaw: Flaw,
   seed: u64,
 ) {
-  expect_same_as_one_run(kind, flaw, seed)
+  expect_request_continues(kind, flaw, seed)
 }
 
-test "so do those of every kind of function, with every flaw" {
-  expect_same_as_one_run(each(Kind.all), each(Flaw.all), each(1, 2))
+test "so they do for every kind of function, with every flaw" {
+  expect_request_continues(each(Kind.all), each(Flaw.all), each(1, 2))
 }
 
-fn expect_same_as_one_run(kind: Kind, flaw: Flaw, seed: u64) {
+fn expect_request_continues(kind: Kind, flaw: Flaw, seed: u64) {
   var rng = random.new(seed)
   (subject, earlier) = draw_history(kind, flaw, edit rng)
   (request, budget) = (draw_request(subject, edit rng), rng.between(100, 3000))
@@ -307,7 +307,7 @@ test "a flaw that's just outside a part neither stops it nor uses up its budget"
 }
 
 // It's 1, but for a box that the whole's first calls miss.
-fn boxed(height: F64, x: F64) -> F64 {
+fn missed_box(height: F64, x: F64) -> F64 {
   if 0.31 < x < 0.3101 { height } else { 1.0 }
 }
 
@@ -315,10 +315,10 @@ test "what a part finds, the whole, a wider part and a quantile all have to answ
   height = each(10_001.0, 1.5, F64.nan(), infinity)
   var integral = Integral.new(0.0, 1.0, [], [])
   if each(true, false) {
-    expect integral.refine(usual, plenty, x => boxed(height, x)).calls == 23
+    expect integral.refine(usual, plenty, x => missed_box(height, x)).calls == 23
   }
 
-  _ = integral.part(0.3099, 0.3102, usual, each(46, plenty), x => boxed(height, x))
+  _ = integral.part(0.3099, 0.3102, usual, each(46, plenty), x => missed_box(height, x))
 
   extra = (height - 1.0) * (0.3101 - 0.31)
   last = integral.running_totals().last() else panic("there's a row")
@@ -335,7 +335,7 @@ test "what a part finds, the whole, a wider part and a quantile all have to answ
     request,
     Tolerance { ..usual, relative: 1e-6 },
     plenty,
-    x => boxed(height, x),
+    x => missed_box(height, x),
   )
   expect reply.outcome == if height.is_finite() { :converged } else { :stuck }
   if height.is_finite() { expect reply.numbers[0].is_near(truth, 2e-6 * truth) }

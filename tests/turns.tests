@@ -1,10 +1,8 @@
 // A part goes on from where it stopped, whatever runs came between.
 
-import math { pi }
 import /integrals { Answer, Integral }
+import ./functions { normal, unscaled_chi_squared }
 import ./helpers { finds_rounded, infinity, plenty, tight, usual, whole_line }
-
-fn normal(x: F64) -> F64 { (-x * x / 2.0).exp() / (2.0 * pi).sqrt() }
 
 test "two tails that are asked for by turns both converge" {
   var integral = whole_line(), calls = 0
@@ -20,13 +18,11 @@ test "two tails that are asked for by turns both converge" {
   }
 }
 
-fn chi_squared(x: F64) -> F64 { (-x / 2.0).exp() / x.sqrt() }
-
 test "reading the whole's error between a part's runs changes nothing" {
   var once = Integral.new(0.0, infinity, [], [0.0]), often = copy once, points = List<F64>()
   expected = once.part(0.0, 0.001, tight, plenty, x => {
     points.push(x)
-    chi_squared(x)
+    unscaled_chi_squared(x)
   })
 
   var calls = 0
@@ -34,10 +30,10 @@ test "reading the whole's error between a part's runs changes nothing" {
     answer = often.part(0.0, 0.001, tight, 500, x => {
       expect points.get(calls) == x
       calls += 1
-      chi_squared(x)
+      unscaled_chi_squared(x)
     })
 
-    _ = often.refine(tight, 0, chi_squared)
+    _ = often.refine(tight, 0, unscaled_chi_squared)
     if answer.outcome == :out_of_calls { continue }
 
     expect Answer { ..answer, calls } == expected and finds_rounded(answer, 0.063235013858784)
