@@ -58,18 +58,6 @@ test "a budget that runs out is reported, and never exceeded" {
   expect answer.error.is_finite() == (budget >= calls_per_step)
 }
 
-test "stopping and continuing gives the same answer for the same calls" (budgets: List<u8>) {
-  var integral = Integral.new(0.0, 1.0, [], []), calls = 0
-  for budget in budgets {
-    loose = Tolerance { absolute: 0.9.powi(budget) / 10.0 + 1e-9, relative: 0.0 }
-    calls += integral.refine(loose, budget, x => (x - 0.1).abs().sqrt()).calls
-  }
-
-  last = integral.refine(tight, plenty, x => (x - 0.1).abs().sqrt())
-  expect Answer { ..last, calls: calls + last.calls }
-    == integrate(0.0, 1.0, x => (x - 0.1).abs().sqrt())
-}
-
 test "a tolerance finer than rounding is given up early, with the best answer there is" {
   var integral = Integral.new(0.0, 1.0, [], [])
   answer = integral.refine(Tolerance { absolute: 0.0, relative: 0.0 }, plenty, x => x.sqrt())
@@ -483,22 +471,6 @@ test "rounding noise of any kind converges under an absolute tolerance" {
   })
 
   expect answer.outcome == expected and answer.area.abs() <= 1e-8 and answer.calls < 5000
-}
-
-test "stopping and continuing gives the same answer while a peak is followed" {
-  (mean, tolerance) = each((37.0, with_absolute), (75.4, usual))
-  budget = each(calls_per_step, 47, 100)
-  var integral = Integral.new(-infinity, infinity, [], []), calls = 0
-  loop {
-    answer = integral.refine(tolerance, budget, x => bell(mean, 0.4, x))
-    calls += answer.calls
-    if answer.outcome == :out_of_calls { continue }
-
-    expect Answer { ..answer, calls }
-      == integrate_to(tolerance, -infinity, infinity, x => bell(mean, 0.4, x))
-    expect is_about(answer, 1.0)
-    break
-  }
 }
 
 test "the climbs among a great many peaks don't pile up in one piece" {

@@ -1,6 +1,6 @@
 // The tolerances, integrals and checks that tests on several subjects share.
 
-import /integrals { Answer, Integral, Tolerance }
+import /integrals { Answer, Integral, Quantile, Tolerance }
 
 pub const infinity = F64.infinity()
 
@@ -39,4 +39,10 @@ pub fn finds_rounded(answer: Answer, truth: F64) -> Bool {
 // It converged, to seven digits of the truth.
 pub fn is_about(answer: Answer, truth: F64) -> Bool {
   answer.outcome == :converged and answer.area.is_near(truth, 1e-7 * truth.abs())
+}
+
+// Its bounds hold the truth, which may be off by a share of itself, usually in its 14th digit.
+pub fn holds(found: Quantile, truth: F64, share: F64 = 1e-13) -> Bool {
+  rounding = share * truth.abs()
+  found.low <= found.point <= found.high and found.low - rounding <= truth <= found.high + rounding
 }

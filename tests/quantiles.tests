@@ -1,17 +1,11 @@
 import math { pi }
 import /integrals { Integral, Outcome, Quantile, Side, Tolerance }
 import ./functions { normal, posterior, unscaled_chi_squared }
-import ./helpers { infinity, plenty, usual, whole_line }
-
-// The truth may be off by a share of itself, which is usually in its 14th digit.
-fn Quantile.holds(self, truth: F64, share: F64 = 1e-13) -> Bool {
-  rounding = share * truth.abs()
-  @low <= @point <= @high and @low - rounding <= truth <= @high + rounding
-}
+import ./helpers { holds, infinity, plenty, usual, whole_line }
 
 fn Quantile.finds_rounded(self, truth: F64, share: F64 = 1e-13) -> Bool {
   @outcome == :converged
-    and @holds(truth, share)
+    and holds(self, truth, share)
     and max(@point - @low, @high - @point) <= 1e-8 * @point.abs()
 }
 
@@ -29,7 +23,7 @@ test "a median of 0 needs an absolute tolerance" {
   expect stuck.outcome == :stuck and -1e-12 <= stuck.low <= 0.0 <= stuck.high <= 1e-12
 
   found = integral.quantile(0.5, :below, Tolerance { ..usual, absolute: 1e-9 }, plenty, normal)
-  expect found.outcome == :converged and found.holds(0.0) and found.calls == 0
+  expect found.outcome == :converged and holds(found, 0.0) and found.calls == 0
 }
 
 test "a credible interval takes fewer than 2,000 calls, and none to repeat" {
@@ -39,21 +33,6 @@ test "a credible interval takes fewer than 2,000 calls, and none to repeat" {
   expect low.finds_rounded(0.21897872630403) and high.finds_rounded(0.39614712864769)
   expect low.calls + high.calls < 2000
   expect integral.quantile(0.025, :above, usual, 0, posterior) == Quantile { ..high, calls: 0 }
-}
-
-test "in runs of 50 calls, the bounds always hold the point, and it ends as one run does" {
-  var once = Integral.new(0.0, 1.0, [], []), often = copy once, calls = 0
-  expected = once.quantile(0.025, :below, usual, plenty, posterior)
-  loop {
-    found = often.quantile(0.025, :below, usual, 50, posterior)
-    calls += found.calls
-    expect found.holds(0.21897872630403) and 0 < found.calls <= 50
-    if found.outcome == :out_of_calls { continue }
-
-    expect Quantile { ..found, calls } == expected
-      and often.running_totals() == once.running_totals()
-    break
-  }
 }
 
 test "a point beside a singular end, or far out in a heavy tail" {
@@ -69,7 +48,7 @@ test "a point beside a singular end, or far out in a heavy tail" {
 
 test "a point beyond a tail's horizon is stuck, unless a corner is named out there" {
   far = whole_line().quantile(1e-100, :above, usual, plenty, x => 1.0 / (1.0 + x * x))
-  expect far.outcome == :stuck and far.holds(1e100 / pi) and far.low > 1e60
+  expect far.outcome == :stuck and holds(far, 1e100 / pi) and far.low > 1e60
 
   var named = Integral.new(-infinity, infinity, [1e90], [])
   expect named
@@ -101,7 +80,7 @@ test "the bounds hold the whole of a stretch where the function is 0, named or n
   expect gap.outcome == :stuck and 0.999999 <= gap.low <= 1.0 and 2.0 <= gap.high <= 2.000001
 
   wide = integral.quantile(0.5, :below, Tolerance { ..usual, absolute: 0.6 }, plenty, two_boxes)
-  expect wide.outcome == :converged and wide.holds(1.0) and wide.holds(2.0)
+  expect wide.outcome == :converged and holds(wide, 1.0) and holds(wide, 2.0)
 }
 
 test "a value below 0 ends every quantile, whichever run it came in" {
@@ -163,7 +142,7 @@ test "a point that's closer to a pole than doubles can tell doesn't spoil the wh
   var integral = Integral.new(0.0, 1.0, [], [])
   exact = Tolerance { absolute: 0.0, relative: 0.0 }
   found = integral.quantile(share, side, exact, plenty, x => (x - pole).abs().pow(rise - 1.0))
-  expect found.outcome == :stuck and found.holds((pole - share.pow(1.0 / rise)).abs())
+  expect found.outcome == :stuck and holds(found, (pole - share.pow(1.0 / rise)).abs())
 
   whole = integral.refine(Tolerance { ..usual, relative: 1e-11 }, 0, _ => panic("called"))
   expect whole.outcome == :converged and whole.area.is_near(1.0 / rise, whole.error)

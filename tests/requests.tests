@@ -5,12 +5,12 @@ import /integrals { Integral, Outcome, QuantileWithHeight, Side, Tolerance }
 import ./helpers { infinity, plenty, usual }
 import ./subjects { Flaw, Kind, Subject, magnitude }
 
-type Request = whole | between(F64, F64) | share(F64, Side) | height(F64, Side)
+pub type Request = whole | between(F64, F64) | share(F64, Side) | height(F64, Side)
 
 // A part's area and error, or a quantile's point and bounds, and any height and density.
-data Reply { outcome: Outcome, numbers: List<F64>, calls: Int }
+pub data Reply { outcome: Outcome, numbers: List<F64>, calls: Int }
 
-fn ask(
+pub fn ask(
   edit integral: Integral,
   request: Request,
   tolerance: Tolerance,
@@ -46,7 +46,7 @@ fn draw_point(subject: Subject, edit rng: Rng) -> F64 {
   if rng.chance(0.5) { mark + offset } else { mark - offset }
 }
 
-fn draw_request(subject: Subject, edit rng: Rng) -> Request {
+pub fn draw_request(subject: Subject, edit rng: Rng) -> Request {
   (a, b) = (draw_point(subject, edit rng), draw_point(subject, edit rng))
   match rng.below(7) {
     0 => :whole
@@ -59,7 +59,7 @@ fn draw_request(subject: Subject, edit rng: Rng) -> Request {
 }
 
 // Returns a function whose height is positive, and an integral of it that's had a few runs.
-fn draw_history(kind: Kind, flaw: Flaw, edit rng: Rng) -> (Subject, Integral) {
+pub fn draw_history(kind: Kind, flaw: Flaw, edit rng: Rng) -> (Subject, Integral) {
   drawn = Subject.draw(kind, flaw, edit rng)
   subject = Subject { ..drawn, height: drawn.height.abs() }
   var integral = Integral.new(subject.low, subject.high, [], subject.singular())
@@ -69,97 +69,6 @@ fn draw_history(kind: Kind, flaw: Flaw, edit rng: Rng) -> (Subject, Integral) {
   }
 
   (subject, integral)
-}
-
-test "among other requests, runs that share a budget make the calls of one run, and end as it does" (
-  kind: Kind,
-  flaw: Flaw,
-  seed: u64,
-) {
-  expect_request_continues(kind, flaw, seed)
-}
-
-test "so they do for every kind of function, with every flaw" {
-  expect_request_continues(each(Kind.all), each(Flaw.all), each(1, 2))
-}
-
-fn expect_request_continues(kind: Kind, flaw: Flaw, seed: u64) {
-  var rng = random.new(seed)
-  (subject, earlier) = draw_history(kind, flaw, edit rng)
-  (request, budget) = (draw_request(subject, edit rng), rng.between(100, 3000))
-  tolerance = Tolerance { absolute: 0.0, relative: magnitude(-16.0, -4.0, edit rng) }
-
-  var once = copy earlier, often = copy earlier, points = List<F64>()
-  expected = ask(edit once, request, tolerance, budget, x => {
-    expect subject.low < x < subject.high and not subject.singular().has(x)
-    points.push(x)
-    subject.at(x)
-  })
-
-  expect expected.calls == points.size <= budget
-
-  var calls = 0
-  for left in reverse 0..100 {
-    most = if left == 0 {
-      budget
-    } else {
-      rng.below(if rng.chance(0.5) { 3 } else { 100 })
-    }
-
-    reply = ask(edit often, request, tolerance, min(most, budget - calls), x => {
-      expect points.get(calls) == x
-      calls += 1
-      subject.at(x)
-    })
-
-    if left == 0 { expect Reply { ..reply, calls } == expected }
-
-    // A run that makes no call may come between, whatever it's for.
-    if left > 0 and rng.chance(0.3) {
-      _ = ask(edit often, draw_request(subject, edit rng), usual, 0, _ => panic("called"))
-    }
-  }
-
-  expect often.running_totals() == once.running_totals()
-  expect often.resistant_places() == once.resistant_places()
-  if expected.outcome != :out_of_calls {
-    expect ask(edit once, request, tolerance, plenty, _ => panic("called"))
-      == Reply { ..expected, calls: 0 }
-  }
-}
-
-test "any number of requests by turns all end, for about the calls that they take one by one" (
-  kind: Kind,
-  seed: u64,
-) {
-  var rng = random.new(seed)
-  (subject, earlier) = draw_history(kind, :flawless, edit rng)
-  requests = List.filled_by(rng.between(2, 8), _ => {
-    // A narrow part around the function's feature takes many steps of its own.
-    (below, above) = (magnitude(-7.0, -2.0, edit rng), magnitude(-7.0, -2.0, edit rng))
-    narrow = Request.between(subject.center - below, subject.center + above)
-    if rng.chance(0.7) { narrow } else { draw_request(subject, edit rng) }
-  })
-
-  tolerance = Tolerance { absolute: 0.0, relative: magnitude(-8.0, -3.0, edit rng) }
-
-  var one_by_one = copy earlier, by_turns = copy earlier, enough = 1000, calls = 0
-  for request in requests {
-    enough += 2 * ask(edit one_by_one, request, tolerance, plenty, x => subject.at(x)).calls
-  }
-
-  // Those that have ended are asked for again too, until all of them end in one round.
-  var is_done = false
-  while not is_done {
-    is_done = true
-    for request in requests {
-      reply = ask(edit by_turns, request, tolerance, rng.between(46, 150), x => subject.at(x))
-      calls += reply.calls
-      if reply.outcome == :out_of_calls { is_done = false }
-    }
-
-    expect calls <= enough
-  }
 }
 
 test "a whole that met a tolerance meets it again, whatever is asked in between" (
@@ -371,22 +280,6 @@ test "a part only measures the pieces that it touches" {
   answer = integral.part(5000.5, 5003.0, usual, plenty, x => x.floor())
   expect answer.outcome == :converged and answer.calls == 4 * 23
   expect answer.area.is_near(2500.0 + 5001.0 + 5002.0, answer.error)
-}
-
-test "each run builds on the ones before it" {
-  var integral = Integral.new(0.0, 1.0, [], []), untouched = copy integral
-  alone = untouched.refine(usual, plenty, x => 2.0 + (1000.0 * x).cos()).calls
-  requests = [
-    Request.between(0.01, 0.4),
-    :between(0.4, 0.99),
-    :whole,
-    :between(0.01, 0.4),
-    :share(0.3, :below),
-  ]
-  for index, request in requests {
-    reply = ask(edit integral, request, usual, plenty, x => 2.0 + (1000.0 * x).cos())
-    expect reply.outcome == :converged and reply.calls < if index < 2 { alone } else { alone / 10 }
-  }
 }
 
 test "a quantile isn't stuck at a tolerance that it goes on to meet" (kind: Kind, seed: u64) {
