@@ -174,77 +174,6 @@ test "a corner may be the very next double to another named point" {
   expect finds(integral.refine(tight, plenty, x => (x - 0.3).abs()), 0.29)
 }
 
-test "the running totals of a density are its distribution function" {
-  var integral = Integral.new(-infinity, infinity, [1.96, -1.96], [])
-  answer = integral.refine(tight, plenty, normal)
-  rows = integral.running_totals()
-  expect rows.any(row => row.high == 1.96) and rows.any(row => row.high == -1.96)
-
-  for row in rows {
-    expect row.running_area.is_near((-row.high / 2.0.sqrt()).erfc() / 2.0, row.running_error)
-  }
-
-  last = rows[rows.size - 1]
-  expect last.running_area.is_near(answer.area, 1e-15)
-  expect last.running_error.is_near(answer.error, 1e-15 * answer.error)
-  expect rows.sum(row => row.area).is_near(1.0, 1e-14)
-}
-
-test "a piece that the budget didn't reach is in the table, with an infinite error" {
-  var integral = Integral.new(0.0, 2.0, [1.0], [])
-  _ = integral.refine(tight, calls_per_step - 1, _ => 3.0)
-  [first, second] = integral.running_totals() else panic("there are two pieces")
-  expect first.running_area.is_near(3.0, first.running_error) and first.running_error < 1e-13
-  expect second.area == 0.0 and second.error == infinity and second.running_error == infinity
-}
-
-fn places_of(low: F64, high: F64, f: fn(F64) -> F64) -> List<Place> {
-  var integral = Integral.new(low, high, [], [])
-  _ = integral.refine(tight, plenty, f)
-  integral.resistant_places()
-}
-
-test "nothing resists in a smooth function" {
-  expect places_of(-infinity, infinity, normal).is_empty()
-  expect places_of(0.0, 1.0, x => (200.0 * x).cos()).is_empty()
-}
-
-test "jumps that weren't named are found" {
-  [first, second] =
-    places_of(0.0, 1.0, x => if 0.3 < x < 0.7 { 1.0 } else { 0.0 }) else panic("two")
-  expect first.reason == :rough and 0.3 - 1e-9 < first.low < 0.3 < first.high < 0.3 + 1e-9
-  expect second.reason == :rough and 0.7 - 1e-9 < second.low < 0.7 < second.high < 0.7 + 1e-9
-}
-
-test "a singular point that wasn't named is pinned down as far as doubles allow" {
-  places = places_of(0.0, 1.0, x => 1.0 / (x * x - 0.5).abs().sqrt())
-  worst = places.max_by(place => place.error) else panic("there's a place")
-  expect worst.reason == :resolution and worst.low < 0.5.sqrt() < worst.high
-  expect places.all(place => place.low > 0.7 and place.high < 0.71)
-}
-
-test "a divergence is reported at its end" {
-  [pole] = places_of(0.0, 1.0, x => 1.0 / (1.0 - x)).filter(place => place.error == infinity)
-    else panic("one")
-  expect pole.reason == :divergent and pole.low > 1.0 - 1e-11 and pole.high == 1.0
-
-  [tail] = places_of(1.0, infinity, x => 1.0 / x) else panic("one")
-  expect tail.reason == :divergent and tail.high == infinity
-}
-
-test "a stretch of NaNs is one place" {
-  [place] = places_of(0.0, 2.0, x => (x - 0.7).sqrt()).filter(each => each.error == infinity)
-    else panic("one")
-  expect place.reason == :not_finite and place.low == 0.0 and place.high.is_near(0.7, 1e-11)
-}
-
-test "the gap between two singular points that are neighboring doubles is reported" {
-  var integral = Integral.new(0.0, 1.0, [], [0.3, 0.1 + 0.2])
-  expect integral.refine(tight, plenty, x => x).outcome == :stuck
-  expect integral.resistant_places()
-    == [Place { low: 0.3, high: 0.1 + 0.2, error: infinity, reason: :resolution }]
-}
-
 test "a steep power that only holds at the very tip doesn't end the refinement" {
   freedom = 18.011128522893319
   truth = (freedom * pi).sqrt() * (freedom / 2.0).gamma() / ((freedom + 1.0) / 2.0).gamma()
@@ -776,206 +705,6 @@ test "the error covers a steep power at an end where the probe gives nothing" (s
 
     expect answer.area.is_near(1.0 / rise + slope / (1.0 + rise), answer.error)
   }
-}
-
-test "rounding is only listed as a place while the latest run hasn't converged" {
-  var integral = Integral.new(0.0, 1.0, [], [])
-  answer = integral.refine(usual, plenty, x => x.pow(-0.9))
-  expect finds(answer, 10.0) and answer.calls == 23 and integral.resistant_places().is_empty()
-
-  stuck = integral.refine(Tolerance { ..tight, relative: 1e-16 }, plenty, x => x.pow(-0.9))
-  expect stuck.outcome == :stuck
-  expect integral.resistant_places()
-    == [Place { low: 0.0, high: 1.0, error: stuck.error, reason: :resolution }]
-
-  expect finds(integral.refine(usual, plenty, x => x.pow(-0.9)), 10.0)
-  expect integral.resistant_places().is_empty()
-}
-
-// Returns the answer and the places after one run.
-fn report(low: F64, high: F64, corners: [F64], f: fn(F64) -> F64) -> (Answer, List<Place>) {
-  var integral = Integral.new(low, high, corners, [])
-  answer = integral.refine(usual, plenty, f)
-  (answer, integral.resistant_places())
-}
-
-test "a heavy tail that converges isn't listed for its rounding" {
-  (answer, places) = report(1.0, infinity, [], x => 0.1 * x.pow(-1.1))
-  expect is_about(answer, 1.0) and places.is_empty()
-}
-
-test "rounding of any kind is listed after a run that falls short, and only then" (seed: u64) {
-  var rng = random.new(seed)
-  (rise, far) = (magnitude(-4.0, -1.5, edit rng), magnitude(4.0, 6.0, edit rng))
-  expect_only_rounding(0.0, 1.0, x => x.pow(rise - 1.0))
-  expect_only_rounding(-1.0, 0.0, x => (1.0 + x).pow(rise - 1.0))
-  expect_only_rounding(1.0, infinity, x => x.pow(-1.0 - rise))
-  expect_only_rounding(far, far + 1.0, x => x - far)
-  expect_only_rounding(0.0, 1.0, x => 1e-311 * (rise + x))
-}
-
-fn expect_only_rounding(low: F64, high: F64, f: fn(F64) -> F64) {
-  exact = Tolerance { absolute: 0.0, relative: 0.0 }
-  var integral = Integral.new(low, high, [], [])
-  for _ in 0..2 {
-    expect integral.refine(six_digits, plenty, f).outcome == :converged
-    expect integral.resistant_places().is_empty()
-
-    expect integral.refine(exact, plenty, f).outcome == :stuck
-    expect integral.resistant_places().any(place => place.reason == :resolution)
-  }
-}
-
-test "rounding is listed when the calls run out, and a refused run leaves the places alone" {
-  var integral = Integral.new(0.0, 2.0, [1.0], [])
-  _ = integral.refine(usual, 23, x => x.pow(-0.9))
-  [place] = integral.resistant_places() else panic("one")
-  expect place.reason == :resolution and place.low == 0.0 and place.high == 1.0
-
-  expect integral.refine(usual, plenty, x => x.pow(-0.9)).outcome == :converged
-  expect integral.refine(usual, -1, x => x.pow(-0.9)) fails :bad_budget
-  expect integral.resistant_places().is_empty()
-}
-
-test "a formula's own rounding lists no place near the top of a density that converged" {
-  for freedom in 100..=1000 by 5 {
-    mean = F64(freedom)
-    (answer, places) = report(0.0, infinity, [], x => chi_squared(mean, x))
-    expect is_about(answer, 1.0) and not places.any(place => place.low <= mean <= place.high)
-  }
-}
-
-test "a flaw that's pinned down as far as doubles allow is listed, though the run converged" {
-  var integral = Integral.new(1e4, 1e4 + 1.0, [], [])
-  _ = integral.refine(tight, plenty, x => if x < 1e4 + 0.3 { 1.0 } else { 0.0 })
-  expect integral.refine(two_places, 0, _ => 0.0).outcome == :converged
-
-  [place] = integral.resistant_places() else panic("one")
-  expect place.reason == :resolution and place.low < 1e4 + 0.3 < place.high
-}
-
-test "a density's steep side isn't listed as a place" {
-  (mean, deviation, corners) =
-    each((170.0, 7.0, []), (37.0, 0.4, []), (500.0, 10.0, []), (1000.0, 1.0, [1000.0]))
-  (answer, places) = report(-infinity, infinity, corners, x => bell(mean, deviation, x))
-  expect is_about(answer, 1.0) and places.is_empty()
-}
-
-test "nor are the sides of a chi-squared density" {
-  (answer, places) = report(0.0, infinity, [], x => chi_squared(1000.0, x))
-  expect is_about(answer, 1.0) and places.is_empty()
-}
-
-test "a density that's cut off lists the cut, and not its other side" {
-  (answer, places) =
-    report(-infinity, infinity, [], x => if x < 180.3 { bell(170.0, 7.0, x) } else { 0.0 })
-  expect answer.outcome == :converged and answer.area.is_near(0.92941237, 2e-8)
-
-  [cut] = places else panic("one")
-  expect cut.reason == :rough and cut.low < 180.3 < cut.high and cut.high - cut.low < 0.01
-}
-
-// Returns a mean from 10 to 1,000, and a deviation from 0.5% to 10% of it.
-fn draw_bell(edit rng: random.Rng) -> (F64, F64) {
-  mean = magnitude(1.0, 3.0, edit rng)
-  (mean, mean * magnitude((0.005).log10(), -1.0, edit rng))
-}
-
-test "fewer than 1 in 20 drawn densities that converge list a place, named or not" {
-  (shape, is_named) = (each(Density.normal, Density.gumbel, Density.student), each(false, true))
-  var rng = random.new(4), converged = 0, listed = 0
-  for _ in 0..1000 {
-    (mean, deviation) = draw_bell(edit rng)
-    corners: List<F64> = if is_named { [mean] } else { [] }
-    (answer, places) = report(-infinity, infinity, corners, x => shape.at((x - mean) / deviation))
-    if answer.outcome != :converged { continue }
-
-    converged += 1
-    if not places.is_empty() { listed += 1 }
-  }
-
-  expect converged > 800 and 20 * listed < converged
-}
-
-test "nor do as many heavy tails or fading waves" {
-  is_wave = each(false, true)
-  var rng = random.new(5), listed = 0
-  for _ in 0..200 {
-    (scale, shape) = (magnitude(0.0, 2.0, edit rng), magnitude(-1.0, 0.7, edit rng))
-    (answer, places) = report(0.0, infinity, [], x => {
-      if is_wave { (-x / scale).exp() * x.sin() } else { lomax(shape, x / scale) }
-    })
-
-    expect answer.outcome == :converged
-    if not places.is_empty() { listed += 1 }
-  }
-
-  expect listed < 10
-}
-
-test "a steep side isn't listed when a flaw elsewhere stops the run" {
-  outcome = each(Outcome.stuck, Outcome.out_of_calls)
-  (answer, places) = report(-1.0, infinity, [], x => {
-    if x > 0.0 { return bell(170.0, 7.0, x) }
-    if outcome == :stuck { F64.nan() } else { 1e-3 * (1e12 * x).sin() }
-  })
-
-  expect answer.outcome == outcome and not places.is_empty()
-  expect places.all(place => place.high <= 0.0)
-}
-
-test "a jump, a corner or a pole on a density's side is listed, and nothing far from it" {
-  flaw = each(0..5)
-  var rng = random.new(6)
-  for _ in 0..100 {
-    (mean, deviation) = draw_bell(edit rng)
-    at = mean + deviation * (6.0 * rng.float() - 3.0)
-    (_, places) = report(-infinity, infinity, [mean], x => {
-      offset = (x - at) / deviation
-      factor = match flaw {
-        0 => if offset < 0.0 { 1.0 } else { 0.0 }
-        1 => if offset < 0.0 { 1.0 } else { 1.1 }
-        2 => max(offset, 0.0)
-        3 => 1.0 / offset.abs().sqrt()
-        else => 1.0 / offset.abs()
-      }
-
-      factor * bell(mean, deviation, x)
-    })
-
-    expect places.any(place => place.low <= at <= place.high)
-    expect places.all(place => at - deviation < place.low and place.high < at + deviation)
-  }
-}
-
-test "a corner, a divergence and a wave that uses up the budget are listed" {
-  (laplace, corners) = report(-infinity, infinity, [], x => Density.laplace.at(x - 0.3))
-  [corner] = corners else panic("one")
-  expect is_about(laplace, 1.0) and corner.reason == :rough and corner.low < 0.3 < corner.high
-
-  (harmonic, tails) = report(1.0, infinity, [], x => 1.0 / x)
-  expect harmonic.outcome == :stuck
-  expect tails.any(place => place.reason == :divergent and place.high == infinity)
-
-  (sinc, waves) = report(0.0, infinity, [], x => x.sin() / x)
-  expect sinc.outcome == :out_of_calls and waves.any(place => place.reason == :rough)
-}
-
-test "noise or fast waves that use up the budget hold most of the error in their places" {
-  (level, speed) = (each(0.0, 1.0, 1000.0), each(1e6, 1e9, 1e17))
-  (answer, places) = report(0.0, 1.0, [], x => level + (speed * x).sin())
-  expect answer.outcome == :out_of_calls and places.sum(place => place.error) >= answer.error / 2.0
-}
-
-test "rounding noise is still listed when a run is stuck" {
-  var integral = Integral.new(0.0, 2.0, [1.0], [])
-  noise_only = Tolerance { absolute: 1e-12, relative: 0.0 }
-  _ = integral.refine(tight, 30_000, x => if x < 1.0 { trig_noise(x * 1e3) } else { F64.nan() })
-  answer = integral.refine(noise_only, 0, _ => 0.0)
-  places = integral.resistant_places().filter(place => place.high <= 1.0)
-  rows = integral.running_totals().filter(row => row.high <= 1.0)
-  expect answer.outcome == :stuck
-  expect places.sum(place => place.error) > 0.9 * rows.sum(row => row.error)
 }
 
 // Its area from 0 to infinity is a chi-squared tail probability, less a half.

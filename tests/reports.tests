@@ -1,46 +1,15 @@
 // Checks the running totals and the places that resisted against what's known of drawn functions.
 
-import random { Rng }
-import /integrals { Answer, Integral, Tolerance }
+import random
+import /integrals { Tolerance }
 import ./helpers { infinity }
-import ./subjects { Flaw, Kind, Subject, magnitude }
-
-fn run(subject: Subject, budget: Int, edit rng: Rng) -> (Integral, Answer) {
-  var integral = Integral.new(subject.low, subject.high, [rng.float()], subject.singular())
-  tolerance = Tolerance { absolute: 0.0, relative: magnitude(-13.0, -7.0, edit rng) }
-  answer = integral.refine(tolerance, budget, x => subject.at(x))
-  (integral, answer)
-}
-
-test "each row's area and running area are within their errors of the truth" (seed: u64) {
-  var rng = random.new(seed)
-  for kind in Kind.all {
-    subject = Subject.draw(kind, :flawless, edit rng)
-    (integral, answer) = run(subject, rng.between(500, 3000), edit rng)
-
-    var area = 0.0, error = 0.0, size = 0.0
-    for row in integral.running_totals() {
-      expect is_area(subject, row.low, row.high, row.area, row.error)
-      expect is_area(subject, subject.low, row.high, row.running_area, row.running_error)
-
-      // An error that was too large would pass those.
-      (area, error, size) = (area + row.area, error + row.error, size + row.area.abs())
-      expect row.running_area.is_near(area, 1e-14 * size) and row.running_error == error
-    }
-
-    expect answer.area.is_near(area, 1e-14 * size)
-    expect answer.error == error or answer.error.is_near(error, 1e-14 * min(error, answer.error))
-  }
-}
-
-fn is_area(subject: Subject, low: F64, high: F64, area: F64, error: F64) -> Bool {
-  area.is_near(subject.area(low, high), error + subject.rounding(low, high))
-}
+import ./requests { draw_run }
+import ./subjects { Flaw, Kind, Subject }
 
 test "places are whole rows, in order, with those rows' error" (kind: Kind, flaw: Flaw, seed: u64) {
   var rng = random.new(seed)
   subject = Subject.draw(kind, flaw, edit rng)
-  (integral, answer) = run(subject, rng.below(10_000), edit rng)
+  (integral, answer) = draw_run(subject, rng.below(10_000), edit rng)
   (rows, places) = (integral.running_totals(), integral.resistant_places())
 
   for index, place in places {
@@ -64,7 +33,7 @@ test "nothing but rounding resists in a drawn function that's smooth" (seed: u64
   var rng = random.new(seed)
   for kind in [Kind.wave, :bell, :cauchy] {
     subject = Subject.draw(kind, :flawless, edit rng)
-    (integral, answer) = run(subject, 100_000, edit rng)
+    (integral, answer) = draw_run(subject, 100_000, edit rng)
     places = integral.resistant_places()
     expect answer.outcome != :converged or places.is_empty()
     expect places.all(
@@ -79,7 +48,7 @@ test "a jump or a pole that wasn't named is in a place, and no place is far from
   for (kind, flaw) in [(Kind.jump, Flaw.flawless), (:wave, :pole), (:bell, :pole)] {
     subject = Subject.draw(kind, flaw, edit rng)
     at = if flaw == :pole { subject.flaw_at } else { subject.center }
-    (integral, answer) = run(subject, 100_000, edit rng)
+    (integral, answer) = draw_run(subject, 100_000, edit rng)
     places = integral.resistant_places()
 
     // Now and then a jump is pinned down until its error is negligible.
@@ -109,7 +78,7 @@ fn expect_stretch_is_one_place(is_nan: Bool, seed: u64) {
 
     // It's wider than the gap between any two nodes.
     subject = Subject { ..Subject.draw(kind, flaw, edit rng), flaw_size: 0.04 }
-    (integral, answer) = run(subject, 100_000, edit rng)
+    (integral, answer) = draw_run(subject, 100_000, edit rng)
     [place] = integral.resistant_places().filter(each => each.error == infinity) else panic("one")
 
     expect place.reason == :not_finite

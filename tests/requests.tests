@@ -1,7 +1,7 @@
 // Parts and quantiles of drawn functions, among other runs on the same integral.
 
 import random { Rng }
-import /integrals { Integral, Outcome, QuantileWithHeight, Side, Tolerance }
+import /integrals { Answer, Integral, Outcome, QuantileWithHeight, Side, Tolerance }
 import ./helpers { infinity, plenty, usual }
 import ./subjects { Flaw, Kind, Subject, magnitude }
 
@@ -69,6 +69,14 @@ pub fn draw_history(kind: Kind, flaw: Flaw, edit rng: Rng) -> (Subject, Integral
   }
 
   (subject, integral)
+}
+
+// Returns an integral with a drawn corner, and its answer at a drawn tolerance.
+pub fn draw_run(subject: Subject, budget: Int, edit rng: Rng) -> (Integral, Answer) {
+  var integral = Integral.new(subject.low, subject.high, [rng.float()], subject.singular())
+  tolerance = Tolerance { absolute: 0.0, relative: magnitude(-13.0, -7.0, edit rng) }
+  answer = integral.refine(tolerance, budget, x => subject.at(x))
+  (integral, answer)
 }
 
 test "a whole that met a tolerance meets it again, whatever is asked in between" (
