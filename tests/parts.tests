@@ -143,47 +143,6 @@ test "a pole in a narrow part takes few more calls than it does on its own" {
   expect answer.outcome == :stuck and answer.error == infinity and answer.calls < 4 * expected.calls
 }
 
-test "a pole in a narrow part is listed, though its piece of the whole was never split" {
-  at = 3.1e-100
-  var integral = Integral.new(0.0, 1.0, [], [])
-  answer = integral.part(1e-100, 5e-100, usual, plenty, x => 1.0 + 1e-100 / (x - at).abs())
-  expect answer.outcome == :stuck
-    and answer.error == infinity
-    and integral.running_totals().size == 1
-  expect integral.resistant_places()
-    .any(place => place.low < at < place.high and place.error == infinity)
-}
-
-test "a jump is pinned down in the places after a part" {
-  var integral = Integral.new(0.0, 1.0, [], [])
-  answer = integral.part(
-    0.299999,
-    0.300002,
-    Tolerance { ..usual, relative: 1e-6 },
-    plenty,
-    x => if x < 0.3 { 1.0 } else { 1.1 },
-  )
-  expect finds_rounded(answer, (0.3 - 0.299999) + 1.1 * (0.300002 - 0.3))
-
-  [jump] = integral.resistant_places() else panic("one")
-  expect 0.3 - 1e-10 < jump.low < 0.3 < jump.high < 0.3 + 1e-10
-}
-
-test "a part and a quantile each count as the latest run for the places" {
-  var integral = Integral.new(0.0, 1.0, [], [])
-  exact = Tolerance { absolute: 0.0, relative: 0.0 }
-  is_part = each(true, false)
-  for (tolerance, budget) in [(usual, plenty), (exact, 0), (usual, 0)] {
-    if is_part {
-      _ = integral.part(0.0, 0.7, tolerance, budget, x => x.pow(-0.9))
-    } else {
-      _ = integral.quantile(0.5, :below, tolerance, budget, x => x.pow(-0.9))
-    }
-
-    expect integral.resistant_places().is_empty() == (tolerance == usual)
-  }
-}
-
 test "a flaw doesn't stop a part that only has a few doubles of the piece that it's in" {
   start = 0.5 - F64(each(2..12)) * F64.epsilon() / 4.0
   var integral = Integral.new(0.0, 1.0, [], [])

@@ -3,8 +3,11 @@
 import random
 import /integrals { Answer, Integral, Outcome, Place, Tolerance }
 import ./functions { Density, bell, chi_squared, lomax, normal, trig_noise }
-import ./helpers { finds, infinity, is_about, plenty, six_digits, tight, two_places, usual }
-import ./subjects { magnitude }
+import ./helpers {
+  finds, finds_rounded, infinity, is_about, plenty, six_digits, tight, two_places, usual,
+}
+import ./requests { ask, draw_history, draw_request, draw_run }
+import ./subjects { Flaw, Kind, Subject, magnitude }
 
 fn places_of(low: F64, high: F64, f: fn(F64) -> F64) -> List<Place> {
   var integral = Integral.new(low, high, [], [])
@@ -251,4 +254,168 @@ test "rounding noise is still listed when a run is stuck" {
   rows = integral.running_totals().filter(row => row.high <= 1.0)
   expect answer.outcome == :stuck
   expect places.sum(place => place.error) > 0.9 * rows.sum(row => row.error)
+}
+
+test "places are whole rows, in order, with those rows' error" (kind: Kind, flaw: Flaw, seed: u64) {
+  var rng = random.new(seed)
+  subject = Subject.draw(kind, flaw, edit rng)
+  (integral, answer) = draw_run(subject, rng.below(10_000), edit rng)
+  (rows, places) = (integral.running_totals(), integral.resistant_places())
+
+  for index, place in places {
+    inside = rows.filter(row => place.low <= row.low and row.high <= place.high)
+    expect inside.first()?.low == place.low and inside.last()?.high == place.high
+    expect place.error == inside.sum(row => row.error) and place.error > 0.0
+    if places.get(index + 1) is some(next) {
+      expect place.high < next.low or (place.high == next.low and place.reason != next.reason)
+    }
+  }
+
+  // Whatever leaves the area unknown for good is named.
+  for row in rows {
+    if answer.outcome == :stuck and row.error == infinity {
+      expect places.any(place => place.low <= row.low and row.high <= place.high)
+    }
+  }
+}
+
+test "nothing but rounding resists in a drawn function that's smooth" (seed: u64) {
+  var rng = random.new(seed)
+  for kind in [Kind.wave, :bell, :cauchy] {
+    subject = Subject.draw(kind, :flawless, edit rng)
+    (integral, answer) = draw_run(subject, 100_000, edit rng)
+    places = integral.resistant_places()
+    expect answer.outcome != :converged or places.is_empty()
+    expect places.all(
+      place => place.reason == :resolution
+        and place.error < 100.0 * F64.epsilon() * subject.height.abs()
+    )
+  }
+}
+
+test "a jump or a pole that wasn't named is in a place, and no place is far from it" (seed: u64) {
+  var rng = random.new(seed)
+  for (kind, flaw) in [(Kind.jump, Flaw.flawless), (:wave, :pole), (:bell, :pole)] {
+    subject = Subject.draw(kind, flaw, edit rng)
+    at = if flaw == :pole { subject.flaw_at } else { subject.center }
+    (integral, answer) = draw_run(subject, 100_000, edit rng)
+    places = integral.resistant_places()
+
+    // Now and then a jump is pinned down until its error is negligible.
+    row = integral.running_totals().first_where(each => at <= each.high) else panic("it's in range")
+    is_negligible = row.error <= 100.0 * F64.epsilon() * answer.area.abs()
+    expect places.any(place => place.low <= at <= place.high) == not is_negligible
+    expect places.all(place => at - 1e-2 < place.low and place.high < at + 1e-2)
+    expect (answer.error == infinity) == (flaw == :pole)
+  }
+}
+
+test "a stretch that isn't finite is one place, with the stretch's own ends" (
+  is_nan: Bool,
+  seed: u64,
+) {
+  expect_stretch_is_one_place(is_nan, seed)
+}
+
+test "so it is when a fast wave's noise uses up the budget" {
+  expect_stretch_is_one_place(false, 13822153582992365537)
+}
+
+fn expect_stretch_is_one_place(is_nan: Bool, seed: u64) {
+  var rng = random.new(seed)
+  for kind in [Kind.wave, :kink, :logarithm] {
+    flaw: Flaw = if is_nan { :nan_stretch } else { :infinite_stretch }
+
+    // It's wider than the gap between any two nodes.
+    subject = Subject { ..Subject.draw(kind, flaw, edit rng), flaw_size: 0.04 }
+    (integral, answer) = draw_run(subject, 100_000, edit rng)
+    [place] = integral.resistant_places().filter(each => each.error == infinity) else panic("one")
+
+    expect place.reason == :not_finite
+
+    // A fast wave's rounded phase is noise, which the finest tolerances spend any budget on.
+    if kind == :wave and answer.outcome == :out_of_calls {
+      var relaxed = copy integral
+      loosest = Tolerance { absolute: 0.0, relative: 1e-7 }
+      expect relaxed.refine(loosest, 0, x => subject.at(x)).outcome == :stuck
+    } else {
+      expect answer.outcome == :stuck
+    }
+
+    // The outer 0.22% of the piece on either side is only probed, and ignores such values.
+    rows = integral.running_totals()
+    (low, high) = (subject.flaw_at - subject.flaw_size, subject.flaw_at + subject.flaw_size)
+    left = rows.first_where(row => row.high == place.low) else panic("a row is on its left")
+    right = rows.first_where(row => row.low == place.high) else panic("a row is on its right")
+    expect low - 1e-11 <= place.low <= low + 0.0022 * (left.high - left.low)
+    expect high - 0.0022 * (right.high - right.low) <= place.high <= high + 1e-11
+  }
+}
+
+test "a pole in a narrow part is listed, though its piece of the whole was never split" {
+  at = 3.1e-100
+  var integral = Integral.new(0.0, 1.0, [], [])
+  answer = integral.part(1e-100, 5e-100, usual, plenty, x => 1.0 + 1e-100 / (x - at).abs())
+  expect answer.outcome == :stuck
+    and answer.error == infinity
+    and integral.running_totals().size == 1
+  expect integral.resistant_places()
+    .any(place => place.low < at < place.high and place.error == infinity)
+}
+
+test "a jump is pinned down in the places after a part" {
+  var integral = Integral.new(0.0, 1.0, [], [])
+  answer = integral.part(
+    0.299999,
+    0.300002,
+    Tolerance { ..usual, relative: 1e-6 },
+    plenty,
+    x => if x < 0.3 { 1.0 } else { 1.1 },
+  )
+  expect finds_rounded(answer, (0.3 - 0.299999) + 1.1 * (0.300002 - 0.3))
+
+  [jump] = integral.resistant_places() else panic("one")
+  expect 0.3 - 1e-10 < jump.low < 0.3 < jump.high < 0.3 + 1e-10
+}
+
+test "a part and a quantile each count as the latest run for the places" {
+  var integral = Integral.new(0.0, 1.0, [], [])
+  exact = Tolerance { absolute: 0.0, relative: 0.0 }
+  is_part = each(true, false)
+  for (tolerance, budget) in [(usual, plenty), (exact, 0), (usual, 0)] {
+    if is_part {
+      _ = integral.part(0.0, 0.7, tolerance, budget, x => x.pow(-0.9))
+    } else {
+      _ = integral.quantile(0.5, :below, tolerance, budget, x => x.pow(-0.9))
+    }
+
+    expect integral.resistant_places().is_empty() == (tolerance == usual)
+  }
+}
+
+test "after stuck, the infinite errors that a run was about are listed" (
+  kind: Kind,
+  flaw: Flaw,
+  seed: u64,
+) {
+  var rng = random.new(seed)
+  (subject, earlier) = draw_history(kind, flaw, edit rng)
+  request = draw_request(subject, edit rng)
+  var integral = earlier
+  reply = ask(edit integral, request, usual, 10_000, x => subject.at(x))
+  if reply.outcome != :stuck { return }
+
+  places = integral.resistant_places()
+  for index in 1..places.size { expect places[index - 1].high <= places[index].low }
+
+  (low, high) = if request is :between(from, to) { (from, to) } else { (-infinity, infinity) }
+  for row in integral.running_totals() {
+    if row.error == infinity and low <= row.low and row.high <= high {
+      expect places.any(place => place.low <= row.low and row.high <= place.high)
+    }
+  }
+
+  if request is :between(_, _) and reply.numbers[1] == infinity {
+    expect places.any(place => place.low < high and low < place.high and place.error == infinity)
+  }
 }

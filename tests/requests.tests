@@ -159,33 +159,6 @@ test "a height is the function's own value, after the calls of a plain quantile"
 
 fn is_same(a: F64, b: F64) -> Bool { a == b or (a.is_nan() and b.is_nan()) }
 
-test "after stuck, the infinite errors that a run was about are listed" (
-  kind: Kind,
-  flaw: Flaw,
-  seed: u64,
-) {
-  var rng = random.new(seed)
-  (subject, earlier) = draw_history(kind, flaw, edit rng)
-  request = draw_request(subject, edit rng)
-  var integral = earlier
-  reply = ask(edit integral, request, usual, 10_000, x => subject.at(x))
-  if reply.outcome != :stuck { return }
-
-  places = integral.resistant_places()
-  for index in 1..places.size { expect places[index - 1].high <= places[index].low }
-
-  (low, high) = if request is :between(from, to) { (from, to) } else { (-infinity, infinity) }
-  for row in integral.running_totals() {
-    if row.error == infinity and low <= row.low and row.high <= high {
-      expect places.any(place => place.low <= row.low and row.high <= place.high)
-    }
-  }
-
-  if request is :between(_, _) and reply.numbers[1] == infinity {
-    expect places.any(place => place.low < high and low < place.high and place.error == infinity)
-  }
-}
-
 // What's wrong with the function up to the very end of a part, on its outside.
 type Trouble = not_a_number | vast | pole | noise | fast_wave | narrow_peaks
 
