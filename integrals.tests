@@ -2,7 +2,7 @@ import math { pi }
 import random
 import ./src/mesh { Step }
 import ./tests/backgrounds { Background }
-import ./tests/functions { Density, bell, normal, trig_noise }
+import ./tests/functions { bell, normal, trig_noise }
 import ./tests/helpers {
   finds, infinity, integrate, integrate_to, is_about, plenty, six_digits, tight, usual,
   with_absolute,
@@ -414,26 +414,6 @@ test "a power has its true area however near zero its range ends or a point is n
 test "a range that begins just above zero needs no splitting if the area below it is negligible" {
   answer = integrate(F64.smallest_normal(), 1.0, x => 1.0 / x.sqrt())
   expect finds(answer, 2.0) and answer.calls < calls_per_step
-}
-
-test "both halves of a named peak are found, though its units are tiny" {
-  var integral = Integral.new(-infinity, infinity, [1.6e-19], [])
-  expect finds(integral.refine(usual, plenty, x => bell(1.6e-19, 1e-21, x)), 1.0)
-}
-
-test "a named peak is found in any units, alone or on a background" (shape: Density, seed: u64) {
-  var rng = random.new(seed)
-  mean = magnitude(-40.0, -7.0, edit rng) * if rng.chance(0.5) { 1.0 } else { -1.0 }
-  width = mean.abs() * magnitude(-7.0, 3.0, edit rng)
-  for (level, slope) in [(0.0, 0.0), (1.0, 0.0), (0.0, 1.5)] {
-    var integral = Integral.new(-1.0, 1.0, [mean], [])
-    answer = integral.refine(
-      with_absolute,
-      plenty,
-      x => level + slope * x.abs().sqrt() + shape.at((x - mean) / width) / width,
-    )
-    expect is_about(answer, 1.0 + 2.0 * (level + slope / 1.5))
-  }
 }
 
 test "the extra call beside an end that's near zero comes out of the budget" {

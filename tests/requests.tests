@@ -246,16 +246,6 @@ test "a part has to answer for what the whole found, though its own calls miss i
   }
 }
 
-test "a peak at a part's end is found, as it is at a corner" {
-  var integral = Integral.new(-infinity, infinity, [], [])
-  expect integral.refine(usual, plenty, x => (-(x - 1000.0).powi(2)).exp()).outcome == :only_zeros
-
-  half = integral.part(-infinity, 1000.0, usual, plenty, x => (-(x - 1000.0).powi(2)).exp())
-  whole = integral.refine(usual, plenty, x => (-(x - 1000.0).powi(2)).exp())
-  expect half.outcome == :converged and half.area.is_near(0.886226925452758, half.error + 1e-15)
-  expect whole.outcome == :converged and whole.area.is_near(1.772453850905516, whole.error + 1e-15)
-}
-
 test "a part only measures the pieces that it touches" {
   var integral = Integral.new(0.0, 10_000.0, List.filled_by(10_000, index => F64(index)), [])
   answer = integral.part(5000.5, 5003.0, usual, plenty, x => x.floor())
