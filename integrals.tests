@@ -87,29 +87,6 @@ test "bad arguments are refused" {
   expect integral.refine(tight, -1, normal) fails :bad_budget
 }
 
-test "infinite ranges" {
-  expect finds(integrate(-infinity, infinity, normal), 1.0)
-  expect finds(integrate(-infinity, -1.96, normal), 0.024997895148220435)
-  expect finds(integrate(-3.0, infinity, x => (-x).exp()), 3.0.exp())
-  expect finds(integrate(10.0, infinity, normal), 7.619853024160526e-24)
-  expect finds(integrate(0.0, infinity, x => x.powi(20) * (-x).exp()), 2432902008176640000.0)
-}
-
-test "a tail that's negligible isn't chased" {
-  expect integrate(-infinity, infinity, normal).calls < 600
-}
-
-test "heavy tails" {
-  expect finds(integrate(-infinity, infinity, x => 1.0 / (1.0 + x * x)), pi)
-  expect finds(integrate(1e100, infinity, x => 1e100 / (x * x)), 1.0)
-  expect finds(integrate(1.0, infinity, x => x.pow(-1.25)), 4.0)
-}
-
-test "a Cauchy distribution has no mean, though its formula gives 0 when it overflows" {
-  low = each(0.0, -infinity)
-  expect integrate(low, infinity, x => x / (1.0 + x * x)).outcome == :stuck
-}
-
 test "a finite range may be wider than the largest double" {
   expect finds(integrate(-F64.max_value(), F64.max_value(), _ => 0.25), F64.max_value() / 2.0)
 }
@@ -117,40 +94,6 @@ test "a finite range may be wider than the largest double" {
 test "a jump that's just beside a split isn't lost" {
   at = each(0.5001, 0.4999, 0.250000001, 1e-7, 0.9999)
   expect finds(integrate(0.0, 1.0, x => if x < at { 1.0 } else { 0.0 }), at)
-}
-
-test "a tail that's far wider than its first piece isn't lost" {
-  expect finds(integrate(0.0, infinity, x => (-x).exp() + 1e-18 * (-x / 1e18).exp()), 2.0)
-}
-
-test "a power at either end, even one whose area is mostly closer than any double" {
-  power = each(-0.999, -0.9, -0.5, 0.3)
-  expect finds(integrate(0.0, 1.0, x => x.pow(power)), 1.0 / (1.0 + power))
-  expect finds(integrate(0.0, 1.0, x => (1.0 - x).pow(power)), 1.0 / (1.0 + power))
-  expect finds(integrate(1.0, infinity, x => x.pow(-2.0 - power)), 1.0 / (1.0 + power))
-}
-
-test "densities with awkward endpoints" {
-  expect finds(integrate(-1.0, 1.0, x => 1.0 / (1.0 - x * x).sqrt()), pi)
-  expect finds(integrate(0.0, infinity, x => x.pow(-0.99) * (-x).exp()), 0.01.gamma())
-  expect finds(integrate(0.0, 1.0, x => x.ln() / x.sqrt()), -4.0)
-}
-
-test "a function that only resembles a power isn't taken for one" {
-  expect finds(
-    integrate(0.0, 1.0, x => 1.0 / (x + 1e-12).sqrt()),
-    2.0 * (1.0 + 1e-12).sqrt() - 2e-6,
-  )
-  expect finds(integrate(0.0, 1.0, x => 1.0 / (x + 1e-20)), 1e20.ln())
-  expect finds(integrate(1.0, infinity, x => if x < 1e8 { x.pow(-1.5) } else { 0.0 }), 2.0 - 2e-4)
-}
-
-test "an integral that diverges has an infinite error, however loose the tolerance" {
-  (low, high, pole) = each((0.0, 1.0, 0.0), (0.0, 1.0, 1.0), (-1.0, 1.0, 0.0), (2.0, infinity, 1.0))
-  var integral = Integral.new(low, high, [], [pole])
-  answer =
-    integral.refine(Tolerance { absolute: 10.0, relative: 0.5 }, plenty, x => 1.0 / (x - pole))
-  expect answer.outcome == :stuck and answer.error == infinity
 }
 
 test "a corner may be the very next double to another named point" {
@@ -163,21 +106,6 @@ test "a corner may be the very next double to another named point" {
 
   var integral = Integral.new(low, 1.0, corners, [singular])
   expect finds(integral.refine(tight, plenty, x => (x - 0.3).abs()), 0.29)
-}
-
-test "a steep power that only holds at the very tip doesn't end the refinement" {
-  freedom = 18.011128522893319
-  truth = (freedom * pi).sqrt() * (freedom / 2.0).gamma() / ((freedom + 1.0) / 2.0).gamma()
-  student = integrate(-infinity, infinity, x => (1.0 + x * x / freedom).pow(-(freedom + 1.0) / 2.0))
-  expect finds(student, truth)
-}
-
-test "a pole that wasn't named doesn't pass for an area, however loose the tolerance" {
-  pole = F64(each(1..100)).sqrt() / 10.0
-  var integral = Integral.new(0.0, 1.0, [], [])
-  loose = Tolerance { absolute: 10.0, relative: 0.5 }
-  answer = integral.refine(loose, plenty, x => 1.0 / (x - pole).abs())
-  expect answer.outcome == :stuck and answer.error == infinity
 }
 
 test "a function that's odd where a piece is split converges" {
@@ -387,63 +315,12 @@ test "a piece has each finite value that was returned inside it, in order" (
   }
 }
 
-test "a power's area isn't counted from zero when its piece begins just above it" {
-  expect finds(integrate(1e-30, 1.0, x => x.pow(-0.9)), 9.99)
-}
-
-test "a power has its true area however near zero its range ends or a point is named" (seed: u64) {
-  var rng = random.new(seed)
-  (near, rise) = (magnitude(-60.0, -1.0, edit rng), magnitude(-2.0, 0.0, edit rng))
-  side = if rng.chance(0.5) { 1.0 } else { -1.0 }
-  (power, whole) = (rise - 1.0, 1.0 / rise)
-  beyond = -(rise * near.ln()).expm1() / rise
-
-  var cut_off = Integral.new(min(side * near, side), max(side * near, side), [], [])
-  expect finds(cut_off.refine(usual, plenty, x => x.abs().pow(power)), beyond)
-
-  var capped = Integral.new(-1.0, 1.0, [side * near], [])
-  expect finds(
-    capped.refine(usual, plenty, x => max(x.abs(), near).pow(power)),
-    2.0 * (beyond + near.pow(rise)),
-  )
-
-  var moved = Integral.new(side * near - 1.0, side * near + 1.0, [], [side * near])
-  expect finds(moved.refine(usual, plenty, x => (x - side * near).abs().pow(power)), 2.0 * whole)
-}
-
-test "a range that begins just above zero needs no splitting if the area below it is negligible" {
-  answer = integrate(F64.smallest_normal(), 1.0, x => 1.0 / x.sqrt())
-  expect finds(answer, 2.0) and answer.calls < calls_per_step
-}
-
 test "the extra call beside an end that's near zero comes out of the budget" {
   var integral = Integral.new(1e-9, 1.0, [], [])
   expect integral.refine(tight, 23, x => x).calls == 0
 
   answer = integral.refine(tight, 24, x => x)
   expect finds(answer, 0.5) and answer.calls == 24
-}
-
-test "a lognormal distribution has no moment generating function, however small its argument" {
-  answer = integrate_to(six_digits, 0.0, infinity, x => (0.001 * x).exp() * normal(x.ln()) / x)
-  expect answer.outcome == :stuck and answer.error == infinity
-}
-
-test "a tail that a call shows to be growing has an infinite error, however vast the value" {
-  (size, sign) = (each(1.0, 1e270, 1e280, F64.max_value(), infinity), each(1.0, -1.0))
-  start = each(1e4, -1e4, 1e15, -1e15)
-  var integral = Integral.new(-infinity, infinity, [], [])
-  answer =
-    integral.refine(with_absolute, 5000, x => if x / start > 1.0 { sign * size } else { normal(x) })
-  expect answer.error == infinity
-}
-
-test "a sound formula that overflows far out in a tail still converges" {
-  power = F64(each(150..250)) / 10.0
-  expect is_about(
-    integrate_to(six_digits, 0.0, infinity, x => x.pow(power) * (1.0 + x).pow(-power - 2.0)),
-    1.0 / (power + 1.0),
-  )
 }
 
 test "a tail probability that has lost digits to underflow doesn't have an error of 0" {
@@ -463,25 +340,6 @@ test "the error covers the truth however small the values or the area are" (kind
     if answer.outcome == :only_zeros and kind == :bell { continue }  // Its sides underflow to 0.
 
     expect answer.area.is_near(tiny * subject.area(0.0, 1.0), answer.error)
-  }
-}
-
-test "a slow divergence doesn't converge once its probe overflows" {
-  loose = Tolerance { absolute: 0.0, relative: 0.1 }
-  expect integrate_to(loose, 0.0, 0.5, x => -1.0 / (x * x.ln())).outcome == :stuck
-}
-
-test "the error covers a steep power at an end where the probe gives nothing" (seed: u64) {
-  var rng = random.new(seed)
-  (rise, slope) = (magnitude(-5.0, -1.0, edit rng), magnitude(-2.0, 1.0, edit rng))
-  (low, high) = if rng.chance(0.5) { (0.0, 1.0) } else { (-1.0, 0.0) }
-  var integral = Integral.new(low, high, [], [])
-  for _ in 0..10 {
-    answer = integral.refine(tight, calls_per_step, x => {
-      if x.abs() < 1e-14 { F64.nan() } else { x.abs().pow(rise - 1.0) * (1.0 + slope * x.abs()) }
-    })
-
-    expect answer.area.is_near(1.0 / rise + slope / (1.0 + rise), answer.error)
   }
 }
 

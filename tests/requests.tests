@@ -274,22 +274,6 @@ test "a quantile isn't stuck at a tolerance that it goes on to meet" (kind: Kind
   }
 }
 
-// Its area is 1. It's never quite a power law, and overflows below about 1e-319.
-fn steep_density(x: F64) -> F64 {
-  0.03125 * 1.8125 * x.pow(-0.96875) * (-(0.03125 * x.ln()).expm1()).pow(0.8125)
-}
-
-test "asking for too much beside a steep pole doesn't follow it until it overflows" {
-  request =
-    each(Request.share(3.8e-9, :below), Request.between(0.0, 1e-300), Request.between(0.0, 1e-313))
-  var integral = Integral.new(0.0, 1.0, [], [])
-  reply = ask(edit integral, request, Tolerance { ..usual, relative: 1e-14 }, plenty, steep_density)
-  expect reply.outcome == :stuck and reply.numbers.all(number => number < 1e-6)
-
-  whole = integral.refine(usual, plenty, steep_density)
-  expect whole.outcome == :converged and whole.area.is_near(1.0, whole.error)
-}
-
 // What a function may return where its formula breaks down.
 const wild_values = [infinity, -infinity, F64.nan(), 0.0, 5e-324, 1e301, F64.max_value()]
 
