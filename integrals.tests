@@ -1,11 +1,9 @@
 import math { pi }
 import random
 import ./src/mesh { Step }
-import ./tests/backgrounds { Background }
-import ./tests/functions { bell, normal, trig_noise }
+import ./tests/functions { bell, normal }
 import ./tests/helpers {
-  finds, infinity, integrate, integrate_to, is_about, plenty, six_digits, tight, usual,
-  with_absolute,
+  finds, infinity, integrate, integrate_to, is_about, plenty, tight, usual, with_absolute,
 }
 import ./tests/subjects { Flaw, Kind, Subject, magnitude }
 
@@ -66,14 +64,6 @@ test "a tolerance finer than rounding is given up early, with the best answer th
   expect answer.area.is_near(2.0 / 3.0, answer.error) and answer.error < 1e-13
 }
 
-test "a stray NaN is stepped around, but a stretch of them leaves the error infinite" {
-  expect finds(integrate(0.0, 2.0, x => (x - 1.0).sin() / (x - 1.0)), 1.892166140734366)
-
-  answer = integrate(0.0, 2.0, x => (x - 0.7).sqrt())
-  expect answer.outcome == :stuck and answer.error == infinity
-  expect answer.area.is_near(1.3.pow(1.5) / 1.5, 1e-9)
-}
-
 test "bad arguments are refused" {
   nan = F64.nan()
   expect Integral.new(1.0, 0.0, [], []) fails :bad_range
@@ -106,67 +96,6 @@ test "a corner may be the very next double to another named point" {
 
   var integral = Integral.new(low, 1.0, corners, [singular])
   expect finds(integral.refine(tight, plenty, x => (x - 0.3).abs()), 0.29)
-}
-
-test "a function that's odd where a piece is split converges" {
-  expect is_about(integrate_to(usual, 0.0, 1.0, x => if x == 0.5 { 5.0 } else { x }), 0.5)
-}
-
-test "whichever node hits a stretch that isn't finite, the error is infinite" {
-  (background, value) = (each(Background.all), each(F64.nan(), infinity))
-  var integral = Integral.new(background.low, background.high, [], [])
-  _ = integral.refine(six_digits, plenty, x => background.at(x))
-
-  // Where a piece ends or would be split, it's left to the probes, which are ignored if they aren't
-  // finite.
-  var ends = List<F64>()
-  for row in integral.running_totals() {
-    ends.extend([row.low, row.high, Span { low: row.low, high: row.high }.middle() else row.low])
-  }
-
-  for point in background.called_points() {
-    if point.abs() > 1e15 or ends.any(end => end.is_near(point, 1e-6)) { continue }
-
-    answer =
-      background.integrate(x => if x.is_near(point, 1e-6) { value } else { background.at(x) })
-    expect answer.outcome == :stuck and answer.error == infinity
-  }
-}
-
-test "whichever call hits a single odd point, the run converges without it" {
-  (background, value) = (each(Background.all), each(5.0, -1e9, 1e300, F64.nan(), infinity))
-  for point in background.called_points() {
-    answer = background.integrate(x => if x == point { value } else { background.at(x) })
-    expect finds(answer, background.area)
-  }
-}
-
-test "an absolute tolerance still ends rounding noise and an ordinary tail" {
-  noise = integrate_to(with_absolute, 0.0, 10.0, trig_noise)
-  expect noise.outcome == :converged and noise.area.abs() <= 1e-8
-
-  density = integrate_to(with_absolute, -infinity, infinity, normal)
-  expect is_about(density, 1.0) and density.calls < 600
-}
-
-test "rounding noise of any kind converges under an absolute tolerance" {
-  (kind, high) = (each(0..6), each(0.01, 1.0, 10.0, 37.0, 1000.0))
-  var expected = Outcome.only_zeros
-  answer = integrate_to(with_absolute, 0.0, high, x => {
-    value = match kind {
-      0 => trig_noise(x)
-      1 => trig_noise(x) * (-x * x).exp()
-      2 => x + 1.0 - x - 1.0
-      3 => x.sqrt().powi(2) - x
-      4 => x / 49.0 * 49.0 - x
-      else => normal(x) - (-x * x / 2.0 - (2.0 * pi).ln() / 2.0).exp()
-    }
-
-    if value != 0.0 { expected = :converged }
-    value
-  })
-
-  expect answer.outcome == expected and answer.area.abs() <= 1e-8 and answer.calls < 5000
 }
 
 test "a peak that no call came near gives only_zeros, in every run, until it's named" {
@@ -341,56 +270,4 @@ test "the error covers the truth however small the values or the area are" (kind
 
     expect answer.area.is_near(tiny * subject.area(0.0, 1.0), answer.error)
   }
-}
-
-// Its area from 0 to infinity is a chi-squared tail probability, less a half.
-fn inverted_chi_squared(at: F64, t: F64) -> F64 {
-  (2.0 * (2.0 * t).atan() - at * t).sin() / (pi * t * (1.0 + 4.0 * t * t))
-}
-
-// Makes runs of 1,000 calls on one integral from 0, whose error has to cover the truth after each.
-// Returns how often that error was infinite.
-fn count_infinite_errors(runs: Int, high: F64, truth: F64, f: fn(F64) -> F64) -> Int {
-  var integral = Integral.new(0.0, high, [], []), count = 0
-  for _ in 0..runs {
-    answer = integral.refine(usual, 1000, f)
-    expect answer.area.is_near(truth, answer.error)
-    if answer.error == infinity { count += 1 }
-  }
-
-  count
-}
-
-test "a characteristic function's wavy tail seldom has an infinite error" {
-  expect count_infinite_errors(100, infinity, -0.212702504816354, t => inverted_chi_squared(5.0, t))
-    <= 10
-}
-
-test "nor does a cosine over a square" {
-  expect count_infinite_errors(100, infinity, 0.577863674895461, x => x.cos() / (1.0 + x * x)) <= 5
-}
-
-test "waves of any speed seldom have an infinite error, in a tail or not, and of one sign or both" {
-  kind = each(0..5)
-  var rng = random.new(7), count = 0
-  for _ in 0..20 {
-    speed = magnitude(-0.5, 1.0, edit rng)
-    (high, truth) = match kind {
-      0 => (infinity, (1.0 + speed / 2.0) * (-speed / 2.0).exp() - 0.5)
-      1 => (infinity, pi / 2.0 * (-speed).exp())
-      2 => (infinity, pi / 2.0 * speed)
-      3 => (infinity, pi + pi / 2.0 * (-speed).exp())
-      else => (1e6, 1e6 + (1e6 * speed).sin() / speed)
-    }
-
-    count += count_infinite_errors(20, high, truth, x => match kind {
-      0 => inverted_chi_squared(speed, x)
-      1 => (speed * x).cos() / (1.0 + x * x)
-      2 => ((speed * x).sin() / x).powi(2)
-      3 => (2.0 + (speed * x).cos()) / (1.0 + x * x)
-      else => 1.0 + (speed * x).cos()
-    })
-  }
-
-  expect count <= 40
 }

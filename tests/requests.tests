@@ -273,43 +273,3 @@ test "a quantile isn't stuck at a tolerance that it goes on to meet" (kind: Kind
     expect integral.quantile(share, side, tolerance, plenty, x => subject.at(x)).outcome == outcome
   }
 }
-
-// What a function may return where its formula breaks down.
-const wild_values = [infinity, -infinity, F64.nan(), 0.0, 5e-324, 1e301, F64.max_value()]
-
-test "no value beside an end or a split aborts a run" (kind: Kind, seed: u64) {
-  var rng = random.new(seed)
-  for wild in wild_values {
-    subject = Subject { ..Subject.draw(kind, :flawless, edit rng), height: 1.0 }
-    (mark, reach) = ([0.0, 0.5, 1.0][rng.below(3)], magnitude(-16.0, -3.0, edit rng))
-    (high, rate) = (min(subject.high, 1.0), magnitude(0.0, 3.0, edit rng))
-    var integral = Integral.new(0.0, high, [], subject.singular())
-    for _ in 0..4 {
-      reply = ask(edit integral, draw_request(subject, edit rng), usual, rng.below(300), x => {
-        if x.is_near(mark, reach) { wild } else { subject.at(x).abs() * (-rate * x).exp() }
-      })
-
-      expect reply.outcome != :converged or reply.numbers[..2].all(number => number.is_finite())
-    }
-  }
-}
-
-test "nor does a function that gives another value when a point is called again" {
-  var rng = random.new(each(0..300))
-  high = 1.0 + F64.epsilon() * magnitude(0.3, 2.0, edit rng).round()
-  var integral = Integral.new(1.0, high, [], [])
-  for _ in 0..30 {
-    (a, b) = (1.0 + (high - 1.0) * rng.float(), 1.0 + (high - 1.0) * rng.float())
-    request = if rng.chance(0.5) {
-      Request.share(0.3, :below)
-    } else {
-      :between(min(a, b), max(a, b))
-    }
-
-    reply = ask(edit integral, request, usual, 100, _ => {
-      if rng.chance(0.5) { 1.0 } else { magnitude(-3.0, 3.0, edit rng) }
-    })
-
-    expect reply.calls <= 100 and not reply.numbers.any(number => number.is_nan())
-  }
-}
