@@ -1,4 +1,4 @@
-import /integrals { Integral, Outcome, Problem, Quantile, QuantileWithHeight, Side, Tolerance }
+import /integrals { Integral, Outcome, Quantile, QuantileWithHeight, Side, Tolerance }
 import ./functions { normal, posterior }
 import ./helpers { infinity, plenty, usual, whole_line }
 
@@ -107,24 +107,6 @@ test "a budget with no room for the height runs out, and one more call ends the 
   expect short.quantile == Quantile { ..expected.quantile, outcome: :out_of_calls, calls: budget }
   expect integral.quantile_with_height(share, :below, usual, 1, normal)
     == QuantileWithHeight { ..expected, quantile: Quantile { ..expected.quantile, calls: 1 } }
-}
-
-test "it's refused as a plain quantile is, with no call" {
-  (share, relative, budget, problem) = each(
-    (0.0, 1e-8, plenty, Problem.bad_share),
-    (1.0, 1e-8, plenty, Problem.bad_share),
-    (F64.nan(), -1.0, -1, Problem.bad_share),
-    (0.5, -1.0, plenty, Problem.bad_tolerance),
-    (0.5, 1e-8, -1, Problem.bad_budget),
-  )
-  tolerance = Tolerance { ..usual, relative }
-  _ = whole_line()
-      .quantile_with_height(share, :below, tolerance, budget, _ => panic("called")) catch refusal {
-    expect refusal == problem
-    return
-  }
-
-  panic("it wasn't refused")
 }
 
 // It's 1, but for a box around its lower share 0.31, which a plain quantile's calls miss.

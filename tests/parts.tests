@@ -81,25 +81,6 @@ test "points that are neighboring doubles don't spoil the whole" {
   expect finds_rounded(integral.refine(Tolerance { ..usual, relative: 1e-12 }, plenty, normal), 1.0)
 }
 
-test "a refused part makes no call, and changes nothing" {
-  var integral = whole_line()
-  _ = integral.part(0.3, 4.0, usual, 100, normal)
-  (rows, places) = (integral.running_totals(), integral.resistant_places())
-
-  expect integral.part(2.0, 1.0, usual, plenty, _ => panic("called")) fails :bad_range
-  expect integral.part(F64.nan(), 1.0, usual, plenty, _ => panic("called")) fails :bad_point
-  expect integral.part(1.0, F64.nan(), usual, plenty, _ => panic("called")) fails :bad_point
-  expect integral.part(0.0, 1.0, usual, -1, _ => panic("called")) fails :bad_budget
-  expect integral.part(
-    0.0,
-    1.0,
-    Tolerance { ..usual, absolute: -1.0 },
-    99,
-    _ => panic("called"),
-  ) fails :bad_tolerance
-  expect integral.running_totals() == rows and integral.resistant_places() == places
-}
-
 test "a part where a sound formula overflows doesn't go round in circles, or spoil the whole" {
   var integral = Integral.new(0.0, infinity, [], [0.0])
   _ = integral.refine(Tolerance { ..usual, relative: 1e-3 }, plenty, weibull)

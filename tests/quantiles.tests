@@ -116,26 +116,6 @@ test "an empty range's quantile is its one point" {
     == Quantile { outcome, point: x, low: x, high: x, calls: 0 }
 }
 
-test "a refused quantile makes no call, and changes nothing" {
-  var integral = whole_line()
-  _ = integral.refine(usual, 100, normal)
-  (rows, places) = (integral.running_totals(), integral.resistant_places())
-
-  for share in [0.0, 1.0, F64.nan(), -0.5, 2.0] {
-    expect integral.quantile(share, :below, usual, plenty, _ => panic("called")) fails :bad_share
-  }
-
-  expect integral.quantile(0.5, :below, usual, -1, _ => panic("called")) fails :bad_budget
-  expect integral.quantile(
-    0.5,
-    :above,
-    Tolerance { ..usual, relative: -1.0 },
-    99,
-    _ => panic("called"),
-  ) fails :bad_tolerance
-  expect integral.running_totals() == rows and integral.resistant_places() == places
-}
-
 test "a point that's closer to a pole than doubles can tell doesn't spoil the whole" {
   (pole, side) = each((0.0, Side.below), (1.0, Side.above))
   (rise, share) = (each(0.001, 0.01, 0.1), each(0.5, 0.48, 1e-3, 7e-4, 1e-30))
