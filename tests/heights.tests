@@ -1,6 +1,11 @@
+// The height and the density at a quantile.
+
+import random
 import /integrals { Integral, Outcome, Quantile, QuantileWithHeight, Side, Tolerance }
 import ./functions { normal, posterior }
 import ./helpers { infinity, plenty, usual, whole_line }
+import ./requests { draw_history }
+import ./subjects { Flaw, Kind, magnitude }
 
 fn zero_to(high: F64) -> Integral { Integral.new(0.0, high, [], []) }
 
@@ -194,3 +199,39 @@ test "a later run answers for a height that its own piece's error had covered" {
 fn with_bump(center: F64, x: F64) -> F64 {
   1.0 + (x - 0.8).abs() + if x.is_near(center, 1e-5) { 1e-4 } else { 0.0 }
 }
+
+test "a height is the function's own value, after the calls of a plain quantile" (
+  kind: Kind,
+  flaw: Flaw,
+  seed: u64,
+) {
+  var rng = random.new(seed)
+  (subject, earlier) = draw_history(kind, flaw, edit rng)
+  (share, side) = (0.999 * magnitude(-4.0, 0.0, edit rng), Side.all[rng.below(2)])
+  tolerance = Tolerance { absolute: 0.0, relative: magnitude(-16.0, -2.0, edit rng) }
+
+  var plain = copy earlier, integral = copy earlier, points = List<F64>(), calls = 0
+  expected = plain.quantile(share, side, tolerance, 3000, x => {
+    points.push(x)
+    subject.at(x)
+  })
+
+  points.push(expected.point)
+  found = integral.quantile_with_height(share, side, tolerance, 3000, x => {
+    expect calls >= points.size or points[calls] == x
+    calls += 1
+    subject.at(x)
+  })
+
+  point = found.quantile.point
+  whole = integral.refine(Tolerance { absolute: 0.0, relative: 0.0 }, 0, _ => panic("called"))
+  has_height = found.quantile.outcome is :converged | :stuck
+    and whole.error < infinity
+    and subject.low < point < subject.high
+    and not subject.singular().has(point)
+  height = if has_height { subject.at(point) } else { F64.nan() }
+  expect is_same(found.height, height) and is_same(found.density, height / whole.area)
+  expect found.quantile.calls == calls
+}
+
+fn is_same(a: F64, b: F64) -> Bool { a == b or (a.is_nan() and b.is_nan()) }

@@ -1,7 +1,10 @@
+// A part's area, error and outcome, and what it leaves for later runs.
+
 import random
 import /integrals { Answer, Integral, Tolerance }
 import ./functions { normal }
 import ./helpers { finds_rounded, infinity, plenty, usual, whole_line }
+import ./requests { Request, ask }
 import ./subjects { magnitude }
 
 const normal_parts: [(F64, F64, F64); 4] = [
@@ -221,4 +224,98 @@ test "a pole just outside a part doesn't stop it where the function is 0" {
     integral.part(pole, 20.0, usual, plenty, x => if x < pole { 1.0 / (pole - x) } else { level }),
     level * (20.0 - pole),
   )
+}
+
+// What's wrong with the function up to the very end of a part, on its outside.
+type Trouble = not_a_number | vast | pole | noise | fast_wave | narrow_peaks
+
+fn Trouble.at(self, x: F64, distance: F64) -> F64 {
+  match self {
+    :not_a_number => F64.nan()
+    :vast => 1e200
+    :pole => 1.0 / distance
+    :noise => (1e17 * x).sin()
+    :fast_wave => (1e6 * x).sin()
+    :narrow_peaks => (1e4 * x).sin().powi(200)
+  }
+}
+
+test "a flaw that's just outside a part neither stops it nor uses up its budget" (
+  trouble: Trouble,
+  seed: u64,
+) {
+  var rng = random.new(seed)
+  (end, speed) = (0.05 + 0.9 * rng.float(), magnitude(0.0, 2.0, edit rng))
+  (low, high) = if rng.chance(0.5) { (0.0, end) } else { (end, 1.0) }
+  truth = 2.0 * (high - low) + ((speed * high).sin() - (speed * low).sin()) / speed
+
+  var integral = Integral.new(0.0, 1.0, [], [])
+  for request in [Request.whole, :between(low, high)] {
+    budget = if request != :whole { plenty } else if rng.chance(0.5) { 0 } else { rng.below(5000) }
+    reply = ask(edit integral, request, usual, budget, x => {
+      if low <= x <= high { 2.0 + (speed * x).cos() } else { trouble.at(x, (x - end).abs()) }
+    })
+
+    if request == :whole { continue }
+
+    expect reply.outcome == :converged and reply.calls < 1000
+    expect reply.numbers[0].is_near(truth, reply.numbers[1] + 1e-15)
+  }
+}
+
+// It's 1, but for a box that the whole's first calls miss.
+fn missed_box(height: F64, x: F64) -> F64 {
+  if 0.31 < x < 0.3101 { height } else { 1.0 }
+}
+
+test "what a part finds, the whole, a wider part and a quantile all have to answer for" {
+  height = each(10_001.0, 1.5, F64.nan(), infinity)
+  var integral = Integral.new(0.0, 1.0, [], [])
+  if each(true, false) {
+    expect integral.refine(usual, plenty, x => missed_box(height, x)).calls == 23
+  }
+
+  _ = integral.part(0.3099, 0.3102, usual, each(46, plenty), x => missed_box(height, x))
+
+  extra = (height - 1.0) * (0.3101 - 0.31)
+  last = integral.running_totals().last() else panic("there's a row")
+  expect last.running_error == infinity
+    or last.running_area.is_near(1.0 + extra, last.running_error)
+
+  (request, truth) = each(
+    (Request.whole, 1.0 + extra),
+    (Request.between(0.1, 0.6), 0.5 + extra),
+    (Request.share(0.1, :above), 1.0 - 0.1 * (1.0 + extra)),
+  )
+  reply = ask(
+    edit integral,
+    request,
+    Tolerance { ..usual, relative: 1e-6 },
+    plenty,
+    x => missed_box(height, x),
+  )
+  expect reply.outcome == if height.is_finite() { :converged } else { :stuck }
+  if height.is_finite() { expect reply.numbers[0].is_near(truth, 2e-6 * truth) }
+}
+
+test "a part has to answer for what the whole found, though its own calls miss it" {
+  // The whole's middle node is at 0.5, and a piece that's settled had this bump in its rounding.
+  height = each(1e-30, 1.0)
+  var integral = Integral.new(0.0, 1.0, [0.9], [])
+  for request in [Request.whole, :between(0.1, 0.85)] {
+    reply = ask(edit integral, request, Tolerance { ..usual, relative: 1e-4 }, plenty, x => {
+      if x > 0.9 { 1.0 } else if x.is_near(0.45, 1e-5) { 2.0 * height } else { height }
+    })
+
+    if request != :whole {
+      expect reply.numbers[0].is_near(0.75002 * height, reply.numbers[1])
+    }
+  }
+}
+
+test "a part only measures the pieces that it touches" {
+  var integral = Integral.new(0.0, 10_000.0, List.filled_by(10_000, index => F64(index)), [])
+  answer = integral.part(5000.5, 5003.0, usual, plenty, x => x.floor())
+  expect answer.outcome == :converged and answer.calls == 4 * 23
+  expect answer.area.is_near(2500.0 + 5001.0 + 5002.0, answer.error)
 }

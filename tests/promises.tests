@@ -2,8 +2,10 @@
 // wrong.
 
 import random
-import /integrals { Answer, Integral, Outcome }
-import ./helpers { finds, plenty, within }
+import /integrals { Answer, Integral, Outcome, Tolerance }
+import ./helpers { finds, infinity, plenty, usual, within }
+import ./requests { ask, draw_request }
+import ./subjects { Kind, Subject }
 
 // Its quotient is rounded, so it's noise within some doubles of its pole.
 fn steep(x: F64) -> F64 { (1.0 - x / 0.93).pow(-0.8) }
@@ -129,4 +131,48 @@ test "a sound pole that wasn't named doesn't, though its last piece can't be mea
   }
 
   expect unmeasured > 5
+}
+
+test "a whole that met a tolerance meets it again, whatever is asked in between" (
+  kind: Kind,
+  is_noisy: Bool,
+  seed: u64,
+) {
+  var rng = random.new(seed)
+  drawn = Subject.draw(kind, if is_noisy { :noise } else { :flawless }, edit rng)
+  subject = Subject { ..drawn, height: drawn.height.abs() }
+  var integral = Integral.new(subject.low, subject.high, [], subject.singular())
+
+  // Each is the tightest tolerance that its answer met.
+  var met = List<Tolerance>()
+  for _ in 0..3 {
+    reached =
+      integral.refine(Tolerance { ..usual, relative: 0.0 }, rng.below(2500), x => subject.at(x))
+    if reached.error < infinity {
+      tolerance = Tolerance { absolute: reached.error, relative: 0.0 }
+      expect integral.refine(tolerance, 0, _ => panic("called")).outcome is :converged | :only_zeros
+      met.push(tolerance)
+    }
+
+    exact = Tolerance { ..usual, relative: 1e-16 }
+    _ = ask(
+      edit integral,
+      draw_request(subject, edit rng),
+      exact,
+      rng.below(2000),
+      x => subject.at(x),
+    )
+  }
+
+  for tolerance in met {
+    answer = integral.refine(tolerance, 10_000, x => subject.at(x))
+    expect answer.outcome == :converged
+
+    last = integral.running_totals().last() else panic("there's a row")
+    expect last.running_area.is_near(
+      answer.area,
+      1e-13 * subject.height + 1e-13 * answer.area.abs(),
+    )
+    expect last.running_error.is_near(answer.error, 1e-13 * answer.error)
+  }
 }

@@ -1,7 +1,12 @@
+// A quantile's point, bounds and outcome.
+
 import math { pi }
+import random
 import /integrals { Integral, Outcome, Quantile, Side, Tolerance }
 import ./functions { normal, posterior, unscaled_chi_squared }
 import ./helpers { holds, infinity, plenty, usual, whole_line }
+import ./requests { draw_history }
+import ./subjects { Kind, magnitude }
 
 fn Quantile.finds_rounded(self, truth: F64, share: F64 = 1e-13) -> Bool {
   @outcome == :converged
@@ -144,4 +149,25 @@ test "a formula that's infinite just beside an end has a median, as the first ru
   found = third.quantile_with_height(0.5, :below, usual, plenty, planck)
   expect found.quantile.finds_rounded(5.3952770297, 2e-11)
   expect found.height.is_near(2.7783505, 2.7e-6) and found.density.is_near(0.067561383, 6.7e-8)
+}
+
+test "a quantile isn't stuck at a tolerance that it goes on to meet" (kind: Kind, seed: u64) {
+  var rng = random.new(seed)
+  (subject, earlier) = draw_history(kind, :flawless, edit rng)
+  (share, side) = (0.999 * magnitude(-8.0, 0.0, edit rng), Side.all[rng.below(2)])
+  var integral = earlier, exact = copy integral
+  best =
+    exact.quantile(share, side, Tolerance { ..usual, relative: 0.0 }, 20_000, x => subject.at(x))
+  if best.outcome != :stuck or best.high - best.low == subject.high - subject.low { return }
+
+  // As its bounds were about as close as the errors allow, a tenth of that is out of reach.
+  reach = max(best.point - best.low, best.high - best.point)
+  for (absolute, outcome) in [(reach, Outcome.converged), (reach / 10.0, Outcome.stuck)] {
+    // Splitting around a cusp can raise its error tenfold, so an earlier stage may have done
+    // better.
+    if outcome == :stuck and kind == :unnamed_cusp { continue }
+
+    tolerance = Tolerance { absolute, relative: 0.0 }
+    expect integral.quantile(share, side, tolerance, plenty, x => subject.at(x)).outcome == outcome
+  }
 }
