@@ -1,11 +1,12 @@
 // Stopping and continuing costs nothing, whichever paths a function takes and whatever runs come
 // between.
 
+import math { pi }
 import random
 import /integrals { Answer, Integral, Quantile, Tolerance, calls_per_step }
 import ./functions { bell, normal, posterior, unscaled_chi_squared }
 import ./helpers {
-  finds_rounded, holds, infinity, integrate, integrate_to, is_about, plenty, tight, usual,
+  finds, finds_rounded, holds, infinity, integrate, integrate_to, is_about, plenty, tight, usual,
   whole_line, with_absolute,
 }
 import ./requests { Reply, Request, ask, draw_history, draw_request }
@@ -36,6 +37,30 @@ test "stopping and continuing gives the same answer while a peak is followed" {
       == integrate_to(tolerance, -infinity, infinity, x => bell(mean, 0.4, x))
     expect is_about(answer, 1.0)
     break
+  }
+}
+
+test "so it does while a pole's power law is checked, a call at a time" {
+  var once = Integral.new(0.0, 1.0, [], [0.0]), often = copy once, points = List<F64>()
+  expected = once.refine(usual, plenty, x => {
+    points.push(x)
+    (-x).exp() / x.sqrt()
+  })
+
+  var calls = 0
+  for run, budget in [23, 1, 1, plenty] {
+    answer = often.refine(usual, budget, x => {
+      expect points.get(calls) == x
+      calls += 1
+      (-x).exp() / x.sqrt()
+    })
+
+    expect answer.error.is_finite() == (run >= 2)
+    if budget == plenty {
+      expect Answer { ..answer, calls } == expected and finds(answer, pi.sqrt() * (1.0).erf())
+    } else {
+      expect answer.outcome == :out_of_calls and answer.calls == budget
+    }
   }
 }
 

@@ -21,6 +21,9 @@ pub fn lomax(shape: F64, x: F64) -> F64 {
   if x > 0.0 { shape * (1.0 + x).pow(-1.0 - shape) } else { 0.0 }
 }
 
+// It's infinite just beside 0, where it divides by a difference that's rounded to 0.
+pub fn planck(x: F64) -> F64 { x / ((x / 5.0).exp() - 1.0) }
+
 pub fn trig_noise(x: F64) -> F64 { x.sin().powi(2) + x.cos().powi(2) - 1.0 }
 
 // Densities with their peak near 0 and a width near 1.

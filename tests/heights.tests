@@ -3,7 +3,7 @@
 import random
 import /integrals { Integral, Outcome, Quantile, QuantileWithHeight, Side, Tolerance }
 import ./functions { normal, posterior }
-import ./helpers { infinity, plenty, usual, whole_line }
+import ./helpers { finds, infinity, plenty, usual, whole_line }
 import ./requests { draw_history }
 import ./subjects { Flaw, Kind, magnitude }
 
@@ -65,6 +65,21 @@ test "a height with a singular end, with heavy tails, and at a corner" {
     x => (-(x - 1.0).abs()).exp(),
   )
   expect is_close(laplace.quantile.point, 1.0) and laplace.gives(:converged, 1.0, 0.5)
+}
+
+test "the same point from the other side has the same height, for no call" {
+  var integral = Integral.new(-infinity, 0.0, [], [])
+  lower = integral.quantile_with_height(0.25, :below, usual, plenty, x => 3.0 * x.exp())
+  expect lower.gives(:converged, 0.75, 0.25) and is_close(lower.quantile.point, -1.3862943611)
+  expect lower.quantile.low <= (0.25).ln() <= lower.quantile.high
+
+  upper = integral.quantile_with_height(0.75, :above, usual, plenty, _ => panic("called"))
+  expect upper.quantile.outcome == :converged and upper.quantile.point == lower.quantile.point
+  expect upper.height == lower.height and upper.density == lower.density
+  expect finds(
+    integral.part(-1.0, infinity, usual, plenty, x => 3.0 * x.exp()),
+    -3.0 * (-1.0).expm1(),
+  )
 }
 
 test "a stuck quantile has a height, even beyond a tail's horizon" {

@@ -393,6 +393,21 @@ test "a part and a quantile each count as the latest run for the places" {
   }
 }
 
+test "a negative quantile lists rounding, as a run that's out of calls does" {
+  var integral = Integral.new(0.0, 2.0, [1.0], [])
+  first =
+    integral.quantile(0.5, :below, usual, plenty, x => if x < 1.0 { x.pow(-0.9) } else { -1.0 })
+  [place] = integral.resistant_places() else panic("one")
+  expect first.outcome == :negative and first.calls == 46
+  expect place.low == 0.0 and place.high == 1.0 and place.reason == :resolution
+
+  expect finds(integral.refine(usual, plenty, _ => panic("called")), 9.0)
+  expect integral.resistant_places().is_empty()
+
+  expect integral.quantile(0.5, :below, usual, plenty, _ => panic("called")).outcome == :negative
+  expect integral.resistant_places() == [place]
+}
+
 test "after stuck, the infinite errors that a run was about are listed" (
   kind: Kind,
   flaw: Flaw,

@@ -1,8 +1,10 @@
 // A whole that met a tolerance meets it again, unless a later value shows that its answer was
 // wrong.
 
+import math { pi }
 import random
 import /integrals { Answer, Integral, Outcome, Tolerance }
+import ./functions { planck }
 import ./helpers { finds, infinity, plenty, usual, within }
 import ./requests { ask, draw_request }
 import ./subjects { Kind, Subject }
@@ -64,6 +66,24 @@ test "the answer comes back for no call, with its table and places, and undoes n
   }
 }
 
+test "the earlier table outlasts a refused run, but not a part that makes no call" {
+  var integral = Integral.new(0.0, 0.93, [], [0.93])
+  first = integral.refine(within(1e-3), plenty, steep)
+  (rows, places) = (integral.running_totals(), integral.resistant_places())
+  expect finds(first, 4.65) and integral.refine(within(1e-6), plenty, steep).outcome == :stuck
+
+  later_rows = integral.running_totals()
+  expect later_rows != rows and finds(integral.refine(within(1e-3), plenty, steep), 4.65)
+  expect integral.quantile(2.0, :below, usual, plenty, steep) fails :bad_share
+  expect integral.running_totals() == rows and integral.resistant_places() == places
+
+  expect integral.part(0.1, 0.2, usual, 0, steep).outcome == :out_of_calls
+  expect integral.running_totals() == later_rows
+
+  expect integral.refine(within(1e-3), plenty, steep) == Answer { ..first, calls: 0 }
+  expect integral.running_totals() == rows
+}
+
 test "a looser answer in between doesn't take the place of a tighter one" {
   (earlier, first) = spoiled()
   var integral = earlier
@@ -108,7 +128,26 @@ test "a faint pole that's found later does" {
   }
 }
 
-test "a sound pole that wasn't named doesn't, though its last piece can't be measured" {
+test "so does a stretch of infinity that a part's nodes reach, even just beside an end" {
+  var integral = Integral.new(0.0, 1000.0, [], [])
+  expect finds(integral.refine(usual, plenty, planck), 25.0 * pi * pi / 6.0)
+
+  tip = integral.part(0.0, 1e-14, usual, plenty, planck)
+  whole = integral.refine(usual, plenty, planck)
+  expect tip.outcome == :stuck and tip.error == infinity
+  expect whole.outcome == :stuck and whole.error == infinity
+  expect integral.resistant_places().any(place => place.low == 0.0 and place.reason == :not_finite)
+}
+
+test "the same part does no harm if the formula has no such stretch" {
+  var integral = Integral.new(0.0, 1000.0, [], [])
+  truth = 25.0 * pi * pi / 6.0
+  expect finds(integral.refine(usual, plenty, x => x / (x / 5.0).expm1()), truth)
+  expect finds(integral.part(0.0, 1e-14, usual, plenty, x => x / (x / 5.0).expm1()), 5e-14)
+  expect finds(integral.refine(usual, plenty, _ => panic("called")), truth)
+}
+
+test "a sound pole that wasn't named doesn't take it away, though its last piece can't be measured" {
   var rng = random.new(1), unmeasured = 0
   for _ in 0..200 {
     (pole, power) = (0.1 + 0.8 * rng.float(), -0.5 - 0.25 * rng.float())

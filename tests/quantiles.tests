@@ -3,7 +3,7 @@
 import math { pi }
 import random
 import /integrals { Integral, Outcome, Quantile, Side, Tolerance }
-import ./functions { normal, posterior, unscaled_chi_squared }
+import ./functions { normal, planck, posterior, unscaled_chi_squared }
 import ./helpers { holds, infinity, plenty, usual, whole_line }
 import ./requests { draw_history }
 import ./subjects { Kind, magnitude }
@@ -133,9 +133,7 @@ test "a point that's closer to a pole than doubles can tell doesn't spoil the wh
   expect whole.outcome == :converged and whole.area.is_near(1.0 / rise, whole.error)
 }
 
-// Both of these are infinite just beside 0, where they divide by a difference that's rounded to 0.
-fn planck(x: F64) -> F64 { x / ((x / 5.0).exp() - 1.0) }
-
+// Like `planck`, it's infinite just beside 0.
 fn over_log(z: F64) -> F64 { z / (1.0 + z).ln() * (-z).exp() }
 
 test "a formula that's infinite just beside an end has a median, as the first run" {

@@ -73,3 +73,12 @@ test "a quantile with its height is refused as a plain one is, with no call" {
 
   panic("it wasn't refused")
 }
+
+test "of several bad arguments, a part's ends are refused first, and the budget last" {
+  var integral = Integral.new(0.0, 1.0, [], [])
+  bad = Tolerance { absolute: -1.0, relative: -1.0 }
+  expect integral.part(F64.nan(), 1.0, bad, -1, _ => panic("called")) fails :bad_point
+  expect integral.part(1.0, 0.0, bad, -1, _ => panic("called")) fails :bad_range
+  expect integral.part(0.0, 1.0, bad, -1, _ => panic("called")) fails :bad_tolerance
+  expect integral.refine(bad, -1, _ => panic("called")) fails :bad_tolerance
+}
