@@ -29,7 +29,7 @@ pub fn Edge.new(whole: Mesh, index: Size, stretch: Span) -> Edge {
   span = with_room(stretch, whole.cover.pieces[index].span)
   var own = Mesh.new(span, [], [])
   own.absorb(0, whole.records[index].evidence)
-  own.recall_first()
+  own.assess_first()
   own.open_ledger()
   Edge { index, stretch, own }
 }
@@ -213,6 +213,7 @@ fn has_paid(known: Record, span: Span, stretch: Span, extra: Int) -> Bool {
 // A stretch that needs splitting gets the first two halvings for nothing.
 const head_start = -4 * calls_per_step
 
+// A piece with fewer samples than this is never split just to spread them.
 const crowd = 1000
 
 // Returns whether it's worth splitting the piece just to spread its samples. Each step of an edge

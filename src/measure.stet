@@ -213,7 +213,7 @@ pub fn is_expected(span: Span, sample: Sample, evidence: Evidence) -> Bool {
   if not (low <= size <= high or high <= size <= low) { return false }
 
   // A probe that was missing would change the curve itself.
-  (xs, values) = recall(span, evidence)
+  (xs, values) = reread(span, evidence)
   curve = fit_curve(span, xs, values, evidence) catch _ { return false }
   if Tip.of(span, xs, curve, evidence) is some(tip) and tip.is_against(sample) { return false }
 
@@ -342,19 +342,19 @@ fn check(
 
 // Returns whether the neighbors are at least 100 times as close to the curve as the suspect.
 fn stands_alone(span: Span, suspect: Sample, neighbors: [Sample], evidence: Evidence) -> Bool {
-  curve = recall_curve(span, evidence) else return false
+  curve = refit(span, evidence) else return false
   stake = curve.stakes(span, [suspect])[0]
   curve.stakes(span, neighbors).all(each => each < stake / 100.0)
 }
 
 // Returns the curve that a piece's measurement was made from, if it has one.
-pub fn recall_curve(span: Span, evidence: Evidence) -> Curve? {
-  (xs, values) = recall(span, evidence)
+pub fn refit(span: Span, evidence: Evidence) -> Curve? {
+  (xs, values) = reread(span, evidence)
   fit_curve(span, xs, values, evidence) catch _ { none }
 }
 
 // Returns the points and the values of a piece's own samples, once it's been measured.
-pub fn recall(span: Span, evidence: Evidence) -> (Values, Values) {
+pub fn reread(span: Span, evidence: Evidence) -> (Values, Values) {
   points = sample_points(span) else panic("a piece with evidence has room for it")
 
   var xs: Values = [0.0; rule.sample_count], values = copy xs
@@ -386,7 +386,7 @@ fn sample_points(span: Span) -> [Point; rule.sample_count]? {
     }
 
     point = sample_point(span, index)
-    x = keep_between(point.x, x, last)
+    x = Span { low: x, high: last }.nearest(point.x)  // Rounding can put it on a singular end.
     points[index] = Point { ..point, x }
   }
 
@@ -401,23 +401,18 @@ fn sample_point(span: Span, index: Int) -> Point {
   if rank == 0 { span.probe(end) } else { span.point(end, rule.position(rank - 1)) }
 }
 
-// Rounding can put a sample on an end, which may be a singular point.
-fn keep_between(x: F64, first: F64, last: F64) -> F64 {
-  if x >= last { last } else if x >= first { x } else { first }
-}
-
 // A piece with more samples than this is split before another climb. Among many peaks, each climb
 // finds the sides of others, and they'd pile up in one piece at a cost of the square of the calls.
 // It's high since noise is best climbed in one piece, whose halves wouldn't share their summits.
-const crowd = 4000
+const most_samples_for_a_climb = 4000
 
 // Returns what the evidence says of a piece that's been sampled. It goes by nothing else, so the
-// same curve can be recalled later.
+// same curve can be fitted again later.
 pub fn assess(span: Span, evidence: Evidence) -> Measurement {
   claim if result.doubt is some(doubt) { doubt.is_new(evidence) }
   claim result.finding != :not_measured
 
-  (xs, values) = recall(span, evidence)
+  (xs, values) = reread(span, evidence)
   curve = fit_curve(span, xs, values, evidence) catch finding { return unknown(finding) }
   if Tip.of(span, xs, curve, evidence) is some(tip) and tip.witness() is some(x) {
     return Measurement { ..unknown(:hidden_peak), doubt: :witness(x) }
@@ -449,8 +444,8 @@ pub fn assess(span: Span, evidence: Evidence) -> Measurement {
   law_end = if curve.law is none { none } else { curve.end }
   if peak.find(span, xs, evidence, law_end) is some(climb) {
     // There's no searching out to infinity, but splitting a tail takes its samples further.
-    is_crowded = evidence.samples.size > crowd and span.middle() is not none
-    return if climb.is_bounded() and not is_crowded {
+    is_too_full = evidence.samples.size > most_samples_for_a_climb and span.middle() is not none
+    return if climb.is_bounded() and not is_too_full {
       climbing(climb)
     } else {
       unknown(:hidden_peak)

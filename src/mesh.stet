@@ -4,7 +4,7 @@ import ./cover { Cover }
 import ./evidence { Evidence, Sample, has_one_at }
 import ./ledger { Ledger }
 import ./measure { Calls, Doubt, Measurement }
-import ./promise { Promise, Verdict }
+import ./promise { Promise, Standing }
 import ./record { Record }
 import ./span { Span }
 import ./tally { Sums, Tally }
@@ -73,7 +73,7 @@ pub fn Mesh.promise(edit self, met: Tolerance) {
   promise.make(edit @promises, area, error, @records.size, met)
 }
 
-pub fn Mesh.review_promises(edit self, tolerance: Tolerance) -> Verdict {
+pub fn Mesh.review_promises(edit self, tolerance: Tolerance) -> Standing {
   claim identical(self, Mesh { ..old self, promises: @promises })
   claim result.is_apt(@promises, tolerance)
 
@@ -175,7 +175,7 @@ fn Mesh.measure_first(edit self, index: Size, edit calls: Calls, f: fn(F64) -> F
 }
 
 // Measures the first piece with no call, if it's been handed all of the values that that takes.
-pub fn Mesh.recall_first(edit self) {
+pub fn Mesh.assess_first(edit self) {
   require @records.size > 0
 
   span = @cover.pieces[0].span

@@ -13,7 +13,8 @@ import ./span { Span }
 import ./tally { Tally }
 import ./tolerance { Tolerance }
 
-pub data Piece { span: Span, known: Record }
+// A piece as it was when a promise was made.
+data Snapshot { span: Span, known: Record }
 
 pub type Promise {
   pub readonly area: F64,
@@ -24,7 +25,7 @@ pub type Promise {
   size: Size,
   origins: List<Size> = [],
   // The pieces that have changed since, as they were.
-  earlier: Map<Size, Piece> = Map(),
+  earlier: Map<Size, Snapshot> = Map(),
   // What each of today's pieces says against it, but for those that are yet to be asked.
   objections: Tally = Tally.new(),
   unasked: Set<Size> = Set(),
@@ -57,7 +58,7 @@ fn Promise.answer_for(edit self, met: Tolerance) {
 // Has to be told of each piece that's about to change, or to be split.
 pub fn Promise.note(edit self, index: Size, span: Span, known: Record, is_split: Bool) {
   origin = @origin(index)
-  if not @earlier.has(origin) { @earlier.put(origin, Piece { span, known }) }
+  if not @earlier.has(origin) { @earlier.put(origin, Snapshot { span, known }) }
 
   @unasked.add(index)
   if is_split {
@@ -70,7 +71,8 @@ fn Promise.origin(self, index: Size) -> Size {
   if index < @size { index } else { @origins[index - @size] }
 }
 
-pub type Verdict =
+// Whether an earlier answer can be given again.
+pub type Standing =
   // The promise at this position holds.
   | holds(Size)
   // It may hold, once the piece at the second has been improved.
@@ -78,7 +80,7 @@ pub type Verdict =
   | none_holds
 
 // The promise that it names meets the tolerance.
-pub spec fn Verdict.is_apt(self, promises: [Promise], tolerance: Tolerance) -> Bool {
+pub spec fn Standing.is_apt(self, promises: [Promise], tolerance: Tolerance) -> Bool {
   match self {
     :holds(at) | :waits(at, _) =>
       at < promises.size and tolerance.accepts(promises[at].area, promises[at].error)
@@ -92,7 +94,7 @@ pub fn review(
   tolerance: Tolerance,
   cover: Cover,
   records: [Record],
-) -> Verdict {
+) -> Standing {
   claim result.is_apt(promises, tolerance)
 
   for at in reverse 0..promises.size {
@@ -125,7 +127,7 @@ fn Promise.ask(edit self, cover: Cover, records: [Record]) {
 
 // Returns how far a newer piece inside this one shows its curve's area to be off, and how much more
 // that piece's values may yet show.
-fn Piece.objection(self, span: Span, known: Record) -> (F64, F64) {
+fn Snapshot.objection(self, span: Span, known: Record) -> (F64, F64) {
   curve = @known.curve(@span) else panic("an answer that met a tolerance has a finite error")
   found = known.found
   gap = found.area - curve.area_over(@span, span)
@@ -153,7 +155,7 @@ pub fn Promise.pieces(self, cover: Cover, records: [Record]) -> (Cover, List<Rec
   claim identical(result.0.range, cover.range)
 
   var pieces = List.filled_by(@size, index => @earlier.get(index)
-    else Piece { span: cover.pieces[index].span, known: records[index] })
+    else Snapshot { span: cover.pieces[index].span, known: records[index] })
   pieces.sort_by(piece => piece.span.low)
   (Cover.new(cover.range, pieces.map(piece => piece.span.low)), pieces.map(piece => piece.known))
 }

@@ -22,11 +22,7 @@ pub spec fn Bracket.is_within(self, range: Span) -> Bool {
 
 // Returns the bracket that says nothing.
 pub fn Bracket.across(range: Span) -> Bracket {
-  Bracket { low: range.low, point: nearest_in(range, 0.0), high: range.high }
-}
-
-fn nearest_in(span: Span, x: F64) -> F64 {
-  if x >= span.high { span.high } else if x >= span.low { x } else { span.low }
+  Bracket { low: range.low, point: range.nearest(0.0), high: range.high }
 }
 
 pub fn Bracket.meets(self, tolerance: Tolerance) -> Bool {
@@ -34,7 +30,7 @@ pub fn Bracket.meets(self, tolerance: Tolerance) -> Bool {
 }
 
 fn Bracket.centered(low: F64, high: F64) -> Bracket {
-  Bracket { low, point: nearest_in(Span { low, high }, low / 2.0 + high / 2.0), high }
+  Bracket { low, point: Span { low, high }.nearest(low / 2.0 + high / 2.0), high }
 }
 
 // Returns what the pieces say of the point, and the piece to improve next if that may help to meet
@@ -51,7 +47,7 @@ pub fn survey(mesh: Mesh, weights: Weights, tolerance: Tolerance) -> (Bracket, S
   }
 
   best = cross(mesh, weights, 0.0, 0.0).step
-  point = nearest_in(bounds, if best.high.is_finite() { best.high } else { best.low })
+  point = bounds.nearest(if best.high.is_finite() { best.high } else { best.low })
   bracket = Bracket { low: bounds.low, point, high: bounds.high }
   if bracket.meets(tolerance) { return (bracket, none) }
 

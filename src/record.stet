@@ -71,7 +71,7 @@ pub fn Record.may_have_pole(self, span: Span, end: End) -> Bool {
 
 // Returns the curve that the piece's area is under, unless its error is infinite.
 pub fn Record.curve(self, span: Span) -> Curve? {
-  if @found.error.is_finite() { measure.recall_curve(span, @evidence) } else { none }
+  if @found.error.is_finite() { measure.refit(span, @evidence) } else { none }
 }
 
 // Returns the error of the curve's area over any stretch of the piece. The coarse estimate is about
@@ -129,4 +129,4 @@ pub fn Record.is_steep_side(self, span: Span) -> Bool {
   @is_steep(span) and shape.is_one_way(@values(span))
 }
 
-fn Record.values(self, span: Span) -> rule.Values { measure.recall(span, @evidence).1 }
+fn Record.values(self, span: Span) -> rule.Values { measure.reread(span, @evidence).1 }

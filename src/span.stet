@@ -7,6 +7,11 @@ pub data Span { low: F64, high: F64 }
 // Returns whether x is strictly inside.
 pub fn Span.surrounds(self, x: F64) -> Bool { @low < x < @high }
 
+// Returns the number that's nearest to x, of those inside the span or at its ends.
+pub fn Span.nearest(self, x: F64) -> F64 {
+  if x >= @high { @high } else if x >= @low { x } else { @low }
+}
+
 // Returns the numbers that are strictly inside, as the first and the last, or none if the two ends
 // are neighboring doubles.
 pub fn Span.interior(self) -> (F64, F64)? {
