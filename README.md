@@ -272,7 +272,7 @@ The proofs are about calls, budgets and outcomes. They don't show that an area, 
 These gaps apply to all of the rules above:
 - **A run may abort your program.** Many indexes and assumptions are checked at run time, and it isn't proved
   that those checks pass. So "ends" includes aborting. That no value or order of requests does it is only tested.
-- **The proofs watch one helper,** `measure.call`, which calls a function once at a given point. proved.stet
+- **The proofs watch one helper,** `caller.call`, which calls a function once at a given point. proved.stet
   shows that `refine` and `quantile` make no calls besides that helper's. For `part` and `quantile_with_height`
   that's only tested. So is, for every run, that the helper is handed your function unchanged.
 - Your function mustn't use the integral that's calling it.

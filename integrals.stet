@@ -2,10 +2,9 @@
 
 pub module
 
-import ./src/caller { Caller }
+import ./src/caller { Caller, Calls, Seen }
 import ./src/cover { Cover }
 import ./src/evidence { Sample }
-import ./src/measure { Calls, Seen }
 import ./src/mesh { Mesh, Step, idle_steps }
 import ./src/portion { Portion }
 import ./src/quantile { Bracket, Weights }
@@ -147,7 +146,7 @@ fn has_sorted(sorted: [F64], x: F64) -> Bool {
 export fn Integral.refine(edit self, tolerance: Tolerance, budget: Int, f: fn(F64) -> F64) -> Answer
     fails Problem {
   claim succeeds == (tolerance.absolute >= 0.0 and tolerance.relative >= 0.0 and budget >= 0)
-  claim if fails { identical(self, old self) and measure.call never called }
+  claim if fails { identical(self, old self) and caller.call never called }
 
   // **Later runs.** Only the runs change an integral, and each claims this. So in every run the
   // range and the singular points are the ones that it began with.
@@ -156,13 +155,13 @@ export fn Integral.refine(edit self, tolerance: Tolerance, budget: Int, f: fn(F6
   claim identical(@latest_height, old @latest_height)
 
   // **Singular points.**
-  claim before measure.call(x, _) {
+  claim before caller.call(x, _) {
     old @mesh.cover.range.low < x < old @mesh.cover.range.high and not (old @mesh.singular).has(x)
   }
 
   // **Budget.**
   claim if succeeds {
-    result.calls == measure.call.calls.size and result.calls <= budget
+    result.calls == caller.call.calls.size and result.calls <= budget
   }
 
   claim if succeeds and result.outcome == :out_of_calls { budget - result.calls < calls_per_step }
@@ -193,16 +192,16 @@ export fn Integral.refine(edit self, tolerance: Tolerance, budget: Int, f: fn(F6
 
   // A first run never converges on zeros alone.
   claim if succeeds and result.outcome == :converged and old @seen == :nothing {
-    result.calls == 0 or any measure.call(_, _) returned value { value != 0.0 }
+    result.calls == 0 or any caller.call(_, _) returned value { value != 0.0 }
   }
 
   var calls = @begin_run(tolerance, budget)
   @portion.set_aside(@mesh)
   loop {
     // Every call is counted, and a step is only taken if all of its calls fit.
-    invariant calls.count == measure.call.calls.size and calls.count <= budget
+    invariant calls.count == caller.call.calls.size and calls.count <= budget
     invariant calls.follows((old self).no_calls())
-    invariant Caller.function.calls.size <= measure.call.calls.size  // For proved.stet.
+    invariant Caller.function.calls.size <= caller.call.calls.size  // For proved.stet.
     decreases (budget - calls.count, idle_steps(@mesh.records))
 
     (area, error) = @mesh.estimate()
@@ -237,7 +236,7 @@ fn Integral.no_calls(self) -> Calls { Calls { seen: @seen, has_negative: @has_ne
 // It knows what this run's calls have returned, and what earlier ones had.
 spec fn Integral.remembers(self, earlier: Integral) -> Bool {
   @seen.follows(earlier.seen)
-    and @has_negative == (earlier.has_negative or measure.has_returned_negative())
+    and @has_negative == (earlier.has_negative or caller.has_returned_negative())
 }
 
 // Returns the outcome of a run whose area meets its tolerance.
@@ -294,20 +293,20 @@ export fn Integral.part(
 ) -> Answer fails Problem {
   claim succeeds
     == (low <= high and tolerance.absolute >= 0.0 and tolerance.relative >= 0.0 and budget >= 0)
-  claim if fails { identical(self, old self) and measure.call never called }
+  claim if fails { identical(self, old self) and caller.call never called }
   claim identical(@mesh.singular, old @mesh.singular)
     and identical(@mesh.cover.range, old @mesh.cover.range)
   claim @remembers(old self)
   claim identical(@latest_height, old @latest_height)
 
   // **Singular points.**
-  claim before measure.call(x, _) {
+  claim before caller.call(x, _) {
     old @mesh.cover.range.low < x < old @mesh.cover.range.high and not (old @mesh.singular).has(x)
   }
 
   // **Budget.**
   claim if succeeds {
-    result.calls == measure.call.calls.size and result.calls <= budget
+    result.calls == caller.call.calls.size and result.calls <= budget
   }
 
   claim if succeeds and result.outcome == :out_of_calls { budget - result.calls < calls_per_step }
@@ -330,7 +329,7 @@ export fn Integral.part(
   @mesh.open_ledger()
   @portion.turn_to(Span { low, high }, @mesh)
   loop {
-    invariant calls.count == measure.call.calls.size and calls.count <= budget
+    invariant calls.count == caller.call.calls.size and calls.count <= budget
     invariant calls.follows((old self).no_calls())
 
     (total, next) = @portion.plan(@mesh, tolerance)
@@ -365,20 +364,20 @@ export fn Integral.quantile(
       and tolerance.absolute >= 0.0
       and tolerance.relative >= 0.0
       and budget >= 0)
-  claim if fails { identical(self, old self) and measure.call never called }
+  claim if fails { identical(self, old self) and caller.call never called }
   claim identical(@mesh.singular, old @mesh.singular)
     and identical(@mesh.cover.range, old @mesh.cover.range)
   claim @remembers(old self)
   claim identical(@latest_height, old @latest_height)
 
   // **Singular points.**
-  claim before measure.call(x, _) {
+  claim before caller.call(x, _) {
     old @mesh.cover.range.low < x < old @mesh.cover.range.high and not (old @mesh.singular).has(x)
   }
 
   // **Budget.**
   claim if succeeds {
-    result.calls == measure.call.calls.size and result.calls <= budget
+    result.calls == caller.call.calls.size and result.calls <= budget
   }
 
   claim if succeeds { result.calls >= 0 }  // A proof that a run ends doesn't count calls.
@@ -392,7 +391,7 @@ export fn Integral.quantile(
   }
 
   claim if succeeds { (result.outcome == :negative) == @has_negative }
-  claim if old @has_negative { measure.call never called }
+  claim if old @has_negative { caller.call never called }
   claim if succeeds and result.outcome is :converged | :only_zeros {
     (result.outcome == :only_zeros) == (@seen == :only_zeros) and @mesh.estimate().1.is_finite()
   }
@@ -418,9 +417,9 @@ export fn Integral.quantile(
   @portion.set_aside(@mesh)
   @mesh.open_ledger()
   loop {
-    invariant calls.count == measure.call.calls.size and calls.count <= budget
+    invariant calls.count == caller.call.calls.size and calls.count <= budget
     invariant calls.follows((old self).no_calls())
-    invariant Caller.function.calls.size <= measure.call.calls.size  // For proved.stet.
+    invariant Caller.function.calls.size <= caller.call.calls.size  // For proved.stet.
     decreases (budget - calls.count, idle_steps(@mesh.records))
 
     (bracket, next) = plan_quantile(@mesh, weights, tolerance, calls)
@@ -498,19 +497,19 @@ export fn Integral.quantile_with_height(
       and tolerance.absolute >= 0.0
       and tolerance.relative >= 0.0
       and budget >= 0)
-  claim if fails { identical(self, old self) and measure.call never called }
+  claim if fails { identical(self, old self) and caller.call never called }
   claim identical(@mesh.singular, old @mesh.singular)
     and identical(@mesh.cover.range, old @mesh.cover.range)
   claim @remembers(old self)
 
   // **Singular points.**
-  claim before measure.call(x, _) {
+  claim before caller.call(x, _) {
     old @mesh.cover.range.low < x < old @mesh.cover.range.high and not (old @mesh.singular).has(x)
   }
 
   // **Budget.**
   claim if succeeds {
-    result.quantile.calls == measure.call.calls.size and result.quantile.calls <= budget
+    result.quantile.calls == caller.call.calls.size and result.quantile.calls <= budget
   }
 
   claim if succeeds and result.quantile.outcome == :out_of_calls {
@@ -522,7 +521,7 @@ export fn Integral.quantile_with_height(
     @outcome == result.quantile.outcome and @bears_out(result.quantile, tolerance)
   }
 
-  claim if old @has_negative { measure.call never called }
+  claim if old @has_negative { caller.call never called }
 
   // **The height is the function's own value.** Only this run keeps one for later.
   claim @has_true_height(old self)
@@ -539,7 +538,7 @@ export fn Integral.quantile_with_height(
 
   var spent = 0
   loop {
-    invariant spent == measure.call.calls.size
+    invariant spent == caller.call.calls.size
     invariant 0 <= spent <= max(budget, 0)
     invariant spent > 0 or identical(self, old self)
     invariant spent == 0
@@ -592,9 +591,8 @@ spec fn Integral.bears_out(self, found: Quantile, tolerance: Tolerance) -> Bool 
 
 // The height that it keeps is the one that it had, or one that a call has since returned there.
 spec fn Integral.has_true_height(self, earlier: Integral) -> Bool {
-  identical(@latest_height, earlier.latest_height) or any measure.call(x, _) returned value {
-    identical(@latest_height, some(Sample { x, value }))
-  }
+  identical(@latest_height, earlier.latest_height)
+    or any caller.call(x, _) returned value { identical(@latest_height, some(Sample { x, value })) }
 }
 
 fn Integral.has_height(self, found: Quantile) -> Bool {
@@ -610,9 +608,9 @@ fn without_height(found: Quantile) -> QuantileWithHeight {
 
 fn Integral.take_height(edit self, x: F64, f: fn(F64) -> F64) {
   claim identical(@mesh.singular, old @mesh.singular) and identical(@mesh.cover, old @mesh.cover)
-  claim before measure.call(at, _) { identical(at, x) }
-  claim measure.call.calls.size == 1 and @remembers(old self)
-  claim any measure.call(at, _) returned value {
+  claim before caller.call(at, _) { identical(at, x) }
+  claim caller.call.calls.size == 1 and @remembers(old self)
+  claim any caller.call(at, _) returned value {
     identical(@latest_height, some(Sample { x: at, value }))
   }
 

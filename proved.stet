@@ -1,24 +1,23 @@
-// The claims on the runs are about `measure.call`, and wouldn't see a call that went around it.
+// The claims on the runs are about `caller.call`, and wouldn't see a call that went around it.
 // Here the caller's function is a port, so every call of it is seen, wherever it's made.
 
 import ./integrals { Answer, Integral, Problem, Quantile, QuantileWithHeight, Side, Tolerance }
 import ./src/caller { Caller }
-import ./src/measure
 
-// `measure.call` calls the function once, at its own x, and returns that value.
+// `caller.call` calls the function once, at its own x, and returns that value.
 pub fn watched_call(x: F64) -> F64 {
   claim before Caller.function(at) { identical(at, x) }
   claim Caller.function.calls.size == 1
   claim last Caller.function returned value and identical(value, result)
 
-  measure.call(x, at => Caller.function(at))
+  caller.call(x, at => Caller.function(at))
 }
 
 // A run makes no more calls of it than those, and so no other.
 pub fn watched_run(edit integral: Integral, tolerance: Tolerance, budget: Int) -> Answer
     fails Problem {
-  claim if succeeds { Caller.function.calls.size <= measure.call.calls.size }
-  claim if fails { Caller.function.calls.size <= measure.call.calls.size }
+  claim if succeeds { Caller.function.calls.size <= caller.call.calls.size }
+  claim if fails { Caller.function.calls.size <= caller.call.calls.size }
 
   integral.refine(tolerance, budget, x => Caller.function(x))
 }
@@ -31,8 +30,8 @@ pub fn watched_part(
   tolerance: Tolerance,
   budget: Int,
 ) -> Answer fails Problem {
-  tested claim if succeeds { Caller.function.calls.size == measure.call.calls.size }
-  tested claim if fails { Caller.function.calls.size == measure.call.calls.size }
+  tested claim if succeeds { Caller.function.calls.size == caller.call.calls.size }
+  tested claim if fails { Caller.function.calls.size == caller.call.calls.size }
 
   integral.part(low, high, tolerance, budget, x => Caller.function(x))
 }
@@ -45,8 +44,8 @@ pub fn watched_quantile(
   tolerance: Tolerance,
   budget: Int,
 ) -> Quantile fails Problem {
-  claim if succeeds { Caller.function.calls.size <= measure.call.calls.size }
-  claim if fails { Caller.function.calls.size <= measure.call.calls.size }
+  claim if succeeds { Caller.function.calls.size <= caller.call.calls.size }
+  claim if fails { Caller.function.calls.size <= caller.call.calls.size }
 
   integral.quantile(share, side, tolerance, budget, x => Caller.function(x))
 }
@@ -60,8 +59,8 @@ pub fn watched_height(
   tolerance: Tolerance,
   budget: Int,
 ) -> QuantileWithHeight fails Problem {
-  tested claim if succeeds { Caller.function.calls.size == measure.call.calls.size }
-  tested claim if fails { Caller.function.calls.size == measure.call.calls.size }
+  tested claim if succeeds { Caller.function.calls.size == caller.call.calls.size }
+  tested claim if fails { Caller.function.calls.size == caller.call.calls.size }
 
   integral.quantile_with_height(share, side, tolerance, budget, x => Caller.function(x))
 }

@@ -7,7 +7,7 @@ Drawn is Caller {
   fn function(self, x: F64) -> F64 { @subject.at(x) }
 }
 
-test "a part makes no call that goes around measure.call" (kind: Kind, flaw: Flaw, seed: u64) {
+test "a part makes no call that goes around caller.call" (kind: Kind, flaw: Flaw, seed: u64) {
   var rng = random.new(seed)
   subject = Subject.draw(kind, flaw, edit rng)
   var integral = Integral.new(subject.low, subject.high, [], subject.singular())

@@ -7,7 +7,8 @@
 // - A mesh of its own gives the other. It's good for a tiny area, or beside a flaw. Each value that
 //   it finds is handed to the piece, which has to answer for it.
 
-import ./measure { Calls }
+import ./caller { Calls }
+import ./measure
 import ./mesh { Mesh, Step, calls_per_step, idle_steps }
 import ./power_law
 import ./record { Record }
@@ -240,8 +241,8 @@ pub fn Edge.take_step(
   require @own.cover.range.high <= whole.cover.pieces[@index].span.high
 
   claim identical(whole.singular, old whole.singular) and identical(whole.cover, old whole.cover)
-  claim before measure.call(x, _) { (old whole).allows(x) }
-  claim measure.call.calls.size <= (old @own).cost(step) and calls.follows(old calls)
+  claim before caller.call(x, _) { (old whole).allows(x) }
+  claim caller.call.calls.size <= (old @own).cost(step) and calls.follows(old calls)
   claim calls.count >= old calls.count
   claim if calls.count == old calls.count and step.is_due(old @own.records) {
     identical(whole, old whole) and idle_steps(@own.records) < idle_steps(old @own.records)

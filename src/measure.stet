@@ -1,5 +1,6 @@
-// Measures one piece. This is the only module that calls the caller's function.
+// Measures one piece.
 
+import ./caller { Calls }
 import ./curve { Curve }
 import ./evidence { Evidence, Sample, has_one_at }
 import ./peak { Climb }
@@ -90,45 +91,11 @@ pub fn unknown(finding: Finding) -> Measurement {
   Measurement { area: 0.0, error: F64.infinity(), finding }
 }
 
-// Every call of the caller's function goes through here, so that claims can speak of it.
-pub fn call(x: F64, f: fn(F64) -> F64) -> F64 { f(x) }
-
-// What the function has returned in an integral's life. NaN isn't 0, and -0 is.
-pub type Seen = nothing | only_zeros | nonzero
-
-// How many calls a run has made, and what they and any earlier runs have seen.
-pub data Calls { count: Int = 0, seen: Seen, has_negative: Bool = false }
-
-// What's been seen, given what had been before the calls so far.
-pub spec fn Seen.follows(self, earlier: Seen) -> Bool {
-  (self == :nothing) == (earlier == :nothing and call.calls.size == 0)
-    and (self == :nonzero)
-      == (earlier == :nonzero or any call(_, _) returned value { value != 0.0 })
-}
-
-pub spec fn Calls.follows(self, earlier: Calls) -> Bool {
-  @count == earlier.count + call.calls.size
-    and @seen.follows(earlier.seen)
-    and @has_negative == (earlier.has_negative or has_returned_negative())
-}
-
-pub spec fn has_returned_negative() -> Bool {
-  any call(_, _) returned value { value < 0.0 }
-}
-
-pub fn Calls.sample(edit self, x: F64, f: fn(F64) -> F64) -> Sample {
-  value = call(x, f)
-  @count += 1
-  @seen = if value != 0.0 or @seen == :nonzero { :nonzero } else { :only_zeros }
-  if value < 0.0 { @has_negative = true }
-  Sample { x, value }
-}
-
 // Adds the evidence that one of a mesh's first pieces begins with. Its close probe is handed down
 // like any other sample, so later pieces need none of their own.
 pub fn first_evidence(span: Span, edit evidence: Evidence, edit calls: Calls, f: fn(F64) -> F64) {
-  claim before call(x, _) { span.surrounds(x) }
-  claim call.calls.size == first_evidence_cost(span) and calls.follows(old calls)
+  claim before caller.call(x, _) { span.surrounds(x) }
+  claim caller.call.calls.size == first_evidence_cost(span) and calls.follows(old calls)
   claim calls.count > old calls.count or identical(evidence, old evidence)
 
   if span.close_probe() is some(x) {
@@ -149,8 +116,8 @@ pub fn measure(
   edit calls: Calls,
   f: fn(F64) -> F64,
 ) -> Measurement {
-  claim before call(x, _) { span.surrounds(x) }
-  claim call.calls.size <= calls_per_piece and calls.follows(old calls)
+  claim before caller.call(x, _) { span.surrounds(x) }
+  claim caller.call.calls.size <= calls_per_piece and calls.follows(old calls)
   claim calls.count >= old calls.count
   claim span.interior() is none or calls.count > old calls.count
   claim calls.count > old calls.count
@@ -162,8 +129,8 @@ pub fn measure(
 
   var latest = [Sample { x: 0.0, value: 0.0 }; rule.sample_count]
   for index, point in points {
-    invariant calls.count == old calls.count + index                 // Each point is counted once,
-    invariant call.calls.size == index and calls.follows(old calls)  // and called once.
+    invariant calls.count == old calls.count + index  // Each point is counted once,
+    invariant caller.call.calls.size == index and calls.follows(old calls)  // and called once.
     invariant every i in 0..index { identical(latest[i].x, points[i].x) }
 
     latest[index] = calls.sample(point.x, f)
@@ -237,8 +204,8 @@ pub fn look_into(
   edit calls: Calls,
   f: fn(F64) -> F64,
 ) -> Measurement {
-  claim before call(x, _) { span.surrounds(x) }
-  claim call.calls.size <= doubt.cost() and calls.follows(old calls)
+  claim before caller.call(x, _) { span.surrounds(x) }
+  claim caller.call.calls.size <= doubt.cost() and calls.follows(old calls)
   claim calls.count >= old calls.count
   claim calls.count > old calls.count
     or idle_steps(result.doubt, evidence) < idle_steps(doubt, old evidence)

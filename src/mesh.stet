@@ -1,9 +1,10 @@
 // The pieces of a range and what's known of each, and the steps that refine them.
 
+import ./caller { Calls }
 import ./cover { Cover }
 import ./evidence { Evidence, Sample, has_one_at }
 import ./ledger { Ledger }
-import ./measure { Calls, Doubt, Measurement }
+import ./measure { Doubt, Measurement }
 import ./promise { Promise, Standing }
 import ./record { Record }
 import ./span { Span }
@@ -140,8 +141,8 @@ pub fn Mesh.step_for(self, index: Size) -> Step {
 
 pub fn Mesh.take_step(edit self, step: Step, edit calls: Calls, f: fn(F64) -> F64) {
   claim identical(@singular, old @singular) and identical(@cover.range, old @cover.range)
-  claim measure.call.calls.size <= (old self).cost(step) and calls.follows(old calls)
-  claim before measure.call(x, _) { (old self).allows(x) }
+  claim caller.call.calls.size <= (old self).cost(step) and calls.follows(old calls)
+  claim before caller.call(x, _) { (old self).allows(x) }
 
   // A step makes a call, measures one more piece, or leaves less to look into.
   claim calls.count >= old calls.count
@@ -161,8 +162,8 @@ fn Mesh.measure_first(edit self, index: Size, edit calls: Calls, f: fn(F64) -> F
   require index < @records.size
 
   claim identical(@singular, old @singular) and identical(@cover, old @cover)
-  claim measure.call.calls.size <= (old self).cost(:measure(index)) and calls.follows(old calls)
-  claim before measure.call(x, _) { old @cover.pieces[index].span.surrounds(x) }
+  claim caller.call.calls.size <= (old self).cost(:measure(index)) and calls.follows(old calls)
+  claim before caller.call(x, _) { old @cover.pieces[index].span.surrounds(x) }
   claim calls.count >= old calls.count
   claim if calls.count == old calls.count and not old @records[index].is_measured() {
     idle_steps(@records) < idle_steps(old @records)
@@ -189,8 +190,8 @@ fn Mesh.split(edit self, index: Size, edit calls: Calls, f: fn(F64) -> F64) {
   require index < @records.size
 
   claim identical(@singular, old @singular) and identical(@cover.range, old @cover.range)
-  claim measure.call.calls.size <= calls_per_step and calls.follows(old calls)
-  claim before measure.call(x, _) { old @cover.pieces[index].span.surrounds(x) }
+  claim caller.call.calls.size <= calls_per_step and calls.follows(old calls)
+  claim before caller.call(x, _) { old @cover.pieces[index].span.surrounds(x) }
   claim calls.count > old calls.count
 
   // **No sample is dropped.** Each half is measured against all of those inside it, and keeps them.
@@ -244,8 +245,8 @@ fn Mesh.measure_piece(edit self, index: Size, edit calls: Calls, f: fn(F64) -> F
   require index < @records.size
 
   claim identical(@singular, old @singular) and identical(@cover, old @cover)
-  claim measure.call.calls.size <= measure.calls_per_piece and calls.follows(old calls)
-  claim before measure.call(x, _) { old @cover.pieces[index].span.surrounds(x) }
+  claim caller.call.calls.size <= measure.calls_per_piece and calls.follows(old calls)
+  claim before caller.call(x, _) { old @cover.pieces[index].span.surrounds(x) }
   claim calls.count >= old calls.count
   claim @cover.pieces[index].span.interior() is none or calls.count > old calls.count
   claim if calls.count == old calls.count and not old @records[index].is_measured() {
@@ -325,8 +326,8 @@ fn Mesh.look_into(edit self, index: Size, doubt: Doubt, edit calls: Calls, f: fn
   require index < @records.size
 
   claim identical(@singular, old @singular) and identical(@cover, old @cover)
-  claim measure.call.calls.size <= doubt.cost() and calls.follows(old calls)
-  claim before measure.call(x, _) { old @cover.pieces[index].span.surrounds(x) }
+  claim caller.call.calls.size <= doubt.cost() and calls.follows(old calls)
+  claim before caller.call(x, _) { old @cover.pieces[index].span.surrounds(x) }
   claim calls.count >= old calls.count
   claim if identical(old @records[index].found.doubt, some(doubt)) {
     calls.count > old calls.count or idle_steps(@records) < idle_steps(old @records)

@@ -1,7 +1,7 @@
 // A part of the range, which is some whole pieces and an edge at either end.
 
+import ./caller { Calls }
 import ./edge { Edge }
-import ./measure { Calls }
 import ./mesh { Mesh, Step, calls_per_step, idle_steps }
 import ./span { Span }
 import ./tally { Sums, combine }
@@ -124,8 +124,8 @@ pub fn Portion.act(
 ) {
   claim identical(whole.singular, old whole.singular)
     and identical(whole.cover.range, old whole.cover.range)
-  claim before measure.call(x, _) { (old whole).allows(x) }
-  claim measure.call.calls.size <= (old self).cost(action, old whole) and calls.follows(old calls)
+  claim before caller.call(x, _) { (old whole).allows(x) }
+  claim caller.call.calls.size <= (old self).cost(action, old whole) and calls.follows(old calls)
   claim calls.count >= old calls.count
   claim if calls.count == old calls.count and (old self).is_due(action, old whole) {
     idle_steps(whole.records) + @idle_steps()

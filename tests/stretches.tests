@@ -1,7 +1,7 @@
 // A piece's curve gives the area over any stretch of it.
 
 import random
-import /src/measure { Calls }
+import /src/caller { Calls }
 import /src/mesh { Mesh }
 import /src/span { Span }
 import /src/tolerance { Tolerance }
