@@ -8,10 +8,10 @@
 //   it finds is handed to the piece, which has to answer for it.
 
 import ./caller { Calls }
-import ./measure
 import ./mesh { Mesh, Step, calls_per_step, idle_steps }
 import ./power_law
 import ./record { Record }
+import ./sampling
 import ./span { End, Span }
 import ./tally { Candidate, Sums }
 
@@ -39,7 +39,7 @@ pub fn Edge.new(whole: Mesh, index: Size, stretch: Span) -> Edge {
 pub fn Edge.is_worth_keeping(self, whole: Mesh) -> Bool {
   @has_refined
     or (@own.waiting > 0
-      and not measure.is_sampled(@own.cover.range, whole.records[@index].evidence))
+      and not sampling.is_sampled(@own.cover.range, whole.records[@index].evidence))
 }
 
 // Follows the stretch into the piece that it's in now, and takes in that piece's samples.

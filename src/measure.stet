@@ -3,11 +3,13 @@
 import ./caller { Calls }
 import ./curve { Curve }
 import ./evidence { Evidence, Sample, has_one_at }
+import ./fringe
 import ./peak { Climb }
 import ./power_law
 import ./rule { Estimate, Values }
+import ./sampling
 import ./shape
-import ./span { End, Point, Span }
+import ./span { End, Span }
 import ./tip { Tip }
 
 // What measuring a piece costs.
@@ -100,7 +102,7 @@ pub fn first_evidence(span: Span, edit evidence: Evidence, edit calls: Calls, f:
 
   if span.close_probe() is some(x) {
     sample = calls.sample(x, f)
-    if sample.value.is_finite() { evidence.add([sample]) }
+    if fringe.counts_as_close_probe(sample) { evidence.add([sample]) }
   }
 }
 
@@ -125,7 +127,7 @@ pub fn measure(
   claim result.finding != :not_measured
   claim every sample in old evidence.samples { has_one_at(evidence.samples, sample.x) }
 
-  points = sample_points(span) else return unknown(:no_room)
+  points = sampling.points(span) else return unknown(:no_room)
 
   var latest = [Sample { x: 0.0, value: 0.0 }; rule.sample_count]
   for index, point in points {
@@ -136,40 +138,13 @@ pub fn measure(
     latest[index] = calls.sample(point.x, f)
   }
 
-  from = if is_evidence(latest[0], span.low) { 0 } else { 1 }
-  to = rule.sample_count - if is_evidence(latest[rule.sample_count - 1], span.high) { 0 } else { 1 }
-  evidence.add(latest[from..to])
+  evidence.add(fringe.counted_own(span, latest))
   assess(span, evidence)
-}
-
-// Returns whether the evidence has each value that measuring one of a mesh's first pieces calls
-// for.
-pub fn is_sampled(span: Span, evidence: Evidence) -> Bool {
-  points = sample_points(span) else return false
-  points.all(point => evidence.value_at(point.x) is not none)
-    and evidence.value_at(span.close_probe() else points[0].x) is not none
-}
-
-// Returns whether a sample between the outer node and an end counts. A sound formula often divides
-// by 0 very near a finite end. Far out in a tail it may overflow, but what should bring it back
-// down is then 0 or infinite too, which gives NaN. So infinity there means that the function grows.
-fn is_evidence(outer: Sample, end: F64) -> Bool {
-  if end.is_finite() { outer.value.is_finite() } else { not outer.value.is_nan() }
 }
 
 // Adds values that were found inside a piece for some other purpose, at points where it has none.
 pub fn absorb(span: Span, found: Evidence, edit evidence: Evidence) {
-  evidence.add(counted(span, evidence.lacking(found)))
-}
-
-// Returns those of some other piece's samples that count in this one.
-pub fn counted(span: Span, samples: [Sample]) -> List<Sample> {
-  points = sample_points(span) else return []
-  (first, last) = (points[0].x, points[rule.sample_count - 1].x)
-  samples.filter(
-    each => (each.x > first or counts_beyond_probe(each, span.low))
-      and (each.x < last or counts_beyond_probe(each, span.high))
-  )
+  evidence.add(fringe.counted_from_elsewhere(span, evidence.lacking(found)))
 }
 
 // Returns whether a new value would leave its piece's measurement as it is. It's too near the curve
@@ -180,21 +155,12 @@ pub fn is_expected(span: Span, sample: Sample, evidence: Evidence) -> Bool {
   if not (low <= size <= high or high <= size <= low) { return false }
 
   // A probe that was missing would change the curve itself.
-  (xs, values) = reread(span, evidence)
+  (xs, values) = sampling.reread(span, evidence)
   curve = fit_curve(span, xs, values, evidence) catch _ { return false }
   if Tip.of(span, xs, curve, evidence) is some(tip) and tip.is_against(sample) { return false }
 
   not xs.has(sample.x) and curve.stakes(span, [sample])[0] <= curve.estimate.error / 2.0
 }
-
-// Such a value is treated as a probe's is. One that has all but overflowed at a finite end is
-// ignored too, since the power law that accounts for it may overflow there.
-fn counts_beyond_probe(outer: Sample, end: F64) -> Bool {
-  is_evidence(outer, end) and not (end.is_finite() and outer.value.abs() > vast)
-}
-
-// A few more splits, or a sum, may take a value as large as this past the largest double.
-const vast = 1e300
 
 // Takes one step toward settling a doubt, and returns the piece's measurement after it.
 pub fn look_into(
@@ -252,11 +218,7 @@ fn ascend(
   if climb.next_point() is some(x) and span.surrounds(x) {
     latest = calls.sample(x, f)
     climb.advance(latest)
-
-    is_ignored = End.all.any(
-      end => span.distance(end, x) < rule.position(0) and not is_evidence(latest, span.at(end))
-    )
-    if not is_ignored { evidence.add([latest]) }
+    if fringe.counts_in_climb(span, latest) { evidence.add([latest]) }
     if climb.next_point() is not none { return climbing(climb) }
   }
 
@@ -316,56 +278,8 @@ fn stands_alone(span: Span, suspect: Sample, neighbors: [Sample], evidence: Evid
 
 // Returns the curve that a piece's measurement was made from, if it has one.
 pub fn refit(span: Span, evidence: Evidence) -> Curve? {
-  (xs, values) = reread(span, evidence)
+  (xs, values) = sampling.reread(span, evidence)
   fit_curve(span, xs, values, evidence) catch _ { none }
-}
-
-// Returns the points and the values of a piece's own samples, once it's been measured.
-pub fn reread(span: Span, evidence: Evidence) -> (Values, Values) {
-  points = sample_points(span) else panic("a piece with evidence has room for it")
-
-  var xs: Values = [0.0; rule.sample_count], values = copy xs
-  for index, point in points {
-    // A probe that's missing was odd or wasn't finite, and NaN has it ignored.
-    (xs[index], values[index]) =
-      (point.x, (evidence.value_at(point.x) else F64.nan()) * point.stretch)
-  }
-
-  (xs, values)
-}
-
-// Returns where a piece's own samples are, or none if there's no double inside it.
-fn sample_points(span: Span) -> [Point; rule.sample_count]? {
-  claim (result is none) == (span.interior() is none)
-  claim if result is some(points) {
-    every j in 0..rule.sample_count {
-      span.surrounds(points[j].x) and every i in 0..j { points[i].x <= points[j].x }
-    }
-  }
-
-  (first, last) = try span.interior()
-
-  var points = [Point { x: first, stretch: 1.0 }; rule.sample_count], x = first
-  for index in 0..rule.sample_count {
-    invariant first <= x <= last
-    invariant every j in 0..index {
-      first <= points[j].x <= x and every i in 0..j { points[i].x <= points[j].x }
-    }
-
-    point = sample_point(span, index)
-    x = Span { low: x, high: last }.nearest(point.x)  // Rounding can put it on a singular end.
-    points[index] = Point { ..point, x }
-  }
-
-  points
-}
-
-// Each sample is placed from its nearer end, which keeps its distance from that end accurate.
-fn sample_point(span: Span, index: Int) -> Point {
-  mirror = rule.sample_count - 1 - index
-  end: End = if index <= mirror { :low } else { :high }
-  rank = min(index, mirror)
-  if rank == 0 { span.probe(end) } else { span.point(end, rule.position(rank - 1)) }
 }
 
 // A piece with more samples than this is split before another climb. Among many peaks, each climb
@@ -379,7 +293,7 @@ pub fn assess(span: Span, evidence: Evidence) -> Measurement {
   claim if result.doubt is some(doubt) { doubt.is_new(evidence) }
   claim result.finding != :not_measured
 
-  (xs, values) = reread(span, evidence)
+  (xs, values) = sampling.reread(span, evidence)
   curve = fit_curve(span, xs, values, evidence) catch finding { return unknown(finding) }
   if Tip.of(span, xs, curve, evidence) is some(tip) and tip.witness() is some(x) {
     return Measurement { ..unknown(:hidden_peak), doubt: :witness(x) }
@@ -437,7 +351,7 @@ fn fit_curve(span: Span, xs: Values, take values: Values, evidence: Evidence) ->
   if not values.any(value => value.is_finite()) { fail :undefined }
 
   // Sums of values near the largest double would overflow, however narrow the piece became.
-  unit = if values.any(value => value.abs() > vast) { 65536.0 } else { 1.0 }
+  unit = if values.any(value => value.abs() > rule.vast) { 65536.0 } else { 1.0 }
   for edit value in values { value /= unit }
 
   estimate = rule.estimate(values, span.grain() / 2.0)

@@ -7,6 +7,7 @@ import ./ledger { Ledger }
 import ./measure { Doubt, Measurement }
 import ./promise { Promise, Standing }
 import ./record { Record }
+import ./sampling
 import ./span { Span }
 import ./tally { Sums, Tally }
 import ./tolerance { Tolerance, is_hopeless }
@@ -180,7 +181,7 @@ pub fn Mesh.assess_first(edit self) {
   require @records.size > 0
 
   span = @cover.pieces[0].span
-  if not measure.is_sampled(span, @records[0].evidence) { return }
+  if not sampling.is_sampled(span, @records[0].evidence) { return }
 
   evidence = @take_evidence(0)
   @settle(0, measure.assess(span, evidence), evidence)

@@ -5,7 +5,7 @@
 // before it first changed, and its answer holds until the newer pieces show that it was wrong.
 
 import ./cover { Cover }
-import ./measure
+import ./fringe
 import ./power_law
 import ./record { Record }
 import ./rule
@@ -133,7 +133,7 @@ fn Snapshot.objection(self, span: Span, known: Record) -> (F64, F64) {
   gap = found.area - curve.area_over(@span, span)
   shift = if gap.abs() > found.error { gap - found.error * gap.sign() } else { 0.0 }
 
-  is_on_curve = curve.stakes(@span, measure.counted(@span, known.evidence.samples))
+  is_on_curve = curve.stakes(@span, fringe.counted_from_elsewhere(@span, known.evidence.samples))
     .all(stake => stake * @span.scale() * curve.unit <= @known.found.error)
 
   // A peak's slope is followed up however faint it is.

@@ -4,6 +4,7 @@ import ./curve { Curve }
 import ./evidence { Evidence }
 import ./measure { Measurement }
 import ./rule
+import ./sampling
 import ./shape
 import ./span { End, Span }
 
@@ -129,4 +130,4 @@ pub fn Record.is_steep_side(self, span: Span) -> Bool {
   @is_steep(span) and shape.is_one_way(@values(span))
 }
 
-fn Record.values(self, span: Span) -> rule.Values { measure.reread(span, @evidence).1 }
+fn Record.values(self, span: Span) -> rule.Values { sampling.reread(span, @evidence).1 }

@@ -128,6 +128,9 @@ pub const value_rounding = 20.0 * F64.epsilon()
 // The smallest double above 0. Below about 1e-308, it's the step from each one to the next.
 pub const least_step = 5e-324
 
+// A few more splits, or a sum, may take a value as large as this past the largest double.
+pub const vast = 1e300
+
 // A disagreement above this share of the function's spread means that the nodes don't resolve it.
 const rough_share = 1e-6
 
@@ -175,7 +178,7 @@ pub fn is_rough(samples: Values, disagreement: F64) -> Bool {
 }
 
 // Returns how much area could lie beyond the outer nodes, going by how far each probe is from what
-// the nodes predict. A probe that isn't finite is left for measure.stet to judge.
+// the nodes predict. A probe that isn't finite is left for fringe.stet to judge.
 fn unseen_area(samples: Values) -> F64 {
   var low_surprise = samples[0], high_surprise = samples[sample_count - 1]
   for index, weight in edge_weights {
