@@ -1,66 +1,18 @@
 // Measures one piece.
 
 import ./caller { Calls }
-import ./curve { Curve }
 import ./evidence { Evidence, Sample, has_one_at }
+import ./fitting
 import ./fringe
+import ./measurement { Doubt, Measurement, climbing, unknown }
 import ./peak { Climb }
-import ./power_law
-import ./rule { Estimate, Values }
+import ./rule { Estimate }
 import ./sampling
-import ./shape
-import ./span { End, Span }
+import ./span { Span }
 import ./tip { Tip }
 
 // What measuring a piece costs.
 pub const calls_per_piece = rule.sample_count
-
-// What was learned about a piece, besides its area and error.
-pub type Finding =
-  // Only rounding is left in its error.
-  | settled
-  | smooth
-  // The nodes don't resolve the function.
-  | rough
-  // There may be a peak or a pole between two samples.
-  | hidden_peak
-  // It grows like 1 / x, or faster, toward one end.
-  | divergent
-  // Some values weren't finite, or their sum wasn't.
-  | partly_undefined
-  // No value was finite.
-  | undefined
-  | not_measured
-  // There's no double inside it.
-  | no_room
-
-// What has to be found out about a piece before it's split.
-pub type Doubt =
-  // Most of the error is due to this sample, which may only be a single odd point.
-  | suspect(Sample)
-  // A value stands out, and the top of its peak is being sought.
-  | slope(Climb)
-  // A pole's power law has yet to be checked at this point.
-  | witness(F64)
-
-// Returns the most calls that looking into it takes at a time.
-pub fn Doubt.cost(self) -> Int {
-  match self {
-    :suspect(_) => 2
-    :slope(_) | :witness(_) => 1
-  }
-}
-
-pub data Measurement { area: F64, error: F64, finding: Finding, doubt: Doubt? = none }
-
-// Looking into it makes a call, drops a sample, or settles one for good.
-spec fn Doubt.is_new(self, evidence: Evidence) -> Bool {
-  match self {
-    :suspect(sample) => has_one_at(evidence.samples, sample.x)
-    :slope(climb) => climb.is_new(evidence)
-    :witness(_) => true
-  }
-}
 
 // A limit on how often a piece's doubts can be looked into without a call.
 pub spec fn idle_steps(doubt: Doubt?, evidence: Evidence) -> Int {
@@ -86,11 +38,6 @@ proof fn dropping_helps(samples: [Sample], summits: [F64], x: F64) {
 
   claim left <= loose_ends(samples, summits)
   claim if has_one_at(samples, x) { left < loose_ends(samples, summits) }
-}
-
-// A piece that couldn't be measured adds nothing to the area, and makes the error infinite.
-pub fn unknown(finding: Finding) -> Measurement {
-  Measurement { area: 0.0, error: F64.infinity(), finding }
 }
 
 // Adds the evidence that one of a mesh's first pieces begins with. Its close probe is handed down
@@ -156,7 +103,7 @@ pub fn is_expected(span: Span, sample: Sample, evidence: Evidence) -> Bool {
 
   // A probe that was missing would change the curve itself.
   (xs, values) = sampling.reread(span, evidence)
-  curve = fit_curve(span, xs, values, evidence) catch _ { return false }
+  curve = fitting.fit(span, xs, values, evidence) catch _ { return false }
   if Tip.of(span, xs, curve, evidence) is some(tip) and tip.is_against(sample) { return false }
 
   not xs.has(sample.x) and curve.stakes(span, [sample])[0] <= curve.estimate.error / 2.0
@@ -226,11 +173,6 @@ fn ascend(
   assess(span, evidence)
 }
 
-// Until the top of a peak is found, nothing bounds the piece's area.
-fn climbing(climb: Climb) -> Measurement {
-  Measurement { ..unknown(:hidden_peak), doubt: :slope(climb) }
-}
-
 // Calls the function at the doubles on either side of a suspect, and forgets the suspect if neither
 // bears it out. A single point has no area, and no amount of splitting would show that.
 fn check(
@@ -271,15 +213,9 @@ fn check(
 
 // Returns whether the neighbors are at least 100 times as close to the curve as the suspect.
 fn stands_alone(span: Span, suspect: Sample, neighbors: [Sample], evidence: Evidence) -> Bool {
-  curve = refit(span, evidence) else return false
+  curve = fitting.refit(span, evidence) else return false
   stake = curve.stakes(span, [suspect])[0]
   curve.stakes(span, neighbors).all(each => each < stake / 100.0)
-}
-
-// Returns the curve that a piece's measurement was made from, if it has one.
-pub fn refit(span: Span, evidence: Evidence) -> Curve? {
-  (xs, values) = sampling.reread(span, evidence)
-  fit_curve(span, xs, values, evidence) catch _ { none }
 }
 
 // A piece with more samples than this is split before another climb. Among many peaks, each climb
@@ -294,7 +230,7 @@ pub fn assess(span: Span, evidence: Evidence) -> Measurement {
   claim result.finding != :not_measured
 
   (xs, values) = sampling.reread(span, evidence)
-  curve = fit_curve(span, xs, values, evidence) catch finding { return unknown(finding) }
+  curve = fitting.fit(span, xs, values, evidence) catch finding { return unknown(finding) }
   if Tip.of(span, xs, curve, evidence) is some(tip) and tip.witness() is some(x) {
     return Measurement { ..unknown(:hidden_peak), doubt: :witness(x) }
   }
@@ -343,67 +279,4 @@ pub fn assess(span: Span, evidence: Evidence) -> Measurement {
     },
     doubt,
   }
-}
-
-// Returns the curve that fits a piece's own samples best, or fails if they leave its area unknown.
-fn fit_curve(span: Span, xs: Values, take values: Values, evidence: Evidence) -> Curve
-    fails Finding {
-  if not values.any(value => value.is_finite()) { fail :undefined }
-
-  // Sums of values near the largest double would overflow, however narrow the piece became.
-  unit = if values.any(value => value.abs() > rule.vast) { 65536.0 } else { 1.0 }
-  for edit value in values { value /= unit }
-
-  estimate = rule.estimate(values, span.grain() / 2.0)
-  var best = Curve { end: :low, law: none, rest: values, estimate, unit }
-  if estimate.fit != :settled {
-    for end in End.all {
-      match judge_end(span, end, xs, values) {
-        :no_law => {}
-        :hides_peak => fail :hidden_peak
-        :diverges => fail :divergent
-        :follows(law, rest, better) => if better.error < best.estimate.error {
-          curve = Curve { end, law, rest, estimate: better, unit }
-          if not (Tip.of(span, xs, curve, evidence) is some(tip) and tip.refutes()) { best = curve }
-        } else if law.is_steep() and not has_probe(values, end) {
-          fail :hidden_peak  // Without the probe, nothing in the smaller error covers the tip.
-        }
-      }
-    }
-  }
-
-  // The nodes beside a wave's highest one often fall as a pole's would, by chance.
-  if best.estimate.fit == :rough
-      and power_law.has_inner_pole(xs, heights(span, xs, values))
-      and not shape.is_wave(values) {
-    fail :hidden_peak
-  }
-
-  best
-}
-
-// Returns the values' sizes without a tail's stretch, which can lift its far nodes above a peak.
-fn heights(span: Span, xs: Values, take values: Values) -> Values {
-  for index, x in xs { values[index] = values[index].abs() / span.stretch(x) }
-  values
-}
-
-fn has_probe(values: Values, end: End) -> Bool {
-  values[if end == :low { 0 } else { rule.sample_count - 1 }].is_finite()
-}
-
-fn judge_end(span: Span, end: End, xs: Values, values: Values) -> power_law.Verdict {
-  var distances = distances_from(span, end, xs), ordered = values
-  if end == :high {
-    distances.reverse()
-    ordered.reverse()
-  }
-
-  power_law.judge(distances, ordered, span.grain() / 2.0, span.hidden_offset(end))
-}
-
-fn distances_from(span: Span, end: End, xs: Values) -> Values {
-  var distances = xs
-  for edit each in distances { each = span.distance(end, each) }
-  distances
 }

@@ -4,7 +4,8 @@ import ./caller { Calls }
 import ./cover { Cover }
 import ./evidence { Evidence, Sample, has_one_at }
 import ./ledger { Ledger }
-import ./measure { Doubt, Measurement }
+import ./measure
+import ./measurement { Doubt, Measurement }
 import ./promise { Promise, Standing }
 import ./record { Record }
 import ./sampling

@@ -2,7 +2,9 @@
 
 import ./curve { Curve }
 import ./evidence { Evidence }
-import ./measure { Measurement }
+import ./fitting
+import ./measure
+import ./measurement { Measurement }
 import ./rule
 import ./sampling
 import ./shape
@@ -12,7 +14,7 @@ import ./span { End, Span }
 pub data Record { found: Measurement, depth: Int, evidence: Evidence }
 
 pub fn Record.unmeasured(take evidence: Evidence) -> Record {
-  Record { found: measure.unknown(:not_measured), depth: 0, evidence }
+  Record { found: measurement.unknown(:not_measured), depth: 0, evidence }
 }
 
 pub fn Record.is_measured(self) -> Bool { @found.finding != :not_measured }
@@ -72,7 +74,7 @@ pub fn Record.may_have_pole(self, span: Span, end: End) -> Bool {
 
 // Returns the curve that the piece's area is under, unless its error is infinite.
 pub fn Record.curve(self, span: Span) -> Curve? {
-  if @found.error.is_finite() { measure.refit(span, @evidence) } else { none }
+  if @found.error.is_finite() { fitting.refit(span, @evidence) } else { none }
 }
 
 // Returns the error of the curve's area over any stretch of the piece. The coarse estimate is about
