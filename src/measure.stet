@@ -1,11 +1,12 @@
-// Measures one piece.
+// Measures one piece: samples it, and says what all of its values show of its area and error.
 
 import ./caller { Calls }
+import ./curve { Curve }
 import ./evidence { Evidence, Sample, has_one_at }
 import ./fitting
 import ./fringe
 import ./measurement { Doubt, Measurement, climbing, unknown }
-import ./peak { Climb }
+import ./peak
 import ./rule { Estimate }
 import ./sampling
 import ./span { Span }
@@ -13,32 +14,6 @@ import ./tip { Tip }
 
 // What measuring a piece costs.
 pub const calls_per_piece = rule.sample_count
-
-// A limit on how often a piece's doubts can be looked into without a call.
-pub spec fn idle_steps(doubt: Doubt?, evidence: Evidence) -> Int {
-  claim result >= 0
-
-  rank = match doubt {
-    none => 0
-    some(open) if not open.is_new(evidence) => 3
-    some(:suspect(_)) => 2
-    some(:slope(_) | :witness(_)) => 1
-  }
-
-  4 * loose_ends(evidence.samples, evidence.summits) + rank
-}
-
-// Each sample can be climbed once, and dropped once.
-spec fn loose_ends(samples: [Sample], summits: [F64]) -> Int {
-  samples.sum(sample => if peak.is_climbed(sample, summits) { 1 } else { 2 })
-}
-
-proof fn dropping_helps(samples: [Sample], summits: [F64], x: F64) {
-  spec left = loose_ends(samples.filter(each => each.x != x), summits)
-
-  claim left <= loose_ends(samples, summits)
-  claim if has_one_at(samples, x) { left < loose_ends(samples, summits) }
-}
 
 // Adds the evidence that one of a mesh's first pieces begins with. Its close probe is handed down
 // like any other sample, so later pieces need none of their own.
@@ -94,130 +69,6 @@ pub fn absorb(span: Span, found: Evidence, edit evidence: Evidence) {
   evidence.add(fringe.counted_from_elsewhere(span, evidence.lacking(found)))
 }
 
-// Returns whether a new value would leave its piece's measurement as it is. It's too near the curve
-// to be a suspect, and no peak can begin or end at it, since it's between its neighbors in size.
-pub fn is_expected(span: Span, sample: Sample, evidence: Evidence) -> Bool {
-  (left, right) = evidence.around(sample.x) else return false
-  (low, size, high) = (left.value.abs(), sample.value.abs(), right.value.abs())
-  if not (low <= size <= high or high <= size <= low) { return false }
-
-  // A probe that was missing would change the curve itself.
-  (xs, values) = sampling.reread(span, evidence)
-  curve = fitting.fit(span, xs, values, evidence) catch _ { return false }
-  if Tip.of(span, xs, curve, evidence) is some(tip) and tip.is_against(sample) { return false }
-
-  not xs.has(sample.x) and curve.stakes(span, [sample])[0] <= curve.estimate.error / 2.0
-}
-
-// Takes one step toward settling a doubt, and returns the piece's measurement after it.
-pub fn look_into(
-  span: Span,
-  doubt: Doubt,
-  edit evidence: Evidence,
-  edit calls: Calls,
-  f: fn(F64) -> F64,
-) -> Measurement {
-  claim before caller.call(x, _) { span.surrounds(x) }
-  claim caller.call.calls.size <= doubt.cost() and calls.follows(old calls)
-  claim calls.count >= old calls.count
-  claim calls.count > old calls.count
-    or idle_steps(result.doubt, evidence) < idle_steps(doubt, old evidence)
-
-  claim result.finding != :not_measured
-
-  // Only a suspect is ever dropped.
-  claim every sample in old evidence.samples {
-    has_one_at(evidence.samples, sample.x) or (doubt is :suspect(odd) and odd.x == sample.x)
-  }
-
-  match doubt {
-    :suspect(sample) => check(span, sample, edit evidence, edit calls, f)
-    :slope(climb) => ascend(span, climb, edit evidence, edit calls, f)
-    :witness(x) => call_witness(span, x, edit evidence, edit calls, f)
-  }
-}
-
-fn call_witness(
-  span: Span,
-  x: F64,
-  edit evidence: Evidence,
-  edit calls: Calls,
-  f: fn(F64) -> F64,
-) -> Measurement {
-  require span.surrounds(x)
-
-  evidence.add([calls.sample(x, f)])
-  assess(span, evidence)
-}
-
-fn ascend(
-  span: Span,
-  so_far: Climb,
-  edit evidence: Evidence,
-  edit calls: Calls,
-  f: fn(F64) -> F64,
-) -> Measurement {
-  claim calls.count > old calls.count
-    or idle_steps(result.doubt, evidence) < idle_steps(Doubt.slope(so_far), old evidence)
-  claim result.finding != :not_measured
-
-  var climb = so_far
-  if climb.next_point() is some(x) and span.surrounds(x) {
-    latest = calls.sample(x, f)
-    climb.advance(latest)
-    if fringe.counts_in_climb(span, latest) { evidence.add([latest]) }
-    if climb.next_point() is not none { return climbing(climb) }
-  }
-
-  evidence.summits.push(climb.summit())
-  assess(span, evidence)
-}
-
-// Calls the function at the doubles on either side of a suspect, and forgets the suspect if neither
-// bears it out. A single point has no area, and no amount of splitting would show that.
-fn check(
-  span: Span,
-  suspect: Sample,
-  edit evidence: Evidence,
-  edit calls: Calls,
-  f: fn(F64) -> F64,
-) -> Measurement {
-  claim calls.count > old calls.count
-    or idle_steps(result.doubt, evidence) < idle_steps(Doubt.suspect(suspect), old evidence)
-  claim result.finding != :not_measured
-
-  var neighbors = List<Sample>()
-  for toward in [span.low, span.high] {
-    x = suspect.x.nextafter(toward)
-    if span.surrounds(x) { neighbors.push(calls.sample(x, f)) }
-  }
-
-  is_odd = stands_alone(span, suspect, neighbors, evidence)
-  prove neighbors.size == calls.count - old calls.count
-  for done, neighbor in neighbors {
-    invariant done > 0 or identical(evidence, old evidence)
-
-    evidence.add([neighbor])
-  }
-
-  proof dropping_helps(evidence.samples, evidence.summits, suspect.x)
-  if is_odd { evidence.forget(suspect.x) }
-
-  found = assess(span, evidence)
-  if not is_odd and found.doubt is some(:suspect(_)) {
-    Measurement { ..found, doubt: none }
-  } else {
-    found
-  }
-}
-
-// Returns whether the neighbors are at least 100 times as close to the curve as the suspect.
-fn stands_alone(span: Span, suspect: Sample, neighbors: [Sample], evidence: Evidence) -> Bool {
-  curve = fitting.refit(span, evidence) else return false
-  stake = curve.stakes(span, [suspect])[0]
-  curve.stakes(span, neighbors).all(each => each < stake / 100.0)
-}
-
 // A piece with more samples than this is split before another climb. Among many peaks, each climb
 // finds the sides of others, and they'd pile up in one piece at a cost of the square of the calls.
 // It's high since noise is best climbed in one piece, whose halves wouldn't share their summits.
@@ -246,7 +97,7 @@ pub fn assess(span: Span, evidence: Evidence) -> Measurement {
       estimate = Estimate { ..estimate, error: rule.safety_factor * stakes[worst], fit: :rough }
     }
 
-    if estimate.fit != :settled and stakes[worst] > curve.estimate.error / 2.0 {
+    if estimate.fit != :settled and stakes[worst] > harmless_stake(curve) {
       doubt = :suspect(others[worst])
     }
   }
@@ -280,3 +131,22 @@ pub fn assess(span: Span, evidence: Evidence) -> Measurement {
     doubt,
   }
 }
+
+// Returns whether a new value would leave its piece's measurement as it is. It's too near the curve
+// to be a suspect, and no peak can begin or end at it, since it's between its neighbors in size.
+pub fn is_expected(span: Span, sample: Sample, evidence: Evidence) -> Bool {
+  (left, right) = evidence.around(sample.x) else return false
+  (low, size, high) = (left.value.abs(), sample.value.abs(), right.value.abs())
+  if not (low <= size <= high or high <= size <= low) { return false }
+
+  // A probe that was missing would change the curve itself.
+  (xs, values) = sampling.reread(span, evidence)
+  curve = fitting.fit(span, xs, values, evidence) catch _ { return false }
+  if Tip.of(span, xs, curve, evidence) is some(tip) and tip.is_against(sample) { return false }
+
+  not xs.has(sample.x) and curve.stakes(span, [sample])[0] <= harmless_stake(curve)
+}
+
+// A value may be a suspect if its stake is above this, since it's then most of the curve's error.
+// Up to this it changes nothing in `assess`, which `is_expected` relies on.
+fn harmless_stake(curve: Curve) -> F64 { curve.estimate.error / 2.0 }

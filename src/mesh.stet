@@ -2,6 +2,7 @@
 
 import ./caller { Calls }
 import ./cover { Cover }
+import ./doubts
 import ./evidence { Evidence, Sample, has_one_at }
 import ./ledger { Ledger }
 import ./measure
@@ -336,7 +337,7 @@ fn Mesh.look_into(edit self, index: Size, doubt: Doubt, edit calls: Calls, f: fn
   }
 
   var evidence = @take_evidence(index)
-  found = measure.look_into(@cover.pieces[index].span, doubt, edit evidence, edit calls, f)
+  found = doubts.look_into(@cover.pieces[index].span, doubt, edit evidence, edit calls, f)
   @settle(index, found, evidence)
 }
 

@@ -1,9 +1,9 @@
 // What's known about a piece: whether to split it, and whether it resists.
 
 import ./curve { Curve }
+import ./doubts
 import ./evidence { Evidence }
 import ./fitting
-import ./measure
 import ./measurement { Measurement }
 import ./rule
 import ./sampling
@@ -23,7 +23,7 @@ pub fn Record.is_measured(self) -> Bool { @found.finding != :not_measured }
 pub spec fn Record.idle_steps(self) -> Int {
   claim result >= 0
 
-  measure.idle_steps(@found.doubt, @evidence) + if @is_measured() { 0 } else { 1 }
+  doubts.idle_steps(@found.doubt, @evidence) + if @is_measured() { 0 } else { 1 }
 }
 
 // A tail is followed for 60 orders of magnitude. Much further out, a formula such as
