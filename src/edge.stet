@@ -9,7 +9,7 @@
 
 import ./caller { Calls }
 import ./mesh { Mesh, Step, calls_per_step, idle_steps }
-import ./power_law
+import ./poles
 import ./record { Record }
 import ./sampling
 import ./span { End, Span }
@@ -104,11 +104,11 @@ pub fn Edge.reading(self, whole: Mesh) -> Reading {
 
   own = @own_sums()
   if own.error().is_finite() and @cramped_power(known, span) is some(power) {
-    if power < divergent_power {
+    if power < poles.divergent_found_power {
       return Reading { ..@read(area, F64.infinity(), false, for_curve), diverges: true }
     }
 
-    if power < mild_power { return @read(area, error, false, for_curve) }
+    if power < poles.mild_power { return @read(area, error, false, for_curve) }
   }
 
   // A curve whose error is more than its area doesn't overrule a divergence.
@@ -151,9 +151,6 @@ fn Edge.own_sums(self) -> Sums {
   }
 }
 
-// A pole needs about a thousand doubles to show its power.
-const pole_grain = 1e-3
-
 // Returns whether the stretch is so close to what may be a pole that its own samples would mislead.
 fn Edge.is_in_pole(self, known: Record, span: Span) -> Bool {
   End.all.any(end => {
@@ -163,21 +160,15 @@ fn Edge.is_in_pole(self, known: Record, span: Span) -> Bool {
       Span { ..span, low: @stretch.low }
     }
 
-    reach.grain() > pole_grain and known.may_have_pole(span, end)
+    poles.is_cramped(reach) and known.may_have_pole(span, end)
   })
 }
-
-// However narrow a mesh is, its error covers a pole that's as mild as this.
-const mild_power = -0.75
-
-// A background can make a pole of -1 seem a little milder.
-const divergent_power = -0.99
 
 // Returns the power of any pole that the stretch has too little room to measure, inside it or at an
 // end that the caller chose. Only its own values count, since a pole outside mustn't stop the part.
 fn Edge.cramped_power(self, known: Record, span: Span) -> F64? {
   // With a little more room it can measure an exact power, but not one that a formula has rounded.
-  is_cramped = @stretch.grain() > pole_grain
+  is_cramped = poles.is_cramped(@stretch)
     or (@stretch.middle() is none and @own.records[0].found.finding != :settled)
   if not is_cramped or known.found.finding is :settled | :smooth { return none }
 
@@ -185,12 +176,12 @@ fn Edge.cramped_power(self, known: Record, span: Span) -> F64? {
   if not inside.is_empty() and inside.all(sample => sample.value == 0.0) { return none }
 
   // With too few values to tell, the piece's word is taken for it.
-  poles = power_law.poles(@stretch, power_law.telling(inside))
+  found = poles.find(@stretch, poles.telling(inside))
   has_pole = known.found.finding is :hidden_peak | :divergent
-  if poles.is_empty() and has_pole { return -1.0 }
+  if found.is_empty() and has_pole { return -1.0 }
 
   // Unless the piece has a pole, a fall from its border is only the way down to a zero.
-  poles.filter(pole => has_pole or span.surrounds(pole.origin)).map(pole => pole.power).min()
+  found.filter(pole => has_pole or span.surrounds(pole.origin)).map(pole => pole.power).min()
 }
 
 // Returns whether the piece has a sample just inside each end that the caller chose. A peak there

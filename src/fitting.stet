@@ -4,6 +4,7 @@
 import ./curve { Curve }
 import ./evidence { Evidence }
 import ./measurement { Finding }
+import ./poles
 import ./power_law
 import ./rule { Values }
 import ./sampling
@@ -39,7 +40,7 @@ pub fn fit(span: Span, xs: Values, take values: Values, evidence: Evidence) -> C
 
   // The nodes beside a wave's highest one often fall as a pole's would, by chance.
   if best.estimate.fit == :rough
-      and power_law.has_inner_pole(xs, heights(span, xs, values))
+      and poles.is_among_nodes(xs, heights(span, xs, values))
       and not shape.is_wave(values) {
     fail :hidden_peak
   }

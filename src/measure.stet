@@ -53,8 +53,9 @@ pub fn measure(
 
   var latest = [Sample { x: 0.0, value: 0.0 }; rule.sample_count]
   for index, point in points {
-    invariant calls.count == old calls.count + index  // Each point is counted once,
-    invariant caller.call.calls.size == index and calls.follows(old calls)  // and called once.
+    // Each point is counted once, and called once.
+    invariant calls.count == old calls.count + index
+    invariant caller.call.calls.size == index and calls.follows(old calls)
     invariant every i in 0..index { identical(latest[i].x, points[i].x) }
 
     latest[index] = calls.sample(point.x, f)

@@ -1,4 +1,5 @@
 import random
+import ./span { End }
 import /tests/subjects { Flaw, Kind, Subject, magnitude }
 
 fn measured(low: F64, high: F64, f: fn(F64) -> F64) -> Measurement {
@@ -50,7 +51,7 @@ test "a value that's expected leaves its piece's measurement as it is" (
 
   var found = measure(span, edit evidence, edit calls, x => subject.at(x))
   for _ in 0..30 {
-    x = span.point(span.End.all[rng.below(2)], 0.5 * magnitude(-4.0, 0.0, edit rng)).x
+    x = span.point(End.all[rng.below(2)], 0.5 * magnitude(-4.0, 0.0, edit rng)).x
     if evidence.value_at(x) is not none { continue }
 
     // Some values are a little off, and some stand out.

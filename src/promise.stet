@@ -6,7 +6,7 @@
 
 import ./cover { Cover }
 import ./fringe
-import ./power_law
+import ./poles
 import ./record { Record }
 import ./rule
 import ./span { Span }
@@ -147,7 +147,7 @@ fn Snapshot.objection(self, span: Span, known: Record) -> (F64, F64) {
   if found.error.is_finite() { return (shift, found.error / rule.safety_factor) }
 
   // A node may have hit a sound pole, or been near enough for it to seem steeper than it is.
-  (shift, power_law.area_around_pole(span, known.evidence.samples) else F64.infinity())
+  (shift, poles.area_around(span, known.evidence.samples) else F64.infinity())
 }
 
 // Returns the pieces that its answer was made from.
