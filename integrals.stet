@@ -337,15 +337,15 @@ export fn Integral.part(
       (total.area, if total.area.is_finite() { total.error() } else { F64.infinity() })
     if tolerance.accepts(area, error) { return @end_run(success(calls), area, error, calls) }
 
-    action = next else return @end_run(:stuck, area, error, calls)
-    if @portion.cost(action, @mesh) > budget - calls.count {
+    move = next else return @end_run(:stuck, area, error, calls)
+    if @portion.cost(move, @mesh) > budget - calls.count {
       return @end_run(:out_of_calls, area, error, calls)
     }
 
-    // So by the claim on `act`, each step makes a call or leaves fewer that can be taken without
-    // one.
-    prove @portion.is_due(action, @mesh)
-    @portion.act(action, edit @mesh, edit calls, f)
+    // So by the claim on `make_move`, each step makes a call or leaves fewer that can be taken
+    // without one.
+    prove @portion.is_due(move, @mesh)
+    @portion.make_move(move, edit @mesh, edit calls, f)
   }
 }
 
@@ -709,23 +709,22 @@ fn Integral.places_in(self, cover: Cover, records: [Record]) -> List<Place> {
   var places = List<Place>()
   for index in cover.in_order() {
     // The latest part may have looked more closely inside the piece.
-    if records[index].found.error.is_finite()
-        and @portion.edges.any(each => each.index == index and each.reading(@mesh).diverges) {
+    closer = @portion.edge_in(index, @mesh)
+    if records[index].found.error.is_finite() and closer is some((_, :divergence)) {
       Span { low, high } = cover.pieces[index].span
       add_place(edit places, Place { low, high, error: F64.infinity(), reason: :divergent })
       continue
     }
 
-    edge = @portion.edges.first_where(each => each.index == index and each.reading(@mesh).is_own)
     if place_of(cover, records, index, negligible, @outcome) is some(place) {
-      error = if edge is some(inner) {
+      error = if closer is some((inner, :own_mesh)) {
         max(place.error, inner.own.estimate().1)
       } else {
         place.error
       }
 
       add_place(edit places, Place { ..place, error })
-    } else if edge is some(inner) {
+    } else if closer is some((inner, :own_mesh)) {
       for piece in inner.own.cover.in_order() {
         found =
           place_of(inner.own.cover, inner.own.records, piece, negligible, @outcome) else continue

@@ -68,76 +68,129 @@ fn with_room(stretch: Span, piece: Span) -> Span {
   span
 }
 
-// A step in the whole's mesh, or in the edge's own.
-pub type Move = in_whole(Step) | in_own(Step)
+// A step in the whole's mesh, or in that of the edge at some position among its part's edges.
+pub type Move = in_whole(Step) | in_edge(Size, Step)
 
-// An edge's estimate, whether that's from its own mesh, and what would improve it.
-pub data Reading {
-  sums: Sums,
-  is_own: Bool,
-  move: Move?,
-  // The stretch has a pole that neither mesh may have been able to measure.
-  diverges: Bool = false,
+// What an edge's estimate rests on.
+pub type Source =
+  | curve
+  | own_mesh
+  // The stretch has a pole that neither mesh may have been able to measure, so its error is
+  // infinite.
+  | divergence
+
+// An edge's estimate, and what would improve it.
+pub data Reading { sums: Sums, source: Source, move: Move? }
+
+// Which of its two estimates an edge can go by.
+type Stage =
+  // The piece has yet to be measured, or to have its power law checked. Its other doubts are never
+  // looked into. They may be outside the part, and the edge's next values would only raise them
+  // again.
+  | awaits_piece
+  | awaits_own_mesh
+  // It's so close to a pole that its own mesh would mislead.
+  | beside_pole
+  // Its own values show that such a pole diverges, whatever the curve says.
+  | diverges
+  // Both estimates count, and these are its own mesh's sums.
+  | has_both(Sums)
+
+fn Edge.stage(self, known: Record, span: Span) -> Stage {
+  if not known.is_measured() or known.found.doubt is some(:witness(_)) { return :awaits_piece }
+  if @is_in_pole(known, span) { return :beside_pole }
+  if @own.waiting == 0 { return :awaits_own_mesh }
+
+  own = @own_sums()
+  match if own.error().is_finite() { @cramped_power(known, span) } else { none } {
+    some(power) if power < poles.divergent_found_power => :diverges
+    some(power) if power < poles.mild_power => :beside_pole
+    else => :has_both(own)
+  }
 }
 
-pub fn Edge.reading(self, whole: Mesh) -> Reading {
+// An area and its error, before it's known whether any step would improve them.
+data Figure { source: Source, area: F64, error: F64 }
+
+// `at` is the edge's position, by which a move names it.
+pub fn Edge.reading(self, at: Size, whole: Mesh) -> Reading {
   claim if result.move is some(:in_whole(step)) { step.is_due(whole.records) }
-  claim if result.move is some(:in_own(step)) { step.is_due(@own.records) }
+  claim if result.move is some(:in_edge(named, step)) { named == at and step.is_due(@own.records) }
 
   (known, span) = (whole.records[@index], whole.cover.pieces[@index].span)
   area = known.curve(span).map(curve => curve.area_over(span, @stretch)) else 0.0
-  error = known.stretch_error()
-  if not known.is_measured() or known.found.doubt is some(:witness(_)) {
-    return @read(area, error, false, Move.in_whole(whole.step_for(@index)))
-  }
-
-  // The piece's other doubts are never looked into. They may be outside the part, and the edge's
-  // next values would only raise them again.
-  halve = Move.in_whole(:split(@index))
-  for_curve = if known.is_open(span) and known.can_narrow(span) { some(halve) } else { none }
-  if @is_in_pole(known, span) { return @read(area, error, false, for_curve) }
-
-  if @own.waiting == 0 {
-    move = if is_crowded(known, span) { halve } else { Move.in_own(@own.step_for(0)) }
-    return @read(area, if @is_probed(known, span) { error } else { F64.infinity() }, false, move)
-  }
-
-  own = @own_sums()
-  if own.error().is_finite() and @cramped_power(known, span) is some(power) {
-    if power < poles.divergent_found_power {
-      return Reading { ..@read(area, F64.infinity(), false, for_curve), diverges: true }
+  by_curve = Figure { source: :curve, area, error: known.stretch_error() }
+  match @stage(known, span) {
+    :awaits_piece => @read(by_curve, Move.in_whole(whole.step_for(@index)))
+    :awaits_own_mesh => {
+      error = if @is_probed(known, span) { by_curve.error } else { F64.infinity() }
+      move = if is_crowded(known, span) { @halving() } else { Move.in_edge(at, @own.step_for(0)) }
+      @read(Figure { ..by_curve, error }, move)
     }
-
-    if power < poles.mild_power { return @read(area, error, false, for_curve) }
+    :beside_pole => @read(by_curve, @narrowing(known, span))
+    :diverges =>
+      @read(Figure { source: :divergence, area, error: F64.infinity() }, @narrowing(known, span))
+    :has_both(own) => @read_better(by_curve, own, at, known, span)
   }
+}
 
+fn Edge.read(self, figure: Figure, move: Move?) -> Reading {
+  sums = Sums.of(@index, figure.area, figure.error, move is not none)
+  Reading { sums, source: figure.source, move }
+}
+
+// Reads whichever of the two estimates is better.
+fn Edge.read_better(
+  self,
+  by_curve: Figure,
+  own: Sums,
+  at: Size,
+  known: Record,
+  span: Span,
+) -> Reading {
   // A curve whose error is more than its area doesn't overrule a divergence.
-  is_own = not (error < own.error() and known.found.error <= known.found.area.abs())
-  (best_area, best_error) = if is_own { (own.area, own.error()) } else { (area, error) }
+  is_curve_better = by_curve.error < own.error() and known.found.error <= known.found.area.abs()
+  best = if is_curve_better {
+    by_curve
+  } else {
+    Figure { source: :own_mesh, area: own.area, error: own.error() }
+  }
 
   // If its own mesh can never do better than the curve, the piece gets a chance, since that mesh
   // may only have been where a formula overflows. But a flaw that it's pinned down isn't sought
   // again.
-  is_pinned = not error.is_finite() and @own.records.size > 1
-  has_chance = for_curve is not none and not is_pinned
-  if own.closed_error >= error and (has_chance or not is_own) {
-    return @read(best_area, best_error, is_own, for_curve)
+  if own.closed_error >= by_curve.error {
+    narrowing = @narrowing(known, span)
+    is_pinned = not by_curve.error.is_finite() and @own.records.size > 1
+    if is_curve_better or (narrowing is not none and not is_pinned) {
+      return @read(best, narrowing)
+    }
   }
 
-  worst = own.worst else return @read(best_area, best_error, is_own, none)
+  worst = own.worst else return @read(best, none)
   step = @own.step_for(worst.index)
-  is_halving = (step is :split(_) or not is_own) and has_paid(known, span, @stretch, head_start)
-  move = if is_halving { halve } else { Move.in_own(step) }
-  if not is_own { return @read(area, error, false, move) }
+  is_halving = (step is :split(_) or is_curve_better)
+    and has_paid(known, span, @stretch, known.evidence.samples.size + head_start)
+  move = if is_halving { @halving() } else { Move.in_edge(at, step) }
+  if is_curve_better { return @read(by_curve, move) }
 
-  Reading { sums: Sums { ..own, worst: Candidate { ..worst, index: @index } }, is_own, move }
+  // Its own sums tell the open error from the closed, which one figure can't.
+  sums = Sums { ..own, worst: Candidate { ..worst, index: @index } }
+  Reading { sums, source: :own_mesh, move }
 }
 
-fn Edge.read(self, area: F64, error: F64, is_own: Bool, move: Move?) -> Reading {
-  Reading { sums: Sums.of(@index, area, error, move is not none), is_own, move }
+fn Edge.halving(self) -> Move { :in_whole(:split(@index)) }
+
+// Returns the move that would improve the curve's estimate, if any would.
+fn Edge.narrowing(self, known: Record, span: Span) -> Move? {
+  if known.is_open(span) and known.can_narrow(span) { @halving() } else { none }
 }
 
-// A mesh that was given room has more area than the stretch, and is off center by a double or so.
+// A mesh's error allows for samples that are half a double out of place. One that was given room
+// reaches up to two doubles beyond the stretch, which is four times as far.
+const widened_error_factor = 4.0
+
+// Returns its own mesh's sums for the stretch. A mesh that was given room has more area than that.
 fn Edge.own_sums(self) -> Sums {
   span = @own.cover.range
   total = @own.ledger.within(span)
@@ -146,8 +199,8 @@ fn Edge.own_sums(self) -> Sums {
   Sums {
     ..total,
     area: total.area * (@stretch.scale() / span.scale()),
-    open_error: 4.0 * total.open_error,
-    closed_error: 4.0 * total.closed_error,
+    open_error: widened_error_factor * total.open_error,
+    closed_error: widened_error_factor * total.closed_error,
   }
 }
 
@@ -194,16 +247,17 @@ fn Edge.is_probed(self, known: Record, span: Span) -> Bool {
 }
 
 // Splitting the piece serves later runs too, but it may take many halvings to get down to a
-// stretch, and those calls go outside the part. So it waits until the piece has two steps' worth of
-// samples for each of those halvings, and `extra` more.
-fn has_paid(known: Record, span: Span, stretch: Span, extra: Int) -> Bool {
-  halvings = -span.share(stretch).log2()
-  F64(known.evidence.samples.size - extra) >= F64(2 * calls_per_step) * halvings
-    and known.can_narrow(span)
-}
+// stretch, and those calls go outside the part. So each has a price, in the piece's samples.
+const halving_price = 2 * calls_per_step
 
 // A stretch that needs splitting gets the first two halvings for nothing.
-const head_start = -4 * calls_per_step
+const head_start = 2 * halving_price
+
+// Returns whether the piece can be narrowed, and `credit` pays for halving it down to a stretch.
+fn has_paid(known: Record, span: Span, stretch: Span, credit: Int) -> Bool {
+  halvings = -span.share(stretch).log2()
+  F64(credit) >= F64(halving_price) * halvings and known.can_narrow(span)
+}
 
 // A piece with fewer samples than this is never split just to spread them.
 const crowd = 1000
@@ -215,7 +269,8 @@ fn is_crowded(known: Record, span: Span) -> Bool {
   if samples.size < crowd { return false }
 
   quarter = samples.size / 4
-  has_paid(known, span, Span { low: samples[quarter].x, high: samples[3 * quarter].x }, crowd)
+  middle_half = Span { low: samples[quarter].x, high: samples[3 * quarter].x }
+  has_paid(known, span, middle_half, samples.size - crowd)
 }
 
 // Takes a step in the edge's own mesh, and hands what it finds to the whole.

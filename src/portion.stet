@@ -1,15 +1,15 @@
 // A part of the range, which is some whole pieces and an edge at either end.
 
 import ./caller { Calls }
-import ./edge { Edge }
-import ./mesh { Mesh, Step, calls_per_step, idle_steps }
+import ./edge { Edge, Move, Source }
+import ./mesh { Mesh, calls_per_step, idle_steps }
 import ./span { Span }
 import ./tally { Sums, combine }
 import ./tolerance { Tolerance, is_hopeless }
 
 pub type Portion {
   span: Span = nowhere,
-  pub readonly edges: List<Edge> = [],
+  edges: List<Edge> = [],
   // The edges of earlier parts, by their stretches, so that each goes on from where it stopped.
   shelf: Map<(u64, u64), Edge> = Map(),
 }
@@ -68,11 +68,8 @@ fn Portion.take_up(edit self, stretch: Span, whole: Mesh, index: Size) -> Edge {
   edge
 }
 
-// A step in the whole's mesh, or in that of the edge at some position.
-pub type Action = in_whole(Step) | in_edge(Size, Step)
-
-pub spec fn Portion.is_due(self, action: Action, whole: Mesh) -> Bool {
-  match action {
+pub spec fn Portion.is_due(self, move: Move, whole: Mesh) -> Bool {
+  match move {
     :in_whole(step) => step.is_due(whole.records)
     :in_edge(at, step) => at < @edges.size and step.is_due(@edges[at].own.records)
   }
@@ -80,29 +77,30 @@ pub spec fn Portion.is_due(self, action: Action, whole: Mesh) -> Bool {
 
 // Returns the part's sums, and what to do next unless nothing would help. The budget has no say in
 // this.
-pub fn Portion.plan(self, whole: Mesh, tolerance: Tolerance) -> (Sums, Action?) {
-  claim if result.1 is some(action) { @is_due(action, whole) }
+pub fn Portion.plan(self, whole: Mesh, tolerance: Tolerance) -> (Sums, Move?) {
+  claim if result.1 is some(move) { @is_due(move, whole) }
 
-  var total = whole.ledger.within(@span), next: Action? = none
-  if total.worst is some(worst) { next = Action.in_whole(whole.step_for(worst.index)) }
+  var total = whole.ledger.within(@span), next: Move? = none
+  if total.worst is some(worst) { next = Move.in_whole(whole.step_for(worst.index)) }
   for at, edge in @edges {
-    reading = edge.reading(whole)
+    reading = edge.reading(at, whole)
     total = combine(total, reading.sums)
-    if total.worst?.index == edge.index and reading.move is some(move) {
-      next = match move {
-        :in_whole(step) => Action.in_whole(step)
-        :in_own(step) => Action.in_edge(at, step)
-      }
-    }
+    if total.worst?.index == edge.index and reading.move is some(move) { next = move }
   }
 
   (total, if is_hopeless(total, tolerance) { none } else { next })
 }
 
-pub fn Portion.cost(self, action: Action, whole: Mesh) -> Int {
+// Returns the edge that's in a piece, if there is one, and what its estimate rests on.
+pub fn Portion.edge_in(self, index: Size, whole: Mesh) -> (read Edge, Source)? {
+  at = try @edges.find_where(edge => edge.index == index)
+  (@edges[at], @edges[at].reading(at, whole).source)
+}
+
+pub fn Portion.cost(self, move: Move, whole: Mesh) -> Int {
   claim result <= calls_per_step
 
-  match action {
+  match move {
     :in_whole(step) => whole.cost(step)
     :in_edge(at, step) => @edges[at].own.cost(step)
   }
@@ -115,9 +113,9 @@ pub spec fn Portion.idle_steps(self) -> Int {
   @edges.sum(edge => idle_steps(edge.own.records))
 }
 
-pub fn Portion.act(
+pub fn Portion.make_move(
   edit self,
-  action: Action,
+  move: Move,
   edit whole: Mesh,
   edit calls: Calls,
   f: fn(F64) -> F64,
@@ -125,14 +123,14 @@ pub fn Portion.act(
   claim identical(whole.singular, old whole.singular)
     and identical(whole.cover.range, old whole.cover.range)
   claim before caller.call(x, _) { (old whole).allows(x) }
-  claim caller.call.calls.size <= (old self).cost(action, old whole) and calls.follows(old calls)
+  claim caller.call.calls.size <= (old self).cost(move, old whole) and calls.follows(old calls)
   claim calls.count >= old calls.count
-  claim if calls.count == old calls.count and (old self).is_due(action, old whole) {
+  claim if calls.count == old calls.count and (old self).is_due(move, old whole) {
     idle_steps(whole.records) + @idle_steps()
       < idle_steps(old whole.records) + (old self).idle_steps()
   }
 
-  match action {
+  match move {
     :in_edge(at, step) => @edges[at].take_step(step, edit whole, edit calls, f)
     :in_whole(step) => {
       earlier = calls.count
