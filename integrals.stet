@@ -4,8 +4,10 @@ pub module
 
 import ./src/caller { Caller, Calls, Seen }
 import ./src/cover { Cover }
+import ./src/cuts
 import ./src/evidence { Sample }
-import ./src/mesh { Mesh, Step, idle_steps }
+import ./src/mesh { Mesh, idle_steps }
+import ./src/outcome
 import ./src/portion { Portion }
 import ./src/quantile { Bracket, Weights }
 import ./src/record { Record }
@@ -18,18 +20,7 @@ export const calls_per_step = mesh.calls_per_step
 
 pub type Tolerance = tolerance.Tolerance
 
-pub type Outcome =
-  // The estimated error meets the tolerance.
-  | converged
-  // The budget ran out before the estimated error met the tolerance. Refine again to go on.
-  | out_of_calls
-  // The estimated error doesn't meet the tolerance, and more calls wouldn't make it.
-  | stuck
-  // It would have converged, but the function has returned nothing but 0, so any peak was missed.
-  // Name a point near the peak as a corner, or accept the 0.
-  | only_zeros
-  // The function has returned a value below 0, so it has no quantiles. Only a quantile ends so.
-  | negative
+pub type Outcome = outcome.Outcome
 
 pub data Answer {
   outcome: Outcome,
@@ -41,8 +32,7 @@ pub data Answer {
   calls: Int,
 }
 
-// Which side of a quantile has the given share of the area.
-pub type Side = below | above
+pub type Side = quantile.Side
 
 pub data Quantile {
   outcome: Outcome,
@@ -110,33 +100,8 @@ export fn Integral.new(low: F64, high: F64, corners: [F64], singular: [F64]) -> 
   if not low <= high { fail :bad_range }
   if corners.any(x => x.is_nan()) or singular.any(x => x.is_nan()) { fail :bad_point }
 
-  named = (corners + singular + [low, high]).filter(x => low <= x <= high)
-  hints = roomy_corners(corners + cuts_at_zero(named), singular + [low, high])
-  Integral { mesh: Mesh.new(Span { low, high }, singular, hints) }
-}
-
-// A probe beside zero is too far out to show what happens at a point that's much closer than this.
-const near_zero = 1e-12
-
-// Returns zero, and the mirror image of the closest named point if that's near it. Whatever happens
-// at that point may reach across zero.
-fn cuts_at_zero(named: [F64]) -> List<F64> {
-  near = named.filter(x => 0.0 < x.abs() < near_zero)
-  if near.min_by(x => x.abs()) is some(closest) { [0.0, -closest] } else { [0.0] }
-}
-
-// Drops each corner that would leave a piece with no double inside, whose area couldn't be known.
-// That's easily done, as by naming both 0.3 and 0.1 + 0.2.
-fn roomy_corners(corners: [F64], fixed: [F64]) -> List<F64> {
-  (all_cuts, fixed_cuts) = ((corners + fixed).sorted(), fixed.sorted())
-  corners.filter(
-    x => not has_sorted(all_cuts, x.nextafter(F64.infinity()))
-      and not has_sorted(fixed_cuts, x.nextafter(-F64.infinity()))
-  )
-}
-
-fn has_sorted(sorted: [F64], x: F64) -> Bool {
-  sorted.get(sorted.partition_point(each => each < x)) == x
+  range = Span { low, high }
+  Integral { mesh: Mesh.new(range, singular, cuts.choose(range, corners, singular)) }
 }
 
 // Calls `f` up to `budget` more times, until the estimated error meets the tolerance. Call it
@@ -409,11 +374,7 @@ export fn Integral.quantile(
   if not 0.0 < share < 1.0 { fail :bad_share }
   var calls = @begin_run(tolerance, budget)
 
-  weights = match side {
-    :below => Weights { below: 1.0 - share, above: share }
-    :above => Weights { below: share, above: 1.0 - share }
-  }
-
+  weights = Weights.of(share, side)
   @portion.set_aside(@mesh)
   @mesh.open_ledger()
   loop {
@@ -422,7 +383,7 @@ export fn Integral.quantile(
     invariant Caller.function.calls.size <= caller.call.calls.size  // For proved.stet.
     decreases (budget - calls.count, idle_steps(@mesh.records))
 
-    (bracket, next) = plan_quantile(@mesh, weights, tolerance, calls)
+    (bracket, next) = quantile.plan(@mesh, weights, tolerance, calls)
     step = match next {
       :stop(outcome) => return @end_quantile(outcome, bracket, calls)
       :go_on(step) => step
@@ -434,41 +395,6 @@ export fn Integral.quantile(
 
     @mesh.take_step(step, edit calls, f)
   }
-}
-
-type Next = stop(Outcome) | go_on(Step)
-
-const any_finite_error = Tolerance { absolute: F64.infinity(), relative: 0.0 }
-
-// Returns what's known of a quantile, and what to do next. The budget has no say in this.
-fn plan_quantile(
-  mesh: Mesh,
-  weights: Weights,
-  tolerance: Tolerance,
-  calls: Calls,
-) -> (Bracket, Next) {
-  claim result.0.is_within(mesh.cover.range)
-  claim if result.1 is :go_on(step) { step.is_due(mesh.records) }
-
-  ends = Bracket.across(mesh.cover.range)
-  if calls.has_negative { return (ends, :stop(:negative)) }
-  if not mesh.estimate().1.is_finite() {
-    step = mesh.next_step(any_finite_error) else return (ends, :stop(:stuck))
-    return (ends, :go_on(step))
-  }
-
-  if calls.seen == :only_zeros { return (ends, :stop(:only_zeros)) }
-
-  (bracket, worst) = if mesh.records.is_empty() {
-    (ends, none)
-  } else {
-    quantile.survey(mesh, weights, tolerance)
-  }
-
-  if bracket.meets(tolerance) { return (bracket, :stop(:converged)) }
-
-  index = worst else return (bracket, :stop(:stuck))
-  (bracket, :go_on(mesh.step_for(index)))
 }
 
 fn Integral.end_quantile(edit self, outcome: Outcome, bracket: Bracket, calls: Calls) -> Quantile {

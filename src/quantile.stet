@@ -3,15 +3,27 @@
 // At that point the areas on its two sides balance, once each is weighted by the other's share. An
 // error on either side counts by that same weight, so a tiny share keeps its relative accuracy.
 
+import ./caller { Calls }
 import ./ledger { Spot }
-import ./mesh { Mesh }
+import ./mesh { Mesh, Step }
+import ./outcome { Outcome }
 import ./rule
 import ./span { Span }
 import ./tally { Candidate, Sums, combine }
 import ./tolerance { Tolerance }
 
+// Which side of a quantile has the given share of the area.
+pub type Side = below | above
+
 // What the area below a point is multiplied by, and the area above it. They add up to 1.
 pub data Weights { below: F64, above: F64 }
+
+pub fn Weights.of(share: F64, side: Side) -> Weights {
+  match side {
+    :below => Weights { below: 1.0 - share, above: share }
+    :above => Weights { below: share, above: 1.0 - share }
+  }
+}
 
 // A point, and the bounds that hold the true one.
 pub data Bracket { low: F64, point: F64, high: F64 }
@@ -21,11 +33,11 @@ pub spec fn Bracket.is_within(self, range: Span) -> Bool {
 }
 
 // Returns the bracket that says nothing.
-pub fn Bracket.across(range: Span) -> Bracket {
+fn Bracket.across(range: Span) -> Bracket {
   Bracket { low: range.low, point: range.nearest(0.0), high: range.high }
 }
 
-pub fn Bracket.meets(self, tolerance: Tolerance) -> Bool {
+fn Bracket.meets(self, tolerance: Tolerance) -> Bool {
   tolerance.accepts(@point, @point - @low) and tolerance.accepts(@point, @high - @point)
 }
 
@@ -33,9 +45,39 @@ fn Bracket.centered(low: F64, high: F64) -> Bracket {
   Bracket { low, point: Span { low, high }.nearest(low / 2.0 + high / 2.0), high }
 }
 
+pub type Next = stop(Outcome) | go_on(Step)
+
+const any_finite_error = Tolerance { absolute: F64.infinity(), relative: 0.0 }
+
+// Returns what's known of a quantile, and what to do next. The budget has no say in this.
+pub fn plan(mesh: Mesh, weights: Weights, tolerance: Tolerance, calls: Calls) -> (Bracket, Next) {
+  claim result.0.is_within(mesh.cover.range)
+  claim if result.1 is :go_on(step) { step.is_due(mesh.records) }
+
+  ends = Bracket.across(mesh.cover.range)
+  if calls.has_negative { return (ends, :stop(:negative)) }
+  if not mesh.estimate().1.is_finite() {
+    step = mesh.next_step(any_finite_error) else return (ends, :stop(:stuck))
+    return (ends, :go_on(step))
+  }
+
+  if calls.seen == :only_zeros { return (ends, :stop(:only_zeros)) }
+
+  (bracket, worst) = if mesh.records.is_empty() {
+    (ends, none)
+  } else {
+    survey(mesh, weights, tolerance)
+  }
+
+  if bracket.meets(tolerance) { return (bracket, :stop(:converged)) }
+
+  index = worst else return (bracket, :stop(:stuck))
+  (bracket, :go_on(mesh.step_for(index)))
+}
+
 // Returns what the pieces say of the point, and the piece to improve next if that may help to meet
 // the tolerance. The mesh's ledger has to be open, and its error finite.
-pub fn survey(mesh: Mesh, weights: Weights, tolerance: Tolerance) -> (Bracket, Size?) {
+fn survey(mesh: Mesh, weights: Weights, tolerance: Tolerance) -> (Bracket, Size?) {
   claim result.0.is_within(mesh.cover.range)
 
   (lowest, highest) = (cross(mesh, weights, 1.0, 0.0), cross(mesh, weights, -1.0, 0.0))
