@@ -8,12 +8,13 @@ import ./src/cuts
 import ./src/evidence { Sample }
 import ./src/mesh { Mesh, idle_steps }
 import ./src/outcome
+import ./src/places
 import ./src/portion { Portion }
 import ./src/quantile { Bracket, Weights }
 import ./src/record { Record }
-import ./src/running_sum { RunningSum }
 import ./src/span { Span }
 import ./src/tolerance { negligible_share }
+import ./src/totals { tiles }
 
 // The most calls that one step takes. A run stops when its next step wouldn't fit in its budget.
 export const calls_per_step = mesh.calls_per_step
@@ -547,16 +548,7 @@ fn Integral.take_height(edit self, x: F64, f: fn(F64) -> F64) {
   @latest_height = sample
 }
 
-// One piece, in the table of running totals.
-pub data Row {
-  low: F64,
-  high: F64,
-  area: F64,
-  error: F64,
-  // The area from the start of the range to this piece's `high`, and its error.
-  running_area: F64,
-  running_error: F64,
-}
+pub type Row = totals.Row
 
 // Returns a row for each piece, from left to right. The last row's running totals are the answer's
 // area and error, to within rounding.
@@ -564,59 +556,11 @@ export fn Integral.running_totals(self) -> List<Row> {
   claim terminates
   claim tiles(result, @mesh.cover.range)
 
-  at = @recalled else return rows_of(@mesh.cover, @mesh.records)
-  (cover, records) = @mesh.promises[at].pieces(@mesh.cover, @mesh.records)
-  rows_of(cover, records)
+  @report((cover, records) => totals.rows_of(cover, records))
 }
 
-// **No gap and no overlap.**
-spec fn tiles(rows: [Row], range: Span) -> Bool {
-  (rows.size == 0) == (range.low == range.high)
-    and (if rows.size > 0 {
-      rows[0].low == range.low and rows[rows.size - 1].high == range.high
-    })
-    and (every row in rows { row.low < row.high })
-    and every i in 1..rows.size { rows[i - 1].high == rows[i].low }
-}
-
-fn rows_of(cover: Cover, records: [Record]) -> List<Row> {
-  claim tiles(result, cover.range)
-
-  order = cover.in_order()
-  var rows = List<Row>(), area = RunningSum {}, running_error = 0.0
-  for done, index in order {
-    invariant rows.size == done
-    invariant every i in 0..done {
-      identical(Span { low: rows[i].low, high: rows[i].high }, cover.pieces[order[i]].span)
-    }
-
-    span = cover.pieces[index].span
-    found = records[index].found
-    area.add(found.area)
-    running_area = area.value()
-    running_error = if running_area.is_finite() {
-      running_error + found.error
-    } else {
-      F64.infinity()
-    }
-
-    rows.push(Row {
-      low: span.low,
-      high: span.high,
-      area: found.area,
-      error: found.error,
-      running_area,
-      running_error,
-    })
-  }
-
-  rows
-}
-
-pub type Reason = record.Reason
-
-// A stretch that resisted refinement, and the error that's left in it.
-pub data Place { low: F64, high: F64, error: F64, reason: Reason }
+pub type Reason = places.Reason
+pub type Place = places.Place
 
 // Returns the places that have resisted refinement so far, from left to right. Neighboring pieces
 // that resist for the same reason are one place. There can be some even if the latest run
@@ -624,81 +568,12 @@ pub data Place { low: F64, high: F64, error: F64, reason: Reason }
 export fn Integral.resistant_places(self) -> List<Place> {
   claim terminates
 
-  at = @recalled else return @places_in(@mesh.cover, @mesh.records)
+  @report((cover, records) => places.list(cover, records, @outcome, @portion, @mesh))
+}
+
+// Builds a report from the pieces that the latest run's answer was made from.
+fn Integral.report<T: Owned>(self, build: fn(Cover, [Record]) -> List<T>) -> List<T> {
+  at = @recalled else return build(@mesh.cover, @mesh.records)
   (cover, records) = @mesh.promises[at].pieces(@mesh.cover, @mesh.records)
-  @places_in(cover, records)
-}
-
-fn Integral.places_in(self, cover: Cover, records: [Record]) -> List<Place> {
-  negligible = records.sum(each => negligible_share * each.found.area.abs())
-
-  var places = List<Place>()
-  for index in cover.in_order() {
-    // The latest part may have looked more closely inside the piece.
-    closer = @portion.edge_in(index, @mesh)
-    if records[index].found.error.is_finite() and closer is some((_, :divergence)) {
-      Span { low, high } = cover.pieces[index].span
-      add_place(edit places, Place { low, high, error: F64.infinity(), reason: :divergent })
-      continue
-    }
-
-    if place_of(cover, records, index, negligible, @outcome) is some(place) {
-      error = if closer is some((inner, :own_mesh)) {
-        max(place.error, inner.own.estimate().1)
-      } else {
-        place.error
-      }
-
-      add_place(edit places, Place { ..place, error })
-    } else if closer is some((inner, :own_mesh)) {
-      for piece in inner.own.cover.in_order() {
-        found =
-          place_of(inner.own.cover, inner.own.records, piece, negligible, @outcome) else continue
-        add_place(edit places, found)
-      }
-    }
-  }
-
-  places
-}
-
-fn place_of(
-  cover: Cover,
-  records: [Record],
-  index: Size,
-  negligible: F64,
-  outcome: Outcome,
-) -> Place? {
-  (known, span) = (records[index], cover.pieces[index].span)
-  reason = try known.resistance(span, negligible)
-  if is_false_alarm(known, span, outcome) { return none }
-
-  Place { low: span.low, high: span.high, error: known.found.error, reason }
-}
-
-fn add_place(edit places: List<Place>, place: Place) {
-  if edit places.last() is some(last) and last.high == place.low and last.reason == place.reason {
-    last.high = place.high
-    last.error += place.error
-  } else {
-    places.push(place)
-  }
-}
-
-// Returns whether a piece's error says nothing against the function, after a run that ended so.
-fn is_false_alarm(known: Record, span: Span, outcome: Outcome) -> Bool {
-  claim if not known.found.error.is_finite() { not result }
-  claim if outcome == :converged and known.found.error.is_finite() {
-    known.found.finding != :settled or result
-  }
-
-  if not known.found.error.is_finite() { return false }
-
-  // Waves or noise may be why a run fell short, and a slow tail may have used up its budget.
-  match outcome {
-    :converged | :only_zeros =>
-      known.has_only_rounding(span) or known.is_open_tail(span) or known.is_steep(span)
-    :stuck => known.is_open_tail(span) or known.is_steep_side(span)
-    :out_of_calls | :negative => known.is_steep_side(span)
-  }
+  build(cover, records)
 }

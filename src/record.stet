@@ -1,13 +1,10 @@
-// What's known about a piece: whether to split it, and whether it resists.
+// What's known about a piece, and whether to split it.
 
 import ./curve { Curve }
 import ./doubts
 import ./evidence { Evidence }
 import ./fitting
 import ./measurement { Measurement }
-import ./rule
-import ./sampling
-import ./shape
 import ./span { End, Span }
 
 // `depth` is how many splits led to the piece.
@@ -80,56 +77,3 @@ pub fn Record.curve(self, span: Span) -> Curve? {
 // Returns the error of the curve's area over any stretch of the piece. The coarse estimate is about
 // as good as the curve is, so the piece's own error covers each of the stretch's two ends.
 pub fn Record.stretch_error(self) -> F64 { 2.0 * @found.error }
-
-// Why a place resisted refinement.
-pub type Reason =
-  // It's still rough after many splits. Look there for a corner or a singular point to name, or for
-  // noise or fast waves.
-  | rough
-  // Doubles are too coarse there, or a tail is too long, for more splitting to help.
-  | resolution
-  // The function grows like 1 / x, or a tail shrinks no faster than that, so the area seems
-  // infinite.
-  | divergent
-  // The function gave NaN or infinity, or its area overflowed.
-  | not_finite
-
-// A piece that's rough after this many splits has resisted them.
-const patience = 8
-
-// Returns why the piece resists refinement, if it does. An error up to `negligible` doesn't count.
-pub fn Record.resistance(self, span: Span, negligible: F64) -> Reason? {
-  match @found.finding {
-    :not_measured => none
-    :divergent => :divergent
-    :partly_undefined | :undefined => :not_finite
-    :no_room => :resolution
-    :settled | :smooth | :rough | :hidden_peak => {
-      if @found.error <= negligible { return none }
-      if not @is_open(span) { return :resolution }
-      if @found.finding != :smooth and @depth >= patience { :rough } else { none }
-    }
-  }
-}
-
-// Returns whether its error is only rounding. A function's own can be well above what the rule
-// allows for, and then a value that's off the curve by that much makes the piece rough.
-pub fn Record.has_only_rounding(self, span: Span) -> Bool {
-  @found.finding == :settled
-    or (@is_open(span) and not rule.is_rough(@values(span), @found.error / span.scale()))
-}
-
-// Returns whether it's a tail that was left alone. Its splits only moved it further out, so they
-// don't show that it resists them.
-pub fn Record.is_open_tail(self, span: Span) -> Bool { span.is_tail() and @is_open(span) }
-
-// Returns whether it's a steep side, a wave or noise, which its nodes are too far apart to follow.
-pub fn Record.is_steep(self, span: Span) -> Bool {
-  @is_open(span) and shape.is_steep(@values(span))
-}
-
-pub fn Record.is_steep_side(self, span: Span) -> Bool {
-  @is_steep(span) and shape.is_one_way(@values(span))
-}
-
-fn Record.values(self, span: Span) -> rule.Values { sampling.reread(span, @evidence).1 }
