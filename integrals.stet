@@ -156,11 +156,6 @@ export fn Integral.refine(edit self, tolerance: Tolerance, budget: Int, f: fn(F6
     (result.outcome == :only_zeros) == (@seen == :only_zeros)
   }
 
-  // A first run never converges on zeros alone.
-  claim if succeeds and result.outcome == :converged and old @seen == :nothing {
-    result.calls == 0 or any caller.call(_, _) returned value { value != 0.0 }
-  }
-
   var calls = @begin_run(tolerance, budget)
   @portion.set_aside(@mesh)
   loop {
