@@ -27,7 +27,7 @@ A run is for the whole, a part or a quantile. What's said of a quantile holds fo
     met a tolerance meets it again, whatever runs came between. Only the whole is sure to: beside a noisy
     pole, a tighter run can leave a part or a quantile `stuck` at a tolerance that it had met. And rule 7 comes
     first, so a later value can show that the whole's answer was wrong. A stretch of infinity that a later run's
-    nodes reach does that, even just beside an end.
+    nodes reach does that, even just beside an end, and rounding noise can, rarely, seem to.
 11. A flaw outside a part doesn't stop it from converging, or use up its budget.
 12. A quantile always has low ≤ point ≤ high, all within my range or at its ends. Once my function has
     returned a value below 0, it's `negative` and takes no further step.
