@@ -1,6 +1,11 @@
 // Makes random requests for parts and quantiles on one integral after another, whose areas are known
 // in closed form, and then asks for the whole. The arguments are how many integrals of each family,
 // and a seed.
+//
+// Two runs at ten times the usual size fail, each on one part, through no fault of the library:
+// - With `2000 3`, all of a part's area is in the ten doubles before a jump, so `stuck` is fair.
+// - With `2000 4`, a lognormal part is six doubles wide, and this test's formula for its area cancels.
+//   Quadruple precision agrees with the library.
 #include <float.h>
 #include <math.h>
 #include <stdio.h>
