@@ -1,4 +1,7 @@
 // Looks into a piece's doubts, a call or two at a time, and assesses the piece again.
+//
+// The functions that are handed `f` do little but call it, and leave the rest to others. The proofs
+// in proved.stet go through each of them again, and are only found if they're short.
 
 import ./caller { Calls }
 import ./evidence { Evidence, Sample, has_one_at }
@@ -52,29 +55,44 @@ fn call_witness(
 
 fn ascend(
   span: Span,
-  so_far: Climb,
+  climb: Climb,
   edit evidence: Evidence,
   edit calls: Calls,
   f: fn(F64) -> F64,
 ) -> Measurement {
   claim calls.count > old calls.count
-    or idle_steps(result.doubt, evidence) < idle_steps(Doubt.slope(so_far), old evidence)
+    or idle_steps(result.doubt, evidence) < idle_steps(Doubt.slope(climb), old evidence)
   claim result.finding != :not_measured
 
-  var climb = so_far
   if climb.next_point() is some(x) and span.surrounds(x) {
-    latest = calls.sample(x, f)
-    climb.advance(latest)
-    if fringe.counts_in_climb(span, latest) { evidence.add([latest]) }
-    if climb.next_point() is not none { return climbing(climb) }
+    advance(span, climb, calls.sample(x, f), edit evidence)
+  } else {
+    end_climb(span, climb, edit evidence)
   }
+}
+
+fn advance(span: Span, so_far: Climb, latest: Sample, edit evidence: Evidence) -> Measurement {
+  proved require not latest.x.is_nan()
+
+  claim result.finding != :not_measured
+  claim every sample in old evidence.samples { has_one_at(evidence.samples, sample.x) }
+
+  var climb = so_far
+  climb.advance(latest)
+  if fringe.counts_in_climb(span, latest) { evidence.add([latest]) }
+  if climb.next_point() is none { end_climb(span, climb, edit evidence) } else { climbing(climb) }
+}
+
+fn end_climb(span: Span, climb: Climb, edit evidence: Evidence) -> Measurement {
+  claim idle_steps(result.doubt, evidence) < idle_steps(Doubt.slope(climb), old evidence)
+  claim result.finding != :not_measured
+  claim identical(evidence.samples, old evidence.samples)
 
   evidence.summits.push(climb.summit())
   assess(span, evidence)
 }
 
-// Calls the function at the doubles on either side of a suspect, and forgets the suspect if neither
-// bears it out. A single point has no area, and no amount of splitting would show that.
+// Calls the function at the doubles on either side of a suspect, and judges it by them.
 fn check_suspect(
   span: Span,
   suspect: Sample,
@@ -92,8 +110,28 @@ fn check_suspect(
     if span.surrounds(x) { neighbors.push(calls.sample(x, f)) }
   }
 
-  is_odd = stands_alone(span, suspect, neighbors, evidence)
   prove neighbors.size == calls.count - old calls.count
+  judge_suspect(span, suspect, neighbors, edit evidence)
+}
+
+// Forgets the suspect if neither neighbor bears it out. A single point has no area, and no amount
+// of splitting would show that.
+fn judge_suspect(
+  span: Span,
+  suspect: Sample,
+  neighbors: [Sample],
+  edit evidence: Evidence,
+) -> Measurement {
+  proved require every neighbor in neighbors { not neighbor.x.is_nan() }
+
+  claim neighbors.size > 0
+    or idle_steps(result.doubt, evidence) < idle_steps(Doubt.suspect(suspect), old evidence)
+  claim result.finding != :not_measured
+  claim every sample in old evidence.samples {
+    has_one_at(evidence.samples, sample.x) or sample.x == suspect.x
+  }
+
+  is_odd = stands_alone(span, suspect, neighbors, evidence)
   for done, neighbor in neighbors {
     invariant done > 0 or identical(evidence, old evidence)
 

@@ -7,9 +7,9 @@ import ./fitting
 import ./fringe
 import ./measurement { Doubt, Measurement, climbing, unknown }
 import ./peak
-import ./rule { Estimate }
+import ./rule { Estimate, Values }
 import ./sampling
-import ./span { Span }
+import ./span { Point, Span }
 import ./tip { Tip }
 
 // What measuring a piece costs.
@@ -51,14 +51,38 @@ pub fn measure(
 
   points = sampling.points(span) else return unknown(:no_room)
 
-  var latest = [Sample { x: 0.0, value: 0.0 }; rule.sample_count]
+  var values: Values = [0.0; rule.sample_count]
   for index, point in points {
     // Each point is counted once, and called once.
     invariant calls.count == old calls.count + index
     invariant caller.call.calls.size == index and calls.follows(old calls)
+
+    values[index] = calls.sample(point.x, f).value
+  }
+
+  take_in(span, points, values, edit evidence)
+}
+
+// Adds the values at a piece's own points to its evidence, and assesses it. This is kept out of
+// `measure` for the proofs in proved.stet, which go through each function that's handed `f` again.
+fn take_in(
+  span: Span,
+  points: [Point; rule.sample_count],
+  values: Values,
+  edit evidence: Evidence,
+) -> Measurement {
+  proved require every j in 0..rule.sample_count {
+    span.surrounds(points[j].x) and every i in 0..j { points[i].x <= points[j].x }
+  }
+
+  claim result.finding != :not_measured
+  claim every sample in old evidence.samples { has_one_at(evidence.samples, sample.x) }
+
+  var latest = [Sample { x: 0.0, value: 0.0 }; rule.sample_count]
+  for index, point in points {
     invariant every i in 0..index { identical(latest[i].x, points[i].x) }
 
-    latest[index] = calls.sample(point.x, f)
+    latest[index] = Sample { x: point.x, value: values[index] }
   }
 
   evidence.add(fringe.counted_own(span, latest))
