@@ -357,7 +357,7 @@ The rest of what's said of heights is only tested too:
 ## Working on the library
 `stet test` runs the Stet tests, and `stet test --scripts` adds the C tests in hosts/c, by test/hosts.sh and
 test/requests.sh. The first script also checks that only the four kinds of run can change an integral. `stet prove`
-checks the proofs, which can take a quarter of an hour or more. NOTES.md has the rules that must always hold.
+checks the proofs, which takes many minutes the first time. NOTES.md has the rules that must always hold.
 
 integrals.stet has the exports and their claims. Each module in src/ begins by saying what it's for.
 - cuts, cover, mesh, record, tally and ledger keep the pieces and their sums.

@@ -138,6 +138,7 @@ fn judge_suspect(
     evidence.add([neighbor])
   }
 
+  // With no neighbor to call, it's dropping the suspect that leaves less to look into.
   proof dropping_helps(evidence.samples, evidence.summits, suspect.x)
   if is_odd { evidence.forget(suspect.x) }
 

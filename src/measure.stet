@@ -79,11 +79,7 @@ fn take_in(
   claim every sample in old evidence.samples { has_one_at(evidence.samples, sample.x) }
 
   var latest = [Sample { x: 0.0, value: 0.0 }; rule.sample_count]
-  for index, point in points {
-    invariant every i in 0..index { identical(latest[i].x, points[i].x) }
-
-    latest[index] = Sample { x: point.x, value: values[index] }
-  }
+  for index, point in points { latest[index] = Sample { x: point.x, value: values[index] } }
 
   evidence.add(fringe.counted_own(span, latest))
   assess(span, evidence)
